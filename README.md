@@ -1,0 +1,3 @@
+# coloring
+
+Generates an editor's syntax coloring rules from a description of a language's tokens.
