@@ -51,7 +51,12 @@ pub fn CharSet.is_empty(self) -> Bool { @edges.is_empty() }
 pub fn CharSet.has(self, code: Int) -> Bool { @edges_up_to(code) % 2 == 1 }
 
 // Returns the first code after this one that the set may treat differently, or else code_limit.
-pub fn CharSet.next_edge(self, code: Int) -> Int { @edges.get(@edges_up_to(code)) else code_limit }
+pub fn CharSet.next_edge(self, code: Int) -> Int {
+  claim if code < code_limit { code < result <= code_limit }
+  claim every other in code..result { @has(other) == @has(code) }
+
+  @edges.get(@edges_up_to(code)) else code_limit
+}
 
 fn CharSet.edges_up_to(self, code: Int) -> Int { @edges.partition_point(edge => edge <= code) }
 

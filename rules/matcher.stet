@@ -1,6 +1,6 @@
 // A pattern as a deterministic automaton, which is the form in which rules are run and compared.
 
-import ./chars { CharSet, end_of_text }
+import ./chars { CharSet, code_limit, end_of_text }
 import ./pattern { Pattern, Piece, Step, first_steps, may_be_empty }
 
 pub const start = 0
@@ -66,16 +66,36 @@ pub fn Matcher.accepts(self, node: Int) -> Bool {
 }
 
 pub fn Matcher.step(self, node: Int, code: Int) -> Int {
-  for move in @moves(node) {
-    if move.chars.has(code) { return move.target }
-  }
-
-  stuck
+  @moves(node).first_where(move => move.chars.has(code))?.target else stuck
 }
 
 // Whether a match can end at this node, when the given character comes next.
 pub fn Matcher.can_end(self, node: Int, next: Int) -> Bool {
   @accepts(node) and not @boundary.has(next)
+}
+
+// Returns the first code after this one that a node may treat differently, or else code_limit.
+pub fn Matcher.next_edge(self, node: Int, code: Int) -> Int {
+  require code < code_limit
+
+  claim code < result <= code_limit
+  claim every other in code..result {
+    @step(node, other) == @step(node, code) and @can_end(node, other) == @can_end(node, code)
+  }
+
+  var edge = if @accepts(node) { @boundary.next_edge(code) } else { code_limit }
+  moves = @moves(node)
+  for at, move in moves {
+    invariant code < edge <= code_limit
+    invariant every other in code..edge { @can_end(node, other) == @can_end(node, code) }
+    invariant every i in 0..at {
+      every other in code..edge { moves[i].chars.has(other) == moves[i].chars.has(code) }
+    }
+
+    edge = min(edge, move.chars.next_edge(code))
+  }
+
+  edge
 }
 
 // Returns the length of the longest match at the start of a text.
@@ -88,4 +108,21 @@ pub fn Matcher.longest_match(self, text: [Char]) -> Size? {
   }
 
   if @can_end(node, end_of_text) { text.size } else { longest }
+}
+
+// Whether the first characters of a text are a match. All claims about rules rest on this.
+pub spec fn Matcher.matches(self, text: [Char], length: Int) -> Bool {
+  0 <= length <= text.size and @can_end(@node_after(text, length), code_at(text, length))
+}
+
+pub spec fn Matcher.node_after(self, text: [Char], length: Int) -> Int {
+  if length <= 0 {
+    start
+  } else {
+    @step(@node_after(text, length - 1), code_at(text, length - 1))
+  }
+}
+
+pub spec fn code_at(text: [Char], at: Int) -> Int {
+  if 0 <= at < text.size { Int(text[at]) } else { end_of_text }
 }
