@@ -13,11 +13,20 @@ const opening = Position { earlier: start, later: start, earlier_has_matched: fa
 
 // Returns false only if the earlier rule never takes text that the later one should have.
 pub fn Contest.allows_theft(self) -> Bool {
+  claim result or is_fair(@earlier, @later, @later_wins_ties)
+
   var positions: List<Position> = [opening], done = 0
   while positions.get(done) is some(position) {
+    invariant 0 <= done <= positions.size and positions.has(opening)
+    invariant every i in 0..done { @is_settled(positions[i], code_limit, positions) }
+
     // One character stands for all those up to the next edge, since neither rule tells them apart.
     var code = end_of_text
     while code < code_limit {
+      invariant done < positions.size and positions[done] == position and positions.has(opening)
+      invariant every i in 0..done { @is_settled(positions[i], code_limit, positions) }
+      invariant @is_settled(position, code, positions)
+
       if @is_theft(position, code) { return true }
       next = @advance(position, code)
       if next.is_open() { positions.push_unique(next) }
@@ -27,6 +36,7 @@ pub fn Contest.allows_theft(self) -> Bool {
     done += 1
   }
 
+  proof settled_is_fair(self, positions)
   false
 }
 
@@ -56,4 +66,67 @@ fn Contest.next_edge(self, position: Position, code: Int) -> Int {
 // Whether both rules can still end up with a match.
 fn Position.is_open(self) -> Bool {
   @later != stuck and (@earlier != stuck or @earlier_has_matched)
+}
+
+// Whenever both rules match, the later one's match is shorter, or else the earlier one has one just
+// as long and may win the tie.
+pub spec fn is_fair(earlier: Matcher, later: Matcher, later_wins_ties: Bool) -> Bool {
+  every text: [Char] {
+    every long in 0..=text.size {
+      every short in 0..=long {
+        if earlier.matches(text, short) and later.matches(text, long) {
+          earlier.matches(text, long) and not later_wins_ties
+        }
+      }
+    }
+  }
+}
+
+// No character below the limit shows a theft at this position, or leads to an unlisted one.
+spec fn Contest.is_settled(self, position: Position, limit: Int, listed: [Position]) -> Bool {
+  every code in end_of_text..limit {
+    not @is_theft(position, code)
+      and (not @advance(position, code).is_open() or listed.has(@advance(position, code)))
+  }
+}
+
+spec fn Contest.position_after(self, text: [Char], length: Int) -> Position {
+  if length <= 0 { return opening }
+  @advance(@position_after(text, length - 1), code_at(text, length - 1))
+}
+
+proof fn follows_text(contest: Contest, listed: [Position], text: [Char], length: Int) {
+  require listed.has(opening) and 0 <= length <= text.size
+  require every position in listed { contest.is_settled(position, code_limit, listed) }
+
+  spec position = contest.position_after(text, length)
+
+  claim position.earlier == contest.earlier.node_after(text, length)
+  claim position.later == contest.later.node_after(text, length)
+  claim every short in 0..length {
+    if contest.earlier.matches(text, short) { position.earlier_has_matched }
+  }
+
+  claim if position.is_open() { listed.has(position) }
+
+  if length > 0 { follows_text(contest, listed, text, length - 1) }
+}
+
+proof fn settled_is_fair(contest: Contest, listed: [Position]) {
+  require listed.has(opening)
+  require every position in listed { contest.is_settled(position, code_limit, listed) }
+
+  claim is_fair(contest.earlier, contest.later, contest.later_wins_ties)
+
+  prove every text: [Char] {
+    every long in 0..=text.size {
+      every short in 0..=long {
+        if contest.earlier.matches(text, short) and contest.later.matches(text, long) {
+          contest.earlier.matches(text, long) and not contest.later_wins_ties
+        }
+      }
+    }
+  } by {
+    follows_text(contest, listed, text, long)
+  }
 }
