@@ -1,0 +1,118 @@
+// Orders rules so that the first one to match is the one with the longest match.
+
+import ./rule { Rule }
+import ./theft { Contest, is_fair }
+
+// Rules that no order suits. Each would steal from the next, and the last from the first.
+pub data Cycle { members: List<Size> }
+
+// No rule steals text from one that comes after it.
+pub spec fn is_ordered(rules: [Rule]) -> Bool {
+  every later in 0..rules.size {
+    every earlier in 0..later { may_precede(rules[earlier], rules[later]) }
+  }
+}
+
+pub spec fn may_precede(earlier: Rule, later: Rule) -> Bool {
+  is_fair(earlier.matcher, later.matcher, later.outranks(earlier))
+}
+
+// Moves a rule back only as far as it has to go, so that rules of a kind mostly stay together.
+pub fn order(rules: [Rule]) -> List<Rule> fails Cycle {
+  claim if succeeds { is_ordered(result) }
+  claim if succeeds {
+    every rule in rules { result.has(rule) }
+  }
+
+  claim if succeeds {
+    every rule in result { rules.has(rule) }
+  }
+
+  victims_of = List.filled_by(rules.size, index => victims(rules, index))
+  victims_first(victims_of).map(index => rules[index])
+}
+
+// Returns each index once, after all of its victims.
+fn victims_first(victims_of: [List<Size>]) -> List<Size> fails Cycle {
+  claim if succeeds {
+    every index in 0..victims_of.size { result.has(index) }
+  }
+
+  claim if succeeds {
+    every index in result { index < victims_of.size }
+  }
+
+  claim if succeeds { respects(victims_of, result) }
+
+  var is_placed = List.filled(victims_of.size, false), placed = List<Size>()
+  while is_placed.has(false) {
+    invariant is_placed.size == victims_of.size and respects(victims_of, placed)
+    invariant every index in 0..is_placed.size {
+      if is_placed[index] { placed.has(index) }
+    }
+
+    invariant every index in placed {
+      index < is_placed.size and is_placed[index] and is_ready(victims_of[index], is_placed)
+    }
+
+    next = first_ready(victims_of, is_placed) else fail find_cycle(victims_of, is_placed)
+    is_placed[next] = true
+    placed.push(next)
+  }
+
+  placed
+}
+
+spec fn respects(victims_of: [List<Size>], placed: [Size]) -> Bool {
+  every later in 0..placed.size {
+    every earlier in 0..later {
+      placed[earlier] != placed[later]
+        and victims_of.get(placed[earlier]) is some(others)
+        and not others.has(placed[later])
+    }
+  }
+}
+
+// Returns the rules that this one would steal from if it came before them.
+fn victims(rules: [Rule], thief: Size) -> List<Size> {
+  require thief < rules.size
+
+  claim every other in 0..rules.size {
+    other == thief or result.has(other) or may_precede(rules[thief], rules[other])
+  }
+
+  var found = List<Size>()
+  for index, rule in rules {
+    contest = Contest {
+      earlier: rules[thief].matcher,
+      later: rule.matcher,
+      later_wins_ties: rule.outranks(rules[thief]),
+    }
+
+    if index != thief and contest.allows_theft() { found.push(index) }
+  }
+
+  found
+}
+
+fn first_ready(victims_of: [List<Size>], is_placed: [Bool]) -> Size? {
+  for index, others in victims_of {
+    if not is_placed[index] and is_ready(others, is_placed) { return index }
+  }
+
+  none
+}
+
+fn is_ready(others: [Size], is_placed: [Bool]) -> Bool {
+  others.all(other => is_placed.get(other) == true)
+}
+
+// Each rule that's left waits for another that's left, so following them has to come around.
+fn find_cycle(victims_of: [List<Size>], is_placed: [Bool]) -> Cycle {
+  var path = List<Size>(), next = is_placed.find(false) else panic("a rule is left")
+  loop {
+    if path.find(next) is some(first) { return Cycle { members: path[first..] } }
+    path.push(next)
+    next = victims_of[next].first_where(other => not is_placed[other]) else panic("it waits")
+  }
+}

@@ -1,0 +1,46 @@
+// A coloring rule: what it matches, and what happens then.
+
+import ./chars { CharSet }
+import ./matcher { Matcher }
+import ./pattern { Pattern }
+
+// What a piece of text is. Each editor has its own names for these.
+pub type Style =
+  | plain
+  | keyword
+  | type_name
+  | constant
+  | builtin
+  | operator
+  | punctuation
+  | number
+  | comment
+  | string
+  | escape
+  | embedding
+
+// `enter` holds the index of a state, and `leave` returns to the state that entered this one.
+pub type Action = stay | enter(Size) | leave
+
+// When two matches are equally long, the rank that's listed first wins.
+pub type Rank = closer | fixed | specific | general
+
+// The label names the token for messages, as in: the keyword "if".
+pub data Token { label: Text, style: Style, rank: Rank, action: Action = :stay }
+
+pub type Rule {
+  pub readonly token: Token,
+  pub readonly pattern: Pattern,
+  pub readonly matcher: Matcher,
+}
+
+// The rule doesn't match just before a character of the boundary.
+pub fn Rule.new(
+  take token: Token,
+  take pattern: Pattern,
+  boundary: CharSet = CharSet.empty(),
+) -> Rule {
+  Rule { token, matcher: Matcher(pattern, boundary), pattern }
+}
+
+pub fn Rule.outranks(self, other: Rule) -> Bool { Int(@token.rank) < Int(other.token.rank) }
