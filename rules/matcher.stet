@@ -1,7 +1,7 @@
 // A pattern as a deterministic automaton, which is the form in which rules are run and compared.
 
 import ./chars { CharSet, code_limit, end_of_text }
-import ./pattern { Pattern, Piece, Step, first_steps, may_be_empty }
+import ./pattern { Piece, may_be_empty }
 
 pub const start = 0
 
@@ -19,14 +19,18 @@ pub fn Matcher.new(pattern: [Piece], boundary: CharSet = CharSet.empty()) -> Mat
   // An editor would never get past a rule that matches no text.
   require not may_be_empty(pattern)
 
-  // Each node stands for all that may be left of the pattern at that point.
-  var remainders: List<List<Pattern>> = [[copy pattern]], nodes = List<Node>()
-  while remainders.get(nodes.size) is some(rests) {
-    var node = Node { moves: [], accepts: rests.any(rest => may_be_empty(rest)) }
-    for branch in branches(rests.flat_map(rest => first_steps(rest))) {
-      target = remainders.find(branch.rests) else remainders.size
-      if target == remainders.size { remainders.push(branch.rests) }
-      node.moves.push(Move { chars: branch.chars, target })
+  var steps: List<Step> = [Step { chars: CharSet.empty(), next: [] }]
+  first = add_steps(edit steps, pattern, [finish])
+
+  // Each node stands for the set of steps that may come next.
+  var node_of = Map.of_pairs([(first, start)]), step_sets: List<List<Size>> = [first]
+  var nodes = List<Node>()
+  while step_sets.get(nodes.size) is some(step_set) {
+    var node = Node { moves: [], accepts: step_set.has(finish) }
+    for step in without_overlap(step_set.map(index => steps[index])) {
+      target = node_of.get_or_insert(step.next, step_sets.size)
+      if target == step_sets.size { step_sets.push(step.next) }
+      node.moves.push(Move { chars: step.chars, target })
     }
 
     nodes.push(node)
@@ -35,27 +39,60 @@ pub fn Matcher.new(pattern: [Piece], boundary: CharSet = CharSet.empty()) -> Mat
   Matcher { nodes, boundary }
 }
 
-data Branch { chars: CharSet, rests: List<Pattern> }
+// A place where a pattern takes a character, and the indexes of the steps that may follow it.
+data Step { chars: CharSet, next: List<Size> }
 
-// Regroups steps so that no character is in two groups.
-fn branches(steps: [Step]) -> List<Branch> {
-  var groups = List<Branch>()
+// The step that stands for the end of the pattern.
+const finish: Size = 0
+
+// Returns the steps that may come first, given those that follow the whole pattern.
+fn add_steps(edit steps: List<Step>, pattern: [Piece], after: [Size]) -> List<Size> {
+  var next = copy after
+  for piece in reverse pattern {
+    match piece {
+      :one(chars) => {
+        steps.push(Step { chars, next })
+        next = [steps.size - 1]
+      }
+      :run(chars) => {
+        next.push(steps.size)
+        steps.push(Step { chars, next })
+      }
+      :optional(choices) => {
+        following = copy next
+        for choice in choices {
+          next = merged(next, add_steps(edit steps, choice, following))
+        }
+      }
+    }
+  }
+
+  next
+}
+
+// Regroups steps so that no character is in two of them.
+fn without_overlap(steps: [Step]) -> List<Step> {
+  var groups = List<Step>()
   for step in steps {
-    var divided = List<Branch>(), unseen = step.chars
+    var divided = List<Step>(), unseen = step.chars
     for group in groups {
-      var rests = group.rests
-      rests.push_unique(step.rest)
-      divided.push(Branch { chars: group.chars.within(step.chars), rests })
-      divided.push(Branch { chars: group.chars.without(step.chars), rests: group.rests })
+      divided.push(Step {
+        chars: group.chars.within(step.chars),
+        next: merged(group.next, step.next),
+      })
+
+      divided.push(Step { chars: group.chars.without(step.chars), next: group.next })
       unseen = unseen.without(group.chars)
     }
 
-    divided.push(Branch { chars: unseen, rests: [step.rest] })
+    divided.push(Step { chars: unseen, next: step.next })
     groups = divided.filter(group => not group.chars.is_empty())
   }
 
   groups
 }
+
+fn merged(a: [Size], b: [Size]) -> List<Size> { Set.of(a + b).keys().sorted() }
 
 pub fn Matcher.moves(self, node: Int) -> [Move] {
   if @nodes.get(node) is some(found) { found.moves } else { [] }

@@ -1,4 +1,4 @@
-import ./pattern { literal }
+import ./pattern { Pattern, literal }
 
 const digits = CharSet.range('0', '9')
 

@@ -11,9 +11,6 @@ pub type Pattern = List<Piece>
 // A run takes any number of its characters, including none.
 pub type Piece = one(CharSet) | run(CharSet) | optional(List<Pattern>)
 
-// One way for a pattern to take a character, and what is then left to match.
-pub data Step { chars: CharSet, rest: Pattern }
-
 pub fn literal(text: Str, ignores_case: Bool = false) -> Pattern {
   text.chars.map(c => {
     chars = CharSet.only(c)
@@ -22,20 +19,3 @@ pub fn literal(text: Str, ignores_case: Bool = false) -> Pattern {
 }
 
 pub fn may_be_empty(pattern: [Piece]) -> Bool { not pattern.any(piece => piece is :one(_)) }
-
-pub fn first_steps(pattern: [Piece]) -> List<Step> {
-  var steps = List<Step>()
-  for at, piece in pattern {
-    match piece {
-      :one(chars) => return steps + [Step { chars, rest: pattern[at + 1..] }]
-      :run(chars) => steps.push(Step { chars, rest: pattern[at..] })
-      :optional(choices) => for choice in choices {
-        for step in first_steps(choice) {
-          steps.push(Step { chars: step.chars, rest: step.rest + pattern[at + 1..] })
-        }
-      }
-    }
-  }
-
-  steps
-}
