@@ -18,6 +18,7 @@ pub data Language {
   builtins: List<Text> = [],
   operators: List<Text> = [],
   punctuation: List<Text> = [],
+  numbers: List<NumberForm> = [],
 }
 
 // Each field lists characters and ranges. A hyphen that's first or last stands for itself.
@@ -25,6 +26,31 @@ pub data Identifier { first: Text = "A-Za-z_", rest: Text = "A-Za-z0-9_" }
 
 // Add this to a field of an Identifier to allow every character outside ASCII.
 pub const non_ascii = "\u{80}-\u{10ffff}"
+
+// A number is a sign, the prefix, digits, a fraction, an exponent and a suffix, in that order.
+// ASCII letters may be of either case, except in a suffix. Without a prefix, the first digit is 0
+// to 9.
+pub data NumberForm {
+  // Whether a + or - just before a number is part of it.
+  is_signed: Bool = false,
+  prefix: Text = "",
+  radix: Radix = 10,
+
+  // Characters that may follow any digit, as _ does in 1_000.
+  separators: Text = "",
+  point: Point = :absent,
+
+  // Characters that begin an exponent, such as "e". Its digits are decimal, and it may have a sign.
+  exponent: Text = "",
+  suffixes: List<Text> = [],
+  needs_suffix: Bool = false,
+}
+
+pub type Radix = Int where 2 <= it <= 36
+
+// Where a number may have a point. All but the first allow 1.5, may_lead allows .5, and
+// may_trail 1.
+pub type Point = absent | between_digits | may_lead | may_trail | may_lead_or_trail
 
 // Why a description was refused. A token is named by its role and its text, as in: the keyword
 // "if".

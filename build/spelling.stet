@@ -7,7 +7,7 @@ import /rules/chars { CharSet }
 import /rules/pattern { Pattern, literal }
 import /rules/rule { Action, Rule, Style, Token }
 
-pub const line_breaks = CharSet.of("\n\r")
+const line_breaks = CharSet.of("\n\r")
 
 // What all of a language's tokens share.
 pub data Spelling { word_first: CharSet, word_rest: CharSet, ignores_case: Bool }
@@ -27,7 +27,7 @@ pub fn Spelling.new(language: Language) -> Spelling fails Problem {
 
 fn identifier_chars(ranges: Str, ignores_case: Bool) -> CharSet fails Problem {
   chars = CharSet.parse(ranges) else fail :bad_identifier(ranges)
-  if not chars.within(line_breaks).is_empty() { fail :bad_identifier(ranges) }
+  if chars.overlaps(line_breaks) { fail :bad_identifier(ranges) }
   if ignores_case { chars.in_both_cases() } else { chars }
 }
 
@@ -40,9 +40,13 @@ pub data Fixed { role: Text, text: Text, style: Style, action: Action = :stay }
 
 pub fn label(role: Str, text: Str) -> Text { "the {role} {json.quote(text)}" }
 
+pub fn refuse_line_break(name: Str, text: Str) fails Problem {
+  if text.chars.any(c => line_breaks.has(Int(c))) { fail :line_break(name) }
+}
+
 pub fn Spelling.pattern(self, role: Str, text: Str) -> Pattern fails Problem {
   if text.is_empty() { fail :empty(label(role, text)) }
-  if text.chars.any(c => line_breaks.has(Int(c))) { fail :line_break(label(role, text)) }
+  refuse_line_break(label(role, text), text)
   literal(text, @ignores_case)
 }
 

@@ -4,13 +4,15 @@ import /language { Language, Problem }
 import /rules/grammar { Grammar }
 import /rules/rule { Rule, Style, Token }
 import /rules/state { State }
+import ./numbers { number_rules }
 import ./spelling { Fixed, Spelling }
 
 pub fn build(language: Language) -> Grammar fails Problem {
   spelling = Spelling(language)
   identifiers =
     Rule(Token { label: "identifiers", style: :plain, rank: :general }, spelling.identifier())
-  rules = spelling.code_rules(plain_tokens(language)) + [identifiers]
+  numbers = language.numbers.flat_map(form => number_rules(form, spelling))
+  rules = spelling.code_rules(plain_tokens(language)) + numbers + [identifiers]
   Grammar(State("main", :plain, rules) catch tangle { fail :tangle(tangle.labels) }, [])
 }
 

@@ -72,6 +72,8 @@ pub fn CharSet.without(self, other: CharSet) -> CharSet {
   combine(self, other, (a, b) => a and not b)
 }
 
+pub fn CharSet.overlaps(self, other: CharSet) -> Bool { not @within(other).is_empty() }
+
 pub fn CharSet.complement(self) -> CharSet { CharSet { edges: [0, code_limit] }.without(self) }
 
 // Adds the other case of each ASCII letter.
