@@ -1,4 +1,4 @@
-import ./language { Identifier, NumberForm, non_ascii }
+import ./language { BlockComment, Identifier, NumberForm, StringForm, non_ascii }
 
 // Writes each colored span as <style text>.
 fn shown(language: Language, text: Str) -> Text {
@@ -105,4 +105,75 @@ test "a form whose parts run together is refused" {
   expect Coloring(with_numbers([form])) fails :conflict(_, _)
   expect Coloring(with_numbers([NumberForm { needs_suffix: true }])) fails :empty(_)
   expect Coloring(with_numbers([NumberForm { prefix: "\n" }])) fails :line_break(_)
+}
+
+const commented = Language {
+  name: "L",
+  keywords: ["if"],
+  operators: ["-", "(", "*"],
+  line_comments: ["--", "REM"],
+  block_comments: [
+    BlockComment { open: "--[[", close: "]]" },
+    BlockComment { open: "(*", close: "*)", nests: true },
+  ],
+}
+
+test "a line comment ends with its line, and its opener may be a word" {
+  expect shown(commented, "- -- if\nif") == "<operator -> <comment -- if>\n<keyword if>"
+  expect shown(commented, "REMARK REM if") == "REMARK <comment REM if>"
+}
+
+test "a block comment spans lines, and nests only if it's said to" {
+  expect shown(commented, "--[[ --[[\n]] if") == "<comment --[[ --[[\n]]> <keyword if>"
+  expect shown(commented, "(* (*\n*) if *) if") == "<comment (* (*\n*) if *)> <keyword if>"
+  expect shown(commented, "(*) if") == "<comment (*) if>"
+}
+
+fn with_strings(strings: [StringForm]) -> Language {
+  Language { name: "L", keywords: ["if"], line_comments: ["#"], strings }
+}
+
+const quoted = StringForm { open: "'", close: "'" }
+
+test "an escaped quotation mark never ends a string" {
+  language = with_strings([quoted])
+  expect shown(language, `'\' if' if`) == `<string '><escape \'><string  if'> <keyword if>`
+  expect shown(language, `'\\' if`) == `<string '><escape \\><string '> <keyword if>`
+
+  doubled = with_strings([StringForm { ..quoted, escape: none, other_escapes: ["''"] }])
+  expect shown(doubled, `'it''s \' if`) == `<string 'it><escape ''><string s \'> <keyword if>`
+  expect shown(doubled, "'' if") == "<string ''> <keyword if>"
+}
+
+test "a string that isn't closed ends with its line, unless that's escaped" {
+  language = with_strings([quoted])
+  expect shown(language, "'#\nif") == "<string '#>\n<keyword if>"
+  expect shown(language, "'\\\nif'") == "<string '><escape \\\n><string if'>"
+}
+
+test "the longest opener decides which string it is" {
+  language = with_strings([
+    quoted,
+    StringForm { open: "'''", close: "'''", is_multiline: true },
+    StringForm { open: "r'", close: "'", escape: none },
+  ])
+
+  expect shown(language, "'''a'\n''' if") == "<string '''a'\n'''> <keyword if>"
+  expect shown(language, `r'\' bar'\''`) == `<string r'\'> bar<string '><escape \'><string '>`
+}
+
+test "a string or a comment that couldn't be told apart or left is refused" {
+  strings = each(
+    List.filled(1, StringForm { ..quoted, escape: '\'' }),
+    List.filled(1, StringForm { ..quoted, other_escapes: ["'"] }),
+    List.filled(1, StringForm { ..quoted, open: "#" }),
+    [quoted, StringForm { ..quoted, is_multiline: true }],
+  )
+
+  expect Coloring(with_strings(strings)) fails :conflict(_, _)
+  expect Coloring(with_strings([StringForm { ..quoted, close: "" }])) fails :empty(_)
+  expect Coloring(with_strings([StringForm { ..quoted, escape: '\n' }])) fails :line_break(_)
+
+  bars = BlockComment { open: "|", close: "|", nests: true }
+  expect Coloring(Language { name: "L", block_comments: [bars] }) fails :conflict(_, _)
 }

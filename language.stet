@@ -19,6 +19,11 @@ pub data Language {
   operators: List<Text> = [],
   punctuation: List<Text> = [],
   numbers: List<NumberForm> = [],
+
+  // What begins a comment that runs to the end of its line.
+  line_comments: List<Text> = [],
+  block_comments: List<BlockComment> = [],
+  strings: List<StringForm> = [],
 }
 
 // Each field lists characters and ranges. A hyphen that's first or last stands for itself.
@@ -51,6 +56,22 @@ pub type Radix = Int where 2 <= it <= 36
 // Where a number may have a point. All but the first allow 1.5, may_lead allows .5, and
 // may_trail 1.
 pub type Point = absent | between_digits | may_lead | may_trail | may_lead_or_trail
+
+pub data BlockComment { open: Text, close: Text, nests: Bool = false }
+
+pub data StringForm {
+  open: Text,
+  close: Text,
+
+  // Escapes whatever character follows it. A raw string has none.
+  escape: Char? = '\\',
+
+  // Escapes that don't need that mark, such as a doubled quotation mark.
+  other_escapes: List<Text> = [],
+
+  // Otherwise a string that isn't closed ends with its line, unless the line break is escaped.
+  is_multiline: Bool = false,
+}
 
 // Why a description was refused. A token is named by its role and its text, as in: the keyword
 // "if".

@@ -5,7 +5,7 @@ import json
 import /language { Language, Problem }
 import /rules/chars { CharSet }
 import /rules/pattern { Pattern, literal }
-import /rules/rule { Action, Rule, Style, Token }
+import /rules/rule { Action, Rank, Rule, Style, Token }
 
 const line_breaks = CharSet.of("\n\r")
 
@@ -63,8 +63,14 @@ pub fn Spelling.code_rules(self, tokens: [Fixed]) -> List<Rule> fails Problem {
   })
 }
 
+// Makes the rules for tokens inside a string or a comment, where words mean nothing.
+pub fn Spelling.text_rules(self, tokens: [Fixed]) -> List<Rule> fails Problem {
+  @distinct(tokens).map(fixed => Rule(fixed.token(), @pattern(fixed.role, fixed.text)))
+}
+
 fn Fixed.token(self) -> Token {
-  Token { label: label(@role, @text), style: @style, rank: :fixed, action: @action }
+  rank = if @action is :leave { Rank.closer } else { Rank.fixed }
+  Token { label: label(@role, @text), style: @style, rank, action: @action }
 }
 
 // A token that's listed twice is harmless, unless it would mean two things.

@@ -1,19 +1,53 @@
 // Builds a language's coloring states from its description.
 
-import /language { Language, Problem }
+import /language { BlockComment, Language, Problem, StringForm }
 import /rules/grammar { Grammar }
-import /rules/rule { Rule, Style, Token }
+import /rules/rule { Action, Rule, Style, Token }
 import /rules/state { State }
 import ./numbers { number_rules }
 import ./spelling { Fixed, Spelling }
+import ./strings { escape_rules, line_end }
+
+// A kind of text that has a state of its own.
+type Region = line_comment | block_comment(BlockComment) | string(StringForm)
+
+// A region is listed when the first rule that enters it is made, and its state has the same index.
+type Builder { language: read Language, spelling: Spelling, regions: List<Region> = [] }
 
 pub fn build(language: Language) -> Grammar fails Problem {
-  spelling = Spelling(language)
-  identifiers =
-    Rule(Token { label: "identifiers", style: :plain, rank: :general }, spelling.identifier())
-  numbers = language.numbers.flat_map(form => number_rules(form, spelling))
-  rules = spelling.code_rules(plain_tokens(language)) + numbers + [identifiers]
-  Grammar(State("main", :plain, rules) catch tangle { fail :tangle(tangle.labels) }, [])
+  var builder = Builder { language, spelling: Spelling(language) }
+  main = ordered("main", :plain, builder.code_rules())
+
+  var inner = List<State>()
+  while builder.regions.get(inner.size) is some(region) {
+    inner.push(builder.state(region, inner.size + 1))
+  }
+
+  Grammar(main, inner)
+}
+
+fn ordered(name: Str, style: Style, rules: [Rule]) -> State fails Problem {
+  State(name, style, rules) catch tangle { fail :tangle(tangle.labels) }
+}
+
+fn Builder.enter(edit self, region: Region) -> Action {
+  @regions.push_unique(region)
+  :enter(@regions.find(region) else panic("it was just listed"))
+}
+
+fn Builder.state(edit self, region: Region, number: Int) -> State fails Problem {
+  match region {
+    :line_comment => ordered("comment{number}", :comment, [line_end()])
+    :block_comment(comment) => ordered("comment{number}", :comment, @comment_rules(comment))
+    :string(form) => ordered("string{number}", :string, @string_rules(form))
+  }
+}
+
+fn Builder.code_rules(edit self) -> List<Rule> fails Problem {
+  tokens = plain_tokens(@language) + @openers()
+  numbers = @language.numbers.flat_map(form => number_rules(form, @spelling))
+  identifiers = Token { label: "identifiers", style: :plain, rank: :general }
+  @spelling.code_rules(tokens) + numbers + [Rule(identifiers, @spelling.identifier())]
 }
 
 // The tokens of code that enter no state.
@@ -28,4 +62,45 @@ fn plain_tokens(language: Language) -> List<Fixed> {
 
 fn all_of(role: Str, style: Style, texts: [Text]) -> List<Fixed> {
   texts.map(text => Fixed { role, text, style })
+}
+
+// The tokens of code that begin a comment or a string.
+fn Builder.openers(edit self) -> List<Fixed> {
+  language = @language
+  var tokens = List<Fixed>()
+  for text in language.line_comments {
+    action = @enter(:line_comment)
+    tokens.push(Fixed { role: "line comment", text, style: :comment, action })
+  }
+
+  for comment in language.block_comments { tokens.push(@comment_opener(comment)) }
+  for form in language.strings {
+    action = @enter(:string(form))
+    tokens.push(Fixed { role: "string opener", text: form.open, style: :string, action })
+  }
+
+  tokens
+}
+
+fn Builder.comment_opener(edit self, comment: BlockComment) -> Fixed {
+  action = @enter(:block_comment(comment))
+  Fixed { role: "comment opener", text: comment.open, style: :comment, action }
+}
+
+fn Builder.comment_rules(edit self, comment: BlockComment) -> List<Rule> fails Problem {
+  var tokens: List<Fixed> = [closer("comment closer", :comment, comment.close)]
+  if comment.nests { tokens.push(@comment_opener(comment)) }
+  @spelling.text_rules(tokens)
+}
+
+fn Builder.string_rules(self, form: StringForm) -> List<Rule> fails Problem {
+  tokens =
+    all_of("escape", :escape, form.other_escapes) + [closer("string closer", :string, form.close)]
+  var rules = @spelling.text_rules(tokens) + escape_rules(form, @spelling)
+  if not form.is_multiline { rules.push(line_end()) }
+  rules
+}
+
+fn closer(role: Str, style: Style, text: Str) -> Fixed {
+  Fixed { role, text, style, action: :leave }
 }

@@ -1,0 +1,32 @@
+// Makes the rules of a string that aren't for one fixed text.
+
+import /language { Problem, StringForm }
+import /rules/chars { CharSet }
+import /rules/pattern { literal }
+import /rules/rule { Rule, Token }
+import ./spelling { Spelling, label }
+
+// Ends a line comment, or a string that wasn't closed.
+pub fn line_end() -> Rule {
+  token = Token { label: "the end of a line", style: :plain, rank: :closer, action: :leave }
+  Rule(token, literal("\n"))
+}
+
+// An escape takes the character after its mark, so no other rule ever sees that character.
+pub fn escape_rules(form: StringForm, spelling: Spelling) -> List<Rule> fails Problem {
+  mark = "{form.escape else return []}"
+  opening = spelling.pattern("escape mark", mark)
+
+  // Such a closer could be read as an escape. A doubled quotation mark goes in other_escapes.
+  if spelling.key(form.close).starts_with(spelling.key(mark)) {
+    fail :conflict(label("escape mark", mark), label("string closer", form.close))
+  }
+
+  // An escaped line break has its own rule, since not every editor can go on to the next line.
+  escape = Token { label: label("escape mark", mark), style: :escape, rank: :general }
+  line_break = Token { ..escape, label: "a line break after {escape.label}" }
+  [
+    Rule(escape, opening + [:one(CharSet.only('\n').complement())]),
+    Rule(line_break, opening + literal("\n")),
+  ]
+}
