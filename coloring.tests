@@ -1,4 +1,4 @@
-import ./language { BlockComment, Identifier, NumberForm, StringForm, non_ascii }
+import ./language { BlockComment, Identifier, NumberForm, Pair, StringForm, non_ascii }
 
 // Writes each colored span as <style text>.
 fn shown(language: Language, text: Str) -> Text {
@@ -110,7 +110,7 @@ test "a form whose parts run together is refused" {
 const commented = Language {
   name: "L",
   keywords: ["if"],
-  operators: ["-", "(", "*"],
+  operators: ["-", "*"],
   line_comments: ["--", "REM"],
   block_comments: [
     BlockComment { open: "--[[", close: "]]" },
@@ -176,4 +176,38 @@ test "a string or a comment that couldn't be told apart or left is refused" {
 
   bars = BlockComment { open: "|", close: "|", nests: true }
   expect Coloring(Language { name: "L", block_comments: [bars] }) fails :conflict(_, _)
+}
+
+fn with_embed(open: Str, close: Str) -> Language {
+  with_strings([StringForm { ..quoted, embeds: [Pair { open, close }], variable_marks: ["$"] }])
+}
+
+test "embedded code is colored as code, and may have strings with code in them" {
+  expect shown(with_embed("<", ">"), "'if<if '><if>'>if' if")
+    == "<string 'if><embedding <><keyword if> <string '>><embedding <><keyword if><embedding >>"
+      + "<string '><embedding >><string if'> <keyword if>"
+}
+
+test "a bracket in embedded code doesn't end it" {
+  expect shown(with_embed(`\(`, ")"), `'\((()[) if)if'`)
+    == `<string '><embedding \(><punctuation (()[)> <keyword if><embedding )><string if'>`
+  expect shown(with_embed(`{{`, `}}`), `'{{{{}} if}}'`)
+    == `<string '><embedding {{><punctuation {{}}> <keyword if><embedding }}><string '>`
+}
+
+test "the end of embedded code wins over a token that's spelled the same way" {
+  expect shown(with_embed("#", "#"), "'#if#' #if")
+    == "<string '><embedding #><keyword if><embedding #><string '> <comment #if>"
+}
+
+test "an escape keeps code from being embedded" {
+  expect shown(with_embed("<", ">"), `'\<if\$x'`)
+    == `<string '><escape \<><string if><escape \$><string x'>`
+}
+
+test "a variable's name doesn't take the end of its string" {
+  identifier = Identifier { rest: `a-z'\` }
+  language = Language { ..with_embed("<", ">"), identifier }
+  expect shown(language, `'$ $if\'$x' if`)
+    == `<string '$ ><embedding $if><escape \'><embedding $x><string '> <keyword if>`
 }

@@ -18,6 +18,10 @@ pub data Language {
   builtins: List<Text> = [],
   operators: List<Text> = [],
   punctuation: List<Text> = [],
+
+  // These are punctuation too. In embedded code they're paired, so that the first } of
+  // "${ {} }" doesn't end it.
+  brackets: List<Pair> = usual_brackets,
   numbers: List<NumberForm> = [],
 
   // What begins a comment that runs to the end of its line.
@@ -25,6 +29,14 @@ pub data Language {
   block_comments: List<BlockComment> = [],
   strings: List<StringForm> = [],
 }
+
+pub data Pair { open: Text, close: Text }
+
+pub const usual_brackets: List<Pair> = [
+  Pair { open: "(", close: ")" },
+  Pair { open: "[", close: "]" },
+  Pair { open: "\{", close: "}" },
+]
 
 // Each field lists characters and ranges. A hyphen that's first or last stands for itself.
 pub data Identifier { first: Text = "A-Za-z_", rest: Text = "A-Za-z0-9_" }
@@ -71,6 +83,12 @@ pub data StringForm {
 
   // Otherwise a string that isn't closed ends with its line, unless the line break is escaped.
   is_multiline: Bool = false,
+
+  // What surrounds code inside the string. That code may span lines, and have strings of its own.
+  embeds: List<Pair> = [],
+
+  // What embeds just the identifier that follows it, as $ does in "$name".
+  variable_marks: List<Text> = [],
 }
 
 // Why a description was refused. A token is named by its role and its text, as in: the keyword

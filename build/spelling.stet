@@ -35,6 +35,12 @@ pub fn Spelling.identifier(self) -> Pattern {
   if @word_rest.is_empty() { [:one(@word_first)] } else { [:one(@word_first), :run(@word_rest)] }
 }
 
+// The same spelling, but for identifiers that have none of these characters.
+pub fn Spelling.without(self, text: Str) -> Spelling {
+  chars = if @ignores_case { CharSet.of(text).in_both_cases() } else { CharSet.of(text) }
+  Spelling { ..self, word_first: @word_first.without(chars), word_rest: @word_rest.without(chars) }
+}
+
 // A token that's always spelled the same way. Its role is a word for messages, such as "keyword".
 pub data Fixed { role: Text, text: Text, style: Style, action: Action = :stay }
 

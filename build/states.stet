@@ -1,22 +1,27 @@
 // Builds a language's coloring states from its description.
 
-import /language { BlockComment, Language, Problem, StringForm }
+import /language { BlockComment, Language, Pair, Problem, StringForm }
 import /rules/grammar { Grammar }
 import /rules/rule { Action, Rule, Style, Token }
 import /rules/state { State }
 import ./numbers { number_rules }
 import ./spelling { Fixed, Spelling }
-import ./strings { escape_rules, line_end }
+import ./strings { escape_rules, line_end, variable_rules }
 
-// A kind of text that has a state of its own.
-type Region = line_comment | block_comment(BlockComment) | string(StringForm)
+// A kind of text that has a state of its own. The last two are code, and hold what ends them.
+type Region =
+  | line_comment
+  | block_comment(BlockComment)
+  | string(StringForm)
+  | embedded(Text)
+  | bracketed(Text)
 
 // A region is listed when the first rule that enters it is made, and its state has the same index.
 type Builder { language: read Language, spelling: Spelling, regions: List<Region> = [] }
 
 pub fn build(language: Language) -> Grammar fails Problem {
   var builder = Builder { language, spelling: Spelling(language) }
-  main = ordered("main", :plain, builder.code_rules())
+  main = ordered("main", :plain, builder.code_rules(none))
 
   var inner = List<State>()
   while builder.regions.get(inner.size) is some(region) {
@@ -40,11 +45,23 @@ fn Builder.state(edit self, region: Region, number: Int) -> State fails Problem 
     :line_comment => ordered("comment{number}", :comment, [line_end()])
     :block_comment(comment) => ordered("comment{number}", :comment, @comment_rules(comment))
     :string(form) => ordered("string{number}", :string, @string_rules(form))
+    :embedded(close) => {
+      rules = @code_rules(closer("end of embedded code", :embedding, close))
+      ordered("embedded{number}", :plain, rules)
+    }
+    :bracketed(close) => {
+      ordered("bracketed{number}", :plain, @code_rules(closer("bracket", :punctuation, close)))
+    }
   }
 }
 
-fn Builder.code_rules(edit self) -> List<Rule> fails Problem {
-  tokens = plain_tokens(@language) + @openers()
+// Code has the same tokens wherever it is, but for the one that ends it.
+fn Builder.code_rules(edit self, end: Fixed?) -> List<Rule> fails Problem {
+  var tokens = plain_tokens(@language) + @openers()
+  if end is some(last) {
+    tokens = @replacing(@replacing(tokens, @counted_brackets(last.text)), [last])
+  }
+
   numbers = @language.numbers.flat_map(form => number_rules(form, @spelling))
   identifiers = Token { label: "identifiers", style: :plain, rank: :general }
   @spelling.code_rules(tokens) + numbers + [Rule(identifiers, @spelling.identifier())]
@@ -58,6 +75,7 @@ fn plain_tokens(language: Language) -> List<Fixed> {
     + all_of("builtin", :builtin, language.builtins)
     + all_of("operator", :operator, language.operators)
     + all_of("punctuation", :punctuation, language.punctuation)
+    + all_of("bracket", :punctuation, language.brackets.flat_map(pair => [pair.open, pair.close]))
 }
 
 fn all_of(role: Str, style: Style, texts: [Text]) -> List<Fixed> {
@@ -82,6 +100,25 @@ fn Builder.openers(edit self) -> List<Fixed> {
   tokens
 }
 
+// A bracket gets a state only where its other half could be taken for the end of the code.
+fn Builder.counted_brackets(edit self, end: Str) -> List<Fixed> {
+  language = @language
+  var tokens = List<Fixed>()
+  for Pair { open, close } in language.brackets {
+    if not @spelling.key(end).starts_with(@spelling.key(close)) { continue }
+    action = @enter(:bracketed(close))
+    tokens.push(Fixed { role: "bracket", text: open, style: :punctuation, action })
+  }
+
+  tokens
+}
+
+// Adds tokens, and drops the old ones that are spelled the same way.
+fn Builder.replacing(self, tokens: [Fixed], added: [Fixed]) -> List<Fixed> {
+  keys = Set.of(added.map(fixed => @spelling.key(fixed.text)))
+  tokens.filter(fixed => not keys.has(@spelling.key(fixed.text))) + added
+}
+
 fn Builder.comment_opener(edit self, comment: BlockComment) -> Fixed {
   action = @enter(:block_comment(comment))
   Fixed { role: "comment opener", text: comment.open, style: :comment, action }
@@ -93,10 +130,16 @@ fn Builder.comment_rules(edit self, comment: BlockComment) -> List<Rule> fails P
   @spelling.text_rules(tokens)
 }
 
-fn Builder.string_rules(self, form: StringForm) -> List<Rule> fails Problem {
-  tokens =
-    all_of("escape", :escape, form.other_escapes) + [closer("string closer", :string, form.close)]
-  var rules = @spelling.text_rules(tokens) + escape_rules(form, @spelling)
+fn Builder.string_rules(edit self, form: StringForm) -> List<Rule> fails Problem {
+  var tokens = all_of("escape", :escape, form.other_escapes)
+  for Pair { open, close } in form.embeds {
+    action = @enter(:embedded(close))
+    tokens.push(Fixed { role: "start of embedded code", text: open, style: :embedding, action })
+  }
+
+  tokens.push(closer("string closer", :string, form.close))
+  var rules = @spelling.text_rules(tokens)
+  rules += variable_rules(form, @spelling) + escape_rules(form, @spelling)
   if not form.is_multiline { rules.push(line_end()) }
   rules
 }

@@ -30,3 +30,20 @@ pub fn escape_rules(form: StringForm, spelling: Spelling) -> List<Rule> fails Pr
     Rule(line_break, opening + literal("\n")),
   ]
 }
+
+// A variable's name stops at the string's closer or an escape, even if an identifier wouldn't.
+pub fn variable_rules(form: StringForm, spelling: Spelling) -> List<Rule> fails Problem {
+  var stops = form.close.chars.list().first_items(1).map(c => "{c}")
+  if form.escape is some(mark) { stops.push("{mark}") }
+
+  names = spelling.without(stops.join(""))
+  form.variable_marks.map(mark => {
+    name = label("variable mark", mark)
+    if names.word_first.is_empty() {
+      fail Problem.empty("the set of names that may follow {name}")
+    }
+
+    token = Token { label: name, style: :embedding, rank: :specific }
+    Rule(token, spelling.pattern("variable mark", mark) + names.identifier())
+  })
+}
