@@ -1,0 +1,41 @@
+// Tries made-up languages against the plain scanner, and against the harms that must never happen.
+
+import random { Rng }
+import /coloring { Coloring, Style }
+import /language { Language }
+import ./samples { sample_language, sample_text }
+import ./scanner { is_identifier, scan }
+
+// Only a description that contradicts itself may be refused. In particular, none is too tangled.
+fn accepted_language(edit rng: Rng) -> (Language, Coloring) {
+  loop {
+    language = sample_language(edit rng)
+    return (language, Coloring(language) catch :conflict(_, _) { continue })
+  }
+}
+
+fn styles(coloring: Coloring, text: Str) -> List<Style> {
+  coloring.preview(text).flat_map(span => List.filled(span.text.char_count(), span.style))
+}
+
+test "the first rule to match colors a text as the longest token does" (seed: u64) {
+  var rng = random.new(seed)
+  (language, coloring) = accepted_language(edit rng)
+  for _ in 0..20 {
+    text = sample_text(edit rng, language)
+    expect styles(coloring, text) == scan(language, text)
+  }
+}
+
+test "no part of a longer identifier is colored as a keyword" (seed: u64) {
+  var rng = random.new(seed)
+  (language, coloring) = accepted_language(edit rng)
+  keywords = language.keywords.map(keyword => keyword.lower_ascii())
+  for keyword in language.keywords {
+    for word in [keyword + "e", keyword + "1", "a" + keyword, "a1" + keyword, keyword + keyword] {
+      if is_identifier(language, word) and not keywords.has(word.lower_ascii()) {
+        expect not styles(coloring, word).has(:keyword)
+      }
+    }
+  }
+}

@@ -1,0 +1,114 @@
+// Makes up languages and texts. They have few characters, so their tokens overlap in every way.
+
+import random { Rng }
+import /language { BlockComment, Identifier, Language, NumberForm, Pair, Point, StringForm }
+
+const identifiers: List<Identifier> = [
+  Identifier {},
+  Identifier { first: "a-z", rest: "a-z" },
+  Identifier { first: "a-zé", rest: "a-z0-9é'-" },
+  Identifier { first: "a-z0-9+-", rest: "a-z0-9.+-" },
+  Identifier { first: "a$", rest: "e1\\\\" },
+]
+
+const word_chars = "aaeeX1é-# "
+const symbol_chars = `+-*<>.#$/|^~e'"\]}`
+const text_chars = "aeExX019fé_ \n\n()[]\{}😀{symbol_chars}"
+
+// Some of these contradict themselves, and should be refused.
+pub fn sample_language(edit rng: Rng) -> Language {
+  Language {
+    name: "Sample",
+    identifier: pick(edit rng, identifiers),
+    ignores_case: rng.chance(0.25),
+    keywords: tokens(edit rng, word_chars, 3),
+    types: tokens(edit rng, word_chars, 1),
+    constants: tokens(edit rng, word_chars, 1),
+    builtins: tokens(edit rng, word_chars, 1),
+    operators: tokens(edit rng, symbol_chars, 4),
+    punctuation: tokens(edit rng, symbol_chars, 1),
+    numbers: List.filled_by(rng.below(4), _ => number_form(edit rng)),
+    line_comments: tokens(edit rng, symbol_chars, 1),
+    block_comments: List.filled_by(rng.below(2), _ => block_comment(edit rng)),
+    strings: List.filled_by(rng.below(3), _ => string_form(edit rng)),
+  }
+}
+
+fn number_form(edit rng: Rng) -> NumberForm {
+  prefix = pick(edit rng, ["", "", "0", "0x", "$", "#e"])
+  radix = pick(edit rng, [2, 10, 10, 16])
+  suffixes = pick(edit rng, [List<Text>(), [], ["x"], ["x", "x1", "é"], ["#", "-x"]])
+  NumberForm {
+    is_signed: rng.chance(0.25),
+    prefix,
+    radix,
+    separators: pick(edit rng, ["", "", "_", "'"]),
+    point: pick(edit rng, Point.all),
+    exponent: pick(edit rng, ["", if radix == 16 { "^" } else { "e" }]),
+    suffixes,
+    needs_suffix: not suffixes.is_empty() and rng.chance(0.3),
+  }
+}
+
+fn block_comment(edit rng: Rng) -> BlockComment {
+  Pair { open, close } = pair(edit rng)
+  BlockComment { open, close, nests: rng.chance(0.5) }
+}
+
+fn string_form(edit rng: Rng) -> StringForm {
+  Pair { open, close } = pair(edit rng)
+  StringForm {
+    open,
+    close,
+    escape: if rng.chance(0.75) { pick(edit rng, ['\\', '\\', '^', 'x']) } else { none },
+    other_escapes: if rng.chance(0.3) {
+      [close.repeat(2)]
+    } else {
+      tokens(edit rng, symbol_chars, 1)
+    },
+    is_multiline: rng.chance(0.5),
+    embeds: List.filled_by(rng.below(3), _ => pair(edit rng)),
+    variable_marks: tokens(edit rng, symbol_chars, 1),
+  }
+}
+
+fn pair(edit rng: Rng) -> Pair {
+  Pair { open: token(edit rng, symbol_chars), close: token(edit rng, "{symbol_chars}})a") }
+}
+
+fn tokens(edit rng: Rng, chars: Str, most: Int) -> List<Text> {
+  List.filled_by(rng.below(most + 1), _ => token(edit rng, chars))
+}
+
+fn token(edit rng: Rng, chars: Str) -> Text {
+  List.filled_by(1 + rng.below(3), _ => "{pick(edit rng, chars.char_list())}").join("")
+}
+
+// Runs together a language's own tokens, pieces of numbers and stray characters.
+pub fn sample_text(edit rng: Rng, language: Language) -> Text {
+  var pieces = language.keywords + language.types + language.constants + language.builtins
+  pieces += language.operators + language.punctuation + language.line_comments
+  pieces += ["0", "1", "1.", ".1", "1e1", "e-1", "\n"]
+  for form in language.numbers {
+    pieces += ["{form.prefix}1{form.separators}"] + form.suffixes
+  }
+
+  for comment in language.block_comments { pieces += [comment.open, comment.close, comment.close] }
+  for form in language.strings {
+    pieces += [form.open, form.open, form.close] + form.other_escapes + form.variable_marks
+    pieces += form.embeds.flat_map(embed => [embed.open, form.open + embed.open, embed.close])
+    if form.escape is some(mark) { pieces += ["{mark}", "{mark}{form.close}", "{mark}\n"] }
+  }
+
+  List
+    .filled_by(rng.below(30), _ => {
+      if rng.chance(0.7) {
+        pick(edit rng, pieces)
+      } else {
+        "{pick(edit rng, text_chars.char_list())}"
+      }
+    })
+    .join("")
+}
+
+fn pick<T: Copy>(edit rng: Rng, choices: [T]) -> T { choices[rng.below(choices.size)] }

@@ -1,0 +1,207 @@
+// A plain longest-match scanner, written from what a description means. It has no rules and no
+// order: at each place it tries every token at every length. It calls nothing of the package's.
+
+import /language { BlockComment, Language, NumberForm, StringForm }
+import /rules/rule { Style }
+
+type Inside =
+  | top
+  | code(Text, Style)  // Holds the token that ends the code, and its style.
+  | line_comment
+  | comment(BlockComment)
+  | string(StringForm)
+
+type Effect = nothing | push(Inside) | pop
+
+data Reading { style: Style, effect: Effect = :nothing }
+
+// Returns the style of each character.
+pub fn scan(language: Language, text: Str) -> List<Style> {
+  chars = text.char_list()
+  var styles = List<Style>(), stack: List<Inside> = [:top]
+  while styles.size < chars.size {
+    (length, reading) = longest(language, stack[stack.size - 1], chars[styles.size..])
+    styles.grow_by(length, reading.style)
+    match reading.effect {
+      :nothing => {}
+      :push(inside) => stack.push(inside)
+      :pop => _ = stack.pop()
+    }
+  }
+
+  styles
+}
+
+fn longest(language: Language, inside: Inside, rest: [Char]) -> (Int, Reading) {
+  for length in reverse 1..=rest.size {
+    token = rest[..length].map(c => "{c}").join("")
+    reading = match inside {
+      :top | :code(_, _) => in_code(language, inside, token, rest.get(length))
+      :line_comment => if token == "\n" { Reading { style: :plain, effect: :pop } } else { none }
+      :comment(comment) => in_comment(language, comment, token)
+      :string(form) => in_string(language, form, token)
+    }
+
+    if reading is some(found) { return (length, found) }
+  }
+
+  style: Style = match inside {
+    :top | :code(_, _) => :plain
+    :line_comment | :comment(_) => :comment
+    :string(_) => :string
+  }
+
+  (1, Reading { style })
+}
+
+fn in_code(language: Language, inside: Inside, token: Str, next: Char?) -> Reading? {
+  if fixed_in_code(language, inside, token) is some(reading) {
+    is_cut = next is some(c) and is_listed(language, language.identifier.rest, c)
+    if not (is_cut and ends_in_word(language, token, reading.style)) { return reading }
+  }
+
+  if language.numbers.any(form => is_number(language, form, token)) {
+    return Reading { style: :number }
+  }
+
+  if is_identifier(language, token) { Reading { style: :plain } } else { none }
+}
+
+fn fixed_in_code(language: Language, inside: Inside, token: Str) -> Reading? {
+  if inside is :code(end, style) and same(language, token, end) {
+    return Reading { style, effect: :pop }
+  }
+
+  for pair in language.brackets {
+    if token == pair.open and inside is :code(end, _) and end.starts_with(pair.close) {
+      return Reading { style: :punctuation, effect: :push(:code(pair.close, :punctuation)) }
+    }
+
+    if token == pair.open or token == pair.close { return Reading { style: :punctuation } }
+  }
+
+  if is_among(language, token, language.keywords) { return Reading { style: :keyword } }
+  if is_among(language, token, language.types) { return Reading { style: :type_name } }
+  if is_among(language, token, language.constants) { return Reading { style: :constant } }
+  if is_among(language, token, language.builtins) { return Reading { style: :builtin } }
+  if is_among(language, token, language.operators) { return Reading { style: :operator } }
+  if is_among(language, token, language.punctuation) { return Reading { style: :punctuation } }
+  if is_among(language, token, language.line_comments) {
+    return Reading { style: :comment, effect: :push(:line_comment) }
+  }
+
+  if language.block_comments.first_where(c => same(language, token, c.open)) is some(comment) {
+    return Reading { style: :comment, effect: :push(:comment(comment)) }
+  }
+
+  form = try language.strings.first_where(s => same(language, token, s.open))
+  Reading { style: :string, effect: :push(:string(form)) }
+}
+
+fn in_comment(language: Language, comment: BlockComment, token: Str) -> Reading? {
+  if same(language, token, comment.close) { return Reading { style: :comment, effect: :pop } }
+  if not (comment.nests and same(language, token, comment.open)) { return none }
+  Reading { style: :comment, effect: :push(:comment(comment)) }
+}
+
+fn in_string(language: Language, form: StringForm, token: Str) -> Reading? {
+  if same(language, token, form.close) { return Reading { style: :string, effect: :pop } }
+  if token == "\n" and not form.is_multiline { return Reading { style: :plain, effect: :pop } }
+  if is_among(language, token, form.other_escapes) { return Reading { style: :escape } }
+  if form.embeds.first_where(pair => same(language, token, pair.open)) is some(pair) {
+    return Reading { style: :embedding, effect: :push(:code(pair.close, :embedding)) }
+  }
+
+  escape = form.escape.map(c => "{c}")
+  stops: List<Text> = ["{form.close.char_list()[0]}", escape else ""]
+  for mark in form.variable_marks {
+    name = after(language, token, mark) else continue
+    if is_identifier(language, name) and not name.chars.any(c => is_among(language, "{c}", stops)) {
+      return Reading { style: :embedding }
+    }
+  }
+
+  escaped = try after(language, token, try escape)
+  if escaped.char_count() == 1 { Reading { style: :escape } } else { none }
+}
+
+fn is_number(language: Language, form: NumberForm, token: Str) -> Bool {
+  endings = if form.needs_suffix { form.suffixes } else { form.suffixes + [""] }
+  endings.any(suffix => {
+    if not same(language, token.last_bytes(suffix.size), suffix) { return false }
+
+    signed = token.first_bytes(token.size - suffix.size).lower_ascii()
+    unsigned = if form.is_signed { without_sign(signed) } else { signed[..] }
+    unsigned.strip_prefix(form.prefix) is some(digits) and is_magnitude(form, digits)
+  })
+}
+
+fn is_magnitude(form: NumberForm, text: Str) -> Bool {
+  (mantissa, exponent) = if form.exponent == "" {
+    (text, none)
+  } else {
+    text.cut_text(form.exponent)
+  }
+
+  if exponent is some(power) and not is_digits(form, without_sign(power), 10) { return false }
+
+  (whole, after_point) = mantissa.cut('.')
+  first_digit = mantissa.trim_prefix(".").get(0) else return false
+  if form.prefix == "" and not first_digit.is_digit() { return false }
+
+  fraction = after_point else return is_digits(form, whole, form.radix)
+  match (is_digits(form, whole, form.radix), is_digits(form, fraction, form.radix)) {
+    (true, true) => form.point is not :absent
+    (true, false) => fraction == "" and form.point is :may_trail | :may_lead_or_trail
+    (false, true) => whole == "" and form.point is :may_lead | :may_lead_or_trail
+    (false, false) => false
+  }
+}
+
+fn is_digits(form: NumberForm, text: Str, radix: Int) -> Bool {
+  text.chars.first()?.to_digit(radix) is not none
+    and text.chars.all(c => c.to_digit(radix) is not none or form.separators.chars.has(c))
+}
+
+fn without_sign(text: Str) -> Str { text.strip_prefix("+") else text.trim_prefix("-") }
+
+fn ends_in_word(language: Language, token: Str, style: Style) -> Bool {
+  (whole, after_space) = token.cut_last(' ')
+  word = after_space else whole
+  last = word.chars.last() else return false
+  is_keyword = style is :keyword | :type_name | :constant | :builtin
+  is_identifier(language, word)
+    or (is_keyword and is_listed(language, language.identifier.rest, last))
+}
+
+pub fn is_identifier(language: Language, text: Str) -> Bool {
+  chars = text.char_list()
+  chars.first() is some(first)
+    and is_listed(language, language.identifier.first, first)
+    and chars[1..].all(c => is_listed(language, language.identifier.rest, c))
+}
+
+fn is_listed(language: Language, ranges: Str, c: Char) -> Bool {
+  cases = if language.ignores_case { [c.lower_ascii(), c.upper_ascii()] } else { [c, c] }
+  cases.any(one => in_ranges(ranges.char_list(), one))
+}
+
+fn in_ranges(ranges: [Char], c: Char) -> Bool {
+  match ranges {
+    [] => false
+    [first, '-', last, ..] => first <= c <= last or in_ranges(ranges[3..], c)
+    [first, ..] => first == c or in_ranges(ranges[1..], c)
+  }
+}
+
+fn after(language: Language, token: Str, start: Str) -> Str? {
+  if same(language, token.first_bytes(start.size), start) { token[start.size..] } else { none }
+}
+
+fn is_among(language: Language, token: Str, texts: [Text]) -> Bool {
+  texts.any(text => same(language, token, text))
+}
+
+fn same(language: Language, a: Str, b: Str) -> Bool {
+  if language.ignores_case { a.equals_no_case_ascii(b) } else { a == b }
+}
