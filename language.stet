@@ -99,7 +99,6 @@ pub type Problem =
   | empty(Text)
   | line_break(Text)
   | conflict(Text, Text)
-  | tangle(List<Text>)
 
 Problem is Shown {
   fn text(self) -> Text {
@@ -110,7 +109,6 @@ Problem is Shown {
       :empty(token) => "{token} can't be empty"
       :line_break(token) => "{token} can't have a line break, since editors read a line at a time"
       :conflict(first, second) => "{first} can't be told from {second}"
-      :tangle(tokens) => "no order of rules tells these apart: {tokens.join(", ")}"
     }
   }
 }

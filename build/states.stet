@@ -21,7 +21,7 @@ type Builder { language: read Language, spelling: Spelling, regions: List<Region
 
 pub fn build(language: Language) -> Grammar fails Problem {
   var builder = Builder { language, spelling: Spelling(language) }
-  main = ordered("main", :plain, builder.code_rules(none))
+  main = State("main", :plain, builder.code_rules(none))
 
   var inner = List<State>()
   while builder.regions.get(inner.size) is some(region) {
@@ -31,10 +31,6 @@ pub fn build(language: Language) -> Grammar fails Problem {
   Grammar(main, inner)
 }
 
-fn ordered(name: Str, style: Style, rules: [Rule]) -> State fails Problem {
-  State(name, style, rules) catch tangle { fail :tangle(tangle.labels) }
-}
-
 fn Builder.enter(edit self, region: Region) -> Action {
   @regions.push_unique(region)
   :enter(@regions.find(region) else panic("it was just listed"))
@@ -42,15 +38,15 @@ fn Builder.enter(edit self, region: Region) -> Action {
 
 fn Builder.state(edit self, region: Region, number: Int) -> State fails Problem {
   match region {
-    :line_comment => ordered("comment{number}", :comment, [line_end()])
-    :block_comment(comment) => ordered("comment{number}", :comment, @comment_rules(comment))
-    :string(form) => ordered("string{number}", :string, @string_rules(form))
+    :line_comment => State("comment{number}", :comment, [line_end()])
+    :block_comment(comment) => State("comment{number}", :comment, @comment_rules(comment))
+    :string(form) => State("string{number}", :string, @string_rules(form))
     :embedded(close) => {
       rules = @code_rules(closer("end of embedded code", :embedding, close))
-      ordered("embedded{number}", :plain, rules)
+      State("embedded{number}", :plain, rules)
     }
     :bracketed(close) => {
-      ordered("bracketed{number}", :plain, @code_rules(closer("bracket", :punctuation, close)))
+      State("bracketed{number}", :plain, @code_rules(closer("bracket", :punctuation, close)))
     }
   }
 }

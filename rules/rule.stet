@@ -28,6 +28,11 @@ pub type Rank = closer | fixed | specific | general
 // The label names the token for messages, as in: the keyword "if".
 pub data Token { label: Text, style: Style, rank: Rank, action: Action = :stay }
 
+// Whether only their labels differ.
+pub fn Token.is_like(self, other: Token) -> Bool {
+  @style == other.style and @rank == other.rank and @action == other.action
+}
+
 pub type Rule {
   pub readonly token: Token,
   pub readonly pattern: Pattern,
@@ -44,3 +49,6 @@ pub fn Rule.new(
 }
 
 pub fn Rule.outranks(self, other: Rule) -> Bool { Int(@token.rank) < Int(other.token.rank) }
+
+// Whether narrower rules may be put in its place.
+pub fn Rule.is_divisible(self) -> Bool { @token.action is :stay and @matcher.boundary.is_empty() }

@@ -2,7 +2,7 @@
 
 import ./order { is_ordered, may_precede }
 import ./rule { Rule, Style }
-import ./untangle { Tangle, untangle }
+import ./untangle { untangle }
 
 // Text that no rule matches gets the state's own style, one character at a time.
 pub type State {
@@ -12,7 +12,7 @@ pub type State {
 }
   claim is_ordered(@rules)
 
-pub fn State.new(name: Str, style: Style, rules: [Rule]) -> State fails Tangle {
+pub fn State.new(name: Str, style: Style, rules: [Rule]) -> State {
   State { name, style, rules: untangle(rules) }
 }
 

@@ -1,4 +1,5 @@
-import ./pattern { literal }
+import ./chars { CharSet }
+import ./pattern { Pattern, literal }
 import ./rule { Rank, Token }
 
 const digits = CharSet.range('0', '9')
@@ -19,21 +20,30 @@ fn first_match(rules: [Rule], text: Str) -> Text {
   "nothing"
 }
 
-test "a word gets a boundary, and identifiers stay whole" {
+test "rules that can be ordered stay whole" {
   name = rule("name", :general, [:one(letters), :run(letters)])
-  keyword = rule("keyword", :fixed, literal("if"))
-  expect untangle([name, keyword]) == [Rule(keyword.token, keyword.pattern, letters), name]
+  keyword = Rule(Token { label: "keyword", style: :keyword, rank: :fixed }, literal("if"), letters)
+  expect untangle([name, keyword]) == [keyword, name]
 }
 
-test "two forms that can each be the longer are divided" {
+test "a rule that enters a state stays whole, between the shorter parts and the longer" {
+  token = Token { label: "opener", style: :string, rank: :fixed, action: :enter(0) }
+  opener = Rule(token, literal("12"))
+  rules = untangle([opener, rule("number", :specific, [:one(digits), :run(digits)])])
+  expect rules.has(opener)
+  expect ["1", "12", "123", "13"].map(text => first_match(rules, text))
+    == ["number 1", "opener 2", "number 3", "number 2"]
+}
+
+test "two forms that can each be the longer become one rule" {
   whole: Pattern = [:one(digits), :run(digits)]
   rules = untangle([
     rule("fraction", :specific, whole + [:optional([literal(".") + whole])]),
     rule("exponent", :specific, whole + [:optional([literal("e") + whole])]),
   ])
 
-  expect first_match(rules, "1.5") == "fraction 3"
-  expect first_match(rules, "1e5") == "exponent 3"
+  expect rules.size == 1
+  expect first_match(rules, each("1.5", "1e5", "1.5e5")) == "fraction 3"
 }
 
 test "a number gives way to an identifier only where that's longer" {

@@ -6,7 +6,7 @@ import /language { Language }
 import ./samples { sample_language, sample_text }
 import ./scanner { is_identifier, scan }
 
-// Only a description that contradicts itself may be refused. In particular, none is too tangled.
+// Only a description that contradicts itself may be refused.
 fn accepted_language(edit rng: Rng) -> (Language, Coloring) {
   loop {
     language = sample_language(edit rng)
