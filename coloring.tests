@@ -203,6 +203,7 @@ test "the end of embedded code wins over a token that's spelled the same way" {
 test "an escape keeps code from being embedded" {
   expect shown(with_embed("<", ">"), `'\<if\$x'`)
     == `<string '><escape \<><string if><escape \$><string x'>`
+  expect Coloring(with_embed(`\`, ">")) fails :conflict(_, _)
 }
 
 test "a variable's name doesn't take the end of its string" {

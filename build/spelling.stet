@@ -5,7 +5,7 @@ import json
 import /language { Language, Problem }
 import /rules/chars { CharSet }
 import /rules/pattern { Pattern, literal }
-import /rules/rule { Action, Rank, Rule, Style, Token }
+import /rules/rule { Action, Rank, Rule, Style, Token, has_exit }
 
 const line_breaks = CharSet.of("\n\r")
 
@@ -63,14 +63,24 @@ pub fn Spelling.key(self, text: Str) -> Text {
 
 // Makes the rules for tokens that appear among identifiers.
 pub fn Spelling.code_rules(self, tokens: [Fixed]) -> List<Rule> fails Problem {
-  @distinct(tokens).map(fixed => {
+  claim if succeeds and tokens.any(fixed => fixed.action is :leave) { has_exit(result) }
+
+  kept = @distinct(tokens)
+  var rules = List<Rule>()
+  for at, fixed in kept {
+    invariant if kept[..at].any(done => done.action is :leave) { has_exit(rules) }
+
     boundary = if @ends_in_word(fixed) { @word_rest } else { CharSet.empty() }
-    Rule(fixed.token(), @pattern(fixed.role, fixed.text), boundary)
-  })
+    rules.push(Rule(fixed.token(), @pattern(fixed.role, fixed.text), boundary))
+  }
+
+  rules
 }
 
 // Makes the rules for tokens inside a string or a comment, where words mean nothing.
 pub fn Spelling.text_rules(self, tokens: [Fixed]) -> List<Rule> fails Problem {
+  claim if succeeds and tokens.any(fixed => fixed.action is :leave) { has_exit(result) }
+
   @distinct(tokens).map(fixed => Rule(fixed.token(), @pattern(fixed.role, fixed.text)))
 }
 
@@ -81,6 +91,10 @@ fn Fixed.token(self) -> Token {
 
 // A token that's listed twice is harmless, unless it would mean two things.
 fn Spelling.distinct(self, tokens: [Fixed]) -> List<Fixed> fails Problem {
+  claim if succeeds {
+    every fixed in tokens { result.any(kept => kept.action == fixed.action) }
+  }
+
   var seen = Map<Text, Fixed>()
   for fixed in tokens {
     first = seen.get_or_insert(@key(fixed.text), fixed)

@@ -2,7 +2,7 @@
 
 import /language { BlockComment, Language, Pair, Problem, StringForm }
 import /rules/grammar { Grammar }
-import /rules/rule { Action, Rule, Style, Token }
+import /rules/rule { Action, Rule, Style, Token, has_exit }
 import /rules/state { State }
 import ./numbers { number_rules }
 import ./spelling { Fixed, Spelling }
@@ -25,6 +25,8 @@ pub fn build(language: Language) -> Grammar fails Problem {
 
   var inner = List<State>()
   while builder.regions.get(inner.size) is some(region) {
+    invariant every state in inner { state.can_be_left() }
+
     inner.push(builder.state(region, inner.size + 1))
   }
 
@@ -37,6 +39,8 @@ fn Builder.enter(edit self, region: Region) -> Action {
 }
 
 fn Builder.state(edit self, region: Region, number: Int) -> State fails Problem {
+  claim if succeeds { result.can_be_left() }
+
   match region {
     :line_comment => State("comment{number}", :comment, [line_end()])
     :block_comment(comment) => State("comment{number}", :comment, @comment_rules(comment))
@@ -53,6 +57,8 @@ fn Builder.state(edit self, region: Region, number: Int) -> State fails Problem 
 
 // Code has the same tokens wherever it is, but for the one that ends it.
 fn Builder.code_rules(edit self, end: Fixed?) -> List<Rule> fails Problem {
+  claim if succeeds and end?.action is some(:leave) { has_exit(result) }
+
   var tokens = plain_tokens(@language) + @openers()
   if end is some(last) {
     tokens = @replacing(@replacing(tokens, @counted_brackets(last.text)), [last])
@@ -121,12 +127,16 @@ fn Builder.comment_opener(edit self, comment: BlockComment) -> Fixed {
 }
 
 fn Builder.comment_rules(edit self, comment: BlockComment) -> List<Rule> fails Problem {
+  claim if succeeds { has_exit(result) }
+
   var tokens: List<Fixed> = [closer("comment closer", :comment, comment.close)]
   if comment.nests { tokens.push(@comment_opener(comment)) }
   @spelling.text_rules(tokens)
 }
 
 fn Builder.string_rules(edit self, form: StringForm) -> List<Rule> fails Problem {
+  claim if succeeds { has_exit(result) }
+
   var tokens = all_of("escape", :escape, form.other_escapes)
   for Pair { open, close } in form.embeds {
     action = @enter(:embedded(close))

@@ -22,6 +22,11 @@ pub fn escape_rules(form: StringForm, spelling: Spelling) -> List<Rule> fails Pr
     fail :conflict(label("escape mark", mark), label("string closer", form.close))
   }
 
+  // An escape would always be longer, so such code could never begin.
+  if form.embeds.any(embed => spelling.key(embed.open) == spelling.key(mark)) {
+    fail :conflict(label("escape mark", mark), label("start of embedded code", mark))
+  }
+
   // An escaped line break has its own rule, since not every editor can go on to the next line.
   escape = Token { label: label("escape mark", mark), style: :escape, rank: :general }
   line_break = Token { ..escape, label: "a line break after {escape.label}" }

@@ -5,8 +5,13 @@ import ./state { State }
 
 // An editor begins in main. A rule that enters a state names one of the inner ones.
 pub type Grammar { pub readonly main: State, pub readonly inner: List<State> }
+  claim every state in @inner { state.can_be_left() }
 
-pub fn Grammar.new(take main: State, take inner: List<State>) -> Grammar { Grammar { main, inner } }
+pub fn Grammar.new(take main: State, take inner: List<State>) -> Grammar {
+  proved require every state in inner { state.can_be_left() }
+
+  Grammar { main, inner }
+}
 
 pub data Span { text: Text, style: Style }
 

@@ -137,11 +137,28 @@ pub fn Matcher.next_edge(self, node: Int, code: Int) -> Int {
 
 // Returns the length of the longest match at the start of a text.
 pub fn Matcher.longest_match(self, text: [Char]) -> Size? {
+  claim if result is some(length) { @matches(text, length) }
+  claim every length in 0..=text.size {
+    if @matches(text, length) { result is some(longest) and length <= longest }
+  }
+
   var node = start, longest: Size? = none
   for at, c in text {
+    invariant node == @node_after(text, at)
+    invariant if longest is some(length) { @matches(text, length) }
+    invariant every length in 0..at {
+      if @matches(text, length) { longest is some(best) and length <= best }
+    }
+
     if @can_end(node, Int(c)) { longest = at }
     node = @step(node, Int(c))
-    if node == stuck { return longest }
+    if node == stuck {
+      prove every length in at + 1..=text.size { @node_after(text, length) == stuck } by {
+        stays_stuck(self, text, at + 1, length)
+      }
+
+      return longest
+    }
   }
 
   if @can_end(node, end_of_text) { text.size } else { longest }
@@ -162,4 +179,12 @@ pub spec fn Matcher.node_after(self, text: [Char], length: Int) -> Int {
 
 pub spec fn code_at(text: [Char], at: Int) -> Int {
   if 0 <= at < text.size { Int(text[at]) } else { end_of_text }
+}
+
+proof fn stays_stuck(matcher: Matcher, text: [Char], since: Int, length: Int) {
+  require 0 <= since <= length and matcher.node_after(text, since) == stuck
+
+  claim matcher.node_after(text, length) == stuck
+
+  if length > since { stays_stuck(matcher, text, since, length - 1) }
 }

@@ -50,5 +50,9 @@ pub fn Rule.new(
 
 pub fn Rule.outranks(self, other: Rule) -> Bool { Int(@token.rank) < Int(other.token.rank) }
 
+pub fn Rule.leaves(self) -> Bool { @token.action is :leave }
+
+pub fn has_exit(rules: [Rule]) -> Bool { rules.any(rule => rule.leaves()) }
+
 // Whether narrower rules may be put in its place.
 pub fn Rule.is_divisible(self) -> Bool { @token.action is :stay and @matcher.boundary.is_empty() }

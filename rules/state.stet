@@ -1,7 +1,7 @@
 // A coloring state: the rules that an editor tries while it's in code, a string or a comment.
 
 import ./order { is_ordered, may_precede }
-import ./rule { Rule, Style }
+import ./rule { Rule, Style, has_exit }
 import ./untangle { untangle }
 
 // Text that no rule matches gets the state's own style, one character at a time.
@@ -13,13 +13,33 @@ pub type State {
   claim is_ordered(@rules)
 
 pub fn State.new(name: Str, style: Style, rules: [Rule]) -> State {
+  claim if has_exit(rules) { result.can_be_left() }
+
   State { name, style, rules: untangle(rules) }
 }
+
+pub fn State.can_be_left(self) -> Bool { has_exit(@rules) }
 
 pub data Match { rule: Size, length: Size }
 
 // Does what an editor does: it takes the first rule that matches, and never looks at the others.
 pub fn State.first_match(self, text: [Char]) -> Match? {
+  claim if result is some(found) {
+    found.rule < @rules.size and @rules[found.rule].matcher.matches(text, found.length)
+  }
+
+  // Yet it finds what a scanner would: no rule has a longer match, or a better rank for one as
+  // long.
+  claim every rule in @rules {
+    every length in 0..=text.size {
+      if rule.matcher.matches(text, length) {
+        result is some(found)
+          and length <= found.length
+          and not (length == found.length and rule.outranks(@rules[found.rule]))
+      }
+    }
+  }
+
   for index, rule in @rules {
     if rule.matcher.longest_match(text) is some(length) { return Match { rule: index, length } }
   }

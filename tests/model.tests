@@ -39,3 +39,36 @@ test "no part of a longer identifier is colored as a keyword" (seed: u64) {
     }
   }
 }
+
+// A tab is in no token, so its style shows which state the text before it ended in.
+fn style_after(coloring: Coloring, text: Str) -> Style? { styles(coloring, "{text}\t").last() }
+
+test "a string is ended by its closer, but not by one that's escaped" (seed: u64) {
+  var rng = random.new(seed)
+  (language, coloring) = accepted_language(edit rng)
+  for form in language.strings {
+    expect style_after(coloring, form.open) == :string
+    expect style_after(coloring, "{form.open}\t{form.close}") == :plain
+
+    mark = form.escape else continue
+    escaped = styles(coloring, "{form.open}\t{mark}{form.close}")[form.open.size + 2]
+    expect escaped is :escape | :embedding
+  }
+}
+
+test "comments and embedded code can be left too" (seed: u64) {
+  var rng = random.new(seed)
+  (language, coloring) = accepted_language(edit rng)
+  for open in language.line_comments { expect style_after(coloring, "{open}\t\n") == :plain }
+  for comment in language.block_comments {
+    expect style_after(coloring, comment.open) == :comment
+    expect style_after(coloring, "{comment.open}\t{comment.close}") == :plain
+  }
+
+  for form in language.strings {
+    for embed in form.embeds {
+      expect style_after(coloring, "{form.open}\t{embed.open}") == :plain
+      expect style_after(coloring, "{form.open}\t{embed.open}\t{embed.close}") == :string
+    }
+  }
+}
