@@ -1,0 +1,42 @@
+import /rules/pattern { literal }
+
+const plain = Dialect {}
+const digits = CharSet.range('0', '9')
+
+fn spelled(pattern: Pattern) -> Text { plain.spell([pattern], CharSet.empty()) }
+
+fn set_of(ranges: Str) -> Text {
+  spelled([:one(CharSet.parse(ranges) else panic("it's valid"))])
+}
+
+test "a literal's special characters are escaped" {
+  expect spelled(literal(`a.*\<`)) == `a\.\*\\<`
+  expect spelled(literal("\té\n")) == `[\x09][\x{000000e9}]\n`
+  expect spelled(literal("a1", ignores_case: true)) == "[Aa]1"
+}
+
+test set_of {
+  "a-z_01"                        => "[01_a-z]"
+  `]^/-`                          => `[\x2d\x2f\x5d\x5e]`
+  "!-\u{10ffff}"                  => `[^\x00- ]`
+  "!-\u{d7ff}\u{e000}-\u{10ffff}" => `[^\x00- ]`
+}
+
+test "runs and optional pieces" {
+  whole: Pattern = [:one(digits), :run(digits)]
+  expect spelled(whole + [:optional([literal(".") + [:run(digits)], literal("u")])])
+    == `[0-9]+(?:\.[0-9]*|u)?`
+}
+
+test "choices share a boundary, in the editor's own dialect" {
+  words = [literal("<a"), literal("b")]
+  expect plain.spell(words, digits) == "(?:<a|b)(?![0-9])"
+
+  other = Dialect {
+    specials: "<",
+    group: Pair { open: "%(", close: ")" },
+    not_before: Pair { open: "%(", close: ")@!" },
+  }
+
+  expect other.spell(words, digits) == `%(\<a|b)%([0-9])@!`
+}
