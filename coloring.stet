@@ -3,27 +3,72 @@
 pub module
 
 import ./build/states
-import ./language { Language, Problem }
+import ./editors/editor
+import ./editors/pygments as pygments_editor
+import ./editors/regex
+import ./editors/sheet
+import ./language as description
 import ./rules/grammar { Grammar }
 import ./rules/rule
 
+// Describing a language.
+pub type Language = description.Language
+pub type Identifier = description.Identifier
+pub type NumberForm = description.NumberForm
+pub type Radix = description.Radix
+pub type Point = description.Point
+pub type BlockComment = description.BlockComment
+pub type StringForm = description.StringForm
+pub type Pair = description.Pair
+pub type Problem = description.Problem
+
+// Add this to a field of an Identifier to allow every character outside ASCII.
+pub const non_ascii = "\u{80}-\u{10ffff}"
+
+// Describing an editor.
+pub type Editor = editor.Editor
+pub type Dialect = regex.Dialect
 pub type Style = rule.Style
+pub type Sheet = sheet.Sheet
+pub type Section = sheet.Section
+pub type Entry = sheet.Entry
+pub type Action = rule.Action
+pub type File = editor.File
+
+pub fn pygments() -> Editor { pygments_editor.editor() }
+
 pub type Span = grammar.Span
 
 // A language's coloring states, with the rules of each in order.
-pub type Coloring { name: Text, grammar: Grammar }
+pub type Coloring { name: Text, extensions: List<Text>, grammar: Grammar }
 
 pub fn Coloring.new(language: Language) -> Coloring fails Problem {
   if not is_safe_name(language.name) { fail :bad_name(language.name) }
-  Coloring { name: language.name, grammar: states.build(language) }
+  for extension in language.extensions {
+    if not is_safe_extension(extension) { fail :bad_extension(extension) }
+  }
+
+  Coloring { name: language.name, extensions: language.extensions, grammar: states.build(language) }
 }
 
 // Colors a text as an editor would, if it could represent everything.
 pub fn Coloring.preview(self, text: Str) -> List<Span> { @grammar.color(text) }
+
+pub fn Coloring.definition(self, target: Editor) -> File {
+  sections = sheet.translate(@grammar, target)
+  target.write(Sheet { name: @name, extensions: @extensions, sections })
+}
 
 // The name goes into a file's name, and into code that an editor runs.
 fn is_safe_name(name: Str) -> Bool {
   name.get(0) is some(first)
     and first.is_letter()
     and name.bytes.all(c => c.is_letter() or c.is_digit() or c == '_')
+}
+
+// An extension goes into patterns for file names, where a * or a / would mean something else.
+fn is_safe_extension(extension: Str) -> Bool {
+  extension.get(0) is some(first)
+    and first != '.'
+    and not extension.bytes.any(c => c <= ' ' or `*?[]/\`.has(c))
 }

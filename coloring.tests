@@ -1,5 +1,3 @@
-import ./language { BlockComment, Identifier, NumberForm, Pair, StringForm, non_ascii }
-
 // Writes each colored span as <style text>.
 fn shown(language: Language, text: Str) -> Text {
   spans = Coloring(language).preview(text)
@@ -43,6 +41,8 @@ test "case can be ignored" {
 test "a description that can't be followed is refused" {
   name = each("", "9x", "a b", "../x", "é")
   expect Coloring(Language { name }) fails :bad_name(_)
+  extensions: List<Text> = [each("", ".x", "*", "a\n")]
+  expect Coloring(Language { name: "L", extensions }) fails :bad_extension(_)
 
   language = Language { name: "L", keywords: ["if"] }
   expect Coloring(Language { ..language, types: ["if"] }) fails :conflict(

@@ -1,11 +1,12 @@
 // How a language's tokens are described, and what can be wrong with a description.
 
-pub module
-
 pub data Language {
   // Names the file, and things in it. It has only ASCII letters, digits and _, and begins with a
   // letter.
   name: Text,
+
+  // The endings of its files' names, without the dot.
+  extensions: List<Text> = [],
   identifier: Identifier = Identifier {},
 
   // Whether an ASCII letter in any token stands for both of its cases.
@@ -32,7 +33,7 @@ pub data Language {
 
 pub data Pair { open: Text, close: Text }
 
-pub const usual_brackets: List<Pair> = [
+const usual_brackets: List<Pair> = [
   Pair { open: "(", close: ")" },
   Pair { open: "[", close: "]" },
   Pair { open: "\{", close: "}" },
@@ -40,9 +41,6 @@ pub const usual_brackets: List<Pair> = [
 
 // Each field lists characters and ranges. A hyphen that's first or last stands for itself.
 pub data Identifier { first: Text = "A-Za-z_", rest: Text = "A-Za-z0-9_" }
-
-// Add this to a field of an Identifier to allow every character outside ASCII.
-pub const non_ascii = "\u{80}-\u{10ffff}"
 
 // A number is a sign, the prefix, digits, a fraction, an exponent and a suffix, in that order.
 // ASCII letters may be of either case, except in a suffix. Without a prefix, the first digit is 0
@@ -95,6 +93,7 @@ pub data StringForm {
 // "if".
 pub type Problem =
   | bad_name(Text)
+  | bad_extension(Text)
   | bad_identifier(Text)
   | empty(Text)
   | line_break(Text)
@@ -104,6 +103,8 @@ Problem is Shown {
   fn text(self) -> Text {
     match self {
       :bad_name(name) => "the name \"{name}\" must be a letter and then letters, digits or _"
+      :bad_extension(extension) =>
+        "the extension \"{extension}\" must be what follows the dot, with no space or wildcard"
       :bad_identifier(chars) =>
         "the identifier characters \"{chars}\" have a backward range or a line break"
       :empty(token) => "{token} can't be empty"

@@ -28,14 +28,14 @@ pub data Dialect {
 const surrogates = CharSet.range('\u{d7ff}', '\u{e000}').without(CharSet.of("\u{d7ff}\u{e000}"))
 
 // Matches the first of the patterns that isn't followed by a character of the boundary.
-pub fn Dialect.spell(self, patterns: [Pattern], boundary: CharSet) -> Text {
+internal fn Dialect.spell(self, patterns: [Pattern], boundary: CharSet) -> Text {
   choices = @choices(patterns)
   whole = if patterns.size == 1 { choices } else { around(@group, choices) }
   if boundary.is_empty() { whole } else { whole + @unless(@set(boundary)) }
 }
 
 // Matches no text, and only where the expression doesn't match.
-pub fn Dialect.unless(self, regex: Str) -> Text {
+internal fn Dialect.unless(self, regex: Str) -> Text {
   require @not_before is not none
 
   around(@not_before else panic("it's required"), regex)
