@@ -4,6 +4,7 @@ pub module
 
 import ./build/states
 import ./editors/editor
+import ./editors/limits
 import ./editors/pygments as pygments_editor
 import ./editors/regex
 import ./editors/sheet
@@ -34,6 +35,7 @@ pub type Section = sheet.Section
 pub type Entry = sheet.Entry
 pub type Action = rule.Action
 pub type File = editor.File
+pub type Omission = limits.Omission
 
 pub fn pygments() -> Editor { pygments_editor.editor() }
 
@@ -54,9 +56,12 @@ pub fn Coloring.new(language: Language) -> Coloring fails Problem {
 // Colors a text as an editor would, if it could represent everything.
 pub fn Coloring.preview(self, text: Str) -> List<Span> { @grammar.color(text) }
 
-pub fn Coloring.definition(self, target: Editor) -> File {
-  sections = sheet.translate(@grammar, target)
-  target.write(Sheet { name: @name, extensions: @extensions, sections })
+// The omissions are what the editor can't represent. Show them to whoever asked for the file.
+pub data Definition { file: File, omissions: List<Omission> }
+
+pub fn Coloring.definition(self, target: Editor) -> Definition {
+  translated = sheet.translate(@name, @extensions, @grammar, target)
+  Definition { file: target.write(translated), omissions: translated.omissions }
 }
 
 // The name goes into a file's name, and into code that an editor runs.

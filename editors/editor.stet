@@ -11,6 +11,15 @@ pub data Editor {
   // Its names for the styles. Plain text needs none.
   styles: Map<Style, Text>,
 
+  // Whether a state that was entered can enter another, and be returned to.
+  nests_states: Bool = true,
+
+  // Otherwise the editor begins each line in its first state.
+  spans_lines: Bool = true,
+
+  // Whether its file can say which files to color.
+  lists_extensions: Bool = true,
+
   // Lays out its file.
   write: fn(Sheet) -> File,
 }

@@ -30,8 +30,7 @@ fn write(sheet: Sheet) -> File {
   alias = sheet.name.lower_ascii()
   patterns = sheet.extensions.map(extension => json.quote("*.{extension}"))
   var text = """
-    # Generated from a description of {sheet.name}'s tokens. The order of the rules matters.
-
+    {sheet.header("#")}
     from pygments.lexer import RegexLexer
     from pygments.token import Token
 

@@ -2,10 +2,17 @@
 
 import /rules/grammar { Grammar }
 import /rules/rule { Action, Rule, Style }
+import /rules/state { State }
 import ./editor { Editor }
+import ./limits { Omission, fit }
 
 // The first section is the one that an editor begins in.
-pub data Sheet { name: Text, extensions: List<Text>, sections: List<Section> }
+pub data Sheet {
+  name: Text,
+  extensions: List<Text>,
+  sections: List<Section>,
+  omissions: List<Omission>,
+} where can_leave_all(sections)
 
 // One state. Its name has only letters and digits, and its style is for text that no entry
 // matches. A style is none for plain text.
@@ -15,27 +22,73 @@ pub data Section { name: Text, style: Text?, entries: List<Entry> }
 // section.
 pub data Entry { regex: Text, style: Text?, action: Action }
 
+// The lines to begin a file with, in a format that has comments.
+pub fn Sheet.header(self, comment_mark: Str) -> Text {
+  var lines: List<Text> = [
+    "Generated from a description of {@name}'s tokens. The order of the rules matters.",
+  ]
+  if not @omissions.is_empty() { lines.push("Not represented:") }
+  lines += @omissions.map(omission => "- {omission}")
+  lines.map(line => "{comment_mark} {line}\n").join("")
+}
+
+fn can_leave_all(sections: [Section]) -> Bool {
+  sections.all(section => section.entries.all(entry => {
+    :enter(index) = entry.action else return true
+    sections.get(index) is some(target) and target.entries.any(exit => exit.action is :leave)
+  }))
+}
+
 // Keeps the lines of a file short enough to read.
 const most_choices = 12
 
-pub fn translate(grammar: Grammar, editor: Editor) -> List<Section> {
-  ([grammar.main] + grammar.inner).map(state => {
-    runs =
-      state.rules.chunks_by(rule => (rule.token.style, rule.token.action, rule.matcher.boundary))
-    Section {
-      name: state.name,
-      style: editor.styles.get(state.style),
-      entries: runs.flat_map(run => run.chunks(most_choices).map(rules => entry(rules, editor))),
-    }
-  })
+// An inner state gets a section only once some entry enters it.
+type Translator {
+  grammar: read Grammar,
+  editor: read Editor,
+  entered: List<Size> = [],
+  omissions: Set<Omission> = Set(),
 }
 
-fn entry(rules: [Rule], editor: Editor) -> Entry {
+pub fn translate(name: Str, extensions: [Text], grammar: Grammar, editor: Editor) -> Sheet {
+  var translator = Translator { grammar, editor }
+  var sections: List<Section> = [translator.section(grammar.main)]
+  while translator.entered.get(sections.size - 1) is some(index) {
+    sections.push(translator.section(grammar.inner[index]))
+  }
+
+  var omissions = translator.omissions.keys()
+  if not editor.lists_extensions and not extensions.is_empty() { omissions.push(:extensions) }
+  Sheet { name, extensions, sections, omissions }
+}
+
+fn Translator.section(edit self, state: State) -> Section {
+  fitted = fit(state, @grammar, @editor)
+  @omissions.extend(fitted.omissions)
+
+  var entries = List<Entry>()
+  for run in fitted.rules.chunks_by(
+    rule => (rule.token.style, rule.token.action, rule.matcher.boundary)
+  ) {
+    for rules in run.chunks(most_choices) { entries.push(@entry(rules, state.style)) }
+  }
+
+  Section { name: state.name, style: @editor.styles.get(state.style), entries }
+}
+
+fn Translator.entry(edit self, rules: [Rule], surrounding: Style) -> Entry {
   token = rules[0].token
-  regex = editor.dialect.spell(rules.map(rule => rule.pattern), rules[0].matcher.boundary)
+  var action = token.action
+  if action is :enter(index) {
+    @entered.push_unique(index)
+    action = :enter(1 + (@entered.find(index) else panic("it was just listed")))
+  }
+
+  is_known = token.style is :plain or @editor.styles.has(token.style)
+  regex = @editor.dialect.spell(rules.map(rule => rule.pattern), rules[0].matcher.boundary)
   Entry {
-    regex: editor.dialect.prefix + regex,
-    style: editor.styles.get(token.style),
-    action: if token.action is :enter(index) { :enter(index + 1) } else { token.action },
+    regex: @editor.dialect.prefix + regex,
+    style: @editor.styles.get(if is_known { token.style } else { surrounding }),
+    action,
   }
 }

@@ -18,5 +18,5 @@ fn is_golden(file: File) -> Bool {
 }
 
 test "a lexer for Pygments" {
-  expect is_golden(Coloring(small).definition(coloring.pygments()))
+  expect is_golden(Coloring(small).definition(coloring.pygments()).file)
 }

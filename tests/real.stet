@@ -46,5 +46,5 @@ fn case(editor: Editor, seed: Int) -> Case? {
     Sample { text, styles }
   })
 
-  Case { seed, file: coloring.definition(editor), samples }
+  Case { seed, file: coloring.definition(editor).file, samples }
 }

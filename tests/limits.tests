@@ -1,0 +1,83 @@
+// Editors that can't represent everything.
+
+import coloring {
+  BlockComment, Coloring, Dialect, Editor, File, Language, Omission, Pair, Sheet, StringForm,
+}
+
+const language = Language {
+  name: "L",
+  extensions: ["l"],
+  identifier: coloring.Identifier { first: "a-z", rest: "a-z" },
+  keywords: ["if"],
+  brackets: [],
+  block_comments: [BlockComment { open: "<", close: ">", nests: true }],
+  strings: [
+    StringForm { open: "'", close: "'", escape: '%', embeds: [Pair { open: "#", close: "end" }] },
+  ],
+}
+
+// Writes a line for each state, with each rule's expression and style.
+fn outline(sheet: Sheet) -> File {
+  lines = sheet.sections.map(section => {
+    entries = section.entries.map(entry => "{entry.regex}={entry.style else "plain"}")
+    "{section.name}: {entries.join(" ")}"
+  })
+
+  File { name: "outline", text: lines.join("\n") }
+}
+
+fn capable() -> Editor {
+  Editor { styles: Map.of(coloring.Style.all, style => (style, "{style}")), write: outline }
+}
+
+fn omissions(editor: Editor) -> List<Omission> { Coloring(language).definition(editor).omissions }
+
+fn lines(editor: Editor) -> List<Text> {
+  Coloring(language).definition(editor).file.text.lines().map(line => copy line)
+}
+
+test "a capable editor loses nothing" {
+  expect omissions(capable()) == []
+  expect lines(capable()).size == 4
+}
+
+test "without lookahead, a keyword is left out, and so is code that a word would have to end" {
+  editor = Editor { ..capable(), dialect: Dialect { not_before: none } }
+  expect omissions(editor)
+    == [:lookahead(`the keyword "if"`), :lookahead(`the start of embedded code "#"`)]
+  expect lines(editor) == [
+    "main: <=comment '=string [a-z]+=plain",
+    "comment1: >=comment <=comment",
+    `string2: '=string (?:%[^\x0a]|%\n)=escape \n=plain`,
+  ]
+}
+
+test "without nesting, only the main state enters others" {
+  editor = Editor { ..capable(), nests_states: false }
+  expect omissions(editor)
+    == [:nesting(`the comment opener "<"`), :nesting(`the start of embedded code "#"`)]
+  expect lines(editor)[1..]
+    == ["comment1: >=comment", `string2: '=string (?:%[^\x0a]|%\n)=escape \n=plain`]
+}
+
+test "an editor that forgets its state at each line loses what spans lines" {
+  expect omissions(Editor { ..capable(), spans_lines: false }) == [
+    :line_span(`the comment opener "<"`),
+    :line_span(`the start of embedded code "#"`),
+    :line_span(`a line break after the escape mark "%"`),
+  ]
+}
+
+test "an escape with no style of its own still keeps its string open" {
+  var editor = capable()
+  editor.styles.retain((style, _) => style != :escape)
+  expect omissions(editor) == [:style(:escape)]
+  expect lines(editor)[2].contains(`(?:%[^\x0a]|%\n)=string`)
+}
+
+test "what's left out is listed in the file too" {
+  editor = Editor { ..coloring.pygments(), lists_extensions: false, nests_states: false }
+  definition = Coloring(language).definition(editor)
+  expect definition.omissions.last() == :extensions
+  for omission in definition.omissions { expect definition.file.text.contains("# - {omission}\n") }
+}
