@@ -8,6 +8,7 @@ import ./editors/limits
 import ./editors/pygments as pygments_editor
 import ./editors/regex
 import ./editors/sheet
+import ./editors/textmate as textmate_editor
 import ./language as description
 import ./rules/grammar { Grammar }
 import ./rules/rule
@@ -38,6 +39,8 @@ pub type File = editor.File
 pub type Omission = limits.Omission
 
 pub fn pygments() -> Editor { pygments_editor.editor() }
+
+pub fn textmate() -> Editor { textmate_editor.editor() }
 
 pub type Span = grammar.Span
 

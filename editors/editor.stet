@@ -17,6 +17,9 @@ pub data Editor {
   // Otherwise the editor begins each line in its first state.
   spans_lines: Bool = true,
 
+  // Whether it tries the rules that leave a state before the others, wherever they're listed.
+  tries_closers_first: Bool = false,
+
   // Whether its file can say which files to color.
   lists_extensions: Bool = true,
 

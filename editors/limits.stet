@@ -4,6 +4,7 @@ import /rules/chars { CharSet }
 import /rules/grammar { Grammar }
 import /rules/rule { Rule, Style, has_exit }
 import /rules/state { State }
+import /rules/theft { Contest }
 import ./editor { Editor }
 
 // A feature that an editor can't represent. A Text names a token, as in: the keyword "if".
@@ -66,7 +67,10 @@ fn obstacle(rule: Rule, is_nested: Bool, grammar: Grammar, editor: Editor) -> Om
 
   :enter(index) = rule.token.action else return none
   if is_nested and not editor.nests_states { return :nesting(label) }
-  if not can_look_ahead and looks_ahead_to_leave(grammar.inner[index]) { return :lookahead(label) }
+  if not can_look_ahead and looks_ahead_to_leave(grammar.inner[index], editor) {
+    return :lookahead(label)
+  }
+
   none
 }
 
@@ -84,8 +88,22 @@ fn shortfalls(rule: Rule, grammar: Grammar, editor: Editor) -> List<Omission> {
   lost
 }
 
-fn looks_ahead_to_leave(state: State) -> Bool {
-  state.rules.any(rule => rule.leaves() and not rule.matcher.boundary.is_empty())
+fn looks_ahead_to_leave(state: State, editor: Editor) -> Bool {
+  state.rules.any(rule => {
+    has_boundary = not rule.matcher.boundary.is_empty()
+    rule.leaves() and (has_boundary or not rivals(rule, state.rules, editor).is_empty())
+  })
+}
+
+// The rules that this one would steal from because the editor tries it out of its turn, as a
+// string's closer would from a doubled quotation mark.
+pub fn rivals(rule: Rule, all: [Rule], editor: Editor) -> List<Rule> {
+  if not (editor.tries_closers_first and rule.leaves()) { return [] }
+
+  all.filter(other => {
+    contest = Contest { earlier: rule.matcher, later: other.matcher, later_wins_ties: false }
+    contest.allows_theft()
+  })
 }
 
 fn takes_line_break(rule: Rule) -> Bool { rule.pattern.last() == :one(CharSet.only('\n')) }

@@ -30,7 +30,7 @@ fn write(sheet: Sheet) -> File {
   alias = sheet.name.lower_ascii()
   patterns = sheet.extensions.map(extension => json.quote("*.{extension}"))
   var text = """
-    {sheet.header("#")}
+    {sheet.notes().map(note => "# {note}\n").join("")}
     from pygments.lexer import RegexLexer
     from pygments.token import Token
 

@@ -1,10 +1,11 @@
 // A language's coloring states, in one editor's terms. All that's left is to lay them out.
 
+import /rules/chars { CharSet }
 import /rules/grammar { Grammar }
 import /rules/rule { Action, Rule, Style }
 import /rules/state { State }
 import ./editor { Editor }
-import ./limits { Omission, fit }
+import ./limits { Omission, fit, rivals }
 
 // The first section is the one that an editor begins in.
 pub data Sheet {
@@ -22,14 +23,14 @@ pub data Section { name: Text, style: Text?, entries: List<Entry> }
 // section.
 pub data Entry { regex: Text, style: Text?, action: Action }
 
-// The lines to begin a file with, in a format that has comments.
-pub fn Sheet.header(self, comment_mark: Str) -> Text {
+// The lines of a comment to begin the file with.
+pub fn Sheet.notes(self) -> List<Text> {
   var lines: List<Text> = [
     "Generated from a description of {@name}'s tokens. The order of the rules matters.",
   ]
+
   if not @omissions.is_empty() { lines.push("Not represented:") }
-  lines += @omissions.map(omission => "- {omission}")
-  lines.map(line => "{comment_mark} {line}\n").join("")
+  lines + @omissions.map(omission => "- {omission}")
 }
 
 fn can_leave_all(sections: [Section]) -> Bool {
@@ -67,16 +68,22 @@ fn Translator.section(edit self, state: State) -> Section {
   @omissions.extend(fitted.omissions)
 
   var entries = List<Entry>()
-  for run in fitted.rules.chunks_by(
-    rule => (rule.token.style, rule.token.action, rule.matcher.boundary)
-  ) {
-    for rules in run.chunks(most_choices) { entries.push(@entry(rules, state.style)) }
+  for run in fitted.rules.chunks_by(effect) {
+    for rules in run.chunks(if run[0].leaves() { 1 } else { most_choices }) {
+      entries.push(@entry(rules, rivals(rules[0], fitted.rules, @editor), state.style))
+    }
   }
 
   Section { name: state.name, style: @editor.styles.get(state.style), entries }
 }
 
-fn Translator.entry(edit self, rules: [Rule], surrounding: Style) -> Entry {
+// Neighbors that agree in these can share an entry.
+fn effect(rule: Rule) -> (Style, Action, CharSet) {
+  (rule.token.style, rule.token.action, rule.matcher.boundary)
+}
+
+// The entry gives way wherever one of its rivals matches.
+fn Translator.entry(edit self, rules: [Rule], gives_way_to: [Rule], surrounding: Style) -> Entry {
   token = rules[0].token
   var action = token.action
   if action is :enter(index) {
@@ -85,9 +92,13 @@ fn Translator.entry(edit self, rules: [Rule], surrounding: Style) -> Entry {
   }
 
   is_known = token.style is :plain or @editor.styles.has(token.style)
-  regex = @editor.dialect.spell(rules.map(rule => rule.pattern), rules[0].matcher.boundary)
+  dialect = @editor.dialect
+  guards = gives_way_to.map(
+    rival => dialect.unless(dialect.spell([rival.pattern], rival.matcher.boundary))
+  )
+  regex = dialect.spell(rules.map(rule => rule.pattern), rules[0].matcher.boundary)
   Entry {
-    regex: @editor.dialect.prefix + regex,
+    regex: dialect.prefix + guards.join("") + regex,
     style: @editor.styles.get(if is_known { token.style } else { surrounding }),
     action,
   }

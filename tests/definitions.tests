@@ -20,3 +20,7 @@ fn is_golden(file: File) -> Bool {
 test "a lexer for Pygments" {
   expect is_golden(Coloring(small).definition(coloring.pygments()).file)
 }
+
+test "a TextMate grammar" {
+  expect is_golden(Coloring(small).definition(coloring.textmate()).file)
+}

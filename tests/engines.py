@@ -5,6 +5,9 @@ Usage: engines.py ENGINE CASES. tests/real.stet writes the cases.
 An engine is a function of a file and some texts. It returns the style of each character of each.
 """
 
+import ctypes
+import ctypes.util
+import functools
 import json
 import sys
 
@@ -33,13 +36,95 @@ def pygments(file, texts):
     ]
 
 
+class Region(ctypes.Structure):
+    _fields_ = [
+        ("allocated", ctypes.c_int),
+        ("count", ctypes.c_int),
+        ("starts", ctypes.POINTER(ctypes.c_int)),
+        ("ends", ctypes.POINTER(ctypes.c_int)),
+    ]
+
+
+class Oniguruma:
+    """The library that runs a TextMate grammar's expressions."""
+
+    def __init__(self):
+        self.library = ctypes.CDLL(ctypes.util.find_library("onig") or skip("Oniguruma isn't installed"))
+        self.utf8 = ctypes.pointer(ctypes.c_char.in_dll(self.library, "OnigEncodingUTF8"))
+        self.library.onig_initialize(ctypes.byref(self.utf8), 1)
+        self.library.onig_region_new.restype = ctypes.POINTER(Region)
+        self.region = self.library.onig_region_new()
+
+    @functools.cache
+    def compile(self, expression):
+        source = ctypes.create_string_buffer(expression.encode("ascii"))
+        regex, error = ctypes.c_void_p(), ctypes.create_string_buffer(64)
+        syntax = ctypes.c_void_p.in_dll(self.library, "OnigDefaultSyntax")
+        end = ctypes.byref(source, len(expression))
+        status = self.library.onig_new(ctypes.byref(regex), source, end, 0, self.utf8, syntax, error)
+        assert status == 0, expression
+        return regex
+
+    def search(self, expression, line, at):
+        """Returns where each group of the first match starts and ends, or None."""
+        text = ctypes.create_string_buffer(line)
+        start, end = ctypes.byref(text, at), ctypes.byref(text, len(line))
+        if self.library.onig_search(self.compile(expression), text, end, start, end, self.region, 0) < 0:
+            return None
+        found = self.region.contents
+        return [(found.starts[group], found.ends[group]) for group in range(found.count)]
+
+
+oniguruma = functools.cache(Oniguruma)
+
+
+def textmate(file, texts):
+    """Follows TextMate's manual: the earliest match in a line wins, and a tie goes to the end
+    pattern, and then to the rule that's listed first."""
+    grammar = json.loads(file["text"])
+
+    def color_line(line, stack):
+        scopes = []
+        while len(scopes) < len(line):
+            inside = stack[-1]
+            [include] = inside["patterns"]
+            rules = grammar["repository"][include["include"][1:]]["patterns"]
+            tries = [("end", inside)] if "end" in inside else []
+            tries += [("match" if "match" in rule else "begin", rule) for rule in rules]
+            matches = [(oniguruma().search(rule[key], line, len(scopes)), key, rule) for key, rule in tries]
+            matches = [match for match in matches if match[0]]
+            if not matches:
+                return scopes + [inside.get("contentName")] * (len(line) - len(scopes))
+
+            groups, key, rule = min(matches, key=lambda match: match[0][0][0])
+            scopes += [inside.get("contentName")] * (groups[0][0] - len(scopes))
+            scope = rule.get("name")
+            if key != "match":
+                captures = rule[key + "Captures"].items()
+                [scope] = [named.get("name") for group, named in captures if groups[int(group)] == groups[0]]
+                stack.append(rule) if key == "begin" else stack.pop()
+            scopes += [scope or inside.get("contentName")] * (groups[0][1] - len(scopes))
+        return scopes
+
+    def color(text):
+        stack, styles = [grammar], []
+        for line in text.encode().splitlines(keepends=True):
+            for byte, scope in zip(line, color_line(line, stack), strict=True):
+                style = (scope or "").removesuffix(".sample")
+                if byte & 0xC0 != 0x80:
+                    styles.append("" if style == "meta.embedded" else style)
+        return styles
+
+    return [color(text) for text in texts]
+
+
 def visible(text, styles):
     """Pairs each character with its style. A line break has no color that anyone could see."""
     return [pair for pair in zip(text, styles, strict=True) if pair[0] != "\n"]
 
 
 def main(engine, cases_file):
-    color = {"pygments": pygments}[engine]
+    color = {"pygments": pygments, "textmate": textmate}[engine]
     with open(cases_file, encoding="utf-8") as source:
         cases = json.load(source)
 

@@ -81,3 +81,13 @@ test "what's left out is listed in the file too" {
   expect definition.omissions.last() == :extensions
   for omission in definition.omissions { expect definition.file.text.contains("# - {omission}\n") }
 }
+
+test "a closer that's tried first gives way to a doubled one, or else its string is left out" {
+  form = StringForm { open: "'", close: "'", escape: none, other_escapes: ["''"] }
+  doubled = Coloring(Language { name: "L", strings: [form] })
+  editor = Editor { ..capable(), tries_closers_first: true }
+  expect doubled.definition(editor).file.text.contains("(?!'')'=string")
+
+  blind = Editor { ..editor, dialect: Dialect { not_before: none } }
+  expect doubled.definition(blind).omissions == [:lookahead(`the string opener "'"`)]
+}
