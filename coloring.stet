@@ -9,6 +9,7 @@ import ./editors/pygments as pygments_editor
 import ./editors/regex
 import ./editors/sheet
 import ./editors/textmate as textmate_editor
+import ./editors/vim as vim_editor
 import ./language as description
 import ./rules/grammar { Grammar }
 import ./rules/rule
@@ -41,6 +42,8 @@ pub type Omission = limits.Omission
 pub fn pygments() -> Editor { pygments_editor.editor() }
 
 pub fn textmate() -> Editor { textmate_editor.editor() }
+
+pub fn vim() -> Editor { vim_editor.editor() }
 
 pub type Span = grammar.Span
 

@@ -1,6 +1,5 @@
 // Decides what an editor has to do without.
 
-import /rules/chars { CharSet }
 import /rules/grammar { Grammar }
 import /rules/rule { Rule, Style, has_exit }
 import /rules/state { State }
@@ -63,7 +62,7 @@ fn obstacle(rule: Rule, is_nested: Bool, grammar: Grammar, editor: Editor) -> Om
   label = rule.token.label
   can_look_ahead = editor.dialect.not_before is not none
   if not can_look_ahead and not rule.matcher.boundary.is_empty() { return :lookahead(label) }
-  if not editor.spans_lines and takes_line_break(rule) { return :line_span(label) }
+  if not editor.spans_lines and rule.takes_line_break() { return :line_span(label) }
 
   :enter(index) = rule.token.action else return none
   if is_nested and not editor.nests_states { return :nesting(label) }
@@ -81,7 +80,7 @@ fn shortfalls(rule: Rule, grammar: Grammar, editor: Editor) -> List<Omission> {
   if style is not :plain and not editor.styles.has(style) { lost.push(:style(style)) }
   if not editor.spans_lines
       and rule.token.action is :enter(index)
-      and not grammar.inner[index].rules.any(inner => inner.leaves() and takes_line_break(inner)) {
+      and not grammar.inner[index].rules.any(inner => inner.leaves() and inner.takes_line_break()) {
     lost.push(:line_span(rule.token.label))
   }
 
@@ -105,5 +104,3 @@ pub fn rivals(rule: Rule, all: [Rule], editor: Editor) -> List<Rule> {
     contest.allows_theft()
   })
 }
-
-fn takes_line_break(rule: Rule) -> Bool { rule.pattern.last() == :one(CharSet.only('\n')) }

@@ -77,9 +77,10 @@ fn Translator.section(edit self, state: State) -> Section {
   Section { name: state.name, style: @editor.styles.get(state.style), entries }
 }
 
-// Neighbors that agree in these can share an entry.
-fn effect(rule: Rule) -> (Style, Action, CharSet) {
-  (rule.token.style, rule.token.action, rule.matcher.boundary)
+// Neighbors that agree in these can share an entry. Vim goes on to the next line after any match of
+// an expression that could take a line break, so a rule that does is kept apart.
+fn effect(rule: Rule) -> (Style, Action, CharSet, Bool) {
+  (rule.token.style, rule.token.action, rule.matcher.boundary, rule.takes_line_break())
 }
 
 // The entry gives way wherever one of its rivals matches.

@@ -52,6 +52,9 @@ pub fn Rule.outranks(self, other: Rule) -> Bool { Int(@token.rank) < Int(other.t
 
 pub fn Rule.leaves(self) -> Bool { @token.action is :leave }
 
+// A line break can only be the last character of a pattern.
+pub fn Rule.takes_line_break(self) -> Bool { @pattern.last() == :one(CharSet.only('\n')) }
+
 pub fn has_exit(rules: [Rule]) -> Bool { rules.any(rule => rule.leaves()) }
 
 // Whether narrower rules may be put in its place.

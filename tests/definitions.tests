@@ -13,14 +13,13 @@ const small = Language {
 
 const golden = embed "golden/"
 
-fn is_golden(file: File) -> Bool {
-  golden.any(((name, bytes)) => name == file.name and bytes == file.text.bytes)
-}
+test "each editor's file for a small language" {
+  (editor, name) = each(
+    (coloring.pygments(), "small_lexer.py"),
+    (coloring.textmate(), "small.tmLanguage.json"),
+    (coloring.vim(), "small.vim"),
+  )
 
-test "a lexer for Pygments" {
-  expect is_golden(Coloring(small).definition(coloring.pygments()).file)
-}
-
-test "a TextMate grammar" {
-  expect is_golden(Coloring(small).definition(coloring.textmate()).file)
+  (_, expected) = golden.first_where(pair => pair.0 == name) else panic("it's in golden/")
+  expect Coloring(small).definition(editor).file == File { name, text: expected.utf8_lossy() }
 }

@@ -9,7 +9,11 @@ import ctypes
 import ctypes.util
 import functools
 import json
+import pathlib
+import shutil
+import subprocess
 import sys
+import tempfile
 
 
 def skip(reason):
@@ -118,13 +122,54 @@ def textmate(file, texts):
     return [color(text) for text in texts]
 
 
+VIM_SCRIPT = """
+set encoding=utf-8
+syntax on
+let results = []
+for text in json_decode(join(readfile('texts.json')))
+  enew!
+  call setline(1, split(text, "\\n", 1)[:-2])
+  source syntax.vim
+  let styles = []
+  for row in range(1, line('$'))
+    for at in range(strchars(getline(row)))
+      let group = synIDattr(synID(row, byteidx(getline(row), at) + 1, 1), 'name')
+      call add(styles, empty(group) ? '' : get(hlget(group)[0], 'linksto', ''))
+    endfor
+    call add(styles, '')
+  endfor
+  call add(results, styles)
+  syntax clear
+endfor
+call writefile([json_encode([v:errmsg, results])], 'results.json')
+qall!
+"""
+
+
+def vim(file, texts):
+    if not shutil.which("vim"):
+        skip("Vim isn't installed")
+
+    with tempfile.TemporaryDirectory() as name:
+        folder = pathlib.Path(name)
+        (folder / "syntax.vim").write_text(file["text"], encoding="utf-8")
+        (folder / "texts.json").write_text(json.dumps(texts))
+        (folder / "color.vim").write_text(VIM_SCRIPT)
+        command = ["vim", "-Nesn", "-u", "NONE", "-i", "NONE", "-S", "color.vim"]
+        subprocess.run(command, cwd=folder, stdin=subprocess.DEVNULL, timeout=60)
+        error, results = json.loads((folder / "results.json").read_text())
+
+    assert not error, error + "\n" + file["text"]
+    return results
+
+
 def visible(text, styles):
     """Pairs each character with its style. A line break has no color that anyone could see."""
     return [pair for pair in zip(text, styles, strict=True) if pair[0] != "\n"]
 
 
 def main(engine, cases_file):
-    color = {"pygments": pygments, "textmate": textmate}[engine]
+    color = {"pygments": pygments, "textmate": textmate, "vim": vim}[engine]
     with open(cases_file, encoding="utf-8") as source:
         cases = json.load(source)
 

@@ -48,7 +48,7 @@ test "without lookahead, a keyword is left out, and so is code that a word would
   expect lines(editor) == [
     "main: <=comment '=string [a-z]+=plain",
     "comment1: >=comment <=comment",
-    `string2: '=string (?:%[^\x0a]|%\n)=escape \n=plain`,
+    `string2: '=string %[^\x0a]=escape %\n=escape \n=plain`,
   ]
 }
 
@@ -57,7 +57,7 @@ test "without nesting, only the main state enters others" {
   expect omissions(editor)
     == [:nesting(`the comment opener "<"`), :nesting(`the start of embedded code "#"`)]
   expect lines(editor)[1..]
-    == ["comment1: >=comment", `string2: '=string (?:%[^\x0a]|%\n)=escape \n=plain`]
+    == ["comment1: >=comment", `string2: '=string %[^\x0a]=escape %\n=escape \n=plain`]
 }
 
 test "an editor that forgets its state at each line loses what spans lines" {
@@ -72,7 +72,7 @@ test "an escape with no style of its own still keeps its string open" {
   var editor = capable()
   editor.styles.retain((style, _) => style != :escape)
   expect omissions(editor) == [:style(:escape)]
-  expect lines(editor)[2].contains(`(?:%[^\x0a]|%\n)=string`)
+  expect lines(editor)[2].contains(`%[^\x0a]=string`)
 }
 
 test "what's left out is listed in the file too" {

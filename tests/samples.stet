@@ -1,6 +1,7 @@
 // Makes up languages and texts. They have few characters, so their tokens overlap in every way.
 
 import random { Rng }
+import /coloring { non_ascii }
 import /language { BlockComment, Identifier, Language, NumberForm, Pair, Point, StringForm }
 
 const identifiers: List<Identifier> = [
@@ -8,6 +9,7 @@ const identifiers: List<Identifier> = [
   Identifier { first: "a-z", rest: "a-z" },
   Identifier { first: "a-zé", rest: "a-z0-9é'-" },
   Identifier { first: "a-z0-9+-", rest: "a-z0-9.+-" },
+  Identifier { first: "a-z{non_ascii}", rest: "a-z0-9{non_ascii}" },
   Identifier { first: "a$", rest: "e1\\\\" },
 ]
 

@@ -56,7 +56,11 @@
           "name": "constant.character.escape.small"
         },
         {
-          "match": "(?:\\\\[^\\x0a]|\\\\\\n)",
+          "match": "\\\\[^\\x0a]",
+          "name": "constant.character.escape.small"
+        },
+        {
+          "match": "\\\\\\n",
           "name": "constant.character.escape.small"
         }
       ]

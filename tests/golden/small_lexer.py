@@ -21,7 +21,8 @@ class SmallLexer(RegexLexer):
         "string1": [
             ("''", Token.Literal.String.Escape),
             ("'", Token.Literal.String, "#pop"),
-            ("(?:\\\\[^\\x0a]|\\\\\\n)", Token.Literal.String.Escape),
+            ("\\\\[^\\x0a]", Token.Literal.String.Escape),
+            ("\\\\\\n", Token.Literal.String.Escape),
             ("\\n", Token.Text, "#pop"),
             ("[\\s\\S]", Token.Literal.String),
         ],
