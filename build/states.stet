@@ -4,6 +4,7 @@ import /language { BlockComment, Language, Pair, Problem, StringForm }
 import /rules/grammar { Grammar }
 import /rules/rule { Action, Rule, Style, Token, has_exit }
 import /rules/state { State }
+import /rules/untangle { untangle }
 import ./numbers { number_rules }
 import ./spelling { Fixed, Spelling }
 import ./strings { escape_rules, line_end, variable_rules }
@@ -17,10 +18,18 @@ type Region =
   | bracketed(Text)
 
 // A region is listed when the first rule that enters it is made, and its state has the same index.
-type Builder { language: read Language, spelling: Spelling, regions: List<Region> = [] }
+type Builder {
+  language: read Language,
+  spelling: Spelling,
+
+  // The rules of code that aren't for one fixed text.
+  shapes: List<Rule>,
+  regions: List<Region> = [],
+}
 
 pub fn build(language: Language) -> Grammar fails Problem {
-  var builder = Builder { language, spelling: Spelling(language) }
+  spelling = Spelling(language)
+  var builder = Builder { language, spelling, shapes: numbers_and_identifiers(language, spelling) }
   main = State("main", :plain, builder.code_rules(none))
 
   var inner = List<State>()
@@ -64,9 +73,14 @@ fn Builder.code_rules(edit self, end: Fixed?) -> List<Rule> fails Problem {
     tokens = @replacing(@replacing(tokens, @counted_brackets(last.text)), [last])
   }
 
-  numbers = @language.numbers.flat_map(form => number_rules(form, @spelling))
+  @spelling.code_rules(tokens) + @shapes
+}
+
+// These are untangled on their own first, since each round of that compares every pair of rules.
+fn numbers_and_identifiers(language: Language, spelling: Spelling) -> List<Rule> fails Problem {
+  numbers = language.numbers.flat_map(form => number_rules(form, spelling))
   identifiers = Token { label: "identifiers", style: :plain, rank: :general }
-  @spelling.code_rules(tokens) + numbers + [Rule(identifiers, @spelling.identifier())]
+  untangle(numbers + [Rule(identifiers, spelling.identifier())])
 }
 
 // The tokens of code that enter no state.
