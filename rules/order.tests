@@ -5,6 +5,8 @@ import ./rule { Token }
 const letters = CharSet.range('a', 'z')
 
 fn fixed(text: Str, boundary: CharSet = CharSet.empty()) -> Rule {
+  require not text.is_empty()
+
   Rule(Token { label: text, style: :operator, rank: :fixed }, literal(text), boundary)
 }
 
