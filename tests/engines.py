@@ -181,7 +181,7 @@ def main(engine, cases_file):
             if expected != found:
                 at = next(at for at in range(len(found)) if expected[at] != found[at])
                 print(case["file"]["text"])
-                print(f"seed {case['seed']}: {sample['text']!r}")
+                print(repr(sample["text"]))
                 print(f"visible character {at} is {found[at]}, and should be {expected[at]}")
                 sys.exit(1)
             count += 1

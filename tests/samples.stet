@@ -36,6 +36,19 @@ pub fn sample_language(edit rng: Rng) -> Language {
   }
 }
 
+// Has as many words as a large standard library, and many are the start of another.
+pub fn large_language(edit rng: Rng) -> Language {
+  words = List.filled_by(2000, _ => token(edit rng, "abcdef") + token(edit rng, "abcdef_1"))
+  Language {
+    name: "Sample",
+    keywords: words.filter(word => word.size % 2 == 0),
+    builtins: words.filter(word => word.size % 2 == 1),
+    operators: List.filled_by(200, _ => token(edit rng, "+-*<>=!&|")),
+    numbers: [NumberForm { suffixes: ["u"] }, NumberForm { point: :may_lead, exponent: "e" }],
+    strings: [StringForm { open: "'", close: "'", embeds: [Pair { open: `${`, close: "}" }] }],
+  }
+}
+
 fn number_form(edit rng: Rng) -> NumberForm {
   prefix = pick(edit rng, ["", "", "0", "0x", "$", "#e"])
   radix = pick(edit rng, [2, 10, 10, 16])
