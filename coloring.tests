@@ -212,3 +212,13 @@ test "a variable's name doesn't take the end of its string" {
   expect shown(language, `'$ $if\'$x' if`)
     == `<string '$ ><embedding $if><escape \'><embedding $x><string '> <keyword if>`
 }
+
+test "a variable mark is refused if no name could follow it" {
+  language = Language { ..with_embed("<", ">"), identifier: Identifier { first: "'" } }
+  expect Coloring(language) fails :empty(_)
+}
+
+test "a problem names the tokens at fault" {
+  problem = Problem.conflict(`the keyword "if"`, `the type "if"`)
+  expect "{problem}" == `the keyword "if" can't be told from the type "if"`
+}

@@ -1,10 +1,10 @@
 // Makes the rules for a form of number.
 
 import json
-import /language { NumberForm, Problem }
-import /rules/chars { CharSet }
-import /rules/pattern { Pattern, Piece, literal }
-import /rules/rule { Rule, Token }
+import ../language { NumberForm, Problem }
+import ../rules/chars { CharSet }
+import ../rules/pattern { Pattern, Piece, literal }
+import ../rules/rule { Rule, Token }
 import ./spelling { Spelling, label, refuse_line_break }
 
 const decimal = CharSet.range('0', '9')

@@ -2,10 +2,10 @@
 // be.
 
 import json
-import /language { Language, Problem }
-import /rules/chars { CharSet }
-import /rules/pattern { Pattern, literal }
-import /rules/rule { Action, Rank, Rule, Style, Token, has_exit }
+import ../language { Language, Problem }
+import ../rules/chars { CharSet }
+import ../rules/pattern { Pattern, literal }
+import ../rules/rule { Action, Rank, Rule, Style, Token, has_exit }
 
 const line_breaks = CharSet.of("\n\r")
 

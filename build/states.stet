@@ -1,10 +1,10 @@
 // Builds a language's coloring states from its description.
 
-import /language { BlockComment, Language, Pair, Problem, StringForm }
-import /rules/grammar { Grammar }
-import /rules/rule { Action, Rule, Style, Token, has_exit }
-import /rules/state { State }
-import /rules/untangle { untangle }
+import ../language { BlockComment, Language, Pair, Problem, StringForm }
+import ../rules/grammar { Grammar }
+import ../rules/rule { Action, Rule, Style, Token, has_exit }
+import ../rules/state { State }
+import ../rules/untangle { untangle }
 import ./numbers { number_rules }
 import ./spelling { Fixed, Spelling }
 import ./strings { escape_rules, line_end, variable_rules }

@@ -1,9 +1,9 @@
 // Makes the rules of a string that aren't for one fixed text.
 
-import /language { Problem, StringForm }
-import /rules/chars { CharSet }
-import /rules/pattern { literal }
-import /rules/rule { Rule, Token }
+import ../language { Problem, StringForm }
+import ../rules/chars { CharSet }
+import ../rules/pattern { literal }
+import ../rules/rule { Rule, Token }
 import ./spelling { Spelling, label }
 
 // Ends a line comment, or a string that wasn't closed.

@@ -1,6 +1,6 @@
 // How an editor is described.
 
-import /rules/rule { Style }
+import ../rules/rule { Style }
 import ./regex { Dialect }
 import ./sheet { Sheet }
 

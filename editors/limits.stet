@@ -1,9 +1,9 @@
 // Decides what an editor has to do without.
 
-import /rules/grammar { Grammar }
-import /rules/rule { Rule, Style, has_exit }
-import /rules/state { State }
-import /rules/theft { Contest }
+import ../rules/grammar { Grammar }
+import ../rules/rule { Rule, Style, has_exit }
+import ../rules/state { State }
+import ../rules/theft { Contest }
 import ./editor { Editor }
 
 // A feature that an editor can't represent. A Text names a token, as in: the keyword "if".

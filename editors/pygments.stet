@@ -4,7 +4,7 @@ import json
 import ./editor { Editor, File }
 import ./regex { Dialect }
 import ./sheet { Entry, Section, Sheet }
-import /language { Pair }
+import ../language { Pair }
 
 pub fn editor() -> Editor {
   Editor {

@@ -1,8 +1,8 @@
 // Writes patterns as an editor's regular expressions. What it writes is always printable ASCII.
 
-import /language { Pair }
-import /rules/chars { CharSet, code_limit }
-import /rules/pattern { Pattern, Piece }
+import ../language { Pair }
+import ../rules/chars { CharSet, code_limit }
+import ../rules/pattern { Pattern, Piece }
 
 // The defaults suit Oniguruma and PCRE. Every dialect has to have | ? * + and sets, with \xHH in
 // them, and has to prefer the first choice and the longest run.

@@ -1,4 +1,4 @@
-import /rules/pattern { literal }
+import ../rules/pattern { literal }
 
 const plain = Dialect {}
 const digits = CharSet.range('0', '9')

@@ -1,9 +1,9 @@
 // A language's coloring states, in one editor's terms. All that's left is to lay them out.
 
-import /rules/chars { CharSet }
-import /rules/grammar { Grammar }
-import /rules/rule { Action, Rule, Style }
-import /rules/state { State }
+import ../rules/chars { CharSet }
+import ../rules/grammar { Grammar }
+import ../rules/rule { Action, Rule, Style }
+import ../rules/state { State }
 import ./editor { Editor }
 import ./limits { Omission, fit, rivals }
 

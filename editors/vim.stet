@@ -1,6 +1,6 @@
 // A syntax file for Vim or Neovim.
 
-import /language { Pair }
+import ../language { Pair }
 import ./editor { Editor, File }
 import ./regex { Dialect }
 import ./sheet { Entry, Section, Sheet }

@@ -1,5 +1,5 @@
 import coloring
-import /tests/real
+import ../tests/real
 
 fn main() -> u8 {
   real.compare(

@@ -1,8 +1,8 @@
 // Tries made-up languages against the plain scanner, and against the harms that must never happen.
 
 import random { Rng }
-import /coloring { Coloring, Style }
-import /language { Language }
+import ../coloring { Coloring, Style }
+import ../language { Language }
 import ./samples { sample_language, sample_text }
 import ./scanner { is_identifier, scan }
 

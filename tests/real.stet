@@ -4,7 +4,7 @@ import exec
 import io
 import json
 import random { Rng }
-import /coloring { Coloring, Editor, File, Language }
+import ../coloring { Coloring, Editor, File, Language }
 import ./samples { large_language, sample_language, sample_text }
 
 // Each character has the editor's name for its style, which is empty for plain text.

@@ -1,8 +1,8 @@
 // Makes up languages and texts. They have few characters, so their tokens overlap in every way.
 
 import random { Rng }
-import /coloring { non_ascii }
-import /language { BlockComment, Identifier, Language, NumberForm, Pair, Point, StringForm }
+import ../coloring { non_ascii }
+import ../language { BlockComment, Identifier, Language, NumberForm, Pair, Point, StringForm }
 
 const identifiers: List<Identifier> = [
   Identifier {},

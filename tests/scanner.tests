@@ -1,8 +1,8 @@
 // A plain longest-match scanner, written from what a description means. It has no rules and no
 // order: at each place it tries every token at every length. It calls nothing of the package's.
 
-import /language { BlockComment, Language, NumberForm, StringForm }
-import /rules/rule { Style }
+import ../language { BlockComment, Language, NumberForm, StringForm }
+import ../rules/rule { Style }
 
 type Inside =
   | top
