@@ -2,7 +2,9 @@
 
 ## Open questions
 - SPEC.md names no editor. An editor is described by a value: what it can represent, how it spells
-  regular expressions, and a function that lays out its file.
+  regular expressions, and a function that lays out its file. TextMate, Vim and Pygments come ready.
+- Should a number have a word boundary? It has none, as in a longest-match scanner. So `1if` is a
+  number and a keyword, and with the suffix `m`, `10min` is `10m` and then `in`.
 
 ## Rules that must always hold
 1. An editor that takes the first rule that matches colors my code as a scanner that takes the
@@ -12,3 +14,20 @@
 4. An escaped quotation mark never ends a string.
 5. Every state that can be entered has a rule for leaving it.
 6. Whatever my editor can't represent is listed. Nothing is left out silently.
+
+## Other rules
+- Of two tokens that are equally long, a closer wins, then a fixed text such as a keyword, then a
+  number or a variable, and last an identifier or an escape.
+- What opens a comment or a string competes by length like any token, so `--[[` beats `--`.
+- A token whose last word is an identifier, and a keyword that ends in an identifier's character,
+  don't match just before such a character. Inside strings and comments, words have no boundaries.
+- A space in a token matches exactly one space.
+- One text can't be two kinds of token. (), [] and {} are punctuation unless `brackets` is given, so
+  a language that has another use for one has to list its own brackets.
+- A string's closer can't begin with its escape mark, and that mark alone can't open embedded code.
+- An escape mark takes one character, so only the `\x` of `\x41` is colored as an escape.
+- In embedded code, the closer wins over any token that's spelled the same way. A line comment there
+  takes the rest of its line, including the closer.
+- Lines end with LF, as they do inside an editor. To `preview`, a CR is an ordinary character.
+- An editor that can't look ahead gets no rule that needs to. So it colors no keyword that has a
+  boundary, and enters no state whose closer needs lookahead.
