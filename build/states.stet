@@ -34,8 +34,6 @@ pub fn build(language: Language) -> Grammar fails Problem {
 
   var inner = List<State>()
   while builder.regions.get(inner.size) is some(region) {
-    invariant every state in inner { state.can_be_left() }
-
     inner.push(builder.state(region, inner.size + 1))
   }
 

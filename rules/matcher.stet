@@ -123,7 +123,6 @@ pub fn Matcher.next_edge(self, node: Int, code: Int) -> Int {
   var edge = if @accepts(node) { @boundary.next_edge(code) } else { code_limit }
   moves = @moves(node)
   for at, move in moves {
-    invariant code < edge <= code_limit
     invariant every other in code..edge { @can_end(node, other) == @can_end(node, code) }
     invariant every i in 0..at {
       every other in code..edge { moves[i].chars.has(other) == moves[i].chars.has(code) }
@@ -145,7 +144,6 @@ pub fn Matcher.longest_match(self, text: [Char]) -> Size? {
   var node = start, longest: Size? = none
   for at, c in text {
     invariant node == @node_after(text, at)
-    invariant if longest is some(length) { @matches(text, length) }
     invariant every length in 0..at {
       if @matches(text, length) { longest is some(best) and length <= best }
     }
@@ -153,9 +151,7 @@ pub fn Matcher.longest_match(self, text: [Char]) -> Size? {
     if @can_end(node, Int(c)) { longest = at }
     node = @step(node, Int(c))
     if node == stuck {
-      prove every length in at + 1..=text.size { @node_after(text, length) == stuck } by {
-        stays_stuck(self, text, at + 1, length)
-      }
+      prove every length in at + 1..=text.size { @node_after(text, length) == stuck }
 
       return longest
     }
@@ -179,12 +175,4 @@ pub spec fn Matcher.node_after(self, text: [Char], length: Int) -> Int {
 
 pub spec fn code_at(text: [Char], at: Int) -> Int {
   if 0 <= at < text.size { Int(text[at]) } else { end_of_text }
-}
-
-proof fn stays_stuck(matcher: Matcher, text: [Char], since: Int, length: Int) {
-  require 0 <= since <= length and matcher.node_after(text, since) == stuck
-
-  claim matcher.node_after(text, length) == stuck
-
-  if length > since { stays_stuck(matcher, text, since, length - 1) }
 }

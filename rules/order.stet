@@ -46,6 +46,7 @@ fn victims_first(victims_of: [List<Size>]) -> List<Size> fails Cycle {
 
   var is_placed = List.filled(victims_of.size, false), placed = List<Size>()
   while is_placed.has(false) {
+    // No rule that's been placed comes before one of its victims.
     invariant is_placed.size == victims_of.size and respects(victims_of, placed)
     invariant every index in 0..is_placed.size {
       if is_placed[index] { placed.has(index) }

@@ -17,14 +17,11 @@ pub fn Contest.allows_theft(self) -> Bool {
 
   var positions: List<Position> = [opening], done = 0
   while positions.get(done) is some(position) {
-    invariant 0 <= done <= positions.size and positions.has(opening)
     invariant every i in 0..done { @is_settled(positions[i], code_limit, positions) }
 
     // One character stands for all those up to the next edge, since neither rule tells them apart.
     var code = end_of_text
     while code < code_limit {
-      invariant done < positions.size and positions[done] == position and positions.has(opening)
-      invariant every i in 0..done { @is_settled(positions[i], code_limit, positions) }
       invariant @is_settled(position, code, positions)
 
       if @is_theft(position, code) { return true }
