@@ -51,8 +51,8 @@ and 5,000 take 15 s.
 
 ## What's proved
 - In every state and for every text, the first rule that matches has the longest match of any of
-  that state's rules. So no rule steals another's text, and none comes before a longer one that it's
-  the start of. Of two matches that are equally long, the rule with the better rank wins.
+  that state's rules. So no rule steals another's text, as `=` would if it came before `==`. Of two
+  matches that are equally long, the rule with the better rank wins.
 - Every state but the first has a rule for leaving it, and fitting a state to an editor never drops
   that rule. That the finished entries still have it is checked on every call.
 - When a state is fitted to an editor, each of its rules is either kept or named in an omission.
