@@ -195,6 +195,14 @@ test "a bracket in embedded code doesn't end it" {
     == `<string '><embedding {{><punctuation {{}}> <keyword if><embedding }}><string '>`
 }
 
+test "every bracket that shares its closer with embedded code is paired" {
+  brackets: List<Pair> = [Pair { open: "(", close: ")" }, Pair { open: "#(", close: ")" }]
+  language = Language { ..with_embed("$(", ")"), brackets }
+  open = each("(", "#(")
+  expect shown(language, "'$({open}) if)if'")
+    == "<string '><embedding $(><punctuation {open})> <keyword if><embedding )><string if'>"
+}
+
 test "the end of embedded code wins over a token that's spelled the same way" {
   expect shown(with_embed("#", "#"), "'#if#' #if")
     == "<string '><embedding #><keyword if><embedding #><string '> <comment #if>"

@@ -19,6 +19,7 @@ const text_chars = "aeExX019fé_ \n\n()[]\{}😀{symbol_chars}"
 
 // Some of these contradict themselves, and should be refused.
 pub fn sample_language(edit rng: Rng) -> Language {
+  brackets = sample_brackets(edit rng)
   Language {
     name: "Sample",
     identifier: pick(edit rng, identifiers),
@@ -29,10 +30,11 @@ pub fn sample_language(edit rng: Rng) -> Language {
     builtins: tokens(edit rng, word_chars, 1),
     operators: tokens(edit rng, symbol_chars, 4),
     punctuation: tokens(edit rng, symbol_chars, 1),
+    brackets,
     numbers: List.filled_by(rng.below(4), _ => number_form(edit rng)),
     line_comments: tokens(edit rng, symbol_chars, 1),
     block_comments: List.filled_by(rng.below(2), _ => block_comment(edit rng)),
-    strings: List.filled_by(rng.below(3), _ => string_form(edit rng)),
+    strings: List.filled_by(rng.below(3), _ => string_form(edit rng, brackets)),
   }
 }
 
@@ -47,6 +49,16 @@ pub fn large_language(edit rng: Rng) -> Language {
     numbers: [NumberForm { suffixes: ["u"] }, NumberForm { point: :may_lead, exponent: "e" }],
     strings: [StringForm { open: "'", close: "'", embeds: [Pair { open: `${`, close: "}" }] }],
   }
+}
+
+// Made-up brackets often share a half, and a half may be a word or the start of another.
+fn sample_brackets(edit rng: Rng) -> List<Pair> {
+  if rng.chance(0.3) { return Language { name: "Usual" }.brackets }
+
+  List.filled_by(rng.below(5), _ => Pair {
+    open: pick(edit rng, ["(", "(", "#(", "((", "[", "\{", "|", "Xa"]),
+    close: pick(edit rng, [")", ")", ")", "))", "]", "}", "|", "aX"]),
+  })
 }
 
 fn number_form(edit rng: Rng) -> NumberForm {
@@ -70,7 +82,7 @@ fn block_comment(edit rng: Rng) -> BlockComment {
   BlockComment { open, close, nests: rng.chance(0.5) }
 }
 
-fn string_form(edit rng: Rng) -> StringForm {
+fn string_form(edit rng: Rng, brackets: [Pair]) -> StringForm {
   Pair { open, close } = pair(edit rng)
   StringForm {
     open,
@@ -82,9 +94,18 @@ fn string_form(edit rng: Rng) -> StringForm {
       tokens(edit rng, symbol_chars, 1)
     },
     is_multiline: rng.chance(0.5),
-    embeds: List.filled_by(rng.below(3), _ => pair(edit rng)),
+    embeds: List.filled_by(rng.below(3), _ => embed_pair(edit rng, brackets)),
     variable_marks: tokens(edit rng, symbol_chars, 1),
   }
+}
+
+// Brackets only matter to code whose end begins like one of them.
+fn embed_pair(edit rng: Rng, brackets: [Pair]) -> Pair {
+  Pair { open, close } = pair(edit rng)
+  if brackets.is_empty() or rng.chance(0.5) { return Pair { open, close } }
+
+  half = pick(edit rng, brackets).close
+  Pair { open, close: pick(edit rng, [half, half, half.lower_ascii(), half + half, half + close]) }
 }
 
 fn pair(edit rng: Rng) -> Pair {
@@ -103,6 +124,7 @@ fn token(edit rng: Rng, chars: Str) -> Text {
 pub fn sample_text(edit rng: Rng, language: Language) -> Text {
   var pieces = language.keywords + language.types + language.constants + language.builtins
   pieces += language.operators + language.punctuation + language.line_comments
+  pieces += language.brackets.flat_map(pair => [pair.open, pair.close])
   pieces += ["0", "1", "1.", ".1", "1e1", "e-1", "\n"]
   for form in language.numbers {
     pieces += ["{form.prefix}1{form.separators}"] + form.suffixes
@@ -112,6 +134,10 @@ pub fn sample_text(edit rng: Rng, language: Language) -> Text {
   for form in language.strings {
     pieces += [form.open, form.open, form.close] + form.other_escapes + form.variable_marks
     pieces += form.embeds.flat_map(embed => [embed.open, form.open + embed.open, embed.close])
+    for embed in form.embeds {
+      pieces += language.brackets.map(pair => form.open + embed.open + pair.open + pair.close)
+    }
+
     if form.escape is some(mark) { pieces += ["{mark}", "{mark}{form.close}", "{mark}\n"] }
   }
 

@@ -73,11 +73,15 @@ fn fixed_in_code(language: Language, inside: Inside, token: Str) -> Reading? {
   }
 
   for pair in language.brackets {
-    if token == pair.open and inside is :code(end, _) and end.starts_with(pair.close) {
+    if same(language, token, pair.open)
+        and inside is :code(end, _)
+        and after(language, end, pair.close) is not none {
       return Reading { style: :punctuation, effect: :push(:code(pair.close, :punctuation)) }
     }
+  }
 
-    if token == pair.open or token == pair.close { return Reading { style: :punctuation } }
+  if language.brackets.any(pair => is_among(language, token, [pair.open, pair.close])) {
+    return Reading { style: :punctuation }
   }
 
   if is_among(language, token, language.keywords) { return Reading { style: :keyword } }
