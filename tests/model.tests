@@ -7,7 +7,7 @@ import ./samples { sample_language, sample_text }
 import ./scanner { is_identifier, scan }
 
 // Only a description that contradicts itself may be refused.
-fn accepted_language(edit rng: Rng) -> (Language, Coloring) {
+pub fn accepted_language(edit rng: Rng) -> (Language, Coloring) {
   loop {
     language = sample_language(edit rng)
     return (language, Coloring(language) catch :conflict(_, _) { continue })

@@ -1,0 +1,40 @@
+// Runs the entries that an editor is given. Unlike the scripts in test/, this needs no engine.
+
+import random
+import ../build/states
+import ../editors/editor { Editor }
+import ../editors/sheet { translate }
+import ../language { Language }
+import ./model { accepted_language }
+import ./plain_editor { PlainEditor, capable }
+import ./samples { sample_text }
+import ./scanner { scan }
+
+fn loaded(language: Language, editor: Editor) -> PlainEditor {
+  PlainEditor(editor, translate(language.name, [], states.build(language), editor))
+}
+
+test "an editor's entries color a text as the longest token does" (seed: u64) {
+  var rng = random.new(seed)
+  (language, _) = accepted_language(edit rng)
+  editor = loaded(language, Editor { ..capable(), tries_closers_first: rng.chance(0.5) })
+  for _ in 0..20 {
+    text = sample_text(edit rng, language)
+    expect editor.color(text) == scan(language, text).map(style => "{style}")
+  }
+}
+
+test "no token is lost where rules share an entry, however many there are" {
+  count = each(1, 11, 12, 13, 24, 25, 40)
+  keywords = List.filled_by(count, at => "k{at}")
+  operators = List.filled_by(count, at => "+{at.to_radix(2, 0)}")
+  editor = loaded(Language { name: "L", keywords, operators }, capable())
+  for keyword in keywords {
+    expect editor.color(keyword).all(style => style == "keyword")
+    expect editor.color("{keyword}x").all(style => style == "plain")
+  }
+
+  for operator in operators {
+    expect editor.color(operator).all(style => style == "operator")
+  }
+}
