@@ -68,6 +68,26 @@ test "an editor that forgets its state at each line loses what spans lines" {
   ]
 }
 
+test "a string of many lines is listed, even though an escape in it can take a line break" {
+  form = StringForm { open: "'", close: "'", is_multiline: true }
+  editor = Editor { ..capable(), spans_lines: false }
+  expect Coloring(Language { name: "L", strings: [form] }).definition(editor).omissions
+    == [:line_span(`the string opener "'"`), :line_span(`a line break after the escape mark "\\"`)]
+}
+
+test "what only embedded code loses is listed" {
+  form = StringForm {
+    open: "'",
+    close: "'",
+    escape: none,
+    embeds: [Pair { open: "#(", close: ")" }],
+  }
+
+  editor = Editor { ..capable(), spans_lines: false }
+  expect Coloring(Language { name: "L", strings: [form] }).definition(editor).omissions
+    == [:line_span(`the start of embedded code "#("`), :line_span(`the bracket "("`)]
+}
+
 test "an escape with no style of its own still keeps its string open" {
   var editor = capable()
   editor.styles.retain((style, _) => style != :escape)

@@ -15,26 +15,49 @@ type Effect = nothing | push(Inside) | pop
 
 data Reading { style: Style, effect: Effect = :nothing }
 
+// A token, or a character that's in none.
+pub data Lexeme {
+  text: Text,
+  style: Style,
+
+  // The style of stray characters where it stands.
+  surrounding: Style,
+
+  // The tokens that began the comments, strings and code that are still open after it.
+  openers: List<Text>,
+}
+
 // Returns the style of each character.
 pub fn scan(language: Language, text: Str) -> List<Style> {
+  lexemes(language, text).flat_map(lexeme => List.filled(lexeme.text.char_count(), lexeme.style))
+}
+
+pub fn lexemes(language: Language, text: Str) -> List<Lexeme> {
   chars = text.char_list()
-  var styles = List<Style>(), stack: List<Inside> = [:top]
-  while styles.size < chars.size {
-    (length, reading) = longest(language, stack[stack.size - 1], chars[styles.size..])
-    styles.grow_by(length, reading.style)
+  var found = List<Lexeme>(), stack = List<(Inside, Text)>(), at = 0
+  while at < chars.size {
+    inside = stack.last().map(open => open.0) else Inside.top
+    (length, reading) = longest(language, inside, chars[at..])
+    token = joined(chars[at..at + length])
     match reading.effect {
       :nothing => {}
-      :push(inside) => stack.push(inside)
+      :push(entered) => stack.push((entered, token))
       :pop => _ = stack.pop()
     }
+
+    openers = stack.map(open => open.1)
+    found.push(Lexeme { text: token, style: reading.style, surrounding: stray(inside), openers })
+    at += length
   }
 
-  styles
+  found
 }
+
+fn joined(chars: [Char]) -> Text { chars.map(c => "{c}").join("") }
 
 fn longest(language: Language, inside: Inside, rest: [Char]) -> (Int, Reading) {
   for length in reverse 1..=rest.size {
-    token = rest[..length].map(c => "{c}").join("")
+    token = joined(rest[..length])
     reading = match inside {
       :top | :code(_, _) => in_code(language, inside, token, rest.get(length))
       :line_comment => if token == "\n" { Reading { style: :plain, effect: :pop } } else { none }
@@ -45,13 +68,15 @@ fn longest(language: Language, inside: Inside, rest: [Char]) -> (Int, Reading) {
     if reading is some(found) { return (length, found) }
   }
 
-  style: Style = match inside {
+  (1, Reading { style: stray(inside) })
+}
+
+fn stray(inside: Inside) -> Style {
+  match inside {
     :top | :code(_, _) => :plain
     :line_comment | :comment(_) => :comment
     :string(_) => :string
   }
-
-  (1, Reading { style })
 }
 
 fn in_code(language: Language, inside: Inside, token: Str, next: Char?) -> Reading? {
@@ -206,6 +231,6 @@ fn is_among(language: Language, token: Str, texts: [Text]) -> Bool {
   texts.any(text => same(language, token, text))
 }
 
-fn same(language: Language, a: Str, b: Str) -> Bool {
+pub fn same(language: Language, a: Str, b: Str) -> Bool {
   if language.ignores_case { a.equals_no_case_ascii(b) } else { a == b }
 }
