@@ -14,10 +14,16 @@ pub type CharSet { edges: List<Edge> } where edges.is_sorted()
 // Includes both of its ends.
 pub data Range { first: Int, last: Int }
 
-pub fn CharSet.empty() -> CharSet { CharSet { edges: [] } }
+pub fn CharSet.empty() -> CharSet {
+  claim result.is_empty()
+
+  CharSet { edges: [] }
+}
 
 pub fn CharSet.range(first: Char, last: Char) -> CharSet {
   require first <= last
+
+  claim every code: Int { result.has(code) == (Int(first) <= code <= Int(last)) }
 
   CharSet { edges: [Int(first), Int(last) + 1] }
 }
@@ -26,8 +32,18 @@ pub fn CharSet.only(c: Char) -> CharSet { CharSet.range(c, c) }
 
 // The set of the characters in a text.
 pub fn CharSet.of(text: Str) -> CharSet {
+  claim every code: Int {
+    result.has(code) == text.char_list().any(c => Int(c) == code)
+  }
+
   var set = CharSet.empty()
-  for c in text.chars { set = set.union(CharSet.only(c)) }
+  chars = text.char_list()
+  for at, c in chars {
+    invariant every code: Int { set.has(code) == chars[..at].any(done => Int(done) == code) }
+
+    set = set.union(CharSet.only(c))
+  }
+
   set
 }
 
@@ -46,9 +62,22 @@ pub fn CharSet.parse(text: Str) -> CharSet? {
   set
 }
 
-pub fn CharSet.is_empty(self) -> Bool { @edges.is_empty() }
+pub fn CharSet.is_empty(self) -> Bool {
+  claim if result {
+    every code: Int { not @has(code) }
+  }
 
-pub fn CharSet.has(self, code: Int) -> Bool { @edges_up_to(code) % 2 == 1 }
+  @edges.is_empty()
+}
+
+pub fn CharSet.has(self, code: Int) -> Bool {
+  claim result == is_inside(@edges, code)
+  claim if result { code >= 0 }
+
+  @edges_up_to(code) % 2 == 1
+}
+
+spec fn is_inside(edges: [Edge], code: Int) -> Bool { edges.count(edge => edge <= code) % 2 == 1 }
 
 // Returns the first code after this one that the set may treat differently, or else code_limit.
 pub fn CharSet.next_edge(self, code: Int) -> Int {
@@ -58,41 +87,118 @@ pub fn CharSet.next_edge(self, code: Int) -> Int {
   @edges.get(@edges_up_to(code)) else code_limit
 }
 
-fn CharSet.edges_up_to(self, code: Int) -> Int { @edges.partition_point(edge => edge <= code) }
+fn CharSet.edges_up_to(self, code: Int) -> Int {
+  claim result == @edges.count(edge => edge <= code)
+
+  @edges.partition_point(edge => edge <= code)
+}
 
 pub fn CharSet.ranges(self) -> List<Range> {
   @edges.chunks(2).map(pair => Range { first: pair[0], last: pair[1] - 1 })
 }
 
-pub fn CharSet.union(self, other: CharSet) -> CharSet { combine(self, other, (a, b) => a or b) }
+pub fn CharSet.union(self, other: CharSet) -> CharSet {
+  claim every code: Int { result.has(code) == (@has(code) or other.has(code)) }
 
-pub fn CharSet.within(self, other: CharSet) -> CharSet { combine(self, other, (a, b) => a and b) }
+  combine(self, other, (a, b) => a or b)
+}
+
+pub fn CharSet.within(self, other: CharSet) -> CharSet {
+  claim every code: Int { result.has(code) == (@has(code) and other.has(code)) }
+
+  combine(self, other, (a, b) => a and b)
+}
 
 pub fn CharSet.without(self, other: CharSet) -> CharSet {
+  claim every code: Int { result.has(code) == (@has(code) and not other.has(code)) }
+
   combine(self, other, (a, b) => a and not b)
 }
 
 pub fn CharSet.overlaps(self, other: CharSet) -> Bool { not @within(other).is_empty() }
 
-pub fn CharSet.complement(self) -> CharSet { CharSet { edges: [0, code_limit] }.without(self) }
+pub fn CharSet.complement(self) -> CharSet {
+  claim every code: Int {
+    result.has(code) == (0 <= code < code_limit and not @has(code))
+  }
+
+  CharSet { edges: [0, code_limit] }.without(self)
+}
 
 // Adds the other case of each ASCII letter.
 pub fn CharSet.in_both_cases(self) -> CharSet {
+  claim every code: Int { result.has(code) == (@has(code) or @has(other_case(code))) }
+
   var set = self
-  for lower in "abcdefghijklmnopqrstuvwxyz".chars {
+  for letter in 0..26 {
+    invariant every code: Int {
+      set.has(code) == (@has(code) or (is_among_letters(code, letter) and @has(other_case(code))))
+    }
+
+    lower = Char(u8('a' + letter))
     upper = lower.upper_ascii()
-    if @has(Int(lower)) or @has(Int(upper)) { set = set.union(CharSet.of("{lower}{upper}")) }
+    if @has(Int(lower)) or @has(Int(upper)) {
+      set = set.union(CharSet.only(lower)).union(CharSet.only(upper))
+    }
   }
 
   set
 }
 
-fn combine(a: CharSet, b: CharSet, keeps: fn(Bool, Bool) -> Bool) -> CharSet {
+pub spec fn other_case(code: Int) -> Int {
+  if 0x41 <= code <= 0x5a { code + 0x20 } else if 0x61 <= code <= 0x7a { code - 0x20 } else { code }
+}
+
+spec fn is_among_letters(code: Int, count: Int) -> Bool {
+  0x41 <= code < 0x41 + count or 0x61 <= code < 0x61 + count
+}
+
+fn combine(a: CharSet, b: CharSet, keeps: pure fn(Bool, Bool) -> Bool) -> CharSet {
+  claim if not keeps(false, false) {
+    every code: Int { result.has(code) == keeps(a.has(code), b.has(code)) }
+  }
+
   var edges = List<Edge>()
-  for edge in (a.edges + b.edges).sorted() {
-    is_inside = edges.size % 2 == 1
-    if keeps(a.has(edge), b.has(edge)) != is_inside { edges.push(edge) }
+  all = (a.edges + b.edges).sorted()
+  for at, edge in all {
+    invariant edges.is_sorted()
+    invariant every done in edges { at > 0 and done <= all[at - 1] }
+    invariant if not keeps(false, false) {
+      every code: Int {
+        if at == all.size or code < all[at] {
+          is_inside(edges, code) == keeps(is_inside(a.edges, code), is_inside(b.edges, code))
+        }
+      }
+    }
+
+    spec before = edges
+    was_inside = edges.size % 2 == 1
+    if keeps(a.has(edge), b.has(edge)) != was_inside { edges.push(edge) }
+
+    prove is_inside(edges, edge) == keeps(is_inside(a.edges, edge), is_inside(b.edges, edge))
+    prove every code: Int {
+      if code < edge { is_inside(edges, code) == is_inside(before, code) }
+    }
+
+    prove every code: Int {
+      if edge <= code and (at + 1 == all.size or code < all[at + 1]) {
+        is_inside(edges, code) == is_inside(edges, edge)
+          and is_inside(a.edges, code) == is_inside(a.edges, edge)
+          and is_inside(b.edges, code) == is_inside(b.edges, edge)
+      }
+    } by {
+      prove every other in all { other <= edge or code < other }
+      same_between_edges(edges, edge, code)
+      same_between_edges(a.edges, edge, code)
+      same_between_edges(b.edges, edge, code)
+    }
   }
 
   CharSet { edges }
+}
+
+proof fn same_between_edges(edges: [Edge], low: Int, high: Int) {
+  require low <= high, every edge in edges { edge <= low or high < edge }
+
+  claim is_inside(edges, low) == is_inside(edges, high)
 }
