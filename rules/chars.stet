@@ -6,6 +6,10 @@ pub const code_limit = 0x110000
 // What comes after the last character of a text. No set has it.
 pub const end_of_text = -1
 
+pub spec fn code_at(text: [Char], at: Int) -> Int {
+  if 0 <= at < text.size { Int(text[at]) } else { end_of_text }
+}
+
 type Edge = Int where 0 <= it <= code_limit
 
 // The edges are the codes at which membership changes, so a-z is ['a', 'z' + 1].

@@ -1,7 +1,9 @@
 // A pattern as a deterministic automaton, which is the form in which rules are run and compared.
 
-import ./chars { CharSet, code_limit, end_of_text }
-import ./pattern { Piece, may_be_empty }
+part proofs/matcher
+
+import ./chars { CharSet, code_at, code_limit, end_of_text }
+import ./pattern { Pattern, Piece, may_be_empty, spans, spans_one_piece }
 
 pub const start = 0
 
@@ -19,24 +21,60 @@ pub fn Matcher.new(pattern: [Piece], boundary: CharSet = CharSet.empty()) -> Mat
   // An editor would never get past a rule that matches no text.
   require not may_be_empty(pattern)
 
+  claim result.boundary == boundary and result.runs(pattern)
+
   var steps: List<Step> = [Step { chars: CharSet.empty(), next: [] }]
   first = add_steps(edit steps, pattern, [finish])
+  spec opening = first
 
   // Each node stands for the set of steps that may come next.
   var node_of = Map.of_pairs([(first, start)]), step_sets: List<List<Size>> = [first]
   var nodes = List<Node>()
   while step_sets.get(nodes.size) is some(step_set) {
+    invariant nodes.size <= step_sets.size and step_sets.get(start) == opening
+    invariant every set, index in node_of { step_sets.get(index) == set }
+    invariant every index, node in nodes { node.stands_for(step_sets[index], steps, step_sets) }
+
+    spec known = step_sets
+    spec current = step_set
     var node = Node { moves: [], accepts: step_set.has(finish) }
-    for step in without_overlap(step_set.map(index => steps[index])) {
+    groups = without_overlap(step_set.map(index => steps[index]))
+    for at, step in groups {
+      invariant known.is_prefix_of(step_sets)
+      invariant every set, index in node_of { step_sets.get(index) == set }
+      invariant node.accepts == current.has(finish) and node.moves.size == at
+      invariant every i, move in node.moves {
+        move.chars == groups[i].chars and step_sets.get(move.target) == groups[i].next
+      }
+
       target = node_of.get_or_insert(step.next, step_sets.size)
       if target == step_sets.size { step_sets.push(step.next) }
       node.moves.push(Move { chars: step.chars, target })
     }
 
+    proof node_is_made(node, current, groups, steps, step_sets)
+    prove every index, done in nodes { done.stands_for(step_sets[index], steps, step_sets) } by {
+      node_lasts(done, known[index], steps, known, step_sets)
+    }
+
     nodes.push(node)
   }
 
-  Matcher { nodes, boundary }
+  matcher = Matcher { nodes, boundary }
+  proof nodes_run_pattern(matcher, pattern, steps, step_sets)
+  matcher
+}
+
+// It matches just the texts that have the pattern's shape, and that its boundary doesn't follow.
+pub spec fn Matcher.runs(self, pattern: [Piece]) -> Bool {
+  opaque
+
+  every text: [Char] {
+    every length in 0..=text.size {
+      @matches(text, length)
+        == (spans(pattern, text, 0, length) and not @boundary.has(code_at(text, length)))
+    }
+  }
 }
 
 // A place where a pattern takes a character, and the indexes of the steps that may follow it.
@@ -47,24 +85,44 @@ const finish: Size = 0
 
 // Returns the steps that may come first, given those that follow the whole pattern.
 fn add_steps(edit steps: List<Step>, pattern: [Piece], after: [Size]) -> List<Size> {
+  proved require steps.size > finish
+
+  claim (old steps).is_prefix_of(steps) and encodes(steps, result, pattern, after)
+
   var next = copy after
-  for piece in reverse pattern {
+  proof encodes_nothing(steps, after)
+  for at, piece in reverse pattern {
+    invariant (old steps).is_prefix_of(steps) and encodes(steps, next, pattern[at..], after)
+
+    spec earlier = steps
+    following = copy next
     match piece {
       :one(chars) => {
         steps.push(Step { chars, next })
         next = [steps.size - 1]
+        proof encodes_one(steps, next, chars, following)
       }
       :run(chars) => {
         next.push(steps.size)
         steps.push(Step { chars, next })
+        proof encodes_run(steps, next, chars, following)
       }
       :optional(choices) => {
-        following = copy next
-        for choice in choices {
-          next = merged(next, add_steps(edit steps, choice, following))
+        proof encodes_no_choice(steps, choices, following)
+        for done, choice in choices {
+          invariant earlier.is_prefix_of(steps)
+          invariant encodes(steps, next, [Piece.optional(choices[..done])], following)
+
+          spec before = steps
+          spec others = next
+          added = add_steps(edit steps, choice, following)
+          next = merged(next, added)
+          proof encodes_choice(before, steps, others, added, next, choices, done, following)
         }
       }
     }
+
+    proof encodes_sequence(earlier, steps, next, following, pattern[at..], after)
   }
 
   next
@@ -72,10 +130,23 @@ fn add_steps(edit steps: List<Step>, pattern: [Piece], after: [Size]) -> List<Si
 
 // Regroups steps so that no character is in two of them.
 fn without_overlap(steps: [Step]) -> List<Step> {
+  claim regroups(result, steps)
+
   var groups = List<Step>()
-  for step in steps {
+  for at, step in steps {
+    invariant regroups(groups, steps[..at])
+
     var divided = List<Step>(), unseen = step.chars
-    for group in groups {
+    for done, group in groups {
+      invariant every part in divided { part.sums_up(steps[..at + 1]) }
+      invariant every code: Int {
+        unseen.has(code) == (step.chars.has(code) and not takes(groups[..done], code))
+      }
+
+      invariant every code: Int {
+        if takes(groups[..done], code) { takes(divided, code) }
+      }
+
       divided.push(Step {
         chars: group.chars.within(step.chars),
         next: merged(group.next, step.next),
@@ -92,7 +163,11 @@ fn without_overlap(steps: [Step]) -> List<Step> {
   groups
 }
 
-fn merged(a: [Size], b: [Size]) -> List<Size> { Set.of(a + b).keys().sorted() }
+fn merged(a: [Size], b: [Size]) -> List<Size> {
+  claim every index: Size { result.has(index) == (a.has(index) or b.has(index)) }
+
+  Set.of(a + b).keys().sorted()
+}
 
 pub fn Matcher.moves(self, node: Int) -> [Move] {
   if @nodes.get(node) is some(found) { found.moves } else { [] }
@@ -171,8 +246,4 @@ pub spec fn Matcher.node_after(self, text: [Char], length: Int) -> Int {
   } else {
     @step(@node_after(text, length - 1), code_at(text, length - 1))
   }
-}
-
-pub spec fn code_at(text: [Char], at: Int) -> Int {
-  if 0 <= at < text.size { Int(text[at]) } else { end_of_text }
 }

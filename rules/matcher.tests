@@ -1,4 +1,4 @@
-import ./pattern { Pattern, literal }
+import ./pattern { literal }
 
 const digits = CharSet.range('0', '9')
 

@@ -38,6 +38,8 @@ pub type Rule {
   pub readonly pattern: Pattern,
   pub readonly matcher: Matcher,
 }
+  // An editor is given the pattern, but it's the matcher that rules are ordered by.
+  claim @matcher.runs(@pattern)
 
 // The rule doesn't match just before a character of the boundary.
 pub fn Rule.new(
@@ -45,6 +47,8 @@ pub fn Rule.new(
   take pattern: Pattern,
   boundary: CharSet = CharSet.empty(),
 ) -> Rule {
+  claim result.token == token and result.pattern == pattern and result.matcher.boundary == boundary
+
   Rule { token, matcher: Matcher(pattern, boundary), pattern }
 }
 

@@ -1,7 +1,7 @@
 // Decides whether one rule can steal another's text, by running both on all texts at once.
 
-import ./chars { code_limit, end_of_text }
-import ./matcher { Matcher, code_at, start, stuck }
+import ./chars { code_at, code_limit, end_of_text }
+import ./matcher { Matcher, start, stuck }
 
 // Two rules, in the order in which an editor would try them.
 pub data Contest { earlier: read Matcher, later: read Matcher, later_wins_ties: Bool }
