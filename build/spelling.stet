@@ -81,7 +81,15 @@ pub fn Spelling.code_rules(self, tokens: [Fixed]) -> List<Rule> fails Problem {
 pub fn Spelling.text_rules(self, tokens: [Fixed]) -> List<Rule> fails Problem {
   claim if succeeds and tokens.any(fixed => fixed.action is :leave) { has_exit(result) }
 
-  @distinct(tokens).map(fixed => Rule(fixed.token(), @pattern(fixed.role, fixed.text)))
+  kept = @distinct(tokens)
+  var rules = List<Rule>()
+  for at, fixed in kept {
+    invariant if kept[..at].any(done => done.action is :leave) { has_exit(rules) }
+
+    rules.push(Rule(fixed.token(), @pattern(fixed.role, fixed.text)))
+  }
+
+  rules
 }
 
 fn Fixed.token(self) -> Token {

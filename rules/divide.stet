@@ -2,9 +2,11 @@
 // the same text only if one continues the other, so putting the deeper one first always suits them.
 // The longest match in any text stays what it was.
 
-import ./chars { CharSet }
-import ./matcher { start, stuck }
-import ./pattern { Pattern, Piece }
+part proofs/divide
+
+import ./chars { CharSet, code_at, code_limit }
+import ./matcher { Matcher, start, stuck }
+import ./pattern { Pattern, Piece, spans, spans_joined, spans_last_piece }
 import ./rule { Rule, Token }
 
 // The node that each rule's matcher is at.
@@ -17,84 +19,232 @@ data Path { pattern: Pattern, place: Place }
 
 // Returns the parts of those rules that are divisible. The others only mark where a part must end.
 pub fn divide(rules: [Rule]) -> List<Rule> {
+  claim are_parts_of(result, rules) and covers(result, rules)
+
   var parts = List<Rule>()
-  var pending = onward(rules, Path { pattern: [], place: List.filled(rules.size, start) })
-  while pending.pop() is some(path) {
+  var pending: List<Path> = [Path(rules, [], List.filled(rules.size, start))]
+  proof begins_everything(rules, pending)
+  while not pending.is_empty() {
+    invariant are_right(pending, rules) and are_parts_of(parts, rules)
+    invariant nothing_is_lost(rules, parts, pending)
+
+    spec before = (parts, pending)
+    path = pending.remove(pending.size - 1)
+    spec var taken = path.pattern
     match winner(rules, path.place) {
       some(token) if not is_cut(rules, path.place) => {
-        parts.push(Rule(token, path.pattern + endings(rules, token, path, edit pending)))
+        pattern = path.pattern + endings(rules, token, path, edit pending)
+        spec taken = pattern
+        parts.push(Rule(token, pattern))
       }
       some(token) => {
+        proof path_is_part(rules, path, token)
         parts.push(Rule(token, path.pattern))
         pending += onward(rules, path)
       }
-      none => pending += onward(rules, path)
+      none => {
+        proof path_is_no_match(rules, path)
+        pending += onward(rules, path)
+      }
     }
+
+    proof still_nothing_is_lost(rules, before.0, before.1, taken, parts, pending)
   }
 
   parts
+}
+
+// Each text that a divisible rule matches is spanned by a part.
+pub spec fn covers(parts: [Rule], rules: [Rule]) -> Bool {
+  every text: [Char] {
+    every length in 0..=text.size {
+      if is_wanted(rules, text, length) {
+        any part in parts { spans(part.pattern, text, 0, length) }
+      }
+    }
+  }
+}
+
+pub spec fn is_wanted(rules: [Rule], text: [Char], length: Int) -> Bool {
+  any rule in rules { rule.is_divisible() and rule.matches(text, length) }
+}
+
+pub spec fn are_parts_of(parts: [Rule], rules: [Rule]) -> Bool {
+  every part in parts {
+    is_part_of(part.token, part.pattern, rules) and part.matcher.boundary.is_empty()
+  }
+}
+
+// Each text that the pattern spans would have been such a token before the rules were divided.
+pub spec fn is_part_of(token: Token, pattern: [Piece], rules: [Rule]) -> Bool {
+  opaque
+
+  every text: [Char] {
+    every length in 0..=text.size {
+      if spans(pattern, text, 0, length) { wins(token, rules, text, length) }
+    }
+  }
+}
+
+pub spec fn wins(token: Token, rules: [Rule], text: [Char], length: Int) -> Bool {
+  (any rule in rules { rule.matches(text, length) and rule.token.is_like(token) })
+    and every rule in rules {
+      if rule.is_divisible() and rule.matches(text, length) {
+        Int(token.rank) <= Int(rule.token.rank)
+      }
+    }
+}
+
+// A path takes every character that keeps it at its place.
+fn Path.new(rules: [Rule], take pattern: Pattern, take place: Place) -> Path {
+  proved require leads_to(rules, pattern, place)
+
+  claim result.is_right(rules) and result.place == place
+  claim pattern.is_prefix_of(result.pattern) and includes(result.pattern, pattern)
+
+  spec arrival = pattern
+  var path = Path { pattern, place }
+  all = exits(rules, path.place)
+  if all.first_where(exit => exit.place == path.place) is some(staying) {
+    path.pattern.push(:run(staying.chars))
+    proof stays_in_run(rules, arrival, staying, path)
+  } else {
+    proof never_stays(rules, path, all)
+  }
+
+  path
 }
 
 // What may follow a path in the same part. A way that leads to another kind of token is left in
 // pending, to be a part of its own.
 // allow(may-not-terminate): each call is further on, as in onward.
 fn endings(rules: [Rule], token: Token, path: Path, edit pending: List<Path>) -> Pattern {
+  proved require path.is_right(rules) and are_right(pending, rules)
+  proved require is_best(token, rules, path.place)
+
+  claim (old pending).is_prefix_of(pending) and are_right(pending, rules)
+  claim is_part_of(token, path.pattern + result, rules)
+  claim hands_on(rules, [path], [path.pattern + result], pending)
+
   var choices = List<Pattern>()
-  for next in onward(rules, path) {
+  spec var wholes: [Pattern] = []
+  nexts = onward(rules, path)
+  for at, next in nexts {
+    invariant (old pending).is_prefix_of(pending) and are_right(pending, rules)
+    invariant continue_part(token, rules, path, choices, wholes)
+    invariant hands_on(rules, nexts[..at], wholes, pending)
+
+    spec before = pending
     if not is_cut(rules, next.place)
         and winner(rules, next.place) is some(other)
         and other.is_like(token) {
-      choices.push(next.pattern[path.pattern.size..] + endings(rules, token, next, edit pending))
+      rest = endings(rules, token, next, edit pending)
+      prove path.pattern + (next.pattern[path.pattern.size..] + rest) == next.pattern + rest
+      proof hands_on_one_more(rules, nexts, at, wholes, before, [next.pattern + rest], pending)
+      spec wholes = wholes + [next.pattern + rest]
+      choices.push(next.pattern[path.pattern.size..] + rest)
     } else {
       pending.push(next)
+      proof hands_on_one_more(rules, nexts, at, wholes, before, [], pending)
     }
   }
 
-  if choices.is_empty() { [] } else { [:optional(choices)] }
+  spec listed = choices
+  ending: Pattern = if choices.is_empty() { [] } else { [:optional(choices)] }
+  proof path_is_part(rules, path, token)
+  proof ending_is_right(rules, token, path, nexts, listed, wholes, ending, pending)
+  ending
 }
 
 // Extends a path in every way, as far as the next place where some rule has a match.
 // allow(may-not-terminate): a matcher never returns to a node that it has left.
 fn onward(rules: [Rule], path: Path) -> List<Path> {
+  proved require path.is_right(rules)
+
+  claim extend(result, path, rules) and hands_on(rules, [path], [path.pattern], result)
+
   var found = List<Path>()
-  for Exit { chars, place } in exits(rules, path.place) {
-    if place == path.place { continue }
+  all = exits(rules, path.place)
+  for at, exit in all {
+    invariant extend(found, path, rules) and follow_exits(rules, path, all[..at], found)
 
-    var next = Path { pattern: path.pattern + [Piece.one(chars)], place }
-    if exits(rules, place).first_where(exit => exit.place == place) is some(staying) {
-      next.pattern.push(:run(staying.chars))
-    }
+    if exit.place == path.place { continue }
 
-    found += if accepting(rules, place).is_empty() { onward(rules, next) } else { [next] }
+    proof exit_leads_on(rules, path, exit)
+    next = Path(rules, path.pattern + [Piece.one(exit.chars)], exit.place)
+    spec reached = next
+    further = if accepting(rules, exit.place).is_empty() { onward(rules, next) } else { [next] }
+    proof exit_is_followed(rules, path, exit, reached, further)
+    proof one_more_exit_is_followed(rules, path, all, at, found, further)
+    found += further
   }
 
+  proof all_exits_are_followed(rules, path, all, found)
   found
 }
 
 // Groups the characters that some rule can take next by the place that they lead to.
 fn exits(rules: [Rule], place: Place) -> List<Exit> {
+  claim are_exits(result, rules, place)
+
   var groups: List<Exit> = [Exit { chars: CharSet.empty().complement(), place: [] }]
   for index, rule in rules {
-    var divided = List<Exit>()
-    for group in groups {
-      var refused = group.chars
-      for move in rule.matcher.moves(place[index]) {
-        divided.push(Exit {
-          chars: group.chars.within(move.chars),
-          place: group.place + [move.target],
-        })
+    invariant all_leave(groups, rules[..index], place) and has_every_code(groups)
 
-        refused = refused.without(move.chars)
+    var divided = List<Exit>()
+    for at, group in groups {
+      invariant all_leave(divided, rules[..index + 1], place)
+      invariant every code in 0..code_limit {
+        not has_code(groups[..at], code) or has_code(divided, code)
       }
 
-      divided.push(Exit { chars: refused, place: group.place + [stuck] })
+      divided += group.divided_by(rule.matcher, place[index])
     }
 
     groups = divided.filter(group => not group.chars.is_empty())
   }
 
+  found = joined(groups)
+  proof groups_make_exits(rules, place, groups, found)
+  found
+}
+
+// Adds one more matcher's next node to the place.
+fn Exit.divided_by(self, matcher: Matcher, node: Int) -> List<Exit> {
+  claim every part in result { part.narrows(self, matcher, node) }
+  claim every code in 0..code_limit { not @chars.has(code) or has_code(result, code) }
+
+  var divided = List<Exit>(), refused = @chars
+  moves = matcher.moves(node)
+  for at, move in moves {
+    invariant every part in divided { part.narrows(self, matcher, node) }
+    invariant every code in 0..code_limit {
+      refused.has(code) == (@chars.has(code) and every i in 0..at { not moves[i].chars.has(code) })
+        and (refused.has(code) or not @chars.has(code) or has_code(divided, code))
+    }
+
+    divided.push(Exit { chars: refused.within(move.chars), place: @place + [move.target] })
+    refused = refused.without(move.chars)
+  }
+
+  divided.push(Exit { chars: refused, place: @place + [stuck] })
+  divided
+}
+
+// Joins the groups that lead to the same place, and drops those that no rule can take.
+fn joined(groups: [Exit]) -> List<Exit> {
+  claim every exit in result { gathers(groups, exit.place, exit.chars) }
+  claim every group in groups {
+    not is_alive(group.place) or result.any(exit => exit.place == group.place)
+  }
+
   var chars_to = Map<Place, CharSet>()
-  for group in groups {
+  for at, group in groups {
+    invariant every done in groups[..at] { is_alive(done.place) == chars_to.has(done.place) }
+    invariant every next, chars in chars_to {
+      is_alive(next) and gathers(groups[..at], next, chars)
+    }
+
     if group.place.all(node => node == stuck) { continue }
     chars_to[group.place] = group.chars.union(chars_to.get(group.place) else CharSet.empty())
   }
@@ -104,16 +254,36 @@ fn exits(rules: [Rule], place: Place) -> List<Exit> {
 
 // The token of the best divisible rule that has a match here.
 fn winner(rules: [Rule], place: Place) -> Token? {
+  proved require place.size == rules.size
+
+  claim if result is some(token) {
+    is_best(token, rules, place)
+  } else {
+    has_no_winner(rules, place)
+  }
+
   candidates = accepting(rules, place).filter(index => rules[index].is_divisible())
   rules[try candidates.min_by(index => Int(rules[index].token.rank))].token
 }
 
 // A rule that stays whole has to go between the parts that are shorter and those that are longer.
 fn is_cut(rules: [Rule], place: Place) -> Bool {
+  proved require place.size == rules.size
+
   accepting(rules, place).any(index => not rules[index].is_divisible())
 }
 
 fn accepting(rules: [Rule], place: Place) -> List<Size> {
+  proved require place.size == rules.size
+
+  claim every index in result {
+    index < rules.size and rules[index].matcher.accepts(place[index])
+  }
+
+  claim every index, rule in rules {
+    if rule.matcher.accepts(place[index]) { result.has(index) }
+  }
+
   var found = List<Size>()
   for index, rule in rules {
     if rule.matcher.accepts(place[index]) { found.push(index) }

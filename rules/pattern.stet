@@ -44,3 +44,36 @@ pub proof fn spans_one_piece(piece: Piece, text: [Char], from: Int, to: Int) {
 
   prove spans([piece][1..], text, to, to)
 }
+
+pub proof fn spans_joined(first: [Piece], second: [Piece], text: [Char], from: Int, to: Int) {
+  claim spans(first + second, text, from, to) == any middle in from..=to {
+    spans(first, text, from, middle) and spans(second, text, middle, to)
+  }
+
+  if first.size == 0 {
+    prove first + second == second
+    prove spans(first, text, from, from)
+  } else {
+    prove (first + second)[1..] == first[1..] + second and (first + second)[0] == first[0]
+    prove every next in from..=to {
+      spans(first[1..] + second, text, next, to) == any middle in next..=to {
+        spans(first[1..], text, next, middle) and spans(second, text, middle, to)
+      }
+    } by {
+      spans_joined(first[1..], second, text, next, to)
+    }
+  }
+}
+
+pub proof fn spans_last_piece(first: [Piece], last: Piece, text: [Char], to: Int) {
+  claim spans(first + [last], text, 0, to) == any middle in 0..=to {
+    spans(first, text, 0, middle) and last.spans(text, middle, to)
+  }
+
+  spans_joined(first, [last], text, 0, to)
+  prove every middle in 0..=to {
+    spans([last], text, middle, to) == last.spans(text, middle, to)
+  } by {
+    spans_one_piece(last, text, middle, to)
+  }
+}

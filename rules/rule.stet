@@ -52,6 +52,8 @@ pub fn Rule.new(
   Rule { token, matcher: Matcher(pattern, boundary), pattern }
 }
 
+pub spec fn Rule.matches(self, text: [Char], length: Int) -> Bool { @matcher.matches(text, length) }
+
 pub fn Rule.outranks(self, other: Rule) -> Bool { Int(@token.rank) < Int(other.token.rank) }
 
 pub fn Rule.leaves(self) -> Bool { @token.action is :leave }

@@ -2,7 +2,7 @@
 
 import ./order { is_ordered, may_precede }
 import ./rule { Rule, Style, has_exit }
-import ./untangle { untangle }
+import ./untangle { stands_in, untangle }
 
 // Text that no rule matches gets the state's own style, one character at a time.
 pub type State {
@@ -14,6 +14,7 @@ pub type State {
 
 pub fn State.new(name: Str, style: Style, rules: [Rule]) -> State {
   claim if has_exit(rules) { result.can_be_left() }
+  claim result.style == style and stands_in(result.rules, rules)
 
   State { name, style, rules: untangle(rules) }
 }

@@ -1,0 +1,635 @@
+// Why the parts of divided rules match just what those rules did.
+
+part of divide
+
+// `every text` covers the lists that a program can hold, but a lemma could be given a longer one.
+const longest_text = 1 << 48
+
+spec fn is_at(rules: [Rule], place: [Int], text: [Char], length: Int) -> Bool {
+  place.size == rules.size
+    and every index, rule in rules { place[index] == rule.matcher.node_after(text, length) }
+}
+
+spec fn is_alive(place: [Int]) -> Bool {
+  any node in place { node != stuck }
+}
+
+// The ways out of a place.
+
+spec fn moves_to(rules: [Rule], place: [Int], code: Int, next: [Int]) -> Bool {
+  next.size == rules.size and every index, rule in rules {
+    place.get(index) is some(node) and next[index] == rule.matcher.step(node, code)
+  }
+}
+
+spec fn Exit.leaves(self, rules: [Rule], place: [Int]) -> Bool {
+  @place.size == rules.size and every code in 0..code_limit {
+    if @chars.has(code) { moves_to(rules, place, code, @place) }
+  }
+}
+
+spec fn Exit.is_exact(self, rules: [Rule], place: [Int]) -> Bool {
+  @place.size == rules.size
+    and every code in 0..code_limit { @chars.has(code) == moves_to(rules, place, code, @place) }
+}
+
+spec fn has_code(all: [Exit], code: Int) -> Bool {
+  any exit in all { exit.chars.has(code) }
+}
+
+spec fn has_every_code(all: [Exit]) -> Bool {
+  every code in 0..code_limit { has_code(all, code) }
+}
+
+spec fn all_leave(all: [Exit], rules: [Rule], place: [Int]) -> Bool {
+  every exit in all { exit.leaves(rules, place) }
+}
+
+spec fn Exit.narrows(self, group: Exit, matcher: Matcher, node: Int) -> Bool {
+  @place.size == group.place.size + 1
+    and group.place.is_prefix_of(@place)
+    and every code in 0..code_limit {
+      if @chars.has(code) {
+        group.chars.has(code) and @place.last() == matcher.step(node, code)
+      }
+    }
+}
+
+// These are the characters of the groups that lead to the place, and there is such a group.
+spec fn gathers(groups: [Exit], place: [Int], chars: CharSet) -> Bool {
+  (any group in groups { group.place == place }) and every code in 0..code_limit {
+    chars.has(code) == any group in groups { group.place == place and group.chars.has(code) }
+  }
+}
+
+spec fn are_exits(all: [Exit], rules: [Rule], place: [Int]) -> Bool {
+  (every exit in all { exit.is_exact(rules, place) }) and every code in 0..code_limit {
+    if can_take(rules, place, code) { has_code(all, code) }
+  }
+}
+
+spec fn can_take(rules: [Rule], place: [Int], code: Int) -> Bool {
+  any index, rule in rules {
+    place.get(index) is some(node) and rule.matcher.step(node, code) != stuck
+  }
+}
+
+proof fn moves_to_one_place(rules: [Rule], place: [Int], code: Int, a: [Int], b: [Int]) {
+  require moves_to(rules, place, code, a) and moves_to(rules, place, code, b)
+
+  claim a == b
+}
+
+proof fn groups_make_exits(rules: [Rule], place: [Int], groups: [Exit], all: [Exit]) {
+  require all_leave(groups, rules, place) and has_every_code(groups)
+  require every exit in all { gathers(groups, exit.place, exit.chars) }
+  require every group in groups {
+    not is_alive(group.place) or all.any(exit => exit.place == group.place)
+  }
+
+  claim are_exits(all, rules, place)
+
+  prove every exit in all {
+    every code in 0..code_limit {
+      if moves_to(rules, place, code, exit.place) { exit.chars.has(code) }
+    }
+  } by {
+    if groups.first_where(group => group.chars.has(code)) is some(group) {
+      moves_to_one_place(rules, place, code, group.place, exit.place)
+    }
+  }
+
+  prove every code in 0..code_limit {
+    if can_take(rules, place, code) { has_code(all, code) }
+  } by {
+    if groups.first_where(group => group.chars.has(code)) is some(group) {
+      prove is_alive(group.place)
+    }
+  }
+}
+
+proof fn takes_a_character(rules: [Rule], place: [Int], next: [Int], text: [Char], at: Int) {
+  require is_at(rules, place, text, at) and 0 <= at < text.size
+
+  claim 0 <= code_at(text, at) < code_limit
+  claim is_at(rules, next, text, at + 1) == moves_to(rules, place, code_at(text, at), next)
+}
+
+proof fn stays_stuck(matcher: Matcher, text: [Char], from: Int, to: Int) {
+  require 0 <= from <= to and matcher.node_after(text, from) == stuck
+
+  claim matcher.node_after(text, to) == stuck
+
+  if from < to { stays_stuck(matcher, text, from, to - 1) }
+}
+
+// Paths.
+
+spec fn leads_to(rules: [Rule], pattern: [Piece], place: [Int]) -> Bool {
+  opaque
+
+  place.size == rules.size and every text: [Char] {
+    every length in 0..=text.size {
+      if spans(pattern, text, 0, length) { is_at(rules, place, text, length) }
+    }
+  }
+}
+
+proof fn arrives(rules: [Rule], pattern: [Piece], place: [Int], text: [Char], length: Int) {
+  require leads_to(rules, pattern, place) and 0 <= length <= text.size <= longest_text
+
+  claim if spans(pattern, text, 0, length) { is_at(rules, place, text, length) }
+
+  unfold leads_to(rules, pattern, place)
+}
+
+spec fn includes(wider: [Piece], pattern: [Piece]) -> Bool {
+  every text: [Char] {
+    every length in 0..=text.size {
+      if spans(pattern, text, 0, length) { spans(wider, text, 0, length) }
+    }
+  }
+}
+
+// Its texts lead to its place, and it takes any further character that would stay there.
+spec fn Path.is_right(self, rules: [Rule]) -> Bool {
+  @place.size == rules.size and leads_to(rules, @pattern, @place) and @takes_stays(rules)
+}
+
+spec fn are_right(paths: [Path], rules: [Rule]) -> Bool {
+  every path in paths { path.is_right(rules) }
+}
+
+spec fn extend(paths: [Path], stem: Path, rules: [Rule]) -> Bool {
+  every path in paths {
+    path.is_right(rules) and stem.pattern.is_prefix_of(path.pattern)
+  }
+}
+
+spec fn Path.takes_stays(self, rules: [Rule]) -> Bool {
+  opaque
+
+  every text: [Char] {
+    every at in 0..text.size {
+      if spans(@pattern, text, 0, at) and is_alive(@place) and is_at(rules, @place, text, at + 1) {
+        spans(@pattern, text, 0, at + 1)
+      }
+    }
+  }
+}
+
+proof fn takes_a_stay(rules: [Rule], path: Path, text: [Char], at: Int) {
+  require path.takes_stays(rules) and 0 <= at < text.size <= longest_text and is_alive(path.place)
+  require spans(path.pattern, text, 0, at) and is_at(rules, path.place, text, at + 1)
+
+  claim spans(path.pattern, text, 0, at + 1)
+
+  unfold path.takes_stays(rules)
+}
+
+proof fn stays_at(rules: [Rule], staying: Exit, text: [Char], from: Int, to: Int) {
+  require staying.is_exact(rules, staying.place) and 0 <= from <= to <= text.size
+  require is_at(rules, staying.place, text, from) and Piece.run(staying.chars).spans(text, from, to)
+
+  claim is_at(rules, staying.place, text, to)
+
+  if from < to {
+    stays_at(rules, staying, text, from, to - 1)
+    takes_a_character(rules, staying.place, staying.place, text, to - 1)
+  }
+}
+
+proof fn stays_in_run(rules: [Rule], arrival: [Piece], staying: Exit, path: Path) {
+  spec run = Piece.run(staying.chars)
+
+  require leads_to(rules, arrival, path.place) and path.pattern == arrival + [run]
+  require staying.place == path.place and staying.is_exact(rules, path.place)
+
+  claim path.is_right(rules) and includes(path.pattern, arrival)
+
+  prove every text: [Char] {
+    every length in 0..=text.size {
+      if spans(path.pattern, text, 0, length) { is_at(rules, path.place, text, length) }
+    }
+  } by {
+    spans_last_piece(arrival, run, text, length)
+    prove every middle in 0..=length {
+      if spans(arrival, text, 0, middle) and run.spans(text, middle, length) {
+        is_at(rules, path.place, text, length)
+      }
+    } by {
+      arrives(rules, arrival, path.place, text, middle)
+      stays_at(rules, staying, text, middle, length)
+    }
+  }
+
+  prove every text: [Char] {
+    every at in 0..text.size {
+      if spans(path.pattern, text, 0, at) and is_at(rules, path.place, text, at + 1) {
+        spans(path.pattern, text, 0, at + 1)
+      }
+    }
+  } by {
+    takes_a_character(rules, path.place, path.place, text, at)
+    spans_last_piece(arrival, run, text, at)
+    spans_last_piece(arrival, run, text, at + 1)
+    prove every middle in 0..=at {
+      if run.spans(text, middle, at) { run.spans(text, middle, at + 1) }
+    }
+  }
+
+  prove every text: [Char] {
+    every length in 0..=text.size {
+      if spans(arrival, text, 0, length) { spans(path.pattern, text, 0, length) }
+    }
+  } by {
+    spans_last_piece(arrival, run, text, length)
+    prove run.spans(text, length, length)
+  }
+}
+
+proof fn never_stays(rules: [Rule], path: Path, all: [Exit]) {
+  require leads_to(rules, path.pattern, path.place) and are_exits(all, rules, path.place)
+  require every exit in all { exit.place != path.place }
+
+  claim path.is_right(rules)
+
+  prove every text: [Char] {
+    every at in 0..text.size {
+      if spans(path.pattern, text, 0, at) and is_alive(path.place) {
+        not is_at(rules, path.place, text, at + 1)
+      }
+    }
+  } by {
+    spec code = code_at(text, at)
+    arrives(rules, path.pattern, path.place, text, at)
+    takes_a_character(rules, path.place, path.place, text, at)
+    if moves_to(rules, path.place, code, path.place) {
+      prove can_take(rules, path.place, code)
+      if all.first_where(exit => exit.chars.has(code)) is some(exit) {
+        moves_to_one_place(rules, path.place, code, exit.place, path.place)
+      }
+    }
+  }
+}
+
+proof fn exit_leads_on(rules: [Rule], path: Path, exit: Exit) {
+  require path.is_right(rules) and exit.is_exact(rules, path.place)
+
+  claim leads_to(rules, path.pattern + [Piece.one(exit.chars)], exit.place)
+
+  prove every text: [Char] {
+    every length in 0..=text.size {
+      if spans(path.pattern + [Piece.one(exit.chars)], text, 0, length) {
+        is_at(rules, exit.place, text, length)
+      }
+    }
+  } by {
+    spans_last_piece(path.pattern, Piece.one(exit.chars), text, length)
+    arrives(rules, path.pattern, path.place, text, length - 1)
+    takes_a_character(rules, path.place, exit.place, text, length - 1)
+  }
+}
+
+// Who wins at a place.
+
+spec fn is_best(token: Token, rules: [Rule], place: [Int]) -> Bool {
+  place.size == rules.size
+    and (any index, rule in rules {
+      rule.is_divisible() and rule.matcher.accepts(place[index]) and rule.token.is_like(token)
+    })
+    and every index, rule in rules {
+      if rule.is_divisible() and rule.matcher.accepts(place[index]) {
+        Int(token.rank) <= Int(rule.token.rank)
+      }
+    }
+}
+
+spec fn has_no_winner(rules: [Rule], place: [Int]) -> Bool {
+  place.size == rules.size and every index, rule in rules {
+    not (rule.is_divisible() and rule.matcher.accepts(place[index]))
+  }
+}
+
+proof fn path_is_part(rules: [Rule], path: Path, token: Token) {
+  require path.is_right(rules) and is_best(token, rules, path.place)
+
+  claim is_part_of(token, path.pattern, rules)
+
+  prove every text: [Char] {
+    every length in 0..=text.size {
+      if spans(path.pattern, text, 0, length) { wins(token, rules, text, length) }
+    }
+  } by {
+    arrives(rules, path.pattern, path.place, text, length)
+  }
+}
+
+spec fn spans_no_match(rules: [Rule], pattern: [Piece]) -> Bool {
+  every text: [Char] {
+    every length in 0..=text.size {
+      not (spans(pattern, text, 0, length) and is_wanted(rules, text, length))
+    }
+  }
+}
+
+proof fn path_is_no_match(rules: [Rule], path: Path) {
+  require path.is_right(rules)
+
+  claim if has_no_winner(rules, path.place) { spans_no_match(rules, path.pattern) }
+
+  prove every text: [Char] {
+    every length in 0..=text.size {
+      if has_no_winner(rules, path.place) and spans(path.pattern, text, 0, length) {
+        not is_wanted(rules, text, length)
+      }
+    }
+  } by {
+    arrives(rules, path.pattern, path.place, text, length)
+  }
+}
+
+// No match is lost on the way.
+
+spec fn Path.begins(self, text: [Char], length: Int) -> Bool {
+  any at in 0..=length { spans(@pattern, text, 0, at) }
+}
+
+spec fn reach(paths: [Path], text: [Char], length: Int) -> Bool {
+  any path in paths { path.begins(text, length) }
+}
+
+// Each match that one of the paths begins is spanned by a pattern, or begun by a later path.
+spec fn hands_on(rules: [Rule], paths: [Path], patterns: [Pattern], later: [Path]) -> Bool {
+  every text: [Char] {
+    every length in 0..=text.size {
+      if is_wanted(rules, text, length) and reach(paths, text, length) {
+        (any pattern in patterns { spans(pattern, text, 0, length) }) or reach(later, text, length)
+      }
+    }
+  }
+}
+
+spec fn follows_exit(rules: [Rule], path: Path, exit: Exit, found: [Path]) -> Bool {
+  opaque
+
+  every text: [Char] {
+    every length in 0..=text.size {
+      every at in 0..length {
+        if is_wanted(rules, text, length)
+            and spans(path.pattern, text, 0, at)
+            and exit.chars.has(code_at(text, at)) {
+          reach(found, text, length)
+        }
+      }
+    }
+  }
+}
+
+proof fn exit_is_followed(rules: [Rule], path: Path, exit: Exit, next: Path, further: [Path]) {
+  require next.is_right(rules) and includes(next.pattern, path.pattern + [Piece.one(exit.chars)])
+  require further == [next]
+    or (has_no_winner(rules, next.place) and hands_on(rules, [next], [next.pattern], further))
+
+  claim follows_exit(rules, path, exit, further)
+
+  path_is_no_match(rules, next)
+  prove every text: [Char] {
+    every length in 0..=text.size {
+      every at in 0..length {
+        if is_wanted(rules, text, length)
+            and spans(path.pattern, text, 0, at)
+            and exit.chars.has(code_at(text, at)) {
+          reach(further, text, length)
+        }
+      }
+    }
+  } by {
+    spans_last_piece(path.pattern, Piece.one(exit.chars), text, at + 1)
+    prove Piece.one(exit.chars).spans(text, at, at + 1)
+    prove spans(next.pattern, text, 0, at + 1)
+    prove next.begins(text, length)
+    prove reach([next], text, length)
+  }
+}
+
+spec fn follow_exits(rules: [Rule], path: Path, all: [Exit], found: [Path]) -> Bool {
+  every exit in all {
+    exit.place == path.place or follows_exit(rules, path, exit, found)
+  }
+}
+
+proof fn still_follows_exit(rules: [Rule], path: Path, exit: Exit, found: [Path], further: [Path]) {
+  claim if follows_exit(rules, path, exit, found) or follows_exit(rules, path, exit, further) {
+    follows_exit(rules, path, exit, found + further)
+  }
+}
+
+proof fn one_more_exit_is_followed(
+  rules: [Rule],
+  path: Path,
+  all: [Exit],
+  at: Int,
+  found: [Path],
+  further: [Path],
+) {
+  require 0 <= at < all.size and follow_exits(rules, path, all[..at], found)
+  require follows_exit(rules, path, all[at], further)
+
+  claim follow_exits(rules, path, all[..at + 1], found + further)
+
+  prove every exit in all[..at + 1] {
+    exit.place == path.place or follows_exit(rules, path, exit, found + further)
+  } by {
+    still_follows_exit(rules, path, exit, found, further)
+  }
+}
+
+proof fn leaves_by_an_exit(
+  rules: [Rule],
+  path: Path,
+  all: [Exit],
+  found: [Path],
+  text: [Char],
+  at: Int,
+  length: Int,
+) {
+  require path.is_right(rules) and are_exits(all, rules, path.place)
+  require every exit in all {
+    exit.place == path.place or follows_exit(rules, path, exit, found)
+  }
+
+  require 0 <= at <= length <= text.size <= longest_text
+  require is_wanted(rules, text, length) and spans(path.pattern, text, 0, at)
+  decreases length - at
+
+  claim spans(path.pattern, text, 0, length) or reach(found, text, length)
+
+  if at == length { return }
+
+  spec code = code_at(text, at)
+  arrives(rules, path.pattern, path.place, text, at)
+  takes_a_character(rules, path.place, path.place, text, at)
+  prove every index, rule in rules {
+    if rule.matches(text, length) { rule.matcher.step(path.place[index], code) != stuck }
+  } by {
+    if rule.matcher.node_after(text, at + 1) == stuck {
+      stays_stuck(rule.matcher, text, at + 1, length)
+    }
+  }
+
+  prove can_take(rules, path.place, code) and is_alive(path.place)
+  if all.first_where(exit => exit.chars.has(code)) is some(exit) {
+    if exit.place == path.place {
+      takes_a_stay(rules, path, text, at)
+      leaves_by_an_exit(rules, path, all, found, text, at + 1, length)
+    } else {
+      unfold follows_exit(rules, path, exit, found)
+    }
+  }
+}
+
+proof fn all_exits_are_followed(rules: [Rule], path: Path, all: [Exit], found: [Path]) {
+  require path.is_right(rules) and are_exits(all, rules, path.place)
+  require every exit in all {
+    exit.place == path.place or follows_exit(rules, path, exit, found)
+  }
+
+  claim hands_on(rules, [path], [path.pattern], found)
+
+  prove every text: [Char] {
+    every length in 0..=text.size {
+      every at in 0..=length {
+        if is_wanted(rules, text, length) and spans(path.pattern, text, 0, at) {
+          spans(path.pattern, text, 0, length) or reach(found, text, length)
+        }
+      }
+    }
+  } by {
+    leaves_by_an_exit(rules, path, all, found, text, at, length)
+  }
+}
+
+proof fn hands_on_one_more(
+  rules: [Rule],
+  paths: [Path],
+  at: Int,
+  patterns: [Pattern],
+  earlier: [Path],
+  added: [Pattern],
+  later: [Path],
+) {
+  require 0 <= at < paths.size and earlier.is_prefix_of(later)
+  require hands_on(rules, paths[..at], patterns, earlier)
+  require later.has(paths[at]) or hands_on(rules, [paths[at]], added, later)
+
+  claim hands_on(rules, paths[..at + 1], patterns + added, later)
+}
+
+proof fn spans_ending(
+  first: [Piece],
+  ending: [Piece],
+  choices: [Pattern],
+  text: [Char],
+  length: Int,
+) {
+  require ending == if choices.size == 0 { [] } else { [Piece.optional(choices)] }
+  require length >= 0
+
+  claim spans(first + ending, text, 0, length)
+    == (spans(first, text, 0, length)
+      or any choice in choices { spans(first + choice, text, 0, length) })
+
+  if choices.size == 0 {
+    prove first + ending == first
+  } else {
+    spans_last_piece(first, Piece.optional(choices), text, length)
+    prove Piece.optional(choices).spans(text, length, length)
+    prove every choice in choices {
+      spans(first + choice, text, 0, length) == any middle in 0..=length {
+        spans(first, text, 0, middle) and spans(choice, text, middle, length)
+      }
+    } by {
+      spans_joined(first, choice, text, 0, length)
+    }
+  }
+}
+
+// The wholes are the path's pattern with each of the choices after it.
+spec fn continue_part(
+  token: Token,
+  rules: [Rule],
+  path: Path,
+  choices: [Pattern],
+  wholes: [Pattern],
+) -> Bool {
+  wholes.size == choices.size and every i, whole in wholes {
+    whole == path.pattern + choices[i] and is_part_of(token, whole, rules)
+  }
+}
+
+proof fn ending_is_right(
+  rules: [Rule],
+  token: Token,
+  path: Path,
+  nexts: [Path],
+  choices: [Pattern],
+  wholes: [Pattern],
+  ending: [Piece],
+  pending: [Path],
+) {
+  require ending == if choices.size == 0 { [] } else { [Piece.optional(choices)] }
+  require is_part_of(token, path.pattern, rules)
+    and continue_part(token, rules, path, choices, wholes)
+  require hands_on(rules, [path], [path.pattern], nexts) and hands_on(rules, nexts, wholes, pending)
+
+  claim is_part_of(token, path.pattern + ending, rules)
+  claim hands_on(rules, [path], [path.pattern + ending], pending)
+
+  prove every text: [Char] {
+    every length in 0..=text.size {
+      spans(path.pattern + ending, text, 0, length)
+        == (spans(path.pattern, text, 0, length)
+          or any whole in wholes { spans(whole, text, 0, length) })
+    }
+  } by {
+    spans_ending(path.pattern, ending, choices, text, length)
+  }
+}
+
+spec fn nothing_is_lost(rules: [Rule], parts: [Rule], pending: [Path]) -> Bool {
+  every text: [Char] {
+    every length in 0..=text.size {
+      if is_wanted(rules, text, length) {
+        (any part in parts { spans(part.pattern, text, 0, length) }) or reach(pending, text, length)
+      }
+    }
+  }
+}
+
+proof fn begins_everything(rules: [Rule], pending: [Path]) {
+  require pending.size > 0 and includes(pending[0].pattern, [])
+
+  claim nothing_is_lost(rules, [], pending)
+
+  prove every text: [Char] { spans(pending[0].pattern, text, 0, 0) } by {
+    prove spans([], text, 0, 0)
+  }
+}
+
+proof fn still_nothing_is_lost(
+  rules: [Rule],
+  old_parts: [Rule],
+  old_pending: [Path],
+  taken: Pattern,
+  parts: [Rule],
+  pending: [Path],
+) {
+  require old_pending.size > 0 and nothing_is_lost(rules, old_parts, old_pending)
+  require old_parts.is_prefix_of(parts)
+    and old_pending[..old_pending.size - 1].is_prefix_of(pending)
+  require hands_on(rules, [old_pending[old_pending.size - 1]], [taken], pending)
+  require spans_no_match(rules, taken) or any part in parts { part.pattern == taken }
+
+  claim nothing_is_lost(rules, parts, pending)
+}
