@@ -26,6 +26,12 @@ test "a token that only ends in a word has a boundary too" {
   expect shown(language, "is not x is nothing") == "<operator is not> x <operator is> nothing"
 }
 
+test "a keyword that ends in a space has a boundary if an identifier may have spaces" {
+  language = Language { name: "L", identifier: Identifier { rest: "a-z " }, keywords: ["#if "] }
+  expect shown(language, "#if x") == "#if x"
+  expect shown(language, "#if 1") == "<keyword #if >1"
+}
+
 test "the longest operator wins, whatever its kind and however they're listed" {
   language = Language { name: "L", operators: ["-", "-->", ":="], punctuation: [":", "->"] }
   expect shown(language, "--> -> - := :")

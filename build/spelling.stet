@@ -117,9 +117,16 @@ fn Spelling.distinct(self, tokens: [Fixed]) -> List<Fixed> fails Problem {
 // "#if" doesn't match in "#ifdef", nor "is not" in "is nothing". But where a hyphen may continue a
 // name, the operator "-" still has to match in "-x".
 fn Spelling.ends_in_word(self, fixed: Fixed) -> Bool {
-  last_word = fixed.text.chars.list().split_where(c => c == ' ').last() else return false
-  is_keyword = fixed.style is :keyword | :type_name | :constant | :builtin
-  if is_keyword and last_word.last() is some(last) and @word_rest.has(Int(last)) { return true }
+  chars = fixed.text.char_list()
+  if fixed.style.is_keyword() and chars.last() is some(last) and @word_rest.has(Int(last)) {
+    return true
+  }
+
+  last_word = if chars.find_last_where(c => c == ' ') is some(space) {
+    chars[space + 1..]
+  } else {
+    chars[..]
+  }
 
   [first, ..] = last_word else return false
   @word_first.has(Int(first)) and last_word[1..].all(c => @word_rest.has(Int(c)))

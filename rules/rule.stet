@@ -19,6 +19,8 @@ pub type Style =
   | escape
   | embedding
 
+pub fn Style.is_keyword(self) -> Bool { self is :keyword | :type_name | :constant | :builtin }
+
 // `enter` holds the index of a state, and `leave` returns to the state that entered this one.
 pub type Action = stay | enter(Size) | leave
 

@@ -197,7 +197,7 @@ fn without_sign(text: Str) -> Str { text.strip_prefix("+") else text.trim_prefix
 fn ends_in_word(language: Language, token: Str, style: Style) -> Bool {
   (whole, after_space) = token.cut_last(' ')
   word = after_space else whole
-  last = word.chars.last() else return false
+  last = token.chars.last() else return false
   is_keyword = style is :keyword | :type_name | :constant | :builtin
   is_identifier(language, word)
     or (is_keyword and is_listed(language, language.identifier.rest, last))
