@@ -12,6 +12,10 @@ const point: Pattern = literal(".")
 const sign: Pattern = [:optional([literal("+"), literal("-")])]
 
 pub fn number_rules(form: NumberForm, spelling: Spelling) -> List<Rule> fails Problem {
+  claim if succeeds {
+    every rule in result { rule.token.is_minor() }
+  }
+
   name = form_label(form)
   refuse_line_break(name, form.prefix + form.separators + form.exponent)
   suffixes = form.suffixes.map(suffix => spelling.pattern("number suffix", suffix))

@@ -1,16 +1,28 @@
 // Turns the pieces of text in a description into patterns and rules, and refuses those that can't
 // be.
 
+part proofs/spelling
+
 import json
 import ../language { Language, Problem }
-import ../rules/chars { CharSet }
-import ../rules/pattern { Pattern, literal }
+import ../rules/chars { CharSet, code_at, other_case }
+import ../rules/pattern { Pattern, Piece, literal, spans, spans_single_characters, spells }
 import ../rules/rule { Action, Rank, Rule, Style, Token, has_exit }
+import ../rules/state { State }
 
 const line_breaks = CharSet.of("\n\r")
 
 // What all of a language's tokens share.
-pub data Spelling { word_first: CharSet, word_rest: CharSet, ignores_case: Bool }
+pub type Spelling {
+  pub readonly word_first: CharSet,
+  pub readonly word_rest: CharSet,
+  pub readonly ignores_case: Bool,
+}
+  claim if @ignores_case { has_both_cases(@word_first) and has_both_cases(@word_rest) }
+
+spec fn has_both_cases(chars: CharSet) -> Bool {
+  every code: Int { chars.has(other_case(code)) == chars.has(code) }
+}
 
 pub fn Spelling.new(language: Language) -> Spelling fails Problem {
   first = identifier_chars(language.identifier.first, language.ignores_case)
@@ -26,6 +38,8 @@ pub fn Spelling.new(language: Language) -> Spelling fails Problem {
 }
 
 fn identifier_chars(ranges: Str, ignores_case: Bool) -> CharSet fails Problem {
+  claim if succeeds and ignores_case { has_both_cases(result) }
+
   chars = CharSet.parse(ranges) else fail :bad_identifier(ranges)
   if chars.overlaps(line_breaks) { fail :bad_identifier(ranges) }
   if ignores_case { chars.in_both_cases() } else { chars }
@@ -47,64 +61,123 @@ pub data Fixed { role: Text, text: Text, style: Style, action: Action = :stay }
 pub fn label(role: Str, text: Str) -> Text { "the {role} {json.quote(text)}" }
 
 pub fn refuse_line_break(name: Str, text: Str) fails Problem {
-  if text.chars.any(c => line_breaks.has(Int(c))) { fail :line_break(name) }
+  claim if succeeds { not text.chars.remaining().has('\n') }
+
+  if text.char_list().any(c => c is '\n' | '\r') { fail :line_break(name) }
 }
 
 pub fn Spelling.pattern(self, role: Str, text: Str) -> Pattern fails Problem {
+  claim if succeeds {
+    is_on_one_line(@key_of(text)) and @is_pattern_for(result, @key_of(text))
+  }
+
   if text.is_empty() { fail :empty(label(role, text)) }
   refuse_line_break(label(role, text), text)
-  literal(text, @ignores_case)
+  pattern = literal(text, @ignores_case)
+  proof literal_is_pattern(self, pattern, text)
+  pattern
 }
 
 // Two texts with the same key are the same token.
-pub fn Spelling.key(self, text: Str) -> Text {
-  if @ignores_case { text.lower_ascii() } else { text }
+pub fn Spelling.key(self, text: Str) -> List<Char> {
+  claim result == @key_of(text)
+
+  text.char_list().map(c => if @ignores_case { c.lower_ascii() } else { c })
+}
+
+pub spec fn Spelling.key_of(self, token: Str) -> [Char] {
+  token.chars.remaining().map(c => @folded(c))
+}
+
+pub spec fn Spelling.folded(self, c: Char) -> Char {
+  if @ignores_case { c.lower_ascii() } else { c }
+}
+
+pub spec fn Spelling.begins(self, text: [Char], key: [Char]) -> Bool {
+  key.size <= text.size and every at, c in key { @folded(text[at]) == c }
+}
+
+// Whether a token of this length would end between two characters that identifiers have.
+pub spec fn Spelling.splits_word(self, text: [Char], length: Int) -> Bool {
+  @is_word_char(code_at(text, length - 1)) and @word_rest.has(code_at(text, length))
+}
+
+spec fn Spelling.is_word_char(self, code: Int) -> Bool {
+  @word_first.has(code) or @word_rest.has(code)
+}
+
+// Wherever a text begins with the token, an editor in this state takes it whole, and does what it
+// should. Only a longer token goes before it. In code, this leaves out a token that splits a word.
+pub spec fn Spelling.reads(self, state: State, key: [Char], style: Style, action: Action) -> Bool {
+  opaque
+
+  every text: [Char] {
+    if @begins(text, key) and not (state.style is :plain and @splits_word(text, key.size)) {
+      state.token_at(text) is some((token, length))
+        and (length > key.size
+          or (length == key.size and token.style == style and token.action == action))
+    }
+  }
 }
 
 // Makes the rules for tokens that appear among identifiers.
 pub fn Spelling.code_rules(self, tokens: [Fixed]) -> List<Rule> fails Problem {
   claim if succeeds and tokens.any(fixed => fixed.action is :leave) { has_exit(result) }
+  claim if succeeds { @are_rules_for(result, tokens, true) }
 
   kept = @distinct(tokens)
   var rules = List<Rule>()
   for at, fixed in kept {
-    invariant if kept[..at].any(done => done.action is :leave) { has_exit(rules) }
+    invariant rules.size == at and every i, rule in rules { @is_rule_for(rule, kept[i], true) }
 
     boundary = if @ends_in_word(fixed) { @word_rest } else { CharSet.empty() }
-    rules.push(Rule(fixed.token(), @pattern(fixed.role, fixed.text), boundary))
+    rule = Rule(fixed.token(), @pattern(fixed.role, fixed.text), boundary)
+    proof rule_is_for(self, rule, fixed, true)
+    rules.push(rule)
   }
 
+  proof rules_are_for(self, rules, kept, tokens, true)
   rules
 }
 
 // Makes the rules for tokens inside a string or a comment, where words mean nothing.
 pub fn Spelling.text_rules(self, tokens: [Fixed]) -> List<Rule> fails Problem {
   claim if succeeds and tokens.any(fixed => fixed.action is :leave) { has_exit(result) }
+  claim if succeeds { @are_rules_for(result, tokens, false) }
 
   kept = @distinct(tokens)
   var rules = List<Rule>()
   for at, fixed in kept {
-    invariant if kept[..at].any(done => done.action is :leave) { has_exit(rules) }
+    invariant rules.size == at and every i, rule in rules { @is_rule_for(rule, kept[i], false) }
 
-    rules.push(Rule(fixed.token(), @pattern(fixed.role, fixed.text)))
+    rule = Rule(fixed.token(), @pattern(fixed.role, fixed.text))
+    proof rule_is_for(self, rule, fixed, false)
+    rules.push(rule)
   }
 
+  proof rules_are_for(self, rules, kept, tokens, false)
   rules
 }
 
 fn Fixed.token(self) -> Token {
+  claim result.style == @style and result.action == @action and result.rank is :closer | :fixed
+
   rank = if @action is :leave { Rank.closer } else { Rank.fixed }
   Token { label: label(@role, @text), style: @style, rank, action: @action }
 }
 
 // A token that's listed twice is harmless, unless it would mean two things.
 fn Spelling.distinct(self, tokens: [Fixed]) -> List<Fixed> fails Problem {
-  claim if succeeds {
-    every fixed in tokens { result.any(kept => kept.action == fixed.action) }
-  }
+  claim succeeds == @agree(tokens)
+  claim if succeeds { @sum_up(result, tokens) }
 
-  var seen = Map<Text, Fixed>()
-  for fixed in tokens {
+  var seen = Map<List<Char>, Fixed>()
+  for at, fixed in tokens {
+    invariant every key, kept in seen { key == @key_of(kept.text) and tokens.has(kept) }
+    invariant every done in tokens[..at] {
+      seen.get(@key_of(done.text)) is some(kept) and @is_same(kept, done)
+    }
+
     first = seen.get_or_insert(@key(fixed.text), fixed)
     if first.style != fixed.style or first.action != fixed.action {
       fail :conflict(label(first.role, first.text), label(fixed.role, fixed.text))
@@ -117,6 +190,10 @@ fn Spelling.distinct(self, tokens: [Fixed]) -> List<Fixed> fails Problem {
 // "#if" doesn't match in "#ifdef", nor "is not" in "is nothing". But where a hyphen may continue a
 // name, the operator "-" still has to match in "-x".
 fn Spelling.ends_in_word(self, fixed: Fixed) -> Bool {
+  claim if result {
+    fixed.text.chars.remaining().last() is some(last) and @is_word_char(Int(last))
+  }
+
   chars = fixed.text.char_list()
   if fixed.style.is_keyword() and chars.last() is some(last) and @word_rest.has(Int(last)) {
     return true

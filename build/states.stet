@@ -1,12 +1,14 @@
 // Builds a language's coloring states from its description.
 
+part promises, proofs/states
+
 import ../language { BlockComment, Language, Pair, Problem, StringForm }
 import ../rules/grammar { Grammar }
-import ../rules/rule { Action, Rule, Style, Token, has_exit }
+import ../rules/rule { Action, Rule, Style, Token }
 import ../rules/state { State }
-import ../rules/untangle { untangle }
+import ../rules/untangle { stands_in, untangle }
 import ./numbers { number_rules }
-import ./spelling { Fixed, Spelling }
+import ./spelling { Fixed, Spelling, are_minor, gives_way, reads_tokens }
 import ./strings { escape_rules, line_end, variable_rules }
 
 // A kind of text that has a state of its own. The last two are code, and hold what ends them.
@@ -26,63 +28,104 @@ type Builder {
   shapes: List<Rule>,
   regions: List<Region> = [],
 }
+  claim are_minor(@shapes)
 
 pub fn build(language: Language) -> Grammar fails Problem {
+  claim if succeeds {
+    Spelling(language) returns spelling and keeps_promises(result, language, spelling)
+  }
+
   spelling = Spelling(language)
   var builder = Builder { language, spelling, shapes: numbers_and_identifiers(language, spelling) }
-  main = State("main", :plain, builder.code_rules(none))
+  spec fresh = builder
+  main = builder.code("main", none)
 
   var inner = List<State>()
   while builder.regions.get(inner.size) is some(region) {
-    inner.push(builder.state(region, inner.size + 1))
+    invariant builder.extends(fresh) and builder.plan().is_code(main, none)
+    invariant inner.size <= builder.regions.size and every index, state in inner {
+      state.can_be_left() and builder.plan().serves(state, builder.regions[index])
+    }
+
+    spec before = builder.plan()
+    state = builder.state(region, inner.size + 1)
+    proof still_is_code(before, builder.plan(), main, none)
+    prove every index, done in inner { builder.plan().serves(done, before.regions[index]) } by {
+      still_serves(before, builder.plan(), done, before.regions[index])
+    }
+
+    inner.push(state)
   }
 
-  Grammar(main, inner)
+  grammar = Grammar(main, inner)
+  prove builder.plan().is_followed_by(grammar)
+  grammar
 }
 
 fn Builder.enter(edit self, region: Region) -> Action {
+  claim @extends(old self) and result is :enter(index) and @regions.get(index) == region
+
   @regions.push_unique(region)
   :enter(@regions.find(region) else panic("it was just listed"))
 }
 
 fn Builder.state(edit self, region: Region, number: Int) -> State fails Problem {
   claim if succeeds { result.can_be_left() }
+  claim if succeeds { @extends(old self) and @plan().serves(result, region) }
 
   match region {
     :line_comment => State("comment{number}", :comment, [line_end()])
-    :block_comment(comment) => State("comment{number}", :comment, @comment_rules(comment))
-    :string(form) => State("string{number}", :string, @string_rules(form))
-    :embedded(close) => {
-      rules = @code_rules(closer("end of embedded code", :embedding, close))
-      State("embedded{number}", :plain, rules)
-    }
-    :bracketed(close) => {
-      State("bracketed{number}", :plain, @code_rules(closer("bracket", :punctuation, close)))
-    }
+    :block_comment(comment) => @comment("comment{number}", comment)
+    :string(form) => @string("string{number}", form)
+    :embedded(close) => @code("embedded{number}", closer("end of embedded code", :embedding, close))
+    :bracketed(close) => @code("bracketed{number}", closer("bracket", :punctuation, close))
   }
 }
 
 // Code has the same tokens wherever it is, but for the one that ends it.
-fn Builder.code_rules(edit self, end: Fixed?) -> List<Rule> fails Problem {
-  claim if succeeds and end?.action is some(:leave) { has_exit(result) }
-
-  var tokens = plain_tokens(@language) + @openers()
-  if end is some(last) {
-    tokens = @replacing(@replacing(tokens, @counted_brackets(last.text)), [last])
+fn Builder.code(edit self, name: Str, end: Fixed?) -> State fails Problem {
+  claim if succeeds and end?.action is some(:leave) { result.can_be_left() }
+  claim if succeeds { @extends(old self) and @plan().is_code(result, end?.text) }
+  claim if succeeds and end is some(last) {
+    @plan().reads(result, last.text, last.style, last.action)
   }
 
-  @spelling.code_rules(tokens) + @shapes
+  var tokens = plain_tokens(@language) + @openers()
+  spec usual = tokens
+  spec before = @plan()
+  spec var counted: [Fixed] = []
+  if end is some(last) {
+    brackets = @counted_brackets(last.text)
+    spec counted = brackets
+    tokens = @replacing(@replacing(tokens, brackets), [last])
+  }
+
+  rules = @spelling.code_rules(tokens)
+  spec fixed_rules = rules
+  state = State(name, :plain, rules + @shapes)
+  proof reads_tokens(@spelling, state, fixed_rules, @shapes, tokens)
+  proof tokens_make_code(before, @plan(), state, end, usual, counted, tokens)
+  state
 }
 
 // These are untangled on their own first, since each round of that compares every pair of rules.
 fn numbers_and_identifiers(language: Language, spelling: Spelling) -> List<Rule> fails Problem {
-  numbers = language.numbers.flat_map(form => number_rules(form, spelling))
+  claim if succeeds { are_minor(result) }
+
+  var rules = List<Rule>()
+  for form in language.numbers { rules += number_rules(form, spelling) }
   identifiers = Token { label: "identifiers", style: :plain, rank: :general }
-  untangle(numbers + [Rule(identifiers, spelling.identifier())])
+  rules.push(Rule(identifiers, spelling.identifier()))
+  prove every rule in rules { rule.token.is_minor() }
+  shapes = untangle(rules)
+  proof unfold stands_in(shapes, rules)
+  shapes
 }
 
 // The tokens of code that enter no state.
 fn plain_tokens(language: Language) -> List<Fixed> {
+  claim lists_plain_tokens(result, language)
+
   all_of("keyword", :keyword, language.keywords)
     + all_of("type", :type_name, language.types)
     + all_of("constant", :constant, language.constants)
@@ -93,35 +136,44 @@ fn plain_tokens(language: Language) -> List<Fixed> {
 }
 
 fn all_of(role: Str, style: Style, texts: [Text]) -> List<Fixed> {
+  claim every text in texts { lists(result, text, style, :stay) }
+
   texts.map(text => Fixed { role, text, style })
 }
 
 // The tokens of code that begin a comment or a string.
 fn Builder.openers(edit self) -> List<Fixed> {
+  claim @extends(old self) and @plan().lists_openers(result)
+
   language = @language
   var tokens = List<Fixed>()
   for text in language.line_comments {
-    action = @enter(:line_comment)
-    tokens.push(Fixed { role: "line comment", text, style: :comment, action })
+    tokens.push(@opener("line comment", text, :comment, :line_comment))
   }
 
   for comment in language.block_comments { tokens.push(@comment_opener(comment)) }
   for form in language.strings {
-    action = @enter(:string(form))
-    tokens.push(Fixed { role: "string opener", text: form.open, style: :string, action })
+    tokens.push(@opener("string opener", form.open, :string, :string(form)))
   }
 
   tokens
 }
 
+fn Builder.opener(edit self, role: Str, text: Str, style: Style, region: Region) -> Fixed {
+  claim @extends(old self) and is_opener(result, text, style, region, @regions)
+
+  Fixed { role, text, style, action: @enter(region) }
+}
+
 // A bracket gets a state only where its other half could be taken for the end of the code.
 fn Builder.counted_brackets(edit self, end: Str) -> List<Fixed> {
+  claim @extends(old self) and @plan().lists_counted(result, end)
+
   language = @language
   var tokens = List<Fixed>()
   for Pair { open, close } in language.brackets {
     if not @spelling.key(end).starts_with(@spelling.key(close)) { continue }
-    action = @enter(:bracketed(close))
-    tokens.push(Fixed { role: "bracket", text: open, style: :punctuation, action })
+    tokens.push(@opener("bracket", open, :punctuation, :bracketed(close)))
   }
 
   tokens
@@ -129,37 +181,50 @@ fn Builder.counted_brackets(edit self, end: Str) -> List<Fixed> {
 
 // Adds tokens, and drops the old ones that are spelled the same way.
 fn Builder.replacing(self, tokens: [Fixed], added: [Fixed]) -> List<Fixed> {
+  claim every fixed in added { result.has(fixed) }
+  claim every fixed in tokens {
+    result.has(fixed)
+      or any other in added { @spelling.key_of(other.text) == @spelling.key_of(fixed.text) }
+  }
+
   keys = Set.of(added.map(fixed => @spelling.key(fixed.text)))
   tokens.filter(fixed => not keys.has(@spelling.key(fixed.text))) + added
 }
 
 fn Builder.comment_opener(edit self, comment: BlockComment) -> Fixed {
-  action = @enter(:block_comment(comment))
-  Fixed { role: "comment opener", text: comment.open, style: :comment, action }
+  @opener("comment opener", comment.open, :comment, :block_comment(comment))
 }
 
-fn Builder.comment_rules(edit self, comment: BlockComment) -> List<Rule> fails Problem {
-  claim if succeeds { has_exit(result) }
+fn Builder.comment(edit self, name: Str, comment: BlockComment) -> State fails Problem {
+  claim if succeeds { result.can_be_left() }
+  claim if succeeds { @extends(old self) and @plan().is_comment(result, comment) }
 
   var tokens: List<Fixed> = [closer("comment closer", :comment, comment.close)]
   if comment.nests { tokens.push(@comment_opener(comment)) }
-  @spelling.text_rules(tokens)
+  rules = @spelling.text_rules(tokens)
+  state = State(name, :comment, rules)
+  prove rules + [] == rules
+  proof reads_tokens(@spelling, state, rules, [], tokens)
+  state
 }
 
-fn Builder.string_rules(edit self, form: StringForm) -> List<Rule> fails Problem {
-  claim if succeeds { has_exit(result) }
+fn Builder.string(edit self, name: Str, form: StringForm) -> State fails Problem {
+  claim if succeeds { result.can_be_left() }
+  claim if succeeds { @extends(old self) and @plan().is_string(result, form) }
 
   var tokens = all_of("escape", :escape, form.other_escapes)
   for Pair { open, close } in form.embeds {
-    action = @enter(:embedded(close))
-    tokens.push(Fixed { role: "start of embedded code", text: open, style: :embedding, action })
+    tokens.push(@opener("start of embedded code", open, :embedding, :embedded(close)))
   }
 
   tokens.push(closer("string closer", :string, form.close))
-  var rules = @spelling.text_rules(tokens)
-  rules += variable_rules(form, @spelling) + escape_rules(form, @spelling)
-  if not form.is_multiline { rules.push(line_end()) }
-  rules
+  rules = @spelling.text_rules(tokens)
+  var others = variable_rules(form, @spelling) + escape_rules(form, @spelling)
+  if not form.is_multiline { others.push(line_end()) }
+  spec given = (rules, others)
+  state = State(name, :string, rules + others)
+  proof reads_tokens(@spelling, state, given.0, given.1, tokens)
+  state
 }
 
 fn closer(role: Str, style: Style, text: Str) -> Fixed {

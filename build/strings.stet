@@ -2,18 +2,39 @@
 
 import ../language { Problem, StringForm }
 import ../rules/chars { CharSet }
-import ../rules/pattern { literal }
+import ../rules/pattern { literal, spans_single_characters }
 import ../rules/rule { Rule, Token }
 import ./spelling { Spelling, label }
 
 // Ends a line comment, or a string that wasn't closed.
 pub fn line_end() -> Rule {
+  claim result.leaves() and result.token.rank is :closer
+  claim every text: [Char] {
+    every length in 0..=text.size {
+      result.matches(text, length) == (length == 1 and text[0] == '\n')
+    }
+  }
+
   token = Token { label: "the end of a line", style: :plain, rank: :closer, action: :leave }
-  Rule(token, literal("\n"))
+  rule = Rule(token, [:one(CharSet.only('\n'))])
+  prove every text: [Char] {
+    every length in 0..=text.size {
+      rule.matches(text, length) == (length == 1 and text[0] == '\n')
+    }
+  } by {
+    unfold rule.matcher.runs(rule.pattern)
+    spans_single_characters(rule.pattern, text, 0, length)
+  }
+
+  rule
 }
 
 // An escape takes the character after its mark, so no other rule ever sees that character.
 pub fn escape_rules(form: StringForm, spelling: Spelling) -> List<Rule> fails Problem {
+  claim if succeeds {
+    every rule in result { rule.token.is_minor() }
+  }
+
   mark = "{form.escape else return []}"
   opening = spelling.pattern("escape mark", mark)
 
@@ -38,6 +59,10 @@ pub fn escape_rules(form: StringForm, spelling: Spelling) -> List<Rule> fails Pr
 
 // A variable's name stops at the string's closer or an escape, even if an identifier wouldn't.
 pub fn variable_rules(form: StringForm, spelling: Spelling) -> List<Rule> fails Problem {
+  claim if succeeds {
+    every rule in result { rule.token.is_minor() }
+  }
+
   var stops = form.close.chars.list().first_items(1).map(c => "{c}")
   if form.escape is some(mark) { stops.push("{mark}") }
 

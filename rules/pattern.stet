@@ -4,7 +4,7 @@
 // pattern keeps the two the same: the characters of a run can't begin what follows it, and the
 // choices of an optional piece are listed longest first.
 
-import ./chars { CharSet, code_at }
+import ./chars { CharSet, code_at, other_case }
 
 pub type Pattern = List<Piece>
 
@@ -29,10 +29,28 @@ pub spec fn Piece.spans(self, text: [Char], from: Int, to: Int) -> Bool {
 }
 
 pub fn literal(text: Str, ignores_case: Bool = false) -> Pattern {
-  text.chars.map(c => {
-    chars = CharSet.only(c)
-    Piece.one(if ignores_case { chars.in_both_cases() } else { chars })
-  })
+  claim spells(result, text.chars.remaining(), ignores_case)
+
+  var pattern = Pattern()
+  chars = text.char_list()
+  for at, c in chars {
+    invariant spells(pattern, chars[..at], ignores_case)
+
+    only = CharSet.only(c)
+    pattern.push(:one(if ignores_case { only.in_both_cases() } else { only }))
+  }
+
+  pattern
+}
+
+// Each piece takes one of the characters, in turn.
+pub spec fn spells(pattern: [Piece], chars: [Char], ignores_case: Bool) -> Bool {
+  pattern.size == chars.size and every at, piece in pattern {
+    piece is :one(set) and every code: Int {
+      set.has(code)
+        == (code == Int(chars[at]) or (ignores_case and other_case(code) == Int(chars[at])))
+    }
+  }
 }
 
 pub fn may_be_empty(pattern: [Piece]) -> Bool { not pattern.any(piece => piece is :one(_)) }
@@ -75,5 +93,22 @@ pub proof fn spans_last_piece(first: [Piece], last: Piece, text: [Char], to: Int
     spans([last], text, middle, to) == last.spans(text, middle, to)
   } by {
     spans_one_piece(last, text, middle, to)
+  }
+}
+
+pub proof fn spans_single_characters(pattern: [Piece], text: [Char], from: Int, to: Int) {
+  require every piece in pattern { piece is :one(_) }
+
+  claim spans(pattern, text, from, to)
+    == (to == from + pattern.size
+      and every at, piece in pattern { piece is :one(set) and set.has(code_at(text, from + at)) })
+
+  if pattern.size > 0 {
+    spans_single_characters(pattern[1..], text, from + 1, to)
+    prove spans(pattern, text, from, to)
+      == (from < to
+        and pattern[0].spans(text, from, from + 1)
+        and spans(pattern[1..], text, from + 1, to))
+    prove every at in 1..pattern.size { pattern[at] == pattern[1..][at - 1] }
   }
 }

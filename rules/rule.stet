@@ -30,6 +30,11 @@ pub type Rank = closer | fixed | specific | general
 // The label names the token for messages, as in: the keyword "if".
 pub data Token { label: Text, style: Style, rank: Rank, action: Action = :stay }
 
+// It's no fixed text, such as a keyword or a closer, and loses a tie with one.
+pub spec fn Token.is_minor(self) -> Bool {
+  @rank is :specific | :general and @action is :stay and not @style.is_keyword()
+}
+
 // Whether only their labels differ.
 pub fn Token.is_like(self, other: Token) -> Bool {
   @style == other.style and @rank == other.rank and @action == other.action

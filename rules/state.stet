@@ -1,7 +1,7 @@
 // A coloring state: the rules that an editor tries while it's in code, a string or a comment.
 
 import ./order { is_ordered, may_precede }
-import ./rule { Rule, Style, has_exit }
+import ./rule { Rule, Style, Token, has_exit }
 import ./untangle { stands_in, untangle }
 
 // Text that no rule matches gets the state's own style, one character at a time.
@@ -14,9 +14,42 @@ pub type State {
 
 pub fn State.new(name: Str, style: Style, rules: [Rule]) -> State {
   claim if has_exit(rules) { result.can_be_left() }
-  claim result.style == style and stands_in(result.rules, rules)
+  claim result.style == style and result.scans(rules)
 
-  State { name, style, rules: untangle(rules) }
+  state = State { name, style, rules: untangle(rules) }
+  prove every text: [Char] { state.scans_text(rules, text) } by {
+    unfold stands_in(state.rules, rules)
+  }
+
+  state
+}
+
+// An editor finds what a scanner would with the given rules, however they were ordered or divided.
+pub spec fn State.scans(self, given: [Rule]) -> Bool {
+  opaque
+
+  every text: [Char] { @scans_text(given, text) }
+}
+
+pub spec fn State.scans_text(self, given: [Rule], text: [Char]) -> Bool {
+  (token, length) = @token_at(text) else return every rule in given {
+    every length in 0..=text.size { not rule.matches(text, length) }
+  }
+
+  (any rule in given { rule.matches(text, length) and rule.token.is_like(token) })
+    and every rule in given {
+      every other in 0..=text.size {
+        if rule.matches(text, other) {
+          other < length or (other == length and Int(token.rank) <= Int(rule.token.rank))
+        }
+      }
+    }
+}
+
+// The token that an editor takes from the start of a text, and its length.
+pub spec fn State.token_at(self, text: [Char]) -> (Token, Int)? {
+  found = try @first_match(text)
+  (@rules[found.rule].token, found.length)
 }
 
 pub fn State.can_be_left(self) -> Bool { has_exit(@rules) }

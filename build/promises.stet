@@ -1,0 +1,110 @@
+// What the states that are built from a description do, for every text. `build` is proved to keep
+// these promises.
+
+part of states
+
+pub spec fn keeps_promises(grammar: Grammar, language: Language, spelling: Spelling) -> Bool {
+  any plan: Plan {
+    plan.language == language and plan.spelling == spelling and plan.is_followed_by(grammar)
+  }
+}
+
+// The regions say what each inner state is for.
+spec data Plan { language: Language, spelling: Spelling, regions: List<Region> }
+
+spec fn Plan.is_followed_by(self, grammar: Grammar) -> Bool {
+  @is_code(grammar.main, none)
+    and grammar.inner.size == @regions.size
+    and every index, state in grammar.inner { @serves(state, @regions[index]) }
+}
+
+spec fn Plan.serves(self, state: State, region: Region) -> Bool {
+  match region {
+    :line_comment => true
+    :block_comment(comment) => @is_comment(state, comment)
+    :string(form) => @is_string(state, form)
+    :embedded(close) => @is_code(state, close) and @reads(state, close, :embedding, :leave)
+    :bracketed(close) => @is_code(state, close) and @reads(state, close, :punctuation, :leave)
+  }
+}
+
+spec fn Plan.reads(self, state: State, token: Str, style: Style, action: Action) -> Bool {
+  @spelling.reads(state, @spelling.key_of(token), style, action)
+}
+
+spec fn Plan.opens(self, state: State, token: Str, style: Style, region: Region) -> Bool {
+  any index: Size {
+    @regions.get(index) == region and @reads(state, token, style, :enter(index))
+  }
+}
+
+// Code reads every token that was described, so a longer operator goes before its own prefix.
+spec fn Plan.is_code(self, state: State, end: Text?) -> Bool {
+  state.style is :plain
+    and (every style: Style {
+      every token in described(@language, style) {
+        @has_other_use(token, end) or @reads(state, token, style, :stay)
+      }
+    })
+    and (every token in @language.line_comments {
+      @has_other_use(token, end) or @opens(state, token, :comment, :line_comment)
+    })
+    and (every comment in @language.block_comments {
+      @has_other_use(comment.open, end)
+        or @opens(state, comment.open, :comment, :block_comment(comment))
+    })
+    and (every form in @language.strings {
+      @has_other_use(form.open, end) or @opens(state, form.open, :string, :string(form))
+    })
+    and if end is some(close) { @pairs_brackets(state, close) }
+}
+
+spec fn described(language: Language, style: Style) -> [Text] {
+  match style {
+    :keyword => language.keywords
+    :type_name => language.types
+    :constant => language.constants
+    :builtin => language.builtins
+    :operator => language.operators
+    :punctuation => language.punctuation
+      + language.brackets.map(pair => pair.open)
+      + language.brackets.map(pair => pair.close)
+    :plain | :number | :comment | :string | :escape | :embedding => []
+  }
+}
+
+// In embedded code, a token may be spelled like its end, or like a bracket that's paired there.
+spec fn Plan.has_other_use(self, token: Str, end: Text?) -> Bool {
+  end is some(close)
+    and (@is_same(token, close)
+      or any pair in @language.brackets { @could_end(pair, close) and @is_same(token, pair.open) })
+}
+
+spec fn Plan.pairs_brackets(self, state: State, end: Str) -> Bool {
+  every pair in @language.brackets {
+    if @could_end(pair, end) and not @is_same(pair.open, end) {
+      @opens(state, pair.open, :punctuation, :bracketed(pair.close))
+    }
+  }
+}
+
+spec fn Plan.could_end(self, pair: Pair, end: Str) -> Bool {
+  @spelling.key_of(pair.close).is_prefix_of(@spelling.key_of(end))
+}
+
+spec fn Plan.is_same(self, a: Str, b: Str) -> Bool { @spelling.key_of(a) == @spelling.key_of(b) }
+
+spec fn Plan.is_comment(self, state: State, comment: BlockComment) -> Bool {
+  state.style is :comment
+    and @reads(state, comment.close, :comment, :leave)
+    and if comment.nests {
+      @opens(state, comment.open, :comment, :block_comment(comment))
+    }
+}
+
+spec fn Plan.is_string(self, state: State, form: StringForm) -> Bool {
+  state.style is :string
+    and @reads(state, form.close, :string, :leave)
+    and (every escape in form.other_escapes { @reads(state, escape, :escape, :stay) })
+    and every pair in form.embeds { @opens(state, pair.open, :embedding, :embedded(pair.close)) }
+}

@@ -1,0 +1,104 @@
+// Why the builder keeps the promises.
+
+part of states
+
+spec fn Builder.plan(self) -> Plan {
+  Plan { language: @language, spelling: @spelling, regions: @regions }
+}
+
+spec fn Builder.extends(self, earlier: Builder) -> Bool {
+  @shapes == earlier.shapes and @plan().extends(earlier.plan())
+}
+
+spec fn Plan.extends(self, earlier: Plan) -> Bool {
+  @language == earlier.language
+    and @spelling == earlier.spelling
+    and earlier.regions.is_prefix_of(@regions)
+}
+
+proof fn still_is_code(earlier: Plan, later: Plan, state: State, end: Text?) {
+  require later.extends(earlier)
+
+  claim if earlier.is_code(state, end) { later.is_code(state, end) }
+}
+
+proof fn still_serves(earlier: Plan, later: Plan, state: State, region: Region) {
+  require later.extends(earlier) and earlier.serves(state, region)
+
+  claim later.serves(state, region)
+
+  if region is :embedded(close) | :bracketed(close) { still_is_code(earlier, later, state, close) }
+}
+
+spec fn lists(tokens: [Fixed], text: Str, style: Style, action: Action) -> Bool {
+  any fixed in tokens {
+    fixed.text == text and fixed.style == style and fixed.action == action
+  }
+}
+
+spec fn lists_plain_tokens(tokens: [Fixed], language: Language) -> Bool {
+  every style: Style {
+    every text in described(language, style) { lists(tokens, text, style, :stay) }
+  }
+}
+
+spec fn is_opener(
+  fixed: Fixed,
+  text: Str,
+  style: Style,
+  region: Region,
+  regions: [Region],
+) -> Bool {
+  fixed.text == text
+    and fixed.style == style
+    and fixed.action is :enter(index)
+    and regions.get(index) == region
+}
+
+spec fn Plan.lists_opener(self, tokens: [Fixed], text: Str, style: Style, region: Region) -> Bool {
+  any fixed in tokens { is_opener(fixed, text, style, region, @regions) }
+}
+
+spec fn Plan.lists_openers(self, tokens: [Fixed]) -> Bool {
+  (every text in @language.line_comments { @lists_opener(tokens, text, :comment, :line_comment) })
+    and (every comment in @language.block_comments {
+      @lists_opener(tokens, comment.open, :comment, :block_comment(comment))
+    })
+    and every form in @language.strings { @lists_opener(tokens, form.open, :string, :string(form)) }
+}
+
+spec fn Plan.lists_counted(self, tokens: [Fixed], end: Str) -> Bool {
+  (every pair in @language.brackets {
+    if @could_end(pair, end) {
+      @lists_opener(tokens, pair.open, :punctuation, :bracketed(pair.close))
+    }
+  })
+    and every fixed in tokens {
+      any pair in @language.brackets { @could_end(pair, end) and fixed.text == pair.open }
+    }
+}
+
+proof fn tokens_make_code(
+  earlier: Plan,
+  plan: Plan,
+  state: State,
+  end: Fixed?,
+  usual: [Fixed],
+  counted: [Fixed],
+  tokens: [Fixed],
+) {
+  require plan.extends(earlier) and state.style is :plain
+  require lists_plain_tokens(usual, plan.language) and earlier.lists_openers(usual)
+  require every fixed in usual {
+    tokens.has(fixed) or plan.has_other_use(fixed.text, end?.text)
+  }
+
+  require if end is some(last) {
+    plan.lists_counted(counted, last.text)
+      and every fixed in counted { tokens.has(fixed) or plan.is_same(fixed.text, last.text) }
+  }
+
+  require every fixed in tokens { plan.reads(state, fixed.text, fixed.style, fixed.action) }
+
+  claim plan.is_code(state, end?.text)
+}
