@@ -41,6 +41,7 @@ spec fn Plan.opens(self, state: State, token: Str, style: Style, region: Region)
 // Code reads every token that was described, so a longer operator goes before its own prefix.
 spec fn Plan.is_code(self, state: State, end: Text?) -> Bool {
   state.style is :plain
+    and keeps_words_whole(state, @spelling)
     and (every style: Style {
       every token in described(@language, style) {
         @has_other_use(token, end) or @reads(state, token, style, :stay)
@@ -57,6 +58,21 @@ spec fn Plan.is_code(self, state: State, end: Text?) -> Bool {
       @has_other_use(form.open, end) or @opens(state, form.open, :string, :string(form))
     })
     and if end is some(close) { @pairs_brackets(state, close) }
+}
+
+// A keyword is never colored inside a longer identifier. No token ends within an identifier that
+// begins where it does, so none begins there either. Nor does a keyword such as "#if" end mid-word.
+spec fn keeps_words_whole(state: State, spelling: Spelling) -> Bool {
+  opaque
+
+  every text: [Char] {
+    if state.token_at(text) is some((token, length)) {
+      (every longer in length + 1..=text.size { not spelling.is_identifier(text, 0, longer) })
+        and not (token.style.is_keyword() and spelling.is_mid_word(text, length))
+    } else {
+      every length in 0..=text.size { not spelling.is_identifier(text, 0, length) }
+    }
+  }
 }
 
 spec fn described(language: Language, style: Style) -> [Text] {

@@ -6,7 +6,9 @@ part proofs/spelling
 import json
 import ../language { Language, Problem }
 import ../rules/chars { CharSet, code_at, other_case }
-import ../rules/pattern { Pattern, Piece, literal, spans, spans_single_characters, spells }
+import ../rules/pattern {
+  Pattern, Piece, literal, spans, spans_one_piece, spans_single_characters, spells,
+}
 import ../rules/rule { Action, Rank, Rule, Style, Token, has_exit }
 import ../rules/state { State }
 
@@ -46,7 +48,28 @@ fn identifier_chars(ranges: Str, ignores_case: Bool) -> CharSet fails Problem {
 }
 
 pub fn Spelling.identifier(self) -> Pattern {
+  claim every text: [Char] {
+    every from in 0..=text.size {
+      every to in 0..=text.size {
+        spans(result, text, from, to) == @is_identifier(text, from, to)
+      }
+    }
+  } by {
+    spans_identifier(self, result, text, from, to)
+  }
+
   if @word_rest.is_empty() { [:one(@word_first)] } else { [:one(@word_first), :run(@word_rest)] }
+}
+
+pub spec fn Spelling.is_identifier(self, text: [Char], from: Int, to: Int) -> Bool {
+  from < to
+    and @word_first.has(code_at(text, from))
+    and every at in from + 1..to { @word_rest.has(code_at(text, at)) }
+}
+
+// Whether a token of this length would end between two characters that continue an identifier.
+pub spec fn Spelling.is_mid_word(self, text: [Char], length: Int) -> Bool {
+  @word_rest.has(code_at(text, length - 1)) and @word_rest.has(code_at(text, length))
 }
 
 // The same spelling, but for identifiers that have none of these characters.
@@ -124,15 +147,20 @@ pub spec fn Spelling.reads(self, state: State, key: [Char], style: Style, action
 pub fn Spelling.code_rules(self, tokens: [Fixed]) -> List<Rule> fails Problem {
   claim if succeeds and tokens.any(fixed => fixed.action is :leave) { has_exit(result) }
   claim if succeeds { @are_rules_for(result, tokens, true) }
+  claim if succeeds {
+    every rule in result { @bounds_keyword(rule) }
+  }
 
   kept = @distinct(tokens)
   var rules = List<Rule>()
   for at, fixed in kept {
     invariant rules.size == at and every i, rule in rules { @is_rule_for(rule, kept[i], true) }
+    invariant every rule in rules { @bounds_keyword(rule) }
 
     boundary = if @ends_in_word(fixed) { @word_rest } else { CharSet.empty() }
     rule = Rule(fixed.token(), @pattern(fixed.role, fixed.text), boundary)
     proof rule_is_for(self, rule, fixed, true)
+    proof keyword_is_bounded(self, rule, fixed.text)
     rules.push(rule)
   }
 
@@ -190,9 +218,10 @@ fn Spelling.distinct(self, tokens: [Fixed]) -> List<Fixed> fails Problem {
 // "#if" doesn't match in "#ifdef", nor "is not" in "is nothing". But where a hyphen may continue a
 // name, the operator "-" still has to match in "-x".
 fn Spelling.ends_in_word(self, fixed: Fixed) -> Bool {
-  claim if result {
-    fixed.text.chars.remaining().last() is some(last) and @is_word_char(Int(last))
-  }
+  spec ending = fixed.text.chars.remaining().last()
+
+  claim if result { ending is some(c) and @is_word_char(Int(c)) }
+  claim if fixed.style.is_keyword() and ending is some(c) and @word_rest.has(Int(c)) { result }
 
   chars = fixed.text.char_list()
   if fixed.style.is_keyword() and chars.last() is some(last) and @word_rest.has(Int(last)) {

@@ -28,7 +28,7 @@ type Builder {
   shapes: List<Rule>,
   regions: List<Region> = [],
 }
-  claim are_minor(@shapes)
+  claim are_minor(@shapes) and @spelling.has_identifiers(@shapes)
 
 pub fn build(language: Language) -> Grammar fails Problem {
   claim if succeeds {
@@ -104,18 +104,25 @@ fn Builder.code(edit self, name: Str, end: Fixed?) -> State fails Problem {
   spec fixed_rules = rules
   state = State(name, :plain, rules + @shapes)
   proof reads_tokens(@spelling, state, fixed_rules, @shapes, tokens)
+  proof words_are_whole(@spelling, state, fixed_rules, @shapes)
   proof tokens_make_code(before, @plan(), state, end, usual, counted, tokens)
   state
 }
 
 // These are untangled on their own first, since each round of that compares every pair of rules.
 fn numbers_and_identifiers(language: Language, spelling: Spelling) -> List<Rule> fails Problem {
-  claim if succeeds { are_minor(result) }
+  claim if succeeds { are_minor(result) and spelling.has_identifiers(result) }
 
   var rules = List<Rule>()
   for form in language.numbers { rules += number_rules(form, spelling) }
   identifiers = Token { label: "identifiers", style: :plain, rank: :general }
-  rules.push(Rule(identifiers, spelling.identifier()))
+  identifier = Rule(identifiers, spelling.identifier())
+  prove spelling.has_identifiers([identifier]) by {
+    unfold identifier.matcher.runs(identifier.pattern)
+  }
+
+  rules.push(identifier)
+  prove spelling.has_identifiers(rules)
   prove every rule in rules { rule.token.is_minor() }
   shapes = untangle(rules)
   proof unfold stands_in(shapes, rules)

@@ -222,3 +222,66 @@ proof fn reads_token(
     }
   }
 }
+
+// Keywords and identifiers.
+
+proof fn spans_identifier(spelling: Spelling, pattern: [Piece], text: [Char], from: Int, to: Int) {
+  spec first = Piece.one(spelling.word_first)
+  spec rest = Piece.run(spelling.word_rest)
+
+  require pattern == [first, rest] or (pattern == [first] and spelling.word_rest.is_empty())
+
+  claim spans(pattern, text, from, to) == spelling.is_identifier(text, from, to)
+
+  prove spans(pattern, text, from, to)
+    == (from < to and first.spans(text, from, from + 1) and spans(pattern[1..], text, from + 1, to))
+  if from < to and pattern.size == 2 {
+    prove pattern[1..] == [rest]
+    spans_one_piece(rest, text, from + 1, to)
+  } else {
+    prove if from + 1 < to { not spelling.word_rest.has(code_at(text, from + 1)) }
+  }
+}
+
+pub spec fn Spelling.bounds_keyword(self, rule: Rule) -> Bool {
+  every text: [Char] {
+    every length in 0..=text.size {
+      if rule.token.style.is_keyword() and rule.matches(text, length) {
+        not @is_mid_word(text, length)
+      }
+    }
+  }
+}
+
+proof fn keyword_is_bounded(spelling: Spelling, rule: Rule, token: Str) {
+  spec chars = token.chars.remaining()
+  spec key = spelling.key_of(token)
+
+  require key.size > 0 and spelling.is_pattern_for(rule.pattern, key)
+  require if rule.token.style.is_keyword() and spelling.word_rest.has(Int(chars[key.size - 1])) {
+    rule.matcher.boundary == spelling.word_rest
+  }
+
+  claim spelling.bounds_keyword(rule)
+
+  unfold rule.matcher.runs(rule.pattern)
+  unfold spelling.is_pattern_for(rule.pattern, key)
+  prove every text: [Char] {
+    if spelling.begins(text, key) {
+      spelling.word_rest.has(code_at(text, key.size - 1))
+        == spelling.word_rest.has(Int(chars[key.size - 1]))
+    }
+  } by {
+    folds_alike(spelling, text[key.size - 1], chars[key.size - 1])
+  }
+}
+
+pub spec fn Spelling.has_identifiers(self, rules: [Rule]) -> Bool {
+  every text: [Char] {
+    every length in 0..=text.size {
+      if @is_identifier(text, 0, length) {
+        any rule in rules { rule.matches(text, length) }
+      }
+    }
+  }
+}

@@ -87,7 +87,9 @@ proof fn tokens_make_code(
   counted: [Fixed],
   tokens: [Fixed],
 ) {
-  require plan.extends(earlier) and state.style is :plain
+  require plan.extends(earlier)
+    and state.style is :plain
+    and keeps_words_whole(state, plan.spelling)
   require lists_plain_tokens(usual, plan.language) and earlier.lists_openers(usual)
   require every fixed in usual {
     tokens.has(fixed) or plan.has_other_use(fixed.text, end?.text)
@@ -101,4 +103,14 @@ proof fn tokens_make_code(
   require every fixed in tokens { plan.reads(state, fixed.text, fixed.style, fixed.action) }
 
   claim plan.is_code(state, end?.text)
+}
+
+proof fn words_are_whole(spelling: Spelling, state: State, rules: [Rule], shapes: [Rule]) {
+  require state.scans(rules + shapes) and every rule in rules { spelling.bounds_keyword(rule) }
+  require are_minor(shapes) and spelling.has_identifiers(shapes)
+
+  claim keeps_words_whole(state, spelling)
+
+  unfold state.scans(rules + shapes)
+  unfold keeps_words_whole(state, spelling)
 }
