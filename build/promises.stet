@@ -20,7 +20,7 @@ spec fn Plan.is_followed_by(self, grammar: Grammar) -> Bool {
 
 spec fn Plan.serves(self, state: State, region: Region) -> Bool {
   match region {
-    :line_comment => true
+    :line_comment => state.style is :comment and ends_with_line(state)
     :block_comment(comment) => @is_comment(state, comment)
     :string(form) => @is_string(state, form)
     :embedded(close) => @is_code(state, close) and @reads(state, close, :embedding, :leave)
@@ -121,6 +121,47 @@ spec fn Plan.is_comment(self, state: State, comment: BlockComment) -> Bool {
 spec fn Plan.is_string(self, state: State, form: StringForm) -> Bool {
   state.style is :string
     and @reads(state, form.close, :string, :leave)
+    and keeps_escapes(state, form, @spelling)
+    and ends_only_at_closer(state, form, @spelling)
+    and (form.is_multiline or ends_with_line(state))
     and (every escape in form.other_escapes { @reads(state, escape, :escape, :stay) })
     and every pair in form.embeds { @opens(state, pair.open, :embedding, :embedded(pair.close)) }
+}
+
+// An escaped quotation mark never ends a string. The escape mark is taken along with whatever
+// follows it, by a rule that doesn't leave, and no earlier token takes that mark by accident.
+spec fn keeps_escapes(state: State, form: StringForm, spelling: Spelling) -> Bool {
+  opaque
+
+  every text: [Char] {
+    (if form.escape is some(mark)
+        and text.size >= 2
+        and spelling.folded(text[0]) == spelling.folded(mark) {
+      state.token_at(text) is some((token, length)) and length >= 2 and token.action is not :leave
+    })
+      and if state.token_at(text) is some((_, length)) {
+        spares_marks_in(text, length, form, spelling)
+      }
+  }
+}
+
+spec fn ends_only_at_closer(state: State, form: StringForm, spelling: Spelling) -> Bool {
+  opaque
+
+  every text: [Char] {
+    if state.token_at(text) is some((token, _)) and token.action is :leave {
+      spelling.begins(text, spelling.key_of(form.close))
+        or (text.first() == '\n' and not form.is_multiline)
+    }
+  }
+}
+
+spec fn ends_with_line(state: State) -> Bool {
+  opaque
+
+  every text: [Char] {
+    if text.first() == '\n' {
+      state.token_at(text) is some((token, 1)) and token.action is :leave
+    }
+  }
 }

@@ -73,8 +73,16 @@ pub spec fn Spelling.is_mid_word(self, text: [Char], length: Int) -> Bool {
 }
 
 // The same spelling, but for identifiers that have none of these characters.
-pub fn Spelling.without(self, text: Str) -> Spelling {
-  chars = if @ignores_case { CharSet.of(text).in_both_cases() } else { CharSet.of(text) }
+pub fn Spelling.without(self, stops: CharSet) -> Spelling {
+  claim every c: Char {
+    every stop: Char {
+      if stops.has(Int(stop)) and @folded(c) == @folded(stop) { not result.is_word_char(Int(c)) }
+    }
+  } by {
+    folds_alike(self, c, stop)
+  }
+
+  chars = if @ignores_case { stops.in_both_cases() } else { stops }
   Spelling { ..self, word_first: @word_first.without(chars), word_rest: @word_rest.without(chars) }
 }
 
@@ -125,7 +133,7 @@ pub spec fn Spelling.splits_word(self, text: [Char], length: Int) -> Bool {
   @is_word_char(code_at(text, length - 1)) and @word_rest.has(code_at(text, length))
 }
 
-spec fn Spelling.is_word_char(self, code: Int) -> Bool {
+pub spec fn Spelling.is_word_char(self, code: Int) -> Bool {
   @word_first.has(code) or @word_rest.has(code)
 }
 

@@ -9,7 +9,10 @@ import ../rules/state { State }
 import ../rules/untangle { stands_in, untangle }
 import ./numbers { number_rules }
 import ./spelling { Fixed, Spelling, are_minor, gives_way, reads_tokens }
-import ./strings { escape_rules, line_end, variable_rules }
+import ./strings {
+  escape_rules, fixed_texts, is_line_end, is_no_end, line_end, spares_marks, spares_marks_in,
+  takes_escapes, variable_rules,
+}
 
 // A kind of text that has a state of its own. The last two are code, and hold what ends them.
 type Region =
@@ -74,7 +77,7 @@ fn Builder.state(edit self, region: Region, number: Int) -> State fails Problem 
   claim if succeeds { @extends(old self) and @plan().serves(result, region) }
 
   match region {
-    :line_comment => State("comment{number}", :comment, [line_end()])
+    :line_comment => line_comment("comment{number}")
     :block_comment(comment) => @comment("comment{number}", comment)
     :string(form) => @string("string{number}", form)
     :embedded(close) => @code("embedded{number}", closer("end of embedded code", :embedding, close))
@@ -144,6 +147,7 @@ fn plain_tokens(language: Language) -> List<Fixed> {
 
 fn all_of(role: Str, style: Style, texts: [Text]) -> List<Fixed> {
   claim every text in texts { lists(result, text, style, :stay) }
+  claim every fixed in result { texts.has(fixed.text) and fixed.action is :stay }
 
   texts.map(text => Fixed { role, text, style })
 }
@@ -202,6 +206,15 @@ fn Builder.comment_opener(edit self, comment: BlockComment) -> Fixed {
   @opener("comment opener", comment.open, :comment, :block_comment(comment))
 }
 
+fn line_comment(name: Str) -> State {
+  claim result.can_be_left() and result.style is :comment and ends_with_line(result)
+
+  rules: List<Rule> = [line_end()]
+  state = State(name, :comment, rules)
+  proof line_ends_state(state, rules)
+  state
+}
+
 fn Builder.comment(edit self, name: Str, comment: BlockComment) -> State fails Problem {
   claim if succeeds { result.can_be_left() }
   claim if succeeds { @extends(old self) and @plan().is_comment(result, comment) }
@@ -221,6 +234,10 @@ fn Builder.string(edit self, name: Str, form: StringForm) -> State fails Problem
 
   var tokens = all_of("escape", :escape, form.other_escapes)
   for Pair { open, close } in form.embeds {
+    invariant every fixed in tokens {
+      fixed_texts(form).has(fixed.text) and fixed.action is not :leave
+    }
+
     tokens.push(@opener("start of embedded code", open, :embedding, :embedded(close)))
   }
 
@@ -231,6 +248,7 @@ fn Builder.string(edit self, name: Str, form: StringForm) -> State fails Problem
   spec given = (rules, others)
   state = State(name, :string, rules + others)
   proof reads_tokens(@spelling, state, given.0, given.1, tokens)
+  proof rules_make_string(@spelling, form, state, given.0, given.1, tokens)
   state
 }
 

@@ -1,19 +1,16 @@
 // Makes the rules of a string that aren't for one fixed text.
 
+part proofs/strings
+
 import ../language { Problem, StringForm }
-import ../rules/chars { CharSet }
-import ../rules/pattern { literal, spans_single_characters }
+import ../rules/chars { CharSet, code_at }
+import ../rules/pattern { Piece, spans, spans_joined, spans_last_piece, spans_single_characters }
 import ../rules/rule { Rule, Token }
-import ./spelling { Spelling, label }
+import ./spelling { Spelling, is_on_one_line, label }
 
 // Ends a line comment, or a string that wasn't closed.
 pub fn line_end() -> Rule {
-  claim result.leaves() and result.token.rank is :closer
-  claim every text: [Char] {
-    every length in 0..=text.size {
-      result.matches(text, length) == (length == 1 and text[0] == '\n')
-    }
-  }
+  claim is_line_end(result)
 
   token = Token { label: "the end of a line", style: :plain, rank: :closer, action: :leave }
   rule = Rule(token, [:one(CharSet.only('\n'))])
@@ -32,10 +29,16 @@ pub fn line_end() -> Rule {
 // An escape takes the character after its mark, so no other rule ever sees that character.
 pub fn escape_rules(form: StringForm, spelling: Spelling) -> List<Rule> fails Problem {
   claim if succeeds {
-    every rule in result { rule.token.is_minor() }
+    every rule in result { rule.token.is_minor() and spares_marks(rule, form, spelling) }
   }
 
-  mark = "{form.escape else return []}"
+  claim if succeeds and form.escape is some(c) {
+    takes_escapes(result, c, spelling) and is_no_end(c, form, spelling)
+  }
+
+  c = form.escape else return []
+  mark = "{c}"
+  prove mark.chars.remaining() == [c]
   opening = spelling.pattern("escape mark", mark)
 
   // Such a closer could be read as an escape. A doubled quotation mark goes in other_escapes.
@@ -51,29 +54,68 @@ pub fn escape_rules(form: StringForm, spelling: Spelling) -> List<Rule> fails Pr
   // An escaped line break has its own rule, since not every editor can go on to the next line.
   escape = Token { label: label("escape mark", mark), style: :escape, rank: :general }
   line_break = Token { ..escape, label: "a line break after {escape.label}" }
-  [
+  spec first = opening
+  rules: List<Rule> = [
     Rule(escape, opening + [:one(CharSet.only('\n').complement())]),
-    Rule(line_break, opening + literal("\n")),
+    Rule(line_break, opening + [:one(CharSet.only('\n'))]),
   ]
+
+  prove spelling.key_of(mark) == [spelling.folded(c)]
+  proof escape_matches(spelling, rules[0], first, c, CharSet.only('\n').complement())
+  proof escape_matches(spelling, rules[1], first, c, CharSet.only('\n'))
+  rules
 }
 
 // A variable's name stops at the string's closer or an escape, even if an identifier wouldn't.
 pub fn variable_rules(form: StringForm, spelling: Spelling) -> List<Rule> fails Problem {
   claim if succeeds {
-    every rule in result { rule.token.is_minor() }
+    every rule in result { rule.token.is_minor() and spares_marks(rule, form, spelling) }
   }
 
-  var stops = form.close.chars.list().first_items(1).map(c => "{c}")
-  if form.escape is some(mark) { stops.push("{mark}") }
+  var stops = CharSet.empty()
+  if form.close.chars.first() is some(first) { stops = CharSet.only(first) }
+  if form.escape is some(mark) { stops = stops.union(CharSet.only(mark)) }
 
-  names = spelling.without(stops.join(""))
-  form.variable_marks.map(mark => {
+  names = spelling.without(stops)
+  var rules = List<Rule>()
+  for mark in form.variable_marks {
+    invariant every rule in rules { rule.token.is_minor() and spares_marks(rule, form, spelling) }
+
     name = label("variable mark", mark)
     if names.word_first.is_empty() {
       fail Problem.empty("the set of names that may follow {name}")
     }
 
     token = Token { label: name, style: :embedding, rank: :specific }
-    Rule(token, spelling.pattern("variable mark", mark) + names.identifier())
-  })
+    opening = spelling.pattern("variable mark", mark)
+    identifier = names.identifier()
+    spec pieces = (opening, identifier)
+    rule = Rule(token, opening + identifier)
+    proof variable_spares_marks(rule, form, spelling, names, mark, pieces.0, pieces.1)
+    rules.push(rule)
+  }
+
+  rules
+}
+
+// An escape mark can be in the middle of a token only if it's escaped itself, or the description
+// put it there.
+pub spec fn spares_marks_in(
+  text: [Char],
+  length: Int,
+  form: StringForm,
+  spelling: Spelling,
+) -> Bool {
+  every at in 1..min(length, text.size) {
+    if form.escape is some(mark) and spelling.folded(text[at]) == spelling.folded(mark) {
+      (at == 1 and spelling.folded(text[0]) == spelling.folded(mark))
+        or any token in fixed_texts(form) {
+          spelling.begins(text, spelling.key_of(token)) and at < spelling.key_of(token).size
+        }
+    }
+  }
+}
+
+pub spec fn fixed_texts(form: StringForm) -> [Text] {
+  [form.close] + form.other_escapes + form.variable_marks + form.embeds.map(pair => pair.open)
 }

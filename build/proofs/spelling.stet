@@ -63,7 +63,7 @@ spec fn Spelling.sum_up(self, kept: [Fixed], tokens: [Fixed]) -> Bool {
   }
 }
 
-spec fn Spelling.is_rule_for(self, rule: Rule, fixed: Fixed, is_code: Bool) -> Bool {
+pub spec fn Spelling.is_rule_for(self, rule: Rule, fixed: Fixed, is_code: Bool) -> Bool {
   rule.token.style == fixed.style
     and rule.token.action == fixed.action
     and rule.token.rank is :closer | :fixed
@@ -71,7 +71,7 @@ spec fn Spelling.is_rule_for(self, rule: Rule, fixed: Fixed, is_code: Bool) -> B
     and @matches_key(rule, @key_of(fixed.text), is_code)
 }
 
-spec fn Spelling.matches_key(self, rule: Rule, key: [Char], is_code: Bool) -> Bool {
+pub spec fn Spelling.matches_key(self, rule: Rule, key: [Char], is_code: Bool) -> Bool {
   opaque
 
   every text: [Char] {

@@ -114,3 +114,92 @@ proof fn words_are_whole(spelling: Spelling, state: State, rules: [Rule], shapes
   unfold state.scans(rules + shapes)
   unfold keeps_words_whole(state, spelling)
 }
+
+proof fn line_ends_state(state: State, rules: [Rule]) {
+  require state.scans(rules) and any rule in rules { is_line_end(rule) }
+  require every rule in rules {
+    is_line_end(rule) or every text: [Char] {
+      every length in 0..=text.size { not (rule.matches(text, length) and text.first() == '\n') }
+    }
+  }
+
+  claim ends_with_line(state)
+
+  unfold state.scans(rules)
+  prove every text: [Char] {
+    if text.first() == '\n' {
+      state.token_at(text) is some((token, 1)) and token.action is :leave
+    }
+  } by {
+    prove state.scans_text(rules, text)
+    prove any rule in rules { rule.matches(text, 1) }
+  }
+}
+
+proof fn rules_make_string(
+  spelling: Spelling,
+  form: StringForm,
+  state: State,
+  rules: [Rule],
+  others: [Rule],
+  tokens: [Fixed],
+) {
+  spec close = spelling.key_of(form.close)
+
+  require state.scans(rules + others) and spelling.are_rules_for(rules, tokens, false)
+  require every fixed in tokens {
+    fixed_texts(form).has(fixed.text) and (fixed.action is not :leave or fixed.text == form.close)
+  }
+
+  require any fixed in tokens { fixed.text == form.close }
+  require every other in others {
+    (other.token.is_minor() and spares_marks(other, form, spelling))
+      or (is_line_end(other) and not form.is_multiline)
+  }
+
+  require form.is_multiline or any other in others { is_line_end(other) }
+  require if form.escape is some(mark) {
+    takes_escapes(others, mark, spelling) and is_no_end(mark, form, spelling)
+  }
+
+  claim keeps_escapes(state, form, spelling) and ends_only_at_closer(state, form, spelling)
+  claim form.is_multiline or ends_with_line(state)
+
+  prove every rule in rules {
+    every fixed in tokens {
+      if spelling.is_rule_for(rule, fixed, false) {
+        spares_marks(rule, form, spelling) and every text: [Char] {
+          every length in 0..=text.size {
+            if rule.matches(text, length) and rule.leaves() { spelling.begins(text, close) }
+          }
+        }
+      }
+    }
+  } by {
+    unfold spelling.matches_key(rule, spelling.key_of(fixed.text), false)
+  }
+
+  if not form.is_multiline { line_ends_state(state, rules + others) }
+  unfold state.scans(rules + others)
+  prove ends_only_at_closer(state, form, spelling) by {
+    unfold ends_only_at_closer(state, form, spelling)
+  }
+
+  prove every text: [Char] {
+    if state.token_at(text) is some((_, length)) { spares_marks_in(text, length, form, spelling) }
+  } by {
+    prove state.scans_text(rules + others, text)
+  }
+
+  prove every text: [Char] {
+    if form.escape is some(mark)
+        and text.size >= 2
+        and spelling.folded(text[0]) == spelling.folded(mark) {
+      state.token_at(text) is some((token, length)) and length >= 2 and token.action is not :leave
+    }
+  } by {
+    unfold ends_only_at_closer(state, form, spelling)
+    prove state.scans_text(rules + others, text)
+    prove not spelling.begins(text, close) and text[0] != '\n'
+  }
+}

@@ -1,0 +1,104 @@
+// What the rules for escapes and variables match.
+
+part of strings
+
+pub spec fn spares_marks(rule: Rule, form: StringForm, spelling: Spelling) -> Bool {
+  every text: [Char] {
+    every length in 0..=text.size {
+      if rule.matches(text, length) {
+        text.first() != '\n' and spares_marks_in(text, length, form, spelling)
+      }
+    }
+  }
+}
+
+pub spec fn takes_escapes(rules: [Rule], mark: Char, spelling: Spelling) -> Bool {
+  every text: [Char] {
+    if text.size >= 2 and spelling.folded(text[0]) == spelling.folded(mark) {
+      any rule in rules { rule.matches(text, 2) }
+    }
+  }
+}
+
+// Nothing that ends the string begins with the mark.
+pub spec fn is_no_end(mark: Char, form: StringForm, spelling: Spelling) -> Bool {
+  mark != '\n' and spelling.key_of(form.close).first() != spelling.folded(mark)
+}
+
+proof fn escape_matches(
+  spelling: Spelling,
+  rule: Rule,
+  opening: [Piece],
+  mark: Char,
+  escaped: CharSet,
+) {
+  require spelling.is_pattern_for(opening, [spelling.folded(mark)])
+  require rule.pattern == opening + [Piece.one(escaped)] and rule.matcher.boundary.is_empty()
+
+  claim every text: [Char] {
+    every length in 0..=text.size {
+      rule.matches(text, length)
+        == (length == 2
+          and spelling.folded(text[0]) == spelling.folded(mark)
+          and escaped.has(code_at(text, 1)))
+    }
+  } by {
+    unfold rule.matcher.runs(rule.pattern)
+    unfold spelling.is_pattern_for(opening, [spelling.folded(mark)])
+    spans_last_piece(opening, Piece.one(escaped), text, length)
+    prove if length == 2 {
+      spans(opening, text, 0, 1) == (spelling.folded(text[0]) == spelling.folded(mark))
+    }
+  }
+}
+
+proof fn variable_spares_marks(
+  rule: Rule,
+  form: StringForm,
+  spelling: Spelling,
+  names: Spelling,
+  mark: Text,
+  opening: [Piece],
+  identifier: [Piece],
+) {
+  require rule.pattern == opening + identifier and form.variable_marks.has(mark)
+  require spelling.is_pattern_for(opening, spelling.key_of(mark))
+    and is_on_one_line(spelling.key_of(mark))
+  require every text: [Char] {
+    every from in 0..=text.size {
+      every to in 0..=text.size {
+        spans(identifier, text, from, to) == names.is_identifier(text, from, to)
+      }
+    }
+  }
+
+  require every c: Char {
+    if form.escape is some(escape) and spelling.folded(c) == spelling.folded(escape) {
+      not names.is_word_char(Int(c))
+    }
+  }
+
+  claim spares_marks(rule, form, spelling)
+
+  spec key = spelling.key_of(mark)
+  prove fixed_texts(form).has(mark)
+  prove every text: [Char] {
+    every length in 0..=text.size {
+      if rule.matches(text, length) {
+        spelling.begins(text, key) and names.is_identifier(text, key.size, length)
+      }
+    }
+  } by {
+    unfold rule.matcher.runs(rule.pattern)
+    unfold spelling.is_pattern_for(opening, key)
+    spans_joined(opening, identifier, text, 0, length)
+  }
+}
+
+pub spec fn is_line_end(rule: Rule) -> Bool {
+  rule.leaves() and every text: [Char] {
+    every length in 0..=text.size {
+      rule.matches(text, length) == (length == 1 and text[0] == '\n')
+    }
+  }
+}
