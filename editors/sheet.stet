@@ -1,11 +1,14 @@
 // A language's coloring states, in one editor's terms. All that's left is to lay them out.
 
+part promises, proofs/sheet
+
 import ../rules/chars { CharSet }
 import ../rules/grammar { Grammar }
 import ../rules/rule { Action, Rule, Style }
 import ../rules/state { State }
 import ./editor { Editor }
-import ./limits { Omission, fit, rivals }
+import ./limits { Omission, fit, is_fit, lists_losses, rivals }
+import ./regex { Dialect }
 
 // The first section is the one that an editor begins in.
 pub data Sheet {
@@ -50,31 +53,89 @@ type Translator {
   entered: List<Size> = [],
   omissions: Set<Omission> = Set(),
 }
+  claim every omission in @omissions { omission.is_due_to(@editor) }
 
 pub fn translate(name: Str, extensions: [Text], grammar: Grammar, editor: Editor) -> Sheet {
+  claim keeps_promises(result, grammar, editor)
+  claim result.omissions.has(:extensions) or editor.lists_extensions or extensions.is_empty()
+  claim every omission in result.omissions { omission.is_due_to(editor) }
+
   var translator = Translator { grammar, editor }
+  spec fresh = translator
   var sections: List<Section> = [translator.section(grammar.main)]
   while translator.entered.get(sections.size - 1) is some(index) {
-    sections.push(translator.section(grammar.inner[index]))
+    invariant translator.extends(fresh) and translator.layout().has_begun(sections)
+
+    spec before = translator.layout()
+    section = translator.section(grammar.inner[index])
+    proof has_one_more_section(before, translator.layout(), sections, section)
+    sections.push(section)
   }
 
   var omissions = translator.omissions.keys()
   if not editor.lists_extensions and not extensions.is_empty() { omissions.push(:extensions) }
+
+  spec layout = Layout { ..translator.layout(), omissions }
+  proof has_still_begun(translator.layout(), layout, sections)
+
+  // So the test of Sheet's `where` never fails.
+  prove can_leave_all(sections) by { sections_can_be_left(layout, sections) }
   Sheet { name, extensions, sections, omissions }
 }
 
 fn Translator.section(edit self, state: State) -> Section {
+  claim @extends(old self) and @layout().shows(result, state)
+
   fitted = fit(state, @grammar, @editor)
   @omissions.extend(fitted.omissions)
+  spec listed = self
 
   var entries = List<Entry>()
-  for run in fitted.rules.chunks_by(effect) {
-    for rules in run.chunks(if run[0].leaves() { 1 } else { most_choices }) {
-      entries.push(@entry(rules, rivals(rules[0], fitted.rules, @editor), state.style))
+  groups = share_entries(fitted.rules)
+  for at, rules in groups {
+    invariant @extends(listed) and entries.size == at
+    invariant every i, entry in entries {
+      @layout().joins(entry, groups[i], fitted.rules, state.style)
+    }
+
+    spec before = @layout()
+    entry = @entry(rules, fitted.rules, state.style)
+    prove every i, done in entries {
+      @layout().joins(done, groups[i], fitted.rules, state.style)
+    } by {
+      still_joins(before, @layout(), done, groups[i], fitted.rules, state.style)
+    }
+
+    entries.push(entry)
+  }
+
+  section = Section { name: state.name, style: @editor.styles.get(state.style), entries }
+  proof losses_stay_listed(fitted.omissions, @layout(), fitted.rules, state)
+  prove @layout().shows_by(section, state, Grouping { kept: fitted.rules, groups })
+  section
+}
+
+// Cuts the rules into the groups that share an entry.
+fn share_entries(rules: [Rule]) -> List<[Rule]> {
+  claim result.flat_map(group => group) == rules
+  claim every group in result { can_share(group) }
+
+  var groups = List<[Rule]>()
+  runs = rules.chunks_by(effect)
+  for at, run in runs {
+    invariant groups.flat_map(group => group) == runs[..at].flat_map(done => done)
+    invariant every group in groups { can_share(group) }
+
+    for group in run.chunks(if run[0].leaves() { 1 } else { most_choices }) {
+      invariant groups.flat_map(done => done) + _rest.remaining().flat_map(left => left)
+        == runs[..at + 1].flat_map(done => done)
+      invariant every done in groups { can_share(done) }
+
+      groups.push(group)
     }
   }
 
-  Section { name: state.name, style: @editor.styles.get(state.style), entries }
+  groups
 }
 
 // Neighbors that agree in these can share an entry. Vim goes on to the next line after any match of
@@ -83,8 +144,12 @@ fn effect(rule: Rule) -> (Style, Action, CharSet, Bool) {
   (rule.token.style, rule.token.action, rule.matcher.boundary, rule.takes_line_break())
 }
 
-// The entry gives way wherever one of its rivals matches.
-fn Translator.entry(edit self, rules: [Rule], gives_way_to: [Rule], surrounding: Style) -> Entry {
+// The entry gives way wherever one of its rivals among the kept rules matches.
+fn Translator.entry(edit self, rules: [Rule], kept: [Rule], surrounding: Style) -> Entry {
+  proved require can_share(rules)
+
+  claim @extends(old self) and @layout().joins(result, rules, kept, surrounding)
+
   token = rules[0].token
   var action = token.action
   if action is :enter(index) {
@@ -94,13 +159,16 @@ fn Translator.entry(edit self, rules: [Rule], gives_way_to: [Rule], surrounding:
 
   is_known = token.style is :plain or @editor.styles.has(token.style)
   dialect = @editor.dialect
-  guards = gives_way_to.map(
-    rival => dialect.unless(dialect.spell([rival.pattern], rival.matcher.boundary))
-  )
+  guards = giving_way(rivals(rules[0], kept, @editor), dialect)
   regex = dialect.spell(rules.map(rule => rule.pattern), rules[0].matcher.boundary)
   Entry {
-    regex: dialect.prefix + guards.join("") + regex,
+    regex: dialect.prefix + guards + regex,
     style: @editor.styles.get(if is_known { token.style } else { surrounding }),
     action,
   }
+}
+
+// Matches no text, and only where none of the rules matches.
+fn giving_way(rules: [Rule], dialect: Dialect) -> Text {
+  rules.map(rule => dialect.unless(dialect.spell([rule.pattern], rule.matcher.boundary))).join("")
 }
