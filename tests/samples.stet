@@ -11,6 +11,7 @@ const identifiers: List<Identifier> = [
   Identifier { first: "a-z0-9+-", rest: "a-z0-9.+-" },
   Identifier { first: "a-z{non_ascii}", rest: "a-z0-9{non_ascii}" },
   Identifier { first: "a-z", rest: "a-z " },
+  Identifier { first: "a-z", rest: "" },
   Identifier { first: "a$", rest: "e1\\\\" },
 ]
 

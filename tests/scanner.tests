@@ -223,7 +223,7 @@ fn in_ranges(ranges: [Char], c: Char) -> Bool {
   }
 }
 
-fn after(language: Language, token: Str, start: Str) -> Str? {
+pub fn after(language: Language, token: Str, start: Str) -> Str? {
   if same(language, token.first_bytes(start.size), start) { token[start.size..] } else { none }
 }
 

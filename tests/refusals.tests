@@ -1,0 +1,63 @@
+// The claims about a description hold only if it's accepted, and the other tests of made-up
+// languages skip those that aren't. So this checks that each refusal has a reason.
+
+import random
+import ../coloring { Coloring }
+import ../language { BlockComment, Language, StringForm }
+import ./samples { sample_language }
+import ./scanner { after, same }
+
+type Meaning = kind(Text) | comment(BlockComment) | string(StringForm) | code_until(Text)
+
+fn all_mean(texts: [Text], kind: Str) -> List<(Text, Meaning)> {
+  texts.map(text => (text, Meaning.kind(kind)))
+}
+
+fn is_ambiguous(language: Language, tokens: [(Text, Meaning)]) -> Bool {
+  tokens.any(a => tokens.any(b => same(language, a.0, b.0) and a.1 != b.1))
+}
+
+fn contradicts_itself(language: Language) -> Bool {
+  brackets = language.brackets.flat_map(pair => [pair.open, pair.close])
+  code = all_mean(language.keywords, "keyword")
+    + all_mean(language.types, "type")
+    + all_mean(language.constants, "constant")
+    + all_mean(language.builtins, "builtin")
+    + all_mean(language.operators, "operator")
+    + all_mean(language.punctuation + brackets, "punctuation")
+    + all_mean(language.line_comments, "line comment")
+    + language.block_comments.map(comment => (comment.open, Meaning.comment(comment)))
+    + language.strings.map(form => (form.open, Meaning.string(form)))
+
+  is_ambiguous(language, code)
+    or language.block_comments.any(c => c.nests and same(language, c.open, c.close))
+    or language.strings.any(form => is_contradictory(language, form))
+}
+
+fn is_contradictory(language: Language, form: StringForm) -> Bool {
+  tokens = all_mean([form.close], "closer")
+    + all_mean(form.other_escapes, "escape")
+    + form.embeds.map(embed => (embed.open, Meaning.code_until(embed.close)))
+  if is_ambiguous(language, tokens) { return true }
+
+  for embed in form.embeds {
+    paired = language.brackets.filter(pair => after(language, embed.close, pair.close) is not none)
+    if is_ambiguous(language, paired.map(pair => (pair.open, Meaning.code_until(pair.close)))) {
+      return true
+    }
+  }
+
+  mark = "{form.escape else return false}"
+  after(language, form.close, mark) is not none
+    or form.embeds.any(embed => same(language, embed.open, mark))
+}
+
+test "a description is refused just when it contradicts itself" (seed: u64) {
+  var rng = random.new(seed)
+  language = sample_language(edit rng)
+  if contradicts_itself(language) {
+    expect Coloring(language) fails :conflict(_, _)
+  } else {
+    expect Coloring(language) succeeds
+  }
+}
