@@ -1,6 +1,11 @@
 // What the files look like. The scripts in test/ load such files into the editors' own engines.
 
-import coloring { Coloring, File, Language, Pair, StringForm }
+import coloring { Coloring, Editor, Entry, File, Language, Sheet, StringForm }
+import json
+import random
+import ../build/states
+import ../editors/sheet { translate }
+import ./model { accepted_language }
 
 const small = Language {
   name: "Small",
@@ -22,4 +27,60 @@ test "each editor's file for a small language" {
 
   (_, expected) = golden.first_where(pair => pair.0 == name) else panic("it's in golden/")
   expect Coloring(small).definition(editor).file == File { name, text: expected.utf8_lossy() }
+}
+
+// The closure returns what the file for a made-up language has to hold, in order.
+fn expect_in_order(seed: u64, editor: Editor, pieces_of: fn(Sheet) -> List<Text>) {
+  var rng = random.new(seed)
+  (language, colors) = accepted_language(edit rng)
+  limited = Editor { ..editor, nests_states: rng.chance(0.7) }
+  sheet = translate(language.name, [], states.build(language), limited)
+  definition = colors.definition(limited)
+  expect definition.omissions == sheet.omissions
+
+  var rest = definition.file.text[..]
+  for piece in pieces_of(sheet) {
+    (_, after) = rest.cut_text(piece)
+    rest = after else panic("{piece} is missing or out of turn in\n{definition.file.text}")
+  }
+}
+
+fn exits(sheet: Sheet, entry: Entry) -> List<Text> {
+  :enter(index) = entry.action else return []
+  sheet.sections[index].entries.filter(exit => exit.action is :leave).map(exit => exit.regex)
+}
+
+test "a Pygments lexer has each omission, and each entry in its turn" (seed: u64) {
+  expect_in_order(seed, coloring.pygments(), sheet => {
+    entries = sheet.sections.flat_map(section => section.entries)
+    sheet.omissions.map(omission => "# - {omission}\n")
+      + entries.map(entry => "({json.quote(entry.regex)}, Token.{entry.style else "Text"}")
+  })
+}
+
+test "a TextMate grammar has each omission, and each entry with its state's ends" (seed: u64) {
+  expect_in_order(seed, coloring.textmate(), sheet => {
+    var pieces = sheet.omissions.map(omission => json.quote("- {omission}"))
+    for entry in sheet.sections.flat_map(section => section.entries) {
+      if entry.action is :leave { continue }
+      pieces.push(json.quote(entry.regex))
+      ends = exits(sheet, entry).map(exit => "({exit})").join("|")
+      if not ends.is_empty() { pieces.push(json.quote(ends)) }
+    }
+
+    pieces
+  })
+}
+
+test "a Vim file has each omission, and each state's entries from last to first" (seed: u64) {
+  expect_in_order(seed, coloring.vim(), sheet => {
+    var pieces = sheet.omissions.map(omission => "\" - {omission}\n")
+    for entry in sheet.sections.flat_map(section => section.entries.reversed()) {
+      if entry.action is :leave { continue }
+      pieces.push("/{entry.regex}/")
+      pieces += exits(sheet, entry).map(exit => " end=/{exit}/")
+    }
+
+    pieces
+  })
 }
