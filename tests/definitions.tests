@@ -29,6 +29,13 @@ test "each editor's file for a small language" {
   expect Coloring(small).definition(editor).file == File { name, text: expected.utf8_lossy() }
 }
 
+test "Vim is given a backslash before each symbol that's special to it" {
+  language = Language { name: "L", operators: [`!"#$%&'()*+,-./:;<=>?@[\]^_{|}~`] }
+  expect Coloring(language)
+    .definition(coloring.vim()).file.text
+    .contains(`/\v!"#\$\%\&'\(\)\*\+,-\.\/:;\<\=\>\?\@\[\\\]\^_\{\|\}\~/`)
+}
+
 // The closure returns what the file for a made-up language has to hold, in order.
 fn expect_in_order(seed: u64, editor: Editor, pieces_of: fn(Sheet) -> List<Text>) {
   var rng = random.new(seed)

@@ -7,7 +7,7 @@ import ../editors/sheet { translate }
 import ../language { Language }
 import ./model { accepted_language }
 import ./plain_editor { PlainEditor, capable }
-import ./samples { sample_text }
+import ./samples { sample_text, symbol_languages }
 import ./scanner { scan }
 
 fn loaded(language: Language, editor: Editor) -> PlainEditor {
@@ -21,6 +21,17 @@ test "an editor's entries color a text as the longest token does" (seed: u64) {
   for _ in 0..20 {
     text = sample_text(edit rng, language)
     expect editor.color(text) == scan(language, text).map(style => "{style}")
+  }
+}
+
+test "every symbol stands for itself" {
+  var rng = random.new(0)
+  for language in symbol_languages() {
+    editor = loaded(language, capable())
+    for _ in 0..5 {
+      text = "{language.operators.join(" ")} {sample_text(edit rng, language)}"
+      expect editor.color(text) == scan(language, text).map(style => "{style}")
+    }
   }
 }
 

@@ -5,7 +5,7 @@ import io
 import json
 import random { Rng }
 import ../coloring { Coloring, Editor, File, Language }
-import ./samples { large_language, sample_language, sample_text }
+import ./samples { large_language, sample_language, sample_text, symbol_languages }
 
 // Each character has the editor's name for its style, which is empty for plain text.
 data Sample { text: Text, styles: List<Text> }
@@ -19,6 +19,7 @@ const missing = 77
 pub fn compare(editor: Editor, cases_file: Path, command: exec.Command) -> u8 {
   var rng = random.new(0), cases = List<Case>()
   cases.push(case(editor, large_language(edit rng), edit rng))
+  for language in symbol_languages() { cases.push(case(editor, language, edit rng)) }
   for _ in 0..400 {
     language = sample_language(edit rng)
     cases.push(case(editor, language, edit rng) catch :conflict(_, _) { continue })

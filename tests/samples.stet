@@ -53,6 +53,19 @@ pub fn large_language(edit rng: Rng) -> Language {
   }
 }
 
+// Between them, these have every ASCII symbol alone, at each end of a token and in a set. Each one
+// means something to some engine, and the made-up languages have only a few.
+pub fn symbol_languages() -> List<Language> {
+  "!\"#$%&'()*+,-./:;<=>?@[\\]^_`\{|}~\t".chars.map(c => Language {
+    name: "Sample",
+    identifier: Identifier { first: "a-z", rest: "a-z{c}" },
+    keywords: ["a"],
+    operators: ["{c}", "{c}{c}1", "1{c}"],
+    brackets: [],
+    strings: [StringForm { open: "é", close: "{c}", escape: 'x' }],
+  })
+}
+
 // Made-up brackets often share a half, and a half may be a word or the start of another.
 fn sample_brackets(edit rng: Rng) -> List<Pair> {
   if rng.chance(0.3) { return Language { name: "Usual" }.brackets }
