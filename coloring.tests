@@ -78,6 +78,7 @@ test "each form of number is taken whole" {
 
   number = each("0", "1_000u8", "2em", "1.5E-3f32", ".5", "0XfF", "0x1.8p+3", "0FFh")
   expect shown(language, number) == "<number {number}>"
+  expect shown(with_numbers([NumberForm { separators: "s" }]), "1s0S0") == "<number 1s0S0>"
   expect shown(language, "1..2") == "<number 1><operator ..><number 2>"
   expect shown(language, "x1 each 0x 1e-") == "x1 each <number 0>x <number 1>e<operator ->"
 }
@@ -106,6 +107,8 @@ test "a form whose parts run together is refused" {
     NumberForm { prefix: "0x", radix: 16, suffixes: ["f32"] },
     NumberForm { point: :may_lead, separators: "." },
     NumberForm { exponent: "e", suffixes: ["e1x"] },
+    NumberForm { radix: 2, exponent: "e", suffixes: ["9x"] },
+    NumberForm { point: :may_trail, suffixes: [".x"] },
   )
 
   expect Coloring(with_numbers([form])) fails :conflict(_, _)

@@ -2,12 +2,13 @@
 
 import random
 import ../build/states
+import ../coloring { Coloring }
 import ../editors/editor { Editor }
 import ../editors/sheet { translate }
 import ../language { Language }
-import ./model { accepted_language }
+import ./model { accepted_language, styles }
 import ./plain_editor { PlainEditor, capable }
-import ./samples { sample_text, symbol_languages }
+import ./samples { odd_number, odd_number_form, sample_text, symbol_languages }
 import ./scanner { scan }
 
 fn loaded(language: Language, editor: Editor) -> PlainEditor {
@@ -21,6 +22,22 @@ test "an editor's entries color a text as the longest token does" (seed: u64) {
   for _ in 0..20 {
     text = sample_text(edit rng, language)
     expect editor.color(text) == scan(language, text).map(style => "{style}")
+  }
+}
+
+// The claims are about a pattern's longest match, but an engine settles for the first that it
+// finds.
+test "an engine takes all of a number, in any form that's accepted" (seed: u64) {
+  var rng = random.new(seed)
+  forms = List.filled_by(1 + rng.below(2), _ => odd_number_form(edit rng))
+  language = Language { name: "L", brackets: [], numbers: forms }
+  coloring = Coloring(language) catch :conflict(_, _) { return }
+  editor = loaded(language, capable())
+  for form in forms {
+    for _ in 0..50 {
+      text = odd_number(edit rng, form)
+      expect editor.color(text) == styles(coloring, text).map(style => "{style}")
+    }
   }
 }
 

@@ -14,7 +14,7 @@ pub fn accepted_language(edit rng: Rng) -> (Language, Coloring) {
   }
 }
 
-fn styles(coloring: Coloring, text: Str) -> List<Style> {
+pub fn styles(coloring: Coloring, text: Str) -> List<Style> {
   coloring.preview(text).flat_map(span => List.filled(span.text.char_count(), span.style))
 }
 
