@@ -1,4 +1,5 @@
 import ../rules/pattern { literal }
+import ../tests/backtracking
 
 const plain = Dialect {}
 const digits = CharSet.range('0', '9')
@@ -20,6 +21,21 @@ test set_of {
   `]^/-`                          => `[\x2d\x2f\x5d\x5e]`
   "!-\u{10ffff}"                  => `[^\x00- ]`
   "!-\u{d7ff}\u{e000}-\u{10ffff}" => `[^\x00- ]`
+}
+
+test "an engine finds just a set's own characters in it" {
+  neighbors = each("+,-./0", `Z[\]^_`, "}~\u{7f}\u{80}\u{81}\u{10ffff}").char_list()
+  for members in 1..1 << neighbors.size {
+    var set = CharSet.empty()
+    for at, c in neighbors {
+      if ((members >> at) & 1) == 1 { set = set.union(CharSet.only(c)) }
+    }
+
+    regex = backtracking.parse(spelled([:one(set)]))
+    for c in neighbors {
+      expect backtracking.ends(regex, [c], 0).is_empty() == not set.has(Int(c))
+    }
+  }
 }
 
 test "runs and optional pieces" {

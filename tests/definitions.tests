@@ -1,6 +1,6 @@
 // What the files look like. The scripts in test/ load such files into the editors' own engines.
 
-import coloring { Coloring, Editor, Entry, File, Language, Sheet, StringForm }
+import coloring { Coloring, Editor, Entry, File, Language, Pair, Sheet, StringForm }
 import json
 import random
 import ../build/states
@@ -16,17 +16,35 @@ const small = Language {
   strings: [StringForm { open: "'", close: "'", other_escapes: ["''"] }],
 }
 
+// Its string has code in it, which has strings and brackets.
+const nested = Language {
+  name: "Nested",
+  identifier: coloring.Identifier { first: "a", rest: "" },
+  brackets: [Pair { open: "(", close: ")" }],
+  strings: [
+    StringForm {
+      open: "'",
+      close: "'",
+      escape: none,
+      is_multiline: true,
+      embeds: [Pair { open: "#", close: ")" }],
+    },
+  ],
+}
+
 const golden = embed "golden/"
 
 test "each editor's file for a small language" {
-  (editor, name) = each(
-    (coloring.pygments(), "small_lexer.py"),
-    (coloring.textmate(), "small.tmLanguage.json"),
-    (coloring.vim(), "small.vim"),
+  language = each(small, nested)
+  (editor, ending) = each(
+    (coloring.pygments(), "_lexer.py"),
+    (coloring.textmate(), ".tmLanguage.json"),
+    (coloring.vim(), ".vim"),
   )
 
+  name = language.name.lower_ascii() + ending
   (_, expected) = golden.first_where(pair => pair.0 == name) else panic("it's in golden/")
-  expect Coloring(small).definition(editor).file == File { name, text: expected.utf8_lossy() }
+  expect Coloring(language).definition(editor).file == File { name, text: expected.utf8_lossy() }
 }
 
 test "Vim is given a backslash before each symbol that's special to it" {

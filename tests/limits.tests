@@ -109,5 +109,7 @@ test "a closer that's tried first gives way to a doubled one, or else its string
   expect doubled.definition(editor).file.text.contains("(?!'')'=string")
 
   blind = Editor { ..editor, dialect: Dialect { not_before: none } }
+  single = Coloring(Language { name: "L", strings: [StringForm { ..form, other_escapes: [] }] })
+  expect single.definition(blind).omissions == []
   expect doubled.definition(blind).omissions == [:lookahead(`the string opener "'"`)]
 }
