@@ -27,6 +27,8 @@ spec fn has_both_cases(chars: CharSet) -> Bool {
 }
 
 pub fn Spelling.new(language: Language) -> Spelling fails Problem {
+  claim if succeeds { result.ignores_case == language.ignores_case }
+
   first = identifier_chars(language.identifier.first, language.ignores_case)
   if first.is_empty() {
     fail :empty("the set of characters that begin an identifier")
