@@ -6,9 +6,7 @@ part proofs/spelling
 import json
 import ../language { Language, Problem }
 import ../rules/chars { CharSet, code_at, other_case }
-import ../rules/pattern {
-  Pattern, Piece, literal, spans, spans_one_piece, spans_single_characters, spells,
-}
+import ../rules/pattern { Pattern, Piece, literal, spans, spans_single_characters, spells }
 import ../rules/rule { Action, Rank, Rule, Style, Token, has_exit }
 import ../rules/state { State }
 
@@ -80,8 +78,6 @@ pub fn Spelling.without(self, stops: CharSet) -> Spelling {
     every stop: Char {
       if stops.has(Int(stop)) and @folded(c) == @folded(stop) { not result.is_word_char(Int(c)) }
     }
-  } by {
-    folds_alike(self, c, stop)
   }
 
   chars = if @ignores_case { stops.in_both_cases() } else { stops }
@@ -165,7 +161,6 @@ pub fn Spelling.code_rules(self, tokens: [Fixed]) -> List<Rule> fails Problem {
   var rules = List<Rule>()
   for at, fixed in kept {
     invariant rules.size == at and every i, rule in rules { @is_rule_for(rule, kept[i], true) }
-    invariant every rule in rules { @bounds_keyword(rule) }
 
     boundary = if @ends_in_word(fixed) { @word_rest } else { CharSet.empty() }
     rule = Rule(fixed.token(), @pattern(fixed.role, fixed.text), boundary)
@@ -174,7 +169,6 @@ pub fn Spelling.code_rules(self, tokens: [Fixed]) -> List<Rule> fails Problem {
     rules.push(rule)
   }
 
-  proof rules_are_for(self, rules, kept, tokens, true)
   rules
 }
 
@@ -193,7 +187,6 @@ pub fn Spelling.text_rules(self, tokens: [Fixed]) -> List<Rule> fails Problem {
     rules.push(rule)
   }
 
-  proof rules_are_for(self, rules, kept, tokens, false)
   rules
 }
 

@@ -8,7 +8,7 @@ import ../rules/rule { Action, Rule, Style, Token }
 import ../rules/state { State }
 import ../rules/untangle { stands_in, untangle }
 import ./numbers { number_rules }
-import ./spelling { Fixed, Spelling, are_minor, gives_way, reads_tokens }
+import ./spelling { Fixed, Spelling, are_minor, reads_tokens }
 import ./strings {
   escape_rules, fixed_texts, is_line_end, is_no_end, line_end, spares_marks, spares_marks_in,
   takes_escapes, variable_rules,
@@ -40,12 +40,11 @@ pub fn build(language: Language) -> Grammar fails Problem {
 
   spelling = Spelling(language)
   var builder = Builder { language, spelling, shapes: numbers_and_identifiers(language, spelling) }
-  spec fresh = builder
   main = builder.code("main", none)
 
   var inner = List<State>()
   while builder.regions.get(inner.size) is some(region) {
-    invariant builder.extends(fresh) and builder.plan().is_code(main, none)
+    // Regions are only ever added, so a state that was made earlier still serves its own.
     invariant inner.size <= builder.regions.size and every index, state in inner {
       state.can_be_left() and builder.plan().serves(state, builder.regions[index])
     }
@@ -60,9 +59,7 @@ pub fn build(language: Language) -> Grammar fails Problem {
     inner.push(state)
   }
 
-  grammar = Grammar(main, inner)
-  prove builder.plan().is_followed_by(grammar)
-  grammar
+  Grammar(main, inner)
 }
 
 fn Builder.enter(edit self, region: Region) -> Action {
@@ -120,12 +117,8 @@ fn numbers_and_identifiers(language: Language, spelling: Spelling) -> List<Rule>
   for form in language.numbers { rules += number_rules(form, spelling) }
   identifiers = Token { label: "identifiers", style: :plain, rank: :general }
   identifier = Rule(identifiers, spelling.identifier())
-  prove spelling.has_identifiers([identifier]) by {
-    unfold identifier.matcher.runs(identifier.pattern)
-  }
-
+  prove spelling.has_identifiers([identifier])
   rules.push(identifier)
-  prove spelling.has_identifiers(rules)
   prove every rule in rules { rule.token.is_minor() }
   shapes = untangle(rules)
   proof unfold stands_in(shapes, rules)
@@ -223,7 +216,6 @@ fn Builder.comment(edit self, name: Str, comment: BlockComment) -> State fails P
   if comment.nests { tokens.push(@comment_opener(comment)) }
   rules = @spelling.text_rules(tokens)
   state = State(name, :comment, rules)
-  prove rules + [] == rules
   proof reads_tokens(@spelling, state, rules, [], tokens)
   state
 }

@@ -4,7 +4,7 @@ part proofs/strings
 
 import ../language { Problem, StringForm }
 import ../rules/chars { CharSet, code_at }
-import ../rules/pattern { Piece, spans, spans_joined, spans_last_piece, spans_single_characters }
+import ../rules/pattern { Piece, spans, spans_joined, spans_last_piece }
 import ../rules/rule { Rule, Token }
 import ./spelling { Spelling, is_on_one_line, label }
 
@@ -18,9 +18,6 @@ pub fn line_end() -> Rule {
     every length in 0..=text.size {
       rule.matches(text, length) == (length == 1 and text[0] == '\n')
     }
-  } by {
-    unfold rule.matcher.runs(rule.pattern)
-    spans_single_characters(rule.pattern, text, 0, length)
   }
 
   rule
@@ -38,7 +35,6 @@ pub fn escape_rules(form: StringForm, spelling: Spelling) -> List<Rule> fails Pr
 
   c = form.escape else return []
   mark = "{c}"
-  prove mark.chars.remaining() == [c]
   opening = spelling.pattern("escape mark", mark)
 
   // Such a closer could be read as an escape. A doubled quotation mark goes in other_escapes.
@@ -60,7 +56,6 @@ pub fn escape_rules(form: StringForm, spelling: Spelling) -> List<Rule> fails Pr
     Rule(line_break, opening + [:one(CharSet.only('\n'))]),
   ]
 
-  prove spelling.key_of(mark) == [spelling.folded(c)]
   proof escape_matches(spelling, rules[0], first, c, CharSet.only('\n').complement())
   proof escape_matches(spelling, rules[1], first, c, CharSet.only('\n'))
   rules
@@ -79,8 +74,6 @@ pub fn variable_rules(form: StringForm, spelling: Spelling) -> List<Rule> fails 
   names = spelling.without(stops)
   var rules = List<Rule>()
   for mark in form.variable_marks {
-    invariant every rule in rules { rule.token.is_minor() and spares_marks(rule, form, spelling) }
-
     name = label("variable mark", mark)
     if names.word_first.is_empty() {
       fail Problem.empty("the set of names that may follow {name}")

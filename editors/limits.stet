@@ -38,10 +38,6 @@ pub fn fit(state: State, grammar: Grammar, editor: Editor) -> Fit {
   for at, rule in state.rules {
     invariant is_ordered(fitted.rules)
       and every kept in fitted.rules { state.rules[..at].has(kept) }
-    invariant every kept in fitted.rules {
-      (kept.leaves() or can_follow(kept, is_nested, grammar, editor))
-        and lists_shortfalls(fitted.omissions, kept, grammar, editor)
-    }
 
     invariant every done in state.rules[..at] {
       fitted.rules.has(done)

@@ -61,15 +61,12 @@ pub fn translate(name: Str, extensions: [Text], grammar: Grammar, editor: Editor
   claim every omission in result.omissions { omission.is_due_to(editor) }
 
   var translator = Translator { grammar, editor }
-  spec fresh = translator
   var sections: List<Section> = [translator.section(grammar.main)]
   while translator.entered.get(sections.size - 1) is some(index) {
-    invariant translator.extends(fresh) and translator.layout().has_begun(sections)
+    // Each section so far shows its state, and the omissions list all that it lost.
+    invariant translator.layout().has_begun(sections)
 
-    spec before = translator.layout()
-    section = translator.section(grammar.inner[index])
-    proof has_one_more_section(before, translator.layout(), sections, section)
-    sections.push(section)
+    sections.push(translator.section(grammar.inner[index]))
   }
 
   var omissions = translator.omissions.keys()

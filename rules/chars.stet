@@ -41,13 +41,7 @@ pub fn CharSet.of(text: Str) -> CharSet {
   }
 
   var set = CharSet.empty()
-  chars = text.char_list()
-  for at, c in chars {
-    invariant every code: Int { set.has(code) == chars[..at].any(done => Int(done) == code) }
-
-    set = set.union(CharSet.only(c))
-  }
-
+  for c in text.char_list() { set = set.union(CharSet.only(c)) }
   set
 }
 

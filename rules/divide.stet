@@ -26,6 +26,8 @@ pub fn divide(rules: [Rule]) -> List<Rule> {
   proof begins_everything(rules, pending)
   while not pending.is_empty() {
     invariant are_right(pending, rules) and are_parts_of(parts, rules)
+
+    // Each match of the given rules is spanned by a part, or begun by a pending path.
     invariant nothing_is_lost(rules, parts, pending)
 
     spec before = (parts, pending)
@@ -42,10 +44,7 @@ pub fn divide(rules: [Rule]) -> List<Rule> {
         parts.push(Rule(token, path.pattern))
         pending += onward(rules, path)
       }
-      none => {
-        proof path_is_no_match(rules, path)
-        pending += onward(rules, path)
-      }
+      none => pending += onward(rules, path)
     }
 
     proof still_nothing_is_lost(rules, before.0, before.1, taken, parts, pending)
@@ -130,8 +129,7 @@ fn endings(rules: [Rule], token: Token, path: Path, edit pending: List<Path>) ->
   spec var wholes: [Pattern] = []
   nexts = onward(rules, path)
   for at, next in nexts {
-    invariant (old pending).is_prefix_of(pending) and are_right(pending, rules)
-    invariant continue_part(token, rules, path, choices, wholes)
+    // The wholes are the path followed by each choice. A match that none spans is still pending.
     invariant hands_on(rules, nexts[..at], wholes, pending)
 
     spec before = pending
@@ -139,7 +137,6 @@ fn endings(rules: [Rule], token: Token, path: Path, edit pending: List<Path>) ->
         and winner(rules, next.place) is some(other)
         and other.is_like(token) {
       rest = endings(rules, token, next, edit pending)
-      prove path.pattern + (next.pattern[path.pattern.size..] + rest) == next.pattern + rest
       proof hands_on_one_more(rules, nexts, at, wholes, before, [next.pattern + rest], pending)
       spec wholes = wholes + [next.pattern + rest]
       choices.push(next.pattern[path.pattern.size..] + rest)
@@ -151,7 +148,6 @@ fn endings(rules: [Rule], token: Token, path: Path, edit pending: List<Path>) ->
 
   spec listed = choices
   ending: Pattern = if choices.is_empty() { [] } else { [:optional(choices)] }
-  proof path_is_part(rules, path, token)
   proof ending_is_right(rules, token, path, nexts, listed, wholes, ending, pending)
   ending
 }
@@ -166,8 +162,6 @@ fn onward(rules: [Rule], path: Path) -> List<Path> {
   var found = List<Path>()
   all = exits(rules, path.place)
   for at, exit in all {
-    invariant extend(found, path, rules) and follow_exits(rules, path, all[..at], found)
-
     if exit.place == path.place { continue }
 
     proof exit_leads_on(rules, path, exit)

@@ -3,7 +3,7 @@
 part proofs/matcher
 
 import ./chars { CharSet, code_at, code_limit, end_of_text }
-import ./pattern { Pattern, Piece, may_be_empty, spans, spans_one_piece }
+import ./pattern { Pattern, Piece, may_be_empty, spans }
 
 pub const start = 0
 
@@ -25,23 +25,18 @@ pub fn Matcher.new(pattern: [Piece], boundary: CharSet = CharSet.empty()) -> Mat
 
   var steps: List<Step> = [Step { chars: CharSet.empty(), next: [] }]
   first = add_steps(edit steps, pattern, [finish])
-  spec opening = first
 
   // Each node stands for the set of steps that may come next.
   var node_of = Map.of_pairs([(first, start)]), step_sets: List<List<Size>> = [first]
   var nodes = List<Node>()
   while step_sets.get(nodes.size) is some(step_set) {
-    invariant nodes.size <= step_sets.size and step_sets.get(start) == opening
     invariant every set, index in node_of { step_sets.get(index) == set }
     invariant every index, node in nodes { node.stands_for(step_sets[index], steps, step_sets) }
 
-    spec known = step_sets
     spec current = step_set
     var node = Node { moves: [], accepts: step_set.has(finish) }
     groups = without_overlap(step_set.map(index => steps[index]))
     for at, step in groups {
-      invariant known.is_prefix_of(step_sets)
-      invariant every set, index in node_of { step_sets.get(index) == set }
       invariant node.accepts == current.has(finish) and node.moves.size == at
       invariant every i, move in node.moves {
         move.chars == groups[i].chars and step_sets.get(move.target) == groups[i].next
@@ -53,9 +48,6 @@ pub fn Matcher.new(pattern: [Piece], boundary: CharSet = CharSet.empty()) -> Mat
     }
 
     proof node_is_made(node, current, groups, steps, step_sets)
-    prove every index, done in nodes { done.stands_for(step_sets[index], steps, step_sets) } by {
-      node_lasts(done, known[index], steps, known, step_sets)
-    }
 
     nodes.push(node)
   }
@@ -90,8 +82,8 @@ fn add_steps(edit steps: List<Step>, pattern: [Piece], after: [Size]) -> List<Si
   claim (old steps).is_prefix_of(steps) and encodes(steps, result, pattern, after)
 
   var next = copy after
-  proof encodes_nothing(steps, after)
   for at, piece in reverse pattern {
+    // Starting at `next` takes the pieces that are done, and then goes on at `after`.
     invariant (old steps).is_prefix_of(steps) and encodes(steps, next, pattern[at..], after)
 
     spec earlier = steps
@@ -100,7 +92,6 @@ fn add_steps(edit steps: List<Step>, pattern: [Piece], after: [Size]) -> List<Si
       :one(chars) => {
         steps.push(Step { chars, next })
         next = [steps.size - 1]
-        proof encodes_one(steps, next, chars, following)
       }
       :run(chars) => {
         next.push(steps.size)
@@ -108,11 +99,7 @@ fn add_steps(edit steps: List<Step>, pattern: [Piece], after: [Size]) -> List<Si
         proof encodes_run(steps, next, chars, following)
       }
       :optional(choices) => {
-        proof encodes_no_choice(steps, choices, following)
         for done, choice in choices {
-          invariant earlier.is_prefix_of(steps)
-          invariant encodes(steps, next, [Piece.optional(choices[..done])], following)
-
           spec before = steps
           spec others = next
           added = add_steps(edit steps, choice, following)

@@ -32,10 +32,7 @@ pub fn literal(text: Str, ignores_case: Bool = false) -> Pattern {
   claim spells(result, text.chars.remaining(), ignores_case)
 
   var pattern = Pattern()
-  chars = text.char_list()
-  for at, c in chars {
-    invariant spells(pattern, chars[..at], ignores_case)
-
+  for c in text.char_list() {
     only = CharSet.only(c)
     pattern.push(:one(if ignores_case { only.in_both_cases() } else { only }))
   }
@@ -55,24 +52,12 @@ pub spec fn spells(pattern: [Piece], chars: [Char], ignores_case: Bool) -> Bool 
 
 pub fn may_be_empty(pattern: [Piece]) -> Bool { not pattern.any(piece => piece is :one(_)) }
 
-pub proof fn spans_one_piece(piece: Piece, text: [Char], from: Int, to: Int) {
-  require from <= to
-
-  claim spans([piece], text, from, to) == piece.spans(text, from, to)
-
-  prove spans([piece][1..], text, to, to)
-}
-
 pub proof fn spans_joined(first: [Piece], second: [Piece], text: [Char], from: Int, to: Int) {
   claim spans(first + second, text, from, to) == any middle in from..=to {
     spans(first, text, from, middle) and spans(second, text, middle, to)
   }
 
-  if first.size == 0 {
-    prove first + second == second
-    prove spans(first, text, from, from)
-  } else {
-    prove (first + second)[1..] == first[1..] + second and (first + second)[0] == first[0]
+  if first.size > 0 {
     prove every next in from..=to {
       spans(first[1..] + second, text, next, to) == any middle in next..=to {
         spans(first[1..], text, next, middle) and spans(second, text, middle, to)
@@ -89,11 +74,6 @@ pub proof fn spans_last_piece(first: [Piece], last: Piece, text: [Char], to: Int
   }
 
   spans_joined(first, [last], text, 0, to)
-  prove every middle in 0..=to {
-    spans([last], text, middle, to) == last.spans(text, middle, to)
-  } by {
-    spans_one_piece(last, text, middle, to)
-  }
 }
 
 pub proof fn spans_single_characters(pattern: [Piece], text: [Char], from: Int, to: Int) {
@@ -103,12 +83,5 @@ pub proof fn spans_single_characters(pattern: [Piece], text: [Char], from: Int, 
     == (to == from + pattern.size
       and every at, piece in pattern { piece is :one(set) and set.has(code_at(text, from + at)) })
 
-  if pattern.size > 0 {
-    spans_single_characters(pattern[1..], text, from + 1, to)
-    prove spans(pattern, text, from, to)
-      == (from < to
-        and pattern[0].spans(text, from, from + 1)
-        and spans(pattern[1..], text, from + 1, to))
-    prove every at in 1..pattern.size { pattern[at] == pattern[1..][at - 1] }
-  }
+  if pattern.size > 0 { spans_single_characters(pattern[1..], text, from + 1, to) }
 }

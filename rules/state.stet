@@ -1,8 +1,8 @@
 // A coloring state: the rules that an editor tries while it's in code, a string or a comment.
 
-import ./order { is_ordered, may_precede }
+import ./order { is_ordered }
 import ./rule { Rule, Style, Token, has_exit }
-import ./untangle { stands_in, untangle }
+import ./untangle { untangle }
 
 // Text that no rule matches gets the state's own style, one character at a time.
 pub type State {
@@ -16,12 +16,7 @@ pub fn State.new(name: Str, style: Style, rules: [Rule]) -> State {
   claim if has_exit(rules) { result.can_be_left() }
   claim result.style == style and result.scans(rules)
 
-  state = State { name, style, rules: untangle(rules) }
-  prove every text: [Char] { state.scans_text(rules, text) } by {
-    unfold stands_in(state.rules, rules)
-  }
-
-  state
+  State { name, style, rules: untangle(rules) }
 }
 
 // An editor finds what a scanner would with the given rules, however they were ordered or divided.

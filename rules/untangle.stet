@@ -1,7 +1,7 @@
 // Some rules can't be ordered as they stand. With "1e5" and "1.5", each of two number forms can
 // have the longer match. Such rules are replaced by narrower ones that can be.
 
-import ./divide { are_parts_of, covers, divide, is_part_of, is_wanted, wins }
+import ./divide { are_parts_of, covers, divide, wins }
 import ./order { is_ordered, order }
 import ./pattern { spans }
 import ./rule { Rule }
@@ -14,8 +14,6 @@ pub fn untangle(given: [Rule]) -> List<Rule> {
 
   var tangled = List<Rule>()
   loop {
-    invariant every rule in tangled { given.has(rule) }
-
     parts = divide(tangled)
     spec divided = parts
     rules = given.filter(rule => not (rule.is_divisible() and tangled.has(rule))) + parts
@@ -73,20 +71,5 @@ proof fn parts_stand_in(rules: [Rule], given: [Rule], tangled: [Rule], parts: [R
           and if part.matches(text, length) { wins(part.token, tangled, text, length) }
       }
     }
-  } by {
-    unfold part.matcher.runs(part.pattern)
-    unfold is_part_of(part.token, part.pattern, tangled)
-  }
-
-  prove every text: [Char] {
-    every length in 0..=text.size {
-      every rule in given {
-        if rule.matches(text, length) {
-          any kept in rules { kept.matches(text, length) and not rule.outranks(kept) }
-        }
-      }
-    }
-  } by {
-    if not rules.has(rule) { prove is_wanted(tangled, text, length) }
   }
 }

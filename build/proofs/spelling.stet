@@ -14,11 +14,6 @@ pub spec fn Spelling.is_pattern_for(self, pattern: [Piece], key: [Char]) -> Bool
   }
 }
 
-proof fn folds_alike(spelling: Spelling, a: Char, b: Char) {
-  claim (spelling.folded(a) == spelling.folded(b))
-    == (Int(a) == Int(b) or (spelling.ignores_case and other_case(Int(a)) == Int(b)))
-}
-
 proof fn literal_is_pattern(spelling: Spelling, pattern: [Piece], token: Str) {
   spec chars = token.chars.remaining()
 
@@ -37,8 +32,6 @@ proof fn literal_is_pattern(spelling: Spelling, pattern: [Piece], token: Str) {
       prove every at, piece in pattern {
         (piece is :one(set) and set.has(code_at(text, at)))
           == (spelling.folded(text[at]) == spelling.key_of(token)[at])
-      } by {
-        folds_alike(spelling, text[at], chars[at])
       }
     }
   }
@@ -108,30 +101,12 @@ proof fn rule_is_for(spelling: Spelling, rule: Rule, fixed: Fixed, is_code: Bool
 
   claim spelling.matches_key(rule, key, is_code)
 
-  unfold rule.matcher.runs(rule.pattern)
-  unfold spelling.is_pattern_for(rule.pattern, key)
   prove every text: [Char] {
     if key.size > 0 and spelling.begins(text, key) {
       spelling.is_word_char(code_at(text, key.size - 1))
         == spelling.is_word_char(Int(chars[key.size - 1]))
     }
-  } by {
-    folds_alike(spelling, text[key.size - 1], chars[key.size - 1])
   }
-}
-
-proof fn rules_are_for(
-  spelling: Spelling,
-  rules: [Rule],
-  kept: [Fixed],
-  tokens: [Fixed],
-  is_code: Bool,
-) {
-  require spelling.agree(tokens) and spelling.sum_up(kept, tokens)
-  require rules.size == kept.size
-    and every i, rule in rules { spelling.is_rule_for(rule, kept[i], is_code) }
-
-  claim spelling.are_rules_for(rules, tokens, is_code)
 }
 
 // Whatever they match is a minor token.
@@ -191,7 +166,6 @@ proof fn reads_token(
 
   claim spelling.reads(state, key, fixed.style, fixed.action)
 
-  unfold state.scans(rules + others)
   prove every text: [Char] {
     if spelling.begins(text, key) and not (is_code and spelling.splits_word(text, key.size)) {
       state.token_at(text) is some((token, length))
@@ -199,11 +173,8 @@ proof fn reads_token(
           or (length == key.size and token.style == fixed.style and token.action == fixed.action))
     }
   } by {
-    prove state.scans_text(rules + others, text)
     prove every rule in rules {
       if spelling.is_rule_for(rule, fixed, is_code) { rule.matches(text, key.size) }
-    } by {
-      unfold spelling.matches_key(rule, key, is_code)
     }
 
     prove every rule in rules {
@@ -213,7 +184,6 @@ proof fn reads_token(
         }
       }
     } by {
-      unfold spelling.matches_key(rule, spelling.key_of(other.text), is_code)
       one_key_begins(spelling, text, key, spelling.key_of(other.text))
     }
 
@@ -235,12 +205,6 @@ proof fn spans_identifier(spelling: Spelling, pattern: [Piece], text: [Char], fr
 
   prove spans(pattern, text, from, to)
     == (from < to and first.spans(text, from, from + 1) and spans(pattern[1..], text, from + 1, to))
-  if from < to and pattern.size == 2 {
-    prove pattern[1..] == [rest]
-    spans_one_piece(rest, text, from + 1, to)
-  } else {
-    prove if from + 1 < to { not spelling.word_rest.has(code_at(text, from + 1)) }
-  }
 }
 
 pub spec fn Spelling.bounds_keyword(self, rule: Rule) -> Bool {
@@ -264,15 +228,11 @@ proof fn keyword_is_bounded(spelling: Spelling, rule: Rule, token: Str) {
 
   claim spelling.bounds_keyword(rule)
 
-  unfold rule.matcher.runs(rule.pattern)
-  unfold spelling.is_pattern_for(rule.pattern, key)
   prove every text: [Char] {
     if spelling.begins(text, key) {
       spelling.word_rest.has(code_at(text, key.size - 1))
         == spelling.word_rest.has(Int(chars[key.size - 1]))
     }
-  } by {
-    folds_alike(spelling, text[key.size - 1], chars[key.size - 1])
   }
 }
 

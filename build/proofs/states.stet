@@ -110,9 +110,6 @@ proof fn words_are_whole(spelling: Spelling, state: State, rules: [Rule], shapes
   require are_minor(shapes) and spelling.has_identifiers(shapes)
 
   claim keeps_words_whole(state, spelling)
-
-  unfold state.scans(rules + shapes)
-  unfold keeps_words_whole(state, spelling)
 }
 
 proof fn line_ends_state(state: State, rules: [Rule]) {
@@ -125,13 +122,11 @@ proof fn line_ends_state(state: State, rules: [Rule]) {
 
   claim ends_with_line(state)
 
-  unfold state.scans(rules)
   prove every text: [Char] {
     if text.first() == '\n' {
       state.token_at(text) is some((token, 1)) and token.action is :leave
     }
   } by {
-    prove state.scans_text(rules, text)
     prove any rule in rules { rule.matches(text, 1) }
   }
 }
@@ -175,31 +170,13 @@ proof fn rules_make_string(
         }
       }
     }
-  } by {
-    unfold spelling.matches_key(rule, spelling.key_of(fixed.text), false)
   }
 
   if not form.is_multiline { line_ends_state(state, rules + others) }
   unfold state.scans(rules + others)
-  prove ends_only_at_closer(state, form, spelling) by {
-    unfold ends_only_at_closer(state, form, spelling)
-  }
+  prove ends_only_at_closer(state, form, spelling)
 
   prove every text: [Char] {
     if state.token_at(text) is some((_, length)) { spares_marks_in(text, length, form, spelling) }
-  } by {
-    prove state.scans_text(rules + others, text)
-  }
-
-  prove every text: [Char] {
-    if form.escape is some(mark)
-        and text.size >= 2
-        and spelling.folded(text[0]) == spelling.folded(mark) {
-      state.token_at(text) is some((token, length)) and length >= 2 and token.action is not :leave
-    }
-  } by {
-    unfold ends_only_at_closer(state, form, spelling)
-    prove state.scans_text(rules + others, text)
-    prove not spelling.begins(text, close) and text[0] != '\n'
   }
 }

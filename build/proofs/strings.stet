@@ -43,8 +43,6 @@ proof fn escape_matches(
           and escaped.has(code_at(text, 1)))
     }
   } by {
-    unfold rule.matcher.runs(rule.pattern)
-    unfold spelling.is_pattern_for(opening, [spelling.folded(mark)])
     spans_last_piece(opening, Piece.one(escaped), text, length)
     prove if length == 2 {
       spans(opening, text, 0, 1) == (spelling.folded(text[0]) == spelling.folded(mark))
@@ -89,8 +87,6 @@ proof fn variable_spares_marks(
       }
     }
   } by {
-    unfold rule.matcher.runs(rule.pattern)
-    unfold spelling.is_pattern_for(opening, key)
     spans_joined(opening, identifier, text, 0, length)
   }
 }

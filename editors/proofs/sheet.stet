@@ -55,28 +55,6 @@ proof fn has_still_begun(earlier: Layout, later: Layout, sections: [Section]) {
   claim later.has_begun(sections)
 
   still_shows(earlier, later, sections[0], later.grammar.main)
-  prove every at in 1..sections.size {
-    later.grammar.inner.get(later.entered[at - 1]) is some(state)
-      and later.shows(sections[at], state)
-  } by {
-    still_shows(earlier, later, sections[at], later.grammar.inner[later.entered[at - 1]])
-  }
-}
-
-proof fn has_one_more_section(
-  earlier: Layout,
-  later: Layout,
-  sections: [Section],
-  section: Section,
-) {
-  require later.extends(earlier) and earlier.has_begun(sections)
-  require earlier.entered.get(sections.size - 1) is some(index)
-    and later.grammar.inner.get(index) is some(state)
-    and later.shows(section, state)
-
-  claim later.has_begun(sections + [section])
-
-  has_still_begun(earlier, later, sections)
 }
 
 proof fn section_is_closed(layout: Layout, section: Section, state: State) {
@@ -104,7 +82,6 @@ proof fn sections_can_be_left(layout: Layout, sections: [Section]) {
     }
   }
 
-  section_is_closed(layout, sections[0], layout.grammar.main)
   prove every at in 1..sections.size {
     (every entry in sections[at].entries {
       if entry.action is :enter(index) { 1 <= index < sections.size }

@@ -98,14 +98,6 @@ proof fn groups_make_exits(rules: [Rule], place: [Int], groups: [Exit], all: [Ex
       moves_to_one_place(rules, place, code, group.place, exit.place)
     }
   }
-
-  prove every code in 0..code_limit {
-    if can_take(rules, place, code) { has_code(all, code) }
-  } by {
-    if groups.first_where(group => group.chars.has(code)) is some(group) {
-      prove is_alive(group.place)
-    }
-  }
 }
 
 proof fn takes_a_character(rules: [Rule], place: [Int], next: [Int], text: [Char], at: Int) {
@@ -133,14 +125,6 @@ spec fn leads_to(rules: [Rule], pattern: [Piece], place: [Int]) -> Bool {
       if spans(pattern, text, 0, length) { is_at(rules, place, text, length) }
     }
   }
-}
-
-proof fn arrives(rules: [Rule], pattern: [Piece], place: [Int], text: [Char], length: Int) {
-  require leads_to(rules, pattern, place) and 0 <= length <= text.size <= longest_text
-
-  claim if spans(pattern, text, 0, length) { is_at(rules, place, text, length) }
-
-  unfold leads_to(rules, pattern, place)
 }
 
 spec fn includes(wider: [Piece], pattern: [Piece]) -> Bool {
@@ -178,25 +162,13 @@ spec fn Path.takes_stays(self, rules: [Rule]) -> Bool {
   }
 }
 
-proof fn takes_a_stay(rules: [Rule], path: Path, text: [Char], at: Int) {
-  require path.takes_stays(rules) and 0 <= at < text.size <= longest_text and is_alive(path.place)
-  require spans(path.pattern, text, 0, at) and is_at(rules, path.place, text, at + 1)
-
-  claim spans(path.pattern, text, 0, at + 1)
-
-  unfold path.takes_stays(rules)
-}
-
 proof fn stays_at(rules: [Rule], staying: Exit, text: [Char], from: Int, to: Int) {
   require staying.is_exact(rules, staying.place) and 0 <= from <= to <= text.size
   require is_at(rules, staying.place, text, from) and Piece.run(staying.chars).spans(text, from, to)
 
   claim is_at(rules, staying.place, text, to)
 
-  if from < to {
-    stays_at(rules, staying, text, from, to - 1)
-    takes_a_character(rules, staying.place, staying.place, text, to - 1)
-  }
+  if from < to { stays_at(rules, staying, text, from, to - 1) }
 }
 
 proof fn stays_in_run(rules: [Rule], arrival: [Piece], staying: Exit, path: Path) {
@@ -218,7 +190,6 @@ proof fn stays_in_run(rules: [Rule], arrival: [Piece], staying: Exit, path: Path
         is_at(rules, path.place, text, length)
       }
     } by {
-      arrives(rules, arrival, path.place, text, middle)
       stays_at(rules, staying, text, middle, length)
     }
   }
@@ -232,19 +203,6 @@ proof fn stays_in_run(rules: [Rule], arrival: [Piece], staying: Exit, path: Path
   } by {
     takes_a_character(rules, path.place, path.place, text, at)
     spans_last_piece(arrival, run, text, at)
-    spans_last_piece(arrival, run, text, at + 1)
-    prove every middle in 0..=at {
-      if run.spans(text, middle, at) { run.spans(text, middle, at + 1) }
-    }
-  }
-
-  prove every text: [Char] {
-    every length in 0..=text.size {
-      if spans(arrival, text, 0, length) { spans(path.pattern, text, 0, length) }
-    }
-  } by {
-    spans_last_piece(arrival, run, text, length)
-    prove run.spans(text, length, length)
   }
 }
 
@@ -262,10 +220,7 @@ proof fn never_stays(rules: [Rule], path: Path, all: [Exit]) {
     }
   } by {
     spec code = code_at(text, at)
-    arrives(rules, path.pattern, path.place, text, at)
-    takes_a_character(rules, path.place, path.place, text, at)
     if moves_to(rules, path.place, code, path.place) {
-      prove can_take(rules, path.place, code)
       if all.first_where(exit => exit.chars.has(code)) is some(exit) {
         moves_to_one_place(rules, path.place, code, exit.place, path.place)
       }
@@ -286,8 +241,6 @@ proof fn exit_leads_on(rules: [Rule], path: Path, exit: Exit) {
     }
   } by {
     spans_last_piece(path.pattern, Piece.one(exit.chars), text, length)
-    arrives(rules, path.pattern, path.place, text, length - 1)
-    takes_a_character(rules, path.place, exit.place, text, length - 1)
   }
 }
 
@@ -315,14 +268,6 @@ proof fn path_is_part(rules: [Rule], path: Path, token: Token) {
   require path.is_right(rules) and is_best(token, rules, path.place)
 
   claim is_part_of(token, path.pattern, rules)
-
-  prove every text: [Char] {
-    every length in 0..=text.size {
-      if spans(path.pattern, text, 0, length) { wins(token, rules, text, length) }
-    }
-  } by {
-    arrives(rules, path.pattern, path.place, text, length)
-  }
 }
 
 spec fn spans_no_match(rules: [Rule], pattern: [Piece]) -> Bool {
@@ -337,16 +282,6 @@ proof fn path_is_no_match(rules: [Rule], path: Path) {
   require path.is_right(rules)
 
   claim if has_no_winner(rules, path.place) { spans_no_match(rules, path.pattern) }
-
-  prove every text: [Char] {
-    every length in 0..=text.size {
-      if has_no_winner(rules, path.place) and spans(path.pattern, text, 0, length) {
-        not is_wanted(rules, text, length)
-      }
-    }
-  } by {
-    arrives(rules, path.pattern, path.place, text, length)
-  }
 }
 
 // No match is lost on the way.
@@ -406,22 +341,13 @@ proof fn exit_is_followed(rules: [Rule], path: Path, exit: Exit, next: Path, fur
     }
   } by {
     spans_last_piece(path.pattern, Piece.one(exit.chars), text, at + 1)
-    prove Piece.one(exit.chars).spans(text, at, at + 1)
     prove spans(next.pattern, text, 0, at + 1)
-    prove next.begins(text, length)
-    prove reach([next], text, length)
   }
 }
 
 spec fn follow_exits(rules: [Rule], path: Path, all: [Exit], found: [Path]) -> Bool {
   every exit in all {
     exit.place == path.place or follows_exit(rules, path, exit, found)
-  }
-}
-
-proof fn still_follows_exit(rules: [Rule], path: Path, exit: Exit, found: [Path], further: [Path]) {
-  claim if follows_exit(rules, path, exit, found) or follows_exit(rules, path, exit, further) {
-    follows_exit(rules, path, exit, found + further)
   }
 }
 
@@ -437,12 +363,6 @@ proof fn one_more_exit_is_followed(
   require follows_exit(rules, path, all[at], further)
 
   claim follow_exits(rules, path, all[..at + 1], found + further)
-
-  prove every exit in all[..at + 1] {
-    exit.place == path.place or follows_exit(rules, path, exit, found + further)
-  } by {
-    still_follows_exit(rules, path, exit, found, further)
-  }
 }
 
 proof fn leaves_by_an_exit(
@@ -468,7 +388,6 @@ proof fn leaves_by_an_exit(
   if at == length { return }
 
   spec code = code_at(text, at)
-  arrives(rules, path.pattern, path.place, text, at)
   takes_a_character(rules, path.place, path.place, text, at)
   prove every index, rule in rules {
     if rule.matches(text, length) { rule.matcher.step(path.place[index], code) != stuck }
@@ -478,13 +397,9 @@ proof fn leaves_by_an_exit(
     }
   }
 
-  prove can_take(rules, path.place, code) and is_alive(path.place)
   if all.first_where(exit => exit.chars.has(code)) is some(exit) {
     if exit.place == path.place {
-      takes_a_stay(rules, path, text, at)
       leaves_by_an_exit(rules, path, all, found, text, at + 1, length)
-    } else {
-      unfold follows_exit(rules, path, exit, found)
     }
   }
 }
@@ -540,11 +455,8 @@ proof fn spans_ending(
     == (spans(first, text, 0, length)
       or any choice in choices { spans(first + choice, text, 0, length) })
 
-  if choices.size == 0 {
-    prove first + ending == first
-  } else {
+  if choices.size == 0 {} else {
     spans_last_piece(first, Piece.optional(choices), text, length)
-    prove Piece.optional(choices).spans(text, length, length)
     prove every choice in choices {
       spans(first + choice, text, 0, length) == any middle in 0..=length {
         spans(first, text, 0, middle) and spans(choice, text, middle, length)
@@ -611,10 +523,6 @@ proof fn begins_everything(rules: [Rule], pending: [Path]) {
   require pending.size > 0 and includes(pending[0].pattern, [])
 
   claim nothing_is_lost(rules, [], pending)
-
-  prove every text: [Char] { spans(pending[0].pattern, text, 0, 0) } by {
-    prove spans([], text, 0, 0)
-  }
 }
 
 proof fn still_nothing_is_lost(

@@ -38,42 +38,6 @@ spec fn Trial.goes_on(self, pattern: [Piece], after: [Size], from: Int) -> Bool 
   }
 }
 
-proof fn encodes_nothing(steps: [Step], after: [Size]) {
-  claim encodes(steps, after, [], after) by { unfold encodes(steps, after, [], after) }
-}
-
-proof fn goes_on_after_piece(trial: Trial, piece: Piece, after: [Size], from: Int) {
-  claim trial.goes_on([piece], after, from) == any middle in from..=trial.to {
-    piece.spans(trial.text, from, middle) and trial.leads(after, middle)
-  }
-
-  prove every middle in from..=trial.to {
-    spans([piece], trial.text, from, middle) == piece.spans(trial.text, from, middle)
-  } by {
-    spans_one_piece(piece, trial.text, from, middle)
-  }
-}
-
-proof fn encodes_one(steps: [Step], first: [Size], chars: CharSet, after: [Size]) {
-  require steps.size > 1 and first == [steps.size - 1]
-  require steps[steps.size - 1].chars == chars and steps[steps.size - 1].next == after
-
-  claim encodes(steps, first, [Piece.one(chars)], after)
-
-  prove every trial: Trial {
-    every from in 0..=trial.to {
-      if steps.is_prefix_of(trial.steps) {
-        trial.leads(first, from) == trial.goes_on([Piece.one(chars)], after, from)
-      }
-    }
-  } by {
-    goes_on_after_piece(trial, Piece.one(chars), after, from)
-    prove trial.leads(first, from)
-      == (from < trial.to and chars.has(code_at(trial.text, from)) and trial.leads(after, from + 1))
-    prove Piece.one(chars).spans(trial.text, from, from + 1) == chars.has(code_at(trial.text, from))
-  }
-}
-
 proof fn encodes_run(steps: [Step], first: [Size], chars: CharSet, after: [Size]) {
   require steps.size > 1 and first == after + [steps.size - 1]
   require steps[steps.size - 1].chars == chars and steps[steps.size - 1].next == first
@@ -87,7 +51,6 @@ proof fn encodes_run(steps: [Step], first: [Size], chars: CharSet, after: [Size]
       }
     }
   } by {
-    goes_on_after_piece(trial, Piece.run(chars), after, from)
     run_leads(trial, steps.size - 1, first, chars, after, from)
   }
 }
@@ -110,32 +73,7 @@ proof fn run_leads(
 
   prove Piece.run(chars).spans(trial.text, from, from)
 
-  if from < trial.to {
-    run_leads(trial, index, first, chars, after, from + 1)
-    prove trial.leads(first, from)
-      == (trial.leads(after, from)
-        or (chars.has(code_at(trial.text, from)) and trial.leads(first, from + 1)))
-    prove every middle in from + 1..=trial.to {
-      Piece.run(chars).spans(trial.text, from, middle)
-        == (chars.has(code_at(trial.text, from))
-          and Piece.run(chars).spans(trial.text, from + 1, middle))
-    }
-  }
-}
-
-proof fn encodes_no_choice(steps: [Step], choices: [Pattern], after: [Size]) {
-  spec piece = Piece.optional(choices[..0])
-
-  claim encodes(steps, after, [piece], after)
-
-  prove every trial: Trial {
-    every from in 0..=trial.to {
-      trial.leads(after, from) == trial.goes_on([piece], after, from)
-    }
-  } by {
-    goes_on_after_piece(trial, piece, after, from)
-    prove piece.spans(trial.text, from, from)
-  }
+  if from < trial.to { run_leads(trial, index, first, chars, after, from + 1) }
 }
 
 proof fn encodes_choice(
@@ -153,7 +91,6 @@ proof fn encodes_choice(
   require encodes(steps, added, choices[done], after)
   require every index: Size { first.has(index) == (others.has(index) or added.has(index)) }
 
-  spec fewer = Piece.optional(choices[..done])
   spec more = Piece.optional(choices[..done + 1])
 
   claim encodes(steps, first, [more], after)
@@ -165,15 +102,8 @@ proof fn encodes_choice(
       }
     }
   } by {
-    try_encoding(before, others, [fewer], after, trial, from)
     try_encoding(steps, added, choices[done], after, trial, from)
-    goes_on_after_piece(trial, fewer, after, from)
-    goes_on_after_piece(trial, more, after, from)
     prove trial.leads(first, from) == (trial.leads(others, from) or trial.leads(added, from))
-    prove every middle in from..=trial.to {
-      more.spans(trial.text, from, middle)
-        == (fewer.spans(trial.text, from, middle) or spans(choices[done], trial.text, from, middle))
-    }
   }
 }
 
@@ -213,11 +143,8 @@ proof fn encodes_sequence(
     }
   } by {
     try_encoding(steps, first, [pattern[0]], second, trial, from)
-    goes_on_after_piece(trial, pattern[0], second, from)
     prove every middle in from..=trial.to {
       trial.leads(second, middle) == trial.goes_on(pattern[1..], after, middle)
-    } by {
-      try_encoding(earlier, second, pattern[1..], after, trial, middle)
     }
   }
 }
@@ -282,18 +209,6 @@ proof fn node_is_made(
   claim node.stands_for(set, steps, step_sets)
 }
 
-proof fn node_lasts(
-  node: Node,
-  set: [Size],
-  steps: [Step],
-  known: [List<Size>],
-  all: [List<Size>],
-) {
-  require known.is_prefix_of(all) and node.stands_for(set, steps, known)
-
-  claim node.stands_for(set, steps, all)
-}
-
 spec fn Matcher.stands_for(self, steps: [Step], step_sets: [List<Size>]) -> Bool {
   0 < @nodes.size == step_sets.size
     and every index, node in @nodes { node.stands_for(step_sets[index], steps, step_sets) }
@@ -319,14 +234,11 @@ proof fn takes_a_step(
     == trial.leads_from(matcher.step(node, code), step_sets, from + 1)
 
   if step_sets.get(node) is some(set) {
-    unfold matcher.nodes[node].stands_for(set, trial.steps, step_sets)
     spec current = set.map(index => trial.steps[index])
     prove trial.leads(set, from)
       == any step in current { step.chars.has(code) and trial.leads(step.next, from + 1) }
     if matcher.moves(node).first_where(move => move.chars.has(code)) is some(move) {
       follows_on(trial, step_sets[move.target], current, code, from + 1)
-    } else {
-      prove not takes(current, code)
     }
   }
 }
@@ -370,7 +282,5 @@ proof fn nodes_run_pattern(
     spec trial = Trial { steps, text, to: length }
     follows_steps(matcher, step_sets, trial, length)
     try_encoding(steps, step_sets[start], pattern, [finish], trial, 0)
-    prove every middle in 0..=length { trial.leads([finish], middle) == (middle == length) }
-    prove trial.leads([finish], length)
   }
 }
