@@ -50,19 +50,52 @@ Every pair of rules is compared. With embedded code, 500 keywords take about 0.2
 and 5,000 take 15 s.
 
 ## What's proved
-- In every state and for every text, the first rule that matches has the longest match of any of
-  that state's rules. So no rule steals another's text, as `=` would if it came before `==`. Of two
-  matches that are equally long, the rule with the better rank wins.
-- Every state but the first has a rule for leaving it, and fitting a state to an editor never drops
-  that rule. That the finished entries still have it is checked on every call.
-- When a state is fitted to an editor, each of its rules is either kept or named in an omission.
+These hold for every description that's accepted, and for every text. They're about the token that
+an editor takes next, from any place in a text, if it can represent everything.
+build/promises.stet states them exactly, but for the first, which is in rules/state.stet.
+- The first rule that matches has the longest match of all the rules that its state was made from,
+  however they were ordered or divided. Of two that are equally long, the better rank wins.
+- Each described keyword, operator, punctuation mark, bracket, opener, closer and listed escape is
+  taken whole, with its own style and effect, unless a longer token is there. So a longer operator
+  goes before its own prefix. This leaves out a token in code whose last character and the next are
+  both an identifier's, as in `-x` where names have hyphens. In embedded code, its closer and the
+  brackets that are paired there replace any token that's spelled the same way.
+- A keyword is never colored inside a longer identifier. In code, a token that begins where an
+  identifier does takes all of it, and no keyword ends between two characters that continue one.
+- An escaped quotation mark never ends a string. An escape mark is taken along with the character
+  after it, by a rule that doesn't leave the string. No earlier token takes that mark, unless it's
+  escaped itself or is part of a token that the description spells out.
+- A string ends only at its closer or, unless it's multi-line, at the end of its line. A line
+  comment ends with its line.
+- In embedded code, every bracket whose closer begins the end of that code gets a state of its own,
+  unless its opener is spelled like that end.
+
+These hold for the `Sheet` that any editor's `write` is given. See editors/promises.stet and
+editors/limits.stet.
+- Every state that an entry enters has an entry for leaving it.
+- In the first state and each that can be entered, every rule is either in an entry or named in an
+  omission. The entries keep an order in which no rule steals another's text. Each is spelled from
+  the patterns of all of its rules, which match just the texts that the claims above suppose.
+- If the editor lacks an entry's style, or can't list the extensions, that's listed. If it doesn't
+  span lines, so is each opener whose state has no rule for leaving at a line break.
+- A rule is left out, and an omission is listed, only for want of an ability that the editor lacks.
+
+Nothing says that a call returns. That the parts of divided rules can be ordered is checked on every
+call, with a panic if they can't.
 
 ## What's only tested
-The proofs are about rules in the form of automata. Making those from a description, ranking them,
-dividing ones that no order suits, deciding what an editor can't do and writing the files are only
-tested.
-- On made-up languages, `preview` agrees with a separate longest-match scanner. No keyword is
-  colored inside a longer identifier, no escaped quotation mark ends a string, and each closer does
-  leave its state.
-- On some 300 more, Vim and Pygments themselves agree with `preview`. So does the TextMate grammar,
-  run by Oniguruma under a small driver that follows TextMate's manual. It hasn't been run in VS Code.
+- **Reading a description:** which descriptions are refused, the character ranges of an
+  `Identifier`, the forms of numbers, what a variable's name is, and the rest of the word
+  boundaries. So is that nothing undescribed gets a color, and the loop in `preview` that goes from
+  token to token. On made-up languages, `preview` agrees with a separate longest-match scanner, and
+  a language is refused just when a separate check finds that it contradicts itself.
+- **Regular expressions:** their text, that an engine's first match of one is its longest, and the
+  lookahead that makes a closer give way. A plain editor in tests/ runs the entries for made-up
+  languages, and agrees with the scanner.
+- **What limits do to a text:** made-up editors with limits color each text as the scanner does, as
+  far as the first token that an omission names. The wording of omissions, and finding the rules
+  that take a line break, are only tested too.
+- **The files:** each has its entries and omissions in order, and two small languages are compared
+  with saved files. On some 300 languages, Vim and Pygments themselves agree with `preview`. So does
+  the TextMate grammar, run by Oniguruma under a small driver that follows TextMate's manual. It
+  hasn't been run in VS Code. Those three scripts skip where their engine is missing.
