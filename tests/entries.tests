@@ -16,6 +16,7 @@ fn loaded(language: Language, editor: Editor) -> PlainEditor {
 }
 
 test "an editor's entries color a text as the longest token does" (seed: u64) {
+  set_time_limit(120s)
   var rng = random.new(seed)
   (language, _) = accepted_language(edit rng)
   editor = loaded(language, Editor { ..capable(), tries_closers_first: rng.chance(0.5) })

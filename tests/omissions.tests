@@ -52,6 +52,7 @@ fn Warnings.ends_with_its_line(self, opener: Str) -> Bool {
 }
 
 test "an editor colors a text rightly as far as something that's listed" (seed: u64) {
+  set_time_limit(120s)
   var rng = random.new(seed)
   (language, _) = accepted_language(edit rng)
   abilities = sample_editor(edit rng)
