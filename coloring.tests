@@ -20,6 +20,13 @@ test "a word ends where the language's own identifiers do" {
   expect shown(language, "-x") == "<operator ->x"
 }
 
+test "non_ascii can be added to a field that ends in a hyphen" {
+  identifier = Identifier { rest: "A-Za-z0-9_-{non_ascii}" }
+  language = Language { name: "L", identifier, keywords: ["if"] }
+  expect shown(language, "ifé if-x") == "ifé if-x"
+  expect shown(language, `if{x}`) == `<keyword if><punctuation {>x<punctuation }>`
+}
+
 test "a token that only ends in a word has a boundary too" {
   language = Language { name: "L", keywords: ["#if", "set!"], operators: ["is", "is not"] }
   expect shown(language, "#ifdef set!x") == "#ifdef <keyword set!>x"
