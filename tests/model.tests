@@ -1,8 +1,8 @@
 // Tries made-up languages against the plain scanner, and against the harms that must never happen.
 
 import random { Rng }
-import ../coloring { Coloring, Style }
-import ../language { Language }
+import ../coloring { Coloring, Style, non_ascii }
+import ../language { Identifier, Language }
 import ./samples { sample_language, sample_text }
 import ./scanner { is_identifier, scan }
 
@@ -38,6 +38,21 @@ test "no part of a longer identifier is colored as a keyword" (seed: u64) {
       }
     }
   }
+}
+
+// Which of the characters may continue an identifier, going by whether a keyword ends before them.
+fn continuing(rest: Str, chars: [Char]) -> List<Char> {
+  identifier = Identifier { first: "k", rest }
+  coloring = Coloring(Language { name: "L", identifier, keywords: ["k"] })
+  chars.filter(c => styles(coloring, "k{c}")[0] is :plain)
+}
+
+test "non_ascii adds to any field just the characters outside ASCII" {
+  field = each("", "-", "_", "_-", "-_", "a-z", "a-z-", "+--") + each("", "-", "0-9", "~-", "é")
+  ascii = List.filled_by(128, code => Char(u8(code)))
+  others = "\u{80}\u{81}é😀\u{10ffff}".char_list()
+  before = continuing(field, ascii) catch :bad_identifier(_) { return }
+  expect continuing(each(field + non_ascii, non_ascii + field), ascii + others) == before + others
 }
 
 // A tab is in no token, so its style shows which state the text before it ended in.
