@@ -26,7 +26,7 @@ pub type Pair = description.Pair
 pub type Problem = description.Problem
 
 // Add this to a field of an Identifier to allow every character outside ASCII.
-pub const non_ascii = "\u{80}-\u{10ffff}"
+pub const non_ascii: Str = description.non_ascii
 
 // Describing an editor.
 pub type Editor = editor.Editor

@@ -39,8 +39,11 @@ const usual_brackets: List<Pair> = [
   Pair { open: "\{", close: "}" },
 ]
 
-// Each field lists characters and ranges. A hyphen that's first or last stands for itself.
+// Each field lists characters and ranges. A hyphen that's first, last or next to non_ascii stands
+// for itself.
 pub data Identifier { first: Text = "A-Za-z_", rest: Text = "A-Za-z0-9_" }
+
+pub const non_ascii = "\u{80}-\u{10ffff}"
 
 // A number is a sign, the prefix, digits, a fraction, an exponent and a suffix, in that order.
 // ASCII letters may be of either case, except in a suffix. Without a prefix, the first digit is 0

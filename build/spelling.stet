@@ -4,13 +4,14 @@
 part proofs/spelling
 
 import json
-import ../language { Language, Problem }
+import ../language { Language, Problem, non_ascii }
 import ../rules/chars { CharSet, code_at, other_case }
 import ../rules/pattern { Pattern, Piece, literal, spans, spans_single_characters, spells }
 import ../rules/rule { Action, Rank, Rule, Style, Token, has_exit }
 import ../rules/state { State }
 
 const line_breaks = CharSet.of("\n\r")
+const beyond_ascii = CharSet.range('\u{80}', '\u{10ffff}')
 
 // What all of a language's tokens share.
 pub type Spelling {
@@ -42,7 +43,13 @@ pub fn Spelling.new(language: Language) -> Spelling fails Problem {
 fn identifier_chars(ranges: Str, ignores_case: Bool) -> CharSet fails Problem {
   claim if succeeds and ignores_case { has_both_cases(result) }
 
-  chars = CharSet.parse(ranges) else fail :bad_identifier(ranges)
+  // Each side of non_ascii is read alone, or a hyphen before it would make a range.
+  var chars = CharSet.empty()
+  for side in ranges.split_text(non_ascii) {
+    chars = chars.union(CharSet.parse(side) else fail :bad_identifier(ranges))
+  }
+
+  if ranges.contains(non_ascii) { chars = chars.union(beyond_ascii) }
   if chars.overlaps(line_breaks) { fail :bad_identifier(ranges) }
   if ignores_case { chars.in_both_cases() } else { chars }
 }
