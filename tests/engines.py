@@ -14,6 +14,7 @@ import shutil
 import subprocess
 import sys
 import tempfile
+import unicodedata
 
 
 def skip(reason):
@@ -133,7 +134,7 @@ for text in json_decode(join(readfile('texts.json')))
   let styles = []
   for row in range(1, line('$'))
     for at in range(strchars(getline(row)))
-      let group = synIDattr(synID(row, byteidx(getline(row), at) + 1, 1), 'name')
+      let group = synIDattr(synID(row, byteidxcomp(getline(row), at) + 1, 1), 'name')
       call add(styles, empty(group) ? '' : get(hlget(group)[0], 'linksto', ''))
     endfor
     call add(styles, '')
@@ -163,9 +164,14 @@ def vim(file, texts):
     return results
 
 
-def visible(text, styles):
-    """Pairs each character with its style. A line break has no color that anyone could see."""
-    return [pair for pair in zip(text, styles, strict=True) if pair[0] != "\n"]
+def visible(engine, text, styles):
+    """Pairs each character with its style. A line break has no color that anyone could see, and Vim
+    draws a combining mark in the color of the character before it."""
+
+    def is_hidden(c):
+        return c == "\n" or (engine == "vim" and unicodedata.category(c).startswith("M"))
+
+    return [pair for pair in zip(text, styles, strict=True) if not is_hidden(pair[0])]
 
 
 def main(engine, cases_file):
@@ -177,7 +183,8 @@ def main(engine, cases_file):
     for case in cases:
         texts = [sample["text"] for sample in case["samples"]]
         for sample, styles in zip(case["samples"], color(case["file"], texts), strict=True):
-            expected, found = visible(sample["text"], sample["styles"]), visible(sample["text"], styles)
+            expected = visible(engine, sample["text"], sample["styles"])
+            found = visible(engine, sample["text"], styles)
             if expected != found:
                 at = next(at for at in range(len(found)) if expected[at] != found[at])
                 print(case["file"]["text"])

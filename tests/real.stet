@@ -4,7 +4,7 @@ import exec
 import io
 import json
 import random { Rng }
-import ../coloring { Coloring, Editor, File, Language }
+import ../coloring { Coloring, Editor, File, Identifier, Language, StringForm, non_ascii }
 import ./samples { large_language, sample_language, sample_text, symbol_languages }
 
 // Each character has the editor's name for its style, which is empty for plain text.
@@ -15,14 +15,26 @@ data Case is json.Json { file: File, samples: List<Sample> }
 // What tests/engines.py exits with if this machine doesn't have the engine.
 const missing = 77
 
+// Hindi, Thai and many emoji are written with combining marks, which Vim treats as part of the
+// character before them.
+const with_marks = Language {
+  name: "Sample",
+  identifier: Identifier { first: "a-z{non_ascii}", rest: "a-z{non_ascii}" },
+  keywords: ["कर", "ถ้า", "↩\u{fe0f}", "if"],
+  strings: [StringForm { open: "'", close: "'" }],
+}
+
+const texts_with_marks: List<Text> = ["कर करें", "ถ้า x", "↩\u{fe0f} x", "'\u{93e}' if"]
+
 // The command runs tests/engines.py, and has to name the same file of cases.
 pub fn compare(editor: Editor, cases_file: Path, command: exec.Command) -> u8 {
   var rng = random.new(0), cases = List<Case>()
-  cases.push(case(editor, large_language(edit rng), edit rng))
-  for language in symbol_languages() { cases.push(case(editor, language, edit rng)) }
+  cases.push(case(editor, with_marks, texts_with_marks))
+  cases.push(made_up_case(editor, large_language(edit rng), edit rng))
+  for language in symbol_languages() { cases.push(made_up_case(editor, language, edit rng)) }
   for _ in 0..400 {
     language = sample_language(edit rng)
-    cases.push(case(editor, language, edit rng) catch :conflict(_, _) { continue })
+    cases.push(made_up_case(editor, language, edit rng) catch :conflict(_, _) { continue })
   }
 
   io.make_folders("tmp")
@@ -37,10 +49,14 @@ pub fn compare(editor: Editor, cases_file: Path, command: exec.Command) -> u8 {
   if result.code() == 0 { 0 } else { 1 }
 }
 
-fn case(editor: Editor, language: Language, edit rng: Rng) -> Case {
+fn made_up_case(editor: Editor, language: Language, edit rng: Rng) -> Case {
+  case(editor, language, List.filled_by(25, _ => sample_text(edit rng, language)))
+}
+
+fn case(editor: Editor, language: Language, texts: [Text]) -> Case {
   coloring = Coloring(language)
-  samples = List.filled_by(25, _ => {
-    text = sample_text(edit rng, language) + "\n"
+  samples = texts.map(unended => {
+    text = unended + "\n"
     styles = coloring.preview(text).flat_map(span => {
       List.filled(span.text.char_count(), copy (editor.styles.get(span.style) else ""))
     })
