@@ -5,7 +5,9 @@ import io
 import json
 import random { Rng }
 import ../coloring { Coloring, Editor, File, Identifier, Language, StringForm, non_ascii }
-import ./samples { large_language, sample_language, sample_text, symbol_languages }
+import ./samples {
+  large_language, marked_language, sample_language, sample_text, symbol_languages, with_marks,
+}
 
 // Each character has the editor's name for its style, which is empty for plain text.
 data Sample { text: Text, styles: List<Text> }
@@ -17,24 +19,30 @@ const missing = 77
 
 // Hindi, Thai and many emoji are written with combining marks, which Vim treats as part of the
 // character before them.
-const with_marks = Language {
+const marked = Language {
   name: "Sample",
   identifier: Identifier { first: "a-z{non_ascii}", rest: "a-z{non_ascii}" },
   keywords: ["कर", "ถ้า", "↩\u{fe0f}", "if"],
   strings: [StringForm { open: "'", close: "'" }],
 }
 
-const texts_with_marks: List<Text> = ["कर करें", "ถ้า x", "↩\u{fe0f} x", "'\u{93e}' if"]
+const marked_texts: List<Text> = ["कर करें", "ถ้า x", "↩\u{fe0f} x", "'\u{93e}' if"]
 
 // The command runs tests/engines.py, and has to name the same file of cases.
 pub fn compare(editor: Editor, cases_file: Path, command: exec.Command) -> u8 {
   var rng = random.new(0), cases = List<Case>()
-  cases.push(case(editor, with_marks, texts_with_marks))
+  cases.push(case(editor, marked, marked_texts))
   cases.push(made_up_case(editor, large_language(edit rng), edit rng))
   for language in symbol_languages() { cases.push(made_up_case(editor, language, edit rng)) }
   for _ in 0..400 {
     language = sample_language(edit rng)
     cases.push(made_up_case(editor, language, edit rng) catch :conflict(_, _) { continue })
+  }
+
+  for _ in 0..100 {
+    language = marked_language(edit rng)
+    texts = List.filled_by(25, _ => with_marks(edit rng, sample_text(edit rng, language)))
+    cases.push(case(editor, language, texts) catch :conflict(_, _) { continue })
   }
 
   io.make_folders("tmp")

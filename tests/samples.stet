@@ -66,6 +66,33 @@ pub fn symbol_languages() -> List<Language> {
   })
 }
 
+// Each of these combines with the character before it.
+const marks = "\u{301}\u{93e}\u{e49}\u{fe0f}"
+
+// Its tokens and names may have combining marks anywhere but at the start.
+pub fn marked_language(edit rng: Rng) -> Language {
+  plain = sample_language(edit rng)
+  Language {
+    ..plain,
+    identifier: Identifier { first: "a-zéक", rest: "a-z0-9éक{marks}" },
+    keywords: tokens(edit rng, "aeéक", 4).map(word => with_marks(edit rng, word)),
+    operators: tokens(edit rng, "+<➡", 4).map(operator => with_marks(edit rng, operator)),
+    numbers: [NumberForm {}],
+    strings: plain.strings.map(form => StringForm {
+      ..form,
+      open: with_marks(edit rng, form.open),
+      close: with_marks(edit rng, form.close),
+    }),
+  }
+}
+
+// Puts combining marks after some of the characters.
+pub fn with_marks(edit rng: Rng, text: Str) -> Text {
+  text.char_list()
+    .map(c => "{c}" + if rng.chance(0.2) { token(edit rng, marks) } else { "" })
+    .join("")
+}
+
 // Made-up brackets often share a half, and a half may be a word or the start of another.
 fn sample_brackets(edit rng: Rng) -> List<Pair> {
   if rng.chance(0.3) { return Language { name: "Usual" }.brackets }
