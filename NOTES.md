@@ -31,5 +31,7 @@
 - In embedded code, the closer wins over any token that's spelled the same way. A line comment there
   takes the rest of its line, including the closer.
 - Lines end with LF, as they do inside an editor. To `preview`, a CR is an ordinary character.
+- Vim takes a combining mark along with the character before it. So no token begins with a mark
+  there, and a mark doesn't end a number or a name, even one that can't have marks.
 - An editor that can't look ahead gets no rule that needs to. So it colors no keyword that has a
   boundary, and enters no state whose closer needs lookahead.

@@ -10,6 +10,9 @@ pub data Dialect {
   // Goes before each whole expression.
   prefix: Text = "",
 
+  // Goes after each token.
+  suffix: Text = "",
+
   // The characters that need a backslash to stand for themselves.
   specials: Text = `\.^$*+?()[]{}|`,
 
@@ -21,6 +24,10 @@ pub data Dialect {
 
   // Surrounds eight hexadecimal digits that name a character in a set.
   code_point: Pair = Pair { open: `\x{`, close: "}" },
+
+  // The same, outside a set. It's for an editor whose sets also take any combining marks that
+  // follow a character, so that a fixed text can't be spelled with them.
+  lone_code_point: Pair? = none,
   line_break: Text = `\n`,
 }
 
@@ -29,10 +36,25 @@ const surrogates = CharSet.range('\u{d7ff}', '\u{e000}').without(CharSet.of("\u{
 
 // Matches the first of the patterns that isn't followed by a character of the boundary.
 internal fn Dialect.spell(self, patterns: [Pattern], boundary: CharSet) -> Text {
-  choices = @choices(patterns)
+  // Sets are quicker to search with, and a mark has no place in or after such words.
+  choices = if are_ascii_words(patterns, boundary) {
+    Dialect { ..self, lone_code_point: none }.choices(patterns)
+  } else {
+    @choices(patterns)
+  }
+
   whole = if patterns.size == 1 { choices } else { around(@group, choices) }
-  if boundary.is_empty() { whole } else { whole + @unless(@set(boundary)) }
+  ending = if boundary.is_empty() { "" } else { @unless(@set(boundary)) }
+  whole + ending + @suffix
 }
+
+fn are_ascii_words(patterns: [Pattern], boundary: CharSet) -> Bool {
+  not boundary.is_empty()
+    and is_ascii(boundary)
+    and patterns.all(pattern => pattern.all(piece => piece is :one(chars) and is_ascii(chars)))
+}
+
+fn is_ascii(chars: CharSet) -> Bool { chars.ranges().all(range => range.last < 0x80) }
 
 // Matches no text, and only where the expression doesn't match.
 internal fn Dialect.unless(self, regex: Str) -> Text {
@@ -65,7 +87,20 @@ fn Dialect.set(self, chars: CharSet) -> Text {
     return if @specials.chars.has(c) { "\\{c}" } else { "{c}" }
   }
 
+  if @lone_code_point is some(lone) and @without_set(chars, lone) is some(regex) { return regex }
   if chars.has(code_limit - 1) { "[^{@ranges(chars.complement())}]" } else { "[{@ranges(chars)}]" }
+}
+
+// Spells what a fixed text has at one place: a character, or a letter in both of its cases.
+fn Dialect.without_set(self, chars: CharSet, lone: Pair) -> Text? {
+  first = (try chars.ranges().first()).first
+  c = try Char.of(u32(first))
+  if chars == CharSet.only(c) { return around(lone, first.hex(8)) }
+  if chars == CharSet.only(c).in_both_cases() {
+    around(@group, "{c}|{c.lower_ascii()}")
+  } else {
+    none
+  }
 }
 
 fn Dialect.ranges(self, chars: CharSet) -> Text {

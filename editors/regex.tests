@@ -56,3 +56,13 @@ test "choices share a boundary, in the editor's own dialect" {
 
   expect other.spell(words, digits) == `%(\<a|b)%([0-9])@!`
 }
+
+test "where a set would take combining marks too, a fixed text is spelled without one" {
+  dialect = Dialect { suffix: "~", lone_code_point: Pair { open: "<", close: ">" } }
+  word = literal("ae\u{301}", ignores_case: true)
+  expect dialect.spell([word], digits) == "(?:A|a)(?:E|e)<00000301>(?![0-9])~"
+
+  ascii = literal("a", ignores_case: true)
+  expect dialect.spell([ascii], CharSet.only('\u{301}')) == "(?:A|a)(?!<00000301>)~"
+  expect dialect.spell([ascii], digits) == "[Aa](?![0-9])~"
+}

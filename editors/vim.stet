@@ -9,10 +9,13 @@ pub fn editor() -> Editor {
   Editor {
     dialect: Dialect {
       prefix: `\v`,
+      // Otherwise nothing matches just before a combining mark.
+      suffix: "%C*",
       specials: `\.^$*+?()[]{}|<>=@%&~/`,
       group: Pair { open: "%(", close: ")" },
       not_before: Pair { open: "%(", close: ")@!" },
       code_point: Pair { open: `\U`, close: "" },
+      lone_code_point: Pair { open: "%U", close: "" },
       // A contained match that takes this makes its region go on to the next line.
       line_break: "$",
     },

@@ -51,7 +51,7 @@ test "Vim is given a backslash before each symbol that's special to it" {
   language = Language { name: "L", operators: [`!"#$%&'()*+,-./:;<=>?@[\]^_{|}~`] }
   expect Coloring(language)
     .definition(coloring.vim()).file.text
-    .contains(`/\v!"#\$\%\&'\(\)\*\+,-\.\/:;\<\=\>\?\@\[\\\]\^_\{\|\}\~/`)
+    .contains(`/\v!"#\$\%\&'\(\)\*\+,-\.\/:;\<\=\>\?\@\[\\\]\^_\{\|\}\~%C*/`)
 }
 
 // The closure returns what the file for a made-up language has to hold, in order.

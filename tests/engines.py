@@ -127,9 +127,9 @@ VIM_SCRIPT = """
 set encoding=utf-8
 syntax on
 let results = []
-for text in json_decode(join(readfile('texts.json')))
+for lines in json_decode(join(readfile('texts.json')))
   enew!
-  call setline(1, split(text, "\\n", 1)[:-2])
+  call setline(1, lines)
   source syntax.vim
   let styles = []
   for row in range(1, line('$'))
@@ -154,7 +154,7 @@ def vim(file, texts):
     with tempfile.TemporaryDirectory() as name:
         folder = pathlib.Path(name)
         (folder / "syntax.vim").write_text(file["text"], encoding="utf-8")
-        (folder / "texts.json").write_text(json.dumps(texts))
+        (folder / "texts.json").write_text(json.dumps([text.split("\n")[:-1] for text in texts]))
         (folder / "color.vim").write_text(VIM_SCRIPT)
         command = ["vim", "-Nesn", "-u", "NONE", "-i", "NONE", "-S", "color.vim"]
         subprocess.run(command, cwd=folder, stdin=subprocess.DEVNULL, timeout=60)

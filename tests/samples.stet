@@ -69,7 +69,8 @@ pub fn symbol_languages() -> List<Language> {
 // Each of these combines with the character before it.
 const marks = "\u{301}\u{93e}\u{e49}\u{fe0f}"
 
-// Its tokens and names may have combining marks anywhere but at the start.
+// Its tokens and names may have combining marks anywhere but at the start. It has no numbers, since
+// Vim can't be made to end one at a mark between two digits.
 pub fn marked_language(edit rng: Rng) -> Language {
   plain = sample_language(edit rng)
   Language {
@@ -77,7 +78,7 @@ pub fn marked_language(edit rng: Rng) -> Language {
     identifier: Identifier { first: "a-zéक", rest: "a-z0-9éक{marks}" },
     keywords: tokens(edit rng, "aeéक", 4).map(word => with_marks(edit rng, word)),
     operators: tokens(edit rng, "+<➡", 4).map(operator => with_marks(edit rng, operator)),
-    numbers: [NumberForm {}],
+    numbers: [],
     strings: plain.strings.map(form => StringForm {
       ..form,
       open: with_marks(edit rng, form.open),

@@ -9,14 +9,14 @@ endif
 syntax case match
 syntax sync fromstart
 
-syntax match small_main_Plain /\v[A-Z_a-z][0-9A-Z_a-z]*/
-syntax region small_main_string1 matchgroup=small_main_String start=/\v'/ matchgroup=small_string1_String end=/\v%('')@!'/ matchgroup=small_string1_Plain end=/\v$/ contains=@small_string1
-syntax match small_main_Operator /\v%(\<\=|\<)/
-syntax match small_main_Keyword /\v%(if|in)%([0-9A-Z_a-z])@!/
+syntax match small_main_Plain /\v[A-Z_a-z][0-9A-Z_a-z]*%C*/
+syntax region small_main_string1 matchgroup=small_main_String start=/\v'%C*/ matchgroup=small_string1_String end=/\v%(''%C*)@!'%C*/ matchgroup=small_string1_Plain end=/\v$%C*/ contains=@small_string1
+syntax match small_main_Operator /\v%(\<\=|\<)%C*/
+syntax match small_main_Keyword /\v%(if|in)%([0-9A-Z_a-z])@!%C*/
 
-syntax match small_string1_SpecialChar /\v\\$/ contained
-syntax match small_string1_SpecialChar /\v\\[^\x0a]/ contained
-syntax match small_string1_SpecialChar /\v''/ contained
+syntax match small_string1_SpecialChar /\v\\$%C*/ contained
+syntax match small_string1_SpecialChar /\v\\[^\x0a]%C*/ contained
+syntax match small_string1_SpecialChar /\v''%C*/ contained
 syntax cluster small_string1 contains=small_string1_SpecialChar
 
 highlight default link small_main_Keyword Keyword
