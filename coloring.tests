@@ -219,6 +219,14 @@ test "every bracket that shares its closer with embedded code is paired" {
     == "<string '><embedding $(><punctuation {open})> <keyword if><embedding )><string if'>"
 }
 
+test "a bracket with two closers is closed by either of them" {
+  brackets: List<Pair> = [Pair { open: "[", close: "]" }, Pair { open: "[", close: ")" }]
+  language = Language { ..with_embed("$(", ")"), brackets }
+  close = each("]", ")")
+  expect shown(language, "'$([{close})if' if")
+    == "<string '><embedding $(><punctuation [{close}><embedding )><string if'> <keyword if>"
+}
+
 test "the end of embedded code wins over a token that's spelled the same way" {
   expect shown(with_embed("#", "#"), "'#if#' #if")
     == "<string '><embedding #><keyword if><embedding #><string '> <comment #if>"
