@@ -2,9 +2,9 @@
 
 import random { Rng }
 import ../coloring { Coloring, Style, non_ascii }
-import ../language { Identifier, Language }
+import ../language { Identifier, Language, Pair }
 import ./samples { sample_language, sample_text }
-import ./scanner { is_identifier, scan }
+import ./scanner { is_identifier, same, scan }
 
 // Only a description that contradicts itself may be refused.
 pub fn accepted_language(edit rng: Rng) -> (Language, Coloring) {
@@ -84,6 +84,41 @@ test "comments and embedded code can be left too" (seed: u64) {
     for embed in form.embeds {
       expect style_after(coloring, "{form.open}\t{embed.open}") == :plain
       expect style_after(coloring, "{form.open}\t{embed.open}\t{embed.close}") == :string
+    }
+  }
+}
+
+// A tab follows each half, so that no two run together.
+fn balanced(edit rng: Rng, pairs: [Pair]) -> Text {
+  var text = "", closers = List<Text>()
+  for _ in 0..8 {
+    if rng.chance(0.4) and closers.pop() is some(close) {
+      text += "{close}\t"
+    } else if rng.choice(pairs) is some(pair) {
+      text += "{pair.open}\t"
+      closers.push(pair.close)
+    }
+  }
+
+  text + closers.reversed().map(close => "{close}\t").join("")
+}
+
+// Nobody could tell whether a half opens or closes if it may do both.
+fn has_clear_halves(language: Language, pair: Pair, end: Str) -> Bool {
+  not same(language, pair.open, end) and not language.brackets.any(other => {
+    same(language, pair.open, other.close) or same(language, pair.close, other.open)
+  })
+}
+
+test "balanced brackets neither end embedded code nor keep it from ending" (seed: u64) {
+  var rng = random.new(seed)
+  (language, coloring) = accepted_language(edit rng)
+  for form in language.strings {
+    for embed in form.embeds {
+      pairs = language.brackets.filter(pair => has_clear_halves(language, pair, embed.close))
+      code = "{form.open}\t{embed.open}\t{balanced(edit rng, pairs)}"
+      expect not styles(coloring, code)[form.open.size + 1..].has(:string)
+      expect style_after(coloring, code + embed.close) == :string
     }
   }
 }
