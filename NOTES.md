@@ -24,8 +24,7 @@
 - A space in a token matches exactly one space.
 - One text can't be two kinds of token. (), [] and {} are punctuation unless `brackets` is given, so
   a language that has another use for one has to list its own brackets.
-- Two brackets with the same opener and different closers are refused if the end of some embedded
-  code begins with both closers, since they couldn't be paired there.
+- Brackets may share an opener, as `[0, 1]` and `[0, 1)` do. Any of its closers then closes it.
 - A string's closer can't begin with its escape mark, and that mark alone can't open embedded code.
 - An escape mark takes one character, so only the `\x` of `\x41` is colored as an escape.
 - In embedded code, the closer wins over any token that's spelled the same way. A line comment there

@@ -68,7 +68,7 @@ build/promises.stet states them exactly, but for the first, which is in rules/st
 - A string ends only at its closer or, unless it's multi-line, at the end of its line. A line
   comment ends with its line.
 - In embedded code, every bracket whose closer begins the end of that code gets a state of its own,
-  unless its opener is spelled like that end.
+  unless its opener is spelled like that end. Any of that opener's closers leaves the state.
 
 These hold for the `Sheet` that any editor's `write` is given. See editors/promises.stet and
 editors/limits.stet.

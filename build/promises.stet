@@ -13,7 +13,7 @@ pub spec fn keeps_promises(grammar: Grammar, language: Language, spelling: Spell
 spec data Plan { language: Language, spelling: Spelling, regions: List<Region> }
 
 spec fn Plan.is_followed_by(self, grammar: Grammar) -> Bool {
-  @is_code(grammar.main, none)
+  @is_code(grammar.main, [])
     and grammar.inner.size == @regions.size
     and every index, state in grammar.inner { @serves(state, @regions[index]) }
 }
@@ -23,8 +23,9 @@ spec fn Plan.serves(self, state: State, region: Region) -> Bool {
     :line_comment => state.style is :comment and ends_with_line(state)
     :block_comment(comment) => @is_comment(state, comment)
     :string(form) => @is_string(state, form)
-    :embedded(close) => @is_code(state, close) and @reads(state, close, :embedding, :leave)
-    :bracketed(close) => @is_code(state, close) and @reads(state, close, :punctuation, :leave)
+    :embedded(close) => @is_code(state, [close]) and @reads(state, close, :embedding, :leave)
+    :bracketed(closers) => @is_code(state, closers)
+      and every close in closers { @reads(state, close, :punctuation, :leave) }
   }
 }
 
@@ -39,25 +40,25 @@ spec fn Plan.opens(self, state: State, token: Str, style: Style, region: Region)
 }
 
 // Code reads every token that was described, so a longer operator goes before its own prefix.
-spec fn Plan.is_code(self, state: State, end: Text?) -> Bool {
+spec fn Plan.is_code(self, state: State, ends: [Text]) -> Bool {
   state.style is :plain
     and keeps_words_whole(state, @spelling)
     and (every style: Style {
       every token in described(@language, style) {
-        @has_other_use(token, end) or @reads(state, token, style, :stay)
+        @has_other_use(token, ends) or @reads(state, token, style, :stay)
       }
     })
     and (every token in @language.line_comments {
-      @has_other_use(token, end) or @opens(state, token, :comment, :line_comment)
+      @has_other_use(token, ends) or @opens(state, token, :comment, :line_comment)
     })
     and (every comment in @language.block_comments {
-      @has_other_use(comment.open, end)
+      @has_other_use(comment.open, ends)
         or @opens(state, comment.open, :comment, :block_comment(comment))
     })
     and (every form in @language.strings {
-      @has_other_use(form.open, end) or @opens(state, form.open, :string, :string(form))
+      @has_other_use(form.open, ends) or @opens(state, form.open, :string, :string(form))
     })
-    and if end is some(close) { @pairs_brackets(state, close) }
+    and @pairs_brackets(state, ends)
 }
 
 // A keyword is never colored inside a longer identifier. No token ends within an identifier that
@@ -90,23 +91,33 @@ spec fn described(language: Language, style: Style) -> [Text] {
   }
 }
 
-// In embedded code, a token may be spelled like its end, or like a bracket that's paired there.
-spec fn Plan.has_other_use(self, token: Str, end: Text?) -> Bool {
-  end is some(close)
-    and (@is_same(token, close)
-      or any pair in @language.brackets { @could_end(pair, close) and @is_same(token, pair.open) })
+// In embedded code, a token may be spelled like an end, or like a bracket that's paired there.
+spec fn Plan.has_other_use(self, token: Str, ends: [Text]) -> Bool {
+  @is_among(token, ends)
+    or any pair in @language.brackets { @could_end(pair, ends) and @is_same(token, pair.open) }
 }
 
-spec fn Plan.pairs_brackets(self, state: State, end: Str) -> Bool {
+// Any of an opener's closers leaves its state, and not just the one that could end the code.
+spec fn Plan.pairs_brackets(self, state: State, ends: [Text]) -> Bool {
   every pair in @language.brackets {
-    if @could_end(pair, end) and not @is_same(pair.open, end) {
-      @opens(state, pair.open, :punctuation, :bracketed(pair.close))
+    if @could_end(pair, ends) and not @is_among(pair.open, ends) {
+      @opens(state, pair.open, :punctuation, :bracketed(@closers(pair.open)))
     }
   }
 }
 
-spec fn Plan.could_end(self, pair: Pair, end: Str) -> Bool {
-  @spelling.key_of(pair.close).is_prefix_of(@spelling.key_of(end))
+spec fn Plan.closers(self, open: Str) -> [Text] {
+  @language.brackets.filter(pair => @is_same(pair.open, open)).map(pair => pair.close)
+}
+
+spec fn Plan.could_end(self, pair: Pair, ends: [Text]) -> Bool {
+  any end in ends {
+    @spelling.key_of(pair.close).is_prefix_of(@spelling.key_of(end))
+  }
+}
+
+spec fn Plan.is_among(self, token: Str, texts: [Text]) -> Bool {
+  any text in texts { @is_same(token, text) }
 }
 
 spec fn Plan.is_same(self, a: Str, b: Str) -> Bool { @spelling.key_of(a) == @spelling.key_of(b) }

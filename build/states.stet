@@ -20,7 +20,10 @@ type Region =
   | block_comment(BlockComment)
   | string(StringForm)
   | embedded(Text)
-  | bracketed(Text)
+  | bracketed(Closers)
+
+// An opener may have several, as [ does where [0, 1) is an interval.
+type Closers = List<Text> where not it.is_empty()
 
 // A region is listed when the first rule that enters it is made, and its state has the same index.
 type Builder {
@@ -40,7 +43,7 @@ pub fn build(language: Language) -> Grammar fails Problem {
 
   spelling = Spelling(language)
   var builder = Builder { language, spelling, shapes: numbers_and_identifiers(language, spelling) }
-  main = builder.code("main", none)
+  main = builder.code("main", [])
 
   var inner = List<State>()
   while builder.regions.get(inner.size) is some(region) {
@@ -51,7 +54,7 @@ pub fn build(language: Language) -> Grammar fails Problem {
 
     spec before = builder.plan()
     state = builder.state(region, inner.size + 1)
-    proof still_is_code(before, builder.plan(), main, none)
+    proof still_is_code(before, builder.plan(), main, [])
     prove every index, done in inner { builder.plan().serves(done, before.regions[index]) } by {
       still_serves(before, builder.plan(), done, before.regions[index])
     }
@@ -77,35 +80,34 @@ fn Builder.state(edit self, region: Region, number: Int) -> State fails Problem 
     :line_comment => line_comment("comment{number}")
     :block_comment(comment) => @comment("comment{number}", comment)
     :string(form) => @string("string{number}", form)
-    :embedded(close) => @code("embedded{number}", closer("end of embedded code", :embedding, close))
-    :bracketed(close) => @code("bracketed{number}", closer("bracket", :punctuation, close))
+    :embedded(close) =>
+      @code("embedded{number}", [closer("end of embedded code", :embedding, close)])
+    :bracketed(closers) =>
+      @code("bracketed{number}", closers.map(close => closer("bracket", :punctuation, close)))
   }
 }
 
-// Code has the same tokens wherever it is, but for the one that ends it.
-fn Builder.code(edit self, name: Str, end: Fixed?) -> State fails Problem {
-  claim if succeeds and end?.action is some(:leave) { result.can_be_left() }
-  claim if succeeds { @extends(old self) and @plan().is_code(result, end?.text) }
-  claim if succeeds and end is some(last) {
-    @plan().reads(result, last.text, last.style, last.action)
+// Code has the same tokens wherever it is, but for those that end it.
+fn Builder.code(edit self, name: Str, ends: [Fixed]) -> State fails Problem {
+  claim if succeeds and ends.any(end => end.action is :leave) { result.can_be_left() }
+  claim if succeeds {
+    @extends(old self) and @plan().is_code(result, ends.map(end => end.text))
   }
 
-  var tokens = plain_tokens(@language) + @openers()
-  spec usual = tokens
+  claim if succeeds {
+    every end in ends { @plan().reads(result, end.text, end.style, end.action) }
+  }
+
+  usual = plain_tokens(@language) + @openers()
   spec before = @plan()
-  spec var counted: [Fixed] = []
-  if end is some(last) {
-    brackets = @counted_brackets(last.text)
-    spec counted = brackets
-    tokens = @replacing(@replacing(tokens, brackets), [last])
-  }
-
+  counted = @counted_brackets(ends.map(end => end.text))
+  tokens = @replacing(@replacing(usual, counted), ends)
   rules = @spelling.code_rules(tokens)
   spec fixed_rules = rules
   state = State(name, :plain, rules + @shapes)
   proof reads_tokens(@spelling, state, fixed_rules, @shapes, tokens)
   proof words_are_whole(@spelling, state, fixed_rules, @shapes)
-  proof tokens_make_code(before, @plan(), state, end, usual, counted, tokens)
+  proof tokens_make_code(before, @plan(), state, ends.map(end => end.text), usual, counted, tokens)
   state
 }
 
@@ -170,17 +172,26 @@ fn Builder.opener(edit self, role: Str, text: Str, style: Style, region: Region)
 }
 
 // A bracket gets a state only where its other half could be taken for the end of the code.
-fn Builder.counted_brackets(edit self, end: Str) -> List<Fixed> {
-  claim @extends(old self) and @plan().lists_counted(result, end)
+fn Builder.counted_brackets(edit self, ends: [Text]) -> List<Fixed> {
+  claim @extends(old self) and @plan().lists_counted(result, @language.brackets, ends)
 
   language = @language
   var tokens = List<Fixed>()
-  for Pair { open, close } in language.brackets {
-    if not @spelling.key(end).starts_with(@spelling.key(close)) { continue }
-    tokens.push(@opener("bracket", open, :punctuation, :bracketed(close)))
+  for at, pair in language.brackets {
+    invariant @extends(old self) and @plan().lists_counted(tokens, language.brackets[..at], ends)
+
+    if not ends.any(end => @spelling.key(end).starts_with(@spelling.key(pair.close))) { continue }
+    tokens.push(@opener("bracket", pair.open, :punctuation, :bracketed(@closers(pair.open))))
   }
 
   tokens
+}
+
+fn Builder.closers(self, open: Str) -> List<Text> {
+  claim result == @plan().closers(open)
+
+  key = @spelling.key(open)
+  @language.brackets.filter(pair => @spelling.key(pair.open) == key).map(pair => pair.close)
 }
 
 // Adds tokens, and drops the old ones that are spelled the same way.

@@ -40,13 +40,6 @@ fn is_contradictory(language: Language, form: StringForm) -> Bool {
     + form.embeds.map(embed => (embed.open, Meaning.code_until(embed.close)))
   if is_ambiguous(language, tokens) { return true }
 
-  for embed in form.embeds {
-    paired = language.brackets.filter(pair => after(language, embed.close, pair.close) is not none)
-    if is_ambiguous(language, paired.map(pair => (pair.open, Meaning.code_until(pair.close)))) {
-      return true
-    }
-  }
-
   mark = "{form.escape else return false}"
   after(language, form.close, mark) is not none
     or form.embeds.any(embed => same(language, embed.open, mark))

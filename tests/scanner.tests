@@ -6,7 +6,7 @@ import ../rules/rule { Style }
 
 type Inside =
   | top
-  | code(Text, Style)  // Holds the token that ends the code, and its style.
+  | code(List<Text>, Style)  // Holds the tokens that end the code, and their style.
   | line_comment
   | comment(BlockComment)
   | string(StringForm)
@@ -93,16 +93,15 @@ fn in_code(language: Language, inside: Inside, token: Str, next: Char?) -> Readi
 }
 
 fn fixed_in_code(language: Language, inside: Inside, token: Str) -> Reading? {
-  if inside is :code(end, style) and same(language, token, end) {
+  if inside is :code(ends, style) and is_among(language, token, ends) {
     return Reading { style, effect: :pop }
   }
 
-  for pair in language.brackets {
-    if same(language, token, pair.open)
-        and inside is :code(end, _)
-        and after(language, end, pair.close) is not none {
-      return Reading { style: :punctuation, effect: :push(:code(pair.close, :punctuation)) }
-    }
+  closers =
+    language.brackets.filter(pair => same(language, token, pair.open)).map(pair => pair.close)
+  if inside is :code(ends, _)
+      and ends.any(end => closers.any(close => after(language, end, close) is not none)) {
+    return Reading { style: :punctuation, effect: :push(:code(closers, :punctuation)) }
   }
 
   if language.brackets.any(pair => is_among(language, token, [pair.open, pair.close])) {
@@ -138,7 +137,7 @@ fn in_string(language: Language, form: StringForm, token: Str) -> Reading? {
   if token == "\n" and not form.is_multiline { return Reading { style: :plain, effect: :pop } }
   if is_among(language, token, form.other_escapes) { return Reading { style: :escape } }
   if form.embeds.first_where(pair => same(language, token, pair.open)) is some(pair) {
-    return Reading { style: :embedding, effect: :push(:code(pair.close, :embedding)) }
+    return Reading { style: :embedding, effect: :push(:code([pair.close], :embedding)) }
   }
 
   escape = form.escape.map(c => "{c}")

@@ -16,10 +16,10 @@ spec fn Plan.extends(self, earlier: Plan) -> Bool {
     and earlier.regions.is_prefix_of(@regions)
 }
 
-proof fn still_is_code(earlier: Plan, later: Plan, state: State, end: Text?) {
+proof fn still_is_code(earlier: Plan, later: Plan, state: State, ends: [Text]) {
   require later.extends(earlier)
 
-  claim if earlier.is_code(state, end) { later.is_code(state, end) }
+  claim if earlier.is_code(state, ends) { later.is_code(state, ends) }
 }
 
 proof fn still_serves(earlier: Plan, later: Plan, state: State, region: Region) {
@@ -27,7 +27,8 @@ proof fn still_serves(earlier: Plan, later: Plan, state: State, region: Region) 
 
   claim later.serves(state, region)
 
-  if region is :embedded(close) | :bracketed(close) { still_is_code(earlier, later, state, close) }
+  if region is :embedded(close) { still_is_code(earlier, later, state, [close]) }
+  if region is :bracketed(closers) { still_is_code(earlier, later, state, closers) }
 }
 
 spec fn lists(tokens: [Fixed], text: Str, style: Style, action: Action) -> Bool {
@@ -67,14 +68,14 @@ spec fn Plan.lists_openers(self, tokens: [Fixed]) -> Bool {
     and every form in @language.strings { @lists_opener(tokens, form.open, :string, :string(form)) }
 }
 
-spec fn Plan.lists_counted(self, tokens: [Fixed], end: Str) -> Bool {
-  (every pair in @language.brackets {
-    if @could_end(pair, end) {
-      @lists_opener(tokens, pair.open, :punctuation, :bracketed(pair.close))
+spec fn Plan.lists_counted(self, tokens: [Fixed], pairs: [Pair], ends: [Text]) -> Bool {
+  (every pair in pairs {
+    if @could_end(pair, ends) {
+      @lists_opener(tokens, pair.open, :punctuation, :bracketed(@closers(pair.open)))
     }
   })
     and every fixed in tokens {
-      any pair in @language.brackets { @could_end(pair, end) and fixed.text == pair.open }
+      any pair in @language.brackets { @could_end(pair, ends) and fixed.text == pair.open }
     }
 }
 
@@ -82,7 +83,7 @@ proof fn tokens_make_code(
   earlier: Plan,
   plan: Plan,
   state: State,
-  end: Fixed?,
+  ends: [Text],
   usual: [Fixed],
   counted: [Fixed],
   tokens: [Fixed],
@@ -91,18 +92,14 @@ proof fn tokens_make_code(
     and state.style is :plain
     and keeps_words_whole(state, plan.spelling)
   require lists_plain_tokens(usual, plan.language) and earlier.lists_openers(usual)
-  require every fixed in usual {
-    tokens.has(fixed) or plan.has_other_use(fixed.text, end?.text)
-  }
+  require every fixed in usual { tokens.has(fixed) or plan.has_other_use(fixed.text, ends) }
 
-  require if end is some(last) {
-    plan.lists_counted(counted, last.text)
-      and every fixed in counted { tokens.has(fixed) or plan.is_same(fixed.text, last.text) }
-  }
+  require plan.lists_counted(counted, plan.language.brackets, ends)
+    and every fixed in counted { tokens.has(fixed) or plan.is_among(fixed.text, ends) }
 
   require every fixed in tokens { plan.reads(state, fixed.text, fixed.style, fixed.action) }
 
-  claim plan.is_code(state, end?.text)
+  claim plan.is_code(state, ends)
 }
 
 proof fn words_are_whole(spelling: Spelling, state: State, rules: [Rule], shapes: [Rule]) {
