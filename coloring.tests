@@ -245,6 +245,13 @@ test "a variable's name doesn't take the end of its string" {
     == `<string '$ ><embedding $if><escape \'><embedding $x><string '> <keyword if>`
 }
 
+test "a variable's name may have the first letter of its string's closer" {
+  heredoc = StringForm { open: "<<END", close: "END", is_multiline: true, variable_marks: ["$"] }
+  expect shown(with_strings([heredoc]), "<<END $HOME $EDITOR $BACKEND\nEND if")
+    == "<string <<END ><embedding $HOME><string  ><embedding $EDITOR><string  >"
+      + "<embedding $BACKEND><string \nEND> <keyword if>"
+}
+
 test "a variable mark is refused if no name could follow it" {
   language = Language { ..with_embed("<", ">"), identifier: Identifier { first: "'" } }
   expect Coloring(language) fails :empty(_)
