@@ -1,8 +1,8 @@
 // Tries made-up languages against the plain scanner, and against the harms that must never happen.
 
 import random { Rng }
-import ../coloring { Coloring, Style, non_ascii }
-import ../language { Identifier, Language, Pair }
+import ../coloring { Coloring, Span, Style, non_ascii }
+import ../language { Identifier, Language, Pair, StringForm }
 import ./samples { sample_language, sample_text }
 import ./scanner { is_identifier, same, scan }
 
@@ -121,4 +121,24 @@ test "balanced brackets neither end embedded code nor keep it from ending" (seed
       expect style_after(coloring, code + embed.close) == :string
     }
   }
+}
+
+fn word(edit rng: Rng, least: Int) -> Text {
+  letters = "aeé1_".char_list()
+  List.filled_by(least + rng.below(3), _ => "{letters[rng.below(letters.size)]}").join("")
+}
+
+test "a closer that begins like a word doesn't cut a name that it isn't in" (seed: u64) {
+  var rng = random.new(seed)
+  close = word(edit rng, 1) + each("", `"`)
+  name = word(edit rng, 1)
+  if name.contains(close) { return }
+
+  coloring = Coloring(Language {
+    name: "L",
+    identifier: Identifier { first: "a-zé1_", rest: "a-zé1_" },
+    strings: [StringForm { open: "<", close, variable_marks: ["$"] }],
+  })
+
+  expect coloring.preview("<$" + name)[1..] == [Span { text: "$" + name, style: :embedding }]
 }
