@@ -26,6 +26,9 @@
   a language that has another use for one has to list its own brackets.
 - Brackets may share an opener, as `[0, 1]` and `[0, 1)` do. Any of its closers then closes it.
 - A string's closer can't begin with its escape mark, and that mark alone can't open embedded code.
+- A variable's name stops at an escape mark, and at the first character of its string's closer. But
+  a closer of several characters that begins with a letter, a digit or _ stops no name, so
+  `$BACKEND` is one variable in a string that `END` closes.
 - An escape mark takes one character, so only the `\x` of `\x41` is colored as an escape.
 - In embedded code, the closer wins over any token that's spelled the same way. A line comment there
   takes the rest of its line, including the closer.

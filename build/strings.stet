@@ -2,6 +2,7 @@
 
 part proofs/strings
 
+import unicode
 import ../language { Problem, StringForm }
 import ../rules/chars { CharSet, code_at }
 import ../rules/pattern { Piece, spans, spans_joined, spans_last_piece }
@@ -68,7 +69,10 @@ pub fn variable_rules(form: StringForm, spelling: Spelling) -> List<Rule> fails 
   }
 
   var stops = CharSet.empty()
-  if form.close.chars.first() is some(first) { stops = CharSet.only(first) }
+  if not is_word(form.close) and form.close.chars.first() is some(first) {
+    stops = CharSet.only(first)
+  }
+
   if form.escape is some(mark) { stops = stops.union(CharSet.only(mark)) }
 
   names = spelling.without(stops)
@@ -89,6 +93,13 @@ pub fn variable_rules(form: StringForm, spelling: Spelling) -> List<Rule> fails 
   }
 
   rules
+}
+
+// A name can only be made to stop at a closer's first character. With a closer such as END, that
+// would cut short every name that has an E.
+fn is_word(close: Str) -> Bool {
+  [first, _, ..] = close.char_list() else return false
+  unicode.is_letter(first) or first.is_digit() or first == '_'
 }
 
 // An escape mark can be in the middle of a token only if it's escaped itself, or the description

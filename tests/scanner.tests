@@ -141,7 +141,9 @@ fn in_string(language: Language, form: StringForm, token: Str) -> Reading? {
   }
 
   escape = form.escape.map(c => "{c}")
-  stops: List<Text> = ["{form.close.char_list()[0]}", escape else ""]
+  first = form.close.char_list()[0]
+  is_word = form.close.char_count() > 1 and first is 'a'..='z' | 'A'..='Z' | 'é' | '0'..='9' | '_'
+  stops: List<Text> = [if is_word { "" } else { "{first}" }, escape else ""]
   for mark in form.variable_marks {
     name = after(language, token, mark) else continue
     if is_identifier(language, name) and not name.chars.any(c => is_among(language, "{c}", stops)) {
