@@ -3,8 +3,9 @@
 import ./rule { Rule }
 import ./theft { Contest, is_fair }
 
-// Rules that no order suits. Each would steal from the next, and the last from the first.
-pub data Cycle { members: List<Size> }
+// All the rules that no order suits. Each would steal from a rule that would steal from it,
+// directly or by way of others.
+pub data Cycles { members: List<Size> }
 
 // No rule steals text from one that comes after it.
 pub spec fn is_ordered(rules: [Rule]) -> Bool {
@@ -18,7 +19,7 @@ pub spec fn may_precede(earlier: Rule, later: Rule) -> Bool {
 }
 
 // Moves a rule back only as far as it has to go, so that rules of a kind mostly stay together.
-pub fn order(rules: [Rule]) -> List<Rule> fails Cycle {
+pub fn order(rules: [Rule]) -> List<Rule> fails Cycles {
   claim if succeeds { is_ordered(result) }
   claim if succeeds {
     every rule in rules { result.has(rule) }
@@ -33,7 +34,7 @@ pub fn order(rules: [Rule]) -> List<Rule> fails Cycle {
 }
 
 // Returns each index once, after all of its victims.
-fn victims_first(victims_of: [List<Size>]) -> List<Size> fails Cycle {
+fn victims_first(victims_of: [List<Size>]) -> List<Size> fails Cycles {
   claim if succeeds {
     every index in 0..victims_of.size { result.has(index) }
   }
@@ -56,7 +57,7 @@ fn victims_first(victims_of: [List<Size>]) -> List<Size> fails Cycle {
       index < is_placed.size and is_placed[index] and is_ready(victims_of[index], is_placed)
     }
 
-    next = first_ready(victims_of, is_placed) else fail find_cycle(victims_of, is_placed)
+    next = first_ready(victims_of, is_placed) else fail find_cycles(victims_of, is_placed)
     is_placed[next] = true
     placed.push(next)
   }
@@ -108,12 +109,25 @@ fn is_ready(others: [Size], is_placed: [Bool]) -> Bool {
   others.all(other => is_placed.get(other) == true)
 }
 
-// Each rule that's left waits for another that's left, so following them has to come around.
-fn find_cycle(victims_of: [List<Size>], is_placed: [Bool]) -> Cycle {
-  var path = List<Size>(), next = is_placed.find(false) else panic("a rule is left")
-  loop {
-    if path.find(next) is some(first) { return Cycle { members: path[first..] } }
-    path.push(next)
-    next = victims_of[next].first_where(other => not is_placed[other]) else panic("it waits")
+// Each rule that's left waits for another that's left, so some of them have to be in a cycle.
+fn find_cycles(victims_of: [List<Size>], is_placed: [Bool]) -> Cycles {
+  var members = List<Size>()
+  for index, placed in is_placed {
+    if not placed and waits_for_itself(victims_of, index) { members.push(index) }
   }
+
+  Cycles { members }
+}
+
+fn waits_for_itself(victims_of: [List<Size>], rule: Size) -> Bool {
+  var is_seen = List.filled(victims_of.size, false), pending: List<Size> = [rule]
+  while pending.pop() is some(thief) {
+    for victim in victims_of[thief] {
+      if victim == rule { return true }
+      if not is_seen[victim] { pending.push(victim) }
+      is_seen[victim] = true
+    }
+  }
+
+  false
 }

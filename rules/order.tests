@@ -26,7 +26,12 @@ test "a keyword with a boundary goes before identifiers" {
 }
 
 test "a keyword without one can't go on either side" {
-  expect order([fixed("+"), word(), fixed("if")]) fails Cycle { members: [1, 2] }
+  expect order([fixed("+"), word(), fixed("if")]) fails Cycles { members: [1, 2] }
+}
+
+test "the rules of every cycle are named at once" {
+  rules = [fixed("if"), word(), fixed("+"), fixed("do")]
+  expect order(rules) fails Cycles { members: [0, 1, 3] }
 }
 
 type Symbol = less | equal

@@ -12,13 +12,14 @@ pub fn untangle(given: [Rule]) -> List<Rule> {
   claim every rule in given { rule.is_divisible() or result.has(rule) }
   claim stands_in(result, given)
 
+  // Each round compares every pair of rules, so it takes on all the cycles that it finds.
   var tangled = List<Rule>()
   loop {
     parts = divide(tangled)
     spec divided = parts
     rules = given.filter(rule => not (rule.is_divisible() and tangled.has(rule))) + parts
-    ordered = order(rules) catch cycle {
-      members = cycle.members.map(index => rules[index])
+    ordered = order(rules) catch cycles {
+      members = cycles.members.map(index => rules[index])
       added = members.filter(rule => given.has(rule) and not tangled.has(rule))
       if added.is_empty() { panic("the parts of divided rules can always be ordered") }
       tangled += added
