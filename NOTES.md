@@ -5,6 +5,18 @@
   regular expressions, and a function that lays out its file. TextMate, Vim and Pygments come ready.
 - Should a number have a word boundary? It has none, as in a longest-match scanner. So `1if` is a
   number and a keyword, and with the suffix `m`, `10min` is `10m` and then `in`.
+- Should the end of embedded code beat a longer token? It doesn't, so `"${#x}"` never ends where `#`
+  begins a comment, nor `"$(f(x))"` where `))` is a bracket. The rest of the file is then colored
+  wrongly. The alternative departs from longest-match scanning.
+- Should a variable's name stop where embedded code begins? It doesn't, so where names may have `$`,
+  `"$a${b}"` has the variable `$a$` and no code. Dart reads a variable and then code.
+- Should a string's or a comment's closer that's a word have boundaries? It has none, so the plain
+  text `BACKEND` ends a string that `END` closes.
+- Should `preview` read CR LF as a line break? It doesn't, so there a backslash before CR LF doesn't
+  continue a string.
+- Should Vim's own limits be listed as omissions? They aren't. By default it colors only 3,000
+  columns, and gives up on a redraw after 2 s. With 500 keywords, it takes about that long to reach
+  line 2,000, since the file has it read from the start.
 
 ## Rules that must always hold
 1. An editor that takes the first rule that matches colors my code as a scanner that takes the

@@ -78,7 +78,8 @@ editors/limits.stet.
   the patterns of all of its rules, which match just the texts that the claims above suppose.
 - If the editor lacks an entry's style, or can't list the extensions, that's listed. If it doesn't
   span lines, so is each opener whose state has no rule for leaving at a line break.
-- A rule is left out, and an omission is listed, only for want of an ability that the editor lacks.
+- A rule is left out, and an omission is listed, only if the editor lacks the ability concerned.
+  Which openers are kept for an editor that can't look ahead is only tested.
 
 Nothing says that a call returns. That the parts of divided rules can be ordered is checked on every
 call, with a panic if they can't.
@@ -88,7 +89,8 @@ call, with a panic if they can't.
   `Identifier`, the forms of numbers, what a variable's name is, and the rest of the word
   boundaries. So is that nothing undescribed gets a color, and the loop in `preview` that goes from
   token to token. On made-up languages, `preview` agrees with a separate longest-match scanner, and
-  a language is refused just when a separate check finds that it contradicts itself.
+  a language is refused just when a separate check finds that it contradicts itself. Balanced
+  brackets neither end embedded code nor keep it from ending.
 - **Regular expressions:** their text, that an engine's first match of one is its longest, and the
   lookahead that makes a closer give way. A plain editor in tests/ runs the entries for made-up
   languages, and agrees with the scanner.
@@ -96,6 +98,7 @@ call, with a panic if they can't.
   far as the first token that an omission names. The wording of omissions, and finding the rules
   that take a line break, are only tested too.
 - **The files:** each has its entries and omissions in order, and two small languages are compared
-  with saved files. On some 300 languages, Vim and Pygments themselves agree with `preview`. So does
-  the TextMate grammar, run by Oniguruma under a small driver that follows TextMate's manual. It
-  hasn't been run in VS Code. Those three scripts skip where their engine is missing.
+  with saved files. On some 400 languages, including ones with combining marks, Vim and Pygments
+  themselves agree with `preview`. So does the TextMate grammar, run by Oniguruma under a small
+  driver that follows TextMate's manual. It hasn't been run in VS Code. Those three scripts skip
+  where their engine is missing. NOTES.md says where Vim differs.

@@ -27,6 +27,7 @@ proof fn still_serves(earlier: Plan, later: Plan, state: State, region: Region) 
 
   claim later.serves(state, region)
 
+  // Both kinds of code rest on the same lemma.
   if region is :embedded(close) { still_is_code(earlier, later, state, [close]) }
   if region is :bracketed(closers) { still_is_code(earlier, later, state, closers) }
 }
