@@ -1,22 +1,11 @@
 # Notes
 
 ## Open questions
-- SPEC.md names no editor. An editor is described by a value: what it can represent, how it spells
-  regular expressions, and a function that lays out its file. TextMate, Vim and Pygments come ready.
-- Should a number have a word boundary? It has none, as in a longest-match scanner. So `1if` is a
-  number and a keyword, and with the suffix `m`, `10min` is `10m` and then `in`.
 - Should the end of embedded code beat a longer token? It doesn't, so `"${#x}"` never ends where `#`
   begins a comment, nor `"$(f(x))"` where `))` is a bracket. The rest of the file is then colored
   wrongly. The alternative departs from longest-match scanning.
 - Should a variable's name stop where embedded code begins? It doesn't, so where names may have `$`,
   `"$a${b}"` has the variable `$a$` and no code. Dart reads a variable and then code.
-- Should a string's or a comment's closer that's a word have boundaries? It has none, so the plain
-  text `BACKEND` ends a string that `END` closes.
-- Should `preview` read CR LF as a line break? It doesn't, so there a backslash before CR LF doesn't
-  continue a string.
-- Should Vim's own limits be listed as omissions? They aren't. By default it colors only 3,000
-  columns, and gives up on a redraw after 2 s. With 500 keywords, it takes about that long to reach
-  line 2,000, since the file has it read from the start.
 
 ## Rules that must always hold
 1. An editor that takes the first rule that matches colors my code as a scanner that takes the
@@ -26,13 +15,20 @@
 4. An escaped quotation mark never ends a string.
 5. Every state that can be entered has a rule for leaving it.
 6. Whatever my editor can't represent is listed. Nothing is left out silently.
+7. Balanced brackets never end embedded code, and never keep it from ending.
+8. Code that's described as having no line comments never begins one, however deep in its brackets.
+9. Every editor colors a text as `preview` does, but for what it lists as omitted.
 
 ## Other rules
 - Of two tokens that are equally long, a closer wins, then a fixed text such as a keyword, then a
   number or a variable, and last an identifier or an escape.
 - What opens a comment or a string competes by length like any token, so `--[[` beats `--`.
 - A token whose last word is an identifier, and a keyword that ends in an identifier's character,
-  don't match just before such a character. Inside strings and comments, words have no boundaries.
+  don't match just before such a character.
+- A number has no word boundary. So `1if` is a number and a keyword, and with the suffix `m`, `10min`
+  is `10m` and then `in`.
+- Inside strings and comments, words have no boundaries, even as closers. So the plain text
+  `BACKEND` ends a string that `END` closes.
 - A space in a token matches exactly one space.
 - One text can't be two kinds of token. (), [] and {} are punctuation unless `brackets` is given, so
   a language that has another use for one has to list its own brackets.
@@ -44,7 +40,9 @@
 - An escape mark takes one character, so only the `\x` of `\x41` is colored as an escape.
 - In embedded code, the closer wins over any token that's spelled the same way. A line comment there
   takes the rest of its line, including the closer.
-- Lines end with LF, as they do inside an editor. To `preview`, a CR is an ordinary character.
+- Embedded code that's described as having no line comments is read, with any brackets in it, as if
+  the language had none. Code that's embedded in a string within it follows its own description.
+- Vim's own limits on time and columns aren't omissions.
 - Vim takes a combining mark along with the character before it. So no token begins with a mark
   there, and a mark doesn't end a number or a name, even one that can't have marks.
 - An editor that can't look ahead gets no rule that needs to. So it colors no keyword that has a
