@@ -1,3 +1,5 @@
+import ./tests/samples { shell }
+
 // Writes each colored span as <style text>.
 fn shown(language: Language, text: Str) -> Text {
   spans = Coloring(language).preview(text)
@@ -225,6 +227,14 @@ test "a bracket with two closers is closed by either of them" {
   close = each("]", ")")
   expect shown(language, "'$([{close})if' if")
     == "<string '><embedding $(><punctuation [{close}><embedding )><string if'> <keyword if>"
+}
+
+test "a longer closing bracket doesn't take the end of embedded code" {
+  expect shown(shell, `"$(f(x))" if`)
+    == `<string "><embedding $(>f<punctuation (>x<punctuation )><embedding )><string "> <keyword if>`
+  expect shown(shell, `"$(f((x)))" if`)
+    == `<string "><embedding $(>f<punctuation ((>x<punctuation ))><embedding )><string ">`
+      + " <keyword if>"
 }
 
 test "the end of embedded code wins over a token that's spelled the same way" {

@@ -40,6 +40,26 @@ pub fn sample_language(edit rng: Rng) -> Language {
   }
 }
 
+// Some of its tokens begin as the ends of its embedded code do.
+pub const shell = Language {
+  name: "Sample",
+  keywords: ["if"],
+  line_comments: ["#"],
+  brackets: [
+    Pair { open: "(", close: ")" },
+    Pair { open: `{`, close: "}" },
+    Pair { open: "((", close: "))" },
+  ],
+  strings: [
+    StringForm {
+      open: `"`,
+      close: `"`,
+      is_multiline: true,
+      embeds: [Pair { open: "$(", close: ")" }, Pair { open: `${`, close: "}" }],
+    },
+  ],
+}
+
 // Has as many words as a large standard library, and many are the start of another.
 pub fn large_language(edit rng: Rng) -> Language {
   words = List.filled_by(2000, _ => token(edit rng, "abcdef") + token(edit rng, "abcdef_1"))
