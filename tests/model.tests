@@ -88,19 +88,19 @@ test "comments and embedded code can be left too" (seed: u64) {
   }
 }
 
-// A tab follows each half, so that no two run together.
-fn balanced(edit rng: Rng, pairs: [Pair]) -> Text {
+// A tab follows each opener, and the gap follows each closer.
+fn balanced(edit rng: Rng, pairs: [Pair], gap: Str) -> Text {
   var text = "", closers = List<Text>()
   for _ in 0..8 {
     if rng.chance(0.4) and closers.pop() is some(close) {
-      text += "{close}\t"
+      text += close + gap
     } else if rng.choice(pairs) is some(pair) {
       text += "{pair.open}\t"
       closers.push(pair.close)
     }
   }
 
-  text + closers.reversed().map(close => "{close}\t").join("")
+  text + closers.reversed().map(close => close + gap).join("")
 }
 
 // Nobody could tell whether a half opens or closes if it may do both.
@@ -116,10 +116,33 @@ test "balanced brackets neither end embedded code nor keep it from ending" (seed
   for form in language.strings {
     for embed in form.embeds {
       pairs = language.brackets.filter(pair => has_clear_halves(language, pair, embed.close))
-      code = "{form.open}\t{embed.open}\t{balanced(edit rng, pairs)}"
+      code = "{form.open}\t{embed.open}\t" + balanced(edit rng, pairs, "\t")
       expect not styles(coloring, code)[form.open.size + 1..].has(:string)
       expect style_after(coloring, code + embed.close) == :string
     }
+  }
+}
+
+// Many of these begin with one another.
+fn sample_closer(edit rng: Rng) -> Text {
+  (if rng.chance(0.7) { ")" } else { "]" }).repeat(1 + rng.below(3)) + "!".repeat(rng.below(2))
+}
+
+test "nor do balanced brackets whose closers run together" (seed: u64) {
+  var rng = random.new(seed)
+  brackets = ["(", "((", "[", "#("].map(open => Pair { open, close: sample_closer(edit rng) })
+  end = sample_closer(edit rng)
+  coloring = Coloring(Language {
+    name: "L",
+    brackets,
+    punctuation: List.filled(rng.below(2), brackets[0].close),
+    strings: [StringForm { open: "'", close: "'", embeds: [Pair { open: "$", close: end }] }],
+  })
+
+  for _ in 0..10 {
+    code = balanced(edit rng, brackets, "")
+    expect coloring.preview("'$" + code + end + "'").last_items(2)
+      == [Span { text: end, style: :embedding }, Span { text: "'", style: :string }]
   }
 }
 
