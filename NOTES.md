@@ -1,9 +1,9 @@
 # Notes
 
 ## Open questions
-- Should the end of embedded code beat a longer token? It doesn't, so `"${#x}"` never ends where `#`
-  begins a comment, nor `"$(f(x))"` where `))` is a bracket. The rest of the file is then colored
-  wrongly. The alternative departs from longest-match scanning.
+- Should every bracket in embedded code be paired? Only those that could take its end are, so an
+  unclosed `[` doesn't keep `"${[}"` from ending. But where three unpaired closers overlap, rule 7
+  gives way to rule 1: with the closers `)`, `)>` and `>]`, `)>]` is `)>` and then the end `]`.
 - Should a variable's name stop where embedded code begins? It doesn't, so where names may have `$`,
   `"$a${b}"` has the variable `$a$` and no code. Dart reads a variable and then code.
 
@@ -40,6 +40,11 @@
 - An escape mark takes one character, so only the `\x` of `\x41` is colored as an escape.
 - In embedded code, the closer wins over any token that's spelled the same way. A line comment there
   takes the rest of its line, including the closer.
+- In embedded code and the brackets that are paired there, a bracket is paired if its closer begins
+  an awaited closer or begins with one. So is `[` where `]}` is a closing bracket and `}` is awaited.
+- There, a closing bracket that's longer than an awaited closer and begins with it counts only as the
+  closer of its own opener, even if it's listed as punctuation too. If it's also an opener, it still
+  competes by length.
 - Embedded code that's described as having no line comments is read, with any brackets in it, as if
   the language had none. Code that's embedded in a string within it follows its own description.
 - Vim's own limits on time and columns aren't omissions.

@@ -49,6 +49,11 @@ it spells regular expressions, and has a function that lays the finished rules o
 Every pair of rules is compared. With embedded code, 500 keywords take about 0.2 s, 2,000 take 2 s
 and 5,000 take 15 s.
 
+## Limits
+In embedded code, a closing bracket such as `))` gives way to an awaited `)`, so `"$(f(x))"` ends.
+Openers, operators and other tokens still compete by length. So `((` is always one bracket, which
+only `))` closes, and `"$(f((x) + 1))"` doesn't end. The operator `>=` beats the end `>`.
+
 ## What's proved
 These hold for every description that's accepted, and for every text. They're about the token that
 an editor takes next, from any place in a text, if it can represent everything.
@@ -59,7 +64,8 @@ build/promises.stet states them exactly, but for the first, which is in rules/st
   taken whole, with its own style and effect, unless a longer token is there. So a longer operator
   goes before its own prefix. This leaves out a token in code whose last character and the next are
   both an identifier's, as in `-x` where names have hyphens. In embedded code, its closer and the
-  brackets that are paired there replace any token that's spelled the same way.
+  brackets that are paired there replace any token that's spelled the same way, and a longer closing
+  bracket gives way as below.
 - A keyword is never colored inside a longer identifier. In code, a token that begins where an
   identifier does takes all of it, and no keyword ends between two characters that continue one.
 - An escaped quotation mark never ends a string. An escape mark is taken along with the character
@@ -67,8 +73,11 @@ build/promises.stet states them exactly, but for the first, which is in rules/st
   escaped itself or is part of a token that the description spells out.
 - A string ends only at its closer or, unless it's multi-line, at the end of its line. A line
   comment ends with its line.
-- In embedded code, every bracket whose closer begins the end of that code gets a state of its own,
-  unless its opener is spelled like that end. Any of that opener's closers leaves the state.
+- In embedded code, every bracket whose closer begins the end of that code, or begins with it, gets
+  a state of its own, unless its opener is spelled like that end. Any of that opener's closers leaves
+  the state, and the same holds of the brackets inside it.
+- There, a closing bracket that's longer than an awaited closer and begins with it is never taken as
+  a bracket, unless it's awaited too or is also an opener.
 
 These hold for the `Sheet` that any editor's `write` is given. See editors/promises.stet and
 editors/limits.stet.
@@ -90,7 +99,8 @@ call, with a panic if they can't.
   boundaries. So is that nothing undescribed gets a color, and the loop in `preview` that goes from
   token to token. On made-up languages, `preview` agrees with a separate longest-match scanner, and
   a language is refused just when a separate check finds that it contradicts itself. Balanced
-  brackets neither end embedded code nor keep it from ending.
+  brackets neither end embedded code nor keep it from ending, even with nothing between their
+  closers.
 - **Regular expressions:** their text, that an engine's first match of one is its longest, and the
   lookahead that makes a closer give way. A plain editor in tests/ runs the entries for made-up
   languages, and agrees with the scanner.

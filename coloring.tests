@@ -237,6 +237,27 @@ test "a longer closing bracket doesn't take the end of embedded code" {
       + " <keyword if>"
 }
 
+test "a bracket's closer doesn't run together with that end" {
+  (short, long, end) = each(("]", "])", ")"), ("))", ")))!", ")!"))
+  brackets: List<Pair> = [Pair { open: "[", close: short }, Pair { open: "([", close: long }]
+  expect shown(Language { ..with_embed("<", end), brackets }, "'<[{short}{end}' if")
+    == "<string '><embedding <><punctuation [{short}><embedding {end}><string '> <keyword if>"
+}
+
+test "openers, operators and other tokens still compete with that end by length" {
+  expect shown(shell, `"$(((x) + 1)) if`)
+    == `<string "><embedding $(><punctuation ((>x<punctuation )> + 1<punctuation ))> <keyword if>`
+
+  angled = Language { ..with_embed("<", ">"), operators: [">="] }
+  expect shown(angled, "'<x>=if") == "<string '><embedding <>x<operator >=><keyword if>"
+
+  brackets: List<Pair> = [Pair { open: "<[", close: "]>" }, Pair { open: ">>", close: "<<" }]
+  reversed = Language { ..angled, brackets: brackets + [Pair { open: "<<", close: ">>" }] }
+  bracket = each("]>", ">>")
+  expect shown(reversed, "'<x{bracket}if")
+    == "<string '><embedding <>x<punctuation {bracket}><keyword if>"
+}
+
 test "the end of embedded code wins over a token that's spelled the same way" {
   expect shown(with_embed("#", "#"), "'#if#' #if")
     == "<string '><embedding #><keyword if><embedding #><string '> <comment #if>"

@@ -59,6 +59,7 @@ spec fn Plan.is_code(self, state: State, ends: [Text]) -> Bool {
       @has_other_use(form.open, ends) or @opens(state, form.open, :string, :string(form))
     })
     and @pairs_brackets(state, ends)
+    and @spares_ends(state, ends)
 }
 
 // A keyword is never colored inside a longer identifier. No token ends within an identifier that
@@ -91,9 +92,11 @@ spec fn described(language: Language, style: Style) -> [Text] {
   }
 }
 
-// In embedded code, a token may be spelled like an end, or like a bracket that's paired there.
+// In embedded code, a token may be spelled like an end, like a closing bracket that would take one,
+// or like a bracket that's paired there.
 spec fn Plan.has_other_use(self, token: Str, ends: [Text]) -> Bool {
   @is_among(token, ends)
+    or @is_overlong(token, ends)
     or any pair in @language.brackets { @could_end(pair, ends) and @is_same(token, pair.open) }
 }
 
@@ -106,14 +109,41 @@ spec fn Plan.pairs_brackets(self, state: State, ends: [Text]) -> Bool {
   }
 }
 
+// A longer closing bracket never takes an end, unless it's one of the ends itself.
+spec fn Plan.spares_ends(self, state: State, ends: [Text]) -> Bool {
+  every pair in @language.brackets {
+    if @is_overlong(pair.close, ends) and not @is_among(pair.close, ends) {
+      @spelling.ignores(state, @spelling.key_of(pair.close))
+    }
+  }
+}
+
 spec fn Plan.closers(self, open: Str) -> [Text] {
   @language.brackets.filter(pair => @is_same(pair.open, open)).map(pair => pair.close)
 }
 
 spec fn Plan.could_end(self, pair: Pair, ends: [Text]) -> Bool {
-  any end in ends {
-    @spelling.key_of(pair.close).is_prefix_of(@spelling.key_of(end))
+  any end in ends { @could_take(pair.close, end) }
+}
+
+// The closer, or a longer one that begins with it, could take some of the end's text.
+spec fn Plan.could_take(self, close: Str, end: Str) -> Bool {
+  @starts_with(end, close) or @starts_with(close, end) or any pair in @language.brackets {
+    @starts_with(pair.close, close)
+      and @spelling.key_of(end).first() is some(first)
+      and @spelling.key_of(pair.close)[@spelling.key_of(close).size..].has(first)
   }
+}
+
+// It's a closing bracket, and no opener, that's longer than an end and begins with it.
+spec fn Plan.is_overlong(self, token: Str, ends: [Text]) -> Bool {
+  (any pair in @language.brackets { @is_same(token, pair.close) })
+    and (every pair in @language.brackets { not @is_same(token, pair.open) })
+    and any end in ends { @starts_with(token, end) and not @starts_with(end, token) }
+}
+
+spec fn Plan.starts_with(self, token: Str, start: Str) -> Bool {
+  @spelling.key_of(start).is_prefix_of(@spelling.key_of(token))
 }
 
 spec fn Plan.is_among(self, token: Str, texts: [Text]) -> Bool {

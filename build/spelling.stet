@@ -156,6 +156,17 @@ pub spec fn Spelling.reads(self, state: State, key: [Char], style: Style, action
   }
 }
 
+// An editor in this state never takes the token, unless as a number or an identifier.
+pub spec fn Spelling.ignores(self, state: State, key: [Char]) -> Bool {
+  opaque
+
+  every text: [Char] {
+    if @begins(text, key) and state.token_at(text) is some((token, length)) {
+      length != key.size or token.is_minor()
+    }
+  }
+}
+
 // Makes the rules for tokens that appear among identifiers.
 pub fn Spelling.code_rules(self, tokens: [Fixed]) -> List<Rule> fails Problem {
   claim if succeeds and tokens.any(fixed => fixed.action is :leave) { has_exit(result) }

@@ -8,7 +8,7 @@ import ../rules/rule { Action, Rule, Style, Token }
 import ../rules/state { State }
 import ../rules/untangle { stands_in, untangle }
 import ./numbers { number_rules }
-import ./spelling { Fixed, Spelling, are_minor, reads_tokens }
+import ./spelling { Fixed, Spelling, are_minor, ignores_others, reads_tokens }
 import ./strings {
   escape_rules, fixed_texts, is_line_end, is_no_end, line_end, spares_marks, spares_marks_in,
   takes_escapes, variable_rules,
@@ -100,14 +100,17 @@ fn Builder.code(edit self, name: Str, ends: [Fixed]) -> State fails Problem {
 
   usual = plain_tokens(@language) + @openers()
   spec before = @plan()
-  counted = @counted_brackets(ends.map(end => end.text))
-  tokens = @replacing(@replacing(usual, counted), ends)
+  awaited = ends.map(end => end.text)
+  counted = @counted_brackets(awaited)
+  kept = usual.filter(fixed => not @is_overlong(fixed.text, awaited))
+  tokens = @replacing(@replacing(kept, counted), ends)
   rules = @spelling.code_rules(tokens)
   spec fixed_rules = rules
   state = State(name, :plain, rules + @shapes)
   proof reads_tokens(@spelling, state, fixed_rules, @shapes, tokens)
   proof words_are_whole(@spelling, state, fixed_rules, @shapes)
-  proof tokens_make_code(before, @plan(), state, ends.map(end => end.text), usual, counted, tokens)
+  proof ends_are_spared(@plan(), state, awaited, fixed_rules, @shapes, tokens)
+  proof tokens_make_code(before, @plan(), state, awaited, usual, counted, tokens)
   state
 }
 
@@ -171,7 +174,7 @@ fn Builder.opener(edit self, role: Str, text: Str, style: Style, region: Region)
   Fixed { role, text, style, action: @enter(region) }
 }
 
-// A bracket gets a state only where its other half could be taken for the end of the code.
+// A bracket gets a state only where its other half could take the end of the code.
 fn Builder.counted_brackets(edit self, ends: [Text]) -> List<Fixed> {
   claim @extends(old self) and @plan().lists_counted(result, @language.brackets, ends)
 
@@ -180,11 +183,25 @@ fn Builder.counted_brackets(edit self, ends: [Text]) -> List<Fixed> {
   for at, pair in language.brackets {
     invariant @extends(old self) and @plan().lists_counted(tokens, language.brackets[..at], ends)
 
-    if not ends.any(end => @spelling.key(end).starts_with(@spelling.key(pair.close))) { continue }
+    if not ends.any(end => @could_take(pair.close, end)) { continue }
     tokens.push(@opener("bracket", pair.open, :punctuation, :bracketed(@closers(pair.open))))
   }
 
   tokens
+}
+
+// One may begin with the other. Or else a longer closing bracket may begin with this one and run on
+// into the end, as ]} would from ] into }.
+fn Builder.could_take(self, close: Str, end: Str) -> Bool {
+  claim result == @plan().could_take(close, end)
+
+  if @starts_with(end, close) or @starts_with(close, end) { return true }
+
+  first = @spelling.key(end).first() else return false
+  size = @spelling.key(close).size
+  @language.brackets.any(pair => {
+    @starts_with(pair.close, close) and @spelling.key(pair.close)[size..].has(first)
+  })
 }
 
 fn Builder.closers(self, open: Str) -> List<Text> {
@@ -194,9 +211,27 @@ fn Builder.closers(self, open: Str) -> List<Text> {
   @language.brackets.filter(pair => @spelling.key(pair.open) == key).map(pair => pair.close)
 }
 
+// Whether it's a closing bracket that would take an end of the code, as )) would take ). It then
+// counts only in its own opener's state. But an opener is always a token.
+fn Builder.is_overlong(self, token: Str, ends: [Text]) -> Bool {
+  claim result == @plan().is_overlong(token, ends)
+
+  key = @spelling.key(token)
+  ends.any(end => @starts_with(token, end) and not @starts_with(end, token))
+    and @language.brackets.any(pair => @spelling.key(pair.close) == key)
+    and not @language.brackets.any(pair => @spelling.key(pair.open) == key)
+}
+
+fn Builder.starts_with(self, token: Str, start: Str) -> Bool {
+  claim result == @plan().starts_with(token, start)
+
+  @spelling.key(token).starts_with(@spelling.key(start))
+}
+
 // Adds tokens, and drops the old ones that are spelled the same way.
 fn Builder.replacing(self, tokens: [Fixed], added: [Fixed]) -> List<Fixed> {
   claim every fixed in added { result.has(fixed) }
+  claim every fixed in result { tokens.has(fixed) or added.has(fixed) }
   claim every fixed in tokens {
     result.has(fixed)
       or any other in added { @spelling.key_of(other.text) == @spelling.key_of(fixed.text) }

@@ -120,7 +120,7 @@ fn sample_brackets(edit rng: Rng) -> List<Pair> {
 
   List.filled_by(rng.below(5), _ => Pair {
     open: pick(edit rng, ["(", "(", "#(", "((", "[", "\{", "|", "Xa"]),
-    close: pick(edit rng, [")", ")", ")", "))", "]", "}", "|", "aX"]),
+    close: pick(edit rng, [")", ")", ")", "))", "]", "])", "}", "|", "aX"]),
   })
 }
 

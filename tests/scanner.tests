@@ -100,8 +100,16 @@ fn fixed_in_code(language: Language, inside: Inside, token: Str) -> Reading? {
   closers =
     language.brackets.filter(pair => same(language, token, pair.open)).map(pair => pair.close)
   if inside is :code(ends, _)
-      and ends.any(end => closers.any(close => after(language, end, close) is not none)) {
+      and ends.any(end => closers.any(close => clashes(language, close, end))) {
     return Reading { style: :punctuation, effect: :push(:code(closers, :punctuation)) }
+  }
+
+  // A closing bracket that begins with an awaited closer counts only for its own opener.
+  if inside is :code(ends, _)
+      and closers.is_empty()
+      and language.brackets.any(pair => same(language, token, pair.close))
+      and ends.any(end => after(language, token, end) is not none) {
+    return none
   }
 
   if language.brackets.any(pair => is_among(language, token, [pair.open, pair.close])) {
@@ -124,6 +132,15 @@ fn fixed_in_code(language: Language, inside: Inside, token: Str) -> Reading? {
 
   form = try language.strings.first_where(s => same(language, token, s.open))
   Reading { style: :string, effect: :push(:string(form)) }
+}
+
+// Whether one begins with the other, or a longer closing bracket goes on from the closer to where
+// the end may begin.
+fn clashes(language: Language, close: Str, end: Str) -> Bool {
+  rests = language.brackets.filter_map(pair => after(language, pair.close, close))
+  after(language, end, close) is not none
+    or after(language, close, end) is not none
+    or rests.any(rest => rest.chars.any(c => after(language, end, "{c}") is not none))
 }
 
 fn in_comment(language: Language, comment: BlockComment, token: Str) -> Reading? {

@@ -193,6 +193,34 @@ proof fn reads_token(
   }
 }
 
+pub proof fn ignores_others(
+  spelling: Spelling,
+  state: State,
+  rules: [Rule],
+  others: [Rule],
+  tokens: [Fixed],
+  key: [Char],
+) {
+  require state.scans(rules + others) and are_minor(others)
+  require spelling.are_rules_for(rules, tokens, true)
+
+  claim if every fixed in tokens { spelling.key_of(fixed.text) != key } {
+    spelling.ignores(state, key)
+  }
+
+  prove every text: [Char] {
+    every fixed in tokens {
+      if spelling.begins(text, key)
+          and spelling.begins(text, spelling.key_of(fixed.text))
+          and key.size == spelling.key_of(fixed.text).size {
+        key == spelling.key_of(fixed.text)
+      }
+    }
+  } by {
+    one_key_begins(spelling, text, key, spelling.key_of(fixed.text))
+  }
+}
+
 // Keywords and identifiers.
 
 proof fn spans_identifier(spelling: Spelling, pattern: [Piece], text: [Char], from: Int, to: Int) {

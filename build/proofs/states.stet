@@ -92,6 +92,7 @@ proof fn tokens_make_code(
   require plan.extends(earlier)
     and state.style is :plain
     and keeps_words_whole(state, plan.spelling)
+    and plan.spares_ends(state, ends)
   require lists_plain_tokens(usual, plan.language) and earlier.lists_openers(usual)
   require every fixed in usual { tokens.has(fixed) or plan.has_other_use(fixed.text, ends) }
 
@@ -101,6 +102,31 @@ proof fn tokens_make_code(
   require every fixed in tokens { plan.reads(state, fixed.text, fixed.style, fixed.action) }
 
   claim plan.is_code(state, ends)
+}
+
+proof fn ends_are_spared(
+  plan: Plan,
+  state: State,
+  ends: [Text],
+  rules: [Rule],
+  shapes: [Rule],
+  tokens: [Fixed],
+) {
+  require state.scans(rules + shapes) and are_minor(shapes)
+  require plan.spelling.are_rules_for(rules, tokens, true)
+  require every fixed in tokens {
+    plan.is_among(fixed.text, ends) or not plan.is_overlong(fixed.text, ends)
+  }
+
+  claim plan.spares_ends(state, ends)
+
+  prove every pair in plan.language.brackets {
+    if plan.is_overlong(pair.close, ends) and not plan.is_among(pair.close, ends) {
+      plan.spelling.ignores(state, plan.spelling.key_of(pair.close))
+    }
+  } by {
+    ignores_others(plan.spelling, state, rules, shapes, tokens, plan.spelling.key_of(pair.close))
+  }
 }
 
 proof fn words_are_whole(spelling: Spelling, state: State, rules: [Rule], shapes: [Rule]) {
