@@ -49,7 +49,10 @@ it spells regular expressions, and has a function that lays the finished rules o
 Every pair of rules is compared. With embedded code, 500 keywords take about 0.2 s, 2,000 take 2 s
 and 5,000 take 15 s.
 
-## Limits
+## Embedded code
+A string's `embeds` have line comments, as other code does. List a pair under
+`embeds_without_line_comments` instead where `#` begins a comment but `"${#x}"` has to end.
+
 In embedded code, a closing bracket such as `))` gives way to an awaited `)`, so `"$(f(x))"` ends.
 Openers, operators and other tokens still compete by length. So `((` is always one bracket, which
 only `))` closes, and `"$(f((x) + 1))"` doesn't end. The operator `>=` beats the end `>`.
@@ -65,7 +68,7 @@ build/promises.stet states them exactly, but for the first, which is in rules/st
   goes before its own prefix. This leaves out a token in code whose last character and the next are
   both an identifier's, as in `-x` where names have hyphens. In embedded code, its closer and the
   brackets that are paired there replace any token that's spelled the same way, and a longer closing
-  bracket gives way as below.
+  bracket gives way as below. Code that's described as having no line comments takes all but those.
 - A keyword is never colored inside a longer identifier. In code, a token that begins where an
   identifier does takes all of it, and no keyword ends between two characters that continue one.
 - An escaped quotation mark never ends a string. An escape mark is taken along with the character
@@ -78,6 +81,8 @@ build/promises.stet states them exactly, but for the first, which is in rules/st
   the state, and the same holds of the brackets inside it.
 - There, a closing bracket that's longer than an awaited closer and begins with it is never taken as
   a bracket, unless it's awaited too or is also an opener.
+- Code that's described as having no line comments never begins one, however deep in its brackets.
+  Code in a string within it follows its own description.
 
 These hold for the `Sheet` that any editor's `write` is given. See editors/promises.stet and
 editors/limits.stet.

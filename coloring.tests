@@ -1,4 +1,4 @@
-import ./tests/samples { shell }
+import ./tests/samples { shell, shell_with_lengths }
 
 // Writes each colored span as <style text>.
 fn shown(language: Language, text: Str) -> Text {
@@ -261,6 +261,32 @@ test "openers, operators and other tokens still compete with that end by length"
 test "the end of embedded code wins over a token that's spelled the same way" {
   expect shown(with_embed("#", "#"), "'#if#' #if")
     == "<string '><embedding #><keyword if><embedding #><string '> <comment #if>"
+}
+
+test "embedded code has line comments unless it's described as having none" {
+  expect shown(shell, `"${#x}" if`) == `<string "><embedding ${><comment #x}" if>`
+  expect shown(shell_with_lengths, `"${#x} $(a #b)` + "\n" + `)" if`)
+    == `<string "><embedding ${>#x<embedding }><string  ><embedding $(>a <comment #b)>`
+      + "\n"
+      + `<embedding )><string "> <keyword if>`
+}
+
+test "its brackets have none either, but code in its strings follows its own description" {
+  expect shown(shell_with_lengths, `"${ {#} }" #c`)
+    == `<string "><embedding ${> <punctuation {>#<punctuation }> <embedding }><string "> <comment #c>`
+  expect shown(shell_with_lengths, `"${"$(#)` + "\n" + `)"}" if`)
+    == `<string "><embedding ${><string "><embedding $(><comment #)>`
+      + "\n"
+      + `<embedding )><string "><embedding }><string "> <keyword if>`
+}
+
+test "without line comments, their marks are read as other tokens, and block comments stay" {
+  form = StringForm { ..quoted, embeds_without_line_comments: [Pair { open: "<", close: ">" }] }
+  expect shown(Language { ..commented, strings: [form] }, "'<-- REM --[[>]]>'")
+    == "<string '><embedding <><operator --> REM <comment --[[>]]><embedding >><string '>"
+
+  both = StringForm { ..form, embeds: form.embeds_without_line_comments }
+  expect Coloring(with_strings([both])) fails :conflict(_, _)
 }
 
 test "an escape keeps code from being embedded" {

@@ -88,6 +88,10 @@ pub data StringForm {
   // What surrounds code inside the string. That code may span lines, and have strings of its own.
   embeds: List<Pair> = [],
 
+  // The same, for code that's read as if the language had no line comments, so that "${#x}" ends.
+  // That goes for any brackets in it, but code in one of its strings follows its own description.
+  embeds_without_line_comments: List<Pair> = [],
+
   // What embeds just the identifier that follows it, as $ does in "$name".
   variable_marks: List<Text> = [],
 }

@@ -13,7 +13,7 @@ pub spec fn keeps_promises(grammar: Grammar, language: Language, spelling: Spell
 spec data Plan { language: Language, spelling: Spelling, regions: List<Region> }
 
 spec fn Plan.is_followed_by(self, grammar: Grammar) -> Bool {
-  @is_code(grammar.main, [])
+  @is_code(grammar.main, [], true)
     and grammar.inner.size == @regions.size
     and every index, state in grammar.inner { @serves(state, @regions[index]) }
 }
@@ -23,8 +23,9 @@ spec fn Plan.serves(self, state: State, region: Region) -> Bool {
     :line_comment => state.style is :comment and ends_with_line(state)
     :block_comment(comment) => @is_comment(state, comment)
     :string(form) => @is_string(state, form)
-    :embedded(close) => @is_code(state, [close]) and @reads(state, close, :embedding, :leave)
-    :bracketed(closers) => @is_code(state, closers)
+    :embedded(close, has_line_comments) =>
+      @is_code(state, [close], has_line_comments) and @reads(state, close, :embedding, :leave)
+    :bracketed(closers, has_line_comments) => @is_code(state, closers, has_line_comments)
       and every close in closers { @reads(state, close, :punctuation, :leave) }
   }
 }
@@ -40,7 +41,7 @@ spec fn Plan.opens(self, state: State, token: Str, style: Style, region: Region)
 }
 
 // Code reads every token that was described, so a longer operator goes before its own prefix.
-spec fn Plan.is_code(self, state: State, ends: [Text]) -> Bool {
+spec fn Plan.is_code(self, state: State, ends: [Text], has_line_comments: Bool) -> Bool {
   state.style is :plain
     and keeps_words_whole(state, @spelling)
     and (every style: Style {
@@ -48,8 +49,12 @@ spec fn Plan.is_code(self, state: State, ends: [Text]) -> Bool {
         @has_other_use(token, ends) or @reads(state, token, style, :stay)
       }
     })
-    and (every token in @language.line_comments {
-      @has_other_use(token, ends) or @opens(state, token, :comment, :line_comment)
+    and (if has_line_comments {
+      every token in @language.line_comments {
+        @has_other_use(token, ends) or @opens(state, token, :comment, :line_comment)
+      }
+    } else {
+      @begins_no_line_comment(state)
     })
     and (every comment in @language.block_comments {
       @has_other_use(comment.open, ends)
@@ -58,8 +63,27 @@ spec fn Plan.is_code(self, state: State, ends: [Text]) -> Bool {
     and (every form in @language.strings {
       @has_other_use(form.open, ends) or @opens(state, form.open, :string, :string(form))
     })
-    and @pairs_brackets(state, ends)
+    and @pairs_brackets(state, ends, has_line_comments)
     and @spares_ends(state, ends)
+}
+
+// Code without line comments never begins one, and nor does any bracket that it enters.
+spec fn Plan.begins_no_line_comment(self, state: State) -> Bool {
+  every index: Size {
+    if may_enter(state, index) { @is_free_of_line_comments(index) }
+  }
+}
+
+spec fn Plan.is_free_of_line_comments(self, index: Size) -> Bool {
+  @regions.get(index) is some(:string(_) | :block_comment(_) | :bracketed(_, false))
+}
+
+spec fn may_enter(state: State, index: Size) -> Bool {
+  opaque
+
+  any text: [Char] {
+    state.token_at(text) is some((token, _)) and token.action == :enter(index)
+  }
 }
 
 // A keyword is never colored inside a longer identifier. No token ends within an identifier that
@@ -101,10 +125,10 @@ spec fn Plan.has_other_use(self, token: Str, ends: [Text]) -> Bool {
 }
 
 // Any of an opener's closers leaves its state, and not just the one that could end the code.
-spec fn Plan.pairs_brackets(self, state: State, ends: [Text]) -> Bool {
+spec fn Plan.pairs_brackets(self, state: State, ends: [Text], has_line_comments: Bool) -> Bool {
   every pair in @language.brackets {
     if @could_end(pair, ends) and not @is_among(pair.open, ends) {
-      @opens(state, pair.open, :punctuation, :bracketed(@closers(pair.open)))
+      @opens(state, pair.open, :punctuation, :bracketed(@closers(pair.open), has_line_comments))
     }
   }
 }
@@ -167,7 +191,12 @@ spec fn Plan.is_string(self, state: State, form: StringForm) -> Bool {
     and ends_only_at_closer(state, form, @spelling)
     and (form.is_multiline or ends_with_line(state))
     and (every escape in form.other_escapes { @reads(state, escape, :escape, :stay) })
-    and every pair in form.embeds { @opens(state, pair.open, :embedding, :embedded(pair.close)) }
+    and (every pair in form.embeds {
+      @opens(state, pair.open, :embedding, :embedded(pair.close, true))
+    })
+    and every pair in form.embeds_without_line_comments {
+      @opens(state, pair.open, :embedding, :embedded(pair.close, false))
+    }
 }
 
 // An escaped quotation mark never ends a string. The escape mark is taken along with whatever

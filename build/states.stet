@@ -14,13 +14,14 @@ import ./strings {
   takes_escapes, variable_rules,
 }
 
-// A kind of text that has a state of its own. The last two are code, and hold what ends them.
+// A kind of text that has a state of its own. The last two are code, and hold what ends them and
+// whether they have line comments.
 type Region =
   | line_comment
   | block_comment(BlockComment)
   | string(StringForm)
-  | embedded(Text)
-  | bracketed(Closers)
+  | embedded(Text, Bool)
+  | bracketed(Closers, Bool)
 
 // An opener may have several, as [ does where [0, 1) is an interval.
 type Closers = List<Text> where not it.is_empty()
@@ -43,7 +44,7 @@ pub fn build(language: Language) -> Grammar fails Problem {
 
   spelling = Spelling(language)
   var builder = Builder { language, spelling, shapes: numbers_and_identifiers(language, spelling) }
-  main = builder.code("main", [])
+  main = builder.code("main", [], true)
 
   var inner = List<State>()
   while builder.regions.get(inner.size) is some(region) {
@@ -54,7 +55,7 @@ pub fn build(language: Language) -> Grammar fails Problem {
 
     spec before = builder.plan()
     state = builder.state(region, inner.size + 1)
-    proof still_is_code(before, builder.plan(), main, [])
+    proof still_is_code(before, builder.plan(), main, [], true)
     prove every index, done in inner { builder.plan().serves(done, before.regions[index]) } by {
       still_serves(before, builder.plan(), done, before.regions[index])
     }
@@ -80,37 +81,53 @@ fn Builder.state(edit self, region: Region, number: Int) -> State fails Problem 
     :line_comment => line_comment("comment{number}")
     :block_comment(comment) => @comment("comment{number}", comment)
     :string(form) => @string("string{number}", form)
-    :embedded(close) =>
-      @code("embedded{number}", [closer("end of embedded code", :embedding, close)])
-    :bracketed(closers) =>
-      @code("bracketed{number}", closers.map(close => closer("bracket", :punctuation, close)))
+    :embedded(close, has_line_comments) => {
+      end = closer("end of embedded code", :embedding, close)
+      @code("embedded{number}", [end], has_line_comments)
+    }
+    :bracketed(closers, has_line_comments) => {
+      ends = closers.map(close => closer("bracket", :punctuation, close))
+      @code("bracketed{number}", ends, has_line_comments)
+    }
   }
 }
 
-// Code has the same tokens wherever it is, but for those that end it.
-fn Builder.code(edit self, name: Str, ends: [Fixed]) -> State fails Problem {
+// Code has the same tokens wherever it is, but for line comments and those that end it.
+fn Builder.code(edit self, name: Str, ends: [Fixed], has_line_comments: Bool) -> State
+    fails Problem {
+  proved require every end in ends { end.action is :leave }
+
   claim if succeeds and ends.any(end => end.action is :leave) { result.can_be_left() }
   claim if succeeds {
-    @extends(old self) and @plan().is_code(result, ends.map(end => end.text))
+    @extends(old self) and @plan().is_code(result, ends.map(end => end.text), has_line_comments)
   }
 
   claim if succeeds {
     every end in ends { @plan().reads(result, end.text, end.style, end.action) }
   }
 
-  usual = plain_tokens(@language) + @openers()
+  usual = plain_tokens(@language) + @openers(has_line_comments)
   spec before = @plan()
   awaited = ends.map(end => end.text)
-  counted = @counted_brackets(awaited)
+  counted = @counted_brackets(awaited, has_line_comments)
   kept = usual.filter(fixed => not @is_overlong(fixed.text, awaited))
-  tokens = @replacing(@replacing(kept, counted), ends)
+  paired = @replacing(kept, counted)
+  prove every fixed in usual {
+    paired.has(fixed) or @plan().has_other_use(fixed.text, awaited)
+  }
+
+  tokens = @replacing(paired, ends)
   rules = @spelling.code_rules(tokens)
   spec fixed_rules = rules
   state = State(name, :plain, rules + @shapes)
   proof reads_tokens(@spelling, state, fixed_rules, @shapes, tokens)
   proof words_are_whole(@spelling, state, fixed_rules, @shapes)
   proof ends_are_spared(@plan(), state, awaited, fixed_rules, @shapes, tokens)
-  proof tokens_make_code(before, @plan(), state, awaited, usual, counted, tokens)
+  if not has_line_comments {
+    proof no_comment_begins(@plan(), state, fixed_rules, @shapes, tokens)
+  }
+
+  proof tokens_make_code(before, @plan(), state, awaited, has_line_comments, usual, counted, tokens)
   state
 }
 
@@ -133,6 +150,7 @@ fn numbers_and_identifiers(language: Language, spelling: Spelling) -> List<Rule>
 // The tokens of code that enter no state.
 fn plain_tokens(language: Language) -> List<Fixed> {
   claim lists_plain_tokens(result, language)
+  claim every fixed in result { fixed.action is :stay }
 
   all_of("keyword", :keyword, language.keywords)
     + all_of("type", :type_name, language.types)
@@ -151,13 +169,16 @@ fn all_of(role: Str, style: Style, texts: [Text]) -> List<Fixed> {
 }
 
 // The tokens of code that begin a comment or a string.
-fn Builder.openers(edit self) -> List<Fixed> {
-  claim @extends(old self) and @plan().lists_openers(result)
+fn Builder.openers(edit self, has_line_comments: Bool) -> List<Fixed> {
+  claim @extends(old self) and @plan().lists_openers(result, has_line_comments)
+  claim has_line_comments or @plan().lists_no_line_comment(result)
 
   language = @language
   var tokens = List<Fixed>()
   for text in language.line_comments {
-    tokens.push(@opener("line comment", text, :comment, :line_comment))
+    if has_line_comments {
+      tokens.push(@opener("line comment", text, :comment, :line_comment))
+    }
   }
 
   for comment in language.block_comments { tokens.push(@comment_opener(comment)) }
@@ -175,16 +196,21 @@ fn Builder.opener(edit self, role: Str, text: Str, style: Style, region: Region)
 }
 
 // A bracket gets a state only where its other half could take the end of the code.
-fn Builder.counted_brackets(edit self, ends: [Text]) -> List<Fixed> {
-  claim @extends(old self) and @plan().lists_counted(result, @language.brackets, ends)
+fn Builder.counted_brackets(edit self, ends: [Text], has_line_comments: Bool) -> List<Fixed> {
+  claim @extends(old self)
+    and @plan().lists_counted(result, @language.brackets, ends, has_line_comments)
+  claim has_line_comments or @plan().lists_no_line_comment(result)
 
   language = @language
   var tokens = List<Fixed>()
   for at, pair in language.brackets {
-    invariant @extends(old self) and @plan().lists_counted(tokens, language.brackets[..at], ends)
+    invariant @extends(old self)
+      and @plan().lists_counted(tokens, language.brackets[..at], ends, has_line_comments)
+    invariant has_line_comments or @plan().lists_no_line_comment(tokens)
 
     if not ends.any(end => @could_take(pair.close, end)) { continue }
-    tokens.push(@opener("bracket", pair.open, :punctuation, :bracketed(@closers(pair.open))))
+    region = Region.bracketed(@closers(pair.open), has_line_comments)
+    tokens.push(@opener("bracket", pair.open, :punctuation, region))
   }
 
   tokens
@@ -271,15 +297,10 @@ fn Builder.string(edit self, name: Str, form: StringForm) -> State fails Problem
   claim if succeeds { @extends(old self) and @plan().is_string(result, form) }
 
   var tokens = all_of("escape", :escape, form.other_escapes)
-  for Pair { open, close } in form.embeds {
-    invariant every fixed in tokens {
-      fixed_texts(form).has(fixed.text) and fixed.action is not :leave
-    }
-
-    tokens.push(@opener("start of embedded code", open, :embedding, :embedded(close)))
-  }
-
+  tokens += @embed_openers(form.embeds, true)
+  tokens += @embed_openers(form.embeds_without_line_comments, false)
   tokens.push(closer("string closer", :string, form.close))
+  prove every fixed in tokens { fixed_texts(form).has(fixed.text) }
   rules = @spelling.text_rules(tokens)
   var others = variable_rules(form, @spelling) + escape_rules(form, @spelling)
   if not form.is_multiline { others.push(line_end()) }
@@ -288,6 +309,21 @@ fn Builder.string(edit self, name: Str, form: StringForm) -> State fails Problem
   proof reads_tokens(@spelling, state, given.0, given.1, tokens)
   proof rules_make_string(@spelling, form, state, given.0, given.1, tokens)
   state
+}
+
+fn Builder.embed_openers(edit self, embeds: [Pair], has_line_comments: Bool) -> List<Fixed> {
+  claim @extends(old self) and result.size == embeds.size
+  claim every at, pair in embeds {
+    is_opener(result[at], pair.open, :embedding, :embedded(pair.close, has_line_comments), @regions)
+  }
+
+  var tokens = List<Fixed>()
+  for Pair { open, close } in embeds {
+    region = Region.embedded(close, has_line_comments)
+    tokens.push(@opener("start of embedded code", open, :embedding, region))
+  }
+
+  tokens
 }
 
 fn closer(role: Str, style: Style, text: Str) -> Fixed {

@@ -3,11 +3,15 @@
 part proofs/strings
 
 import unicode
-import ../language { Problem, StringForm }
+import ../language { Pair, Problem, StringForm }
 import ../rules/chars { CharSet, code_at }
 import ../rules/pattern { Piece, spans, spans_joined, spans_last_piece }
 import ../rules/rule { Rule, Token }
 import ./spelling { Spelling, is_on_one_line, label }
+
+pub fn all_embeds(form: StringForm) -> List<Pair> {
+  form.embeds + form.embeds_without_line_comments
+}
 
 // Ends a line comment, or a string that wasn't closed.
 pub fn line_end() -> Rule {
@@ -44,7 +48,7 @@ pub fn escape_rules(form: StringForm, spelling: Spelling) -> List<Rule> fails Pr
   }
 
   // An escape would always be longer, so such code could never begin.
-  if form.embeds.any(embed => spelling.key(embed.open) == spelling.key(mark)) {
+  if all_embeds(form).any(embed => spelling.key(embed.open) == spelling.key(mark)) {
     fail :conflict(label("escape mark", mark), label("start of embedded code", mark))
   }
 
@@ -121,5 +125,9 @@ pub spec fn spares_marks_in(
 }
 
 pub spec fn fixed_texts(form: StringForm) -> [Text] {
-  [form.close] + form.other_escapes + form.variable_marks + form.embeds.map(pair => pair.open)
+  [form.close]
+    + form.other_escapes
+    + form.variable_marks
+    + form.embeds.map(pair => pair.open)
+    + form.embeds_without_line_comments.map(pair => pair.open)
 }

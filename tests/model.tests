@@ -3,7 +3,7 @@
 import random { Rng }
 import ../coloring { Coloring, Span, Style, non_ascii }
 import ../language { Identifier, Language, Pair, StringForm }
-import ./samples { sample_language, sample_text }
+import ./samples { embeds_of, sample_language, sample_text }
 import ./scanner { is_identifier, same, scan }
 
 // Only a description that contradicts itself may be refused.
@@ -81,7 +81,7 @@ test "comments and embedded code can be left too" (seed: u64) {
   }
 
   for form in language.strings {
-    for embed in form.embeds {
+    for embed in embeds_of(form) {
       expect style_after(coloring, "{form.open}\t{embed.open}") == :plain
       expect style_after(coloring, "{form.open}\t{embed.open}\t{embed.close}") == :string
     }
@@ -114,7 +114,7 @@ test "balanced brackets neither end embedded code nor keep it from ending" (seed
   var rng = random.new(seed)
   (language, coloring) = accepted_language(edit rng)
   for form in language.strings {
-    for embed in form.embeds {
+    for embed in embeds_of(form) {
       pairs = language.brackets.filter(pair => has_clear_halves(language, pair, embed.close))
       code = "{form.open}\t{embed.open}\t" + balanced(edit rng, pairs, "\t")
       expect not styles(coloring, code)[form.open.size + 1..].has(:string)
@@ -143,6 +143,37 @@ test "nor do balanced brackets whose closers run together" (seed: u64) {
     code = balanced(edit rng, brackets, "")
     expect coloring.preview("'$" + code + end + "'").last_items(2)
       == [Span { text: end, style: :embedding }, Span { text: "'", style: :string }]
+  }
+}
+
+test "code has a line comment, however deep in its brackets, just if it's said to" (seed: u64) {
+  var rng = random.new(seed)
+  brackets = ["(", "((", "[", "#("].map(open => Pair { open, close: sample_closer(edit rng) })
+  coloring = Coloring(Language {
+    name: "L",
+    brackets,
+    line_comments: ["#", "rem"],
+    strings: [
+      StringForm {
+        open: "'",
+        close: "'",
+        embeds: [Pair { open: "+", close: sample_closer(edit rng) }],
+        embeds_without_line_comments: [Pair { open: "-", close: sample_closer(edit rng) }],
+      },
+    ],
+  })
+
+  var text = ""
+  for _ in 0..4 {
+    has_line_comments = rng.chance(0.5)
+    text += if has_line_comments { "'+" } else { "'-" }
+    for _ in 0..4 {
+      for mark in ["#", "rem"] {
+        expect (style_after(coloring, text + mark) == :comment) == has_line_comments
+      }
+
+      text += "{brackets[rng.below(brackets.size)].open}\t"
+    }
   }
 }
 

@@ -6,8 +6,8 @@ import json
 import random { Rng }
 import ../coloring { Coloring, Editor, File, Identifier, Language, StringForm, non_ascii }
 import ./samples {
-  large_language, marked_language, sample_language, sample_text, shell, symbol_languages,
-  with_marks,
+  large_language, marked_language, sample_language, sample_text, shell, shell_with_lengths,
+  symbol_languages, with_marks,
 }
 
 // Each character has the editor's name for its style, which is empty for plain text.
@@ -29,13 +29,20 @@ const marked = Language {
 
 const marked_texts: List<Text> = ["कर करें", "ถ้า x", "↩\u{fe0f} x", "'\u{93e}' if"]
 
-const shell_texts: List<Text> = [`"$(f(x))" if`, `"$(f((x)))" if`, `"${#x}" if`]
+const shell_texts: List<Text> = [
+  `"$(f(x))" if`,
+  `"$(f((x)))" if`,
+  `"${#x}" if`,
+  `"${#x} $(a #b)` + "\n" + `)" if`,
+  `"${ {#} }" #c`,
+  `"${"$(#)` + "\n" + `)"}" if`,
+]
 
 // The command runs tests/engines.py, and has to name the same file of cases.
 pub fn compare(editor: Editor, cases_file: Path, command: exec.Command) -> u8 {
   var rng = random.new(0), cases = List<Case>()
   cases.push(case(editor, marked, marked_texts))
-  cases.push(case(editor, shell, shell_texts))
+  for language in [shell, shell_with_lengths] { cases.push(case(editor, language, shell_texts)) }
   cases.push(made_up_case(editor, large_language(edit rng), edit rng))
   for language in symbol_languages() { cases.push(made_up_case(editor, language, edit rng)) }
   for _ in 0..400 {

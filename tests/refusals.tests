@@ -4,10 +4,10 @@
 import random
 import ../coloring { Coloring }
 import ../language { BlockComment, Language, StringForm }
-import ./samples { sample_language }
+import ./samples { embeds_of, sample_language }
 import ./scanner { after, same }
 
-type Meaning = kind(Text) | comment(BlockComment) | string(StringForm) | code_until(Text)
+type Meaning = kind(Text) | comment(BlockComment) | string(StringForm) | code_until(Text, Bool)
 
 fn all_mean(texts: [Text], kind: Str) -> List<(Text, Meaning)> {
   texts.map(text => (text, Meaning.kind(kind)))
@@ -37,12 +37,15 @@ fn contradicts_itself(language: Language) -> Bool {
 fn is_contradictory(language: Language, form: StringForm) -> Bool {
   tokens = all_mean([form.close], "closer")
     + all_mean(form.other_escapes, "escape")
-    + form.embeds.map(embed => (embed.open, Meaning.code_until(embed.close)))
+    + form.embeds.map(embed => (embed.open, Meaning.code_until(embed.close, true)))
+    + form.embeds_without_line_comments.map(
+      embed => (embed.open, Meaning.code_until(embed.close, false))
+    )
   if is_ambiguous(language, tokens) { return true }
 
   mark = "{form.escape else return false}"
   after(language, form.close, mark) is not none
-    or form.embeds.any(embed => same(language, embed.open, mark))
+    or embeds_of(form).any(embed => same(language, embed.open, mark))
 }
 
 test "a description is refused just when it contradicts itself" (seed: u64) {

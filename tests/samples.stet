@@ -60,6 +60,18 @@ pub const shell = Language {
   ],
 }
 
+// Here "${#x}" is a length.
+pub const shell_with_lengths = Language {
+  ..shell,
+  strings: [
+    StringForm {
+      ..shell.strings[0],
+      embeds: [Pair { open: "$(", close: ")" }],
+      embeds_without_line_comments: [Pair { open: `${`, close: "}" }],
+    },
+  ],
+}
+
 // Has as many words as a large standard library, and many are the start of another.
 pub fn large_language(edit rng: Rng) -> Language {
   words = List.filled_by(2000, _ => token(edit rng, "abcdef") + token(edit rng, "abcdef_1"))
@@ -186,6 +198,7 @@ fn string_form(edit rng: Rng, brackets: [Pair]) -> StringForm {
     },
     is_multiline: rng.chance(0.5),
     embeds: List.filled_by(rng.below(3), _ => embed_pair(edit rng, brackets)),
+    embeds_without_line_comments: List.filled_by(rng.below(2), _ => embed_pair(edit rng, brackets)),
     variable_marks: tokens(edit rng, symbol_chars, 1),
   }
 }
@@ -224,9 +237,10 @@ pub fn sample_text(edit rng: Rng, language: Language) -> Text {
   for comment in language.block_comments { pieces += [comment.open, comment.close, comment.close] }
   for form in language.strings {
     pieces += [form.open, form.open, form.close] + form.other_escapes + form.variable_marks
-    pieces += form.embeds.flat_map(embed => [embed.open, form.open + embed.open, embed.close])
-    for embed in form.embeds {
-      pieces += language.brackets.map(pair => form.open + embed.open + pair.open + pair.close)
+    for embed in embeds_of(form) {
+      start = form.open + embed.open
+      pieces += [embed.open, start, embed.close] + language.line_comments.map(mark => start + mark)
+      pieces += language.brackets.map(pair => start + pair.open + pair.close)
     }
 
     if form.escape is some(mark) { pieces += ["{mark}", "{mark}{form.close}", "{mark}\n"] }
@@ -242,5 +256,7 @@ pub fn sample_text(edit rng: Rng, language: Language) -> Text {
     })
     .join("")
 }
+
+pub fn embeds_of(form: StringForm) -> List<Pair> { form.embeds + form.embeds_without_line_comments }
 
 fn pick<T: Copy>(edit rng: Rng, choices: [T]) -> T { choices[rng.below(choices.size)] }

@@ -6,7 +6,8 @@ import ../rules/rule { Style }
 
 type Inside =
   | top
-  | code(List<Text>, Style)  // Holds the tokens that end the code, and their style.
+  // The tokens that end it, their style, and if it has line comments.
+  | code(List<Text>, Style, Bool)
   | line_comment
   | comment(BlockComment)
   | string(StringForm)
@@ -59,7 +60,7 @@ fn longest(language: Language, inside: Inside, rest: [Char]) -> (Int, Reading) {
   for length in reverse 1..=rest.size {
     token = joined(rest[..length])
     reading = match inside {
-      :top | :code(_, _) => in_code(language, inside, token, rest.get(length))
+      :top | :code(_, _, _) => in_code(language, inside, token, rest.get(length))
       :line_comment => if token == "\n" { Reading { style: :plain, effect: :pop } } else { none }
       :comment(comment) => in_comment(language, comment, token)
       :string(form) => in_string(language, form, token)
@@ -73,7 +74,7 @@ fn longest(language: Language, inside: Inside, rest: [Char]) -> (Int, Reading) {
 
 fn stray(inside: Inside) -> Style {
   match inside {
-    :top | :code(_, _) => :plain
+    :top | :code(_, _, _) => :plain
     :line_comment | :comment(_) => :comment
     :string(_) => :string
   }
@@ -93,19 +94,23 @@ fn in_code(language: Language, inside: Inside, token: Str, next: Char?) -> Readi
 }
 
 fn fixed_in_code(language: Language, inside: Inside, token: Str) -> Reading? {
-  if inside is :code(ends, style) and is_among(language, token, ends) {
+  if inside is :code(ends, style, _) and is_among(language, token, ends) {
     return Reading { style, effect: :pop }
   }
 
+  has_line_comments = inside is not :code(_, _, false)
   closers =
     language.brackets.filter(pair => same(language, token, pair.open)).map(pair => pair.close)
-  if inside is :code(ends, _)
+  if inside is :code(ends, _, _)
       and ends.any(end => closers.any(close => clashes(language, close, end))) {
-    return Reading { style: :punctuation, effect: :push(:code(closers, :punctuation)) }
+    return Reading {
+      style: :punctuation,
+      effect: :push(:code(closers, :punctuation, has_line_comments)),
+    }
   }
 
   // A closing bracket that begins with an awaited closer counts only for its own opener.
-  if inside is :code(ends, _)
+  if inside is :code(ends, _, _)
       and closers.is_empty()
       and language.brackets.any(pair => same(language, token, pair.close))
       and ends.any(end => after(language, token, end) is not none) {
@@ -122,7 +127,7 @@ fn fixed_in_code(language: Language, inside: Inside, token: Str) -> Reading? {
   if is_among(language, token, language.builtins) { return Reading { style: :builtin } }
   if is_among(language, token, language.operators) { return Reading { style: :operator } }
   if is_among(language, token, language.punctuation) { return Reading { style: :punctuation } }
-  if is_among(language, token, language.line_comments) {
+  if has_line_comments and is_among(language, token, language.line_comments) {
     return Reading { style: :comment, effect: :push(:line_comment) }
   }
 
@@ -154,7 +159,13 @@ fn in_string(language: Language, form: StringForm, token: Str) -> Reading? {
   if token == "\n" and not form.is_multiline { return Reading { style: :plain, effect: :pop } }
   if is_among(language, token, form.other_escapes) { return Reading { style: :escape } }
   if form.embeds.first_where(pair => same(language, token, pair.open)) is some(pair) {
-    return Reading { style: :embedding, effect: :push(:code([pair.close], :embedding)) }
+    return Reading { style: :embedding, effect: :push(:code([pair.close], :embedding, true)) }
+  }
+
+  for pair in form.embeds_without_line_comments {
+    if same(language, token, pair.open) {
+      return Reading { style: :embedding, effect: :push(:code([pair.close], :embedding, false)) }
+    }
   }
 
   escape = form.escape.map(c => "{c}")

@@ -16,10 +16,18 @@ spec fn Plan.extends(self, earlier: Plan) -> Bool {
     and earlier.regions.is_prefix_of(@regions)
 }
 
-proof fn still_is_code(earlier: Plan, later: Plan, state: State, ends: [Text]) {
+proof fn still_is_code(
+  earlier: Plan,
+  later: Plan,
+  state: State,
+  ends: [Text],
+  has_line_comments: Bool,
+) {
   require later.extends(earlier)
 
-  claim if earlier.is_code(state, ends) { later.is_code(state, ends) }
+  claim if earlier.is_code(state, ends, has_line_comments) {
+    later.is_code(state, ends, has_line_comments)
+  }
 }
 
 proof fn still_serves(earlier: Plan, later: Plan, state: State, region: Region) {
@@ -28,8 +36,13 @@ proof fn still_serves(earlier: Plan, later: Plan, state: State, region: Region) 
   claim later.serves(state, region)
 
   // Both kinds of code rest on the same lemma.
-  if region is :embedded(close) { still_is_code(earlier, later, state, [close]) }
-  if region is :bracketed(closers) { still_is_code(earlier, later, state, closers) }
+  if region is :embedded(close, comments) {
+    still_is_code(earlier, later, state, [close], comments)
+  }
+
+  if region is :bracketed(closers, comments) {
+    still_is_code(earlier, later, state, closers, comments)
+  }
 }
 
 spec fn lists(tokens: [Fixed], text: Str, style: Style, action: Action) -> Bool {
@@ -61,18 +74,37 @@ spec fn Plan.lists_opener(self, tokens: [Fixed], text: Str, style: Style, region
   any fixed in tokens { is_opener(fixed, text, style, region, @regions) }
 }
 
-spec fn Plan.lists_openers(self, tokens: [Fixed]) -> Bool {
-  (every text in @language.line_comments { @lists_opener(tokens, text, :comment, :line_comment) })
+spec fn Plan.lists_openers(self, tokens: [Fixed], has_line_comments: Bool) -> Bool {
+  (not has_line_comments or every text in @language.line_comments {
+    @lists_opener(tokens, text, :comment, :line_comment)
+  })
     and (every comment in @language.block_comments {
       @lists_opener(tokens, comment.open, :comment, :block_comment(comment))
     })
     and every form in @language.strings { @lists_opener(tokens, form.open, :string, :string(form)) }
 }
 
-spec fn Plan.lists_counted(self, tokens: [Fixed], pairs: [Pair], ends: [Text]) -> Bool {
+spec fn Plan.lists_no_line_comment(self, tokens: [Fixed]) -> Bool {
+  every fixed in tokens {
+    if fixed.action is :enter(index) { @is_free_of_line_comments(index) }
+  }
+}
+
+spec fn Plan.lists_counted(
+  self,
+  tokens: [Fixed],
+  pairs: [Pair],
+  ends: [Text],
+  has_line_comments: Bool,
+) -> Bool {
   (every pair in pairs {
     if @could_end(pair, ends) {
-      @lists_opener(tokens, pair.open, :punctuation, :bracketed(@closers(pair.open)))
+      @lists_opener(
+        tokens,
+        pair.open,
+        :punctuation,
+        :bracketed(@closers(pair.open), has_line_comments),
+      )
     }
   })
     and every fixed in tokens {
@@ -85,6 +117,7 @@ proof fn tokens_make_code(
   plan: Plan,
   state: State,
   ends: [Text],
+  has_line_comments: Bool,
   usual: [Fixed],
   counted: [Fixed],
   tokens: [Fixed],
@@ -93,15 +126,17 @@ proof fn tokens_make_code(
     and state.style is :plain
     and keeps_words_whole(state, plan.spelling)
     and plan.spares_ends(state, ends)
-  require lists_plain_tokens(usual, plan.language) and earlier.lists_openers(usual)
+  require lists_plain_tokens(usual, plan.language)
+    and earlier.lists_openers(usual, has_line_comments)
+  require has_line_comments or plan.begins_no_line_comment(state)
   require every fixed in usual { tokens.has(fixed) or plan.has_other_use(fixed.text, ends) }
 
-  require plan.lists_counted(counted, plan.language.brackets, ends)
+  require plan.lists_counted(counted, plan.language.brackets, ends, has_line_comments)
     and every fixed in counted { tokens.has(fixed) or plan.is_among(fixed.text, ends) }
 
   require every fixed in tokens { plan.reads(state, fixed.text, fixed.style, fixed.action) }
 
-  claim plan.is_code(state, ends)
+  claim plan.is_code(state, ends, has_line_comments)
 }
 
 proof fn ends_are_spared(
@@ -127,6 +162,19 @@ proof fn ends_are_spared(
   } by {
     ignores_others(plan.spelling, state, rules, shapes, tokens, plan.spelling.key_of(pair.close))
   }
+}
+
+proof fn no_comment_begins(
+  plan: Plan,
+  state: State,
+  rules: [Rule],
+  shapes: [Rule],
+  tokens: [Fixed],
+) {
+  require state.scans(rules + shapes) and are_minor(shapes)
+  require plan.spelling.are_rules_for(rules, tokens, true) and plan.lists_no_line_comment(tokens)
+
+  claim plan.begins_no_line_comment(state)
 }
 
 proof fn words_are_whole(spelling: Spelling, state: State, rules: [Rule], shapes: [Rule]) {
