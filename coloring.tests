@@ -1,4 +1,4 @@
-import ./tests/samples { shell, shell_with_lengths }
+import ./tests/samples { shell, shell_with_lengths, shell_with_variables }
 
 // Writes each colored span as <style text>.
 fn shown(language: Language, text: Str) -> Text {
@@ -300,6 +300,15 @@ test "a variable's name doesn't take the end of its string" {
   language = Language { ..with_embed("<", ">"), identifier }
   expect shown(language, `'$ $if\'$x' if`)
     == `<string '$ ><embedding $if><escape \'><embedding $x><string '> <keyword if>`
+}
+
+test "a variable's name doesn't take the start of embedded code, or of another variable" {
+  expect shown(shell_with_variables, `"$a$b${f("x")}" if`)
+    == `<string "><embedding $a$b${>f<punctuation (><string "x"><punctuation )><embedding }>`
+      + `<string "> <keyword if>`
+  expect shown(shell_with_variables, `"$${b}"`)
+    == `<string "$><embedding ${>b<embedding }><string ">`
+  expect shown(shell_with_variables, "a$if") == "a$if"
 }
 
 test "a variable's name may have the first letter of its string's closer" {

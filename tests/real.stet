@@ -7,7 +7,7 @@ import random { Rng }
 import ../coloring { Coloring, Editor, File, Identifier, Language, StringForm, non_ascii }
 import ./samples {
   large_language, marked_language, sample_language, sample_text, shell, shell_with_lengths,
-  symbol_languages, with_marks,
+  shell_with_variables, symbol_languages, with_marks,
 }
 
 // Each character has the editor's name for its style, which is empty for plain text.
@@ -36,13 +36,19 @@ const shell_texts: List<Text> = [
   `"${#x} $(a #b)` + "\n" + `)" if`,
   `"${ {#} }" #c`,
   `"${"$(#)` + "\n" + `)"}" if`,
+  `"$a$b${f("x")}" if`,
+  `"$${b}"`,
+  "a$if",
 ]
 
 // The command runs tests/engines.py, and has to name the same file of cases.
 pub fn compare(editor: Editor, cases_file: Path, command: exec.Command) -> u8 {
   var rng = random.new(0), cases = List<Case>()
   cases.push(case(editor, marked, marked_texts))
-  for language in [shell, shell_with_lengths] { cases.push(case(editor, language, shell_texts)) }
+  for language in [shell, shell_with_lengths, shell_with_variables] {
+    cases.push(case(editor, language, shell_texts))
+  }
+
   cases.push(made_up_case(editor, large_language(edit rng), edit rng))
   for language in symbol_languages() { cases.push(made_up_case(editor, language, edit rng)) }
   for _ in 0..400 {

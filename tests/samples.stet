@@ -72,6 +72,13 @@ pub const shell_with_lengths = Language {
   ],
 }
 
+// Its variable mark is also in its names, and begins its embedded code.
+pub const shell_with_variables = Language {
+  ..shell,
+  identifier: Identifier { first: "A-Za-z_$", rest: "A-Za-z0-9_$" },
+  strings: [StringForm { ..shell.strings[0], variable_marks: ["$"] }],
+}
+
 // Has as many words as a large standard library, and many are the start of another.
 pub fn large_language(edit rng: Rng) -> Language {
   words = List.filled_by(2000, _ => token(edit rng, "abcdef") + token(edit rng, "abcdef_1"))
