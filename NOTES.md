@@ -4,8 +4,6 @@
 - Should every bracket in embedded code be paired? Only those that could take its end are, so an
   unclosed `[` doesn't keep `"${[}"` from ending. But where three unpaired closers overlap, rule 7
   gives way to rule 1: with the closers `)`, `)>` and `>]`, `)>]` is `)>` and then the end `]`.
-- Should a variable's name stop where embedded code begins? It doesn't, so where names may have `$`,
-  `"$a${b}"` has the variable `$a$` and no code. Dart reads a variable and then code.
 
 ## Rules that must always hold
 1. An editor that takes the first rule that matches colors my code as a scanner that takes the
@@ -37,6 +35,8 @@
 - A variable's name stops at an escape mark, and at the first character of its string's closer. But
   a closer of several characters that begins with a letter, a digit or _ stops no name, so
   `$BACKEND` is one variable in a string that `END` closes.
+- It also stops at the first character of any of its string's variable marks or starts of embedded
+  code, unless that's a letter, a digit or _. A variable mark is refused if no name could follow it.
 - An escape mark takes one character, so only the `\x` of `\x41` is colored as an escape.
 - In embedded code, the closer wins over any token that's spelled the same way. A line comment there
   takes the rest of its line, including the closer.

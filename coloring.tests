@@ -319,7 +319,11 @@ test "a variable's name may have the first letter of its string's closer" {
 }
 
 test "a variable mark is refused if no name could follow it" {
-  language = Language { ..with_embed("<", ">"), identifier: Identifier { first: "'" } }
+  language = Language {
+    ..with_embed("<", ">"),
+    identifier: Identifier { first: each("'", "$", "<") },
+  }
+
   expect Coloring(language) fails :empty(_)
 }
 

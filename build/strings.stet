@@ -66,7 +66,8 @@ pub fn escape_rules(form: StringForm, spelling: Spelling) -> List<Rule> fails Pr
   rules
 }
 
-// A variable's name stops at the string's closer or an escape, even if an identifier wouldn't.
+// A variable's name stops at the string's closer, an escape, another variable or embedded code,
+// even if an identifier wouldn't.
 pub fn variable_rules(form: StringForm, spelling: Spelling) -> List<Rule> fails Problem {
   claim if succeeds {
     every rule in result { rule.token.is_minor() and spares_marks(rule, form, spelling) }
@@ -75,6 +76,12 @@ pub fn variable_rules(form: StringForm, spelling: Spelling) -> List<Rule> fails 
   var stops = CharSet.empty()
   if not is_word(form.close) and form.close.chars.first() is some(first) {
     stops = CharSet.only(first)
+  }
+
+  for start in form.variable_marks + all_embeds(form).map(embed => embed.open) {
+    if start.chars.first() is some(first) and not begins_word(first) {
+      stops = stops.union(CharSet.only(first))
+    }
   }
 
   if form.escape is some(mark) { stops = stops.union(CharSet.only(mark)) }
@@ -101,10 +108,9 @@ pub fn variable_rules(form: StringForm, spelling: Spelling) -> List<Rule> fails 
 
 // A name can only be made to stop at a closer's first character. With a closer such as END, that
 // would cut short every name that has an E.
-fn is_word(close: Str) -> Bool {
-  [first, _, ..] = close.char_list() else return false
-  unicode.is_letter(first) or first.is_digit() or first == '_'
-}
+fn is_word(close: Str) -> Bool { close.char_list() is [first, _, ..] and begins_word(first) }
+
+fn begins_word(c: Char) -> Bool { unicode.is_letter(c) or c.is_digit() or c == '_' }
 
 // An escape mark can be in the middle of a token only if it's escaped itself, or the description
 // put it there.

@@ -3,6 +3,7 @@
 
 import ../language { BlockComment, Language, NumberForm, StringForm }
 import ../rules/rule { Style }
+import ./samples { embeds_of }
 
 type Inside =
   | top
@@ -170,8 +171,13 @@ fn in_string(language: Language, form: StringForm, token: Str) -> Reading? {
 
   escape = form.escape.map(c => "{c}")
   first = form.close.char_list()[0]
-  is_word = form.close.char_count() > 1 and first is 'a'..='z' | 'A'..='Z' | 'é' | '0'..='9' | '_'
-  stops: List<Text> = [if is_word { "" } else { "{first}" }, escape else ""]
+  is_word = form.close.char_count() > 1 and is_alphanumeric(first)
+  var stops: List<Text> = [if is_word { "" } else { "{first}" }, escape else ""]
+  for start in form.variable_marks + embeds_of(form).map(pair => pair.open) {
+    initial = start.char_list()[0]
+    if not is_alphanumeric(initial) { stops.push("{initial}") }
+  }
+
   for mark in form.variable_marks {
     name = after(language, token, mark) else continue
     if is_identifier(language, name) and not name.chars.any(c => is_among(language, "{c}", stops)) {
@@ -182,6 +188,8 @@ fn in_string(language: Language, form: StringForm, token: Str) -> Reading? {
   escaped = try after(language, token, try escape)
   if escaped.char_count() == 1 { Reading { style: :escape } } else { none }
 }
+
+fn is_alphanumeric(c: Char) -> Bool { c is 'a'..='z' | 'A'..='Z' | 'é' | '0'..='9' | '_' }
 
 fn is_number(language: Language, form: NumberForm, token: Str) -> Bool {
   endings = if form.needs_suffix { form.suffixes } else { form.suffixes + [""] }
