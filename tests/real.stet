@@ -15,7 +15,7 @@ data Sample { text: Text, styles: List<Text> }
 
 data Case is json.Json { file: File, samples: List<Sample> }
 
-// What tests/engines.py exits with if this machine doesn't have the engine.
+// What a command exits with if this machine doesn't have the engine.
 const missing = 77
 
 // Hindi, Thai and many emoji are written with combining marks, which Vim treats as part of the
@@ -62,8 +62,13 @@ pub fn compare(editor: Editor, cases_file: Path, command: exec.Command) -> u8 {
     cases.push(case(editor, language, texts) catch :conflict(_, _) { continue })
   }
 
+  run(cases_file, json.encode(cases), command)
+}
+
+// Saves the cases for a command to read, and returns what a script should exit with.
+pub fn run(cases_file: Path, cases: Str, command: exec.Command) -> u8 {
   io.make_folders("tmp")
-  io.save(cases_file, json.encode(cases))
+  io.save(cases_file, cases)
   result = exec.run(command, timeout: 10m)
   Console.print(result.unchecked_output.utf8_lossy() + result.error.utf8_lossy())
   if result.code() == missing and Env.get("SKIP_FILE") is some(skip_file) {

@@ -1,0 +1,60 @@
+// Vim turns coloring off if it takes too long to reach a line, so this times it on long files.
+
+import coloring { BlockComment, Coloring, Language, NumberForm, StringForm }
+import json
+import random { Rng }
+import ../tests/real
+
+// The syntax file may take `most` times as long as the yardstick, which is another. The last line
+// of the text has to begin in the style, or be a comment if /* is put before the first.
+data Race is json.Json {
+  name: Text,
+  syntax: Text,
+  yardstick: Text,
+  most: F64,
+  text: Text,
+  style: Text,
+}
+
+const wordless = Language {
+  name: "Query",
+  ignores_case: true,
+  operators: ["=", "<>", "<", ">", "<=", ">=", "+", "-", "*", "/", "||", "%"],
+  numbers: [NumberForm { point: :between_digits, exponent: "e" }],
+  line_comments: ["--"],
+  block_comments: [BlockComment { open: "/*", close: "*/" }],
+  strings: [StringForm { open: "'", close: "'" }],
+}
+
+// A file for the same language and keywords, with which Vim tries every keyword on every line.
+const slow: Str = embed "../tests/slow_query.vim"
+
+fn main() -> u8 {
+  var rng = random.new(0)
+  words = List.filled_by(500, _ => word(edit rng))
+  text = List.filled_by(5000, _ => line(edit rng, words)).join("")
+  query = Race {
+    name: "a query language",
+    syntax: syntax(Language { ..wordless, keywords: words }),
+    yardstick: slow,
+    most: 0.2,
+    text,
+    style: "Keyword",
+  }
+
+  races: List<Race> = [query]
+  real.run("tmp/races.json", json.encode(races), "python3 tests/timing.py tmp/races.json")
+}
+
+fn syntax(language: Language) -> Text { Coloring(language).definition(coloring.vim()).file.text }
+
+fn word(edit rng: Rng) -> Text {
+  List.filled_by(3 + rng.below(7), _ => "{Char(u8('a' + rng.below(26)))}").join("")
+}
+
+fn line(edit rng: Rng, words: [Text]) -> Text {
+  keywords = List.filled_by(3, _ => copy words[rng.below(words.size)])
+  names = List.filled_by(4, _ => word(edit rng))
+  "{keywords[0]} {names[0]} + {names[1]} {keywords[1]} {names[2]} <= {rng.below(10_000)} "
+    + "{keywords[2]} '{names[3]}'\n"
+}
