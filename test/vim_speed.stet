@@ -1,6 +1,8 @@
 // Vim turns coloring off if it takes too long to reach a line, so this times it on long files.
 
-import coloring { BlockComment, Coloring, Language, NumberForm, StringForm }
+import coloring {
+  BlockComment, Coloring, Identifier, Language, NumberForm, Pair, StringForm, non_ascii,
+}
 import json
 import random { Rng }
 import ../tests/real
@@ -42,8 +44,38 @@ fn main() -> u8 {
     style: "Keyword",
   }
 
-  races: List<Race> = [query]
+  races = [query] + kinds(words, text)
   real.run("tmp/races.json", json.encode(races), "python3 tests/timing.py tmp/races.json")
+}
+
+// Words of any kind add little to the time that the rest of their language takes.
+fn kinds(words: [Text], text: Str) -> List<Race> {
+  keyed = Language { ..wordless, keywords: words }
+  identifier = Identifier { first: "a-z{non_ascii}", rest: "a-z0-9{non_ascii}" }
+  embedding = StringForm { open: "?", close: "?", embeds: [Pair { open: "(", close: ")" }] }
+  phrased = words.chunks(20).list().flat_map(chunk => ["{chunk[0]} by"] + chunk)
+  [
+    race("words in one case", Language { ..keyed, ignores_case: false }, text, "Keyword"),
+    race("names beyond ASCII", Language { ..keyed, identifier }, text, "Keyword"),
+    race("some phrases among the words", Language { ..keyed, keywords: phrased }, text, "Keyword"),
+    race(
+      "operators that are words",
+      Language { ..wordless, operators: wordless.operators + words },
+      text,
+      "Operator",
+    ),
+    race(
+      "words in embedded code",
+      Language { ..keyed, strings: keyed.strings + [embedding] },
+      "?(\n" + text,
+      "Keyword",
+    ),
+  ]
+}
+
+fn race(name: Str, language: Language, text: Str, style: Str) -> Race {
+  yardstick = syntax(Language { ..language, keywords: [], operators: wordless.operators })
+  Race { name, syntax: syntax(language), yardstick, most: 3.0, text, style }
 }
 
 fn syntax(language: Language) -> Text { Coloring(language).definition(coloring.vim()).file.text }

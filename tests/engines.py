@@ -123,26 +123,31 @@ def textmate(file, texts):
     return [color(text) for text in texts]
 
 
+# Vim reads a line more hastily if it's only on its way to a later one. So each text is colored
+# twice: from its first line down, and afresh from its last line up.
 VIM_SCRIPT = """
 set encoding=utf-8
 syntax on
-let results = []
+function Styles(row)
+  let styles = []
+  for at in range(strchars(getline(a:row)))
+    let group = synIDattr(synID(a:row, byteidxcomp(getline(a:row), at) + 1, 1), 'name')
+    call add(styles, empty(group) ? '' : get(hlget(group)[0], 'linksto', ''))
+  endfor
+  return styles + ['']
+endfunction
+let [downward, upward] = [[], []]
 for lines in json_decode(join(readfile('texts.json')))
   enew!
   call setline(1, lines)
   source syntax.vim
-  let styles = []
-  for row in range(1, line('$'))
-    for at in range(strchars(getline(row)))
-      let group = synIDattr(synID(row, byteidxcomp(getline(row), at) + 1, 1), 'name')
-      call add(styles, empty(group) ? '' : get(hlget(group)[0], 'linksto', ''))
-    endfor
-    call add(styles, '')
-  endfor
-  call add(results, styles)
+  call add(downward, range(1, line('$'))->map('Styles(v:val)')->flatten())
+  syntax clear
+  source syntax.vim
+  call add(upward, range(line('$'), 1, -1)->map('Styles(v:val)')->reverse()->flatten())
   syntax clear
 endfor
-call writefile([json_encode([v:errmsg, results])], 'results.json')
+call writefile([json_encode([v:errmsg, downward, upward])], 'results.json')
 qall!
 """
 
@@ -158,10 +163,12 @@ def vim(file, texts):
         (folder / "color.vim").write_text(VIM_SCRIPT)
         command = ["vim", "-Nesn", "-u", "NONE", "-i", "NONE", "-S", "color.vim"]
         subprocess.run(command, cwd=folder, stdin=subprocess.DEVNULL, timeout=60)
-        error, results = json.loads((folder / "results.json").read_text())
+        error, downward, upward = json.loads((folder / "results.json").read_text())
 
     assert not error, error + "\n" + file["text"]
-    return results
+    for text, down, up in zip(texts, downward, upward, strict=True):
+        assert down == up, f"{file['text']}{text!r} is {down} from above, and {up} from below"
+    return downward
 
 
 def visible(engine, text, styles):

@@ -16,7 +16,7 @@ set encoding=utf-8
 syntax on
 edit text
 source syntax.vim
-let style = synIDattr(synID(line('$'), 1, 1), 'name')->hlget()[0].linksto
+let style = synID(line('$'), 1, 1)->synIDattr('name')->hlget()[0]->get('linksto', '')
 call writefile([json_encode([v:errmsg, style])], 'results.json')
 qall!
 """
