@@ -49,6 +49,7 @@
   the language had none. Code that's embedded in a string within it follows its own description.
 - Vim's own limits on time and columns aren't omissions.
 - Vim takes a combining mark along with the character before it. So no token begins with a mark
-  there, and a mark doesn't end a number or a name, even one that can't have marks.
+  there, and a mark doesn't end a number or a name, even one that can't have marks. On a line that
+  it only passes over, it reads a keyword as such a name.
 - An editor that can't look ahead gets no rule that needs to. So it colors no keyword that has a
   boundary, and enters no state whose closer needs lookahead.

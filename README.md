@@ -57,6 +57,17 @@ In embedded code, a closing bracket such as `))` gives way to an awaited `)`, so
 Openers, operators and other tokens still compete by length. So `((` is always one bracket, which
 only `))` closes, and `"$(f((x) + 1))"` doesn't end. The operator `>=` beats the end `>`.
 
+## Long files in Vim
+Vim reads a file from its start, so a string or a comment is colored however far above it began. On
+lines that it doesn't show, it skips the keywords and other tokens that are spelled as identifiers.
+With 500 keywords that ignore case, Vim 9.0 took 0.2 s to reach line 5,000 of a file with 60
+characters to a line, and 1.7 s to reach line 40,000. Phrases such as `order by` can't be skipped,
+and 25 of them doubled that. test/vim_speed.stet does the timing.
+
+By default, Vim turns coloring off if a redraw takes 2 s (`redrawtime`), and colors only the first
+3,000 columns of a line (`synmaxcol`). A string or a comment that begins or ends beyond them can
+miscolor later lines. These limits aren't listed as omissions.
+
 ## What's proved
 These hold for every description that's accepted, and for every text. They're about the token that
 an editor takes next, from any place in a text, if it can represent everything.
@@ -109,6 +120,8 @@ call, with a panic if they can't.
 - **Regular expressions:** their text, that an engine's first match of one is its longest, and the
   lookahead that makes a closer give way. A plain editor in tests/ runs the entries for made-up
   languages, and agrees with the scanner.
+- **Skipping:** that an editor enters and leaves states at the same places without the entries that
+  it may skip. Vim itself gives each made-up text the same colors from its last line up.
 - **What limits do to a text:** made-up editors with limits color each text as the scanner does, as
   far as the first token that an omission names. The wording of omissions, and finding the rules
   that take a line break, are only tested too.

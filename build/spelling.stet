@@ -181,7 +181,11 @@ pub fn Spelling.code_rules(self, tokens: [Fixed]) -> List<Rule> fails Problem {
     invariant rules.size == at and every i, rule in rules { @is_rule_for(rule, kept[i], true) }
 
     boundary = if @ends_in_word(fixed) { @word_rest } else { CharSet.empty() }
-    rule = Rule(fixed.token(), @pattern(fixed.role, fixed.text), boundary)
+
+    // A rule with no boundary may be divided, and then no other rule has its text.
+    only_colors =
+      fixed.action is :stay and not boundary.is_empty() and @is_name(fixed.text.char_list())
+    rule = Rule(Token { ..fixed.token(), only_colors }, @pattern(fixed.role, fixed.text), boundary)
     proof rule_is_for(self, rule, fixed, true)
     proof keyword_is_bounded(self, rule, fixed.text)
     rules.push(rule)
@@ -255,6 +259,10 @@ fn Spelling.ends_in_word(self, fixed: Fixed) -> Bool {
     chars[..]
   }
 
-  [first, ..] = last_word else return false
-  @word_first.has(Int(first)) and last_word[1..].all(c => @word_rest.has(Int(c)))
+  @is_name(last_word)
+}
+
+fn Spelling.is_name(self, chars: [Char]) -> Bool {
+  [first, ..] = chars else return false
+  @word_first.has(Int(first)) and chars[1..].all(c => @word_rest.has(Int(c)))
 }

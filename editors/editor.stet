@@ -20,6 +20,10 @@ pub data Editor {
   // Whether it tries the rules that leave a state before the others, wherever they're listed.
   tries_closers_first: Bool = false,
 
+  // Whether it skips some entries on lines that it doesn't show. The rules that it may skip then
+  // get entries of their own.
+  skips_entries: Bool = false,
+
   // Whether its file can say which files to color.
   lists_extensions: Bool = true,
 

@@ -24,7 +24,14 @@ pub data Section { name: Text, style: Text?, entries: List<Entry> }
 
 // One rule, or several that do the same thing. An entry that enters a state holds the index of its
 // section.
-pub data Entry { regex: Text, style: Text?, action: Action }
+pub data Entry {
+  regex: Text,
+  style: Text?,
+  action: Action,
+
+  // Whether an editor would enter and leave states at the same places without it.
+  is_skippable: Bool = false,
+}
 
 // The lines of a comment to begin the file with.
 pub fn Sheet.notes(self) -> List<Text> {
@@ -88,7 +95,7 @@ fn Translator.section(edit self, state: State) -> Section {
   spec listed = self
 
   var entries = List<Entry>()
-  groups = share_entries(fitted.rules)
+  groups = share_entries(fitted.rules, @editor.skips_entries)
   for at, rules in groups {
     invariant @extends(listed) and entries.size == at
     invariant every i, entry in entries {
@@ -113,12 +120,12 @@ fn Translator.section(edit self, state: State) -> Section {
 }
 
 // Cuts the rules into the groups that share an entry.
-fn share_entries(rules: [Rule]) -> List<[Rule]> {
+fn share_entries(rules: [Rule], skips_entries: Bool) -> List<[Rule]> {
   claim result.flat_map(group => group) == rules
   claim every group in result { can_share(group) }
 
   var groups = List<[Rule]>()
-  runs = rules.chunks_by(effect)
+  runs = rules.chunks_by(rule => (effect(rule), skips_entries and rule.token.only_colors))
   for at, run in runs {
     invariant groups.flat_map(group => group) == runs[..at].flat_map(done => done)
     invariant every group in groups { can_share(group) }
@@ -162,6 +169,7 @@ fn Translator.entry(edit self, rules: [Rule], kept: [Rule], surrounding: Style) 
     regex: dialect.prefix + guards + regex,
     style: @editor.styles.get(if is_known { token.style } else { surrounding }),
     action,
+    is_skippable: rules.all(rule => rule.token.only_colors),
   }
 }
 

@@ -33,6 +33,7 @@ pub fn editor() -> Editor {
       (:embedding, "PreProc"),
     ]),
     tries_closers_first: true,
+    skips_entries: true,
     lists_extensions: false,
     write,
   }
@@ -74,10 +75,12 @@ fn item(sheet: Sheet, section: Section, entry: Entry) -> Item? {
   name = group(sheet, section, entry.style)
   match entry.action {
     :leave => none
-    :stay => Item {
-      group: name,
-      style: entry.style,
-      command: "syntax match {name} /{entry.regex}/",
+    :stay => {
+      var command = "syntax match {name} /{entry.regex}/"
+
+      // Vim reads every line above the ones that it shows, but doesn't try these items there.
+      if entry.is_skippable { command += " display" }
+      Item { group: name, style: entry.style, command }
     }
     :enter(index) => {
       inside = sheet.sections[index]

@@ -28,14 +28,22 @@ pub type Action = stay | enter(Size) | leave
 pub type Rank = closer | fixed | specific | general
 
 // The label names the token for messages, as in: the keyword "if".
-pub data Token { label: Text, style: Style, rank: Rank, action: Action = :stay }
+pub data Token {
+  label: Text,
+  style: Style,
+  rank: Rank,
+  action: Action = :stay,
+
+  // Whether it only colors an identifier, so that without it another rule would take the same text.
+  only_colors: Bool = false,
+}
 
 // It's no fixed text, such as a keyword or a closer, and loses a tie with one.
 pub spec fn Token.is_minor(self) -> Bool {
   @rank is :specific | :general and @action is :stay and not @style.is_keyword()
 }
 
-// Whether only their labels differ.
+// Whether they look, rank and act alike.
 pub fn Token.is_like(self, other: Token) -> Bool {
   @style == other.style and @rank == other.rank and @action == other.action
 }

@@ -4,12 +4,12 @@ import random
 import ../build/states
 import ../coloring { Coloring }
 import ../editors/editor { Editor }
-import ../editors/sheet { translate }
+import ../editors/sheet { Section, Sheet, translate }
 import ../language { Language }
 import ./model { accepted_language, styles }
 import ./plain_editor { PlainEditor, capable }
 import ./samples { odd_number, odd_number_form, sample_text, symbol_languages }
-import ./scanner { scan }
+import ./scanner { is_identifier, lexemes, scan }
 
 fn loaded(language: Language, editor: Editor) -> PlainEditor {
   PlainEditor(editor, translate(language.name, [], states.build(language), editor))
@@ -23,6 +23,37 @@ test "an editor's entries color a text as the longest token does" (seed: u64) {
   for _ in 0..20 {
     text = sample_text(edit rng, language)
     expect editor.color(text) == scan(language, text).map(style => "{style}")
+  }
+}
+
+test "without the entries that may be skipped, only whole identifiers change color" (seed: u64) {
+  set_time_limit(120s)
+  var rng = random.new(seed)
+  (language, _) = accepted_language(edit rng)
+  abilities = Editor { ..capable(), skips_entries: rng.chance(0.5) }
+  sheet = translate(language.name, [], states.build(language), abilities)
+  sections = sheet.sections.map(section => Section {
+    ..section,
+    entries: section.entries.filter(entry => not entry.is_skippable),
+  })
+
+  editor = PlainEditor(abilities, Sheet { ..sheet, sections })
+  for _ in 0..20 {
+    text = sample_text(edit rng, language)
+    colors = editor.color(text)
+    var at = 0
+    for lexeme in lexemes(language, text) {
+      length = lexeme.text.char_count()
+      is_name = lexeme.surrounding is :plain and is_identifier(language, lexeme.text)
+      style = if is_name and colors[at] is "plain" | "number" {
+        colors[at]
+      } else {
+        "{lexeme.style}"
+      }
+
+      expect colors[at..at + length] == List.filled(length, style)
+      at += length
+    }
   }
 }
 

@@ -12,7 +12,7 @@ syntax sync fromstart
 syntax match small_main_Plain /\v[A-Z_a-z][0-9A-Z_a-z]*%C*/
 syntax region small_main_string1 matchgroup=small_main_String start=/\v'%C*/ matchgroup=small_string1_String end=/\v%(''%C*)@!'%C*/ matchgroup=small_string1_Plain end=/\v$%C*/ contains=@small_string1
 syntax match small_main_Operator /\v%(\<\=|\<)%C*/
-syntax match small_main_Keyword /\v%(if|in)%([0-9A-Z_a-z])@!%C*/
+syntax match small_main_Keyword /\v%(if|in)%([0-9A-Z_a-z])@!%C*/ display
 
 syntax match small_string1_SpecialChar /\v\\$%C*/ contained
 syntax match small_string1_SpecialChar /\v\\[^\x0a]%C*/ contained
