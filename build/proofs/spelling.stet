@@ -216,8 +216,6 @@ pub proof fn ignores_others(
         key == spelling.key_of(fixed.text)
       }
     }
-  } by {
-    one_key_begins(spelling, text, key, spelling.key_of(fixed.text))
   }
 }
 
