@@ -13,7 +13,8 @@
 4. An escaped quotation mark never ends a string.
 5. Every state that can be entered has a rule for leaving it.
 6. Whatever my editor can't represent is listed. Nothing is left out silently.
-7. Balanced brackets never end embedded code, and never keep it from ending.
+7. Balanced brackets never end embedded code, and never keep it from ending. They're read by
+   length, so `((` is one bracket.
 8. Code that's described as having no line comments never begins one, however deep in its brackets.
 9. Every editor colors a text as `preview` does, but for what it lists as omitted.
 
@@ -23,8 +24,8 @@
 - What opens a comment or a string competes by length like any token, so `--[[` beats `--`.
 - A token whose last word is an identifier, and a keyword that ends in an identifier's character,
   don't match just before such a character.
-- A number has no word boundary. So `1if` is a number and a keyword, and with the suffix `m`, `10min`
-  is `10m` and then `in`.
+- A number has no word boundary. So `1if` is a number and a keyword, and with the suffix `m`,
+  `10min` is `10m` and then `in`.
 - Inside strings and comments, words have no boundaries, even as closers. So the plain text
   `BACKEND` ends a string that `END` closes.
 - A space in a token matches exactly one space.
@@ -41,10 +42,11 @@
 - In embedded code, the closer wins over any token that's spelled the same way. A line comment there
   takes the rest of its line, including the closer.
 - In embedded code and the brackets that are paired there, a bracket is paired if its closer begins
-  an awaited closer or begins with one. So is `[` where `]}` is a closing bracket and `}` is awaited.
-- There, a closing bracket that's longer than an awaited closer and begins with it counts only as the
-  closer of its own opener, even if it's listed as punctuation too. If it's also an opener, it still
-  competes by length.
+  an awaited closer or begins with one. So is `[` where `]}` is a closing bracket and `}` is
+  awaited.
+- There, a closing bracket that's longer than an awaited closer and begins with it counts only as
+  the closer of its own opener, even if it's listed as punctuation too. If it's also an opener, it
+  still competes by length.
 - Embedded code that's described as having no line comments is read, with any brackets in it, as if
   the language had none. Code that's embedded in a string within it follows its own description.
 - Vim's own limits on time and columns aren't omissions.

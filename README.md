@@ -55,7 +55,8 @@ A string's `embeds` have line comments, as other code does. List a pair under
 
 In embedded code, a closing bracket such as `))` gives way to an awaited `)`, so `"$(f(x))"` ends.
 Openers, operators and other tokens still compete by length. So `((` is always one bracket, which
-only `))` closes, and `"$(f((x) + 1))"` doesn't end. The operator `>=` beats the end `>`.
+only `))` closes, and `"$(f((x) + 1))"` doesn't end. The operator `>=` beats the end `>`, and
+NOTES.md has a rare case in which closing brackets still overlap.
 
 ## Long files in Vim
 Vim reads a file from its start, so a string or a comment is colored however far above it began. On
@@ -79,7 +80,8 @@ build/promises.stet states them exactly, but for the first, which is in rules/st
   goes before its own prefix. This leaves out a token in code whose last character and the next are
   both an identifier's, as in `-x` where names have hyphens. In embedded code, its closer and the
   brackets that are paired there replace any token that's spelled the same way, and a longer closing
-  bracket gives way as below. Code that's described as having no line comments takes all but those.
+  bracket gives way as below. What begins a line comment is no token in code that's described as
+  having none.
 - A keyword is never colored inside a longer identifier. In code, a token that begins where an
   identifier does takes all of it, and no keyword ends between two characters that continue one.
 - An escaped quotation mark never ends a string. An escape mark is taken along with the character
@@ -88,8 +90,8 @@ build/promises.stet states them exactly, but for the first, which is in rules/st
 - A string ends only at its closer or, unless it's multi-line, at the end of its line. A line
   comment ends with its line.
 - In embedded code, every bracket whose closer begins the end of that code, or begins with it, gets
-  a state of its own, unless its opener is spelled like that end. Any of that opener's closers leaves
-  the state, and the same holds of the brackets inside it.
+  a state of its own, unless its opener is spelled like that end. Any of that opener's closers
+  leaves the state, and the same holds of the brackets inside it.
 - There, a closing bracket that's longer than an awaited closer and begins with it is never taken as
   a bracket, unless it's awaited too or is also an opener.
 - Code that's described as having no line comments never begins one, however deep in its brackets.
@@ -116,7 +118,7 @@ call, with a panic if they can't.
   token to token. On made-up languages, `preview` agrees with a separate longest-match scanner, and
   a language is refused just when a separate check finds that it contradicts itself. Balanced
   brackets neither end embedded code nor keep it from ending, even with nothing between their
-  closers.
+  closers, but for the limits under Embedded code.
 - **Regular expressions:** their text, that an engine's first match of one is its longest, and the
   lookahead that makes a closer give way. A plain editor in tests/ runs the entries for made-up
   languages, and agrees with the scanner.

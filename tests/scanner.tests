@@ -171,11 +171,11 @@ fn in_string(language: Language, form: StringForm, token: Str) -> Reading? {
 
   escape = form.escape.map(c => "{c}")
   first = form.close.char_list()[0]
-  is_word = form.close.char_count() > 1 and is_alphanumeric(first)
+  is_word = form.close.char_count() > 1 and is_wordlike(first)
   var stops: List<Text> = [if is_word { "" } else { "{first}" }, escape else ""]
   for start in form.variable_marks + embeds_of(form).map(pair => pair.open) {
     initial = start.char_list()[0]
-    if not is_alphanumeric(initial) { stops.push("{initial}") }
+    if not is_wordlike(initial) { stops.push("{initial}") }
   }
 
   for mark in form.variable_marks {
@@ -189,7 +189,7 @@ fn in_string(language: Language, form: StringForm, token: Str) -> Reading? {
   if escaped.char_count() == 1 { Reading { style: :escape } } else { none }
 }
 
-fn is_alphanumeric(c: Char) -> Bool { c is 'a'..='z' | 'A'..='Z' | 'é' | '0'..='9' | '_' }
+fn is_wordlike(c: Char) -> Bool { c is 'a'..='z' | 'A'..='Z' | 'é' | '0'..='9' | '_' }
 
 fn is_number(language: Language, form: NumberForm, token: Str) -> Bool {
   endings = if form.needs_suffix { form.suffixes } else { form.suffixes + [""] }
