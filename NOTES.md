@@ -37,7 +37,8 @@
   a closer of several characters that begins with a letter, a digit or _ stops no name, so
   `$BACKEND` is one variable in a string that `END` closes.
 - It also stops at the first character of any of its string's variable marks or starts of embedded
-  code, unless that's a letter, a digit or _. A variable mark is refused if no name could follow it.
+  code, unless that's a letter, a digit or _. If every name begins with such a character, the string
+  has no variables.
 - An escape mark takes one character, so only the `\x` of `\x41` is colored as an escape.
 - In embedded code, the closer wins over any token that's spelled the same way. A line comment there
   takes the rest of its line, including the closer.

@@ -319,12 +319,13 @@ test "a variable's name may have the first letter of its string's closer" {
 }
 
 test "a variable mark is refused if no name could follow it" {
-  language = Language {
-    ..with_embed("<", ">"),
-    identifier: Identifier { first: each("'", "$", "<") },
-  }
-
+  language = Language { ..with_embed("<", ">"), identifier: Identifier { first: "'" } }
   expect Coloring(language) fails :empty(_)
+}
+
+test "but not if the names only give way to marks and embedded code" {
+  language = Language { ..with_embed("<", ">"), identifier: Identifier { first: "'$<" } }
+  expect shown(language, "'$$a$<b>'") == "<string '$$a$><embedding <>b<embedding >><string '>"
 }
 
 test "a problem names the tokens at fault" {

@@ -78,24 +78,22 @@ pub fn variable_rules(form: StringForm, spelling: Spelling) -> List<Rule> fails 
     stops = CharSet.only(first)
   }
 
-  for start in form.variable_marks + all_embeds(form).map(embed => embed.open) {
-    if start.chars.first() is some(first) and not begins_word(first) {
-      stops = stops.union(CharSet.only(first))
-    }
-  }
-
   if form.escape is some(mark) { stops = stops.union(CharSet.only(mark)) }
 
-  names = spelling.without(stops)
+  has_no_names = spelling.without(stops).word_first.is_empty()
+  names = spelling.without(stops.union(starting_symbols(form)))
   var rules = List<Rule>()
   for mark in form.variable_marks {
     name = label("variable mark", mark)
-    if names.word_first.is_empty() {
+    if has_no_names {
       fail Problem.empty("the set of names that may follow {name}")
     }
 
     token = Token { label: name, style: :embedding, rank: :specific }
     opening = spelling.pattern("variable mark", mark)
+
+    // Where every name begins as a mark or embedded code does, the string has no variables.
+    if names.word_first.is_empty() { continue }
     identifier = names.identifier()
     spec pieces = (opening, identifier)
     rule = Rule(token, opening + identifier)
@@ -104,6 +102,18 @@ pub fn variable_rules(form: StringForm, spelling: Spelling) -> List<Rule> fails 
   }
 
   rules
+}
+
+// The symbols that the string's variable marks and starts of embedded code begin with.
+fn starting_symbols(form: StringForm) -> CharSet {
+  var symbols = CharSet.empty()
+  for start in form.variable_marks + all_embeds(form).map(embed => embed.open) {
+    if start.chars.first() is some(first) and not begins_word(first) {
+      symbols = symbols.union(CharSet.only(first))
+    }
+  }
+
+  symbols
 }
 
 // A name can only be made to stop at a closer's first character. With a closer such as END, that
