@@ -1,9 +1,7 @@
 # Notes
 
 ## Open questions
-- Should every bracket in embedded code be paired? Only those that could take its end are, so an
-  unclosed `[` doesn't keep `"${[}"` from ending. But where three unpaired closers overlap, rule 7
-  gives way to rule 1: with the closers `)`, `)>` and `>]`, `)>]` is `)>` and then the end `]`.
+None.
 
 ## Rules that must always hold
 1. An editor that takes the first rule that matches colors my code as a scanner that takes the
@@ -14,13 +12,17 @@
 5. Every state that can be entered has a rule for leaving it.
 6. Whatever my editor can't represent is listed. Nothing is left out silently.
 7. Balanced brackets never end embedded code, and never keep it from ending. They're read by
-   length, so `((` is one bracket.
+   length, so `((` is one bracket, and unpaired closers that overlap have the limit below.
 8. Code that's described as having no line comments never begins one, however deep in its brackets.
 9. Every editor colors a text as `preview` does, but for what it lists as omitted.
+10. Members, definitions, initials and calls change only the colors of whole words. Every token,
+    string, comment and piece of embedded code begins and ends where it would without them.
+11. A member is never taken for a keyword.
 
 ## Other rules
 - Of two tokens that are equally long, a closer wins, then a fixed text such as a keyword, then a
-  number or a variable, and last an identifier or an escape.
+  number or a variable, then a marked name, with the longer mark first, and last an identifier or an
+  escape.
 - What opens a comment or a string competes by length like any token, so `--[[` beats `--`.
 - A token whose last word is an identifier, and a keyword that ends in an identifier's character,
   don't match just before such a character.
@@ -45,14 +47,28 @@
 - In embedded code and the brackets that are paired there, a bracket is paired if its closer begins
   an awaited closer or begins with one. So is `[` where `]}` is a closing bracket and `}` is
   awaited.
+- No other bracket is paired, so an unclosed `[` doesn't keep `"${[}"` from ending. But where three
+  unpaired closers overlap, rule 7 gives way to rule 1: with the closers `)`, `)>` and `>]`, `)>]`
+  is `)>` and then the end `]`.
 - There, a closing bracket that's longer than an awaited closer and begins with it counts only as
   the closer of its own opener, even if it's listed as punctuation too. If it's also an opener, it
   still competes by length.
 - Embedded code that's described as having no line comments is read, with any brackets in it, as if
   the language had none. Code that's embedded in a string within it follows its own description.
+- A mark opens a string only if it's spelled as that string's opener. Its name may take the end of
+  embedded code, as in `@end`.
+- Only a word can be a member. So the keywords `order by` and `set!` stay keywords after a member
+  mark, and may define there. Punctuation, brackets and numbers are never words.
+- A member is no member mark, even if it's spelled as one.
+- A space or a tab that's a token, or part of one, doesn't count as lying between a defining keyword
+  and its name. There may also be nothing between them.
+- A call character counts whatever token it begins, even a comment. One that may continue an
+  identifier never counts. Where the language ignores case, so do call characters.
+- A mark, a defining keyword or an initial may be listed twice with the same style.
 - Vim's own limits on time and columns aren't omissions.
 - Vim takes a combining mark along with the character before it. So no token begins with a mark
   there, and a mark doesn't end a number or a name, even one that can't have marks. On a line that
   it only passes over, it reads a keyword as such a name.
 - An editor that can't look ahead gets no rule that needs to. So it colors no keyword that has a
-  boundary, and enters no state whose closer needs lookahead.
+  boundary, and enters no state whose closer needs lookahead. It has no members, definitions or
+  calls, and no mark that opens a string.
