@@ -113,6 +113,7 @@ spec fn described(language: Language, style: Style) -> [Text] {
       + language.brackets.map(pair => pair.open)
       + language.brackets.map(pair => pair.close)
     :plain | :number | :comment | :string | :escape | :embedding => []
+    :function | :variable | :attribute => []
   }
 }
 

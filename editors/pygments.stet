@@ -21,6 +21,9 @@ pub fn editor() -> Editor {
       (:string, "Literal.String"),
       (:escape, "Literal.String.Escape"),
       (:embedding, "Literal.String.Interpol"),
+      (:function, "Name.Function"),
+      (:variable, "Name.Variable"),
+      (:attribute, "Name.Attribute"),
     ]),
     write,
   }

@@ -18,6 +18,9 @@ pub fn editor() -> Editor {
       (:string, "string.quoted"),
       (:escape, "constant.character.escape"),
       (:embedding, "punctuation.section.embedded"),
+      (:function, "entity.name.function"),
+      (:variable, "variable.other"),
+      (:attribute, "entity.other.attribute-name"),
     ]),
     tries_closers_first: true,
     write,

@@ -31,6 +31,9 @@ pub fn editor() -> Editor {
       (:string, "String"),
       (:escape, "SpecialChar"),
       (:embedding, "PreProc"),
+      (:function, "Function"),
+      (:variable, "Identifier"),
+      (:attribute, "Macro"),
     ]),
     tries_closers_first: true,
     skips_entries: true,

@@ -18,6 +18,9 @@ pub type Style =
   | string
   | escape
   | embedding
+  | function
+  | variable
+  | attribute
 
 pub fn Style.is_keyword(self) -> Bool { self is :keyword | :type_name | :constant | :builtin }
 

@@ -47,6 +47,11 @@ test "each editor's file for a small language" {
   expect Coloring(language).definition(editor).file == File { name, text: expected.utf8_lossy() }
 }
 
+test "each built-in editor has a name for every style" {
+  editor = each(coloring.pygments(), coloring.textmate(), coloring.vim())
+  for style in coloring.Style.all { expect editor.styles.has(style) == (style is not :plain) }
+}
+
 test "Vim is given a backslash before each symbol that's special to it" {
   language = Language { name: "L", operators: [`!"#$%&'()*+,-./:;<=>?@[\]^_{|}~`] }
   expect Coloring(language)
