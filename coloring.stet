@@ -23,6 +23,8 @@ pub type Point = description.Point
 pub type BlockComment = description.BlockComment
 pub type StringForm = description.StringForm
 pub type Pair = description.Pair
+pub type Styled = description.Styled
+pub type NameStyle = description.NameStyle
 pub type Problem = description.Problem
 
 // Add this to a field of an Identifier to allow every character outside ASCII.

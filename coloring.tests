@@ -1,4 +1,4 @@
-import ./tests/samples { shell, shell_with_lengths, shell_with_variables }
+import ./tests/samples { examples, script, shell, shell_with_lengths, shell_with_variables }
 
 // Writes each colored span as <style text>.
 fn shown(language: Language, text: Str) -> Text {
@@ -331,4 +331,47 @@ test "but not if the names only give way to marks and embedded code" {
 test "a problem names the tokens at fault" {
   problem = Problem.conflict(`the keyword "if"`, `the type "if"`)
   expect "{problem}" == `the keyword "if" can't be told from the type "if"`
+}
+
+test "each example of how names are colored" {
+  for example in examples {
+    expect shown(example.language, example.text) == example.shown
+  }
+}
+
+fn marking(texts: [Text]) -> Language {
+  Language { ..script, marks: texts.map(text => Styled { text, style: :attribute }) }
+}
+
+test "in a tie, a marked name loses to a number, and beats an identifier or a shorter mark" {
+  language = Language {
+    name: "L",
+    identifier: Identifier { first: "a-z$", rest: "a-z$" },
+    numbers: [NumberForm { prefix: "$", radix: 16 }],
+    marks: [Styled { text: "$", style: :variable }, Styled { text: "$$", style: :constant }],
+  }
+
+  expect shown(language, "$face $faces $$x $$ x$y")
+    == "<number $face> <variable $faces> <constant $$x> <variable $$> x$y"
+}
+
+test "a mark competes by length with a comment's opener and the end of embedded code" {
+  expect shown(marking(["#"]), "#if # if") == "<attribute #if> <comment # if>"
+  expect shown(Language { ..with_embed("<", "end"), marks: script.marks }, "'<@end end'")
+    == "<string '><embedding <><attribute @end> <embedding end><string '>"
+}
+
+test "a mark that can't be followed is refused" {
+  expect Coloring(marking([""])) fails :empty(`the mark ""`)
+  expect Coloring(marking(["@\n"])) fails :line_break(`the mark "@\n"`)
+  expect Coloring(marking(["("])) fails :conflict(`the mark "("`, `the bracket "("`)
+  expect Coloring(marking(["]"])) fails :conflict(`the mark "]"`, `the bracket "]"`)
+  expect Coloring(Language { ..marking(["}"]), brackets: [] }) fails :conflict(
+    `the mark "}"`,
+    `the end of embedded code "}"`,
+  )
+
+  expect Coloring(marking(["@", "@"])) succeeds
+  marks = script.marks + [Styled { text: "@", style: :function }]
+  expect Coloring(Language { ..script, marks }) fails :two_styles(`the mark "@"`)
 }

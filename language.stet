@@ -29,9 +29,18 @@ pub data Language {
   line_comments: List<Text> = [],
   block_comments: List<BlockComment> = [],
   strings: List<StringForm> = [],
+
+  // A mark and the whole identifier directly after it are one token, as in @end. A mark may also be
+  // an operator, punctuation or an opener.
+  marks: List<Styled> = [],
 }
 
 pub data Pair { open: Text, close: Text }
+
+// Some text, and the style that it gives a name.
+pub data Styled { text: Text, style: NameStyle }
+
+pub type NameStyle = function | variable | attribute | type_name | constant
 
 const usual_brackets: List<Pair> = [
   Pair { open: "(", close: ")" },
@@ -105,6 +114,7 @@ pub type Problem =
   | empty(Text)
   | line_break(Text)
   | conflict(Text, Text)
+  | two_styles(Text)
 
 Problem is Shown {
   fn text(self) -> Text {
@@ -117,6 +127,7 @@ Problem is Shown {
       :empty(token) => "{token} can't be empty"
       :line_break(token) => "{token} can't have a line break, since editors read a line at a time"
       :conflict(first, second) => "{first} can't be told from {second}"
+      :two_styles(token) => "{token} can't have two styles"
     }
   }
 }

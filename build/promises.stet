@@ -94,8 +94,7 @@ spec fn keeps_words_whole(state: State, spelling: Spelling) -> Bool {
   every text: [Char] {
     if state.token_at(text) is some((token, length)) {
       (every longer in length + 1..=text.size { not spelling.is_identifier(text, 0, longer) })
-        and not (token.style is :keyword | :type_name | :constant | :builtin
-          and spelling.is_mid_word(text, length))
+        and not (token.is_keyword() and spelling.is_mid_word(text, length))
     } else {
       every length in 0..=text.size { not spelling.is_identifier(text, 0, length) }
     }

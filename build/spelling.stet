@@ -4,7 +4,7 @@
 part proofs/spelling
 
 import json
-import ../language { Language, Problem, non_ascii }
+import ../language { Language, NameStyle, Problem, Styled, non_ascii }
 import ../rules/chars { CharSet, code_at, other_case }
 import ../rules/pattern { Pattern, Piece, literal, spans, spans_single_characters, spells }
 import ../rules/rule { Action, Rank, Rule, Style, Token, has_exit }
@@ -121,6 +121,25 @@ pub fn Spelling.key(self, text: Str) -> List<Char> {
   text.char_list().map(c => if @ignores_case { c.lower_ascii() } else { c })
 }
 
+// A text that's listed twice is harmless, unless it would have two styles.
+pub fn Spelling.styles_by_key(self, role: Str, listed: [Styled]) -> Map<List<Char>, NameStyle>
+    fails Problem {
+  var styles = Map<List<Char>, NameStyle>()
+  for Styled { text, style } in listed {
+    if styles.get_or_insert(@key(text), style) != style { fail :two_styles(label(role, text)) }
+  }
+
+  styles
+}
+
+pub table style_of(chosen: NameStyle) -> Style {
+  :function  => :function
+  :variable  => :variable
+  :attribute => :attribute
+  :type_name => :type_name
+  :constant  => :constant
+}
+
 pub spec fn Spelling.key_of(self, token: Str) -> [Char] {
   token.chars.remaining().map(c => @folded(c))
 }
@@ -156,7 +175,7 @@ pub spec fn Spelling.reads(self, state: State, key: [Char], style: Style, action
   }
 }
 
-// An editor in this state never takes the token, unless as a number or an identifier.
+// An editor in this state never takes the token, unless as a number or a name.
 pub spec fn Spelling.ignores(self, state: State, key: [Char]) -> Bool {
   opaque
 

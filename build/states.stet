@@ -7,6 +7,7 @@ import ../rules/grammar { Grammar }
 import ../rules/rule { Action, Rule, Style, Token }
 import ../rules/state { State }
 import ../rules/untangle { stands_in, untangle }
+import ./marks { mark_rules }
 import ./numbers { number_rules }
 import ./spelling { Fixed, Spelling, are_minor, ignores_others, reads_tokens }
 import ./strings {
@@ -43,7 +44,7 @@ pub fn build(language: Language) -> Grammar fails Problem {
   }
 
   spelling = Spelling(language)
-  var builder = Builder { language, spelling, shapes: numbers_and_identifiers(language, spelling) }
+  var builder = Builder { language, spelling, shapes: numbers_and_names(language, spelling) }
   main = builder.code("main", [], true)
 
   var inner = List<State>()
@@ -132,11 +133,12 @@ fn Builder.code(edit self, name: Str, ends: [Fixed], has_line_comments: Bool) ->
 }
 
 // These are untangled on their own first, since each round of that compares every pair of rules.
-fn numbers_and_identifiers(language: Language, spelling: Spelling) -> List<Rule> fails Problem {
+fn numbers_and_names(language: Language, spelling: Spelling) -> List<Rule> fails Problem {
   claim if succeeds { are_minor(result) and spelling.has_identifiers(result) }
 
   var rules = List<Rule>()
   for form in language.numbers { rules += number_rules(form, spelling) }
+  rules += mark_rules(language, spelling)
   identifiers = Token { label: "identifiers", style: :plain, rank: :general }
   identifier = Rule(identifiers, spelling.identifier())
   prove spelling.has_identifiers([identifier])

@@ -89,7 +89,7 @@ pub spec fn wins(token: Token, rules: [Rule], text: [Char], length: Int) -> Bool
   (any rule in rules { rule.matches(text, length) and rule.token.is_like(token) })
     and every rule in rules {
       if rule.is_divisible() and rule.matches(text, length) {
-        Int(token.rank) <= Int(rule.token.rank)
+        token.rank.place() <= rule.token.rank.place()
       }
     }
 }
@@ -257,7 +257,7 @@ fn winner(rules: [Rule], place: Place) -> Token? {
   }
 
   candidates = accepting(rules, place).filter(index => rules[index].is_divisible())
-  rules[try candidates.min_by(index => Int(rules[index].token.rank))].token
+  rules[try candidates.min_by(index => rules[index].token.rank.place())].token
 }
 
 // A rule that stays whole has to go between the parts that are shorter and those that are longer.

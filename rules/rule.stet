@@ -27,8 +27,20 @@ pub fn Style.is_keyword(self) -> Bool { self is :keyword | :type_name | :constan
 // `enter` holds the index of a state, and `leave` returns to the state that entered this one.
 pub type Action = stay | enter(Size) | leave
 
-// When two matches are equally long, the rank that's listed first wins.
-pub type Rank = closer | fixed | specific | general
+// When two matches are equally long, the rank that's listed first wins. A name that has a mark
+// holds how many marks are longer than its own, since those go before it.
+pub type Rank = closer | fixed | specific | marked(Size) | general
+
+// The lower place wins.
+pub fn Rank.place(self) -> Int {
+  match self {
+    :closer => -3
+    :fixed => -2
+    :specific => -1
+    :marked(longer) => longer
+    :general => Int.max_value()
+  }
+}
 
 // The label names the token for messages, as in: the keyword "if".
 pub data Token {
@@ -43,7 +55,12 @@ pub data Token {
 
 // It's no fixed text, such as a keyword or a closer, and loses a tie with one.
 pub spec fn Token.is_minor(self) -> Bool {
-  @rank is :specific | :general and @action is :stay and not @style.is_keyword()
+  @rank is :specific | :marked(_) | :general and @action is :stay and not @is_keyword()
+}
+
+// A name that has a mark may look like a type or a constant, but isn't one of the keywords.
+pub spec fn Token.is_keyword(self) -> Bool {
+  @style is :keyword | :type_name | :constant | :builtin and @rank is not :marked(_)
 }
 
 // Whether they look, rank and act alike.
@@ -72,7 +89,7 @@ pub fn Rule.new(
 
 pub spec fn Rule.matches(self, text: [Char], length: Int) -> Bool { @matcher.matches(text, length) }
 
-pub fn Rule.outranks(self, other: Rule) -> Bool { Int(@token.rank) < Int(other.token.rank) }
+pub fn Rule.outranks(self, other: Rule) -> Bool { @token.rank.place() < other.token.rank.place() }
 
 pub fn Rule.leaves(self) -> Bool { @token.action is :leave }
 

@@ -35,7 +35,7 @@ pub spec fn State.scans_text(self, given: [Rule], text: [Char]) -> Bool {
     and every rule in given {
       every other in 0..=text.size {
         if rule.matches(text, other) {
-          other < length or (other == length and Int(token.rank) <= Int(rule.token.rank))
+          other < length or (other == length and token.rank.place() <= rule.token.rank.place())
         }
       }
     }

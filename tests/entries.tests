@@ -9,7 +9,7 @@ import ../language { Language }
 import ./model { accepted_language, styles }
 import ./plain_editor { PlainEditor, capable }
 import ./samples { odd_number, odd_number_form, sample_text, symbol_languages }
-import ./scanner { is_identifier, lexemes, scan }
+import ./scanner { after, is_identifier, lexemes, scan }
 
 fn loaded(language: Language, editor: Editor) -> PlainEditor {
   PlainEditor(editor, translate(language.name, [], states.build(language), editor))
@@ -45,7 +45,11 @@ test "without the entries that may be skipped, only whole identifiers change col
     for lexeme in lexemes(language, text) {
       length = lexeme.text.char_count()
       is_name = lexeme.surrounding is :plain and is_identifier(language, lexeme.text)
-      style = if is_name and colors[at] is "plain" | "number" {
+      is_marked = language.marks.any(mark => {
+        mark.style.name == colors[at] and after(language, lexeme.text, mark.text) is not none
+      })
+
+      style = if is_name and (is_marked or colors[at] is "plain" | "number") {
         colors[at]
       } else {
         "{lexeme.style}"

@@ -3,6 +3,7 @@
 import coloring {
   BlockComment, Coloring, Dialect, Editor, File, Language, Omission, Pair, Sheet, StringForm,
 }
+import ./samples { script }
 
 const language = Language {
   name: "L",
@@ -112,4 +113,13 @@ test "a closer that's tried first gives way to a doubled one, or else its string
   single = Coloring(Language { name: "L", strings: [StringForm { ..form, other_escapes: [] }] })
   expect single.definition(blind).omissions == []
   expect doubled.definition(blind).omissions == [:lookahead(`the string opener "'"`)]
+}
+
+test "a style for names is listed only if the language asks for it" {
+  var editor = capable()
+  editor.styles.retain((style, _) => style != :attribute)
+  expect Coloring(script).definition(editor).omissions == [:style(:attribute)]
+
+  marks = script.marks.filter(mark => mark.style != :attribute)
+  expect Coloring(Language { ..script, marks }).definition(editor).omissions == []
 }

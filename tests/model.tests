@@ -3,14 +3,14 @@
 import random { Rng }
 import ../coloring { Coloring, Span, Style, non_ascii }
 import ../language { Identifier, Language, Pair, StringForm }
-import ./samples { embeds_of, sample_language, sample_text }
+import ./samples { any_language, embeds_of, sample_text }
 import ./scanner { is_identifier, same, scan }
 
 // Only a description that contradicts itself may be refused.
 pub fn accepted_language(edit rng: Rng) -> (Language, Coloring) {
   loop {
-    language = sample_language(edit rng)
-    return (language, Coloring(language) catch :conflict(_, _) { continue })
+    language = any_language(edit rng)
+    return (language, Coloring(language) catch :conflict(_, _) | :two_styles(_) { continue })
   }
 }
 

@@ -6,8 +6,8 @@ import json
 import random { Rng }
 import ../coloring { Coloring, Editor, File, Identifier, Language, StringForm, non_ascii }
 import ./samples {
-  large_language, marked_language, sample_language, sample_text, shell, shell_with_lengths,
-  shell_with_variables, symbol_languages, with_marks,
+  examples, large_language, marked_language, sample_language, sample_text, shell,
+  shell_with_lengths, shell_with_variables, symbol_languages, with_marks, with_names,
 }
 
 // Each character has the editor's name for its style, which is empty for plain text.
@@ -62,7 +62,21 @@ pub fn compare(editor: Editor, cases_file: Path, command: exec.Command) -> u8 {
     cases.push(case(editor, language, texts) catch :conflict(_, _) { continue })
   }
 
-  run(cases_file, json.encode(cases), command)
+  run(cases_file, json.encode(cases + cases_with_names(editor, edit rng)), command)
+}
+
+fn cases_with_names(editor: Editor, edit rng: Rng) -> List<Case> {
+  var cases = examples.map(example => case(editor, example.language, [example.text]))
+  for round in 0..500 {
+    combines = round % 5 == 0
+    plain = if combines { marked_language(edit rng) } else { sample_language(edit rng) }
+    language = with_names(edit rng, plain)
+    var texts = List.filled_by(25, _ => sample_text(edit rng, language))
+    if combines { texts = texts.map(text => with_marks(edit rng, text)) }
+    cases.push(case(editor, language, texts) catch :conflict(_, _) | :two_styles(_) { continue })
+  }
+
+  cases
 }
 
 // Saves the cases for a command to read, and returns what a script should exit with.

@@ -3,8 +3,8 @@
 
 import random
 import ../coloring { Coloring }
-import ../language { BlockComment, Language, StringForm }
-import ./samples { embeds_of, sample_language }
+import ../language { BlockComment, Language, StringForm, Styled }
+import ./samples { embeds_of, sample_language, with_names }
 import ./scanner { after, same }
 
 type Meaning = kind(Text) | comment(BlockComment) | string(StringForm) | code_until(Text, Bool)
@@ -53,6 +53,29 @@ test "a description is refused just when it contradicts itself" (seed: u64) {
   language = sample_language(edit rng)
   if contradicts_itself(language) {
     expect Coloring(language) fails :conflict(_, _)
+  } else {
+    expect Coloring(language) succeeds
+  }
+}
+
+fn has_two_styles(language: Language, listed: [Styled]) -> Bool {
+  listed.any(a => listed.any(b => same(language, a.text, b.text) and a.style != b.style))
+}
+
+fn contradicts_its_names(language: Language) -> Bool {
+  taken = language.brackets.flat_map(pair => [pair.open, pair.close])
+    + language.strings.flat_map(form => embeds_of(form)).map(embed => embed.close)
+  marks = language.marks.map(mark => mark.text)
+  marks.any(mark => taken.any(text => same(language, mark, text)))
+    or has_two_styles(language, language.marks)
+}
+
+test "and so is one that colors names" (seed: u64) {
+  var rng = random.new(seed)
+  plain = sample_language(edit rng)
+  language = with_names(edit rng, plain)
+  if contradicts_itself(language) or contradicts_its_names(language) {
+    expect Coloring(language) fails :conflict(_, _) | :two_styles(_)
   } else {
     expect Coloring(language) succeeds
   }

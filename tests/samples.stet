@@ -2,7 +2,9 @@
 
 import random { Rng }
 import ../coloring { non_ascii }
-import ../language { BlockComment, Identifier, Language, NumberForm, Pair, Point, StringForm }
+import ../language {
+  BlockComment, Identifier, Language, NameStyle, NumberForm, Pair, Point, StringForm, Styled,
+}
 
 const identifiers: List<Identifier> = [
   Identifier {},
@@ -39,6 +41,66 @@ pub fn sample_language(edit rng: Rng) -> Language {
     strings: List.filled_by(rng.below(3), _ => string_form(edit rng, brackets)),
   }
 }
+
+// Adds ways to color names. Its marks are often other tokens too, or begin as those do.
+pub fn with_names(edit rng: Rng, plain: Language) -> Language {
+  var starts = plain.operators + plain.keywords + plain.line_comments
+  starts += plain.numbers.map(form => form.prefix).filter(prefix => prefix != "")
+  starts += plain.strings.flat_map(form => [form.open, form.open])
+  starts += starts.map(start => "{start.char_list()[0]}")
+  starts += ["a", "$", "$$", "$a", token(edit rng, symbol_chars)]
+  marking = some_of(edit rng, starts, 3)
+  Language { ..plain, marks: styled(edit rng, marking) }
+}
+
+// Half of these color names.
+pub fn any_language(edit rng: Rng) -> Language {
+  plain = sample_language(edit rng)
+  if rng.chance(0.5) { plain } else { with_names(edit rng, plain) }
+}
+
+fn some_of(edit rng: Rng, texts: [Text], most: Int) -> List<Text> {
+  if texts.is_empty() { return [] }
+
+  List.filled_by(rng.below(most + 1), _ => pick(edit rng, texts))
+}
+
+fn styled(edit rng: Rng, texts: [Text]) -> List<Styled> {
+  texts.map(text => Styled { text, style: pick(edit rng, NameStyle.all) })
+}
+
+// The language of the examples of how names are colored.
+pub const script = Language {
+  name: "Sample",
+  keywords: ["def", "class", "let", "if"],
+  builtins: ["print", "type"],
+  operators: [".", "..", "@", "&", "and"],
+  punctuation: [",", ":", "::"],
+  line_comments: ["#"],
+  numbers: [NumberForm { point: :may_trail }],
+  strings: [
+    StringForm { open: `"`, close: `"`, embeds: [Pair { open: `${`, close: "}" }] },
+    StringForm { open: `r"`, close: `"`, escape: none },
+    StringForm { open: "'", close: "'" },
+  ],
+  marks: [Styled { text: "@", style: :attribute }, Styled { text: ":", style: :constant }],
+}
+
+// A text, and how it's colored. Each span that isn't plain is written as <style text>.
+pub data Example { language: Language, text: Text, shown: Text }
+
+pub const examples: List<Example> = [
+  Example {
+    language: script,
+    text: "@if :let a @ b a::if",
+    shown: "<attribute @if> <constant :let> a <operator @> b a<punctuation ::><keyword if>",
+  },
+  Example {
+    language: Language { ..script, keywords: script.keywords + ["@media"] },
+    text: "@media @medias",
+    shown: "<keyword @media> <attribute @medias>",
+  },
+]
 
 // Some of its tokens begin as the ends of its embedded code do.
 pub const shell = Language {
@@ -241,6 +303,7 @@ pub fn sample_text(edit rng: Rng, language: Language) -> Text {
     pieces += ["{form.prefix}1{form.separators}"] + form.suffixes
   }
 
+  for mark in language.marks { pieces += [mark.text, mark.text + name(edit rng, language)] }
   for comment in language.block_comments { pieces += [comment.open, comment.close, comment.close] }
   for form in language.strings {
     pieces += [form.open, form.open, form.close] + form.other_escapes + form.variable_marks
@@ -262,6 +325,11 @@ pub fn sample_text(edit rng: Rng, language: Language) -> Text {
       }
     })
     .join("")
+}
+
+// It's often an identifier, or begins like one.
+fn name(edit rng: Rng, language: Language) -> Text {
+  pick(edit rng, language.keywords + ["a", "e1", "Xa", token(edit rng, "aeX1é")])
 }
 
 pub fn embeds_of(form: StringForm) -> List<Pair> { form.embeds + form.embeds_without_line_comments }

@@ -1,7 +1,7 @@
 // A plain longest-match scanner, written from what a description means. It has no rules and no
 // order: at each place it tries every token at every length. It calls nothing of the package's.
 
-import ../language { BlockComment, Language, NumberForm, StringForm }
+import ../language { BlockComment, Language, NameStyle, NumberForm, StringForm }
 import ../rules/rule { Style }
 import ./samples { embeds_of }
 
@@ -91,8 +91,18 @@ fn in_code(language: Language, inside: Inside, token: Str, next: Char?) -> Readi
     return Reading { style: :number }
   }
 
+  for mark in language.marks.sorted_by(mark => -mark.text.char_count()) {
+    name = after(language, token, mark.text) else continue
+    is_cut = next is some(c) and is_listed(language, language.identifier.rest, c)
+    if is_identifier(language, name) and not is_cut {
+      return Reading { style: as_style(mark.style) }
+    }
+  }
+
   if is_identifier(language, token) { Reading { style: :plain } } else { none }
 }
+
+fn as_style(style: NameStyle) -> Style { Style.from_name(style.name) else panic("it's a style") }
 
 fn fixed_in_code(language: Language, inside: Inside, token: Str) -> Reading? {
   if inside is :code(ends, style, _) and is_among(language, token, ends) {

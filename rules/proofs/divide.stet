@@ -253,7 +253,7 @@ spec fn is_best(token: Token, rules: [Rule], place: [Int]) -> Bool {
     })
     and every index, rule in rules {
       if rule.is_divisible() and rule.matcher.accepts(place[index]) {
-        Int(token.rank) <= Int(rule.token.rank)
+        token.rank.place() <= rule.token.rank.place()
       }
     }
 }
