@@ -31,7 +31,8 @@ pub data Language {
   strings: List<StringForm> = [],
 
   // A mark and the whole identifier directly after it are one token, as in @end. A mark may also be
-  // an operator, punctuation or an opener.
+  // an operator, punctuation or an opener. If it opens a string, it marks no name that has, or is
+  // directly followed by, the first character of that string's closer.
   marks: List<Styled> = [],
 }
 

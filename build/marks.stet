@@ -1,6 +1,7 @@
 // Makes the rules for names that have a mark, such as @end.
 
 import ../language { Language, Problem }
+import ../rules/chars { CharSet }
 import ../rules/rule { Rule, Token }
 import ./spelling { Spelling, label, style_of }
 import ./strings { all_embeds }
@@ -22,10 +23,23 @@ pub fn mark_rules(language: Language, spelling: Spelling) -> List<Rule> fails Pr
       rank: :marked(marks.count(other => other.text.char_count() > opening.size)),
     }
 
-    rules.push(Rule(token, opening + spelling.identifier()))
+    // The boundary keeps the rule from settling for the part of a name that's before a stop.
+    stops = closing_characters(mark.text, language, spelling)
+    boundary = if stops.is_empty() { stops } else { stops.union(spelling.word_rest) }
+    names = spelling.without(stops)
+    if not names.word_first.is_empty() {
+      rules.push(Rule(token, opening + names.identifier(), boundary))
+    }
   }
 
   rules
+}
+
+// The first character of the closer of the string that a mark opens, if it opens one.
+fn closing_characters(mark: Str, language: Language, spelling: Spelling) -> CharSet {
+  form = language.strings.first_where(form => spelling.key(form.open) == spelling.key(mark))
+  first = form?.close.chars.first() else return CharSet.empty()
+  spelling.in_its_cases(CharSet.only(first))
 }
 
 // Brackets and ends decide where embedded code ends, so they can have no second job.

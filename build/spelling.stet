@@ -87,8 +87,12 @@ pub fn Spelling.without(self, stops: CharSet) -> Spelling {
     }
   }
 
-  chars = if @ignores_case { stops.in_both_cases() } else { stops }
+  chars = @in_its_cases(stops)
   Spelling { ..self, word_first: @word_first.without(chars), word_rest: @word_rest.without(chars) }
+}
+
+pub fn Spelling.in_its_cases(self, chars: CharSet) -> CharSet {
+  if @ignores_case { chars.in_both_cases() } else { chars }
 }
 
 // A token that's always spelled the same way. Its role is a word for messages, such as "keyword".

@@ -100,3 +100,11 @@ pub fn has_exit(rules: [Rule]) -> Bool { rules.any(rule => rule.leaves()) }
 
 // Whether narrower rules may be put in its place.
 pub fn Rule.is_divisible(self) -> Bool { @token.action is :stay and @matcher.boundary.is_empty() }
+
+// Whether it matches names of any length, but only whole ones. Its boundary then has every
+// character that a name could go on with.
+pub fn Rule.is_bounded_name(self) -> Bool {
+  @token.action is :stay
+    and not @matcher.boundary.is_empty()
+    and @pattern.any(piece => piece is not :one(_))
+}

@@ -4,12 +4,12 @@
 import ./divide { are_parts_of, covers, divide, wins }
 import ./order { is_ordered, order }
 import ./pattern { spans }
-import ./rule { Rule }
+import ./rule { Rule, Token }
 
-// A rule that can't be divided has to match texts of one length only.
+// A rule that can't be divided has to match texts of one length only, or else be a bounded name.
 pub fn untangle(given: [Rule]) -> List<Rule> {
   claim is_ordered(result)
-  claim every rule in given { rule.is_divisible() or result.has(rule) }
+  claim every rule in given { is_replaceable(rule) or result.has(rule) }
   claim stands_in(result, given)
 
   // Each round compares every pair of rules, so it takes on all the cycles that it finds.
@@ -17,7 +17,8 @@ pub fn untangle(given: [Rule]) -> List<Rule> {
   loop {
     parts = divide(tangled)
     spec divided = parts
-    rules = given.filter(rule => not (rule.is_divisible() and tangled.has(rule))) + parts
+    pieces = tangled.filter(rule => rule.is_bounded_name()).flat_map(name => cut(name, tangled))
+    rules = given.filter(rule => not (is_replaceable(rule) and tangled.has(rule))) + parts + pieces
     ordered = order(rules) catch cycles {
       members = cycles.members.map(index => rules[index])
       added = members.filter(rule => given.has(rule) and not tangled.has(rule))
@@ -29,6 +30,18 @@ pub fn untangle(given: [Rule]) -> List<Rule> {
     proof parts_stand_in(ordered, given, tangled, divided)
     return ordered
   }
+}
+
+fn is_replaceable(rule: Rule) -> Bool { rule.is_divisible() or rule.is_bounded_name() }
+
+// Cuts a name's rule wherever one of the others has a match. Each piece keeps the boundary.
+fn cut(name: Rule, others: [Rule]) -> List<Rule> {
+  // A rule that leaves is never divided, and only marks where a part must end.
+  stops = others
+    .filter(other => other != name)
+    .map(other => Rule(Token { ..other.token, action: :leave }, other.pattern))
+  parts = divide([Rule(name.token, name.pattern)] + stops)
+  parts.map(part => Rule(name.token, part.pattern, name.matcher.boundary))
 }
 
 // No match is lost or ranked lower, and none is made up.

@@ -57,3 +57,16 @@ test "a number gives way to an identifier only where that's longer" {
   expect first_match(rules, "12nd") == "name 4"
   expect first_match(rules, "12_0nd") == "number 4"
 }
+
+test "a name that has a boundary is cut into pieces, which keep it" {
+  token = Token { label: "name", style: :variable, rank: :marked(0) }
+  stop = CharSet.only('\'')
+  rules = untangle([
+    Rule(token, literal("'") + [:one(letters), :run(letters)], letters.union(stop)),
+    rule("number", :specific, literal("'h") + [:run(CharSet.range('a', 'f'))]),
+    rule("quote", :fixed, literal("'")),
+  ])
+
+  expect ["'hab", "'habit", "'habit'", "'it", "'it'"].map(text => first_match(rules, text))
+    == ["number 4", "name 6", "number 4", "name 3", "quote 1"]
+}

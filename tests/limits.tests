@@ -123,3 +123,9 @@ test "a style for names is listed only if the language asks for it" {
   marks = script.marks.filter(mark => mark.style != :attribute)
   expect Coloring(Language { ..script, marks }).definition(editor).omissions == []
 }
+
+test "without lookahead, only a mark that opens a string is left out" {
+  editor = Editor { ..capable(), dialect: Dialect { not_before: none } }
+  marked = Language { name: "L", strings: script.strings[2..], marks: script.marks }
+  expect Coloring(marked).definition(editor).omissions == [:lookahead(`a name after the mark "'"`)]
+}

@@ -32,9 +32,13 @@ fn Warnings.is_label_of(self, label: Str, token: Str) -> Bool {
   same(@language, label.last_bytes(quoted.size + 1), " {quoted}")
 }
 
+fn Warnings.is_about_name(self, label: Str, lexeme: Lexeme) -> Bool {
+  lexeme.cause is :mark(mark) and label.starts_with("a name after") and @is_label_of(label, mark)
+}
+
 fn Warnings.leaves_out(self, lexeme: Lexeme) -> Bool {
   @omissions.any(omission => match omission {
-    :lookahead(label) => @is_label_of(label, lexeme.text)
+    :lookahead(label) => @is_label_of(label, lexeme.text) or @is_about_name(label, lexeme)
     :nesting(label) => lexeme.openers.size > 1 and @is_label_of(label, lexeme.text)
     :line_span(label) => label.starts_with("a line break after")
       and lexeme.text.strip_suffix("\n") is some(mark)

@@ -6,7 +6,7 @@ import json
 import random { Rng }
 import ../coloring { Coloring, Editor, File, Identifier, Language, StringForm, non_ascii }
 import ./samples {
-  examples, large_language, marked_language, sample_language, sample_text, shell,
+  examples, large_language, marked_language, quoting_language, sample_language, sample_text, shell,
   shell_with_lengths, shell_with_variables, symbol_languages, with_marks, with_names,
 }
 
@@ -67,9 +67,14 @@ pub fn compare(editor: Editor, cases_file: Path, command: exec.Command) -> u8 {
 
 fn cases_with_names(editor: Editor, edit rng: Rng) -> List<Case> {
   var cases = examples.map(example => case(editor, example.language, [example.text]))
-  for round in 0..500 {
+  for round in 0..400 {
     combines = round % 5 == 0
-    plain = if combines { marked_language(edit rng) } else { sample_language(edit rng) }
+    plain = match round % 5 {
+      0 => marked_language(edit rng)
+      1 => quoting_language(edit rng)
+      else => sample_language(edit rng)
+    }
+
     language = with_names(edit rng, plain)
     var texts = List.filled_by(25, _ => sample_text(edit rng, language))
     if combines { texts = texts.map(text => with_marks(edit rng, text)) }

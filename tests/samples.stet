@@ -50,13 +50,36 @@ pub fn with_names(edit rng: Rng, plain: Language) -> Language {
   starts += starts.map(start => "{start.char_list()[0]}")
   starts += ["a", "$", "$$", "$a", token(edit rng, symbol_chars)]
   marking = some_of(edit rng, starts, 3)
-  Language { ..plain, marks: styled(edit rng, marking) }
+  Language { ..plain, marks: plain.marks + styled(edit rng, marking) }
+}
+
+// Its marks open strings, and are tangled with its names, its numbers and one another.
+pub fn quoting_language(edit rng: Rng) -> Language {
+  opens = List.filled_by(3, _ => token(edit rng, "'ae1"))
+  Language {
+    name: "Sample",
+    identifier: Identifier {
+      first: pick(edit rng, ["a-z", "a-z1'"]),
+      rest: pick(edit rng, ["a-z1", "a-z'", "a"]),
+    },
+    ignores_case: rng.chance(0.25),
+    keywords: tokens(edit rng, "'ae", 1),
+    operators: tokens(edit rng, "'ae1+", 2),
+    numbers: List.filled_by(rng.below(3), _ => NumberForm {
+      ..number_form(edit rng),
+      prefix: token(edit rng, "'ae"),
+    }),
+    strings: opens[..2].map(open => StringForm { open, close: token(edit rng, "'aX1") }),
+    marks: styled(edit rng, opens),
+  }
 }
 
 // Half of these color names.
 pub fn any_language(edit rng: Rng) -> Language {
-  plain = sample_language(edit rng)
-  if rng.chance(0.5) { plain } else { with_names(edit rng, plain) }
+  if rng.chance(0.5) { return sample_language(edit rng) }
+
+  plain = if rng.chance(0.2) { quoting_language(edit rng) } else { sample_language(edit rng) }
+  with_names(edit rng, plain)
 }
 
 fn some_of(edit rng: Rng, texts: [Text], most: Int) -> List<Text> {
@@ -83,7 +106,11 @@ pub const script = Language {
     StringForm { open: `r"`, close: `"`, escape: none },
     StringForm { open: "'", close: "'" },
   ],
-  marks: [Styled { text: "@", style: :attribute }, Styled { text: ":", style: :constant }],
+  marks: [
+    Styled { text: "@", style: :attribute },
+    Styled { text: ":", style: :constant },
+    Styled { text: "'", style: :variable },
+  ],
 }
 
 // A text, and how it's colored. Each span that isn't plain is written as <style text>.
@@ -100,6 +127,18 @@ pub const examples: List<Example> = [
     text: "@media @medias",
     shown: "<keyword @media> <attribute @medias>",
   },
+  Example {
+    language: script,
+    text: `&'static x, 'a', 'ab', '\'' if`,
+    shown: "<operator &><variable 'static> x<punctuation ,> <string 'a'><punctuation ,> "
+      + `<string 'ab'><punctuation ,> <string '><escape \'><string '> <keyword if>`,
+  },
+  Example {
+    language: Language { ..script, identifier: Identifier { rest: "A-Za-z0-9_'" } },
+    text: "'a' 'b x' if",
+    shown: "<string 'a'> <variable 'b> x' <keyword if>",
+  },
+  Example { language: script, text: "'a b' if", shown: "<variable 'a> b<string ' if>" },
 ]
 
 // Some of its tokens begin as the ends of its embedded code do.
@@ -303,7 +342,11 @@ pub fn sample_text(edit rng: Rng, language: Language) -> Text {
     pieces += ["{form.prefix}1{form.separators}"] + form.suffixes
   }
 
-  for mark in language.marks { pieces += [mark.text, mark.text + name(edit rng, language)] }
+  for mark in language.marks {
+    marked = mark.text + name(edit rng, language)
+    pieces += [mark.text, marked] + language.strings.map(form => marked + form.close)
+  }
+
   for comment in language.block_comments { pieces += [comment.open, comment.close, comment.close] }
   for form in language.strings {
     pieces += [form.open, form.open, form.close] + form.other_escapes + form.variable_marks

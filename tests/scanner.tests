@@ -15,12 +15,16 @@ type Inside =
 
 type Effect = nothing | push(Inside) | pop
 
-data Reading { style: Style, effect: Effect = :nothing }
+// Why a token has its style. A text is the mark that's responsible.
+pub type Cause = spelling | mark(Text)
+
+data Reading { style: Style, effect: Effect = :nothing, cause: Cause = :spelling }
 
 // A token, or a character that's in none.
 pub data Lexeme {
   text: Text,
   style: Style,
+  cause: Cause,
 
   // The style of stray characters where it stands.
   surrounding: Style,
@@ -48,7 +52,14 @@ pub fn lexemes(language: Language, text: Str) -> List<Lexeme> {
     }
 
     openers = stack.map(open => open.1)
-    found.push(Lexeme { text: token, style: reading.style, surrounding: stray(inside), openers })
+    found.push(Lexeme {
+      text: token,
+      style: reading.style,
+      cause: reading.cause,
+      surrounding: stray(inside),
+      openers,
+    })
+
     at += length
   }
 
@@ -94,12 +105,23 @@ fn in_code(language: Language, inside: Inside, token: Str, next: Char?) -> Readi
   for mark in language.marks.sorted_by(mark => -mark.text.char_count()) {
     name = after(language, token, mark.text) else continue
     is_cut = next is some(c) and is_listed(language, language.identifier.rest, c)
-    if is_identifier(language, name) and not is_cut {
-      return Reading { style: as_style(mark.style) }
+    is_quoted = language.strings.any(form => {
+      same(language, form.open, mark.text) and has_closer(language, form, name, next)
+    })
+
+    if is_identifier(language, name) and not is_cut and not is_quoted {
+      return Reading { style: as_style(mark.style), cause: :mark(mark.text) }
     }
   }
 
   if is_identifier(language, token) { Reading { style: :plain } } else { none }
+}
+
+// Whether the first character of the string's closer is in the name, or directly after it.
+fn has_closer(language: Language, form: StringForm, name: Str, next: Char?) -> Bool {
+  first = "{form.close.char_list()[0]}"
+  name.chars.any(c => same(language, "{c}", first))
+    or (next is some(c) and same(language, "{c}", first))
 }
 
 fn as_style(style: NameStyle) -> Style { Style.from_name(style.name) else panic("it's a style") }
