@@ -6,6 +6,7 @@ import ./build/states
 import ./editors/editor
 import ./editors/limits
 import ./editors/pygments as pygments_editor
+import ./editors/recoloring { with_recoloring }
 import ./editors/regex
 import ./editors/sheet
 import ./editors/textmate as textmate_editor
@@ -68,7 +69,7 @@ pub fn Coloring.preview(self, text: Str) -> List<Span> { @grammar.color(text) }
 pub data Definition { file: File, omissions: List<Omission> }
 
 pub fn Coloring.definition(self, target: Editor) -> Definition {
-  translated = sheet.translate(@name, @extensions, @grammar, target)
+  translated = sheet.translate(@name, @extensions, with_recoloring(@grammar), target)
   Definition { file: target.write(translated), omissions: translated.omissions }
 }
 

@@ -375,3 +375,19 @@ test "a mark that can't be followed is refused" {
   marks = script.marks + [Styled { text: "@", style: :function }]
   expect Coloring(Language { ..script, marks }) fails :two_styles(`the mark "@"`)
 }
+
+fn with_initials(text: Str, style: NameStyle) -> Language {
+  Language { ..script, initials: script.initials + [Styled { text, style }] }
+}
+
+test "initials that can't be followed are refused" {
+  expect Coloring(with_initials("X", :constant)) fails :two_styles(
+    `a character that's in both the initials "A-Z" and the initials "X"`
+  )
+
+  expect Coloring(with_initials("X", :type_name)) succeeds
+  expect Coloring(Language { ..with_initials("x", :constant), ignores_case: true }) succeeds
+
+  chars = each("z-a", "\n", "\t- ")
+  expect Coloring(with_initials(chars, :constant)) fails Problem.bad_initials(_)
+}

@@ -34,6 +34,10 @@ pub data Language {
   // an operator, punctuation or an opener. If it opens a string, it marks no name that has, or is
   // directly followed by, the first character of that string's closer.
   marks: List<Styled> = [],
+
+  // Sets of characters, which are written as an Identifier's are. An identifier that begins with
+  // one gets its style. Their case counts, even if the language ignores case.
+  initials: List<Styled> = [],
 }
 
 pub data Pair { open: Text, close: Text }
@@ -112,6 +116,7 @@ pub type Problem =
   | bad_name(Text)
   | bad_extension(Text)
   | bad_identifier(Text)
+  | bad_initials(Text)
   | empty(Text)
   | line_break(Text)
   | conflict(Text, Text)
@@ -125,6 +130,7 @@ Problem is Shown {
         "the extension \"{extension}\" must be what follows the dot, with no space or wildcard"
       :bad_identifier(chars) =>
         "the identifier characters \"{chars}\" have a backward range or a line break"
+      :bad_initials(chars) => "the initials \"{chars}\" have a backward range or a line break"
       :empty(token) => "{token} can't be empty"
       :line_break(token) => "{token} can't have a line break, since editors read a line at a time"
       :conflict(first, second) => "{first} can't be told from {second}"

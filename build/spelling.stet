@@ -43,15 +43,18 @@ pub fn Spelling.new(language: Language) -> Spelling fails Problem {
 fn identifier_chars(ranges: Str, ignores_case: Bool) -> CharSet fails Problem {
   claim if succeeds and ignores_case { has_both_cases(result) }
 
+  chars = listed_chars(ranges) else fail :bad_identifier(ranges)
+  if ignores_case { chars.in_both_cases() } else { chars }
+}
+
+// Returns none if a range runs backward, or a line break is among the characters.
+pub fn listed_chars(ranges: Str) -> CharSet? {
   // Each side of non_ascii is read alone, or a hyphen before it would make a range.
   var chars = CharSet.empty()
-  for side in ranges.split_text(non_ascii) {
-    chars = chars.union(CharSet.parse(side) else fail :bad_identifier(ranges))
-  }
+  for side in ranges.split_text(non_ascii) { chars = chars.union(try CharSet.parse(side)) }
 
   if ranges.contains(non_ascii) { chars = chars.union(beyond_ascii) }
-  if chars.overlaps(line_breaks) { fail :bad_identifier(ranges) }
-  if ignores_case { chars.in_both_cases() } else { chars }
+  if chars.overlaps(line_breaks) { none } else { chars }
 }
 
 pub fn Spelling.identifier(self) -> Pattern {

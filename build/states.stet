@@ -14,6 +14,7 @@ import ./strings {
   escape_rules, fixed_texts, is_line_end, is_no_end, line_end, spares_marks, spares_marks_in,
   takes_escapes, variable_rules,
 }
+import ./words { read_naming }
 
 // A kind of text that has a state of its own. The last two are code, and hold what ends them and
 // whether they have line comments.
@@ -64,7 +65,7 @@ pub fn build(language: Language) -> Grammar fails Problem {
     inner.push(state)
   }
 
-  Grammar(main, inner)
+  Grammar(main, inner, read_naming(language))
 }
 
 fn Builder.enter(edit self, region: Region) -> Action {

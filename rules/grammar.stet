@@ -1,16 +1,21 @@
 // All of a language's coloring states, and how an editor moves among them.
 
+import ./naming { Naming }
 import ./rule { Style }
 import ./state { State }
 
 // An editor begins in main. A rule that enters a state names one of the inner ones.
-pub type Grammar { pub readonly main: State, pub readonly inner: List<State> }
+pub type Grammar {
+  pub readonly main: State,
+  pub readonly inner: List<State>,
+  pub readonly naming: Naming,
+}
   claim every state in @inner { state.can_be_left() }
 
-pub fn Grammar.new(take main: State, take inner: List<State>) -> Grammar {
+pub fn Grammar.new(take main: State, take inner: List<State>, take naming: Naming) -> Grammar {
   proved require every state in inner { state.can_be_left() }
 
-  Grammar { main, inner }
+  Grammar { main, inner, naming }
 }
 
 pub data Span { text: Text, style: Style }
@@ -24,7 +29,7 @@ pub fn Grammar.color(self, text: Str) -> List<Span> {
     var style = state.style, length = 1
     if state.first_match(chars[at..]) is some(found) {
       token = state.rules[found.rule].token
-      style = token.style
+      style = @naming.style(token, chars[at])
       length = found.length
       match token.action {
         :stay => {}

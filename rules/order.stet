@@ -85,16 +85,35 @@ fn victims(rules: [Rule], thief: Size) -> List<Size> {
 
   var found = List<Size>()
   for index, rule in rules {
-    contest = Contest {
-      earlier: rules[thief].matcher,
-      later: rule.matcher,
-      later_wins_ties: rule.outranks(rules[thief]),
-    }
-
-    if index != thief and contest.allows_theft() { found.push(index) }
+    if index != thief and would_steal(rules[thief], rule) { found.push(index) }
   }
 
   found
+}
+
+pub fn would_steal(earlier: Rule, later: Rule) -> Bool {
+  claim result or may_precede(earlier, later)
+
+  contest = Contest {
+    earlier: earlier.matcher,
+    later: later.matcher,
+    later_wins_ties: later.outranks(earlier),
+  }
+
+  contest.allows_theft()
+}
+
+// The first place among ordered rules where one more can go. There is one for a narrower copy of
+// any of them.
+pub fn first_place(rules: [Rule], added: Rule) -> Size {
+  claim result <= rules.size
+  claim every at, rule in rules {
+    if at < result { may_precede(rule, added) } else { may_precede(added, rule) }
+  }
+
+  place = rules.find_last_where(rule => would_steal(added, rule)).map(at => at + 1) else 0
+  if rules[..place].any(rule => would_steal(rule, added)) { panic("a copy can always be placed") }
+  place
 }
 
 fn first_ready(victims_of: [List<Size>], is_placed: [Bool]) -> Size? {

@@ -63,6 +63,8 @@ pub spec fn Token.is_keyword(self) -> Bool {
   @style is :keyword | :type_name | :constant | :builtin and @rank is not :marked(_)
 }
 
+pub fn Token.is_identifier(self) -> Bool { @rank is :general and @style is :plain }
+
 // Whether they look, rank and act alike.
 pub fn Token.is_like(self, other: Token) -> Bool {
   @style == other.style and @rank == other.rank and @action == other.action

@@ -1,6 +1,6 @@
 // A coloring state: the rules that an editor tries while it's in code, a string or a comment.
 
-import ./order { is_ordered }
+import ./order { first_place, is_ordered }
 import ./rule { Rule, Style, Token, has_exit }
 import ./untangle { untangle }
 
@@ -17,6 +17,12 @@ pub fn State.new(name: Str, style: Style, rules: [Rule]) -> State {
   claim result.style == style and result.scans(rules)
 
   State { name, style, rules: untangle(rules) }
+}
+
+// Adds a narrower copy of one of its rules. That goes before every rule that it can.
+pub fn State.add(edit self, take rule: Rule) {
+  place = first_place(@rules, rule)
+  @rules.insert(place, rule)
 }
 
 // An editor finds what a scanner would with the given rules, however they were ordered or divided.

@@ -3,9 +3,8 @@
 import coloring { Coloring, Editor, Entry, File, Language, Pair, Sheet, StringForm }
 import json
 import random
-import ../build/states
-import ../editors/sheet { translate }
 import ./model { accepted_language }
+import ./plain_editor { sheet_for }
 
 const small = Language {
   name: "Small",
@@ -64,7 +63,7 @@ fn expect_in_order(seed: u64, editor: Editor, pieces_of: fn(Sheet) -> List<Text>
   var rng = random.new(seed)
   (language, colors) = accepted_language(edit rng)
   limited = Editor { ..editor, nests_states: rng.chance(0.7) }
-  sheet = translate(language.name, [], states.build(language), limited)
+  sheet = sheet_for(language, limited)
   definition = colors.definition(limited)
   expect definition.omissions == sheet.omissions
 

@@ -1,18 +1,17 @@
 // Runs the entries that an editor is given. Unlike the scripts in test/, this needs no engine.
 
 import random
-import ../build/states
 import ../coloring { Coloring }
 import ../editors/editor { Editor }
-import ../editors/sheet { Section, Sheet, translate }
+import ../editors/sheet { Section, Sheet }
 import ../language { Language }
 import ./model { accepted_language, styles }
-import ./plain_editor { PlainEditor, capable }
+import ./plain_editor { PlainEditor, capable, sheet_for }
 import ./samples { odd_number, odd_number_form, sample_text, symbol_languages }
 import ./scanner { after, is_identifier, lexemes, scan }
 
 fn loaded(language: Language, editor: Editor) -> PlainEditor {
-  PlainEditor(editor, translate(language.name, [], states.build(language), editor))
+  PlainEditor(editor, sheet_for(language, editor))
 }
 
 test "an editor's entries color a text as the longest token does" (seed: u64) {
@@ -31,7 +30,7 @@ test "without the entries that may be skipped, only whole identifiers change col
   var rng = random.new(seed)
   (language, _) = accepted_language(edit rng)
   abilities = Editor { ..capable(), skips_entries: rng.chance(0.5) }
-  sheet = translate(language.name, [], states.build(language), abilities)
+  sheet = sheet_for(language, abilities)
   sections = sheet.sections.map(section => Section {
     ..section,
     entries: section.entries.filter(entry => not entry.is_skippable),

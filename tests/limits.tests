@@ -126,6 +126,12 @@ test "a style for names is listed only if the language asks for it" {
 
 test "without lookahead, only a mark that opens a string is left out" {
   editor = Editor { ..capable(), dialect: Dialect { not_before: none } }
-  marked = Language { name: "L", strings: script.strings[2..], marks: script.marks }
+  marked = Language {
+    name: "L",
+    strings: script.strings[2..],
+    marks: script.marks,
+    initials: script.initials,
+  }
+
   expect Coloring(marked).definition(editor).omissions == [:lookahead(`a name after the mark "'"`)]
 }

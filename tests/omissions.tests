@@ -2,13 +2,11 @@
 
 import json
 import random { Rng }
-import ../build/states
 import ../editors/editor { Editor }
 import ../editors/limits { Omission }
-import ../editors/sheet { translate }
 import ../language { Language }
 import ./model { accepted_language }
-import ./plain_editor { PlainEditor, capable }
+import ./plain_editor { PlainEditor, capable, sheet_for }
 import ./samples { sample_text }
 import ./scanner { Lexeme, lexemes, same }
 
@@ -60,7 +58,7 @@ test "an editor colors a text rightly as far as something that's listed" (seed: 
   var rng = random.new(seed)
   (language, _) = accepted_language(edit rng)
   abilities = sample_editor(edit rng)
-  sheet = translate(language.name, [], states.build(language), abilities)
+  sheet = sheet_for(language, abilities)
   warnings = Warnings { language, omissions: sheet.omissions }
   editor = PlainEditor(abilities, sheet)
   for _ in 0..20 {
@@ -93,7 +91,7 @@ test "nothing is blamed on an ability that the editor has" (seed: u64) {
   (language, _) = accepted_language(edit rng)
   editor = sample_editor(edit rng)
   extensions: List<Text> = List.filled(rng.below(2), "x")
-  omissions = translate(language.name, extensions, states.build(language), editor).omissions
+  omissions = sheet_for(Language { ..language, extensions }, editor).omissions
   for omission in omissions {
     expect match omission {
       :lookahead(_) => editor.dialect.not_before is none

@@ -1,7 +1,10 @@
 // An editor that follows a sheet's entries, and has just the abilities that it's described with.
 
+import ../build/states
 import ../editors/editor { Editor, File }
-import ../editors/sheet { Sheet }
+import ../editors/recoloring { with_recoloring }
+import ../editors/sheet { Sheet, translate }
+import ../language { Language }
 import ../rules/rule { Style }
 import ./backtracking { Regex, ends, parse }
 
@@ -11,6 +14,11 @@ pub fn capable() -> Editor {
 }
 
 fn blank(sheet: Sheet) -> File { File { name: sheet.name, text: "" } }
+
+// What the editor's `write` is given for a language.
+pub fn sheet_for(language: Language, editor: Editor) -> Sheet {
+  translate(language.name, language.extensions, with_recoloring(states.build(language)), editor)
+}
 
 // Holds the expression of each entry of each section.
 pub type PlainEditor { abilities: Editor, sheet: Sheet, regexes: List<List<Regex>> }

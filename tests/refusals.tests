@@ -5,7 +5,7 @@ import random
 import ../coloring { Coloring }
 import ../language { BlockComment, Language, StringForm, Styled }
 import ./samples { embeds_of, sample_language, with_names }
-import ./scanner { after, same }
+import ./scanner { after, in_ranges, same }
 
 type Meaning = kind(Text) | comment(BlockComment) | string(StringForm) | code_until(Text, Bool)
 
@@ -68,6 +68,10 @@ fn contradicts_its_names(language: Language) -> Bool {
   marks = language.marks.map(mark => mark.text)
   marks.any(mark => taken.any(text => same(language, mark, text)))
     or has_two_styles(language, language.marks)
+    or "Aaex0é$".chars.any(c => {
+      sets = language.initials.filter(set => in_ranges(set.text.char_list(), c))
+      sets.any(set => set.style != sets[0].style)
+    })
 }
 
 test "and so is one that colors names" (seed: u64) {

@@ -50,7 +50,12 @@ pub fn with_names(edit rng: Rng, plain: Language) -> Language {
   starts += starts.map(start => "{start.char_list()[0]}")
   starts += ["a", "$", "$$", "$a", token(edit rng, symbol_chars)]
   marking = some_of(edit rng, starts, 3)
-  Language { ..plain, marks: plain.marks + styled(edit rng, marking) }
+  initials = some_of(edit rng, ["A-Z", "a", "e", "x-z", "0-9é", "$+-", non_ascii], 2)
+  Language {
+    ..plain,
+    marks: plain.marks + styled(edit rng, marking),
+    initials: styled(edit rng, initials),
+  }
 }
 
 // Its marks open strings, and are tangled with its names, its numbers and one another.
@@ -111,6 +116,7 @@ pub const script = Language {
     Styled { text: ":", style: :constant },
     Styled { text: "'", style: :variable },
   ],
+  initials: [Styled { text: "A-Z", style: :type_name }],
 }
 
 // A text, and how it's colored. Each span that isn't plain is written as <style text>.
@@ -139,6 +145,11 @@ pub const examples: List<Example> = [
     shown: "<string 'a'> <variable 'b> x' <keyword if>",
   },
   Example { language: script, text: "'a b' if", shown: "<variable 'a> b<string ' if>" },
+  Example {
+    language: Language { ..script, ignores_case: true },
+    text: `IF Ab ab aB @Ab "Ab" # Ab`,
+    shown: `<keyword IF> <type_name Ab> ab aB <attribute @Ab> <string "Ab"> <comment # Ab>`,
+  },
 ]
 
 // Some of its tokens begin as the ends of its embedded code do.

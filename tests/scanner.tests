@@ -63,7 +63,25 @@ pub fn lexemes(language: Language, text: Str) -> List<Lexeme> {
     at += length
   }
 
-  found
+  recolored(language, found)
+}
+
+// Goes over the finished tokens, so it can't change where any of them ends.
+fn recolored(language: Language, take tokens: List<Lexeme>) -> List<Lexeme> {
+  for edit token in tokens {
+    if not is_name(language, token) { continue }
+    first = token.text.char_list()[0]
+    if language.initials.first_where(set => in_ranges(set.text.char_list(), first)) is some(set) {
+      token.style = as_style(set.style)
+    }
+  }
+
+  tokens
+}
+
+// Whether it was read as an identifier.
+fn is_name(language: Language, token: Lexeme) -> Bool {
+  token.style is :plain and is_identifier(language, token.text)
 }
 
 fn joined(chars: [Char]) -> Text { chars.map(c => "{c}").join("") }
@@ -284,7 +302,7 @@ fn is_listed(language: Language, ranges: Str, c: Char) -> Bool {
   cases.any(one => in_ranges(ranges.char_list(), one))
 }
 
-fn in_ranges(ranges: [Char], c: Char) -> Bool {
+pub fn in_ranges(ranges: [Char], c: Char) -> Bool {
   match ranges {
     [] => false
     [first, '-', last, ..] => first <= c <= last or in_ranges(ranges[3..], c)

@@ -1,0 +1,27 @@
+// Reads what a description says about recoloring words, and refuses what can't be followed.
+
+import ../language { Language, Problem, Styled }
+import ../rules/naming { Initials, Naming }
+import ./spelling { label, listed_chars, style_of }
+
+pub fn read_naming(language: Language) -> Naming fails Problem {
+  Naming { initials: read_initials(language.initials) }
+}
+
+fn read_initials(listed: [Styled]) -> List<Initials> fails Problem {
+  var read_so_far = List<Initials>()
+  for Styled { text, style } in listed {
+    chars = listed_chars(text) else fail :bad_initials(text)
+    initials = Initials { chars, style: style_of(style) }
+    clash =
+      read_so_far.find_where(other => other.style != initials.style and other.chars.overlaps(chars))
+    if clash is some(at) {
+      both = "{label("initials", listed[at].text)} and {label("initials", text)}"
+      fail :two_styles("a character that's in both {both}")
+    }
+
+    read_so_far.push(initials)
+  }
+
+  read_so_far
+}
