@@ -391,3 +391,16 @@ test "initials that can't be followed are refused" {
   chars = each("z-a", "\n", "\t- ")
   expect Coloring(with_initials(chars, :constant)) fails Problem.bad_initials(_)
 }
+
+test "a call character counts whatever it begins, unless it continues the name" {
+  language = Language {
+    ..commented,
+    identifier: Identifier { rest: "a-z!" },
+    call_characters: ['(', '!'],
+  }
+
+  expect shown(language, "f(* c *) g! h") == "<function f><comment (* c *)> g! h"
+  expect Coloring(Language { ..language, call_characters: ['\n'] }) fails :line_break(
+    `the call character "\n"`
+  )
+}

@@ -38,6 +38,9 @@ pub data Language {
   // Sets of characters, which are written as an Identifier's are. An identifier that begins with
   // one gets its style. Their case counts, even if the language ignores case.
   initials: List<Styled> = [],
+
+  // An identifier directly before one of these is a function.
+  call_characters: List<Char> = [],
 }
 
 pub data Pair { open: Text, close: Text }

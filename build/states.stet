@@ -65,7 +65,7 @@ pub fn build(language: Language) -> Grammar fails Problem {
     inner.push(state)
   }
 
-  Grammar(main, inner, read_naming(language))
+  Grammar(main, inner, read_naming(language, spelling))
 }
 
 fn Builder.enter(edit self, region: Region) -> Action {

@@ -1,11 +1,26 @@
 // Reads what a description says about recoloring words, and refuses what can't be followed.
 
 import ../language { Language, Problem, Styled }
+import ../rules/chars { CharSet }
 import ../rules/naming { Initials, Naming }
-import ./spelling { label, listed_chars, style_of }
+import ./spelling { Spelling, label, listed_chars, refuse_line_break, style_of }
 
-pub fn read_naming(language: Language) -> Naming fails Problem {
-  Naming { initials: read_initials(language.initials) }
+pub fn read_naming(language: Language, spelling: Spelling) -> Naming fails Problem {
+  Naming {
+    initials: read_initials(language.initials),
+    calls: read_calls(language.call_characters, spelling),
+  }
+}
+
+// No identifier ends before a character that may continue it.
+fn read_calls(listed: [Char], spelling: Spelling) -> CharSet fails Problem {
+  var calls = CharSet.empty()
+  for c in listed {
+    refuse_line_break(label("call character", "{c}"), "{c}")
+    calls = calls.union(CharSet.only(c))
+  }
+
+  spelling.in_its_cases(calls).without(spelling.word_rest)
 }
 
 fn read_initials(listed: [Styled]) -> List<Initials> fails Problem {

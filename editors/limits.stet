@@ -70,21 +70,20 @@ pub spec fn is_fit(kept: [Rule], state: State, grammar: Grammar, editor: Editor)
 
 spec fn can_follow(rule: Rule, is_nested: Bool, grammar: Grammar, editor: Editor) -> Bool {
   can_look_ahead = editor.dialect.not_before is not none
-  (can_look_ahead or rule.matcher.boundary.is_empty())
+  (can_look_ahead or not rule.looks_ahead())
     and (editor.spans_lines or not rule.takes_line_break())
     and if rule.token.action is :enter(index) {
       (editor.nests_states or not is_nested)
         and (can_look_ahead
-          or grammar.inner.get(index) is some(target) and every exit in target.rules {
-            not exit.leaves() or exit.matcher.boundary.is_empty()
-          })
+          or grammar.inner.get(index) is some(target)
+            and every exit in target.rules { not exit.leaves() or not exit.looks_ahead() })
     }
 }
 
 spec fn may_leave_out(rule: Rule, is_nested: Bool, editor: Editor) -> Bool {
   enters = rule.token.action is :enter(_)
   not rule.leaves()
-    and ((editor.dialect.not_before is none and (enters or not rule.matcher.boundary.is_empty()))
+    and ((editor.dialect.not_before is none and (enters or rule.looks_ahead()))
       or (not editor.spans_lines and rule.takes_line_break())
       or (not editor.nests_states and is_nested and enters))
 }
@@ -144,7 +143,7 @@ fn obstacle(rule: Rule, is_nested: Bool, grammar: Grammar, editor: Editor) -> Om
 
   label = rule.token.label
   can_look_ahead = editor.dialect.not_before is not none
-  if not can_look_ahead and not rule.matcher.boundary.is_empty() { return :lookahead(label) }
+  if not can_look_ahead and rule.looks_ahead() { return :lookahead(label) }
   if not editor.spans_lines and rule.takes_line_break() { return :line_span(label) }
 
   :enter(index) = rule.token.action else return none
@@ -174,12 +173,10 @@ fn shortfalls(rule: Rule, grammar: Grammar, editor: Editor) -> List<Omission> {
 }
 
 fn looks_ahead_to_leave(state: State, editor: Editor) -> Bool {
-  claim result
-    or every rule in state.rules { not rule.leaves() or rule.matcher.boundary.is_empty() }
+  claim result or every rule in state.rules { not rule.leaves() or not rule.looks_ahead() }
 
   state.rules.any(rule => {
-    has_boundary = not rule.matcher.boundary.is_empty()
-    rule.leaves() and (has_boundary or not rivals(rule, state.rules, editor).is_empty())
+    rule.leaves() and (rule.looks_ahead() or not rivals(rule, state.rules, editor).is_empty())
   })
 }
 

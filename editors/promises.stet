@@ -59,6 +59,7 @@ spec fn can_share(rules: [Rule]) -> Bool {
     rule.token.style == rules[0].token.style
       and rule.token.action == rules[0].token.action
       and rule.matcher.boundary == rules[0].matcher.boundary
+      and rule.sequel == rules[0].sequel
   }
 }
 
@@ -82,8 +83,10 @@ spec fn is_spelled(regex: Str, rules: [Rule], kept: [Rule], editor: Editor) -> B
   rivals(first, kept, editor) returns _
     and giving_way(rivals(first, kept, editor), dialect) returns _
     and dialect.spell(patterns, first.matcher.boundary) returns _
+    and dialect.before(first.sequel) returns _
     and regex
       == dialect.prefix
         + giving_way(rivals(first, kept, editor), dialect)
         + dialect.spell(patterns, first.matcher.boundary)
+        + dialect.before(first.sequel)
 }

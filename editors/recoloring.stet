@@ -3,9 +3,10 @@
 
 import ../rules/chars { CharSet }
 import ../rules/grammar { Grammar }
-import ../rules/naming { Initials, Naming }
+import ../rules/naming { Naming }
 import ../rules/pattern { Pattern, Piece }
 import ../rules/rule { Rule, Style, Token }
+import ../rules/sequel { Sequel, Shape }
 import ../rules/state { State }
 
 pub fn with_recoloring(grammar: Grammar) -> Grammar {
@@ -17,6 +18,8 @@ pub fn with_recoloring(grammar: Grammar) -> Grammar {
 fn recolored(take state: State, grammar: Grammar) -> State {
   identifiers = state.rules.filter(rule => rule.token.is_identifier())
   for rule in identifiers {
+    // What's added later goes earlier, so an initial wins over a call.
+    if call_rule(rule, grammar.naming) is some(call) { state.add(call) }
     for narrower in initial_rules(rule, grammar.naming) { state.add(narrower) }
   }
 
@@ -25,15 +28,21 @@ fn recolored(take state: State, grammar: Grammar) -> State {
 
 fn initial_rules(identifier: Rule, naming: Naming) -> List<Rule> {
   naming.initials.filter_map(initials => {
-    token = Token {
-      ..identifier.token,
-      label: "initials",
-      style: initials.style,
-      only_colors: true,
-    }
-
+    token = recoloring(identifier.token, "a name with an initial", initials.style)
     Rule(token, try beginning_with(identifier.pattern, initials.chars))
   })
+}
+
+fn call_rule(identifier: Rule, naming: Naming) -> Rule? {
+  if naming.calls.is_empty() { return none }
+
+  token = recoloring(identifier.token, "a name before a call character", :function)
+  call = Shape { pattern: [:one(naming.calls)] }
+  Rule(token, identifier.pattern).followed_by(Sequel { choices: [call] })
+}
+
+fn recoloring(token: Token, word: Str, style: Style) -> Token {
+  Token { ..token, label: "the color of {word}", style, only_colors: true }
 }
 
 // Returns none if no such identifier begins with one of the characters.

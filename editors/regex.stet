@@ -3,6 +3,7 @@
 import ../language { Pair }
 import ../rules/chars { CharSet, code_limit }
 import ../rules/pattern { Pattern, Piece }
+import ../rules/sequel { Sequel }
 
 // The defaults suit Oniguruma and PCRE. Every dialect has to have | ? * + and sets, with \xHH in
 // them, and has to prefer the first choice and the longest run.
@@ -61,6 +62,12 @@ internal fn Dialect.unless(self, regex: Str) -> Text {
   require @not_before is not none
 
   around(@not_before else panic("it's required"), regex)
+}
+
+// Matches no text, and only where any sequel matches.
+internal fn Dialect.before(self, sequel: Sequel?) -> Text {
+  Sequel { choices } = sequel else return ""
+  @unless(@unless(choices.map(shape => @spell([shape.pattern], shape.boundary)).join("|")))
 }
 
 fn Dialect.choices(self, patterns: [Pattern]) -> Text {

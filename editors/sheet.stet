@@ -5,6 +5,7 @@ part promises, proofs/sheet
 import ../rules/chars { CharSet }
 import ../rules/grammar { Grammar }
 import ../rules/rule { Action, Rule, Style }
+import ../rules/sequel { Sequel }
 import ../rules/state { State }
 import ./editor { Editor }
 import ./limits { Omission, fit, is_fit, lists_losses, rivals }
@@ -144,8 +145,8 @@ fn share_entries(rules: [Rule], skips_entries: Bool) -> List<[Rule]> {
 
 // Neighbors that agree in these can share an entry. Vim goes on to the next line after any match of
 // an expression that could take a line break, so a rule that does is kept apart.
-fn effect(rule: Rule) -> (Style, Action, CharSet, Bool) {
-  (rule.token.style, rule.token.action, rule.matcher.boundary, rule.takes_line_break())
+fn effect(rule: Rule) -> (Style, Action, CharSet, Sequel?, Bool) {
+  (rule.token.style, rule.token.action, rule.matcher.boundary, rule.sequel, rule.takes_line_break())
 }
 
 // The entry gives way wherever one of its rivals among the kept rules matches.
@@ -166,7 +167,7 @@ fn Translator.entry(edit self, rules: [Rule], kept: [Rule], surrounding: Style) 
   guards = giving_way(rivals(rules[0], kept, @editor), dialect)
   regex = dialect.spell(rules.map(rule => rule.pattern), rules[0].matcher.boundary)
   Entry {
-    regex: dialect.prefix + guards + regex,
+    regex: dialect.prefix + guards + regex + dialect.before(rules[0].sequel),
     style: @editor.styles.get(if is_known { token.style } else { surrounding }),
     action,
     is_skippable: rules.all(rule => rule.token.only_colors),

@@ -29,8 +29,8 @@ pub fn Grammar.color(self, text: Str) -> List<Span> {
     var style = state.style, length = 1
     if state.first_match(chars[at..]) is some(found) {
       token = state.rules[found.rule].token
-      style = @naming.style(token, chars[at])
       length = found.length
+      style = @naming.style(token, chars[at], chars.get(at + length))
       match token.action {
         :stay => {}
         :enter(index) => entered.push(index)

@@ -3,13 +3,14 @@
 import ./chars { CharSet }
 import ./rule { Style, Token }
 
-pub data Naming { initials: List<Initials> }
+pub data Naming { initials: List<Initials>, calls: CharSet }
 
 pub data Initials { chars: CharSet, style: Style }
 
-// The style of a token that begins with the given character.
-pub fn Naming.style(self, token: Token, first: Char) -> Style {
+// The style of a token that begins with `first`, and is followed by `next`.
+pub fn Naming.style(self, token: Token, first: Char, next: Char?) -> Style {
   if not token.is_identifier() { return token.style }
+  if @initials.first_where(one => one.chars.has(Int(first))) is some(found) { return found.style }
 
-  @initials.first_where(initials => initials.chars.has(Int(first)))?.style else :plain
+  if next is some(c) and @calls.has(Int(c)) { :function } else { :plain }
 }

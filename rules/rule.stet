@@ -3,6 +3,7 @@
 import ./chars { CharSet }
 import ./matcher { Matcher }
 import ./pattern { Pattern }
+import ./sequel { Sequel }
 
 // What a piece of text is. Each editor has its own names for these.
 pub type Style =
@@ -74,6 +75,9 @@ pub type Rule {
   pub readonly token: Token,
   pub readonly pattern: Pattern,
   pub readonly matcher: Matcher,
+
+  // Only a copy that's made for an editor has one. It's ordered as if it had none.
+  pub readonly sequel: Sequel? = none,
 }
   // An editor is given the pattern, but it's the matcher that rules are ordered by.
   claim @matcher.runs(@pattern)
@@ -88,6 +92,10 @@ pub fn Rule.new(
 
   Rule { token, matcher: Matcher(pattern, boundary), pattern }
 }
+
+pub fn Rule.followed_by(self, sequel: Sequel) -> Rule { Rule { ..self, sequel } }
+
+pub fn Rule.looks_ahead(self) -> Bool { not @matcher.boundary.is_empty() or @sequel is not none }
 
 pub spec fn Rule.matches(self, text: [Char], length: Int) -> Bool { @matcher.matches(text, length) }
 

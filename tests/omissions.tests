@@ -31,7 +31,11 @@ fn Warnings.is_label_of(self, label: Str, token: Str) -> Bool {
 }
 
 fn Warnings.is_about_name(self, label: Str, lexeme: Lexeme) -> Bool {
-  lexeme.cause is :mark(mark) and label.starts_with("a name after") and @is_label_of(label, mark)
+  match lexeme.cause {
+    :spelling => false
+    :mark(mark) => label.starts_with("a name after") and @is_label_of(label, mark)
+    :call => label == "the color of a name before a call character"
+  }
 }
 
 fn Warnings.leaves_out(self, lexeme: Lexeme) -> Bool {

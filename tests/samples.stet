@@ -55,6 +55,8 @@ pub fn with_names(edit rng: Rng, plain: Language) -> Language {
     ..plain,
     marks: plain.marks + styled(edit rng, marking),
     initials: styled(edit rng, initials),
+    call_characters: some_of(edit rng, starts + ["(", "(", " ", "X"], 2)
+      .map(text => text.char_list()[0]),
   }
 }
 
@@ -117,6 +119,7 @@ pub const script = Language {
     Styled { text: "'", style: :variable },
   ],
   initials: [Styled { text: "A-Z", style: :type_name }],
+  call_characters: ['('],
 }
 
 // A text, and how it's colored. Each span that isn't plain is written as <style text>.
@@ -149,6 +152,13 @@ pub const examples: List<Example> = [
     language: Language { ..script, ignores_case: true },
     text: `IF Ab ab aB @Ab "Ab" # Ab`,
     shown: `<keyword IF> <type_name Ab> ab aB <attribute @Ab> <string "Ab"> <comment # Ab>`,
+  },
+  Example {
+    language: script,
+    text: "Point(x) f(x) f (x) if(x) aB",
+    shown: "<type_name Point><punctuation (>x<punctuation )> "
+      + "<function f><punctuation (>x<punctuation )> f <punctuation (>x<punctuation )> "
+      + "<keyword if><punctuation (>x<punctuation )> aB",
   },
 ]
 
@@ -358,6 +368,7 @@ pub fn sample_text(edit rng: Rng, language: Language) -> Text {
     pieces += [mark.text, marked] + language.strings.map(form => marked + form.close)
   }
 
+  for c in language.call_characters { pieces.push("{name(edit rng, language)}{c}") }
   for comment in language.block_comments { pieces += [comment.open, comment.close, comment.close] }
   for form in language.strings {
     pieces += [form.open, form.open, form.close] + form.other_escapes + form.variable_marks

@@ -16,7 +16,7 @@ type Inside =
 type Effect = nothing | push(Inside) | pop
 
 // Why a token has its style. A text is the mark that's responsible.
-pub type Cause = spelling | mark(Text)
+pub type Cause = spelling | mark(Text) | call
 
 data Reading { style: Style, effect: Effect = :nothing, cause: Cause = :spelling }
 
@@ -68,11 +68,17 @@ pub fn lexemes(language: Language, text: Str) -> List<Lexeme> {
 
 // Goes over the finished tokens, so it can't change where any of them ends.
 fn recolored(language: Language, take tokens: List<Lexeme>) -> List<Lexeme> {
-  for edit token in tokens {
+  for at in 0..tokens.size {
+    next = tokens.get(at + 1)?.text.chars.first()
+    edit token = tokens[at]
     if not is_name(language, token) { continue }
     first = token.text.char_list()[0]
     if language.initials.first_where(set => in_ranges(set.text.char_list(), first)) is some(set) {
       token.style = as_style(set.style)
+    } else if next is some(c)
+        and language.call_characters.any(call => same(language, "{call}", "{c}")) {
+      token.style = :function
+      token.cause = :call
     }
   }
 

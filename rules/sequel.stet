@@ -1,0 +1,10 @@
+// What has to follow a rule's text. An editor looks ahead at it, and doesn't take it.
+
+import ./chars { CharSet }
+import ./pattern { Pattern }
+
+// One of the choices has to match.
+pub data Sequel { choices: List<Shape> }
+
+// It doesn't match just before a character of the boundary.
+pub data Shape { pattern: Pattern, boundary: CharSet = CharSet.empty() }
