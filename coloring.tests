@@ -404,3 +404,38 @@ test "a call character counts whatever it begins, unless it continues the name" 
     `the call character "\n"`
   )
 }
+
+test "only a word can be a member, and a member is no member mark" {
+  language = Language {
+    name: "L",
+    identifier: Identifier { first: "a-z0-9$", rest: "a-z0-9" },
+    keywords: ["order by", "set!", "$if"],
+    constants: ["0"],
+    operators: [".", "of"],
+    punctuation: ["then"],
+    numbers: [NumberForm {}],
+    member_marks: [".", "of"],
+  }
+
+  expect shown(language, ".order by .set!")
+    == "<operator .><keyword order by> <operator .><keyword set!>"
+  expect shown(language, ".then .1 .0")
+    == "<operator .><punctuation then> <operator .><number 1> <operator .>0"
+  expect shown(language, "of$if .of$if") == "<operator of>$if <operator .>of<keyword $if>"
+}
+
+test "a member mark that can't be followed is refused" {
+  expect Coloring(Language { ..script, member_marks: ["->"] }) fails :not_among(
+    `the member mark "->"`,
+    _,
+  )
+  expect Coloring(Language { ..script, member_marks: [each("if", "#", "")] }) fails :not_among(_, _)
+  expect Coloring(Language { ..script, member_marks: [".\n"] }) fails :line_break(_)
+
+  listed = Language { ..script, punctuation: ["(", "}"], member_marks: ["(", "}"] }
+  expect Coloring(listed) fails :conflict(`the member mark "("`, `the bracket "("`)
+  expect Coloring(Language { ..listed, brackets: [] }) fails :conflict(
+    `the member mark "}"`,
+    `the end of embedded code "}"`,
+  )
+}

@@ -35,6 +35,11 @@ pub data Language {
   // directly followed by, the first character of that string's closer.
   marks: List<Styled> = [],
 
+  // The rest only recolor words. A word is an identifier, or a keyword or an operator that's
+  // spelled as one. Directly after one of these operators or punctuation marks, it counts as an
+  // identifier.
+  member_marks: List<Text> = [],
+
   // Sets of characters, which are written as an Identifier's are. An identifier that begins with
   // one gets its style. Their case counts, even if the language ignores case.
   initials: List<Styled> = [],
@@ -124,6 +129,7 @@ pub type Problem =
   | line_break(Text)
   | conflict(Text, Text)
   | two_styles(Text)
+  | not_among(Text, Text)
 
 Problem is Shown {
   fn text(self) -> Text {
@@ -138,6 +144,7 @@ Problem is Shown {
       :line_break(token) => "{token} can't have a line break, since editors read a line at a time"
       :conflict(first, second) => "{first} can't be told from {second}"
       :two_styles(token) => "{token} can't have two styles"
+      :not_among(token, choices) => "{token} must be one of the {choices}"
     }
   }
 }

@@ -7,7 +7,7 @@ import json
 import ../language { Language, NameStyle, Problem, Styled, non_ascii }
 import ../rules/chars { CharSet, code_at, other_case }
 import ../rules/pattern { Pattern, Piece, literal, spans, spans_single_characters, spells }
-import ../rules/rule { Action, Rank, Rule, Style, Token, has_exit }
+import ../rules/rule { Action, Announcement, Rank, Rule, Style, Token, has_exit }
 import ../rules/state { State }
 
 const line_breaks = CharSet.of("\n\r")
@@ -100,6 +100,9 @@ pub fn Spelling.in_its_cases(self, chars: CharSet) -> CharSet {
 
 // A token that's always spelled the same way. Its role is a word for messages, such as "keyword".
 pub data Fixed { role: Text, text: Text, style: Style, action: Action = :stay }
+
+// The tokens of code that say something about the next one, by their keys.
+pub type Announcers = Map<List<Char>, Announcement>
 
 pub fn label(role: Str, text: Str) -> Text { "the {role} {json.quote(text)}" }
 
@@ -194,7 +197,8 @@ pub spec fn Spelling.ignores(self, state: State, key: [Char]) -> Bool {
 }
 
 // Makes the rules for tokens that appear among identifiers.
-pub fn Spelling.code_rules(self, tokens: [Fixed]) -> List<Rule> fails Problem {
+pub fn Spelling.code_rules(self, tokens: [Fixed], announcers: Announcers) -> List<Rule>
+    fails Problem {
   claim if succeeds and tokens.any(fixed => fixed.action is :leave) { has_exit(result) }
   claim if succeeds { @are_rules_for(result, tokens, true) }
   claim if succeeds {
@@ -202,6 +206,7 @@ pub fn Spelling.code_rules(self, tokens: [Fixed]) -> List<Rule> fails Problem {
   }
 
   kept = @distinct(tokens)
+  has_members = announcers.any((_, announcement) => announcement is :member)
   var rules = List<Rule>()
   for at, fixed in kept {
     invariant rules.size == at and every i, rule in rules { @is_rule_for(rule, kept[i], true) }
@@ -211,7 +216,18 @@ pub fn Spelling.code_rules(self, tokens: [Fixed]) -> List<Rule> fails Problem {
     // A rule with no boundary may be divided, and then no other rule has its text.
     only_colors =
       fixed.action is :stay and not boundary.is_empty() and @is_name(fixed.text.char_list())
-    rule = Rule(Token { ..fixed.token(), only_colors }, @pattern(fixed.role, fixed.text), boundary)
+    token = Token {
+      ..fixed.token(),
+      only_colors,
+      may_be_member: has_members and @is_word(fixed),
+      announces: if fixed.action is :stay {
+        announcers.get(@key(fixed.text)) else :nothing
+      } else {
+        :nothing
+      },
+    }
+
+    rule = Rule(token, @pattern(fixed.role, fixed.text), boundary)
     proof rule_is_for(self, rule, fixed, true)
     proof keyword_is_bounded(self, rule, fixed.text)
     rules.push(rule)
@@ -286,6 +302,10 @@ fn Spelling.ends_in_word(self, fixed: Fixed) -> Bool {
   }
 
   @is_name(last_word)
+}
+
+fn Spelling.is_word(self, fixed: Fixed) -> Bool {
+  (fixed.style.is_keyword() or fixed.style is :operator) and @is_name(fixed.text.char_list())
 }
 
 fn Spelling.is_name(self, chars: [Char]) -> Bool {

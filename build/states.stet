@@ -9,12 +9,12 @@ import ../rules/state { State }
 import ../rules/untangle { stands_in, untangle }
 import ./marks { mark_rules }
 import ./numbers { number_rules }
-import ./spelling { Fixed, Spelling, are_minor, ignores_others, reads_tokens }
+import ./spelling { Announcers, Fixed, Spelling, are_minor, ignores_others, reads_tokens }
 import ./strings {
   escape_rules, fixed_texts, is_line_end, is_no_end, line_end, spares_marks, spares_marks_in,
   takes_escapes, variable_rules,
 }
-import ./words { read_naming }
+import ./words { read_announcers, read_naming }
 
 // A kind of text that has a state of its own. The last two are code, and hold what ends them and
 // whether they have line comments.
@@ -35,6 +35,7 @@ type Builder {
 
   // The rules of code that aren't for one fixed text.
   shapes: List<Rule>,
+  announcers: Announcers,
   regions: List<Region> = [],
 }
   claim are_minor(@shapes) and @spelling.has_identifiers(@shapes)
@@ -45,7 +46,13 @@ pub fn build(language: Language) -> Grammar fails Problem {
   }
 
   spelling = Spelling(language)
-  var builder = Builder { language, spelling, shapes: numbers_and_names(language, spelling) }
+  var builder = Builder {
+    language,
+    spelling,
+    shapes: numbers_and_names(language, spelling),
+    announcers: read_announcers(language, spelling),
+  }
+
   main = builder.code("main", [], true)
 
   var inner = List<State>()
@@ -119,7 +126,7 @@ fn Builder.code(edit self, name: Str, ends: [Fixed], has_line_comments: Bool) ->
   }
 
   tokens = @replacing(paired, ends)
-  rules = @spelling.code_rules(tokens)
+  rules = @spelling.code_rules(tokens, @announcers)
   spec fixed_rules = rules
   state = State(name, :plain, rules + @shapes)
   proof reads_tokens(@spelling, state, fixed_rules, @shapes, tokens)

@@ -3,10 +3,37 @@
 import ../language { Language, Problem, Styled }
 import ../rules/chars { CharSet }
 import ../rules/naming { Initials, Naming }
-import ./spelling { Spelling, label, listed_chars, refuse_line_break, style_of }
+import ./marks { refuse_closing_role }
+import ./spelling { Announcers, Spelling, label, listed_chars, refuse_line_break, style_of }
+
+pub fn read_announcers(language: Language, spelling: Spelling) -> Announcers fails Problem {
+  var announcers = Announcers()
+  symbols = language.operators + language.punctuation
+  for mark in language.member_marks {
+    refuse_closing_role("member mark", mark, language, spelling)
+    announcers[key_among("member mark", mark, "operators or punctuation", symbols, spelling)] =
+      :member
+  }
+
+  announcers
+}
+
+// Returns the key of a text that has to be one of the choices.
+fn key_among(role: Str, text: Str, kind: Str, choices: [Text], spelling: Spelling) -> List<Char>
+    fails Problem {
+  refuse_line_break(label(role, text), text)
+  key = spelling.key(text)
+  if not choices.any(choice => spelling.key(choice) == key) {
+    fail :not_among(label(role, text), kind)
+  }
+
+  key
+}
 
 pub fn read_naming(language: Language, spelling: Spelling) -> Naming fails Problem {
   Naming {
+    identifier: spelling.identifier(),
+    word_rest: spelling.word_rest,
     initials: read_initials(language.initials),
     calls: read_calls(language.call_characters, spelling),
   }

@@ -82,11 +82,9 @@ spec fn is_spelled(regex: Str, rules: [Rule], kept: [Rule], editor: Editor) -> B
   first = rules[0]
   rivals(first, kept, editor) returns _
     and giving_way(rivals(first, kept, editor), dialect) returns _
-    and dialect.spell(patterns, first.matcher.boundary) returns _
-    and dialect.before(first.sequel) returns _
+    and dialect.spell(patterns, first.matcher.boundary, first.sequel) returns _
     and regex
       == dialect.prefix
         + giving_way(rivals(first, kept, editor), dialect)
-        + dialect.spell(patterns, first.matcher.boundary)
-        + dialect.before(first.sequel)
+        + dialect.spell(patterns, first.matcher.boundary, first.sequel)
 }

@@ -1,30 +1,102 @@
 // An editor can't recolor a word after it has read it, as `preview` does. So it's given more rules.
 // Each is a narrower copy of one of the grammar's own, and goes before that one.
 
+import ../build/strings { line_end }
 import ../rules/chars { CharSet }
 import ../rules/grammar { Grammar }
 import ../rules/naming { Naming }
+import ../rules/order { would_steal }
 import ../rules/pattern { Pattern, Piece }
-import ../rules/rule { Rule, Style, Token }
-import ../rules/sequel { Sequel, Shape }
+import ../rules/rule { Announcement, Rule, Style, Token }
+import ../rules/sequel { Choice, Sequel, Shape }
 import ../rules/state { State }
 
+// An announced word is read in a state of its own, which it then leaves. Those states come last.
+type Recolorer { grammar: read Grammar, announced: List<Announcement> = [] }
+
 pub fn with_recoloring(grammar: Grammar) -> Grammar {
-  inner = grammar.inner.map(state => recolored(state, grammar))
-  Grammar(recolored(grammar.main, grammar), inner, grammar.naming)
+  var recolorer = Recolorer { grammar }
+  main = recolorer.recolored(grammar.main)
+  var inner = List<State>()
+  for state in grammar.inner { inner.push(recolorer.recolored(state)) }
+  for _ in recolorer.announced { inner.push(member_state(inner.size + 1, grammar.naming)) }
+  Grammar(main, inner, grammar.naming)
 }
 
-// Only code has identifiers, so a string or a comment gets no more rules.
-fn recolored(take state: State, grammar: Grammar) -> State {
-  identifiers = state.rules.filter(rule => rule.token.is_identifier())
-  for rule in identifiers {
+// Only code has words, so a string or a comment gets no more rules.
+fn Recolorer.recolored(edit self, state: State) -> State {
+  var added = List<Rule>()
+  for identifier in state.rules.filter(rule => rule.token.is_identifier()) {
     // What's added later goes earlier, so an initial wins over a call.
-    if call_rule(rule, grammar.naming) is some(call) { state.add(call) }
-    for narrower in initial_rules(rule, grammar.naming) { state.add(narrower) }
+    if call_rule(identifier, @grammar.naming) is some(call) { added.push(call) }
+    added += initial_rules(identifier, @grammar.naming)
   }
 
-  state
+  member_marks = state.rules.filter(rule => rule.token.announces is :member)
+  if not member_marks.is_empty() { added += @announcing(member_marks, word_ahead(state.rules)) }
+
+  var recolored = copy state
+  for rule in take added { recolored.add(rule) }
+  recolored
 }
+
+// Each copy enters the word's state, but only where the word is sure to be the next token.
+fn Recolorer.announcing(edit self, announcers: [Rule], word: Sequel) -> List<Rule> {
+  var copies = List<Rule>()
+  for rule in announcers {
+    @announced.push_unique(rule.token.announces)
+    at = @announced.find(rule.token.announces) else panic("it was just listed")
+    token = Token {
+      ..recoloring(rule.token, "a word after {rule.token.label}", rule.token.style),
+      action: :enter(@grammar.inner.size + at),
+    }
+
+    copies.push(Rule(token, rule.pattern, rule.matcher.boundary).followed_by(word))
+  }
+
+  copies
+}
+
+// A keyword is spelled as an identifier, so it needs a choice of its own only where it beats
+// something that would beat an identifier, such as a number.
+fn word_ahead(rules: [Rule]) -> Sequel {
+  others = rules.filter(rule => not (rule.token.is_identifier() or rule.token.may_be_member))
+  words = rules.filter(rule => {
+    rule.token.is_identifier()
+      or (rule.token.may_be_member and others.any(other => would_steal(other, rule)))
+  })
+
+  Sequel { choices: words.map(word => unbeaten(word, others)) }
+}
+
+// Matches where the rule does, and none of the others would go before it.
+fn unbeaten(rule: Rule, others: [Rule]) -> Choice {
+  rivals = others.filter(other => would_steal(rule, other))
+  Choice { shape: shape(rule), rivals: rivals.map(rival => shape(rival)) }
+}
+
+fn shape(rule: Rule) -> Shape {
+  Shape { pattern: rule.pattern, boundary: rule.matcher.boundary }
+}
+
+const word_end = Token { label: "a word", style: :plain, rank: :general, action: :leave }
+
+// No two of its rules give one word different styles, since editors don't agree on which of two
+// ends goes first.
+fn member_state(number: Int, naming: Naming) -> State {
+  var rules = initial_rules(Rule(word_end, naming.identifier), naming)
+  var others = CharSet.empty().complement()
+  for initials in naming.initials { others = others.without(initials.chars) }
+  if beginning_with(naming.identifier, others) is some(pattern) {
+    if call_rule(Rule(word_end, pattern), naming) is some(call) { rules.push(call) }
+    rules.push(Rule(word_end, pattern, naming.word_rest.union(naming.calls)))
+  }
+
+  word_state("member{number}", rules)
+}
+
+// The word always comes first. But with this end, the state needs no editor that spans lines.
+fn word_state(name: Str, rules: [Rule]) -> State { State(name, :plain, rules + [line_end()]) }
 
 fn initial_rules(identifier: Rule, naming: Naming) -> List<Rule> {
   naming.initials.filter_map(initials => {
@@ -37,12 +109,12 @@ fn call_rule(identifier: Rule, naming: Naming) -> Rule? {
   if naming.calls.is_empty() { return none }
 
   token = recoloring(identifier.token, "a name before a call character", :function)
-  call = Shape { pattern: [:one(naming.calls)] }
+  call = Choice { shape: Shape { pattern: [:one(naming.calls)] } }
   Rule(token, identifier.pattern).followed_by(Sequel { choices: [call] })
 }
 
 fn recoloring(token: Token, word: Str, style: Style) -> Token {
-  Token { ..token, label: "the color of {word}", style, only_colors: true }
+  Token { ..token, label: "the color of {word}", style, only_colors: token.action is :stay }
 }
 
 // Returns none if no such identifier begins with one of the characters.

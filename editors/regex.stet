@@ -3,7 +3,7 @@
 import ../language { Pair }
 import ../rules/chars { CharSet, code_limit }
 import ../rules/pattern { Pattern, Piece }
-import ../rules/sequel { Sequel }
+import ../rules/sequel { Choice, Sequel }
 
 // The defaults suit Oniguruma and PCRE. Every dialect has to have | ? * + and sets, with \xHH in
 // them, and has to prefer the first choice and the longest run.
@@ -35,8 +35,14 @@ pub data Dialect {
 // Some engines refuse these codes, which stand for no character.
 const surrogates = CharSet.range('\u{d7ff}', '\u{e000}').without(CharSet.of("\u{d7ff}\u{e000}"))
 
-// Matches the first of the patterns that isn't followed by a character of the boundary.
-internal fn Dialect.spell(self, patterns: [Pattern], boundary: CharSet) -> Text {
+// Matches the first of the patterns that's followed by any sequel, and not by a character of the
+// boundary.
+internal fn Dialect.spell(
+  self,
+  patterns: [Pattern],
+  boundary: CharSet,
+  sequel: Sequel? = none,
+) -> Text {
   // Sets are quicker to search with, and a mark has no place in or after such words.
   choices = if are_ascii_words(patterns, boundary) {
     Dialect { ..self, lone_code_point: none }.choices(patterns)
@@ -46,7 +52,10 @@ internal fn Dialect.spell(self, patterns: [Pattern], boundary: CharSet) -> Text 
 
   whole = if patterns.size == 1 { choices } else { around(@group, choices) }
   ending = if boundary.is_empty() { "" } else { @unless(@set(boundary)) }
-  whole + ending + @suffix
+
+  // The suffix may take combining marks, and a sequel that comes after those doesn't count.
+  ahead = if sequel is some(wanted) { @before(wanted) } else { "" }
+  whole + ending + ahead + @suffix
 }
 
 fn are_ascii_words(patterns: [Pattern], boundary: CharSet) -> Bool {
@@ -64,10 +73,17 @@ internal fn Dialect.unless(self, regex: Str) -> Text {
   around(@not_before else panic("it's required"), regex)
 }
 
-// Matches no text, and only where any sequel matches.
-internal fn Dialect.before(self, sequel: Sequel?) -> Text {
-  Sequel { choices } = sequel else return ""
-  @unless(@unless(choices.map(shape => @spell([shape.pattern], shape.boundary)).join("|")))
+// Matches no text, and only where the sequel matches.
+fn Dialect.before(self, sequel: Sequel) -> Text {
+  @unless(@unless(sequel.choices.map(choice => @unrivaled(choice)).join("|")))
+}
+
+fn Dialect.unrivaled(self, choice: Choice) -> Text {
+  guards = choice.rivals.group_by(rival => rival.boundary).map((boundary, rivals) => {
+    @unless(@spell(rivals.map(rival => rival.pattern), boundary))
+  })
+
+  guards.join("") + @spell([choice.shape.pattern], choice.shape.boundary)
 }
 
 fn Dialect.choices(self, patterns: [Pattern]) -> Text {

@@ -30,7 +30,7 @@ pub data Entry {
   style: Text?,
   action: Action,
 
-  // Whether an editor would enter and leave states at the same places without it.
+  // Whether it only colors a word, so that without it every token would end at the same place.
   is_skippable: Bool = false,
 }
 
@@ -165,9 +165,9 @@ fn Translator.entry(edit self, rules: [Rule], kept: [Rule], surrounding: Style) 
   is_known = token.style is :plain or @editor.styles.has(token.style)
   dialect = @editor.dialect
   guards = giving_way(rivals(rules[0], kept, @editor), dialect)
-  regex = dialect.spell(rules.map(rule => rule.pattern), rules[0].matcher.boundary)
+  regex = dialect.spell(rules.map(rule => rule.pattern), rules[0].matcher.boundary, rules[0].sequel)
   Entry {
-    regex: dialect.prefix + guards + regex + dialect.before(rules[0].sequel),
+    regex: dialect.prefix + guards + regex,
     style: @editor.styles.get(if is_known { token.style } else { surrounding }),
     action,
     is_skippable: rules.all(rule => rule.token.only_colors),

@@ -76,14 +76,15 @@ fn write(sheet: Sheet) -> File {
 // state.
 fn item(sheet: Sheet, section: Section, entry: Entry) -> Item? {
   name = group(sheet, section, entry.style)
+
+  // Vim reads every line above the ones that it shows, but doesn't try these items there.
+  display = if entry.is_skippable { " display" } else { "" }
   match entry.action {
     :leave => none
-    :stay => {
-      var command = "syntax match {name} /{entry.regex}/"
-
-      // Vim reads every line above the ones that it shows, but doesn't try these items there.
-      if entry.is_skippable { command += " display" }
-      Item { group: name, style: entry.style, command }
+    :stay => Item {
+      group: name,
+      style: entry.style,
+      command: "syntax match {name} /{entry.regex}/{display}",
     }
     :enter(index) => {
       inside = sheet.sections[index]
@@ -93,7 +94,7 @@ fn item(sheet: Sheet, section: Section, entry: Entry) -> Item? {
         command += " matchgroup={group(sheet, inside, exit.style)} end=/{exit.regex}/"
       }
 
-      command += " contains=@{cluster(sheet, inside)}"
+      command += " contains=@{cluster(sheet, inside)}{display}"
       Item { group: region, style: inside.style, command }
     }
   }

@@ -1,16 +1,33 @@
 // Which style a word gets for its initial and its place. This never changes where a token ends.
 
 import ./chars { CharSet }
-import ./rule { Style, Token }
+import ./pattern { Pattern }
+import ./rule { Announcement, Style, Token }
 
-pub data Naming { initials: List<Initials>, calls: CharSet }
+pub data Naming {
+  identifier: Pattern,
+  word_rest: CharSet,
+  initials: List<Initials>,
+  calls: CharSet,
+}
 
 pub data Initials { chars: CharSet, style: Style }
 
-// The style of a token that begins with `first`, and is followed by `next`.
-pub fn Naming.style(self, token: Token, first: Char, next: Char?) -> Style {
-  if not token.is_identifier() { return token.style }
-  if @initials.first_where(one => one.chars.has(Int(first))) is some(found) { return found.style }
+// A token where it stands. It begins with `first`, and is followed by `next`.
+pub data Occurrence { token: read Token, announced: Announcement, first: Char, next: Char? }
 
-  if next is some(c) and @calls.has(Int(c)) { :function } else { :plain }
+fn Occurrence.is_member(self) -> Bool { @announced is :member and @token.may_be_member }
+
+// A member counts as an identifier, so it says nothing about the token after it.
+pub fn Occurrence.announces(self) -> Announcement {
+  if @is_member() { :nothing } else { @token.announces }
+}
+
+pub fn Naming.style(self, word: Occurrence) -> Style {
+  if not (word.token.is_identifier() or word.is_member()) { return word.token.style }
+  if @initials.first_where(one => one.chars.has(Int(word.first))) is some(found) {
+    return found.style
+  }
+
+  if word.next is some(c) and @calls.has(Int(c)) { :function } else { :plain }
 }

@@ -50,9 +50,16 @@ pub data Token {
   rank: Rank,
   action: Action = :stay,
 
-  // Whether it only colors an identifier, so that without it another rule would take the same text.
+  // Whether it only colors a word, so that without it another rule would take the same text.
   only_colors: Bool = false,
+
+  // Whether it's a keyword or an operator that one of the language's member marks could recolor.
+  may_be_member: Bool = false,
+  announces: Announcement = :nothing,
 }
+
+// What a token says about the one after it.
+pub type Announcement = nothing | member
 
 // It's no fixed text, such as a keyword or a closer, and loses a tie with one.
 pub spec fn Token.is_minor(self) -> Bool {
@@ -108,8 +115,14 @@ pub fn Rule.takes_line_break(self) -> Bool { @pattern.last() == :one(CharSet.onl
 
 pub fn has_exit(rules: [Rule]) -> Bool { rules.any(rule => rule.leaves()) }
 
-// Whether narrower rules may be put in its place.
-pub fn Rule.is_divisible(self) -> Bool { @token.action is :stay and @matcher.boundary.is_empty() }
+// Whether narrower rules may be put in its place. Those may be joined with others of their style,
+// so a token that matters to recoloring stays whole.
+pub fn Rule.is_divisible(self) -> Bool {
+  @token.action is :stay
+    and @matcher.boundary.is_empty()
+    and not @token.may_be_member
+    and @token.announces is :nothing
+}
 
 // Whether it matches names of any length, but only whole ones. Its boundary then has every
 // character that a name could go on with.

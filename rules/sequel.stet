@@ -4,7 +4,10 @@ import ./chars { CharSet }
 import ./pattern { Pattern }
 
 // One of the choices has to match.
-pub data Sequel { choices: List<Shape> }
+pub data Sequel { choices: List<Choice> }
+
+// It matches where its shape does, and none of its rivals do.
+pub data Choice { shape: Shape, rivals: List<Shape> = [] }
 
 // It doesn't match just before a character of the boundary.
 pub data Shape { pattern: Pattern, boundary: CharSet = CharSet.empty() }

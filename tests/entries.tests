@@ -7,7 +7,7 @@ import ../editors/sheet { Section, Sheet }
 import ../language { Language }
 import ./model { accepted_language, styles }
 import ./plain_editor { PlainEditor, capable, sheet_for }
-import ./samples { odd_number, odd_number_form, sample_text, symbol_languages }
+import ./samples { odd_number, odd_number_form, sample_text, symbol_languages, without_recoloring }
 import ./scanner { after, is_identifier, lexemes, scan }
 
 fn loaded(language: Language, editor: Editor) -> PlainEditor {
@@ -41,14 +41,17 @@ test "without the entries that may be skipped, only whole identifiers change col
     text = sample_text(edit rng, language)
     colors = editor.color(text)
     var at = 0
-    for lexeme in lexemes(language, text) {
+    for lexeme in lexemes(without_recoloring(language), text) {
       length = lexeme.text.char_count()
       is_name = lexeme.surrounding is :plain and is_identifier(language, lexeme.text)
       is_marked = language.marks.any(mark => {
         mark.style.name == colors[at] and after(language, lexeme.text, mark.text) is not none
       })
 
-      style = if is_name and (is_marked or colors[at] is "plain" | "number") {
+      // An initial's rule may share an entry with one that can't be skipped.
+      is_initial =
+        not abilities.skips_entries and language.initials.any(set => set.style.name == colors[at])
+      style = if is_name and (is_marked or is_initial or colors[at] is "plain" | "number") {
         colors[at]
       } else {
         "{lexeme.style}"

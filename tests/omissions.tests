@@ -34,13 +34,15 @@ fn Warnings.is_about_name(self, label: Str, lexeme: Lexeme) -> Bool {
   match lexeme.cause {
     :spelling => false
     :mark(mark) => label.starts_with("a name after") and @is_label_of(label, mark)
+    :after(token) => label.starts_with("the color of a word after") and @is_label_of(label, token)
     :call => label == "the color of a name before a call character"
   }
 }
 
 fn Warnings.leaves_out(self, lexeme: Lexeme) -> Bool {
   @omissions.any(omission => match omission {
-    :lookahead(label) => @is_label_of(label, lexeme.text) or @is_about_name(label, lexeme)
+    :lookahead(label) => @is_about_name(label, lexeme)
+      or (not label.contains(" after the ") and @is_label_of(label, lexeme.text))
     :nesting(label) => lexeme.openers.size > 1 and @is_label_of(label, lexeme.text)
     :line_span(label) => label.starts_with("a line break after")
       and lexeme.text.strip_suffix("\n") is some(mark)

@@ -65,7 +65,7 @@ fn has_two_styles(language: Language, listed: [Styled]) -> Bool {
 fn contradicts_its_names(language: Language) -> Bool {
   taken = language.brackets.flat_map(pair => [pair.open, pair.close])
     + language.strings.flat_map(form => embeds_of(form)).map(embed => embed.close)
-  marks = language.marks.map(mark => mark.text)
+  marks = language.marks.map(mark => mark.text) + language.member_marks
   marks.any(mark => taken.any(text => same(language, mark, text)))
     or has_two_styles(language, language.marks)
     or "Aaex0é$".chars.any(c => {

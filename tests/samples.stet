@@ -43,7 +43,8 @@ pub fn sample_language(edit rng: Rng) -> Language {
 }
 
 // Adds ways to color names. Its marks are often other tokens too, or begin as those do.
-pub fn with_names(edit rng: Rng, plain: Language) -> Language {
+pub fn with_names(edit rng: Rng, base: Language) -> Language {
+  plain = with_odd_words(edit rng, base)
   var starts = plain.operators + plain.keywords + plain.line_comments
   starts += plain.numbers.map(form => form.prefix).filter(prefix => prefix != "")
   starts += plain.strings.flat_map(form => [form.open, form.open])
@@ -54,10 +55,37 @@ pub fn with_names(edit rng: Rng, plain: Language) -> Language {
   Language {
     ..plain,
     marks: plain.marks + styled(edit rng, marking),
+    member_marks: some_of(edit rng, plain.operators + plain.punctuation, 3),
     initials: styled(edit rng, initials),
     call_characters: some_of(edit rng, starts + ["(", "(", " ", "X"], 2)
       .map(text => text.char_list()[0]),
   }
+}
+
+pub fn without_recoloring(language: Language) -> Language {
+  Language { ..language, member_marks: [], initials: [], call_characters: [] }
+}
+
+// Adds tokens of other kinds that are spelled as words, or begin as words or blanks do.
+fn with_odd_words(edit rng: Rng, take language: Language) -> Language {
+  word = token(edit rng, "aeX1")
+  match rng.below(12) {
+    0 | 1 => language.operators.push(word)
+    2 => language.operators += [word, word + token(edit rng, "+. ")]
+    3 => language.operators.push(pick(edit rng, [" ", " a", "\t+"]))
+    4 => language.punctuation.push(word)
+    5 => language.line_comments.push(word)
+    6 => language.strings.push(StringForm { open: word + "'", close: "'" })
+    7 => language.strings.push(StringForm {
+      open: "%",
+      close: "%",
+      embeds: [Pair { open: "<", close: word }],
+    })
+    8 => language.identifier.first = "_ " + language.identifier.first
+    else => {}
+  }
+
+  language
 }
 
 // Its marks open strings, and are tangled with its names, its numbers and one another.
@@ -118,8 +146,16 @@ pub const script = Language {
     Styled { text: ":", style: :constant },
     Styled { text: "'", style: :variable },
   ],
+  member_marks: ["."],
   initials: [Styled { text: "A-Z", style: :type_name }],
   call_characters: ['('],
+}
+
+// A word ends its embedded code.
+const template = Language {
+  ..script,
+  strings: [StringForm { ..script.strings[0], embeds: [Pair { open: "<%", close: "end" }] }]
+    + script.strings[1..],
 }
 
 // A text, and how it's colored. Each span that isn't plain is written as <style text>.
@@ -159,6 +195,41 @@ pub const examples: List<Example> = [
     shown: "<type_name Point><punctuation (>x<punctuation )> "
       + "<function f><punctuation (>x<punctuation )> f <punctuation (>x<punctuation )> "
       + "<keyword if><punctuation (>x<punctuation )> aB",
+  },
+  Example {
+    language: script,
+    text: "x.type x.and x.print(y) x.Y print(y)",
+    shown: "x<operator .>type x<operator .>and "
+      + "x<operator .><function print><punctuation (>y<punctuation )> x<operator .><type_name Y> "
+      + "<builtin print><punctuation (>y<punctuation )>",
+  },
+  Example {
+    language: script,
+    text: "a..if 1.if x. if",
+    shown: "a<operator ..><keyword if> <number 1.><keyword if> x<operator .> <keyword if>",
+  },
+  Example {
+    language: Language { ..script, block_comments: [BlockComment { open: "(.", close: "." }] },
+    text: "(. .if",
+    shown: "<comment (. .><keyword if>",
+  },
+  Example { language: script, text: `x.r"\" if`, shown: `x<operator .><string r"\"> <keyword if>` },
+  Example {
+    language: Language { ..script, line_comments: ["#", "rem"] },
+    text: "x.rem if",
+    shown: "x<operator .><comment rem if>",
+  },
+  Example {
+    language: template,
+    text: `"<% x.end" if`,
+    shown: `<string "><embedding <%> x<operator .><embedding end><string "> <keyword if>`,
+  },
+  Example {
+    language: script,
+    text: `"${x.if(@a, Ab)} @a Ab f(" # def g`,
+    shown: `<string "><embedding ${>x<operator .><function if><punctuation (><attribute @a>`
+      + "<punctuation ,> <type_name Ab><punctuation )><embedding }>"
+      + `<string  @a Ab f("> <comment # def g>`,
   },
 ]
 
@@ -368,7 +439,15 @@ pub fn sample_text(edit rng: Rng, language: Language) -> Text {
     pieces += [mark.text, marked] + language.strings.map(form => marked + form.close)
   }
 
-  for c in language.call_characters { pieces.push("{name(edit rng, language)}{c}") }
+  calls = language.call_characters.map(c => "{c}")
+  for call in calls { pieces.push(name(edit rng, language) + call) }
+  for mark in language.member_marks {
+    pieces += List.filled_by(
+      3,
+      _ => mark + name(edit rng, language) + pick(edit rng, calls + ["", " "]),
+    )
+  }
+
   for comment in language.block_comments { pieces += [comment.open, comment.close, comment.close] }
   for form in language.strings {
     pieces += [form.open, form.open, form.close] + form.other_escapes + form.variable_marks
@@ -394,7 +473,9 @@ pub fn sample_text(edit rng: Rng, language: Language) -> Text {
 
 // It's often an identifier, or begins like one.
 fn name(edit rng: Rng, language: Language) -> Text {
-  pick(edit rng, language.keywords + ["a", "e1", "Xa", token(edit rng, "aeX1é")])
+  var words = language.keywords + language.builtins + language.operators + language.line_comments
+  words += language.strings.flat_map(form => embeds_of(form)).map(embed => embed.close)
+  pick(edit rng, words + ["a", "e1", "Xa", token(edit rng, "aeX1é")])
 }
 
 pub fn embeds_of(form: StringForm) -> List<Pair> { form.embeds + form.embeds_without_line_comments }

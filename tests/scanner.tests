@@ -15,8 +15,8 @@ type Inside =
 
 type Effect = nothing | push(Inside) | pop
 
-// Why a token has its style. A text is the mark that's responsible.
-pub type Cause = spelling | mark(Text) | call
+// Why a token has its style. A text is the mark, or the token before it, that's responsible.
+pub type Cause = spelling | mark(Text) | after(Text) | call
 
 data Reading { style: Style, effect: Effect = :nothing, cause: Cause = :spelling }
 
@@ -70,15 +70,25 @@ pub fn lexemes(language: Language, text: Str) -> List<Lexeme> {
 fn recolored(language: Language, take tokens: List<Lexeme>) -> List<Lexeme> {
   for at in 0..tokens.size {
     next = tokens.get(at + 1)?.text.chars.first()
+    if is_word(language, tokens[at])
+        and tokens.get(at - 1) is some(mark)
+        and mark.style is :operator | :punctuation
+        and is_among(language, mark.text, language.member_marks) {
+      tokens[at].cause = :after(mark.text)
+    } else if not is_name(language, tokens[at]) {
+      continue
+    }
+
     edit token = tokens[at]
-    if not is_name(language, token) { continue }
     first = token.text.char_list()[0]
     if language.initials.first_where(set => in_ranges(set.text.char_list(), first)) is some(set) {
       token.style = as_style(set.style)
     } else if next is some(c)
-        and language.call_characters.any(call => same(language, "{call}", "{c}")) {
+        and is_among(language, "{c}", language.call_characters.map(call => "{call}")) {
       token.style = :function
-      token.cause = :call
+      if token.cause is :spelling { token.cause = :call }
+    } else {
+      token.style = :plain
     }
   }
 
@@ -88,6 +98,12 @@ fn recolored(language: Language, take tokens: List<Lexeme>) -> List<Lexeme> {
 // Whether it was read as an identifier.
 fn is_name(language: Language, token: Lexeme) -> Bool {
   token.style is :plain and is_identifier(language, token.text)
+}
+
+pub fn is_word(language: Language, token: Lexeme) -> Bool {
+  token.style is :plain | :keyword | :type_name | :constant | :builtin | :operator
+    and token.cause is not :mark(_)
+    and is_identifier(language, token.text)
 }
 
 fn joined(chars: [Char]) -> Text { chars.map(c => "{c}").join("") }
