@@ -439,3 +439,33 @@ test "a member mark that can't be followed is refused" {
     `the end of embedded code "}"`,
   )
 }
+
+fn defining(text: Str, style: NameStyle) -> Language {
+  Language { ..script, defining_keywords: script.defining_keywords + [Styled { text, style }] }
+}
+
+test "a keyword of any kind or spelling may define" {
+  expect shown(defining("type", :type_name), "type t") == "<builtin type> <type_name t>"
+
+  language = Language { ..defining("def!", :constant), keywords: script.keywords + ["def!"] }
+  expect shown(language, "def!a x.def! b")
+    == "<keyword def!><constant a> x<operator .><keyword def!> <constant b>"
+}
+
+test "a defining keyword that can't be followed is refused" {
+  expect Coloring(defining("fn", :function)) fails :not_among(`the defining keyword "fn"`, _)
+  expect Coloring(defining(each("and", "DEF", ""), :function)) fails :not_among(_, _)
+  expect Coloring(defining("def\n", :function)) fails :line_break(_)
+  expect Coloring(defining("def", :function)) succeeds
+  expect Coloring(Language { ..defining("DEF", :variable), ignores_case: true }) fails :two_styles(
+    `the defining keyword "DEF"`
+  )
+}
+
+test "a problem with names says what's wrong" {
+  expect "{Problem.two_styles(`the mark "@"`)}" == `the mark "@" can't have two styles`
+  expect "{Problem.not_among(`the defining keyword "fn"`, "keywords")}"
+    == `the defining keyword "fn" must be one of the keywords`
+  expect "{Problem.bad_initials("z-a")}"
+    == `the initials "z-a" have a backward range or a line break`
+}

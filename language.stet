@@ -40,6 +40,10 @@ pub data Language {
   // identifier.
   member_marks: List<Text> = [],
 
+  // Keywords of any kind. Each gives its style to the next token, if that's an identifier with only
+  // spaces and tabs before it. This goes before initials, which go before calls.
+  defining_keywords: List<Styled> = [],
+
   // Sets of characters, which are written as an Identifier's are. An identifier that begins with
   // one gets its style. Their case counts, even if the language ignores case.
   initials: List<Styled> = [],

@@ -12,7 +12,7 @@ pub fn mark_rules(language: Language, spelling: Spelling) -> List<Rule> fails Pr
   }
 
   marks = language.marks
-  _ = spelling.styles_by_key("mark", marks)
+  spelling.refuse_two_styles("mark", marks)
   var rules = List<Rule>()
   for mark in marks {
     opening = spelling.pattern("mark", mark.text)

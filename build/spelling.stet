@@ -132,14 +132,11 @@ pub fn Spelling.key(self, text: Str) -> List<Char> {
 }
 
 // A text that's listed twice is harmless, unless it would have two styles.
-pub fn Spelling.styles_by_key(self, role: Str, listed: [Styled]) -> Map<List<Char>, NameStyle>
-    fails Problem {
+pub fn Spelling.refuse_two_styles(self, role: Str, listed: [Styled]) fails Problem {
   var styles = Map<List<Char>, NameStyle>()
   for Styled { text, style } in listed {
     if styles.get_or_insert(@key(text), style) != style { fail :two_styles(label(role, text)) }
   }
-
-  styles
 }
 
 pub table style_of(chosen: NameStyle) -> Style {

@@ -15,6 +15,13 @@ pub fn read_announcers(language: Language, spelling: Spelling) -> Announcers fai
       :member
   }
 
+  keywords = language.keywords + language.types + language.constants + language.builtins
+  spelling.refuse_two_styles("defining keyword", language.defining_keywords)
+  for Styled { text, style } in language.defining_keywords {
+    key = key_among("defining keyword", text, "keywords", keywords, spelling)
+    announcers[key] = :definition(style_of(style))
+  }
+
   announcers
 }
 

@@ -4,7 +4,7 @@
 import ../build/strings { line_end }
 import ../rules/chars { CharSet }
 import ../rules/grammar { Grammar }
-import ../rules/naming { Naming }
+import ../rules/naming { Naming, blanks }
 import ../rules/order { would_steal }
 import ../rules/pattern { Pattern, Piece }
 import ../rules/rule { Announcement, Rule, Style, Token }
@@ -19,7 +19,10 @@ pub fn with_recoloring(grammar: Grammar) -> Grammar {
   main = recolorer.recolored(grammar.main)
   var inner = List<State>()
   for state in grammar.inner { inner.push(recolorer.recolored(state)) }
-  for _ in recolorer.announced { inner.push(member_state(inner.size + 1, grammar.naming)) }
+  for announced in recolorer.announced {
+    inner.push(word_state(announced, inner.size + 1, grammar.naming))
+  }
+
   Grammar(main, inner, grammar.naming)
 }
 
@@ -34,6 +37,13 @@ fn Recolorer.recolored(edit self, state: State) -> State {
 
   member_marks = state.rules.filter(rule => rule.token.announces is :member)
   if not member_marks.is_empty() { added += @announcing(member_marks, word_ahead(state.rules)) }
+
+  // Those that define alike are kept together, so that they share their long lookahead.
+  definers = state.rules.filter(rule => rule.token.announces is :definition(_))
+  if not definers.is_empty() {
+    together = definers.group_by(rule => rule.token.announces).values().flat_map(alike => alike)
+    added += @announcing(together, identifier_ahead(state.rules))
+  }
 
   var recolored = copy state
   for rule in take added { recolored.add(rule) }
@@ -69,6 +79,17 @@ fn word_ahead(rules: [Rule]) -> Sequel {
   Sequel { choices: words.map(word => unbeaten(word, others)) }
 }
 
+// A space or a tab is passed over only where no token begins with it.
+fn identifier_ahead(rules: [Rule]) -> Sequel {
+  others = rules.filter(rule => not rule.token.is_identifier())
+  identifiers = rules.filter(rule => rule.token.is_identifier())
+  stray = Token { label: "a blank", style: :plain, rank: :general }
+  Sequel {
+    gaps: blanks.chars.map(c => unbeaten(Rule(stray, [:one(CharSet.only(c))]), others)),
+    choices: identifiers.map(identifier => unbeaten(identifier, others)),
+  }
+}
+
 // Matches where the rule does, and none of the others would go before it.
 fn unbeaten(rule: Rule, others: [Rule]) -> Choice {
   rivals = others.filter(other => would_steal(rule, other))
@@ -81,9 +102,20 @@ fn shape(rule: Rule) -> Shape {
 
 const word_end = Token { label: "a word", style: :plain, rank: :general, action: :leave }
 
-// No two of its rules give one word different styles, since editors don't agree on which of two
-// ends goes first.
-fn member_state(number: Int, naming: Naming) -> State {
+fn word_state(announced: Announcement, number: Int, naming: Naming) -> State {
+  ends: List<Rule> = if announced is :definition(style) {
+    [Rule(Token { ..word_end, style }, naming.identifier)]
+  } else {
+    member_rules(naming)
+  }
+
+  // The word always comes first. But with this end, the state needs no editor that spans lines.
+  State("word{number}", :plain, ends + [line_end()])
+}
+
+// No two of these give one word different styles, since editors don't agree on which of two ends
+// goes first.
+fn member_rules(naming: Naming) -> List<Rule> {
   var rules = initial_rules(Rule(word_end, naming.identifier), naming)
   var others = CharSet.empty().complement()
   for initials in naming.initials { others = others.without(initials.chars) }
@@ -92,11 +124,8 @@ fn member_state(number: Int, naming: Naming) -> State {
     rules.push(Rule(word_end, pattern, naming.word_rest.union(naming.calls)))
   }
 
-  word_state("member{number}", rules)
+  rules
 }
-
-// The word always comes first. But with this end, the state needs no editor that spans lines.
-fn word_state(name: Str, rules: [Rule]) -> State { State(name, :plain, rules + [line_end()]) }
 
 fn initial_rules(identifier: Rule, naming: Naming) -> List<Rule> {
   naming.initials.filter_map(initials => {

@@ -75,15 +75,23 @@ internal fn Dialect.unless(self, regex: Str) -> Text {
 
 // Matches no text, and only where the sequel matches.
 fn Dialect.before(self, sequel: Sequel) -> Text {
-  @unless(@unless(sequel.choices.map(choice => @unrivaled(choice)).join("|")))
+  var ahead = sequel.choices.map(choice => @unrivaled(choice) + @suffix).join("|")
+  if not sequel.gaps.is_empty() {
+    gap = sequel.gaps.map(choice => @unrivaled(choice)).join("|")
+    ahead = "{around(@group, gap)}*{around(@group, ahead)}"
+  }
+
+  @unless(@unless(ahead))
 }
 
+// This leaves out the suffix.
 fn Dialect.unrivaled(self, choice: Choice) -> Text {
   guards = choice.rivals.group_by(rival => rival.boundary).map((boundary, rivals) => {
     @unless(@spell(rivals.map(rival => rival.pattern), boundary))
   })
 
-  guards.join("") + @spell([choice.shape.pattern], choice.shape.boundary)
+  bare = Dialect { ..self, suffix: "" }
+  guards.join("") + bare.spell([choice.shape.pattern], choice.shape.boundary)
 }
 
 fn Dialect.choices(self, patterns: [Pattern]) -> Text {

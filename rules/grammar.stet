@@ -1,6 +1,6 @@
 // All of a language's coloring states, and how an editor moves among them.
 
-import ./naming { Naming, Occurrence }
+import ./naming { Naming, Occurrence, after_stray }
 import ./rule { Announcement, Style }
 import ./state { State }
 
@@ -39,7 +39,7 @@ pub fn Grammar.color(self, text: Str) -> List<Span> {
         :leave => _ = entered.pop()
       }
     } else {
-      announced = :nothing
+      announced = after_stray(announced, chars[at])
     }
 
     if spans.last()?.style != style { spans.push(Span { text: "", style }) }

@@ -23,8 +23,17 @@ pub fn Occurrence.announces(self) -> Announcement {
   if @is_member() { :nothing } else { @token.announces }
 }
 
+// These may lie between a defining keyword and its name.
+pub const blanks = " \t"
+
+// What's still announced after a character that's in no token.
+pub fn after_stray(announced: Announcement, c: Char) -> Announcement {
+  if announced is :definition(_) and blanks.chars.has(c) { announced } else { :nothing }
+}
+
 pub fn Naming.style(self, word: Occurrence) -> Style {
   if not (word.token.is_identifier() or word.is_member()) { return word.token.style }
+  if word.announced is :definition(style) { return style }
   if @initials.first_where(one => one.chars.has(Int(word.first))) is some(found) {
     return found.style
   }

@@ -59,7 +59,7 @@ pub data Token {
 }
 
 // What a token says about the one after it.
-pub type Announcement = nothing | member
+pub type Announcement = nothing | member | definition(Style)
 
 // It's no fixed text, such as a keyword or a closer, and loses a tie with one.
 pub spec fn Token.is_minor(self) -> Bool {

@@ -3,8 +3,8 @@
 import ./chars { CharSet }
 import ./pattern { Pattern }
 
-// One of the choices has to match.
-pub data Sequel { choices: List<Choice> }
+// One of the choices has to match, after any number of the gaps.
+pub data Sequel { gaps: List<Choice> = [], choices: List<Choice> }
 
 // It matches where its shape does, and none of its rivals do.
 pub data Choice { shape: Shape, rivals: List<Shape> = [] }

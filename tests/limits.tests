@@ -135,3 +135,23 @@ test "without lookahead, only a mark that opens a string is left out" {
 
   expect Coloring(marked).definition(editor).omissions == [:lookahead(`a name after the mark "'"`)]
 }
+
+test "members, definitions and calls need lookahead, but no editor that spans lines" {
+  words = Language { ..script, strings: [], line_comments: [] }
+  expect Coloring(words)
+      .definition(Editor { ..capable(), spans_lines: false, nests_states: false }).omissions
+    == []
+
+  blind = Editor { ..capable(), dialect: Dialect { not_before: none } }
+  expect Coloring(words)
+    .definition(blind).omissions
+    .has(
+      :lookahead(
+        each(
+          `the color of a word after the operator "."`,
+          `the color of a word after the keyword "def"`,
+          "the color of a name before a call character",
+        )
+      )
+    )
+}

@@ -32,7 +32,7 @@ fn Warnings.is_label_of(self, label: Str, token: Str) -> Bool {
 
 fn Warnings.is_about_name(self, label: Str, lexeme: Lexeme) -> Bool {
   match lexeme.cause {
-    :spelling => false
+    :spelling | :initial => false
     :mark(mark) => label.starts_with("a name after") and @is_label_of(label, mark)
     :after(token) => label.starts_with("the color of a word after") and @is_label_of(label, token)
     :call => label == "the color of a name before a call character"

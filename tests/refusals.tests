@@ -68,6 +68,7 @@ fn contradicts_its_names(language: Language) -> Bool {
   marks = language.marks.map(mark => mark.text) + language.member_marks
   marks.any(mark => taken.any(text => same(language, mark, text)))
     or has_two_styles(language, language.marks)
+    or has_two_styles(language, language.defining_keywords)
     or "Aaex0é$".chars.any(c => {
       sets = language.initials.filter(set => in_ranges(set.text.char_list(), c))
       sets.any(set => set.style != sets[0].style)

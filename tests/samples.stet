@@ -51,11 +51,13 @@ pub fn with_names(edit rng: Rng, base: Language) -> Language {
   starts += starts.map(start => "{start.char_list()[0]}")
   starts += ["a", "$", "$$", "$a", token(edit rng, symbol_chars)]
   marking = some_of(edit rng, starts, 3)
+  defining = some_of(edit rng, plain.keywords + plain.types + plain.constants + plain.builtins, 3)
   initials = some_of(edit rng, ["A-Z", "a", "e", "x-z", "0-9é", "$+-", non_ascii], 2)
   Language {
     ..plain,
     marks: plain.marks + styled(edit rng, marking),
     member_marks: some_of(edit rng, plain.operators + plain.punctuation, 3),
+    defining_keywords: styled(edit rng, defining),
     initials: styled(edit rng, initials),
     call_characters: some_of(edit rng, starts + ["(", "(", " ", "X"], 2)
       .map(text => text.char_list()[0]),
@@ -63,7 +65,13 @@ pub fn with_names(edit rng: Rng, base: Language) -> Language {
 }
 
 pub fn without_recoloring(language: Language) -> Language {
-  Language { ..language, member_marks: [], initials: [], call_characters: [] }
+  Language {
+    ..language,
+    member_marks: [],
+    defining_keywords: [],
+    initials: [],
+    call_characters: [],
+  }
 }
 
 // Adds tokens of other kinds that are spelled as words, or begin as words or blanks do.
@@ -147,6 +155,11 @@ pub const script = Language {
     Styled { text: "'", style: :variable },
   ],
   member_marks: ["."],
+  defining_keywords: [
+    Styled { text: "def", style: :function },
+    Styled { text: "class", style: :type_name },
+    Styled { text: "let", style: :variable },
+  ],
   initials: [Styled { text: "A-Z", style: :type_name }],
   call_characters: ['('],
 }
@@ -230,6 +243,39 @@ pub const examples: List<Example> = [
     shown: `<string "><embedding ${>x<operator .><function if><punctuation (><attribute @a>`
       + "<punctuation ,> <type_name Ab><punctuation )><embedding }>"
       + `<string  @a Ab f("> <comment # def g>`,
+  },
+  Example {
+    language: script,
+    text: "def Go(x) class\tpoint let def g",
+    shown: "<keyword def> <function Go><punctuation (>x<punctuation )> "
+      + "<keyword class>\t<type_name point> <keyword let> <keyword def> <function g>",
+  },
+  Example {
+    language: script,
+    text: "define x let if x.def y",
+    shown: "define x <keyword let> <keyword if> x<operator .>def y",
+  },
+  Example { language: script, text: "def\ng def \ng", shown: "<keyword def>\ng <keyword def> \ng" },
+  Example {
+    language: Language { ..script, ignores_case: true },
+    text: "DEF a Ab ab",
+    shown: "<keyword DEF> <function a> <type_name Ab> ab",
+  },
+  Example {
+    language: script,
+    text: `def r"\" if`,
+    shown: `<keyword def> <string r"\"> <keyword if>`,
+  },
+  Example {
+    language: template,
+    text: `"<% def end(" if`,
+    shown: `<string "><embedding <%> <keyword def> <embedding end><string ("> <keyword if>`,
+  },
+  Example {
+    language: script,
+    text: `"${let a} let a" def @a def and def $ a`,
+    shown: `<string "><embedding ${><keyword let> <variable a><embedding }><string  let a"> `
+      + "<keyword def> <attribute @a> <keyword def> <operator and> <keyword def> $ a",
   },
 ]
 
@@ -446,6 +492,10 @@ pub fn sample_text(edit rng: Rng, language: Language) -> Text {
       3,
       _ => mark + name(edit rng, language) + pick(edit rng, calls + ["", " "]),
     )
+  }
+
+  for keyword in language.defining_keywords {
+    for gap in ["", " ", " ", "\t "] { pieces.push(keyword.text + gap + name(edit rng, language)) }
   }
 
   for comment in language.block_comments { pieces += [comment.open, comment.close, comment.close] }

@@ -1,7 +1,7 @@
 // A plain longest-match scanner, written from what a description means. It has no rules and no
 // order: at each place it tries every token at every length. It calls nothing of the package's.
 
-import ../language { BlockComment, Language, NameStyle, NumberForm, StringForm }
+import ../language { BlockComment, Language, NameStyle, NumberForm, StringForm, Styled }
 import ../rules/rule { Style }
 import ./samples { embeds_of }
 
@@ -16,7 +16,7 @@ type Inside =
 type Effect = nothing | push(Inside) | pop
 
 // Why a token has its style. A text is the mark, or the token before it, that's responsible.
-pub type Cause = spelling | mark(Text) | after(Text) | call
+pub type Cause = spelling | mark(Text) | after(Text) | initial | call
 
 data Reading { style: Style, effect: Effect = :nothing, cause: Cause = :spelling }
 
@@ -77,12 +77,17 @@ fn recolored(language: Language, take tokens: List<Lexeme>) -> List<Lexeme> {
       tokens[at].cause = :after(mark.text)
     } else if not is_name(language, tokens[at]) {
       continue
+    } else if definer(language, tokens[..at]) is some(keyword) {
+      tokens[at].style = as_style(keyword.style)
+      tokens[at].cause = :after(keyword.text)
+      continue
     }
 
     edit token = tokens[at]
     first = token.text.char_list()[0]
     if language.initials.first_where(set => in_ranges(set.text.char_list(), first)) is some(set) {
       token.style = as_style(set.style)
+      if token.cause is :spelling { token.cause = :initial }
     } else if next is some(c)
         and is_among(language, "{c}", language.call_characters.map(call => "{call}")) {
       token.style = :function
@@ -93,6 +98,18 @@ fn recolored(language: Language, take tokens: List<Lexeme>) -> List<Lexeme> {
   }
 
   tokens
+}
+
+// The defining keyword that's the last of these tokens, but for stray spaces and tabs.
+fn definer(language: Language, before: [Lexeme]) -> Styled? {
+  last = try before.last_where(token => {
+    not (token.text is " " | "\t" and token.style is :plain and not is_name(language, token))
+  })
+
+  is_keyword =
+    last.style is :keyword | :type_name | :constant | :builtin and last.cause is :spelling
+  if not is_keyword { return none }
+  language.defining_keywords.first_where(keyword => same(language, keyword.text, last.text))
 }
 
 // Whether it was read as an identifier.
