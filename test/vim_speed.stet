@@ -1,7 +1,8 @@
 // Vim turns coloring off if it takes too long to reach a line, so this times it on long files.
 
 import coloring {
-  BlockComment, Coloring, Identifier, Language, NumberForm, Pair, StringForm, non_ascii,
+  BlockComment, Coloring, Identifier, Language, NameStyle, NumberForm, Pair, StringForm, Styled,
+  non_ascii,
 }
 import json
 import random { Rng }
@@ -44,8 +45,36 @@ fn main() -> u8 {
     style: "Keyword",
   }
 
-  races = [query] + kinds(words, text)
+  races = [query, named(query, words)] + kinds(words, text)
   real.run("tmp/races.json", json.encode(races), "python3 tests/timing.py tmp/races.json")
+}
+
+// The language colors names in all five ways, and every line has each of them.
+fn named(query: Race, words: [Text]) -> Race {
+  language = Language {
+    ..wordless,
+    keywords: words,
+    operators: wordless.operators + ["."],
+    marks: [
+      Styled { text: "@", style: :variable },
+      Styled { text: ":", style: :constant },
+      Styled { text: "'", style: :attribute },
+    ],
+    member_marks: ["."],
+    defining_keywords: List.filled_by(50, at => Styled {
+      text: words[at],
+      style: NameStyle.all[at % 5],
+    }),
+    initials: [Styled { text: "A-Z", style: :type_name }],
+    call_characters: ['('],
+  }
+
+  Race {
+    ..query,
+    name: "names in all five ways",
+    syntax: syntax(language),
+    text: query.text.replace(" + ", " + @a.b(C) {words[0]} "),
+  }
 }
 
 // Words of any kind add little to the time that the rest of their language takes.
