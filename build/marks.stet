@@ -25,7 +25,7 @@ pub fn mark_rules(language: Language, spelling: Spelling) -> List<Rule> fails Pr
 
     // The boundary keeps the rule from settling for the part of a name that's before a stop.
     stops = closing_characters(mark.text, language, spelling)
-    boundary = if stops.is_empty() { stops } else { stops.union(spelling.word_rest) }
+    boundary = if stops.is_empty() { CharSet.empty() } else { stops.union(spelling.word_rest) }
     names = spelling.without(stops)
     if not names.word_first.is_empty() {
       rules.push(Rule(token, opening + names.identifier(), boundary))

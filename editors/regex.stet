@@ -43,6 +43,12 @@ internal fn Dialect.spell(
   boundary: CharSet,
   sequel: Sequel? = none,
 ) -> Text {
+  // The suffix may take combining marks, and a sequel that comes after those doesn't count.
+  ahead = if sequel is some(wanted) { @before(wanted) } else { "" }
+  @bounded(patterns, boundary) + ahead + @suffix
+}
+
+fn Dialect.bounded(self, patterns: [Pattern], boundary: CharSet) -> Text {
   // Sets are quicker to search with, and a mark has no place in or after such words.
   choices = if are_ascii_words(patterns, boundary) {
     Dialect { ..self, lone_code_point: none }.choices(patterns)
@@ -52,10 +58,7 @@ internal fn Dialect.spell(
 
   whole = if patterns.size == 1 { choices } else { around(@group, choices) }
   ending = if boundary.is_empty() { "" } else { @unless(@set(boundary)) }
-
-  // The suffix may take combining marks, and a sequel that comes after those doesn't count.
-  ahead = if sequel is some(wanted) { @before(wanted) } else { "" }
-  whole + ending + ahead + @suffix
+  whole + ending
 }
 
 fn are_ascii_words(patterns: [Pattern], boundary: CharSet) -> Bool {
@@ -84,14 +87,12 @@ fn Dialect.before(self, sequel: Sequel) -> Text {
   @unless(@unless(ahead))
 }
 
-// This leaves out the suffix.
 fn Dialect.unrivaled(self, choice: Choice) -> Text {
   guards = choice.rivals.group_by(rival => rival.boundary).map((boundary, rivals) => {
-    @unless(@spell(rivals.map(rival => rival.pattern), boundary))
+    @unless(@bounded(rivals.map(rival => rival.pattern), boundary) + @suffix)
   })
 
-  bare = Dialect { ..self, suffix: "" }
-  guards.join("") + bare.spell([choice.shape.pattern], choice.shape.boundary)
+  guards.join("") + @bounded([choice.shape.pattern], choice.shape.boundary)
 }
 
 fn Dialect.choices(self, patterns: [Pattern]) -> Text {

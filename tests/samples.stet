@@ -487,11 +487,9 @@ pub fn sample_text(edit rng: Rng, language: Language) -> Text {
 
   calls = language.call_characters.map(c => "{c}")
   for call in calls { pieces.push(name(edit rng, language) + call) }
+  endings = calls + ["", " "]
   for mark in language.member_marks {
-    pieces += List.filled_by(
-      3,
-      _ => mark + name(edit rng, language) + pick(edit rng, calls + ["", " "]),
-    )
+    pieces += List.filled_by(3, _ => mark + name(edit rng, language) + pick(edit rng, endings))
   }
 
   for keyword in language.defining_keywords {
