@@ -15,6 +15,11 @@ import ../rules/state { State }
 type Recolorer { grammar: read Grammar, announced: List<Announcement> = [] }
 
 pub fn with_recoloring(grammar: Grammar) -> Grammar {
+  claim keeps_rules(result.main, grammar.main)
+  claim every at, state in grammar.inner {
+    result.inner.get(at) is some(recolored) and keeps_rules(recolored, state)
+  }
+
   var recolorer = Recolorer { grammar }
   main = recolorer.recolored(grammar.main)
   var inner = List<State>()
@@ -26,8 +31,14 @@ pub fn with_recoloring(grammar: Grammar) -> Grammar {
   Grammar(main, inner, grammar.naming)
 }
 
+spec fn keeps_rules(recolored: State, state: State) -> Bool {
+  every rule in state.rules { recolored.rules.has(rule) }
+}
+
 // Only code has words, so a string or a comment gets no more rules.
 fn Recolorer.recolored(edit self, state: State) -> State {
+  claim keeps_rules(result, state)
+
   var added = List<Rule>()
   for identifier in state.rules.filter(rule => rule.token.is_identifier()) {
     // What's added later goes earlier, so an initial wins over a call.

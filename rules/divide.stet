@@ -20,12 +20,14 @@ data Path { pattern: Pattern, place: Place }
 // Returns the parts of those rules that are divisible. The others only mark where a part must end.
 pub fn divide(rules: [Rule]) -> List<Rule> {
   claim are_parts_of(result, rules) and covers(result, rules)
+  claim every part in result { part.token.action is :stay }
 
   var parts = List<Rule>()
   var pending: List<Path> = [Path(rules, [], List.filled(rules.size, start))]
   proof begins_everything(rules, pending)
   while not pending.is_empty() {
     invariant are_right(pending, rules) and are_parts_of(parts, rules)
+    invariant every part in parts { part.token.action is :stay }
 
     // Each match of the given rules is spanned by a part, or begun by a pending path.
     invariant nothing_is_lost(rules, parts, pending)

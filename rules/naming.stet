@@ -32,6 +32,16 @@ pub fn after_stray(announced: Announcement, c: Char) -> Announcement {
 }
 
 pub fn Naming.style(self, word: Occurrence) -> Style {
+  // Only an identifier or a member is recolored.
+  claim result == word.token.style or word.token.is_identifier() or word.is_member()
+
+  // A member is never taken for a keyword. Only its initial or a call can color it.
+  claim if word.is_member() {
+    result is :plain
+      or (result is :function and word.next is some(c) and @calls.has(Int(c)))
+      or any one in @initials { one.chars.has(Int(word.first)) and one.style == result }
+  }
+
   if not (word.token.is_identifier() or word.is_member()) { return word.token.style }
   if word.announced is :definition(style) { return style }
   if @initials.first_where(one => one.chars.has(Int(word.first))) is some(found) {

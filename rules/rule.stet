@@ -115,19 +115,18 @@ pub fn Rule.takes_line_break(self) -> Bool { @pattern.last() == :one(CharSet.onl
 
 pub fn has_exit(rules: [Rule]) -> Bool { rules.any(rule => rule.leaves()) }
 
-// Whether narrower rules may be put in its place. Those may be joined with others of their style,
-// so a token that matters to recoloring stays whole.
-pub fn Rule.is_divisible(self) -> Bool {
-  @token.action is :stay
-    and @matcher.boundary.is_empty()
-    and not @token.may_be_member
-    and @token.announces is :nothing
+// Whether narrower rules may be put in its place.
+pub fn Rule.is_divisible(self) -> Bool { @token.may_be_divided() and @matcher.boundary.is_empty() }
+
+// A part may be joined with others of its style, so a token that matters to recoloring stays whole.
+fn Token.may_be_divided(self) -> Bool {
+  @action is :stay and not @may_be_member and @announces is :nothing
 }
 
 // Whether it matches names of any length, but only whole ones. Its boundary then has every
 // character that a name could go on with.
 pub fn Rule.is_bounded_name(self) -> Bool {
-  @token.action is :stay
+  @token.may_be_divided()
     and not @matcher.boundary.is_empty()
     and @pattern.any(piece => piece is not :one(_))
 }

@@ -21,6 +21,8 @@ pub fn State.new(name: Str, style: Style, rules: [Rule]) -> State {
 
 // Adds a narrower copy of one of its rules. That goes before every rule that it can.
 pub fn State.add(edit self, take rule: Rule) {
+  claim every kept in old @rules { @rules.has(kept) }
+
   place = first_place(@rules, rule)
   @rules.insert(place, rule)
 }

@@ -17,7 +17,8 @@ pub fn untangle(given: [Rule]) -> List<Rule> {
   loop {
     parts = divide(tangled)
     spec divided = parts
-    pieces = tangled.filter(rule => rule.is_bounded_name()).flat_map(name => cut(name, tangled))
+    pieces = cut_names(tangled)
+    spec named = pieces
     rules = given.filter(rule => not (is_replaceable(rule) and tangled.has(rule))) + parts + pieces
     ordered = order(rules) catch cycles {
       members = cycles.members.map(index => rules[index])
@@ -27,15 +28,55 @@ pub fn untangle(given: [Rule]) -> List<Rule> {
       continue
     }
 
-    proof parts_stand_in(ordered, given, tangled, divided)
+    proof parts_stand_in(ordered, given, tangled, divided, named)
     return ordered
   }
 }
 
 fn is_replaceable(rule: Rule) -> Bool { rule.is_divisible() or rule.is_bounded_name() }
 
+fn cut_names(tangled: [Rule]) -> List<Rule> {
+  claim stand_for_names(result, tangled)
+
+  var pieces = List<Rule>()
+  for at, rule in tangled {
+    invariant stand_for_names(pieces, tangled[..at])
+
+    if rule.is_bounded_name() { pieces += cut(rule, tangled) }
+  }
+
+  pieces
+}
+
+// The pieces match just what the bounded names among the rules do, and as the same tokens.
+spec fn stand_for_names(pieces: [Rule], rules: [Rule]) -> Bool {
+  every text: [Char] {
+    every length in 0..=text.size {
+      (every rule in rules {
+        if rule.is_bounded_name() and rule.matches(text, length) {
+          any piece in pieces { piece.token == rule.token and piece.matches(text, length) }
+        }
+      })
+        and every piece in pieces {
+          if piece.matches(text, length) {
+            any rule in rules { piece.token == rule.token and rule.matches(text, length) }
+          }
+        }
+    }
+  }
+}
+
 // Cuts a name's rule wherever one of the others has a match. Each piece keeps the boundary.
 fn cut(name: Rule, others: [Rule]) -> List<Rule> {
+  proved require name.is_bounded_name()
+
+  claim every piece in result { piece.token == name.token }
+  claim every text: [Char] {
+    every length in 0..=text.size {
+      name.matches(text, length) == any piece in result { piece.matches(text, length) }
+    }
+  }
+
   // A rule that leaves is never divided, and only marks where a part must end.
   stops = others
     .filter(other => other != name)
@@ -66,13 +107,20 @@ pub spec fn stands_in(rules: [Rule], given: [Rule]) -> Bool {
   }
 }
 
-proof fn parts_stand_in(rules: [Rule], given: [Rule], tangled: [Rule], parts: [Rule]) {
+proof fn parts_stand_in(
+  rules: [Rule],
+  given: [Rule],
+  tangled: [Rule],
+  parts: [Rule],
+  pieces: [Rule],
+) {
   require every rule in tangled { given.has(rule) }
   require every rule in given {
-    rules.has(rule) or (rule.is_divisible() and tangled.has(rule))
+    rules.has(rule) or (is_replaceable(rule) and tangled.has(rule))
   }
 
-  require every rule in rules { given.has(rule) or parts.has(rule) }
+  require every rule in rules { given.has(rule) or parts.has(rule) or pieces.has(rule) }
+  require stand_for_names(pieces, tangled) and every piece in pieces { rules.has(piece) }
   require every part in parts { rules.has(part) }
   require are_parts_of(parts, tangled) and covers(parts, tangled)
 
