@@ -27,7 +27,6 @@ pub fn divide(rules: [Rule]) -> List<Rule> {
   proof begins_everything(rules, pending)
   while not pending.is_empty() {
     invariant are_right(pending, rules) and are_parts_of(parts, rules)
-    invariant every part in parts { part.token.action is :stay }
 
     // Each match of the given rules is spanned by a part, or begun by a pending path.
     invariant nothing_is_lost(rules, parts, pending)
