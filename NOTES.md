@@ -66,9 +66,9 @@ None.
   identifier never counts. Where the language ignores case, so do call characters.
 - A mark, a defining keyword or an initial may be listed twice with the same style.
 - Vim's own limits on time and columns aren't omissions.
-- Vim takes a combining mark along with the character before it. So no token begins with a mark
-  there, and a mark doesn't end a number or a name, even one that can't have marks. On a line that
-  it only passes over, it reads a keyword as such a name.
+- Vim takes a combining mark along with the character before it. So no token begins with one
+  there, and one doesn't end a number or a name, even a name that can't have them. On a line that it
+  only passes over, it reads a keyword as such a name.
 - An editor that can't look ahead gets no rule that needs to. So it colors no keyword that has a
   boundary, and enters no state whose closer needs lookahead. It has no members, definitions or
   calls, and no mark that opens a string.

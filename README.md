@@ -49,6 +49,37 @@ it spells regular expressions, and has a function that lays the finished rules o
 Every pair of rules is compared. With embedded code, 500 keywords take about 0.2 s, 2,000 take 2 s
 and 5,000 take 15 s.
 
+## Names
+Names are plain unless the description has some of these. Each `Styled` chooses `:function`,
+`:variable`, `:attribute`, `:type_name` or `:constant`.
+
+| Field | For example | What it does |
+|-|-|-|
+| `marks` | `[Styled { text: "@", style: :attribute }]` | `@end` is one token, in that style. |
+| `member_marks` | `["."]` | The `type` of `x.type` counts as an identifier. |
+| `defining_keywords` | `[Styled { text: "def", style: :function }]` | The `go` of `def go` gets that style. |
+| `initials` | `[Styled { text: "A-Z", style: :type_name }]` | `Point` gets that style. |
+| `call_characters` | `['(']` | The `f` of `f(x)` is a function. |
+
+A marked name competes by length. In a tie it loses to a fixed text or a number, and beats an
+identifier or a shorter mark. A mark that opens a string marks no name that has, or is directly
+followed by, the first character of that string's closer. So `'a'` is a string and `'static` isn't.
+But `'a b'` is misread, as the name `'a`, then `b`, and then the start of a string.
+
+The other four only recolor words: identifiers, and keywords or operators that are spelled as one.
+A definition goes before an initial, which goes before a call. All five work in embedded code.
+
+| Style | TextMate | Vim | Pygments |
+|-|-|-|-|
+| function | `entity.name.function` | `Function`, as builtins are | `Name.Function` |
+| variable | `variable.other` | `Identifier` | `Name.Variable` |
+| attribute | `entity.other.attribute-name` | `Macro` | `Name.Attribute` |
+
+An editor that you describe needs lookahead for all but initials and marks that open no string, and
+lists them as omitted otherwise. It's given the usual kinds of entry: a member mark or a defining
+keyword enters a state, which the word after it leaves. That entry looks ahead to rule out other
+tokens, so each style that's defined puts about one more copy of the keywords in the file.
+
 ## Embedded code
 A string's `embeds` have line comments, as other code does. List a pair under
 `embeds_without_line_comments` instead where `#` begins a comment but `"${#x}"` has to end.
@@ -63,7 +94,9 @@ Vim reads a file from its start, so a string or a comment is colored however far
 lines that it doesn't show, it skips the keywords and other tokens that are spelled as identifiers.
 With 500 keywords that ignore case, Vim 9.0 took 0.2 s to reach line 5,000 of a file with 60
 characters to a line, and 1.7 s to reach line 40,000. Phrases such as `order by` can't be skipped,
-and 25 of them doubled that. test/vim_speed.stet does the timing.
+and 25 of them doubled that. Vim also skips members, definitions, initials and calls. With those and
+three marks described, and used on every line, it took 0.4 s to reach line 5,000.
+test/vim_speed.stet does the timing.
 
 By default, Vim turns coloring off if a redraw takes 2 s (`redrawtime`), and colors only the first
 3,000 columns of a line (`synmaxcol`). A string or a comment that begins or ends beyond them can
@@ -71,8 +104,9 @@ miscolor later lines. These limits aren't listed as omissions.
 
 ## What's proved
 These hold for every description that's accepted, and for every text. They're about the token that
-an editor takes next, from any place in a text, if it can represent everything.
-build/promises.stet states them exactly, but for the first, which is in rules/state.stet.
+an editor takes next, from any place in a text, if it can represent everything, and before any word
+is recolored. build/promises.stet states them exactly, but for the first, which is in
+rules/state.stet.
 - The first rule that matches has the longest match of all the rules that its state was made from,
   however they were ordered or divided. Of two that are equally long, the better rank wins.
 - Each described keyword, operator, punctuation mark, bracket, opener, closer and listed escape is
@@ -83,7 +117,8 @@ build/promises.stet states them exactly, but for the first, which is in rules/st
   bracket gives way as below. What begins a line comment is no token in code that's described as
   having none.
 - A keyword is never colored inside a longer identifier. In code, a token that begins where an
-  identifier does takes all of it, and no keyword ends between two characters that continue one.
+  identifier does takes all of it, and no keyword ends between two characters that continue one. A
+  marked name isn't a keyword here, even in the style of a type or a constant.
 - An escaped quotation mark never ends a string. An escape mark is taken along with the character
   after it, by a rule that doesn't leave the string. No earlier token takes that mark, unless it's
   escaped itself or is part of a token that the description spells out.
@@ -97,19 +132,26 @@ build/promises.stet states them exactly, but for the first, which is in rules/st
 - Code that's described as having no line comments never begins one, however deep in its brackets.
   Code in a string within it follows its own description.
 
-These hold for the `Sheet` that any editor's `write` is given. See editors/promises.stet and
-editors/limits.stet.
+These hold for the style that `preview` gives one token, in rules/naming.stet. Which tokens are
+identifiers or members is only tested.
+- Any token but an identifier or a member keeps its own style.
+- A member is plain, unless it has the style of its initial or is a function before a call
+  character.
+
+These hold for the `Sheet` that any editor's `write` is given. See editors/promises.stet,
+editors/limits.stet and editors/recoloring.stet.
 - Every state that an entry enters has an entry for leaving it.
 - In the first state and each that can be entered, every rule is either in an entry or named in an
   omission. The entries keep an order in which no rule steals another's text. Each is spelled from
-  the patterns of all of its rules, which match just the texts that the claims above suppose.
+  the patterns of all of its rules, which match just the texts that the claims above suppose. Rules
+  for recoloring are added to those, and replace none. What they match is only tested.
 - If the editor lacks an entry's style, or can't list the extensions, that's listed. If it doesn't
   span lines, so is each opener whose state has no rule for leaving at a line break.
 - A rule is left out, and an omission is listed, only if the editor lacks the ability concerned.
   Which openers are kept for an editor that can't look ahead is only tested.
 
-Nothing says that a call returns. That the parts of divided rules can be ordered is checked on every
-call, with a panic if they can't.
+Nothing says that a call returns. That the parts of divided rules, and the rules for recoloring, can
+be ordered is checked on every call, with a panic if they can't.
 
 ## What's only tested
 - **Reading a description:** which descriptions are refused, the character ranges of an
@@ -119,16 +161,20 @@ call, with a panic if they can't.
   a language is refused just when a separate check finds that it contradicts itself. Balanced
   brackets neither end embedded code nor keep it from ending, even with nothing between their
   closers, but for the limits under Embedded code.
+- **Names:** what a mark matches and how it ranks, and which words are members, definitions or calls
+  or have an initial. On made-up languages, `preview` and an editor's entries agree with that
+  scanner, which recolors words only after it has found every token. Other tests check that only
+  whole words change color, and that a member never looks like the keyword that it's spelled as.
 - **Regular expressions:** their text, that an engine's first match of one is its longest, and the
   lookahead that makes a closer give way. A plain editor in tests/ runs the entries for made-up
   languages, and agrees with the scanner.
-- **Skipping:** that an editor enters and leaves states at the same places without the entries that
-  it may skip. Vim itself gives each made-up text the same colors from its last line up.
+- **Skipping:** that only whole words change color without the entries that an editor may skip. Vim
+  itself gives each made-up text the same colors from its last line up.
 - **What limits do to a text:** made-up editors with limits color each text as the scanner does, as
   far as the first token that an omission names. The wording of omissions, and finding the rules
   that take a line break, are only tested too.
 - **The files:** each has its entries and omissions in order, and two small languages are compared
-  with saved files. On some 400 languages, including ones with combining marks, Vim and Pygments
+  with saved files. On some 600 languages, including ones with combining marks, Vim and Pygments
   themselves agree with `preview`. So does the TextMate grammar, run by Oniguruma under a small
   driver that follows TextMate's manual. It hasn't been run in VS Code. Those three scripts skip
   where their engine is missing. NOTES.md says where Vim differs.
