@@ -1,7 +1,9 @@
 # Notes
 
 ## Open questions
-None.
+- Should `"\c\"` be a whole string, where the set of `\c` has the escape mark? By the ticket on long
+  escapes it would, but an escaped quotation mark would then end a string. Rule 4 is kept, as the
+  lines on long escapes below say.
 
 ## Rules that must always hold
 1. An editor that takes the first rule that matches colors my code as a scanner that takes the
@@ -22,7 +24,7 @@ None.
 ## Other rules
 - Of two tokens that are equally long, a closer wins, then a fixed text such as a keyword, then a
   number or a variable, then a marked name, with the longer mark first, and last an identifier or an
-  escape.
+  escape, long or not.
 - What opens a comment or a string competes by length like any token, so `--[[` beats `--`.
 - A token whose last word is an identifier, and a keyword that ends in an identifier's character,
   don't match just before such a character.
@@ -41,7 +43,14 @@ None.
 - It also stops at the first character of any of its string's variable marks or starts of embedded
   code, unless that's a letter, a digit or _. If every name begins with such a character, the string
   has no variables.
-- An escape mark takes one character, so only the `\x` of `\x41` is colored as an escape.
+- An escape mark takes one character, unless one of its string's long escapes matches there.
+- A long escape's run never takes the first character of its string's closer, even a closer such as
+  `END`. If its set has nothing else, it matches nothing.
+- A run may take escape marks. But a long escape with no tail may only end in one that doesn't
+  follow another, and then takes along a mark or a closer's first character that comes next. So
+  `\c\"` and `\c\\` are each one escape, and the `a` of `\c\a` is text.
+- A lead or a tail is taken as it's spelled, even if it has the closer or the escape mark. So where
+  the tail is `\`, as in Prolog, `"\x41\"` is a whole string.
 - In embedded code, the closer wins over any token that's spelled the same way. A line comment there
   takes the rest of its line, including the closer.
 - In embedded code and the brackets that are paired there, a bracket is paired if its closer begins
@@ -68,7 +77,8 @@ None.
 - Vim's own limits on time and columns aren't omissions.
 - Vim takes a combining mark along with the character before it. So no token begins with one
   there, and one doesn't end a number or a name, even a name that can't have them. On a line that it
-  only passes over, it reads a keyword as such a name.
+  only passes over, it reads a keyword as such a name. Nor does one end a long escape's run, or
+  count toward its most.
 - An editor that can't look ahead gets no rule that needs to. So it colors no keyword that has a
   boundary, and enters no state whose closer needs lookahead. It has no members, definitions or
   calls, and no mark that opens a string.
