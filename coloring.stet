@@ -23,6 +23,8 @@ pub type Radix = description.Radix
 pub type Point = description.Point
 pub type BlockComment = description.BlockComment
 pub type StringForm = description.StringForm
+pub type LongEscape = description.LongEscape
+pub type RunLimit = description.RunLimit
 pub type Pair = description.Pair
 pub type Styled = description.Styled
 pub type NameStyle = description.NameStyle

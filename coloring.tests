@@ -1,4 +1,7 @@
-import ./tests/samples { examples, script, shell, shell_with_lengths, shell_with_variables }
+import ./tests/samples {
+  escape_examples, escaping, examples, script, shell, shell_with_lengths, shell_with_variables,
+  with_escapes,
+}
 
 // Writes each colored span as <style text>.
 fn shown(language: Language, text: Str) -> Text {
@@ -469,3 +472,70 @@ test "a problem with names says what's wrong" {
   expect "{Problem.bad_initials("z-a")}"
     == `the initials "z-a" have a backward range or a line break`
 }
+
+test "each example of long escapes" {
+  for example in escape_examples {
+    expect shown(example.language, example.text) == example.shown
+  }
+}
+
+test "a long escape competes by length, and loses a tie" {
+  form = StringForm {
+    ..quoted,
+    embeds: [Pair { open: `\x1`, close: ")" }],
+    variable_marks: [`\`],
+    long_escapes: [LongEscape { lead: "x", set: "0-9+", most: 3 }],
+  }
+
+  expect shown(with_strings([form]), `'\x1) \x1+ \x12 \x123a'`)
+    == `<string '><embedding \x1)><string  ><escape \x1+><string  ><embedding \x12><string  >`
+      + `<embedding \x123a><string '>`
+}
+
+test "a run stops at the closer's first character, in either case if case is ignored" {
+  escape = LongEscape { lead: "x", set: "a-z", most: 8, tail: each("", "z") }
+  form = StringForm { open: "<", close: "END", long_escapes: [escape] }
+  expect shown(with_strings([form]), `<\xaezEND`) == `<string <><escape \xaez><string END>`
+  expect shown(Language { ..with_strings([form]), ignores_case: true }, `<\XAZendz`)
+    == `<string <><escape \XAZ><string end>z`
+  expect shown(with_escapes([LongEscape { ..escape, set: `"` }]), `"\x"z`)
+    == `<string "><escape \x><string ">z`
+}
+
+test "a lead or a tail may have the closer or the escape mark" {
+  language = with_escapes([
+    LongEscape { lead: "x", set: "0-9", most: 2, tail: `\` },
+    LongEscape { lead: `w"`, set: "a-z", most: 2, tail: `"` },
+  ])
+
+  expect shown(language, `"\w"a"\x41\" if`)
+    == `<string "><escape \w"a"\x41\><string "> <keyword if>`
+}
+
+// Why a language with this long escape is refused.
+fn refusal(escape: LongEscape) -> Text {
+  _ = Coloring(with_escapes([escape])) catch problem { return "{problem}" }
+  "nothing"
+}
+
+test "long escapes that can't be followed are refused, and the cause is named" {
+  raw = StringForm { ..escaping.strings[0], escape: none }
+  expect Coloring(with_strings([raw])) fails :no_escape_mark(`the string opener "\""`)
+  expect "{Problem.no_escape_mark(`the string opener "'"`)}"
+    == `the string opener "'" begins a string that has long escapes but no escape mark`
+
+  escape = LongEscape { lead: "x", set: "0-9", most: 2 }
+  name = `the long escape "\\x"`
+  expect refusal(LongEscape { ..escape, set: "" }) == "the set of {name} can't be empty"
+  expect refusal(LongEscape { ..escape, set: "9-0" })
+    == "the set of {name} can't have a backward range"
+
+  reason = "can't have a line break, since editors read a line at a time"
+  expect refusal(LongEscape { ..escape, tail: each("\n", "}\r") }) == "the tail of {name} {reason}"
+  expect refusal(LongEscape { ..escape, set: each("a\n", "\r", "\t- ") })
+    == "the set of {name} {reason}"
+  expect refusal(LongEscape { ..escape, lead: "\n" })
+    == `the lead of the long escape "\\\n" ` + reason
+}
+
+expect [0, 1, 8, 9].map(most => RunLimit.of(most) is not none) == [false, true, true, false]

@@ -120,7 +120,25 @@ pub data StringForm {
 
   // What embeds just the identifier that follows it, as $ does in "$name".
   variable_marks: List<Text> = [],
+
+  // Where none of these matches, the escape mark takes one character.
+  long_escapes: List<LongEscape> = [],
 }
+
+// The escape mark, the lead, a run of one or more characters of the set, and the tail, as in
+// \u{1F600}. The run never takes the first character of its string's closer.
+pub data LongEscape {
+  lead: Text = "",
+
+  // It's written as an Identifier's fields are.
+  set: Text,
+
+  // The most characters that the run takes.
+  most: RunLimit,
+  tail: Text = "",
+}
+
+pub type RunLimit = Int where 1 <= it <= 8
 
 // Why a description was refused. A token is named by its role and its text, as in: the keyword
 // "if".
@@ -134,6 +152,8 @@ pub type Problem =
   | conflict(Text, Text)
   | two_styles(Text)
   | not_among(Text, Text)
+  | no_escape_mark(Text)
+  | backward_range(Text)
 
 Problem is Shown {
   fn text(self) -> Text {
@@ -149,6 +169,8 @@ Problem is Shown {
       :conflict(first, second) => "{first} can't be told from {second}"
       :two_styles(token) => "{token} can't have two styles"
       :not_among(token, choices) => "{token} must be one of the {choices}"
+      :no_escape_mark(opener) => "{opener} begins a string that has long escapes but no escape mark"
+      :backward_range(set) => "{set} can't have a backward range"
     }
   }
 }

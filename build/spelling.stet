@@ -10,7 +10,7 @@ import ../rules/pattern { Pattern, Piece, literal, spans, spans_single_character
 import ../rules/rule { Action, Announcement, Rank, Rule, Style, Token, has_exit }
 import ../rules/state { State }
 
-const line_breaks = CharSet.of("\n\r")
+pub const line_breaks = CharSet.of("\n\r")
 const beyond_ascii = CharSet.range('\u{80}', '\u{10ffff}')
 
 // What all of a language's tokens share.
@@ -49,12 +49,17 @@ fn identifier_chars(ranges: Str, ignores_case: Bool) -> CharSet fails Problem {
 
 // Returns none if a range runs backward, or a line break is among the characters.
 pub fn listed_chars(ranges: Str) -> CharSet? {
+  chars = try parsed_chars(ranges)
+  if chars.overlaps(line_breaks) { none } else { chars }
+}
+
+// Returns none if a range runs backward.
+pub fn parsed_chars(ranges: Str) -> CharSet? {
   // Each side of non_ascii is read alone, or a hyphen before it would make a range.
   var chars = CharSet.empty()
   for side in ranges.split_text(non_ascii) { chars = chars.union(try CharSet.parse(side)) }
 
-  if ranges.contains(non_ascii) { chars = chars.union(beyond_ascii) }
-  if chars.overlaps(line_breaks) { none } else { chars }
+  if ranges.contains(non_ascii) { chars.union(beyond_ascii) } else { chars }
 }
 
 pub fn Spelling.identifier(self) -> Pattern {
@@ -97,6 +102,14 @@ pub fn Spelling.without(self, stops: CharSet) -> Spelling {
 pub fn Spelling.in_its_cases(self, chars: CharSet) -> CharSet {
   if @ignores_case { chars.in_both_cases() } else { chars }
 }
+
+// What may stand for each character of a text.
+pub fn Spelling.sets(self, text: Str) -> List<CharSet> {
+  text.char_list().map(c => @in_its_cases(CharSet.only(c)))
+}
+
+// What may stand for the first one.
+pub fn Spelling.first_of(self, text: Str) -> CharSet { @sets(text).first() else CharSet.empty() }
 
 // A token that's always spelled the same way. Its role is a word for messages, such as "keyword".
 pub data Fixed { role: Text, text: Text, style: Style, action: Action = :stay }

@@ -3,7 +3,8 @@
 import random { Rng }
 import ../coloring { non_ascii }
 import ../language {
-  BlockComment, Identifier, Language, NameStyle, NumberForm, Pair, Point, StringForm, Styled,
+  BlockComment, Identifier, Language, LongEscape, NameStyle, NumberForm, Pair, Point, StringForm,
+  Styled,
 }
 
 const identifiers: List<Identifier> = [
@@ -276,6 +277,85 @@ pub const examples: List<Example> = [
     text: `"${let a} let a" def @a def and def $ a`,
     shown: `<string "><embedding ${><keyword let> <variable a><embedding }><string  let a"> `
       + "<keyword def> <attribute @a> <keyword def> <operator and> <keyword def> $ a",
+  },
+]
+
+const hexadecimal = "0-9A-Fa-f"
+
+// The language of the examples of long escapes.
+pub const escaping = Language {
+  name: "Sample",
+  keywords: ["if"],
+  strings: [
+    StringForm {
+      open: `"`,
+      close: `"`,
+      embeds: [Pair { open: `${`, close: "}" }],
+      long_escapes: [
+        LongEscape { lead: "x", set: hexadecimal, most: 2 },
+        LongEscape { lead: "u", set: hexadecimal, most: 4 },
+        LongEscape { lead: `u{`, set: hexadecimal, most: 6, tail: "}" },
+        LongEscape { set: "0-7", most: 3 },
+        LongEscape { lead: "c", set: "!-~", most: 1 },
+      ],
+    },
+    StringForm { open: "'", close: "'" },
+  ],
+}
+
+// The same, with other long escapes in its first string.
+pub fn with_escapes(long_escapes: [LongEscape]) -> Language {
+  Language {
+    ..escaping,
+    strings: [StringForm { ..escaping.strings[0], long_escapes }, escaping.strings[1]],
+  }
+}
+
+pub const escape_examples: List<Example> = [
+  Example {
+    language: escaping,
+    text: `"\x41B \x4g \u00e9f" if`,
+    shown: `<string "><escape \x41><string B ><escape \x4><string g ><escape \u00e9><string f"> `
+      + "<keyword if>",
+  },
+  Example {
+    language: escaping,
+    text: `"\1012 \08 \9"`,
+    shown: `<string "><escape \101><string 2 ><escape \0><string 8 ><escape \9><string ">`,
+  },
+  Example {
+    language: escaping,
+    text: `"\xg \u{} \u{1F600 \u{1234567}" if`,
+    shown: `<string "><escape \x><string g ><escape \u><string {} ><escape \u><string {1F600 >`
+      + `<escape \u><string {1234567}"> <keyword if>`,
+  },
+  Example {
+    language: escaping,
+    text: `"\cAb \c[ \c" if`,
+    shown: `<string "><escape \cA><string b ><escape \c[><string  ><escape \c><string "> `
+      + "<keyword if>",
+  },
+  Example {
+    language: escaping,
+    text: `"\\x41 ${"\x41"} \x4${if}"`,
+    shown: `<string "><escape \\><string x41 ><embedding ${><string "><escape \x41><string ">`
+      + `<embedding }><string  ><escape \x4><embedding ${><keyword if><embedding }><string ">`,
+  },
+  Example {
+    language: escaping,
+    text: `'\x41' \x41`,
+    shown: `<string '><escape \x><string 41'> \x41`,
+  },
+  Example { language: escaping, text: `"\X41"`, shown: `<string "><escape \X><string 41">` },
+  Example {
+    language: Language { ..escaping, ignores_case: true },
+    text: `"\X41"`,
+    shown: `<string "><escape \X41><string ">`,
+  },
+  Example {
+    language: escaping,
+    text: `"\c\" if \c\\" if`,
+    shown: `<string "><escape \c\"><string  if ><escape \c\\><string "> <keyword if>`,
   },
 ]
 
