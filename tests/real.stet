@@ -6,8 +6,9 @@ import json
 import random { Rng }
 import ../coloring { Coloring, Editor, File, Identifier, Language, StringForm, non_ascii }
 import ./samples {
-  examples, large_language, marked_language, quoting_language, sample_language, sample_text, shell,
-  shell_with_lengths, shell_with_variables, symbol_languages, with_marks, with_names,
+  escape_examples, escaping_language, escaping_text, examples, large_language, marked_language,
+  quoting_language, sample_language, sample_text, shell, shell_with_lengths, shell_with_variables,
+  symbol_languages, with_marks, with_names,
 }
 
 // Each character has the editor's name for its style, which is empty for plain text.
@@ -62,7 +63,20 @@ pub fn compare(editor: Editor, cases_file: Path, command: exec.Command) -> u8 {
     cases.push(case(editor, language, texts) catch :conflict(_, _) { continue })
   }
 
-  run(cases_file, json.encode(cases + cases_with_names(editor, edit rng)), command)
+  cases += cases_with_names(editor, edit rng)
+  cases += cases_with_long_escapes(editor, edit rng)
+  run(cases_file, json.encode(cases), command)
+}
+
+fn cases_with_long_escapes(editor: Editor, edit rng: Rng) -> List<Case> {
+  var cases = escape_examples.map(example => case(editor, example.language, [example.text]))
+  for _ in 0..100 {
+    language = escaping_language(edit rng)
+    texts = List.filled_by(10, _ => escaping_text(edit rng, language))
+    cases.push(case(editor, language, texts))
+  }
+
+  cases
 }
 
 fn cases_with_names(editor: Editor, edit rng: Rng) -> List<Case> {

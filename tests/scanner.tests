@@ -1,7 +1,7 @@
 // A plain longest-match scanner, written from what a description means. It has no rules and no
 // order: at each place it tries every token at every length. It calls nothing of the package's.
 
-import ../language { BlockComment, Language, NameStyle, NumberForm, StringForm, Styled }
+import ../language { BlockComment, Language, LongEscape, NameStyle, NumberForm, StringForm, Styled }
 import ../rules/rule { Style }
 import ./samples { embeds_of }
 
@@ -275,7 +275,29 @@ fn in_string(language: Language, form: StringForm, token: Str) -> Reading? {
   }
 
   escaped = try after(language, token, try escape)
-  if escaped.char_count() == 1 { Reading { style: :escape } } else { none }
+  is_long = form.long_escapes.any(long => is_long_escape(language, form, long, escaped))
+  if is_long or escaped.char_count() == 1 { Reading { style: :escape } } else { none }
+}
+
+// Whether it's what follows the escape mark in a long escape.
+fn is_long_escape(language: Language, form: StringForm, escape: LongEscape, text: Str) -> Bool {
+  rest = after(language, text, escape.lead) else return false
+  if not same(language, rest.last_bytes(escape.tail.size), escape.tail) { return false }
+
+  run = rest.first_bytes(rest.size - escape.tail.size).char_list()
+  1 <= run.size <= escape.most and run.all(c => {
+    is_listed(language, escape.set, c)
+      and not begins_closer(language, form, c)
+      and not is_mark(language, form, c)
+  })
+}
+
+fn begins_closer(language: Language, form: StringForm, c: Char) -> Bool {
+  after(language, form.close, "{c}") is not none
+}
+
+fn is_mark(language: Language, form: StringForm, c: Char) -> Bool {
+  form.escape is some(mark) and same(language, "{c}", "{mark}")
 }
 
 fn is_wordlike(c: Char) -> Bool { c is 'a'..='z' | 'A'..='Z' | 'é' | '0'..='9' | '_' }

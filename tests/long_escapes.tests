@@ -1,0 +1,67 @@
+// Tries made-up long escapes against the plain scanner, and against the harms that must never
+// happen.
+
+import random
+import ../coloring { Coloring, Dialect, Editor, Language, LongEscape, StringForm }
+import ./model { styles }
+import ./plain_editor { PlainEditor, capable, sheet_for }
+import ./samples { Example, escape_examples, escaping, escaping_language, escaping_text }
+import ./scanner { scan }
+
+fn without_lookahead() -> Editor {
+  Editor { ..capable(), dialect: Dialect { not_before: none } }
+}
+
+test "the preview and an editor that can't look ahead color as the scanner does" (seed: u64) {
+  set_time_limit(120s)
+  var rng = random.new(seed)
+  language = escaping_language(edit rng)
+  coloring = Coloring(language)
+  abilities = Editor { ..without_lookahead(), tries_closers_first: rng.chance(0.5) }
+  sheet = sheet_for(language, abilities)
+  expect sheet.omissions == []
+
+  editor = PlainEditor(abilities, sheet)
+  for _ in 0..10 {
+    text = escaping_text(edit rng, language)
+    expected = scan(language, text)
+    expect styles(coloring, text) == expected
+    expect editor.color(text) == expected.map(style => "{style}")
+  }
+}
+
+test "the scanner agrees with each example" {
+  for Example { language, text, .. } in escape_examples {
+    expect scan(language, text) == styles(Coloring(language), text)
+  }
+}
+
+test "an editor that can't look ahead omits no long escape" {
+  sheet = sheet_for(escaping, without_lookahead())
+  expect sheet.omissions == [:lookahead(`the keyword "if"`)]
+
+  text = `"\x41B \u{1F600}a"`
+  expect PlainEditor(without_lookahead(), sheet).color(text)
+    == styles(Coloring(escaping), text).map(style => "{style}")
+}
+
+// Every text of these characters that's no longer than this.
+fn all_texts(chars: Str, most: Int) -> List<Text> {
+  var texts: List<Text> = [""]
+  for _ in 0..most {
+    texts = [""] + chars.char_list().flat_map(c => texts.map(rest => "{c}{rest}"))
+  }
+
+  texts
+}
+
+// So an escaped quotation mark never ends it, and any other does.
+test "long escapes that don't spell out a mark or a closer never move the end of a string" {
+  form = StringForm { open: "<", close: "'" }
+  escape = LongEscape { lead: each("", "c"), set: "!-~", most: each(1, 2, 3), tail: each("", "c") }
+  before = Coloring(Language { name: "L", strings: [form] })
+  after = Coloring(Language { name: "L", strings: [StringForm { ..form, long_escapes: [escape] }] })
+  for rest in all_texts(`c\'`, 7) {
+    expect styles(after, "<{rest} ").find(:plain) == styles(before, "<{rest} ").find(:plain)
+  }
+}
