@@ -16,22 +16,38 @@ pub fn long_escape_rules(form: StringForm, spelling: Spelling) -> List<Rule> fai
   mark = form.escape else fail :no_escape_mark(label("string opener", form.open))
   var stretches = List<Stretch>()
   for escape in form.long_escapes {
-    stretches.push(stretch_of(escape, mark, form.close, spelling))
+    stretches += stretches_of(escape, mark, form.close, spelling)
   }
 
   stretch_rules(token, stretches)
 }
 
-fn stretch_of(escape: LongEscape, mark: Char, close: Str, spelling: Spelling) -> Stretch
+fn stretches_of(escape: LongEscape, mark: Char, close: Str, spelling: Spelling) -> List<Stretch>
     fails Problem {
   marks = spelling.in_its_cases(CharSet.only(mark))
-  run = read_set(escape, mark, spelling).without(spelling.first_of(close)).without(marks)
-  Stretch {
-    head: [marks] + spelling.sets(escape.lead) + [run],
-    run,
-    most: escape.most - 1,
-    tail: spelling.sets(escape.tail),
+  closers = spelling.first_of(close)
+  head = [marks] + spelling.sets(escape.lead)
+  run = read_set(escape, mark, spelling).without(closers)
+  tail = spelling.sets(escape.tail)
+  if not tail.is_empty() or not run.overlaps(marks) {
+    return [Stretch { head: head + [run], run, most: escape.most - 1, tail }]
   }
+
+  // This one could end between a mark and the quotation mark that it escapes, or the other mark of
+  // a pair. So it only ends in a mark that's the first in its row, and takes either of those along.
+  others = run.without(marks)
+  var stretches: List<Stretch> = [Stretch { head, run, most: escape.most - 1, tail: [others] }]
+  for ending in [List.filled(1, marks), [marks, marks.union(closers)]] {
+    if escape.most > 1 {
+      stretches.push(Stretch { head, run, most: escape.most - 2, tail: [others] + ending })
+    }
+
+    if not head[head.size - 1].overlaps(marks) {
+      stretches.push(Stretch { head, run, most: 0, tail: ending })
+    }
+  }
+
+  stretches
 }
 
 // Returns the characters of a long escape's set, if all of its parts can be followed.

@@ -414,6 +414,21 @@ pub const escape_examples: List<Example> = [
     text: `"\c\" if \c\\" if`,
     shown: `<string "><escape \c\"><string  if ><escape \c\\><string "> <keyword if>`,
   },
+  Example {
+    language: escaping,
+    text: `"\c\a \c\\\" \c\${if}"`,
+    shown: `<string "><escape \c\><string a ><escape \c\\\"><string  ><escape \c\><embedding ${>`
+      + `<keyword if><embedding }><string ">`,
+  },
+  Example {
+    language: with_escapes([
+      LongEscape { lead: "Q", set: "!-~", most: 8 },
+      LongEscape { lead: `N{`, set: `a-z\`, most: 8, tail: "}" },
+    ]),
+    text: `"\Qa\bc \N{a\b\} \Qab\" \Qab\\" if`,
+    shown: `<string "><escape \Qa\bc><string  ><escape \N{a\b\}><string  ><escape \Qab\">`
+      + `<string  ><escape \Qab\\><string "> <keyword if>`,
+  },
 ]
 
 // Some of its tokens begin as the ends of its embedded code do.

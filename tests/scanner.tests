@@ -279,17 +279,35 @@ fn in_string(language: Language, form: StringForm, token: Str) -> Reading? {
   if is_long or escaped.char_count() == 1 { Reading { style: :escape } } else { none }
 }
 
-// Whether it's what follows the escape mark in a long escape.
+// Whether it's what follows the escape mark in a long escape. NOTES.md says when one may end in a
+// mark, and what it then takes along.
 fn is_long_escape(language: Language, form: StringForm, escape: LongEscape, text: Str) -> Bool {
+  if escape.tail != "" { return has_its_parts(language, form, escape, text) }
+
+  chars = text.char_list()
+  last = chars.last() else return false
+  marks = marks_at_end(language, form, chars)
+  if marks <= 1 and has_its_parts(language, form, escape, text) { return true }
+
+  before = chars[..chars.size - 1]
+  (marks > 0 or begins_closer(language, form, last))
+    and marks_at_end(language, form, before) == 1
+    and has_its_parts(language, form, escape, joined(before))
+}
+
+// If they're all marks, the one that began the escape counts too.
+fn marks_at_end(language: Language, form: StringForm, chars: [Char]) -> Int {
+  other = chars.find_last_where(c => not is_mark(language, form, c)) else return chars.size + 1
+  chars.size - 1 - other
+}
+
+fn has_its_parts(language: Language, form: StringForm, escape: LongEscape, text: Str) -> Bool {
   rest = after(language, text, escape.lead) else return false
   if not same(language, rest.last_bytes(escape.tail.size), escape.tail) { return false }
 
   run = rest.first_bytes(rest.size - escape.tail.size).char_list()
-  1 <= run.size <= escape.most and run.all(c => {
-    is_listed(language, escape.set, c)
-      and not begins_closer(language, form, c)
-      and not is_mark(language, form, c)
-  })
+  1 <= run.size <= escape.most
+    and run.all(c => is_listed(language, escape.set, c) and not begins_closer(language, form, c))
 }
 
 fn begins_closer(language: Language, form: StringForm, c: Char) -> Bool {
