@@ -107,6 +107,7 @@ fn Dialect.sequence(self, pattern: [Piece]) -> Text {
       :run(chars) if pattern.get(at - 1) == :one(chars) => "+"
       :run(chars) => "{@set(chars)}*"
       :optional(choices) => "{around(@group, @choices(choices))}?"
+      :either(choices) => around(@group, @choices(choices))
     }
   }
 

@@ -44,6 +44,10 @@ test "runs and optional pieces" {
     == `[0-9]+(?:\.[0-9]*|u)?`
 }
 
+test "a piece that has to be one of its choices" {
+  expect spelled([:run(digits), :either([literal("1a"), literal("b2")])]) == "[0-9]*(?:1a|b2)"
+}
+
 test "choices share a boundary, in the editor's own dialect" {
   words = [literal("<a"), literal("b")]
   expect plain.spell(words, digits) == "(?:<a|b)(?![0-9])"

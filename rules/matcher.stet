@@ -98,13 +98,14 @@ fn add_steps(edit steps: List<Step>, pattern: [Piece], after: [Size]) -> List<Si
         steps.push(Step { chars, next })
         proof encodes_run(steps, next, chars, following)
       }
-      :optional(choices) => {
+      :optional(choices) | :either(choices) => {
+        if piece is :either(_) { next = [] }
         for done, choice in choices {
           spec before = steps
           spec others = next
           added = add_steps(edit steps, choice, following)
           next = merged(next, added)
-          proof encodes_choice(before, steps, others, added, next, choices, done, following)
+          proof encodes_choice(before, steps, others, added, next, piece, choices, done, following)
         }
       }
     }

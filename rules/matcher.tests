@@ -24,6 +24,12 @@ test "choices may begin alike" {
   expect length(number, "1u2") == 2
 }
 
+test "a piece may have to be one of its choices, which a run may take too" {
+  number = Matcher([:one(digits), :run(digits), :either([literal("0"), literal("5")])])
+  expect length(number, "1053") == 3
+  expect length(number, each("1", "123")) is none
+}
+
 test "a boundary stops a match, but the end of the text doesn't" {
   keyword = Matcher(literal("if"), CharSet.range('a', 'z'))
   expect length(keyword, "iffy") is none

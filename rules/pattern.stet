@@ -2,14 +2,15 @@
 //
 // An editor's engine returns the first match that it finds, and not the longest. Whoever builds a
 // pattern keeps the two the same: the characters of a run can't begin what follows it, and the
-// choices of an optional piece are listed longest first.
+// choices of a piece are listed longest first. A pattern's last run is the exception, if all that
+// may follow it has the same length, since an engine gives back as little of a run as it can.
 
 import ./chars { CharSet, code_at, other_case }
 
 pub type Pattern = List<Piece>
 
 // A run takes any number of its characters, including none.
-pub type Piece = one(CharSet) | run(CharSet) | optional(List<Pattern>)
+pub type Piece = one(CharSet) | run(CharSet) | optional(List<Pattern>) | either(List<Pattern>)
 
 // What a pattern means: whether the characters from one place to another have its shape.
 pub spec fn spans(pattern: [Piece], text: [Char], from: Int, to: Int) -> Bool {
@@ -25,6 +26,7 @@ pub spec fn Piece.spans(self, text: [Char], from: Int, to: Int) -> Bool {
     :one(chars) => to == from + 1 and chars.has(code_at(text, from))
     :run(chars) => every at in from..to { chars.has(code_at(text, at)) }
     :optional(choices) => from == to or any choice in choices { spans(choice, text, from, to) }
+    :either(choices) => any choice in choices { spans(choice, text, from, to) }
   }
 }
 

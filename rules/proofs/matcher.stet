@@ -76,22 +76,28 @@ proof fn run_leads(
   if from < trial.to { run_leads(trial, index, first, chars, after, from + 1) }
 }
 
+// The same kind of piece, with these choices.
+spec fn with_choices(piece: Piece, choices: [Pattern]) -> Piece {
+  if piece is :either(_) { :either(choices) } else { :optional(choices) }
+}
+
 proof fn encodes_choice(
   before: [Step],
   steps: [Step],
   others: [Size],
   added: [Size],
   first: [Size],
+  piece: Piece,
   choices: [Pattern],
   done: Size,
   after: [Size],
 ) {
   require done < choices.size and before.is_prefix_of(steps)
-  require encodes(before, others, [Piece.optional(choices[..done])], after)
+  require encodes(before, others, [with_choices(piece, choices[..done])], after)
   require encodes(steps, added, choices[done], after)
   require every index: Size { first.has(index) == (others.has(index) or added.has(index)) }
 
-  spec more = Piece.optional(choices[..done + 1])
+  spec more = with_choices(piece, choices[..done + 1])
 
   claim encodes(steps, first, [more], after)
 
