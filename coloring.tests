@@ -484,7 +484,7 @@ test "a long escape competes by length, and loses a tie" {
     ..quoted,
     embeds: [Pair { open: `\x1`, close: ")" }],
     variable_marks: [`\`],
-    long_escapes: [LongEscape { lead: "x", set: "0-9+", most: 3 }],
+    long_escapes: [LongEscape { lead: "x", set: "0-9+", most: each(3, none) }],
   }
 
   expect shown(with_strings([form]), `'\x1) \x1+ \x12 \x123a'`)
@@ -493,7 +493,7 @@ test "a long escape competes by length, and loses a tie" {
 }
 
 test "a run stops at the closer's first character, in either case if case is ignored" {
-  escape = LongEscape { lead: "x", set: "a-z", most: 8, tail: each("", "z") }
+  escape = LongEscape { lead: "x", set: "a-z", most: each(8, none), tail: each("", "z") }
   form = StringForm { open: "<", close: "END", long_escapes: [escape] }
   expect shown(with_strings([form]), `<\xaezEND`) == `<string <><escape \xaez><string END>`
   expect shown(Language { ..with_strings([form]), ignores_case: true }, `<\XAZendz`)

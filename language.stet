@@ -133,8 +133,8 @@ pub data LongEscape {
   // It's written as an Identifier's fields are.
   set: Text,
 
-  // The most characters that the run takes.
-  most: RunLimit,
+  // The most characters that the run takes, or none for no limit.
+  most: RunLimit?,
   tail: Text = "",
 }
 

@@ -10,7 +10,9 @@ import ./spelling { Spelling, label, line_breaks, parsed_chars, refuse_line_brea
 // looks the same.
 const token = Token { label: "a long escape", style: :escape, rank: :general }
 
-pub fn long_escape_rules(form: StringForm, spelling: Spelling) -> List<Rule> fails Problem {
+// They're made to suit the string's other rules.
+pub fn long_escape_rules(form: StringForm, spelling: Spelling, others: [Rule]) -> List<Rule>
+    fails Problem {
   if form.long_escapes.is_empty() { return [] }
 
   mark = form.escape else fail :no_escape_mark(label("string opener", form.open))
@@ -19,7 +21,7 @@ pub fn long_escape_rules(form: StringForm, spelling: Spelling) -> List<Rule> fai
     stretches += stretches_of(escape, mark, form.close, spelling)
   }
 
-  stretch_rules(token, stretches)
+  stretch_rules(token, stretches, others)
 }
 
 fn stretches_of(escape: LongEscape, mark: Char, close: Str, spelling: Spelling) -> List<Stretch>
@@ -29,17 +31,23 @@ fn stretches_of(escape: LongEscape, mark: Char, close: Str, spelling: Spelling) 
   head = [marks] + spelling.sets(escape.lead)
   run = read_set(escape, mark, spelling).without(closers)
   tail = spelling.sets(escape.tail)
+  most = escape.most.map(limit => Size(limit - 1))
   if not tail.is_empty() or not run.overlaps(marks) {
-    return [Stretch { head: head + [run], run, most: escape.most - 1, tail }]
+    return [Stretch { head: head + [run], run, most, tail }]
   }
 
   // This one could end between a mark and the quotation mark that it escapes, or the other mark of
   // a pair. So it only ends in a mark that's the first in its row, and takes either of those along.
   others = run.without(marks)
-  var stretches: List<Stretch> = [Stretch { head, run, most: escape.most - 1, tail: [others] }]
+  var stretches: List<Stretch> = [Stretch { head, run, most, tail: [others] }]
   for ending in [List.filled(1, marks), [marks, marks.union(closers)]] {
-    if escape.most > 1 {
-      stretches.push(Stretch { head, run, most: escape.most - 2, tail: [others] + ending })
+    if most != 0 {
+      stretches.push(Stretch {
+        head,
+        run,
+        most: most.map(limit => Size(limit - 1)),
+        tail: [others] + ending,
+      })
     }
 
     if not head[head.size - 1].overlaps(marks) {

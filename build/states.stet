@@ -314,7 +314,7 @@ fn Builder.string(edit self, name: Str, form: StringForm) -> State fails Problem
   prove every fixed in tokens { fixed_texts(form).has(fixed.text) }
   rules = @spelling.text_rules(tokens)
   var others = variable_rules(form, @spelling) + escape_rules(form, @spelling)
-  others += long_escape_rules(form, @spelling)
+  others += long_escape_rules(form, @spelling, rules + others)
   if not form.is_multiline { others.push(line_end()) }
   spec given = (rules, others)
   state = State(name, :string, rules + others)

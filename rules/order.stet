@@ -103,6 +103,12 @@ pub fn would_steal(earlier: Rule, later: Rule) -> Bool {
   contest.allows_theft()
 }
 
+// Whether both have a match at the start of some text.
+pub fn may_both_match(a: Rule, b: Rule) -> Bool {
+  Contest { earlier: a.matcher, later: b.matcher, later_wins_ties: true }.allows_theft()
+    or Contest { earlier: b.matcher, later: a.matcher, later_wins_ties: true }.allows_theft()
+}
+
 // The first place among ordered rules where one more can go. There is one for a narrower copy of
 // any of them.
 pub fn first_place(rules: [Rule], added: Rule) -> Size {

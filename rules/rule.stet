@@ -119,7 +119,7 @@ pub fn has_exit(rules: [Rule]) -> Bool { rules.any(rule => rule.leaves()) }
 pub fn Rule.is_divisible(self) -> Bool { @token.may_be_divided() and @matcher.boundary.is_empty() }
 
 // A part may be joined with others of its style, so a token that matters to recoloring stays whole.
-fn Token.may_be_divided(self) -> Bool {
+pub fn Token.may_be_divided(self) -> Bool {
   @action is :stay and not @may_be_member and @announces is :nothing
 }
 

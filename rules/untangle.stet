@@ -42,7 +42,7 @@ fn cut_names(tangled: [Rule]) -> List<Rule> {
   for at, rule in tangled {
     invariant stand_for_names(pieces, tangled[..at])
 
-    if rule.is_bounded_name() { pieces += cut(rule, tangled) }
+    if rule.is_bounded_name() { pieces += cut(rule, tangled.filter(other => other != rule)) }
   }
 
   pieces
@@ -67,8 +67,8 @@ spec fn stand_for_names(pieces: [Rule], rules: [Rule]) -> Bool {
 }
 
 // Cuts a name's rule wherever one of the others has a match. Each piece keeps the boundary.
-fn cut(name: Rule, others: [Rule]) -> List<Rule> {
-  proved require name.is_bounded_name()
+pub fn cut(name: Rule, others: [Rule]) -> List<Rule> {
+  proved require name.token.may_be_divided()
 
   claim every piece in result { piece.token == name.token }
   claim every text: [Char] {
@@ -78,9 +78,7 @@ fn cut(name: Rule, others: [Rule]) -> List<Rule> {
   }
 
   // A rule that leaves is never divided, and only marks where a part must end.
-  stops = others
-    .filter(other => other != name)
-    .map(other => Rule(Token { ..other.token, action: :leave }, other.pattern))
+  stops = others.map(other => Rule(Token { ..other.token, action: :leave }, other.pattern))
   parts = divide([Rule(name.token, name.pattern)] + stops)
   parts.map(part => Rule(name.token, part.pattern, name.matcher.boundary))
 }

@@ -58,7 +58,13 @@ fn all_texts(chars: Str, most: Int) -> List<Text> {
 // So an escaped quotation mark never ends it, and any other does.
 test "long escapes that don't spell out a mark or a closer never move the end of a string" {
   form = StringForm { open: "<", close: "'" }
-  escape = LongEscape { lead: each("", "c"), set: "!-~", most: each(1, 2, 3), tail: each("", "c") }
+  escape = LongEscape {
+    lead: each("", "c"),
+    set: "!-~",
+    most: each(1, 2, 3, none),
+    tail: each("", "c"),
+  }
+
   before = Coloring(Language { name: "L", strings: [form] })
   after = Coloring(Language { name: "L", strings: [StringForm { ..form, long_escapes: [escape] }] })
   for rest in all_texts(`c\'`, 7) {

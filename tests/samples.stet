@@ -156,7 +156,7 @@ fn long_escape(edit rng: Rng) -> LongEscape {
   LongEscape {
     lead: pick(edit rng, ["", "", "a", "a", token(edit rng, escape_chars)]),
     set: pick(edit rng, ["a", "ab", "a-z", "b1}", "0-9a", "!-~", `a\`, `\`, "'", "Xa{non_ascii}"]),
-    most: pick(edit rng, [1, 1, 2, 3, 4, 8]),
+    most: if rng.chance(0.5) { pick(edit rng, [1, 1, 2, 3, 4, 8]) } else { none },
     tail: pick(edit rng, ["", "", "", "}", "b", token(edit rng, escape_chars)]),
   }
 }
@@ -353,6 +353,7 @@ pub const escaping = Language {
         LongEscape { lead: "u", set: hexadecimal, most: 4 },
         LongEscape { lead: `u{`, set: hexadecimal, most: 6, tail: "}" },
         LongEscape { set: "0-7", most: 3 },
+        LongEscape { lead: `N{`, set: "A-Z ", most: none, tail: "}" },
         LongEscape { lead: "c", set: "!-~", most: 1 },
       ],
     },
@@ -379,6 +380,16 @@ pub const escape_examples: List<Example> = [
     language: escaping,
     text: `"\1012 \08 \9"`,
     shown: `<string "><escape \101><string 2 ><escape \0><string 8 ><escape \9><string ">`,
+  },
+  Example {
+    language: escaping,
+    text: `"\u{1F600}a \N{EM DASH}b"`,
+    shown: `<string "><escape \u{1F600}><string a ><escape \N{EM DASH}><string b">`,
+  },
+  Example {
+    language: escaping,
+    text: `"\N{EM` + "\nDASH} if",
+    shown: `<string "><escape \N><string {EM>` + "\nDASH<punctuation }> <keyword if>",
   },
   Example {
     language: escaping,
@@ -428,6 +439,16 @@ pub const escape_examples: List<Example> = [
     text: `"\Qa\bc \N{a\b\} \Qab\" \Qab\\" if`,
     shown: `<string "><escape \Qa\bc><string  ><escape \N{a\b\}><string  ><escape \Qab\">`
       + `<string  ><escape \Qab\\><string "> <keyword if>`,
+  },
+  Example {
+    language: with_escapes([
+      LongEscape { lead: "Q", set: "!-~", most: none, tail: "}" },
+      LongEscape { lead: "Q", set: "a-z]}", most: none, tail: "a}]" },
+      LongEscape { lead: "Q", set: "!-~", most: none, tail: ")" },
+    ]),
+    text: `"\Qa}b}c \Qa)aaaaaaaaa}]b \Qaaaaaaaaa}+)a}]b \Qaaaaaaaaa)}" if`,
+    shown: `<string "><escape \Qa}b}><string c ><escape \Qa)aaaaaaaaa}><string ]b >`
+      + `<escape \Qaaaaaaaaa}+)a}><string ]b ><escape \Qaaaaaaaaa)}><string "> <keyword if>`,
   },
 ]
 

@@ -306,7 +306,8 @@ fn has_its_parts(language: Language, form: StringForm, escape: LongEscape, text:
   if not same(language, rest.last_bytes(escape.tail.size), escape.tail) { return false }
 
   run = rest.first_bytes(rest.size - escape.tail.size).char_list()
-  1 <= run.size <= escape.most
+  run.size >= 1
+    and not (escape.most is some(most) and run.size > most)
     and run.all(c => is_listed(language, escape.set, c) and not begins_closer(language, form, c))
 }
 
