@@ -52,7 +52,11 @@ pub spec fn spells(pattern: [Piece], chars: [Char], ignores_case: Bool) -> Bool 
   }
 }
 
-pub fn may_be_empty(pattern: [Piece]) -> Bool { not pattern.any(piece => piece is :one(_)) }
+pub fn may_be_empty(pattern: [Piece]) -> Bool {
+  not takes_one(pattern) and not (pattern is [:either(choices)] and choices.all(takes_one))
+}
+
+fn takes_one(pattern: [Piece]) -> Bool { pattern.any(piece => piece is :one(_)) }
 
 pub proof fn spans_joined(first: [Piece], second: [Piece], text: [Char], from: Int, to: Int) {
   claim spans(first + second, text, from, to) == any middle in from..=to {

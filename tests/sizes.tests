@@ -1,6 +1,6 @@
 // Large descriptions, which have to be built within a test's time limit.
 
-import ../coloring { Coloring, Identifier, Language, NumberForm, StringForm }
+import ../coloring { Coloring, Identifier, Language, LongEscape, NumberForm, Span, StringForm }
 import ./model { styles }
 
 const prefixes: List<Text> = ["", "k", "M", "G", "T", "d", "c", "m", "u", "n", "p", "f"]
@@ -51,4 +51,24 @@ fn tangled(kind: Str, count: Int) -> Language {
 
 test "hundreds of rules of any kind may have to be divided" {
   expect Coloring(tangled(each("constants", "operators", "number forms", "escapes"), 200)) succeeds
+}
+
+// Dividing these would make a part for each way to read a run.
+test "long escapes may overlap with their tails, one another and a variable" {
+  form = StringForm {
+    open: "<",
+    close: ">",
+    variable_marks: [`\`],
+    long_escapes: [
+      LongEscape { lead: "a", set: "b1}", most: none, tail: "b" },
+      LongEscape { lead: "a", set: `a\`, most: 8 },
+      LongEscape { lead: "a", set: "!-~", most: 8, tail: "aX" },
+      LongEscape { set: "!-~", most: none },
+    ],
+  }
+
+  coloring = Coloring(Language { name: "L", strings: [form] })
+  name = `\a` + "b1".repeat(each(0, 3, 50))
+  expect coloring.preview("<{name}b>")[1] == Span { text: "{name}b", style: :embedding }
+  expect coloring.preview("<{name}}>")[1] == Span { text: "{name}}", style: :escape }
 }
