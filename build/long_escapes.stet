@@ -1,9 +1,11 @@
 // Makes the rules for a string's long escapes, such as \x41, and refuses those that can't be.
 
+part proofs/long_escapes
+
 import ../language { LongEscape, Problem, StringForm }
-import ../rules/chars { CharSet }
+import ../rules/chars { CharSet, code_at, other_case }
 import ../rules/rule { Rule, Token }
-import ../rules/stretch { Stretch, stretch_rules }
+import ../rules/stretch { Sets, Stretch, any_matches, fits, stretch_rules }
 import ./spelling { Spelling, label, line_breaks, parsed_chars, refuse_line_break }
 
 // A long escape has the lowest rank. It shares that only with the escape of one character, which
@@ -13,46 +15,61 @@ const token = Token { label: "a long escape", style: :escape, rank: :general }
 // They're made to suit the string's other rules.
 pub fn long_escape_rules(form: StringForm, spelling: Spelling, others: [Rule]) -> List<Rule>
     fails Problem {
+  claim if succeeds { are_long_escapes(result, others, form, spelling) }
+
   if form.long_escapes.is_empty() { return [] }
 
   mark = form.escape else fail :no_escape_mark(label("string opener", form.open))
+  marks = spelling.set_for(mark)
+  closers = spelling.first_of(form.close)
   var stretches = List<Stretch>()
-  for escape in form.long_escapes {
-    stretches += stretches_of(escape, mark, form.close, spelling)
+  for at, escape in form.long_escapes {
+    invariant take_tokens(stretches, form.long_escapes[..at], form, spelling)
+
+    run = read_set(escape, mark, spelling).without(closers)
+    head = [copy marks] + spelling.sets(escape.lead) + [run]
+    most = escape.most.map(limit => Size(limit - 1))
+    whole = Stretch { head, run, most, tail: spelling.sets(escape.tail) }
+    spec described = whole
+    proof takes_long_escape(whole, escape, form, spelling)
+    added: List<Stretch> = if whole.tail.is_empty() and run.overlaps(marks) {
+      sparing_escaped(whole, marks, closers)
+    } else {
+      [whole]
+    }
+
+    proof takes_token(added, described, marks, closers, escape, form, spelling)
+    stretches += added
   }
 
   stretch_rules(token, stretches, others)
 }
 
-fn stretches_of(escape: LongEscape, mark: Char, close: Str, spelling: Spelling) -> List<Stretch>
-    fails Problem {
-  marks = spelling.in_its_cases(CharSet.only(mark))
-  closers = spelling.first_of(close)
-  head = [marks] + spelling.sets(escape.lead)
-  run = read_set(escape, mark, spelling).without(closers)
-  tail = spelling.sets(escape.tail)
-  most = escape.most.map(limit => Size(limit - 1))
-  if not tail.is_empty() or not run.overlaps(marks) {
-    return [Stretch { head: head + [run], run, most, tail }]
-  }
+// With no tail, a run could end between a mark and the quotation mark that it escapes, or the other
+// mark of a pair. So it only ends in a mark that's the first in its row, and takes either along.
+fn sparing_escaped(whole: Stretch, marks: CharSet, closers: CharSet) -> List<Stretch> {
+  proved require whole.head.size >= 2 and whole.head.last() == whole.run and whole.tail.is_empty()
 
-  // This one could end between a mark and the quotation mark that it escapes, or the other mark of
-  // a pair. So it only ends in a mark that's the first in its row, and takes either of those along.
-  others = run.without(marks)
-  var stretches: List<Stretch> = [Stretch { head, run, most, tail: [others] }]
-  for ending in [List.filled(1, marks), [marks, marks.union(closers)]] {
-    if most != 0 {
-      stretches.push(Stretch {
-        head,
-        run,
-        most: most.map(limit => Size(limit - 1)),
-        tail: [others] + ending,
-      })
-    }
+  claim spare_escaped(result, whole, marks, closers)
 
-    if not head[head.size - 1].overlaps(marks) {
-      stretches.push(Stretch { head, run, most: 0, tail: ending })
-    }
+  // The one character that the run has to take moves from the head to the tail.
+  Stretch { run, most, .. } = whole
+  head = whole.head[..whole.head.size - 1]
+  other = run.without(marks)
+  mark = run.within(marks)
+  escaped = marks.union(closers)
+  last = head.size - 1
+  unmarked = head[..last] + [head[last].without(marks)]
+  var stretches: List<Stretch> = [
+    Stretch { head, run, most, tail: [other] },
+    Stretch { head: unmarked, run, most: 0, tail: [mark] },
+    Stretch { head: unmarked, run, most: 0, tail: [mark, escaped] },
+  ]
+
+  if most != 0 {
+    fewer = most.map(limit => Size(limit - 1))
+    stretches.push(Stretch { head, run, most: fewer, tail: [other, mark] })
+    stretches.push(Stretch { head, run, most: fewer, tail: [other, mark, escaped] })
   }
 
   stretches
@@ -60,6 +77,8 @@ fn stretches_of(escape: LongEscape, mark: Char, close: Str, spelling: Spelling) 
 
 // Returns the characters of a long escape's set, if all of its parts can be followed.
 fn read_set(escape: LongEscape, mark: Char, spelling: Spelling) -> CharSet fails Problem {
+  claim if succeeds { is_set_of(result, escape, spelling) }
+
   name = label("long escape", "{mark}{escape.lead}")
   refuse_line_break("the lead of {name}", escape.lead)
   refuse_line_break("the tail of {name}", escape.tail)
@@ -69,4 +88,49 @@ fn read_set(escape: LongEscape, mark: Char, spelling: Spelling) -> CharSet fails
   if chars.is_empty() { fail :empty(set) }
   if chars.overlaps(line_breaks) { fail :line_break(set) }
   spelling.in_its_cases(chars)
+}
+
+// A text, as one string's long escapes see it.
+pub spec data Content { text: List<Char>, form: StringForm, spelling: Spelling }
+
+pub spec fn Content.has_mark(self, at: Int) -> Bool {
+  @form.escape is some(mark) and @spelling.has_at(@text, at, mark)
+}
+
+pub spec fn Content.begins_closer(self, at: Int) -> Bool {
+  @form.close.chars.remaining().first() is some(first) and @spelling.has_at(@text, at, first)
+}
+
+// It begins with the mark, the lead, a run and the tail, which are this long in all.
+pub spec fn Content.has_parts(self, escape: LongEscape, length: Int) -> Bool {
+  start = 1 + escape.lead.chars.remaining().size
+  end = length - escape.tail.chars.remaining().size
+  start < end
+    and not (escape.most is some(most) and end - start > most)
+    and @has_mark(0)
+    and @spelling.spells_at(@text, 1, escape.lead)
+    and (every at in start..end {
+      is_in_set(code_at(@text, at), escape, @spelling) and not @begins_closer(at)
+    })
+    and @spelling.spells_at(@text, end, escape.tail)
+}
+
+spec fn is_in_set(code: Int, escape: LongEscape, spelling: Spelling) -> Bool {
+  parsed_chars(escape.set) is some(set)
+    and (set.has(code) or (spelling.ignores_case and set.has(other_case(code))))
+}
+
+// One with no tail never ends in two marks of its own, and after one it may take a character more.
+pub spec fn Content.has_long_escape(self, escape: LongEscape, length: Int) -> Bool {
+  if not escape.tail.chars.remaining().is_empty() { return @has_parts(escape, length) }
+
+  (@has_parts(escape, length) and not (@has_mark(length - 1) and @has_mark(length - 2)))
+    or (@has_parts(escape, length - 1)
+      and @has_mark(length - 2)
+      and not @has_mark(length - 3)
+      and (@has_mark(length - 1) or @begins_closer(length - 1)))
+}
+
+pub spec fn Content.has_any_long_escape(self, escapes: [LongEscape], length: Int) -> Bool {
+  any escape in escapes { @has_long_escape(escape, length) }
 }

@@ -188,6 +188,7 @@ spec fn Plan.is_string(self, state: State, form: StringForm) -> Bool {
   state.style is :string
     and @reads(state, form.close, :string, :leave)
     and keeps_escapes(state, form, @spelling)
+    and takes_long_escapes(state, form, @spelling)
     and ends_only_at_closer(state, form, @spelling)
     and (form.is_multiline or ends_with_line(state))
     and (every escape in form.other_escapes { @reads(state, escape, :escape, :stay) })
@@ -212,7 +213,37 @@ spec fn keeps_escapes(state: State, form: StringForm, spelling: Spelling) -> Boo
     })
       and if state.token_at(text) is some((_, length)) {
         spares_marks_in(text, length, form, spelling)
+          or is_safe_long_escape(Content { text, form, spelling }, length)
       }
+  }
+}
+
+// A long escape may have marks in it. But unless its tail was described that way, it never ends
+// between a mark and the quotation mark, or the second mark, that this escapes.
+spec fn is_safe_long_escape(content: Content, length: Int) -> Bool {
+  any escape in content.form.long_escapes {
+    content.has_long_escape(escape, length)
+      and (not escape.tail.chars.remaining().is_empty()
+        or not is_escaped(content, length)
+        or not (content.begins_closer(length) or content.has_mark(length)))
+  }
+}
+
+// An odd number of marks come just before it.
+spec fn is_escaped(content: Content, at: Int) -> Bool {
+  at > 0 and content.has_mark(at - 1) and not is_escaped(content, at - 1)
+}
+
+// No shorter token goes before a long escape.
+spec fn takes_long_escapes(state: State, form: StringForm, spelling: Spelling) -> Bool {
+  opaque
+
+  every text: [Char] {
+    every length in 0..=text.size {
+      if Content { text, form, spelling }.has_any_long_escape(form.long_escapes, length) {
+        state.token_at(text) is some((_, taken)) and taken >= length
+      }
+    }
   }
 }
 

@@ -9,6 +9,7 @@ import ../rules/chars { CharSet, code_at, other_case }
 import ../rules/pattern { Pattern, Piece, literal, spans, spans_single_characters, spells }
 import ../rules/rule { Action, Announcement, Rank, Rule, Style, Token, has_exit }
 import ../rules/state { State }
+import ../rules/stretch { fits }
 
 pub const line_breaks = CharSet.of("\n\r")
 const beyond_ascii = CharSet.range('\u{80}', '\u{10ffff}')
@@ -103,13 +104,22 @@ pub fn Spelling.in_its_cases(self, chars: CharSet) -> CharSet {
   if @ignores_case { chars.in_both_cases() } else { chars }
 }
 
-// What may stand for each character of a text.
-pub fn Spelling.sets(self, text: Str) -> List<CharSet> {
-  text.char_list().map(c => @in_its_cases(CharSet.only(c)))
+// What may stand for a character.
+pub fn Spelling.set_for(self, c: Char) -> CharSet {
+  claim @is_set_for(result, c)
+
+  @in_its_cases(CharSet.only(c))
 }
 
-// What may stand for the first one.
-pub fn Spelling.first_of(self, text: Str) -> CharSet { @sets(text).first() else CharSet.empty() }
+pub fn Spelling.sets(self, text: Str) -> List<CharSet> {
+  claim @are_sets_for(result, text)
+
+  text.char_list().map(c => @set_for(c))
+}
+
+pub fn Spelling.first_of(self, text: Str) -> CharSet {
+  @set_for(text.char_list().first() else return CharSet.empty())
+}
 
 // A token that's always spelled the same way. Its role is a word for messages, such as "keyword".
 pub data Fixed { role: Text, text: Text, style: Style, action: Action = :stay }
@@ -170,6 +180,14 @@ pub spec fn Spelling.folded(self, c: Char) -> Char {
 
 pub spec fn Spelling.begins(self, text: [Char], key: [Char]) -> Bool {
   key.size <= text.size and every at, c in key { @folded(text[at]) == c }
+}
+
+pub spec fn Spelling.has_at(self, text: [Char], at: Int, c: Char) -> Bool {
+  0 <= at < text.size and @folded(text[at]) == @folded(c)
+}
+
+pub spec fn Spelling.spells_at(self, text: [Char], from: Int, token: Str) -> Bool {
+  every at, c in token.chars.remaining() { @has_at(text, from + at, c) }
 }
 
 // Whether a token of this length would end between two characters that identifiers have.

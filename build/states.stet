@@ -7,7 +7,7 @@ import ../rules/grammar { Grammar }
 import ../rules/rule { Action, Rule, Style, Token }
 import ../rules/state { State }
 import ../rules/untangle { stands_in, untangle }
-import ./long_escapes { long_escape_rules }
+import ./long_escapes { Content, are_long_escapes, long_escape_rules }
 import ./marks { mark_rules }
 import ./numbers { number_rules }
 import ./spelling { Announcers, Fixed, Spelling, are_minor, ignores_others, reads_tokens }
@@ -314,12 +314,12 @@ fn Builder.string(edit self, name: Str, form: StringForm) -> State fails Problem
   prove every fixed in tokens { fixed_texts(form).has(fixed.text) }
   rules = @spelling.text_rules(tokens)
   var others = variable_rules(form, @spelling) + escape_rules(form, @spelling)
-  others += long_escape_rules(form, @spelling, rules + others)
   if not form.is_multiline { others.push(line_end()) }
-  spec given = (rules, others)
-  state = State(name, :string, rules + others)
-  proof reads_tokens(@spelling, state, given.0, given.1, tokens)
-  proof rules_make_string(@spelling, form, state, given.0, given.1, tokens)
+  long = long_escape_rules(form, @spelling, rules + others)
+  spec given = (rules, others, long)
+  state = State(name, :string, rules + (others + long))
+  proof reads_tokens(@spelling, state, given.0, given.1 + given.2, tokens)
+  proof rules_make_string(@spelling, form, state, given.0, given.1, given.2, tokens)
   state
 }
 

@@ -70,7 +70,10 @@ spec fn stand_for_names(pieces: [Rule], rules: [Rule]) -> Bool {
 pub fn cut(name: Rule, others: [Rule]) -> List<Rule> {
   proved require name.token.may_be_divided()
 
-  claim every piece in result { piece.token == name.token }
+  claim every piece in result {
+    piece.token == name.token and piece.matcher.boundary == name.matcher.boundary
+  }
+
   claim every text: [Char] {
     every length in 0..=text.size {
       name.matches(text, length) == any piece in result { piece.matches(text, length) }

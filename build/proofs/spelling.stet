@@ -14,6 +14,18 @@ pub spec fn Spelling.is_pattern_for(self, pattern: [Piece], key: [Char]) -> Bool
   }
 }
 
+pub spec fn Spelling.is_set_for(self, chars: CharSet, c: Char) -> Bool {
+  every text: [Char] {
+    every at: Int { chars.has(code_at(text, at)) == @has_at(text, at, c) }
+  }
+}
+
+pub spec fn Spelling.are_sets_for(self, sets: [CharSet], token: Str) -> Bool {
+  sets.size == token.chars.remaining().size and every text: [Char] {
+    every from: Int { fits(sets, text, from) == @spells_at(text, from, token) }
+  }
+}
+
 proof fn literal_is_pattern(spelling: Spelling, pattern: [Piece], token: Str) {
   spec chars = token.chars.remaining()
 

@@ -209,11 +209,14 @@ proof fn rules_make_string(
   state: State,
   rules: [Rule],
   others: [Rule],
+  long: [Rule],
   tokens: [Fixed],
 ) {
   spec close = spelling.key_of(form.close)
+  spec all = rules + (others + long)
 
-  require state.scans(rules + others) and spelling.are_rules_for(rules, tokens, false)
+  require state.scans(all) and spelling.are_rules_for(rules, tokens, false)
+  require are_long_escapes(long, rules + others, form, spelling)
   require every fixed in tokens {
     fixed_texts(form).has(fixed.text) and (fixed.action is not :leave or fixed.text == form.close)
   }
@@ -231,6 +234,7 @@ proof fn rules_make_string(
 
   claim keeps_escapes(state, form, spelling) and ends_only_at_closer(state, form, spelling)
   claim form.is_multiline or ends_with_line(state)
+  claim takes_long_escapes(state, form, spelling)
 
   prove every rule in rules {
     every fixed in tokens {
@@ -244,11 +248,48 @@ proof fn rules_make_string(
     }
   }
 
-  if not form.is_multiline { line_ends_state(state, rules + others) }
-  unfold state.scans(rules + others)
+  if not form.is_multiline { line_ends_state(state, all) }
+  long_escapes_are_taken(spelling, form, state, rules + others, long, all)
+  unfold state.scans(all)
   prove ends_only_at_closer(state, form, spelling)
 
   prove every text: [Char] {
-    if state.token_at(text) is some((_, length)) { spares_marks_in(text, length, form, spelling) }
+    if state.token_at(text) is some((_, length)) {
+      spares_marks_in(text, length, form, spelling)
+        or is_safe_long_escape(Content { text, form, spelling }, length)
+    }
+  }
+}
+
+proof fn long_escapes_are_taken(
+  spelling: Spelling,
+  form: StringForm,
+  state: State,
+  others: [Rule],
+  long: [Rule],
+  all: [Rule],
+) {
+  require state.scans(all) and are_long_escapes(long, others, form, spelling)
+  require (every rule in long { all.has(rule) }) and every rule in others { all.has(rule) }
+
+  claim takes_long_escapes(state, form, spelling)
+  claim every text: [Char] {
+    if state.token_at(text) is some((_, length))
+        and any rule in long { rule.matches(text, length) } {
+      is_safe_long_escape(Content { text, form, spelling }, length)
+    }
+  } by {
+    if state.token_at(text) is some((_, length)) {
+      longest_is_safe(Content { text, form, spelling }, length)
+    }
+  }
+}
+
+proof fn longest_is_safe(content: Content, length: Int) {
+  spec escapes = content.form.long_escapes
+
+  claim if content.has_any_long_escape(escapes, length)
+      and not (length < content.text.size and content.has_any_long_escape(escapes, length + 1)) {
+    is_safe_long_escape(content, length)
   }
 }
