@@ -99,9 +99,7 @@ fn each_alone(stretches: [Stretch], names: [Stretch]) -> List<Pattern> {
   claim stand_for(result, stretches, names)
 
   var patterns = List<Pattern>()
-  for at, stretch in stretches {
-    invariant stand_for(patterns, stretches[..at], names)
-
+  for stretch in stretches {
     if stretch.most is some(most) {
       patterns += stretch.by_length(most + 1, names)
     } else {
@@ -259,8 +257,6 @@ fn remove_ending(edit endings_after: Endings, bodies: [Pattern], ending: Sets) {
   claim lack_only(endings_after, old endings_after, bodies, ending)
 
   for body in bodies {
-    invariant lack_only(endings_after, old endings_after, bodies, ending)
-
     if edit endings_after.get(body) is some(endings) { endings = unlike(endings, ending) }
   }
 }
@@ -302,14 +298,7 @@ fn unlike(choices: [Sets], unwanted: Sets) -> List<Sets> {
 
   claim narrow(result, choices, unwanted)
 
-  var narrowed = List<Sets>()
-  for at, sets in choices {
-    invariant narrow(narrowed, choices[..at], unwanted)
-
-    narrowed += differing(sets, unwanted)
-  }
-
-  narrowed
+  choices.flat_map(sets => differing(sets, unwanted))
 }
 
 // Has a choice for each place where a text may first differ, so that no text fits two of them.

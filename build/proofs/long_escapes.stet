@@ -74,13 +74,6 @@ proof fn takes_long_escape(
   }
 
   claim takes_parts(whole, escape, form, spelling)
-
-  prove every text: [Char] {
-    fits(whole.head, text, 0)
-      == (whole.head[0].has(code_at(text, 0))
-        and fits(whole.head[1..start], text, 1)
-        and whole.run.has(code_at(text, start)))
-  }
 }
 
 spec fn spare_escaped(

@@ -151,7 +151,6 @@ proof fn spans_stretch(stretch: Stretch, head: [Piece], tail: [Piece]) {
     prove spans(body + tail, text, 0, length)
         == (end >= 0 and spans(body, text, 0, end) and fits(stretch.tail, text, end)) by {
       spans_joined(body, tail, text, 0, length)
-      prove spans(tail, text, end, length) == fits(stretch.tail, text, end)
     }
 
     spans_last_piece(head, Piece.run(stretch.run), text, end)
@@ -300,10 +299,6 @@ proof fn name_goes_on(name: Stretch, ending: [CharSet]) {
       if name.matches(text, middle) and fits(ending, text, middle) {
         name.matches(text, middle + ending.size)
       }
-    }
-  } by {
-    prove if fits(ending, text, middle) {
-      every at in middle..middle + ending.size { ending[at - middle].has(code_at(text, at)) }
     }
   }
 }
