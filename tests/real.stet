@@ -6,9 +6,9 @@ import json
 import random { Rng }
 import ../coloring { Coloring, Editor, File, Identifier, Language, StringForm, non_ascii }
 import ./samples {
-  escape_examples, escaping_language, escaping_text, examples, large_language, marked_language,
-  quoting_language, sample_language, sample_text, shell, shell_with_lengths, shell_with_variables,
-  symbol_languages, with_marks, with_names,
+  escape_examples, escaping, escaping_language, escaping_text, examples, large_language,
+  marked_language, quoting_language, sample_language, sample_text, shell, shell_with_lengths,
+  shell_with_variables, symbol_languages, with_marks, with_names,
 }
 
 // Each character has the editor's name for its style, which is empty for plain text.
@@ -63,20 +63,23 @@ pub fn compare(editor: Editor, cases_file: Path, command: exec.Command) -> u8 {
     cases.push(case(editor, language, texts) catch :conflict(_, _) { continue })
   }
 
-  cases += cases_with_names(editor, edit rng)
-  cases += cases_with_long_escapes(editor, edit rng)
-  run(cases_file, json.encode(cases), command)
+  run(cases_file, json.encode(cases + cases_with_names(editor, edit rng)), command)
 }
 
-fn cases_with_long_escapes(editor: Editor, edit rng: Rng) -> List<Case> {
+pub fn compare_long_escapes(editor: Editor, cases_file: Path, command: exec.Command) -> u8 {
+  var rng = random.new(0)
   var cases = escape_examples.map(example => case(editor, example.language, [example.text]))
+
+  // These nearly reach the last column that Vim colors.
+  name = `"\N{` + "A".repeat(2900)
+  cases.push(case(editor, escaping, [name + `}" if`, name + `" if`]))
   for _ in 0..100 {
     language = escaping_language(edit rng)
     texts = List.filled_by(10, _ => escaping_text(edit rng, language))
     cases.push(case(editor, language, texts))
   }
 
-  cases
+  run(cases_file, json.encode(cases), command)
 }
 
 fn cases_with_names(editor: Editor, edit rng: Rng) -> List<Case> {
