@@ -80,6 +80,26 @@ lists them as omitted otherwise. It's given the usual kinds of entry: a member m
 keyword enters a state, which the word after it leaves. That entry looks ahead to rule out other
 tokens, so each style that's defined puts about one more copy of the keywords in the file.
 
+## Long escapes
+An escape mark takes one character, unless one of its string's `long_escapes` matches there.
+
+| `LongEscape` | It takes all of |
+|-|-|
+| `{ lead: "x", set: "0-9A-Fa-f", most: 2 }` | `\x4` and `\x41` |
+| `{ set: "0-7", most: 3 }` | `\0` and `\101` |
+| `{ lead: "N\{", set: "A-Z ", most: none, tail: "}" }` | `\N{EM DASH}` |
+
+The most is from 1 to 8, or none for no limit. A long escape is as long as it can be, competes by
+length, and loses a tie. It needs no lookahead, so every editor represents it.
+
+Its run never takes the first character of its string's closer. Nor does it free an escaped
+quotation mark: where `\c` takes any symbol, `\c\"` is one escape, and the string goes on. A lead or
+a tail is taken as it's spelled, so with the tail `\`, `"\x41\"` is a whole string. NOTES.md has the
+details, and says how Vim treats a combining mark in a run.
+
+A hundred long escapes take under a second. Those with no limit cost more if they share a lead and
+each set only partly overlaps the others: at worst, four took 0.1 s and five took 3 s.
+
 ## Embedded code
 A string's `embeds` have line comments, as other code does. List a pair under
 `embeds_without_line_comments` instead where `#` begins a comment but `"${#x}"` has to end.
@@ -121,7 +141,11 @@ rules/state.stet.
   marked name isn't a keyword here, even in the style of a type or a constant.
 - An escaped quotation mark never ends a string. An escape mark is taken along with the character
   after it, by a rule that doesn't leave the string. No earlier token takes that mark, unless it's
-  escaped itself or is part of a token that the description spells out.
+  escaped itself, is part of a token that the description spells out, or is in a long escape. One of
+  those that has no tail never ends between a mark and the closer or second mark that it escapes.
+- Where a long escape matches, as NOTES.md limits it, no shorter token is taken. Its rules match
+  nothing else, and lose a tie with a closer, a listed escape or a start of embedded code. Reading
+  its set, and its style, are only tested.
 - A string ends only at its closer or, unless it's multi-line, at the end of its line. A line
   comment ends with its line.
 - In embedded code, every bracket whose closer begins the end of that code, or begins with it, gets
@@ -151,7 +175,8 @@ editors/limits.stet and editors/recoloring.stet.
   Which openers are kept for an editor that can't look ahead is only tested.
 
 Nothing says that a call returns. That the parts of divided rules, and the rules for recoloring, can
-be ordered is checked on every call, with a panic if they can't.
+be ordered is checked on every call, with a panic if they can't. That the rules for long escapes
+never need a division that wouldn't finish is only tested.
 
 ## What's only tested
 - **Reading a description:** which descriptions are refused, the character ranges of an
@@ -165,6 +190,10 @@ be ordered is checked on every call, with a panic if they can't.
   or have an initial. On made-up languages, `preview` and an editor's entries agree with that
   scanner, which recolors words only after it has found every token. Other tests check that only
   whole words change color, and that a member never looks like the keyword that it's spelled as.
+- **Long escapes:** which are refused, and the tie with a variable. On made-up strings whose long
+  escapes overlap with one another and with other tokens, `preview` and an editor that can't look
+  ahead agree with that scanner, and the three engines agree with `preview`. On every short text, a
+  long escape that takes marks leaves the end of its string where it was.
 - **Regular expressions:** their text, that an engine's first match of one is its longest, and the
   lookahead that makes a closer give way. A plain editor in tests/ runs the entries for made-up
   languages, and agrees with the scanner.
@@ -176,5 +205,5 @@ be ordered is checked on every call, with a panic if they can't.
 - **The files:** each has its entries and omissions in order, and two small languages are compared
   with saved files. On some 600 languages, including ones with combining marks, Vim and Pygments
   themselves agree with `preview`. So does the TextMate grammar, run by Oniguruma under a small
-  driver that follows TextMate's manual. It hasn't been run in VS Code. Those three scripts skip
-  where their engine is missing. NOTES.md says where Vim differs.
+  driver that follows TextMate's manual. It hasn't been run in VS Code. Those scripts skip
+  where an engine is missing. NOTES.md says where Vim differs.
