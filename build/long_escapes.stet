@@ -5,7 +5,7 @@ part proofs/long_escapes
 import ../language { LongEscape, Problem, StringForm }
 import ../rules/chars { CharSet, code_at, other_case }
 import ../rules/rule { Rule, Token }
-import ../rules/stretch { Sets, Stretch, any_matches, fits, stretch_rules }
+import ../rules/stretch { Stretch, any_matches, stretch_rules }
 import ./spelling { Spelling, label, line_breaks, parsed_chars, refuse_line_break }
 
 // A long escape has the lowest rank. It shares that only with the escape of one character, which
