@@ -123,60 +123,75 @@ By default, Vim turns coloring off if a redraw takes 2 s (`redrawtime`), and col
 miscolor later lines. These limits aren't listed as omissions.
 
 ## What's proved
-These hold for every description that's accepted, and for every text. They're about the token that
-an editor takes next, from any place in a text, if it can represent everything, and before any word
-is recolored. build/promises.stet states them exactly, but for the first, which is in
-rules/state.stet.
-- The first rule that matches has the longest match of all the rules that its state was made from,
-  however they were ordered or divided. Of two that are equally long, the better rank wins.
-- Each described keyword, operator, punctuation mark, bracket, opener, closer and listed escape is
-  taken whole, with its own style and effect, unless a longer token is there. So a longer operator
-  goes before its own prefix. This leaves out a token in code whose last character and the next are
-  both an identifier's, as in `-x` where names have hyphens. In embedded code, its closer and the
-  brackets that are paired there replace any token that's spelled the same way, and a longer closing
-  bracket gives way as below. What begins a line comment is no token in code that's described as
-  having none.
-- A keyword is never colored inside a longer identifier. In code, a token that begins where an
-  identifier does takes all of it, and no keyword ends between two characters that continue one. A
-  marked name isn't a keyword here, even in the style of a type or a constant.
-- An escaped quotation mark never ends a string. An escape mark is taken along with the character
-  after it, by a rule that doesn't leave the string. No earlier token takes that mark, unless it's
-  escaped itself, is part of a token that the description spells out, or is in a long escape. One of
-  those that has no tail never ends between a mark and the closer or second mark that it escapes.
-- Where a long escape matches, as NOTES.md limits it, no shorter token is taken. Its rules match
-  nothing else, and lose a tie with a closer, a listed escape or a start of embedded code. Reading
-  its set, and its style, are only tested.
-- A string ends only at its closer or, unless it's multi-line, at the end of its line. A line
-  comment ends with its line.
-- In embedded code, every bracket whose closer begins the end of that code, or begins with it, gets
-  a state of its own, unless its opener is spelled like that end. Any of that opener's closers
-  leaves the state, and the same holds of the brackets inside it.
-- There, a closing bracket that's longer than an awaited closer and begins with it is never taken as
-  a bracket, unless it's awaited too or is also an opener.
-- Code that's described as having no line comments never begins one, however deep in its brackets.
-  Code in a string within it follows its own description.
+The proofs are about coloring rules, one token at a time. That an editor's regular expressions and
+file mean the same as those rules is only tested, and so is reading the description's sets of
+characters. REVIEWS.md has the known bugs.
 
+### Which token is taken
+These hold for every description that's accepted, at any place in any text. They suppose an editor
+that can represent everything, and come before any word is recolored. The exact statements are in
+build/promises.stet, rules/state.stet and build/proofs/long_escapes.stet.
+- **The first rule that matches is the one with the longest match.** A tie goes to the rule that
+  ranks higher. NOTES.md lists the ranks.
+- **A described token is taken whole,** with its own style and effect, unless a longer token is
+  there. So a longer operator goes before its own prefix. That covers keywords, operators,
+  punctuation, brackets, openers, closers and listed escapes. In code, it's only tested where the
+  token's last character and the next one could both be in an identifier, as in `-x` where names
+  have hyphens. Embedded code has the exceptions below.
+- **A keyword is never colored inside a longer identifier.** In code, a token that begins where an
+  identifier does takes all of it, and no keyword ends between two characters that continue one. A
+  number has no boundary, so the `if` of `1if` is a keyword.
+- **A quotation mark that the escape mark escapes never ends a string.** The mark is taken along
+  with the next character, and the string goes on. An earlier token can take the mark only if:
+  - the mark is escaped itself, as the second of `\\` is
+  - the description spells it out as part of that token
+  - the token is a long escape. If that has no tail, it never parts a mark from the closer or the
+    second mark that it escapes. If its tail is `\`, then `"\x41\"` does end.
+
+  Nothing is proved to keep an earlier token from taking the start of one of the `other_escapes`.
+  A variable or a long escape can, and a quotation mark that's escaped that way then ends the
+  string.
+- **Where a long escape matches, no shorter token is taken.** NOTES.md says where one matches, and
+  its rules match nothing else. It loses a tie with a closer, a listed escape or a start of embedded
+  code. Its style is only tested.
+- **A string ends only at its closer** or, unless it's multi-line, at the end of its line. A comment
+  ends at its closer, or with its line if it's a line comment. That it ends no sooner is only
+  tested.
+
+In embedded code:
+- **Brackets that could take the end of the code are paired.** Those are the ones whose closer
+  begins that end, or begins with it. Any of the opener's closers closes the pair, and the same goes
+  for the brackets inside it. An opener that's spelled like the end isn't paired.
+- **The end and the paired brackets replace any token that's spelled the same way.**
+- **A longer closing bracket gives way to an awaited closer that it begins with,** as `))` does to
+  `)`, unless it's awaited too or is also an opener.
+- **Code that's described as having no line comments never begins one,** however deep in its
+  brackets. Code in a string within it follows its own description.
+
+### Which style a word gets
 These hold for the style that `preview` gives one token, in rules/naming.stet. Which tokens are
 identifiers or members is only tested.
 - Any token but an identifier or a member keeps its own style.
 - A member is plain, unless it has the style of its initial or is a function before a call
   character.
 
+### What an editor is given
 These hold for the `Sheet` that any editor's `write` is given. See editors/promises.stet,
 editors/limits.stet and editors/recoloring.stet.
-- Every state that an entry enters has an entry for leaving it.
-- In the first state and each that can be entered, every rule is either in an entry or named in an
-  omission. The entries keep an order in which no rule steals another's text. Each is spelled from
-  the patterns of all of its rules, which match just the texts that the claims above suppose. Rules
-  for recoloring are added to those, and replace none. What they match is only tested.
-- If the editor lacks an entry's style, or can't list the extensions, that's listed. If it doesn't
-  span lines, so is each opener whose state has no rule for leaving at a line break.
-- A rule is left out, and an omission is listed, only if the editor lacks the ability concerned.
+- **Every state that can be entered has an entry for leaving it.**
+- **No rule is left out silently.** In each state that the editor can reach, every rule is in an
+  entry or is named in an omission. The entries keep an order in which no rule steals another's
+  text.
+- **Recoloring only adds rules.** That the added ones change just the colors of words is only
+  tested.
+- **A missing style is listed,** and so are extensions that the file can't name. If the editor
+  doesn't span lines, so is each opener of something that wouldn't end with its line.
+- **A rule is left out, or an omission listed, only if the editor lacks the ability concerned.**
   Which openers are kept for an editor that can't look ahead is only tested.
 
-Nothing says that a call returns. That the parts of divided rules, and the rules for recoloring, can
-be ordered is checked on every call, with a panic if they can't. That the rules for long escapes
-never need a division that wouldn't finish is only tested.
+Nothing proves that a call finishes, or how soon. Rules that overlap are divided into parts that
+can be ordered. That those parts, and the rules for recoloring, can be ordered is checked on every
+call, with a panic if they can't.
 
 ## What's only tested
 - **Reading a description:** which descriptions are refused, the character ranges of an
