@@ -93,3 +93,53 @@ The first three are gaps that README.md or NOTES.md names.
 - **Should the file work with Vim's older engine?** With `:set regexpengine=1`, which isn't the
   default, identifiers that have `\u{4e00}-\u{9fff}` give the error E945 as the file loads.
   `non_ascii` works.
+
+## 2027-01-09, a second review, at a91acbd
+
+No new bug was found. The code hasn't changed since the review above, so its five bugs are still
+open.
+
+### What was tried
+All of it was called from a separate package, made with `stet add`. VS Code wasn't tried.
+- `preview` against a new scanner in Python, on 17,700 accepted made-up descriptions with 15 texts
+  each. Their tokens and sets had tabs, control characters, characters beyond U+FFFF, and the
+  symbols that are special in a set. The two always agreed, and nothing panicked.
+- The same texts in the three engines, with Vim also under `ignorecase`, `nomagic` and `compatible`,
+  and in described editors with limits, wherever those listed no omission. Apart from Vim's older
+  engine, which is below, four descriptions disagreed, all by bug 3 above. That bug can also give a
+  number, a keyword or a comment's opener the defined style.
+- Vim's screen in a terminal, after each of 960 edits. The colors went stale once, but the same
+  edits do that to a hand-written syntax of one region, so the fault is Vim's.
+- Size: 768 forms of raw string, Unicode's pairs of brackets, HTML's 2,231 entities, 2,000 keywords
+  with Unicode's identifiers, the numbers of C++, Scheme and NASM, strings nested 300 deep, and a
+  `preview` of 1 MB.
+- README.md's example, the Vim file in ~/.vim/syntax/, and the `pygmentize` command.
+
+### For the owner to decide
+The first three follow from what README.md or NOTES.md says, but could surprise a user.
+- **Should an operator that ends in a letter have a word boundary?** With Kotlin's operators `!`,
+  `!in` and `!is`, `!initialized` is the operator `!in` and then `itialized`. In `!isnull`, `null`
+  is colored as a constant, though SPEC.md says that a keyword is never colored inside a longer
+  identifier. Listing `!in` as a keyword would give it a boundary, but a keyword's color too.
+- **Should `non_ascii` leave out the language's own symbols?** With `non_ascii` identifiers, a
+  string from `“` to `”` and the operator `≤`, each of `“if”` and `a≤b` is one plain identifier.
+  The description is accepted without a warning.
+- **Should `preview` read CR LF as a line break?** Take `"a\`, CR LF, and then `b" if`. Vim and
+  `pygmentize` carry the string on, and color `if` as a keyword. `preview` ends the string with the
+  first line, and takes `" if` for a new one. They also differ on a text that ends in `"a\` with no
+  line break: the `\` is an escape in both editors, but not in `preview`.
+- **Should a described string be refused for being listed in both cases?** Where case is ignored,
+  two strings that differ only in their openers, `x'` and `X'`, are refused as a conflict. A keyword
+  may be listed both ways.
+- **Are these times acceptable?** README.md gives none for numbers. Each needs an unusual case.
+  - NASM's 13 forms of number take 7 s to build if identifiers are `A-Za-z0-9_.`, even at their
+    start. With two kinds of embedded code, a member mark and a defining keyword, it's 30 s, and
+    Vim's file is 4.6 MB. If identifiers can't begin with a digit, it's 0.01 s and 16 KB. The forms
+    were bases 2, 8, 10 and 16, each with either of two needed suffixes, or with one of two prefixes
+    and the exponent `p`, and a decimal with `e`. All had `_` and `:may_trail`.
+  - Where the only form of number needs a suffix, `preview` takes 7 s on a row of 40,000 digits
+    that has none, and over 2 minutes on 160,000.
+  - With a call character, one string of 160,000 hexadecimal digits makes Vim turn coloring off for
+    the whole file. It doesn't at 48,000, or without the call character.
+- **More on Vim's older engine,** for the question above. It can also give wrong colors with no
+  error. With `first: "a-z$"`, `rest: "a-z&"` and the initial `$`, it leaves `$ab` plain.
