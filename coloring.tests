@@ -1,3 +1,4 @@
+import ./tests/corners { corner_examples }
 import ./tests/samples {
   escape_examples, escaping, examples, script, shell, shell_with_lengths, shell_with_variables,
   with_escapes,
@@ -539,3 +540,8 @@ test "long escapes that can't be followed are refused, and the cause is named" {
 }
 
 expect [0, 1, 8, 9].map(most => RunLimit.of(most) is not none) == [false, true, true, false]
+
+test "each example in which two features meet" {
+  example = corner_examples[each(0..corner_examples.size)]
+  expect shown(example.language, example.text) == example.shown
+}

@@ -3,6 +3,7 @@
 import coloring {
   BlockComment, Coloring, Dialect, Editor, File, Language, Omission, Pair, Sheet, StringForm,
 }
+import ./corners { negating }
 import ./samples { script }
 
 const language = Language {
@@ -51,6 +52,14 @@ test "without lookahead, a keyword is left out, and so is code that a word would
     "comment1: >=comment <=comment",
     `string2: '=string %[^\x0a]=escape %\n=escape \n=plain`,
   ]
+}
+
+test "so is an operator that ends in a letter, but not its prefix" {
+  editor = Editor { ..capable(), dialect: Dialect { not_before: none } }
+  definition = Coloring(negating).definition(editor)
+  expect definition.omissions.has(:lookahead(each(`the operator "!in"`, `the operator "!is"`)))
+  expect not definition.omissions.has(:lookahead(`the operator "!"`))
+  expect definition.file.text.contains(" !=operator")
 }
 
 test "without nesting, only the main state enters others" {

@@ -5,6 +5,7 @@ import io
 import json
 import random { Rng }
 import ../coloring { Coloring, Editor, File, Identifier, Language, StringForm, non_ascii }
+import ./corners { corner_examples }
 import ./samples {
   escape_examples, escaping, escaping_language, escaping_text, examples, large_language,
   marked_language, quoting_language, sample_language, sample_text, shell, shell_with_lengths,
@@ -79,6 +80,11 @@ pub fn compare_long_escapes(editor: Editor, cases_file: Path, command: exec.Comm
     cases.push(case(editor, language, texts))
   }
 
+  run(cases_file, json.encode(cases), command)
+}
+
+pub fn compare_corners(editor: Editor, cases_file: Path, command: exec.Command) -> u8 {
+  cases = corner_examples.map(example => case(editor, example.language, [example.text]))
   run(cases_file, json.encode(cases), command)
 }
 
