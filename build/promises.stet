@@ -87,7 +87,8 @@ spec fn may_enter(state: State, index: Size) -> Bool {
 }
 
 // A keyword is never colored inside a longer identifier. No token ends within an identifier that
-// begins where it does, so none begins there either. Nor does a keyword such as "#if" end mid-word.
+// begins where it does, so none begins there either. Nor does a keyword such as "#if" end mid-word,
+// and nor does an operator, a punctuation mark or a bracket take the first letters of a name.
 spec fn keeps_words_whole(state: State, spelling: Spelling) -> Bool {
   opaque
 
@@ -95,6 +96,7 @@ spec fn keeps_words_whole(state: State, spelling: Spelling) -> Bool {
     if state.token_at(text) is some((token, length)) {
       (every longer in length + 1..=text.size { not spelling.is_identifier(text, 0, longer) })
         and not (token.is_keyword() and spelling.is_mid_word(text, length))
+        and not (token.style is :operator | :punctuation and spelling.cuts_name(text, length))
     } else {
       every length in 0..=text.size { not spelling.is_identifier(text, 0, length) }
     }

@@ -4,6 +4,7 @@
 part proofs/spelling
 
 import json
+import unicode
 import ../language { Language, NameStyle, Problem, Styled, non_ascii }
 import ../rules/chars { CharSet, code_at, other_case }
 import ../rules/pattern { Pattern, Piece, literal, spans, spans_single_characters, spells }
@@ -86,6 +87,15 @@ pub spec fn Spelling.is_identifier(self, text: [Char], from: Int, to: Int) -> Bo
 // Whether a token of this length would end between two characters that continue an identifier.
 pub spec fn Spelling.is_mid_word(self, text: [Char], length: Int) -> Bool {
   @word_rest.has(code_at(text, length - 1)) and @word_rest.has(code_at(text, length))
+}
+
+// The same, where the first of the two is a letter, a digit or _.
+pub spec fn Spelling.cuts_name(self, text: [Char], length: Int) -> Bool {
+  @is_mid_word(text, length) and text.get(length - 1) is some(last) and not is_symbol(last)
+}
+
+pub spec fn is_symbol(c: Char) -> Bool {
+  not (c is 'A'..='Z' | 'a'..='z' | '0'..='9' | '_' or unicode.is_letter(c))
 }
 
 // The same spelling, but for identifiers that have none of these characters.

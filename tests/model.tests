@@ -40,6 +40,26 @@ test "no part of a longer identifier is colored as a keyword" (seed: u64) {
   }
 }
 
+test "no keyword, operator, punctuation or bracket takes the first letters of a name" (seed: u64) {
+  var rng = random.new(seed)
+  start = word(edit rng, 1)
+  name = start + word(edit rng, 1)
+  token = each("!", "-", "-!", "! ") + start
+  plain = Language { name: "L", identifier: Identifier { first: "aeé1_", rest: "aeé1_-" } }
+  coloring = Coloring(
+    each(
+      Language { ..plain, keywords: [token] },
+      Language { ..plain, operators: [token] },
+      Language { ..plain, punctuation: [token] },
+      Language { ..plain, brackets: [Pair { open: token, close: ")" }] },
+      Language { ..plain, brackets: [Pair { open: "(", close: token }] },
+    )
+  )
+
+  expect not styles(coloring, token).has(:plain)
+  expect styles(coloring, token.trim_suffix(start) + name).all(style => style is :plain)
+}
+
 // Which of the characters may continue an identifier, going by whether a keyword ends before them.
 fn continuing(rest: Str, chars: [Char]) -> List<Char> {
   identifier = Identifier { first: "k", rest }

@@ -75,10 +75,11 @@ pub fn without_recoloring(language: Language) -> Language {
   }
 }
 
-// Adds tokens of other kinds that are spelled as words, or begin as words or blanks do.
+// Adds tokens of other kinds that are spelled as words, end as words do, or begin as words or
+// blanks do.
 fn with_odd_words(edit rng: Rng, take language: Language) -> Language {
   word = token(edit rng, "aeX1")
-  match rng.below(12) {
+  match rng.below(14) {
     0 | 1 => language.operators.push(word)
     2 => language.operators += [word, word + token(edit rng, "+. ")]
     3 => language.operators.push(pick(edit rng, [" ", " a", "\t+"]))
@@ -91,6 +92,9 @@ fn with_odd_words(edit rng: Rng, take language: Language) -> Language {
       embeds: [Pair { open: "<", close: word }],
     })
     8 => language.identifier.first = "_ " + language.identifier.first
+    9 => language.operators += ["-", "-" + word]
+    10 => language.punctuation.push("." + token(edit rng, "aé_"))
+    11 => language.brackets.push(Pair { open: "(" + word, close: ")" + word })
     else => {}
   }
 

@@ -366,8 +366,9 @@ fn ends_in_word(language: Language, token: Str, style: Style) -> Bool {
   word = after_space else whole
   last = token.chars.last() else return false
   is_keyword = style is :keyword | :type_name | :constant | :builtin
+  is_like_keyword = is_keyword or (style is :operator | :punctuation and is_wordlike(last))
   is_identifier(language, word)
-    or (is_keyword and is_listed(language, language.identifier.rest, last))
+    or (is_like_keyword and is_listed(language, language.identifier.rest, last))
 }
 
 pub fn is_identifier(language: Language, text: Str) -> Bool {
