@@ -8,7 +8,8 @@
 ## Rules that must always hold
 1. An editor that takes the first rule that matches colors my code as a scanner that takes the
    longest token would. No rule steals another's text.
-2. A keyword is never colored inside a longer identifier.
+2. A keyword is never colored inside a longer identifier, and no operator takes the first letters of
+   one.
 3. A longer operator always comes before its own prefix.
 4. An escaped quotation mark never ends a string.
 5. Every state that can be entered has a rule for leaving it.
@@ -27,7 +28,10 @@
   escape, long or not.
 - What opens a comment or a string competes by length like any token, so `--[[` beats `--`.
 - A token whose last word is an identifier, and a keyword that ends in an identifier's character,
-  don't match just before such a character.
+  don't match just before such a character. An operator, a punctuation mark or a bracket that ends
+  in a letter, a digit or _ has the boundary that a keyword would. So `!is` doesn't match in
+  `!isEmpty`, though the comment opener `#c` does in `#cat`, and the end `@end` of embedded code
+  does in `@endif`.
 - A number has no word boundary. So `1if` is a number and a keyword, and with the suffix `m`,
   `10min` is `10m` and then `in`.
 - Inside strings and comments, words have no boundaries, even as closers. So the plain text

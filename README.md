@@ -141,6 +141,9 @@ build/promises.stet, rules/state.stet and build/proofs/long_escapes.stet.
 - **A keyword is never colored inside a longer identifier.** In code, a token that begins where an
   identifier does takes all of it, and no keyword ends between two characters that continue one. A
   number has no boundary, so the `if` of `1if` is a keyword.
+- **No operator, punctuation mark or bracket takes the first letters of a name.** None ends between
+  two characters that continue an identifier, if its last is a letter, a digit or `_`. So `!is`
+  isn't taken from `!isEmpty`.
 - **A quotation mark that the escape mark escapes never ends a string.** The mark is taken along
   with the next character, and the string goes on. An earlier token can take the mark only if:
   - the mark is escaped itself, as the second of `\\` is

@@ -94,6 +94,12 @@ pub spec fn Spelling.cuts_name(self, text: [Char], length: Int) -> Bool {
   @is_mid_word(text, length) and text.get(length - 1) is some(last) and not is_symbol(last)
 }
 
+pub fn is_wordlike(c: Char) -> Bool {
+  claim result == not is_symbol(c)
+
+  unicode.is_letter(c) or c.is_digit() or c == '_'
+}
+
 pub spec fn is_symbol(c: Char) -> Bool {
   not (c is 'A'..='Z' | 'a'..='z' | '0'..='9' | '_' or unicode.is_letter(c))
 }
@@ -240,7 +246,7 @@ pub fn Spelling.code_rules(self, tokens: [Fixed], announcers: Announcers) -> Lis
   claim if succeeds and tokens.any(fixed => fixed.action is :leave) { has_exit(result) }
   claim if succeeds { @are_rules_for(result, tokens, true) }
   claim if succeeds {
-    every rule in result { @bounds_keyword(rule) }
+    every rule in result { @bounds_word(rule) }
   }
 
   kept = @distinct(tokens)
@@ -267,7 +273,7 @@ pub fn Spelling.code_rules(self, tokens: [Fixed], announcers: Announcers) -> Lis
 
     rule = Rule(token, @pattern(fixed.role, fixed.text), boundary)
     proof rule_is_for(self, rule, fixed, true)
-    proof keyword_is_bounded(self, rule, fixed.text)
+    proof word_is_bounded(self, rule, fixed.text)
     rules.push(rule)
   }
 
@@ -320,17 +326,18 @@ fn Spelling.distinct(self, tokens: [Fixed]) -> List<Fixed> fails Problem {
   seen.values()
 }
 
-// "#if" doesn't match in "#ifdef", nor "is not" in "is nothing". But where a hyphen may continue a
-// name, the operator "-" still has to match in "-x".
+// "#if" doesn't match in "#ifdef", nor "!is" in "!isEmpty", nor "is not" in "is nothing". But where
+// a hyphen may continue a name, the operator "-" still has to match in "-x".
 fn Spelling.ends_in_word(self, fixed: Fixed) -> Bool {
   spec ending = fixed.text.chars.remaining().last()
 
   claim if result { ending is some(c) and @is_word_char(Int(c)) }
-  claim if fixed.style.is_keyword() and ending is some(c) and @word_rest.has(Int(c)) { result }
+  claim if ending is some(c) and @needs_boundary(fixed.style, c) { result }
 
   chars = fixed.text.char_list()
-  if fixed.style.is_keyword() and chars.last() is some(last) and @word_rest.has(Int(last)) {
-    return true
+  if chars.last() is some(last) and @word_rest.has(Int(last)) {
+    if fixed.style.is_keyword() { return true }
+    if fixed.style is :operator | :punctuation and is_wordlike(last) { return true }
   }
 
   last_word = if chars.find_last_where(c => c == ' ') is some(space) {

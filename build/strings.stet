@@ -2,12 +2,11 @@
 
 part proofs/strings
 
-import unicode
 import ../language { Pair, Problem, StringForm }
 import ../rules/chars { CharSet, code_at }
 import ../rules/pattern { Piece, spans, spans_joined, spans_last_piece }
 import ../rules/rule { Rule, Token }
-import ./spelling { Spelling, is_on_one_line, label }
+import ./spelling { Spelling, is_on_one_line, is_wordlike, label }
 
 pub fn all_embeds(form: StringForm) -> List<Pair> {
   form.embeds + form.embeds_without_line_comments
@@ -108,7 +107,7 @@ pub fn variable_rules(form: StringForm, spelling: Spelling) -> List<Rule> fails 
 fn starting_symbols(form: StringForm) -> CharSet {
   var symbols = CharSet.empty()
   for start in form.variable_marks + all_embeds(form).map(embed => embed.open) {
-    if start.chars.first() is some(first) and not begins_word(first) {
+    if start.chars.first() is some(first) and not is_wordlike(first) {
       symbols = symbols.union(CharSet.only(first))
     }
   }
@@ -118,9 +117,7 @@ fn starting_symbols(form: StringForm) -> CharSet {
 
 // A name can only be made to stop at a closer's first character. With a closer such as END, that
 // would cut short every name that has an E.
-fn is_word(close: Str) -> Bool { close.char_list() is [first, _, ..] and begins_word(first) }
-
-fn begins_word(c: Char) -> Bool { unicode.is_letter(c) or c.is_digit() or c == '_' }
+fn is_word(close: Str) -> Bool { close.char_list() is [first, _, ..] and is_wordlike(first) }
 
 // An escape mark can be in the middle of a token only if it's escaped itself, or the description
 // put it there.

@@ -63,7 +63,10 @@ pub type Announcement = nothing | member | definition(Style)
 
 // It's no fixed text, such as a keyword or a closer, and loses a tie with one.
 pub spec fn Token.is_minor(self) -> Bool {
-  @rank is :specific | :marked(_) | :general and @action is :stay and not @is_keyword()
+  @rank is :specific | :marked(_) | :general
+    and @action is :stay
+    and not @is_keyword()
+    and @style is not :operator | :punctuation
 }
 
 // A name that has a mark may look like a type or a constant, but isn't one of the keywords.

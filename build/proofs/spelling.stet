@@ -245,31 +245,38 @@ proof fn spans_identifier(spelling: Spelling, pattern: [Piece], text: [Char], fr
     == (from < to and first.spans(text, from, from + 1) and spans(pattern[1..], text, from + 1, to))
 }
 
-pub spec fn Spelling.bounds_keyword(self, rule: Rule) -> Bool {
+pub spec fn Spelling.bounds_word(self, rule: Rule) -> Bool {
   every text: [Char] {
     every length in 0..=text.size {
-      if rule.token.style.is_keyword() and rule.matches(text, length) {
-        not @is_mid_word(text, length)
+      if rule.matches(text, length) {
+        not (rule.token.style.is_keyword() and @is_mid_word(text, length))
+          and not (rule.token.style is :operator | :punctuation and @cuts_name(text, length))
       }
     }
   }
 }
 
-proof fn keyword_is_bounded(spelling: Spelling, rule: Rule, token: Str) {
+spec fn Spelling.needs_boundary(self, style: Style, last: Char) -> Bool {
+  @word_rest.has(Int(last))
+    and (style.is_keyword() or (style is :operator | :punctuation and not is_symbol(last)))
+}
+
+proof fn word_is_bounded(spelling: Spelling, rule: Rule, token: Str) {
   spec chars = token.chars.remaining()
   spec key = spelling.key_of(token)
 
   require key.size > 0 and spelling.is_pattern_for(rule.pattern, key)
-  require if rule.token.style.is_keyword() and spelling.word_rest.has(Int(chars[key.size - 1])) {
+  require if spelling.needs_boundary(rule.token.style, chars[key.size - 1]) {
     rule.matcher.boundary == spelling.word_rest
   }
 
-  claim spelling.bounds_keyword(rule)
+  claim spelling.bounds_word(rule)
 
   prove every text: [Char] {
     if spelling.begins(text, key) {
       spelling.word_rest.has(code_at(text, key.size - 1))
-        == spelling.word_rest.has(Int(chars[key.size - 1]))
+          == spelling.word_rest.has(Int(chars[key.size - 1]))
+        and is_symbol(text[key.size - 1]) == is_symbol(chars[key.size - 1])
     }
   }
 }

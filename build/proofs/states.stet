@@ -178,7 +178,7 @@ proof fn no_comment_begins(
 }
 
 proof fn words_are_whole(spelling: Spelling, state: State, rules: [Rule], shapes: [Rule]) {
-  require state.scans(rules + shapes) and every rule in rules { spelling.bounds_keyword(rule) }
+  require state.scans(rules + shapes) and every rule in rules { spelling.bounds_word(rule) }
   require are_minor(shapes) and spelling.has_identifiers(shapes)
 
   claim keeps_words_whole(state, spelling)
