@@ -1,7 +1,7 @@
 // Descriptions and texts in which two features meet. Each has to be colored rightly by `preview`
 // and by the three editors.
 
-import ../language { Identifier, Language, Pair, StringForm }
+import ../language { Identifier, Language, LongEscape, Pair, StringForm }
 import ./samples { Example }
 
 const quoted = StringForm { open: `"`, close: `"` }
@@ -24,6 +24,29 @@ const hyphenated = Language {
   operators: ["-", "<-", "-eq"],
   brackets: [Pair { open: "@do", close: "@end" }],
   line_comments: ["#c"],
+}
+
+// Its names may have the first character of its listed escape.
+const namespaced = Language {
+  name: "Sample",
+  identifier: Identifier { rest: `A-Za-z0-9_\` },
+  keywords: ["if"],
+  strings: [StringForm { ..quoted, escape: none, other_escapes: [`\"`], variable_marks: ["$"] }],
+}
+
+// So may its long escape's set.
+const careted = Language {
+  name: "Sample",
+  identifier: Identifier { rest: "A-Za-z0-9_^" },
+  keywords: ["if"],
+  strings: [
+    StringForm {
+      ..quoted,
+      other_escapes: [`^"`],
+      variable_marks: ["$"],
+      long_escapes: [LongEscape { lead: "c", set: "!-~", most: 1 }],
+    },
+  ],
 }
 
 pub const corner_examples: List<Example> = [
@@ -63,5 +86,31 @@ pub const corner_examples: List<Example> = [
     text: "%qa<@do @endif @end @endif% if",
     shown: "<string %qa><embedding <><punctuation @do> @endif <punctuation @end> <embedding @end>"
       + "<string if%> <keyword if>",
+  },
+  Example {
+    language: namespaced,
+    text: `"\"$b\" c" if`,
+    shown: `<string "><escape \"><embedding $b><escape \"><string  c"> <keyword if>`,
+  },
+  Example {
+    language: namespaced,
+    text: `"$a\b" if`,
+    shown: `<string "><embedding $a><string \b"> <keyword if>`,
+  },
+  Example { language: namespaced, text: `a\if`, shown: `a\if` },
+  Example {
+    language: careted,
+    text: `"$b^" c" if`,
+    shown: `<string "><embedding $b><escape ^"><string  c"> <keyword if>`,
+  },
+  Example {
+    language: careted,
+    text: `"\c^" \cA" if`,
+    shown: `<string "><escape \c^"><string  ><escape \cA><string "> <keyword if>`,
+  },
+  Example {
+    language: careted,
+    text: `"\^" if`,
+    shown: `<string "><escape \^><string "> <keyword if>`,
   },
 ]
