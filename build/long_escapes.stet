@@ -101,6 +101,16 @@ pub spec fn Content.begins_closer(self, at: Int) -> Bool {
   @form.close.chars.remaining().first() is some(first) and @spelling.has_at(@text, at, first)
 }
 
+// Whether a listed escape that has the closer's first character begins with the one that's here.
+pub spec fn Content.begins_escaped_closer(self, at: Int) -> Bool {
+  any listed in @form.other_escapes {
+    listed.chars.remaining().first() is some(first)
+      and @spelling.has_at(@text, at, first)
+      and @spelling.key_of(@form.close).first() is some(closing)
+      and @spelling.key_of(listed).has(closing)
+  }
+}
+
 // It begins with the mark, the lead, a run and the tail, which are this long in all.
 pub spec fn Content.has_parts(self, escape: LongEscape, length: Int) -> Bool {
   start = 1 + escape.lead.chars.remaining().size
@@ -110,7 +120,9 @@ pub spec fn Content.has_parts(self, escape: LongEscape, length: Int) -> Bool {
     and @has_mark(0)
     and @spelling.spells_at(@text, 1, escape.lead)
     and (every at in start..end {
-      is_in_set(code_at(@text, at), escape, @spelling) and not @begins_closer(at)
+      is_in_set(code_at(@text, at), escape, @spelling)
+        and not @begins_closer(at)
+        and not @begins_escaped_closer(at)
     })
     and @spelling.spells_at(@text, end, escape.tail)
 }

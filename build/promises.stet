@@ -203,7 +203,8 @@ spec fn Plan.is_string(self, state: State, form: StringForm) -> Bool {
 }
 
 // An escaped quotation mark never ends a string. The escape mark is taken along with whatever
-// follows it, by a rule that doesn't leave, and no earlier token takes that mark by accident.
+// follows it, by a rule that doesn't leave. No earlier token takes that mark by accident, or the
+// symbol that a listed escape begins with.
 spec fn keeps_escapes(state: State, form: StringForm, spelling: Spelling) -> Bool {
   opaque
 

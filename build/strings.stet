@@ -6,7 +6,7 @@ import ../language { Pair, Problem, StringForm }
 import ../rules/chars { CharSet, code_at }
 import ../rules/pattern { Piece, spans, spans_joined, spans_last_piece }
 import ../rules/rule { Rule, Token }
-import ./spelling { Spelling, is_on_one_line, is_wordlike, label }
+import ./spelling { Spelling, is_on_one_line, is_symbol, is_wordlike, label }
 
 pub fn all_embeds(form: StringForm) -> List<Pair> {
   form.embeds + form.embeds_without_line_comments
@@ -119,8 +119,8 @@ fn starting_symbols(form: StringForm) -> CharSet {
 // would cut short every name that has an E.
 fn is_word(close: Str) -> Bool { close.char_list() is [first, _, ..] and is_wordlike(first) }
 
-// An escape mark can be in the middle of a token only if it's escaped itself, or the description
-// put it there.
+// An escape mark, or a symbol that begins a listed escape, can be in the middle of a token only if
+// it's escaped itself, or the description put it there.
 pub spec fn spares_marks_in(
   text: [Char],
   length: Int,
@@ -128,13 +128,18 @@ pub spec fn spares_marks_in(
   spelling: Spelling,
 ) -> Bool {
   every at in 1..min(length, text.size) {
-    if form.escape is some(mark) and spelling.folded(text[at]) == spelling.folded(mark) {
-      (at == 1 and spelling.folded(text[0]) == spelling.folded(mark))
+    if may_escape(text[at], form, spelling) {
+      (at == 1 and form.escape is some(mark) and spelling.folded(text[0]) == spelling.folded(mark))
         or any token in fixed_texts(form) {
           spelling.begins(text, spelling.key_of(token)) and at < spelling.key_of(token).size
         }
     }
   }
+}
+
+spec fn may_escape(c: Char, form: StringForm, spelling: Spelling) -> Bool {
+  (form.escape is some(mark) and spelling.folded(c) == spelling.folded(mark))
+    or (is_symbol(c) and any listed in form.other_escapes { listed.chars.remaining().first() == c })
 }
 
 pub spec fn fixed_texts(form: StringForm) -> [Text] {

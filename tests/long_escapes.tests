@@ -2,7 +2,9 @@
 // happen.
 
 import random
-import ../coloring { Coloring, Dialect, Editor, Language, LongEscape, StringForm }
+import ../coloring {
+  Coloring, Dialect, Editor, Identifier, Language, LongEscape, RunLimit, StringForm,
+}
 import ./model { styles }
 import ./plain_editor { PlainEditor, capable, sheet_for }
 import ./samples { Example, escape_examples, escaping, escaping_language, escaping_text }
@@ -69,5 +71,42 @@ test "long escapes that don't spell out a mark or a closer never move the end of
   after = Coloring(Language { name: "L", strings: [StringForm { ..form, long_escapes: [escape] }] })
   for rest in all_texts(`c\'`, 7) {
     expect styles(after, "<{rest} ").find(:plain) == styles(before, "<{rest} ").find(:plain)
+  }
+}
+
+// How many characters the string at the start of a text has.
+fn string_size(coloring: Coloring, text: Str) -> Int {
+  styles(coloring, text).find(:plain) else text.char_count()
+}
+
+test "no variable or long escape frees the quotation mark of a listed escape" (seed: u64) {
+  var rng = random.new(seed)
+  listed = each(`^'`, `\'`, `''`, `«c'`, `$'c`)
+  form = StringForm { open: "<", close: "'", escape: each('\\', none), other_escapes: [listed] }
+  chars = `c^\'«$`
+  escape = LongEscape {
+    lead: if rng.chance(0.5) { "c" } else { "" },
+    set: chars,
+    most: RunLimit.of(rng.below(4)),
+    tail: if rng.chance(0.3) { "c" } else { "" },
+  }
+
+  long_escapes: List<LongEscape> = if form.escape is none { [] } else { [escape] }
+  language = Language {
+    name: "L",
+    identifier: Identifier { first: chars, rest: chars },
+    strings: [form],
+  }
+
+  before = Coloring(language)
+  after = Coloring(Language {
+    ..language,
+    strings: [StringForm { ..form, variable_marks: ["%"], long_escapes }],
+  })
+
+  pieces: List<Text> = [listed, listed, "%", "%c", `\c`, `\`, "c", "^", "'"]
+  for _ in 0..5 {
+    text = "<" + List.filled_by(6, _ => copy pieces[rng.below(pieces.size)]).join("") + " "
+    expect string_size(after, text) >= string_size(before, text) > 1
   }
 }

@@ -136,6 +136,9 @@ const escape_chars = `aab1Xé}\'`
 pub fn escaping_language(edit rng: Rng) -> Language {
   mark = pick(edit rng, ['\\', '\\', '\\', 'x'])
   starts = List.filled_by(3, _ => "{mark}" + token(edit rng, escape_chars))
+  close = pick(edit rng, ["'", "'", "'a", "B1"])
+  quoting = ["a", "}", "'", "{mark}", "éa"].map(start => start + close.lower_ascii())
+  listed = some_of(edit rng, [starts[0], starts[0] + "aab"], 1) + some_of(edit rng, quoting, 1)
   Language {
     name: "Sample",
     identifier: pick(edit rng, identifiers),
@@ -143,10 +146,9 @@ pub fn escaping_language(edit rng: Rng) -> Language {
     strings: [
       StringForm {
         open: "<",
-        close: pick(edit rng, ["'", "'", "'a", "B1"]),
+        close,
         escape: mark,
-        other_escapes: some_of(edit rng, [starts[0], starts[0] + "aab"], 1)
-          .filter(text => text != starts[1]),
+        other_escapes: listed.filter(text => text != starts[1]),
         is_multiline: rng.chance(0.5),
         embeds: some_of(edit rng, [starts[1]], 1).map(open => Pair { open, close: "}" }),
         variable_marks: some_of(edit rng, ["{mark}", "{mark}", "{mark}a", starts[2], "$"], 2),

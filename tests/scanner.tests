@@ -262,7 +262,7 @@ fn in_string(language: Language, form: StringForm, token: Str) -> Reading? {
   first = form.close.char_list()[0]
   is_word = form.close.char_count() > 1 and is_wordlike(first)
   var stops: List<Text> = [if is_word { "" } else { "{first}" }, escape else ""]
-  for start in form.variable_marks + embeds_of(form).map(pair => pair.open) {
+  for start in form.variable_marks + form.other_escapes + embeds_of(form).map(pair => pair.open) {
     initial = start.char_list()[0]
     if not is_wordlike(initial) { stops.push("{initial}") }
   }
@@ -308,7 +308,14 @@ fn has_its_parts(language: Language, form: StringForm, escape: LongEscape, text:
   run = rest.first_bytes(rest.size - escape.tail.size).char_list()
   run.size >= 1
     and not (escape.most is some(most) and run.size > most)
-    and run.all(c => is_listed(language, escape.set, c) and not begins_closer(language, form, c))
+    and run.all(c => is_listed(language, escape.set, c) and not stops_run(language, form, c))
+}
+
+fn stops_run(language: Language, form: StringForm, c: Char) -> Bool {
+  begins_closer(language, form, c) or form.other_escapes.any(listed => {
+    after(language, listed, "{c}") is not none
+      and listed.chars.any(other => begins_closer(language, form, other))
+  })
 }
 
 fn begins_closer(language: Language, form: StringForm, c: Char) -> Bool {
