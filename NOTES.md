@@ -11,7 +11,8 @@
 2. A keyword is never colored inside a longer identifier, and no operator takes the first letters of
    one.
 3. A longer operator always comes before its own prefix.
-4. An escaped quotation mark never ends a string.
+4. An escaped quotation mark never ends a string, however it's escaped, but for the limits that
+   README.md gives.
 5. Every state that can be entered has a rule for leaving it.
 6. Whatever my editor can't represent is listed. Nothing is left out silently.
 7. Balanced brackets never end embedded code, and never keep it from ending. They're read by
@@ -44,15 +45,16 @@
 - A variable's name stops at an escape mark, and at the first character of its string's closer. But
   a closer of several characters that begins with a letter, a digit or _ stops no name, so
   `$BACKEND` is one variable in a string that `END` closes.
-- It also stops at the first character of any of its string's variable marks or starts of embedded
-  code, unless that's a letter, a digit or _. If every name begins with such a character, the string
-  has no variables.
+- It also stops at the first character of any of its string's variable marks, listed escapes or
+  starts of embedded code, unless that's a letter, a digit or _. If every name begins with such a
+  character, the string has no variables.
 - An escape mark takes one character, unless one of its string's long escapes matches there.
 - A long escape's run never takes the first character of its string's closer, even a closer such as
-  `END`. If its set has nothing else, it matches nothing.
-- A run may take escape marks. But a long escape with no tail may only end in one that doesn't
-  follow another, and then takes along a mark or a closer's first character that comes next. So
-  `\c\"` and `\c\\` are each one escape, and the `a` of `\c\a` is text.
+  `END`, or the first character of a listed escape that has that one. If its set has nothing else,
+  it matches nothing.
+- Otherwise a run may take escape marks. But a long escape with no tail may only end in one that
+  doesn't follow another, and then takes along a mark or a closer's first character that comes next.
+  So `\c\"` and `\c\\` are each one escape, and the `a` of `\c\a` is text.
 - A lead or a tail is taken as it's spelled, even if it has the closer or the escape mark. So where
   the tail is `\`, as in Prolog, `"\x41\"` is a whole string.
 - In embedded code, the closer wins over any token that's spelled the same way. A line comment there

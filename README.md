@@ -93,12 +93,18 @@ The most is from 1 to 8, or none for no limit. A long escape is as long as it ca
 length, and loses a tie. It needs no lookahead, so every editor represents it.
 
 Its run never takes the first character of its string's closer. Nor does it free an escaped
-quotation mark: where `\c` takes any symbol, `\c\"` is one escape, and the string goes on. A lead or
-a tail is taken as it's spelled, so with the tail `\`, `"\x41\"` is a whole string. NOTES.md has the
-details, and says how Vim treats a combining mark in a run.
+quotation mark: where `\c` takes any symbol, `\c\"` is one escape, and the string goes on. If `^"`
+is among the `other_escapes`, no run takes a `^`. A lead or a tail is taken as it's spelled, so with
+the tail `\`, `"\x41\"` is a whole string. NOTES.md has the details, and says how Vim treats a
+combining mark in a run.
 
 A hundred long escapes take under a second. Those with no limit cost more if they share a lead and
 each set only partly overlaps the others: at worst, four took 0.1 s and five took 3 s.
+
+## Variables in strings
+A variable's name stops at the first character of any of its string's `other_escapes`, so `"$b\" c"`
+is one string even where names may have `\`. The limit is an escape that begins with a letter, a
+digit or `_`, which stops no name. So where `q"` is listed, `"$aq"` ends at its second `"`.
 
 ## Embedded code
 A string's `embeds` have line comments, as other code does. List a pair under
@@ -151,9 +157,13 @@ build/promises.stet, rules/state.stet and build/proofs/long_escapes.stet.
   - the token is a long escape. If that has no tail, it never parts a mark from the closer or the
     second mark that it escapes. If its tail is `\`, then `"\x41\"` does end.
 
-  Nothing is proved to keep an earlier token from taking the start of one of the `other_escapes`.
-  A variable or a long escape can, and a quotation mark that's escaped that way then ends the
-  string.
+- **Nor does one in a listed escape that begins with a symbol.** An earlier token can take that
+  symbol only if:
+  - the escape mark escapes it, so `"\^"` ends even where `^"` is listed
+  - the description spells it out as part of that token, which may be a long escape's lead or tail.
+
+  No long escape's run takes the start of a listed escape that has the closer's first character,
+  even if that start is a letter. A variable's name can take a letter, a digit or `_`.
 - **Where a long escape matches, no shorter token is taken.** NOTES.md says where one matches, and
   its rules match nothing else. It loses a tie with a closer, a listed escape or a start of embedded
   code. Its style is only tested.

@@ -126,7 +126,8 @@ pub data StringForm {
 }
 
 // The escape mark, the lead, a run of one or more characters of the set, and the tail, as in
-// \u{1F600}. The run never takes the first character of its string's closer.
+// \u{1F600}. The run never takes the first character of its string's closer, or of a listed escape
+// that has that character.
 pub data LongEscape {
   lead: Text = "",
 

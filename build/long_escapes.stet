@@ -22,11 +22,12 @@ pub fn long_escape_rules(form: StringForm, spelling: Spelling, others: [Rule]) -
   mark = form.escape else fail :no_escape_mark(label("string opener", form.open))
   marks = spelling.set_for(mark)
   closers = spelling.first_of(form.close)
+  stops = closers.union(escaped_closer_starts(form, spelling))
   var stretches = List<Stretch>()
   for at, escape in form.long_escapes {
     invariant take_tokens(stretches, form.long_escapes[..at], form, spelling)
 
-    run = read_set(escape, mark, spelling).without(closers)
+    run = read_set(escape, mark, spelling).without(stops)
     head = [copy marks] + spelling.sets(escape.lead) + [run]
     most = escape.most.map(limit => Size(limit - 1))
     whole = Stretch { head, run, most, tail: spelling.sets(escape.tail) }
@@ -43,6 +44,31 @@ pub fn long_escape_rules(form: StringForm, spelling: Spelling, others: [Rule]) -
   }
 
   stretch_rules(token, stretches, others)
+}
+
+// The first characters of the listed escapes that have the closer's first character.
+fn escaped_closer_starts(form: StringForm, spelling: Spelling) -> CharSet {
+  claim every text: [Char] {
+    every at: Int {
+      result.has(code_at(text, at)) == Content { text, form, spelling }.begins_escaped_closer(at)
+    }
+  }
+
+  var firsts = CharSet.empty()
+  closing = spelling.key(form.close).first() else return firsts
+  for done, listed in form.other_escapes {
+    invariant every text: [Char] {
+      every at: Int {
+        firsts.has(code_at(text, at)) == any earlier in form.other_escapes[..done] {
+          Content { text, form, spelling }.may_escape_closer(earlier, at)
+        }
+      }
+    }
+
+    if spelling.key(listed).has(closing) { firsts = firsts.union(spelling.first_of(listed)) }
+  }
+
+  firsts
 }
 
 // With no tail, a run could end between a mark and the quotation mark that it escapes, or the other
@@ -103,12 +129,14 @@ pub spec fn Content.begins_closer(self, at: Int) -> Bool {
 
 // Whether a listed escape that has the closer's first character begins with the one that's here.
 pub spec fn Content.begins_escaped_closer(self, at: Int) -> Bool {
-  any listed in @form.other_escapes {
-    listed.chars.remaining().first() is some(first)
-      and @spelling.has_at(@text, at, first)
-      and @spelling.key_of(@form.close).first() is some(closing)
-      and @spelling.key_of(listed).has(closing)
-  }
+  any listed in @form.other_escapes { @may_escape_closer(listed, at) }
+}
+
+spec fn Content.may_escape_closer(self, listed: Str, at: Int) -> Bool {
+  listed.chars.remaining().first() is some(first)
+    and @spelling.has_at(@text, at, first)
+    and @spelling.key_of(@form.close).first() is some(closing)
+    and @spelling.key_of(listed).has(closing)
 }
 
 // It begins with the mark, the lead, a run and the tail, which are this long in all.

@@ -91,7 +91,7 @@ pub fn variable_rules(form: StringForm, spelling: Spelling) -> List<Rule> fails 
     token = Token { label: name, style: :embedding, rank: :specific }
     opening = spelling.pattern("variable mark", mark)
 
-    // Where every name begins as a mark or embedded code does, the string has no variables.
+    // Where every name begins with one of those symbols, the string has no variables.
     if names.word_first.is_empty() { continue }
     identifier = names.identifier()
     spec pieces = (opening, identifier)
@@ -103,10 +103,17 @@ pub fn variable_rules(form: StringForm, spelling: Spelling) -> List<Rule> fails 
   rules
 }
 
-// The symbols that the string's variable marks and starts of embedded code begin with.
+// The symbols that the string's variable marks, listed escapes and starts of embedded code begin
+// with.
 fn starting_symbols(form: StringForm) -> CharSet {
+  claim every listed in form.other_escapes {
+    if listed.chars.remaining().first() is some(c) and is_symbol(c) { result.has(Int(c)) }
+  }
+
   var symbols = CharSet.empty()
-  for start in form.variable_marks + all_embeds(form).map(embed => embed.open) {
+  for start in form.variable_marks
+      + form.other_escapes
+      + all_embeds(form).map(embed => embed.open) {
     if start.chars.first() is some(first) and not is_wordlike(first) {
       symbols = symbols.union(CharSet.only(first))
     }

@@ -137,7 +137,7 @@ pub fn escaping_language(edit rng: Rng) -> Language {
   mark = pick(edit rng, ['\\', '\\', '\\', 'x'])
   starts = List.filled_by(3, _ => "{mark}" + token(edit rng, escape_chars))
   close = pick(edit rng, ["'", "'", "'a", "B1"])
-  quoting = ["a", "}", "'", "{mark}", "éa"].map(start => start + close.lower_ascii())
+  quoting = ["a", "}", "{mark}", "éa"].map(start => start + close.lower_ascii())
   listed = some_of(edit rng, [starts[0], starts[0] + "aab"], 1) + some_of(edit rng, quoting, 1)
   Language {
     name: "Sample",

@@ -69,7 +69,8 @@ proof fn takes_long_escape(
     every at: Int {
       whole.run.has(code_at(text, at))
         == (is_in_set(code_at(text, at), escape, spelling)
-          and not Content { text, form, spelling }.begins_closer(at))
+          and not Content { text, form, spelling }.begins_closer(at)
+          and not Content { text, form, spelling }.begins_escaped_closer(at))
     }
   }
 

@@ -71,9 +71,7 @@ proof fn variable_spares_marks(
   }
 
   require every c: Char {
-    if form.escape is some(escape) and spelling.folded(c) == spelling.folded(escape) {
-      not names.is_word_char(Int(c))
-    }
+    if may_escape(c, form, spelling) { not names.is_word_char(Int(c)) }
   }
 
   claim spares_marks(rule, form, spelling)
