@@ -113,4 +113,9 @@ pub const corner_examples: List<Example> = [
     text: `"\^" if`,
     shown: `<string "><escape \^><string "> <keyword if>`,
   },
+  Example {
+    language: Language { name: "Sample", ignores_case: true, keywords: ["select", "role"] },
+    text: "SELECT ro\u{302}le, se\u{301}lect, Role",
+    shown: "<keyword SELECT> ro\u{302}le, se\u{301}lect, <keyword Role>",
+  },
 ]
