@@ -1,8 +1,9 @@
 // Descriptions and texts in which two features meet. Each has to be colored rightly by `preview`
 // and by the three editors.
 
-import ../language { Identifier, Language, LongEscape, Pair, StringForm }
-import ./samples { Example }
+import random { Rng }
+import ../language { BlockComment, Identifier, Language, LongEscape, Pair, StringForm, non_ascii }
+import ./samples { Example, pick, token, with_marks }
 
 const quoted = StringForm { open: `"`, close: `"` }
 const embedding = StringForm { ..quoted, embeds: [Pair { open: `${`, close: "}" }] }
@@ -119,3 +120,42 @@ pub const corner_examples: List<Example> = [
     shown: "<keyword SELECT> ro\u{302}le, se\u{301}lect, <keyword Role>",
   },
 ]
+
+// A made-up language, and texts to color in it.
+pub data Trial { language: Language, texts: List<Text> }
+
+// Its tokens of every kind end in words, and its texts have combining marks anywhere in them. Vim
+// reads a name on past a mark, so no token begins with a letter that's further on in another.
+pub fn accented_trial(edit rng: Rng) -> Trial {
+  words = "bcdfghjklm".chars.map(first => {
+    ending = pick(edit rng, ["", token(edit rng, "aeo1"), token(edit rng, "aeo1"), "a\te", "o e"])
+    pick(edit rng, ["", "", "", "!"]) + "{first}{ending}"
+  })
+
+  language = Language {
+    name: "Sample",
+    identifier: Identifier { rest: "A-Za-z0-9" + pick(edit rng, ["", "", "!-", non_ascii]) },
+    ignores_case: rng.chance(0.75),
+    keywords: words[..2],
+    operators: [words[2], "!"],
+    punctuation: [words[3]],
+    brackets: [Pair { open: words[4], close: words[5] }],
+    line_comments: [words[6]],
+    block_comments: [BlockComment { open: words[7], close: ">" }],
+    strings: [
+      StringForm { open: words[8], close: ">", embeds: [Pair { open: "<", close: words[9] }] },
+    ],
+  }
+
+  tokens = words + [words[8] + "<", ">"]
+  texts = List.filled_by(10, _ => {
+    pieces = List.filled_by(8, _ => {
+      word = pick(edit rng, tokens) + pick(edit rng, ["", "", "", "a"])
+      with_marks(edit rng, if rng.chance(0.3) { word.upper_ascii() } else { word })
+    })
+
+    pieces.join(" ")
+  })
+
+  Trial { language, texts }
+}

@@ -5,7 +5,7 @@ import io
 import json
 import random { Rng }
 import ../coloring { Coloring, Editor, File, Identifier, Language, StringForm, non_ascii }
-import ./corners { corner_examples }
+import ./corners { Trial, accented_trial, corner_examples }
 import ./samples {
   escape_examples, escaping, escaping_language, escaping_text, examples, large_language,
   marked_language, quoting_language, sample_language, sample_text, shell, shell_with_lengths,
@@ -84,7 +84,13 @@ pub fn compare_long_escapes(editor: Editor, cases_file: Path, command: exec.Comm
 }
 
 pub fn compare_corners(editor: Editor, cases_file: Path, command: exec.Command) -> u8 {
-  cases = corner_examples.map(example => case(editor, example.language, [example.text]))
+  var rng = random.new(0)
+  var cases = corner_examples.map(example => case(editor, example.language, [example.text]))
+  for _ in 0..60 {
+    Trial { language, texts } = accented_trial(edit rng)
+    cases.push(case(editor, language, texts))
+  }
+
   run(cases_file, json.encode(cases), command)
 }
 

@@ -645,7 +645,7 @@ fn tokens(edit rng: Rng, chars: Str, most: Int) -> List<Text> {
   List.filled_by(rng.below(most + 1), _ => token(edit rng, chars))
 }
 
-fn token(edit rng: Rng, chars: Str) -> Text {
+pub fn token(edit rng: Rng, chars: Str) -> Text {
   List.filled_by(1 + rng.below(3), _ => "{pick(edit rng, chars.char_list())}").join("")
 }
 
@@ -707,4 +707,4 @@ fn name(edit rng: Rng, language: Language) -> Text {
 
 pub fn embeds_of(form: StringForm) -> List<Pair> { form.embeds + form.embeds_without_line_comments }
 
-fn pick<T: Copy>(edit rng: Rng, choices: [T]) -> T { choices[rng.below(choices.size)] }
+pub fn pick<T: Copy>(edit rng: Rng, choices: [T]) -> T { choices[rng.below(choices.size)] }
