@@ -29,6 +29,10 @@ pub data Dialect {
   // The same, outside a set. It's for an editor whose sets also take any combining marks that
   // follow a character, so that a fixed text can't be spelled with them.
   lone_code_point: Pair? = none,
+
+  // Surrounds the choices for the one ASCII character that has to come just before. Only such an
+  // editor needs it, and only for speed.
+  just_after: Pair? = none,
   line_break: Text = `\n`,
 }
 
@@ -49,22 +53,24 @@ internal fn Dialect.spell(
 }
 
 fn Dialect.bounded(self, patterns: [Pattern], boundary: CharSet) -> Text {
-  // Sets are quicker to search with, and a mark has no place in or after such words.
-  choices = if are_ascii_words(patterns, boundary) {
-    Dialect { ..self, lone_code_point: none }.choices(patterns)
-  } else {
-    @choices(patterns)
-  }
-
+  choices = patterns.map(pattern => @searchable(pattern)).join("|")
   whole = if patterns.size == 1 { choices } else { around(@group, choices) }
   ending = if boundary.is_empty() { "" } else { @unless(@set(boundary)) }
   whole + ending
 }
 
-fn are_ascii_words(patterns: [Pattern], boundary: CharSet) -> Bool {
-  not boundary.is_empty()
-    and is_ascii(boundary)
-    and patterns.all(pattern => pattern.all(piece => piece is :one(chars) and is_ascii(chars)))
+// An editor tries a token's first letter at every place, and a set does that in half the time. To
+// look back at the letter then rules out any combining mark that the set took along.
+fn Dialect.searchable(self, pattern: [Piece]) -> Text {
+  if @just_after is some(behind)
+      and pattern is [:one(first), :one(second), ..]
+      and capital(first) is some(c)
+      and is_ascii(second) {
+    letter = around(behind, "{c}|{c.lower_ascii()}")
+    return "[{@ranges(first)}]" + letter + @sequence(pattern[1..])
+  }
+
+  @sequence(pattern)
 }
 
 fn is_ascii(chars: CharSet) -> Bool { chars.ranges().all(range => range.last < 0x80) }
@@ -126,14 +132,17 @@ fn Dialect.set(self, chars: CharSet) -> Text {
 
 // Spells what a fixed text has at one place: a character, or a letter in both of its cases.
 fn Dialect.without_set(self, chars: CharSet, lone: Pair) -> Text? {
-  first = (try chars.ranges().first()).first
-  c = try Char.of(u32(first))
-  if chars == CharSet.only(c) { return around(lone, first.hex(8)) }
-  if chars == CharSet.only(c).in_both_cases() {
-    around(@group, "{c}|{c.lower_ascii()}")
-  } else {
-    none
-  }
+  if chars.ranges() is [only] and only.first == only.last { return around(lone, only.first.hex(8)) }
+
+  c = try capital(chars)
+  around(@group, "{c}|{c.lower_ascii()}")
+}
+
+// Returns none unless the set is one letter in both of its cases.
+fn capital(chars: CharSet) -> Char? {
+  [first, _] = chars.ranges() else return none
+  c = try printable(first.first)
+  if chars == CharSet.only(c).in_both_cases() { c } else { none }
 }
 
 fn Dialect.ranges(self, chars: CharSet) -> Text {

@@ -68,5 +68,16 @@ test "where a set would take combining marks too, a fixed text is spelled withou
 
   ascii = literal("a", ignores_case: true)
   expect dialect.spell([ascii], CharSet.only('\u{301}')) == "(?:A|a)(?!<00000301>)~"
-  expect dialect.spell([ascii], digits) == "[Aa](?![0-9])~"
+  expect dialect.spell([ascii], digits) == "(?:A|a)(?![0-9])~"
+}
+
+test "but for a first letter that the editor can look back at, where no mark may follow it" {
+  dialect = Dialect {
+    lone_code_point: Pair { open: "<", close: ">" },
+    just_after: Pair { open: "(?<=", close: ")" },
+  }
+
+  words = ["ab", "a", "a\u{301}", "!a"].map(word => literal(word, ignores_case: true))
+  expect dialect.spell(words, digits)
+    == "(?:[Aa](?<=A|a)(?:B|b)|(?:A|a)|(?:A|a)<00000301>|!(?:A|a))(?![0-9])"
 }

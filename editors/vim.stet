@@ -16,6 +16,7 @@ pub fn editor() -> Editor {
       not_before: Pair { open: "%(", close: ")@!" },
       code_point: Pair { open: `\U`, close: "" },
       lone_code_point: Pair { open: "%U", close: "" },
+      just_after: Pair { open: "%(", close: ")@1<=" },
       // A contained match that takes this makes its region go on to the next line.
       line_break: "$",
     },
