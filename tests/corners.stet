@@ -2,7 +2,9 @@
 // and by the three editors.
 
 import random { Rng }
-import ../language { BlockComment, Identifier, Language, LongEscape, Pair, StringForm, non_ascii }
+import ../language {
+  BlockComment, Identifier, Language, LongEscape, Pair, StringForm, Styled, non_ascii,
+}
 import ./samples { Example, pick, token, with_marks }
 
 const quoted = StringForm { open: `"`, close: `"` }
@@ -118,6 +120,17 @@ pub const corner_examples: List<Example> = [
     language: Language { name: "Sample", ignores_case: true, keywords: ["select", "role"] },
     text: "SELECT ro\u{302}le, se\u{301}lect, Role",
     shown: "<keyword SELECT> ro\u{302}le, se\u{301}lect, <keyword Role>",
+  },
+  Example {
+    language: Language {
+      name: "Sample",
+      identifier: Identifier { first: "a-z{non_ascii}", rest: "a-z{non_ascii}" },
+      operators: ["."],
+      member_marks: ["."],
+      initials: [Styled { text: "a-z\u{80}-\u{d7ff}\u{e000}-\u{10ffff}", style: :variable }],
+    },
+    text: "a.b",
+    shown: "<variable a><operator .><variable b>",
   },
 ]
 

@@ -87,6 +87,10 @@ def textmate(file, texts):
     """Follows TextMate's manual: the earliest match in a line wins, and a tie goes to the end
     pattern, and then to the rule that's listed first."""
     grammar = json.loads(file["text"])
+    for state in grammar["repository"].values():
+        for rule in state["patterns"]:
+            for key in rule.keys() & {"match", "begin", "end"}:
+                oniguruma().compile(rule[key])
 
     def color_line(line, stack):
         scopes = []
