@@ -14,6 +14,13 @@ type Edge = Int where 0 <= it <= code_limit
 
 // The edges are the codes at which membership changes, so a-z is ['a', 'z' + 1].
 pub type CharSet { edges: List<Edge> } where edges.is_sorted()
+  // So a set that isn't empty has some character, and can be spelled.
+  claim every code: Int {
+    if is_inside(@edges, code) { not is_surrogate(code) }
+  }
+
+// These codes stand for no character.
+pub spec fn is_surrogate(code: Int) -> Bool { 0xd800 <= code < 0xe000 }
 
 // Includes both of its ends.
 pub data Range { first: Int, last: Int }

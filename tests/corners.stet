@@ -3,7 +3,7 @@
 
 import random { Rng }
 import ../language {
-  BlockComment, Identifier, Language, LongEscape, Pair, StringForm, Styled, non_ascii,
+  BlockComment, Identifier, Language, LongEscape, Pair, RunLimit, StringForm, Styled, non_ascii,
 }
 import ./samples { Example, pick, token, with_marks }
 
@@ -170,5 +170,45 @@ pub fn accented_trial(edit rng: Rng) -> Trial {
     pieces.join(" ")
   })
 
+  Trial { language, texts }
+}
+
+const around_surrogates: List<Text> = [
+  "\u{d7ff}",
+  "\u{e000}",
+  "\u{d7ff}\u{e000}",
+  "\u{d7ff}-\u{e000}",
+  "\u{80}-\u{d7ff}\u{e000}-\u{10ffff}",
+  non_ascii,
+]
+
+// Each of its sets stops at the surrogates or goes across them, and its tokens lie next to them.
+pub fn surrogate_trial(edit rng: Rng) -> Trial {
+  sets = List.filled_by(5, _ => pick(edit rng, ["", "a"]) + pick(edit rng, around_surrogates))
+  ends = List.filled_by(3, _ => pick(edit rng, ["'", "\u{d7ff}", "\u{e000}"]))
+  language = Language {
+    name: "Sample",
+    identifier: Identifier { first: sets[0], rest: sets[1] },
+    operators: ["."],
+    strings: [
+      StringForm {
+        open: "<",
+        close: ends[0],
+        other_escapes: [ends[1] + ends[0]],
+        variable_marks: [`\`, ends[2] + "$"],
+        long_escapes: sets[2..4].map(set => LongEscape {
+          set,
+          most: RunLimit.of(rng.below(3)),
+          tail: pick(edit rng, ["", ends[2]]),
+        }),
+      },
+    ],
+    marks: [Styled { text: "<", style: :attribute }],
+    member_marks: ["."],
+    initials: [Styled { text: sets[4], style: :variable }],
+  }
+
+  chars = "<<.$\\\\' aé\u{d7ff}\u{d7ff}\u{e000}\u{e000}"
+  texts = List.filled_by(10, _ => List.filled_by(6, _ => token(edit rng, chars)).join(""))
   Trial { language, texts }
 }

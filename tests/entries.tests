@@ -5,6 +5,7 @@ import ../coloring { Coloring }
 import ../editors/editor { Editor }
 import ../editors/sheet { Section, Sheet }
 import ../language { Language }
+import ./corners { Trial, surrogate_trial }
 import ./model { accepted_language, styles }
 import ./plain_editor { PlainEditor, capable, sheet_for }
 import ./samples { odd_number, odd_number_form, sample_text, symbol_languages, without_recoloring }
@@ -77,6 +78,22 @@ test "an engine takes all of a number, in any form that's accepted" (seed: u64) 
       expect editor.color(text) == styles(coloring, text).map(style => "{style}")
     }
   }
+}
+
+fn expect_scanned(trial: Trial) {
+  coloring = Coloring(trial.language)
+  editor = loaded(trial.language, capable())
+  for text in trial.texts {
+    expected = scan(trial.language, text)
+    expect styles(coloring, text) == expected
+    expect editor.color(text) == expected.map(style => "{style}")
+  }
+}
+
+test "every entry loads and colors rightly, however its sets meet the surrogates" (seed: u64) {
+  set_time_limit(120s)
+  var rng = random.new(seed)
+  expect_scanned(surrogate_trial(edit rng))
 }
 
 test "every symbol stands for itself" {

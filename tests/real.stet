@@ -5,7 +5,7 @@ import io
 import json
 import random { Rng }
 import ../coloring { Coloring, Editor, File, Identifier, Language, StringForm, non_ascii }
-import ./corners { Trial, accented_trial, corner_examples }
+import ./corners { accented_trial, corner_examples, surrogate_trial }
 import ./samples {
   escape_examples, escaping, escaping_language, escaping_text, examples, large_language,
   marked_language, quoting_language, sample_language, sample_text, shell, shell_with_lengths,
@@ -87,8 +87,9 @@ pub fn compare_corners(editor: Editor, cases_file: Path, command: exec.Command) 
   var rng = random.new(0)
   var cases = corner_examples.map(example => case(editor, example.language, [example.text]))
   for _ in 0..60 {
-    Trial { language, texts } = accented_trial(edit rng)
-    cases.push(case(editor, language, texts))
+    for trial in [accented_trial(edit rng), surrogate_trial(edit rng)] {
+      cases.push(case(editor, trial.language, trial.texts))
+    }
   }
 
   run(cases_file, json.encode(cases), command)
