@@ -36,9 +36,6 @@ pub data Dialect {
   line_break: Text = `\n`,
 }
 
-// Some engines refuse these codes, which stand for no character.
-const surrogates = CharSet.range('\u{d7ff}', '\u{e000}').without(CharSet.of("\u{d7ff}\u{e000}"))
-
 // Matches the first of the patterns that's followed by any sequel, and not by a character of the
 // boundary.
 internal fn Dialect.spell(
@@ -147,7 +144,7 @@ fn capital(chars: CharSet) -> Char? {
 
 fn Dialect.ranges(self, chars: CharSet) -> Text {
   var text = ""
-  for range in chars.without(surrogates).ranges() {
+  for range in chars.ranges() {
     text += @member(range.first)
     if range.last > range.first + 1 { text += "-" }
     if range.last > range.first { text += @member(range.last) }

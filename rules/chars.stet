@@ -34,7 +34,13 @@ pub fn CharSet.empty() -> CharSet {
 pub fn CharSet.range(first: Char, last: Char) -> CharSet {
   require first <= last
 
-  claim every code: Int { result.has(code) == (Int(first) <= code <= Int(last)) }
+  claim every code: Int {
+    result.has(code) == (Int(first) <= code <= Int(last) and not is_surrogate(code))
+  }
+
+  if first <= '\u{d7ff}' < last {
+    return CharSet { edges: [Int(first), 0xd800, 0xe000, Int(last) + 1] }
+  }
 
   CharSet { edges: [Int(first), Int(last) + 1] }
 }
@@ -124,10 +130,10 @@ pub fn CharSet.overlaps(self, other: CharSet) -> Bool { not @within(other).is_em
 
 pub fn CharSet.complement(self) -> CharSet {
   claim every code: Int {
-    result.has(code) == (0 <= code < code_limit and not @has(code))
+    result.has(code) == (0 <= code < code_limit and not is_surrogate(code) and not @has(code))
   }
 
-  CharSet { edges: [0, code_limit] }.without(self)
+  CharSet.range('\u{0}', '\u{10ffff}').without(self)
 }
 
 // Adds the other case of each ASCII letter.

@@ -4,7 +4,7 @@
 
 part proofs/divide
 
-import ./chars { CharSet, code_at, code_limit }
+import ./chars { CharSet, code_at, code_limit, is_surrogate }
 import ./matcher { Matcher, start, stuck }
 import ./pattern { Pattern, Piece, spans, spans_joined, spans_last_piece }
 import ./rule { Rule, Token }

@@ -195,7 +195,8 @@ pub fn surrogate_trial(edit rng: Rng) -> Trial {
         open: "<",
         close: ends[0],
         other_escapes: [ends[1] + ends[0]],
-        variable_marks: [`\`, ends[2] + "$"],
+        // A variable mark is refused if every name would begin as the closer does.
+        variable_marks: if sets[0] == ends[0] { [] } else { [`\`, ends[2] + "$"] },
         long_escapes: sets[2..4].map(set => LongEscape {
           set,
           most: RunLimit.of(rng.below(3)),

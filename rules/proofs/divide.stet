@@ -29,8 +29,9 @@ spec fn Exit.leaves(self, rules: [Rule], place: [Int]) -> Bool {
 }
 
 spec fn Exit.is_exact(self, rules: [Rule], place: [Int]) -> Bool {
-  @place.size == rules.size
-    and every code in 0..code_limit { @chars.has(code) == moves_to(rules, place, code, @place) }
+  @place.size == rules.size and every code in 0..code_limit {
+    is_surrogate(code) or @chars.has(code) == moves_to(rules, place, code, @place)
+  }
 }
 
 spec fn has_code(all: [Exit], code: Int) -> Bool {
@@ -38,7 +39,7 @@ spec fn has_code(all: [Exit], code: Int) -> Bool {
 }
 
 spec fn has_every_code(all: [Exit]) -> Bool {
-  every code in 0..code_limit { has_code(all, code) }
+  every code in 0..code_limit { is_surrogate(code) or has_code(all, code) }
 }
 
 spec fn all_leave(all: [Exit], rules: [Rule], place: [Int]) -> Bool {
@@ -64,7 +65,7 @@ spec fn gathers(groups: [Exit], place: [Int], chars: CharSet) -> Bool {
 
 spec fn are_exits(all: [Exit], rules: [Rule], place: [Int]) -> Bool {
   (every exit in all { exit.is_exact(rules, place) }) and every code in 0..code_limit {
-    if can_take(rules, place, code) { has_code(all, code) }
+    if can_take(rules, place, code) { is_surrogate(code) or has_code(all, code) }
   }
 }
 
@@ -91,7 +92,7 @@ proof fn groups_make_exits(rules: [Rule], place: [Int], groups: [Exit], all: [Ex
 
   prove every exit in all {
     every code in 0..code_limit {
-      if moves_to(rules, place, code, exit.place) { exit.chars.has(code) }
+      if moves_to(rules, place, code, exit.place) { is_surrogate(code) or exit.chars.has(code) }
     }
   } by {
     if groups.first_where(group => group.chars.has(code)) is some(group) {
@@ -103,7 +104,7 @@ proof fn groups_make_exits(rules: [Rule], place: [Int], groups: [Exit], all: [Ex
 proof fn takes_a_character(rules: [Rule], place: [Int], next: [Int], text: [Char], at: Int) {
   require is_at(rules, place, text, at) and 0 <= at < text.size
 
-  claim 0 <= code_at(text, at) < code_limit
+  claim 0 <= code_at(text, at) < code_limit and not is_surrogate(code_at(text, at))
   claim is_at(rules, next, text, at + 1) == moves_to(rules, place, code_at(text, at), next)
 }
 
