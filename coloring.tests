@@ -545,3 +545,16 @@ test "each example in which two features meet" {
   example = corner_examples[each(0..corner_examples.size)]
   expect shown(example.language, example.text) == example.shown
 }
+
+// Why a language of this name is refused.
+fn name_refusal(name: Str) -> Text {
+  _ = Coloring(Language { name }) catch problem { return "{problem}" }
+  "nothing"
+}
+
+test "a name of more than 100 characters is refused, and the cause is named" {
+  expect name_refusal("A".repeat(100)) == "nothing"
+
+  name = "A".repeat(each(101, 180))
+  expect name_refusal(name) == "the name \"{name}\" is too long: it may have 100 characters at most"
+}

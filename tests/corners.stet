@@ -132,6 +132,11 @@ pub const corner_examples: List<Example> = [
     text: "a.b",
     shown: "<variable a><operator .><variable b>",
   },
+  Example {
+    language: Language { name: "A".repeat(100), keywords: ["if"], strings: [embedding] },
+    text: `if "a${if}"`,
+    shown: `<keyword if> <string "a><embedding ${><keyword if><embedding }><string ">`,
+  },
 ]
 
 // A made-up language, and texts to color in it.

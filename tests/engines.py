@@ -119,7 +119,7 @@ def textmate(file, texts):
         stack, styles = [grammar], []
         for line in text.encode().splitlines(keepends=True):
             for byte, scope in zip(line, color_line(line, stack), strict=True):
-                style = (scope or "").removesuffix(".sample")
+                style = (scope or "").removesuffix(grammar["scopeName"].removeprefix("source"))
                 if byte & 0xC0 != 0x80:
                     styles.append("" if style == "meta.embedded" else style)
         return styles
