@@ -113,3 +113,21 @@ test "a Vim file has each omission, and each state's entries from last to first"
     pieces
   })
 }
+
+// A longer name is the error E1249.
+const longest_vim_group = 200
+
+test "whatever a language is called, Vim can take the name of each group in its file" (seed: u64) {
+  var rng = random.new(seed)
+  (language, _) = accepted_language(edit rng)
+  name = "A".repeat(1 + rng.below(2 * longest_vim_group))
+  colors = Coloring(Language { ..language, name }) catch _ {
+    expect name.size > 100
+    return
+  }
+
+  text = colors.definition(coloring.vim()).file.text
+  for word in text.split_in(ascii_set(" \n=,@")) {
+    expect not word.starts_with(name.lower_ascii() + "_") or word.size <= longest_vim_group
+  }
+}
