@@ -33,7 +33,7 @@ demo/main.stet is a longer program to start from, and demo/pocket.stet describes
 
 | Call | What it does |
 |-|-|
-| `Coloring(language)` | Builds the states. It fails with a `Problem` if the description contradicts itself. language.stet explains each field. |
+| `Coloring(language)` | Builds the states. It fails with a `Problem` if the description contradicts itself, or its name has more than 100 characters. language.stet explains each field. |
 | `.definition(editor)` | Returns the file and the omissions. The built-in editors list those at the top of the file too. |
 | `.preview(text)` | Colors a text without an editor, and returns its spans. Lines end with LF, and a CR is an ordinary character. |
 

@@ -57,6 +57,7 @@ pub type Coloring { name: Text, extensions: List<Text>, grammar: Grammar }
 
 pub fn Coloring.new(language: Language) -> Coloring fails Problem {
   if not is_safe_name(language.name) { fail :bad_name(language.name) }
+  if language.name.size > description.longest_name { fail :long_name(language.name) }
   for extension in language.extensions {
     if not is_safe_extension(extension) { fail :bad_extension(extension) }
   }

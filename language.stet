@@ -1,8 +1,8 @@
 // How a language's tokens are described, and what can be wrong with a description.
 
 pub data Language {
-  // Names the file, and things in it. It has only ASCII letters, digits and _, and begins with a
-  // letter.
+  // Names the file, and things in it. It has only ASCII letters, digits and _, begins with a
+  // letter, and has at most 100 characters.
   name: Text,
 
   // The endings of its files' names, without the dot.
@@ -51,6 +51,9 @@ pub data Language {
   // An identifier directly before one of these is a function.
   call_characters: List<Char> = [],
 }
+
+// Vim allows 200 characters in the name of a group, and each begins with the language's.
+pub const longest_name = 100
 
 pub data Pair { open: Text, close: Text }
 
@@ -145,6 +148,7 @@ pub type RunLimit = Int where 1 <= it <= 8
 // "if".
 pub type Problem =
   | bad_name(Text)
+  | long_name(Text)
   | bad_extension(Text)
   | bad_identifier(Text)
   | bad_initials(Text)
@@ -160,6 +164,8 @@ Problem is Shown {
   fn text(self) -> Text {
     match self {
       :bad_name(name) => "the name \"{name}\" must be a letter and then letters, digits or _"
+      :long_name(name) =>
+        "the name \"{name}\" is too long: it may have {longest_name} characters at most"
       :bad_extension(extension) =>
         "the extension \"{extension}\" must be what follows the dot, with no space or wildcard"
       :bad_identifier(chars) =>
