@@ -3,7 +3,8 @@
 
 import random { Rng }
 import ../language {
-  BlockComment, Identifier, Language, LongEscape, Pair, RunLimit, StringForm, Styled, non_ascii,
+  BlockComment, Identifier, Language, LongEscape, NumberForm, Pair, RunLimit, StringForm, Styled,
+  non_ascii,
 }
 import ./samples { Example, pick, token, with_marks }
 
@@ -50,6 +51,18 @@ const careted = Language {
       long_escapes: [LongEscape { lead: "c", set: "!-~", most: 1 }],
     },
   ],
+}
+
+// Every identifier is also a number.
+const numbered = Language {
+  name: "Sample",
+  identifier: Identifier { first: "0-9", rest: "0-9" },
+  keywords: ["let"],
+  constants: ["0"],
+  operators: ["="],
+  numbers: [NumberForm { point: :between_digits }],
+  strings: [quoted],
+  defining_keywords: [Styled { text: "let", style: :variable }],
 }
 
 pub const corner_examples: List<Example> = [
@@ -136,6 +149,22 @@ pub const corner_examples: List<Example> = [
     language: Language { name: "A".repeat(100), keywords: ["if"], strings: [embedding] },
     text: `if "a${if}"`,
     shown: `<keyword if> <string "a><embedding ${><keyword if><embedding }><string ">`,
+  },
+  Example {
+    language: numbered,
+    text: `let = "a"`,
+    shown: `<keyword let> <operator => <string "a">`,
+  },
+  Example {
+    language: numbered,
+    text: "let 12 = 0",
+    shown: "<keyword let> <number 12> <operator => <constant 0>",
+  },
+  Example { language: numbered, text: "let let", shown: "<keyword let> <keyword let>" },
+  Example {
+    language: Language { ..numbered, member_marks: ["="] },
+    text: `=0 =12 ="a"`,
+    shown: `<operator =>0 <operator =><number 12> <operator =><string "a">`,
   },
 ]
 

@@ -5,7 +5,7 @@ import ../coloring { Coloring }
 import ../editors/editor { Editor }
 import ../editors/sheet { Section, Sheet }
 import ../language { Language }
-import ./corners { Trial, surrogate_trial }
+import ./corners { Trial, corner_examples, surrogate_trial }
 import ./model { accepted_language, styles }
 import ./plain_editor { PlainEditor, capable, sheet_for }
 import ./samples { odd_number, odd_number_form, sample_text, symbol_languages, without_recoloring }
@@ -87,6 +87,12 @@ fn expect_scanned(trial: Trial) {
     expected = scan(trial.language, text)
     expect styles(coloring, text) == expected
     expect editor.color(text) == expected.map(style => "{style}")
+  }
+}
+
+test "the scanner and an editor's entries agree with each example in which two features meet" {
+  for example in corner_examples {
+    expect_scanned(Trial { language: example.language, texts: [example.text] })
   }
 }
 
