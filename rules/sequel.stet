@@ -3,8 +3,9 @@
 import ./chars { CharSet }
 import ./pattern { Pattern }
 
-// One of the choices has to match, after any number of the gaps.
-pub data Sequel { gaps: List<Choice> = [], choices: List<Choice> }
+// One of the choices has to match, after any number of the gaps. With none to choose from, an
+// expression would match everywhere.
+pub data Sequel { gaps: List<Choice> = [], choices: List<Choice> } where not choices.is_empty()
 
 // It matches where its shape does, and none of its rivals do.
 pub data Choice { shape: Shape, rivals: List<Shape> = [] }

@@ -3,10 +3,10 @@
 
 import random { Rng }
 import ../language {
-  BlockComment, Identifier, Language, LongEscape, NumberForm, Pair, RunLimit, StringForm, Styled,
-  non_ascii,
+  BlockComment, Identifier, Language, LongEscape, NumberForm, Pair, Point, RunLimit, StringForm,
+  Styled, non_ascii,
 }
-import ./samples { Example, pick, token, with_marks }
+import ./samples { Example, pick, sample_language, sample_text, token, with_marks, with_names }
 
 const quoted = StringForm { open: `"`, close: `"` }
 const embedding = StringForm { ..quoted, embeds: [Pair { open: `${`, close: "}" }] }
@@ -246,4 +246,24 @@ pub fn surrogate_trial(edit rng: Rng) -> Trial {
   chars = "<<.$\\\\' aé\u{d7ff}\u{d7ff}\u{e000}\u{e000}"
   texts = List.filled_by(10, _ => List.filled_by(6, _ => token(edit rng, chars)).join(""))
   Trial { language, texts }
+}
+
+// Many or all of its identifiers are also numbers or other tokens. It may contradict itself.
+pub fn crowded_trial(edit rng: Rng) -> Trial {
+  plain = sample_language(edit rng)
+  crowded = Language {
+    ..plain,
+    identifier: Identifier {
+      first: pick(edit rng, ["0-9", "1", "1", "1a"]),
+      rest: pick(edit rng, ["0-9", "0-9", "", "1e"]),
+    },
+    keywords: ["let"] + List.filled_by(rng.below(3), _ => token(edit rng, "1a")),
+    operators: plain.operators + ["="],
+    numbers: [NumberForm { point: pick(edit rng, Point.all) }] + plain.numbers,
+  }
+
+  var language = with_names(edit rng, crowded)
+  language.member_marks.push("=")
+  language.defining_keywords.push(Styled { text: "let", style: :variable })
+  Trial { language, texts: List.filled_by(10, _ => sample_text(edit rng, language)) }
 }

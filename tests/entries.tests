@@ -5,7 +5,7 @@ import ../coloring { Coloring }
 import ../editors/editor { Editor }
 import ../editors/sheet { Section, Sheet }
 import ../language { Language }
-import ./corners { Trial, corner_examples, surrogate_trial }
+import ./corners { Trial, corner_examples, crowded_trial, surrogate_trial }
 import ./model { accepted_language, styles }
 import ./plain_editor { PlainEditor, capable, sheet_for }
 import ./samples { odd_number, odd_number_form, sample_text, symbol_languages, without_recoloring }
@@ -100,6 +100,12 @@ test "every entry loads and colors rightly, however its sets meet the surrogates
   set_time_limit(120s)
   var rng = random.new(seed)
   expect_scanned(surrogate_trial(edit rng))
+}
+
+test "entries color rightly even where few words or none are just identifiers" (seed: u64) {
+  set_time_limit(120s)
+  var rng = random.new(seed)
+  expect_scanned(crowded_trial(edit rng)) catch :conflict(_, _) | :two_styles(_) {}
 }
 
 test "every symbol stands for itself" {

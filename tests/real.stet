@@ -5,7 +5,7 @@ import io
 import json
 import random { Rng }
 import ../coloring { Coloring, Editor, File, Identifier, Language, StringForm, non_ascii }
-import ./corners { accented_trial, corner_examples, surrogate_trial }
+import ./corners { Trial, accented_trial, corner_examples, crowded_trial, surrogate_trial }
 import ./samples {
   escape_examples, escaping, escaping_language, escaping_text, examples, large_language,
   marked_language, quoting_language, sample_language, sample_text, shell, shell_with_lengths,
@@ -90,6 +90,9 @@ pub fn compare_corners(editor: Editor, cases_file: Path, command: exec.Command) 
     for trial in [accented_trial(edit rng), surrogate_trial(edit rng)] {
       cases.push(case(editor, trial.language, trial.texts))
     }
+
+    Trial { language, texts } = crowded_trial(edit rng)
+    cases.push(case(editor, language, texts) catch :conflict(_, _) | :two_styles(_) { continue })
   }
 
   run(cases_file, json.encode(cases), command)
