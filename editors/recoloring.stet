@@ -47,13 +47,15 @@ fn Recolorer.recolored(edit self, state: State) -> State {
   }
 
   member_marks = state.rules.filter(rule => rule.token.announces is :member)
-  if not member_marks.is_empty() { added += @announcing(member_marks, word_ahead(state.rules)) }
+  if not member_marks.is_empty() and word_ahead(state.rules) is some(word) {
+    added += @announcing(member_marks, word)
+  }
 
   // Those that define alike are kept together, so that they share their long lookahead.
   definers = state.rules.filter(rule => rule.token.announces is :definition(_))
-  if not definers.is_empty() {
+  if not definers.is_empty() and identifier_ahead(state.rules) is some(identifier) {
     together = definers.group_by(rule => rule.token.announces).values().flat_map(alike => alike)
-    added += @announcing(together, identifier_ahead(state.rules))
+    added += @announcing(together, identifier)
   }
 
   var recolored = copy state
@@ -79,21 +81,26 @@ fn Recolorer.announcing(edit self, announcers: [Rule], word: Sequel) -> List<Rul
 }
 
 // A keyword is spelled as an identifier, so it needs a choice of its own only where it beats
-// something that would beat an identifier, such as a number.
-fn word_ahead(rules: [Rule]) -> Sequel {
+// something that would beat an identifier, such as a number. Returns none if no token is a
+// word.
+fn word_ahead(rules: [Rule]) -> Sequel? {
   others = rules.filter(rule => not (rule.token.is_identifier() or rule.token.may_be_member))
   words = rules.filter(rule => {
     rule.token.is_identifier()
       or (rule.token.may_be_member and others.any(other => would_steal(other, rule)))
   })
 
+  if words.is_empty() { return none }
   Sequel { choices: words.map(word => unbeaten(word, others)) }
 }
 
-// A space or a tab is passed over only where no token begins with it.
-fn identifier_ahead(rules: [Rule]) -> Sequel {
+// A space or a tab is passed over only where no token begins with it. Returns none if no token is
+// an identifier, as where each would be a number.
+fn identifier_ahead(rules: [Rule]) -> Sequel? {
   others = rules.filter(rule => not rule.token.is_identifier())
   identifiers = rules.filter(rule => rule.token.is_identifier())
+  if identifiers.is_empty() { return none }
+
   stray = Token { label: "a blank", style: :plain, rank: :general }
   Sequel {
     gaps: blanks.chars.map(c => unbeaten(Rule(stray, [:one(CharSet.only(c))]), others)),
