@@ -1,9 +1,10 @@
 # Notes
 
 ## Open questions
-- Should `"\c\"` be a whole string, where the set of `\c` has the escape mark? By the ticket on long
-  escapes it would, but an escaped quotation mark would then end a string. Rule 4 is kept, as the
-  lines on long escapes below say.
+- Should a token have a boundary if its last letter may begin a name but not continue one? Where
+  names are a capital and then small letters, the keyword `#I` matches in `#Is`. An operator has
+  just the boundary that a keyword would, so `!I` matches in `!Is`, though rule 2 suggests
+  otherwise.
 
 ## Rules that must always hold
 1. An editor that takes the first rule that matches colors my code as a scanner that takes the
@@ -33,6 +34,8 @@
   in a letter, a digit or _ has the boundary that a keyword would. So `!is` doesn't match in
   `!isEmpty`, though the comment opener `#c` does in `#cat`, and the end `@end` of embedded code
   does in `@endif`.
+- Wherever a rule speaks of a letter, a digit or _, the letter may be of any script, and the digit
+  is 0 to 9. Any other character counts as a symbol, even a combining mark.
 - A number has no word boundary. So `1if` is a number and a keyword, and with the suffix `m`,
   `10min` is `10m` and then `in`.
 - Inside strings and comments, words have no boundaries, even as closers. So the plain text
@@ -40,6 +43,8 @@
 - A space in a token matches exactly one space.
 - One text can't be two kinds of token. (), [] and {} are punctuation unless `brackets` is given, so
   a language that has another use for one has to list its own brackets.
+- Where case is ignored, a string that's listed with its opener in both cases, as `x'` and `X'`, is
+  refused. A keyword may be listed both ways.
 - Brackets may share an opener, as `[0, 1]` and `[0, 1)` do. Any of its closers then closes it.
 - A string's closer can't begin with its escape mark, and that mark alone can't open embedded code.
 - A variable's name stops at an escape mark, and at the first character of its string's closer. But

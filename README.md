@@ -35,7 +35,7 @@ demo/main.stet is a longer program to start from, and demo/pocket.stet describes
 |-|-|
 | `Coloring(language)` | Builds the states. It fails with a `Problem` if the description contradicts itself, or its name has more than 100 characters. language.stet explains each field. |
 | `.definition(editor)` | Returns the file and the omissions. The built-in editors list those at the top of the file too. |
-| `.preview(text)` | Colors a text without an editor, and returns its spans. Lines end with LF, and a CR is an ordinary character. |
+| `.preview(text)` | Colors a text without an editor, and returns its spans. Lines end with LF, a CR is an ordinary character, and the text needn't end with a line break. |
 
 | Editor | File | Where it goes |
 |-|-|-|
@@ -48,6 +48,24 @@ it spells regular expressions, and has a function that lays the finished rules o
 
 Every pair of rules is compared. With embedded code, 500 keywords take about 0.2 s, 2,000 take 2 s
 and 5,000 take 15 s.
+
+Nothing is refused for being slow or large. These unusual cases are slow:
+- NASM's 13 forms of number take 7 s to build if identifiers may begin with a digit. With two kinds
+  of embedded code, a member mark and a defining keyword, it's 30 s, and Vim's file is 4.6 MB.
+- Where the only form of number needs a suffix, `preview` takes 7 s on a row of 40,000 digits that
+  has none, and over 2 minutes on 160,000.
+- With a call character, a string of 160,000 hexadecimal digits makes Vim turn coloring off.
+- Many long escapes that overlap can take minutes to build, as their section says.
+
+## Identifiers beyond ASCII
+Add `non_ascii` to a field of an `Identifier` to allow every character outside ASCII. That includes
+the language's own symbols, so `“if”` and `a≤b` are then each one plain name. To leave out `“`
+(U+201C), `”` (U+201D) and `≤` (U+2264), list the ranges around them instead:
+
+```stet
+const beyond = "\u{80}-\u{201b}\u{201e}-\u{2263}\u{2265}-\u{10ffff}"
+const identifier = Identifier { first: "A-Za-z_{beyond}", rest: "A-Za-z0-9_{beyond}" }
+```
 
 ## Names
 Names are plain unless the description has some of these. Each `Styled` chooses `:function`,
@@ -78,7 +96,9 @@ A definition goes before an initial, which goes before a call. All five work in 
 An editor that you describe needs lookahead for all but initials and marks that open no string, and
 lists them as omitted otherwise. It's given the usual kinds of entry: a member mark or a defining
 keyword enters a state, which the word after it leaves. That entry looks ahead to rule out other
-tokens, so each style that's defined puts about one more copy of the keywords in the file.
+tokens, so the file gets another copy of the keywords for each style that's defined, and for every
+further 12 keywords that define it. With 500 keywords, Vim's file was 16 KB when 12 types defined a
+style, and 109 KB when 200 did.
 
 ## Long escapes
 An escape mark takes one character, unless one of its string's `long_escapes` matches there.
@@ -95,11 +115,12 @@ length, and loses a tie. It needs no lookahead, so every editor represents it.
 Its run never takes the first character of its string's closer. Nor does it free an escaped
 quotation mark: where `\c` takes any symbol, `\c\"` is one escape, and the string goes on. If `^"`
 is among the `other_escapes`, no run takes a `^`. A lead or a tail is taken as it's spelled, so with
-the tail `\`, `"\x41\"` is a whole string. NOTES.md has the details, and says how Vim treats a
-combining mark in a run.
+the tail `\`, `"\x41\"` is a whole string. But `"\c\"` doesn't end, and `"\c\${x}"` has code.
+NOTES.md has the details, and says how Vim treats a combining mark in a run.
 
 A hundred long escapes take under a second. Those with no limit cost more if they share a lead and
-each set only partly overlaps the others: at worst, four took 0.1 s and five took 3 s.
+each set only partly overlaps the others: at worst, four took 0.1 s, five took 3 s and six took
+103 s. Seven were stopped after 5 minutes.
 
 ## Variables in strings
 A variable's name stops at the first character of any of its string's `other_escapes`, so `"$b\" c"`
@@ -115,7 +136,7 @@ Openers, operators and other tokens still compete by length. So `((` is always o
 only `))` closes, and `"$(f((x) + 1))"` doesn't end. The operator `>=` beats the end `>`, and
 NOTES.md has a rare case in which closing brackets still overlap.
 
-## Long files in Vim
+## Vim's limits
 Vim reads a file from its start, so a string or a comment is colored however far above it began. On
 lines that it doesn't show, it skips the keywords and other tokens that are spelled as identifiers.
 With 500 keywords that ignore case, Vim 9.0 took 0.2 s to reach line 5,000 of a file with 60
@@ -128,10 +149,13 @@ By default, Vim turns coloring off if a redraw takes 2 s (`redrawtime`), and col
 3,000 columns of a line (`synmaxcol`). A string or a comment that begins or ends beyond them can
 miscolor later lines. These limits aren't listed as omissions.
 
+Only Vim's default engine for regular expressions is supported. With `:set regexpengine=1`, a file
+may fail to load, or give wrong colors with no error.
+
 ## What's proved
 The proofs are about coloring rules, one token at a time. That an editor's regular expressions and
 file mean the same as those rules is only tested, and so is reading the description's sets of
-characters. REVIEWS.md has the known bugs.
+characters.
 
 ### Which token is taken
 These hold for every description that's accepted, at any place in any text. They suppose an editor
@@ -147,9 +171,10 @@ build/promises.stet, rules/state.stet and build/proofs/long_escapes.stet.
 - **A keyword is never colored inside a longer identifier.** In code, a token that begins where an
   identifier does takes all of it, and no keyword ends between two characters that continue one. A
   number has no boundary, so the `if` of `1if` is a keyword.
-- **No operator, punctuation mark or bracket takes the first letters of a name.** None ends between
-  two characters that continue an identifier, if its last is a letter, a digit or `_`. So `!is`
-  isn't taken from `!isEmpty`.
+- **An operator, a punctuation mark or a bracket doesn't end in the middle of a name.** That is,
+  between two characters that continue an identifier, where the first is a letter, a digit or `_`.
+  So `!is` isn't taken from `!isEmpty`. The end of embedded code has no such boundary, even if it's
+  spelled as a bracket.
 - **A quotation mark that the escape mark escapes never ends a string.** The mark is taken along
   with the next character, and the string goes on. An earlier token can take the mark only if:
   - the mark is escaped itself, as the second of `\\` is
@@ -222,6 +247,9 @@ call, with a panic if they can't.
   escapes overlap with one another and with other tokens, `preview` and an editor that can't look
   ahead agree with that scanner, and the three engines agree with `preview`. On every short text, a
   long escape that takes marks leaves the end of its string where it was.
+- **Where features meet:** the three engines agree with `preview` on made-up languages with
+  combining marks inside their tokens, with sets that stop at the surrogates, and with identifiers
+  that are all numbers too. No group's name is too long for Vim, whatever the language is called.
 - **Regular expressions:** their text, that an engine's first match of one is its longest, and the
   lookahead that makes a closer give way. A plain editor in tests/ runs the entries for made-up
   languages, and agrees with the scanner.

@@ -1,5 +1,8 @@
 # Reviews
 
+Nothing below is still open. Bugs 1 to 4 were fixed, and README.md was corrected for bug 5. The
+owner has settled each question, as README.md and NOTES.md now say.
+
 ## 2027-01-09, at 7217215
 
 ### What was tried

@@ -33,6 +33,21 @@ test "non_ascii can be added to a field that ends in a hyphen" {
   expect shown(language, `if{x}`) == `<keyword if><punctuation {>x<punctuation }>`
 }
 
+test "non_ascii has the language's own symbols, which ranges can leave out" {
+  beyond = "\u{80}-\u{201b}\u{201e}-\u{2263}\u{2265}-\u{10ffff}"
+  language = Language {
+    name: "L",
+    identifier: Identifier { first: "A-Za-z_{beyond}", rest: "A-Za-z0-9_{beyond}" },
+    operators: ["≤"],
+    strings: [StringForm { open: "“", close: "”" }],
+  }
+
+  expect shown(language, "“if” é≤b") == "<string “if”> é<operator ≤>b"
+
+  identifier = Identifier { first: "a-z{non_ascii}", rest: "a-z{non_ascii}" }
+  expect shown(Language { ..language, identifier }, "“if” é≤b") == "“if” é≤b"
+}
+
 test "a token that only ends in a word has a boundary too" {
   language = Language { name: "L", keywords: ["#if", "set!"], operators: ["is", "is not"] }
   expect shown(language, "#ifdef set!x") == "#ifdef <keyword set!>x"
@@ -171,6 +186,18 @@ test "a string that isn't closed ends with its line, unless that's escaped" {
   language = with_strings([quoted])
   expect shown(language, "'#\nif") == "<string '#>\n<keyword if>"
   expect shown(language, "'\\\nif'") == "<string '><escape \\\n><string if'>"
+}
+
+test "a CR is an ordinary character, and a text needn't end with a line break" {
+  language = with_strings([quoted])
+  expect shown(language, "'a\\\r\nif") == "<string 'a><escape \\\r>\n<keyword if>"
+  expect shown(language, `'a\`) == `<string 'a\>`
+}
+
+test "where case is ignored, a string that's listed in both cases is refused" {
+  language = with_strings(["x'", "X'"].map(open => StringForm { ..quoted, open }))
+  expect Coloring(language) succeeds
+  expect Coloring(Language { ..language, ignores_case: true }) fails :conflict(_, _)
 }
 
 test "the longest opener decides which string it is" {
