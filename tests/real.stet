@@ -64,7 +64,7 @@ pub fn compare(editor: Editor, cases_file: Path, command: exec.Command) -> u8 {
     cases.push(case(editor, language, texts) catch :conflict(_, _) { continue })
   }
 
-  run(cases_file, json.encode(cases + cases_with_names(editor, edit rng)), command)
+  run(cases_file, json.encode(cases), command)
 }
 
 pub fn compare_long_escapes(editor: Editor, cases_file: Path, command: exec.Command) -> u8 {
@@ -98,7 +98,8 @@ pub fn compare_corners(editor: Editor, cases_file: Path, command: exec.Command) 
   run(cases_file, json.encode(cases), command)
 }
 
-fn cases_with_names(editor: Editor, edit rng: Rng) -> List<Case> {
+pub fn compare_names(editor: Editor, cases_file: Path, command: exec.Command) -> u8 {
+  var rng = random.new(0)
   var cases = examples.map(example => case(editor, example.language, [example.text]))
   for round in 0..400 {
     combines = round % 5 == 0
@@ -114,7 +115,7 @@ fn cases_with_names(editor: Editor, edit rng: Rng) -> List<Case> {
     cases.push(case(editor, language, texts) catch :conflict(_, _) | :two_styles(_) { continue })
   }
 
-  cases
+  run(cases_file, json.encode(cases), command)
 }
 
 // Saves the cases for a command to read, and returns what a script should exit with.

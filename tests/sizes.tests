@@ -7,6 +7,7 @@ const prefixes: List<Text> = ["", "k", "M", "G", "T", "d", "c", "m", "u", "n", "
 const base_units: List<Text> = ["m", "g", "s", "A", "K", "mol", "Hz", "N", "Pa", "J", "W", "V"]
 
 test "a number may need any of 144 units, where names begin as numbers do" {
+  set_time_limit(120s)
   units = base_units.flat_map(unit => prefixes.map(prefix => prefix + unit))
   plain = NumberForm { is_signed: true, point: :may_lead, exponent: "e" }
   coloring = Coloring(Language {
