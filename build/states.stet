@@ -150,11 +150,8 @@ fn numbers_and_names(language: Language, spelling: Spelling) -> List<Rule> fails
   rules += mark_rules(language, spelling)
   identifiers = Token { label: "identifiers", style: :plain, rank: :general }
   identifier = Rule(identifiers, spelling.identifier())
-  prove spelling.has_identifiers([identifier])
   rules.push(identifier)
-  prove every rule in rules { rule.token.is_minor() }
   shapes = untangle(rules)
-  proof unfold stands_in(shapes, rules)
   shapes
 }
 

@@ -212,6 +212,7 @@ fn Exit.divided_by(self, matcher: Matcher, node: Int) -> List<Exit> {
   var divided = List<Exit>(), refused = @chars
   moves = matcher.moves(node)
   for at, move in moves {
+    // Each part narrows this exit, and what's refused is all that no move so far has taken.
     invariant every part in divided { part.narrows(self, matcher, node) }
     invariant every code in 0..code_limit {
       refused.has(code) == (@chars.has(code) and every i in 0..at { not moves[i].chars.has(code) })

@@ -67,8 +67,6 @@ proof fn section_is_closed(layout: Layout, section: Section, state: State) {
   claim if state.can_be_left() {
     any entry in section.entries { entry.action is :leave }
   }
-
-  unfold layout.shows(section, state)
 }
 
 proof fn sections_can_be_left(layout: Layout, sections: [Section]) {

@@ -163,6 +163,7 @@ spec fn Path.takes_stays(self, rules: [Rule]) -> Bool {
   }
 }
 
+// Each character of the run leads back to the same place.
 proof fn stays_at(rules: [Rule], staying: Exit, text: [Char], from: Int, to: Int) {
   require staying.is_exact(rules, staying.place) and 0 <= from <= to <= text.size
   require is_at(rules, staying.place, text, from) and Piece.run(staying.chars).spans(text, from, to)

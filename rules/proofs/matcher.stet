@@ -241,6 +241,8 @@ proof fn takes_a_step(
 
   if step_sets.get(node) is some(set) {
     spec current = set.map(index => trial.steps[index])
+
+    // The node leads to a match just if one of its steps takes this character and then does.
     prove trial.leads(set, from)
       == any step in current { step.chars.has(code) and trial.leads(step.next, from + 1) }
     if matcher.moves(node).first_where(move => move.chars.has(code)) is some(move) {
