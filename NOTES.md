@@ -1,16 +1,10 @@
 # Notes
 
-## Open questions
-- Should a token have a boundary if its last letter may begin a name but not continue one? Where
-  names are a capital and then small letters, the keyword `#I` matches in `#Is`. An operator has
-  just the boundary that a keyword would, so `!I` matches in `!Is`, though rule 2 suggests
-  otherwise.
-
 ## Rules that must always hold
 1. An editor that takes the first rule that matches colors my code as a scanner that takes the
    longest token would. No rule steals another's text.
 2. A keyword is never colored inside a longer identifier, and no operator takes the first letters of
-   one.
+   one, but for the limit that README.md gives.
 3. A longer operator always comes before its own prefix.
 4. An escaped quotation mark never ends a string, however it's escaped, but for the limits that
    README.md gives.

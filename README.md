@@ -67,6 +67,10 @@ const beyond = "\u{80}-\u{201b}\u{201e}-\u{2263}\u{2265}-\u{10ffff}"
 const identifier = Identifier { first: "A-Za-z_{beyond}", rest: "A-Za-z0-9_{beyond}" }
 ```
 
+A token whose last letter may begin a name, but not continue one, has no word boundary, unless its
+last word is a whole identifier. So where names are a capital and then small letters, the keyword
+`#I` matches in `#Is`, and the operator `!I` matches in `!Is`.
+
 ## Names
 Names are plain unless the description has some of these. Each `Styled` chooses `:function`,
 `:variable`, `:attribute`, `:type_name` or `:constant`.
