@@ -1,15 +1,8 @@
 import ./tests/corners { corner_examples }
+import ./tests/helpers { refusal, shown }
 import ./tests/samples {
   escape_examples, escaping, examples, script, shell, shell_with_lengths, shell_with_variables,
   with_escapes,
-}
-
-// Writes each colored span as <style text>.
-fn shown(language: Language, text: Str) -> Text {
-  spans = Coloring(language).preview(text)
-  spans
-    .map(span => if span.style is :plain { span.text } else { "<{span.style} {span.text}>" })
-    .join("")
 }
 
 test "a keyword is never colored inside a longer identifier" {
@@ -90,6 +83,14 @@ test "a description that can't be followed is refused" {
     ..language,
     identifier: Identifier { rest: each("z-a", "\t- ") },
   }) fails :bad_identifier(_)
+}
+
+test "a name of more than 100 characters is refused, and the cause is named" {
+  expect refusal(Language { name: "A".repeat(100) }) == "nothing"
+
+  name = "A".repeat(each(101, 180))
+  expect refusal(Language { name })
+    == "the name \"{name}\" is too long: it may have 100 characters at most"
 }
 
 fn with_numbers(numbers: [NumberForm]) -> Language {
@@ -540,12 +541,6 @@ test "a lead or a tail may have the closer or the escape mark" {
     == `<string "><escape \w"a"\x41\><string "> <keyword if>`
 }
 
-// Why a language with this long escape is refused.
-fn refusal(escape: LongEscape) -> Text {
-  _ = Coloring(with_escapes([escape])) catch problem { return "{problem}" }
-  "nothing"
-}
-
 test "long escapes that can't be followed are refused, and the cause is named" {
   raw = StringForm { ..escaping.strings[0], escape: none }
   expect Coloring(with_strings([raw])) fails :no_escape_mark(`the string opener "\""`)
@@ -554,15 +549,17 @@ test "long escapes that can't be followed are refused, and the cause is named" {
 
   escape = LongEscape { lead: "x", set: "0-9", most: 2 }
   name = `the long escape "\\x"`
-  expect refusal(LongEscape { ..escape, set: "" }) == "the set of {name} can't be empty"
-  expect refusal(LongEscape { ..escape, set: "9-0" })
+  expect refusal(with_escapes([LongEscape { ..escape, set: "" }]))
+    == "the set of {name} can't be empty"
+  expect refusal(with_escapes([LongEscape { ..escape, set: "9-0" }]))
     == "the set of {name} can't have a backward range"
 
   reason = "can't have a line break, since editors read a line at a time"
-  expect refusal(LongEscape { ..escape, tail: each("\n", "}\r") }) == "the tail of {name} {reason}"
-  expect refusal(LongEscape { ..escape, set: each("a\n", "\r", "\t- ") })
+  expect refusal(with_escapes([LongEscape { ..escape, tail: each("\n", "}\r") }]))
+    == "the tail of {name} {reason}"
+  expect refusal(with_escapes([LongEscape { ..escape, set: each("a\n", "\r", "\t- ") }]))
     == "the set of {name} {reason}"
-  expect refusal(LongEscape { ..escape, lead: "\n" })
+  expect refusal(with_escapes([LongEscape { ..escape, lead: "\n" }]))
     == `the lead of the long escape "\\\n" ` + reason
 }
 
@@ -571,17 +568,4 @@ expect [0, 1, 8, 9].map(most => RunLimit.of(most) is not none) == [false, true, 
 test "each example in which two features meet" {
   example = corner_examples[each(0..corner_examples.size)]
   expect shown(example.language, example.text) == example.shown
-}
-
-// Why a language of this name is refused.
-fn name_refusal(name: Str) -> Text {
-  _ = Coloring(Language { name }) catch problem { return "{problem}" }
-  "nothing"
-}
-
-test "a name of more than 100 characters is refused, and the cause is named" {
-  expect name_refusal("A".repeat(100)) == "nothing"
-
-  name = "A".repeat(each(101, 180))
-  expect name_refusal(name) == "the name \"{name}\" is too long: it may have 100 characters at most"
 }

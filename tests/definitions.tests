@@ -3,7 +3,7 @@
 import coloring { Coloring, Editor, Entry, File, Language, Pair, Sheet, StringForm }
 import json
 import random
-import ./model { accepted_language }
+import ./helpers { accepted_language }
 import ./plain_editor { sheet_for }
 
 const small = Language {

@@ -6,7 +6,7 @@ import ../editors/editor { Editor }
 import ../editors/sheet { Section, Sheet }
 import ../language { Language }
 import ./corners { Trial, corner_examples, crowded_trial, surrogate_trial }
-import ./model { accepted_language, styles }
+import ./helpers { accepted_language, styles }
 import ./plain_editor { PlainEditor, capable, sheet_for }
 import ./samples { odd_number, odd_number_form, sample_text, symbol_languages, without_recoloring }
 import ./scanner { after, is_identifier, lexemes, scan }

@@ -4,6 +4,7 @@ import coloring {
   BlockComment, Coloring, Dialect, Editor, File, Language, Omission, Pair, Sheet, StringForm,
 }
 import ./corners { negating }
+import ./plain_editor { capable, without_lookahead }
 import ./samples { script }
 
 const language = Language {
@@ -18,20 +19,6 @@ const language = Language {
   ],
 }
 
-// Writes a line for each state, with each rule's expression and style.
-fn outline(sheet: Sheet) -> File {
-  lines = sheet.sections.map(section => {
-    entries = section.entries.map(entry => "{entry.regex}={entry.style else "plain"}")
-    "{section.name}: {entries.join(" ")}"
-  })
-
-  File { name: "outline", text: lines.join("\n") }
-}
-
-fn capable() -> Editor {
-  Editor { styles: Map.of(coloring.Style.all, style => (style, "{style}")), write: outline }
-}
-
 fn omissions(editor: Editor) -> List<Omission> { Coloring(language).definition(editor).omissions }
 
 fn lines(editor: Editor) -> List<Text> {
@@ -44,7 +31,7 @@ test "a capable editor loses nothing" {
 }
 
 test "without lookahead, a keyword is left out, and so is code that a word would have to end" {
-  editor = Editor { ..capable(), dialect: Dialect { not_before: none } }
+  editor = without_lookahead()
   expect omissions(editor)
     == [:lookahead(`the keyword "if"`), :lookahead(`the start of embedded code "#"`)]
   expect lines(editor) == [
@@ -55,8 +42,7 @@ test "without lookahead, a keyword is left out, and so is code that a word would
 }
 
 test "so is an operator that ends in a letter, but not its prefix" {
-  editor = Editor { ..capable(), dialect: Dialect { not_before: none } }
-  definition = Coloring(negating).definition(editor)
+  definition = Coloring(negating).definition(without_lookahead())
   expect definition.omissions.has(:lookahead(each(`the operator "!in"`, `the operator "!is"`)))
   expect not definition.omissions.has(:lookahead(`the operator "!"`))
   expect definition.file.text.contains(" !=operator")
@@ -118,7 +104,7 @@ test "a closer that's tried first gives way to a doubled one, or else its string
   editor = Editor { ..capable(), tries_closers_first: true }
   expect doubled.definition(editor).file.text.contains("(?!'')'=string")
 
-  blind = Editor { ..editor, dialect: Dialect { not_before: none } }
+  blind = Editor { ..without_lookahead(), tries_closers_first: true }
   single = Coloring(Language { name: "L", strings: [StringForm { ..form, other_escapes: [] }] })
   expect single.definition(blind).omissions == []
   expect doubled.definition(blind).omissions == [:lookahead(`the string opener "'"`)]
@@ -134,7 +120,7 @@ test "a style for names is listed only if the language asks for it" {
 }
 
 test "without lookahead, only a mark that opens a string is left out" {
-  editor = Editor { ..capable(), dialect: Dialect { not_before: none } }
+  editor = without_lookahead()
   marked = Language {
     name: "L",
     strings: script.strings[2..],
@@ -151,7 +137,7 @@ test "members, definitions and calls need lookahead, but no editor that spans li
       .definition(Editor { ..capable(), spans_lines: false, nests_states: false }).omissions
     == []
 
-  blind = Editor { ..capable(), dialect: Dialect { not_before: none } }
+  blind = without_lookahead()
   expect Coloring(words)
     .definition(blind).omissions
     .has(

@@ -5,14 +5,10 @@ import random
 import ../coloring {
   Coloring, Dialect, Editor, Identifier, Language, LongEscape, RunLimit, StringForm,
 }
-import ./model { styles }
-import ./plain_editor { PlainEditor, capable, sheet_for }
+import ./helpers { styles }
+import ./plain_editor { PlainEditor, sheet_for, without_lookahead }
 import ./samples { Example, escape_examples, escaping, escaping_language, escaping_text }
 import ./scanner { scan }
-
-fn without_lookahead() -> Editor {
-  Editor { ..capable(), dialect: Dialect { not_before: none } }
-}
 
 test "the preview and an editor that can't look ahead color as the scanner does" (seed: u64) {
   set_time_limit(120s)

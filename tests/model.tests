@@ -3,20 +3,9 @@
 import random { Rng }
 import ../coloring { Coloring, Span, Style, non_ascii }
 import ../language { Identifier, Language, Pair, StringForm }
-import ./samples { any_language, embeds_of, sample_text }
+import ./helpers { accepted_language, styles }
+import ./samples { embeds_of, sample_text }
 import ./scanner { is_identifier, same, scan }
-
-// Only a description that contradicts itself may be refused.
-pub fn accepted_language(edit rng: Rng) -> (Language, Coloring) {
-  loop {
-    language = any_language(edit rng)
-    return (language, Coloring(language) catch :conflict(_, _) | :two_styles(_) { continue })
-  }
-}
-
-pub fn styles(coloring: Coloring, text: Str) -> List<Style> {
-  coloring.preview(text).flat_map(span => List.filled(span.text.char_count(), span.style))
-}
 
 test "the first rule to match colors a text as the longest token does" (seed: u64) {
   var rng = random.new(seed)

@@ -5,7 +5,7 @@ import random { Rng }
 import ../editors/editor { Editor }
 import ../editors/limits { Omission }
 import ../language { Language }
-import ./model { accepted_language }
+import ./helpers { accepted_language }
 import ./plain_editor { PlainEditor, capable, sheet_for }
 import ./samples { sample_text }
 import ./scanner { Lexeme, lexemes, same }

@@ -3,6 +3,7 @@
 import ../build/states
 import ../editors/editor { Editor, File }
 import ../editors/recoloring { with_recoloring }
+import ../editors/regex { Dialect }
 import ../editors/sheet { Sheet, translate }
 import ../language { Language }
 import ../rules/rule { Style }
@@ -10,10 +11,22 @@ import ./backtracking { Regex, ends, parse }
 
 // It can represent everything, and calls each style by its own name.
 pub fn capable() -> Editor {
-  Editor { styles: Map.of(Style.all, style => (style, "{style}")), write: blank }
+  Editor { styles: Map.of(Style.all, style => (style, "{style}")), write: outline }
 }
 
-fn blank(sheet: Sheet) -> File { File { name: sheet.name, text: "" } }
+pub fn without_lookahead() -> Editor {
+  Editor { ..capable(), dialect: Dialect { not_before: none } }
+}
+
+// Writes a line for each state, with each rule's expression and style.
+fn outline(sheet: Sheet) -> File {
+  lines = sheet.sections.map(section => {
+    entries = section.entries.map(entry => "{entry.regex}={entry.style else "plain"}")
+    "{section.name}: {entries.join(" ")}"
+  })
+
+  File { name: "outline", text: lines.join("\n") }
+}
 
 // What the editor's `write` is given for a language.
 pub fn sheet_for(language: Language, editor: Editor) -> Sheet {

@@ -1,7 +1,7 @@
 // Large descriptions, which have to be built within a test's time limit.
 
 import ../coloring { Coloring, Identifier, Language, LongEscape, NumberForm, Span, StringForm }
-import ./model { styles }
+import ./helpers { styles }
 
 const prefixes: List<Text> = ["", "k", "M", "G", "T", "d", "c", "m", "u", "n", "p", "f"]
 const base_units: List<Text> = ["m", "g", "s", "A", "K", "mol", "Hz", "N", "Pa", "J", "W", "V"]

@@ -4,7 +4,7 @@
 import random { Rng }
 import ../coloring { Coloring }
 import ../language { Language }
-import ./model { accepted_language, styles }
+import ./helpers { accepted_language, styles }
 import ./plain_editor { PlainEditor, capable, sheet_for }
 import ./samples { sample_text, without_recoloring }
 import ./scanner { is_word, lexemes }

@@ -1,0 +1,32 @@
+// What several files of tests share.
+
+import random { Rng }
+import ../coloring { Coloring, Style }
+import ../language { Language }
+import ./samples { any_language }
+
+// Only a description that contradicts itself may be refused.
+pub fn accepted_language(edit rng: Rng) -> (Language, Coloring) {
+  loop {
+    language = any_language(edit rng)
+    return (language, Coloring(language) catch :conflict(_, _) | :two_styles(_) { continue })
+  }
+}
+
+pub fn styles(coloring: Coloring, text: Str) -> List<Style> {
+  coloring.preview(text).flat_map(span => List.filled(span.text.char_count(), span.style))
+}
+
+// Writes each colored span as <style text>.
+pub fn shown(language: Language, text: Str) -> Text {
+  spans = Coloring(language).preview(text)
+  spans
+    .map(span => if span.style is :plain { span.text } else { "<{span.style} {span.text}>" })
+    .join("")
+}
+
+// Why a description is refused.
+pub fn refusal(language: Language) -> Text {
+  _ = Coloring(language) catch problem { return "{problem}" }
+  "nothing"
+}
