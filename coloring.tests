@@ -1,9 +1,10 @@
-import ./tests/corners { corner_examples }
-import ./tests/helpers { refusal, shown }
-import ./tests/samples {
-  escape_examples, escaping, examples, script, shell, shell_with_lengths, shell_with_variables,
-  with_escapes,
+// Tests of the package's calls, each of which is named for a rule. A text and its colors that every
+// editor should agree on go in tests/examples/ instead.
+
+import ./tests/examples {
+  escaping, script, shell, shell_with_lengths, shell_with_variables, with_escapes,
 }
+import ./tests/helpers { refusal, shown }
 
 test "a keyword is never colored inside a longer identifier" {
   language = Language { name: "L", keywords: ["in", "if"], types: ["int"] }
@@ -365,12 +366,6 @@ test "a problem names the tokens at fault" {
   expect "{problem}" == `the keyword "if" can't be told from the type "if"`
 }
 
-test "each example of how names are colored" {
-  for example in examples {
-    expect shown(example.language, example.text) == example.shown
-  }
-}
-
 fn marking(texts: [Text]) -> Language {
   Language { ..script, marks: texts.map(text => Styled { text, style: :attribute }) }
 }
@@ -502,12 +497,6 @@ test "a problem with names says what's wrong" {
     == `the initials "z-a" have a backward range or a line break`
 }
 
-test "each example of long escapes" {
-  for example in escape_examples {
-    expect shown(example.language, example.text) == example.shown
-  }
-}
-
 test "a long escape competes by length, and loses a tie" {
   form = StringForm {
     ..quoted,
@@ -564,8 +553,3 @@ test "long escapes that can't be followed are refused, and the cause is named" {
 }
 
 expect [0, 1, 8, 9].map(most => RunLimit.of(most) is not none) == [false, true, true, false]
-
-test "each example in which two features meet" {
-  example = corner_examples[each(0..corner_examples.size)]
-  expect shown(example.language, example.text) == example.shown
-}

@@ -5,8 +5,8 @@ import ../coloring { Coloring }
 import ../editors/editor { Editor }
 import ../editors/sheet { Section, Sheet }
 import ../language { Language }
-import ./corners { Trial, corner_examples, crowded_trial, surrogate_trial }
-import ./helpers { accepted_language, styles }
+import ./corners { Trial, crowded_trial, surrogate_trial }
+import ./helpers { accepted_language, expect_scanned, styles }
 import ./plain_editor { PlainEditor, capable, sheet_for }
 import ./samples { odd_number, odd_number_form, sample_text, symbol_languages, without_recoloring }
 import ./scanner { after, is_identifier, lexemes, scan }
@@ -80,32 +80,18 @@ test "an engine takes all of a number, in any form that's accepted" (seed: u64) 
   }
 }
 
-fn expect_scanned(trial: Trial) {
-  coloring = Coloring(trial.language)
-  editor = loaded(trial.language, capable())
-  for text in trial.texts {
-    expected = scan(trial.language, text)
-    expect styles(coloring, text) == expected
-    expect editor.color(text) == expected.map(style => "{style}")
-  }
-}
-
-test "the scanner and an editor's entries agree with each example in which two features meet" {
-  for example in corner_examples {
-    expect_scanned(Trial { language: example.language, texts: [example.text] })
-  }
-}
-
 test "every entry loads and colors rightly, however its sets meet the surrogates" (seed: u64) {
   set_time_limit(120s)
   var rng = random.new(seed)
-  expect_scanned(surrogate_trial(edit rng))
+  Trial { language, texts } = surrogate_trial(edit rng)
+  expect_scanned(language, texts)
 }
 
 test "entries color rightly even where few words or none are just identifiers" (seed: u64) {
   set_time_limit(120s)
   var rng = random.new(seed)
-  expect_scanned(crowded_trial(edit rng)) catch :conflict(_, _) | :two_styles(_) {}
+  Trial { language, texts } = crowded_trial(edit rng)
+  expect_scanned(language, texts) catch :conflict(_, _) | :two_styles(_) {}
 }
 
 test "every symbol stands for itself" {

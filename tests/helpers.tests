@@ -3,7 +3,9 @@
 import random { Rng }
 import ../coloring { Coloring, Style }
 import ../language { Language }
+import ./plain_editor { PlainEditor, capable, sheet_for }
 import ./samples { any_language }
+import ./scanner { scan }
 
 // Only a description that contradicts itself may be refused.
 pub fn accepted_language(edit rng: Rng) -> (Language, Coloring) {
@@ -29,4 +31,15 @@ pub fn shown(language: Language, text: Str) -> Text {
 pub fn refusal(language: Language) -> Text {
   _ = Coloring(language) catch problem { return "{problem}" }
   "nothing"
+}
+
+// The preview and a capable editor's entries both have to color the texts as the scanner does.
+pub fn expect_scanned(language: Language, texts: [Text]) {
+  coloring = Coloring(language)
+  editor = PlainEditor(capable(), sheet_for(language, capable()))
+  for text in texts {
+    expected = scan(language, text)
+    expect styles(coloring, text) == expected
+    expect editor.color(text) == expected.map(style => "{style}")
+  }
 }

@@ -3,9 +3,8 @@
 import coloring {
   BlockComment, Coloring, Dialect, Editor, File, Language, Omission, Pair, Sheet, StringForm,
 }
-import ./corners { negating }
+import ./examples { negating, script }
 import ./plain_editor { capable, without_lookahead }
-import ./samples { script }
 
 const language = Language {
   name: "L",

@@ -5,9 +5,10 @@ import random
 import ../coloring {
   Coloring, Dialect, Editor, Identifier, Language, LongEscape, RunLimit, StringForm,
 }
+import ./examples { escaping }
 import ./helpers { styles }
 import ./plain_editor { PlainEditor, sheet_for, without_lookahead }
-import ./samples { Example, escape_examples, escaping, escaping_language, escaping_text }
+import ./samples { escaping_language, escaping_text }
 import ./scanner { scan }
 
 test "the preview and an editor that can't look ahead color as the scanner does" (seed: u64) {
@@ -25,12 +26,6 @@ test "the preview and an editor that can't look ahead color as the scanner does"
     expected = scan(language, text)
     expect styles(coloring, text) == expected
     expect editor.color(text) == expected.map(style => "{style}")
-  }
-}
-
-test "the scanner agrees with each example" {
-  for Example { language, text, .. } in escape_examples {
-    expect scan(language, text) == styles(Coloring(language), text)
   }
 }
 

@@ -5,11 +5,11 @@ import io
 import json
 import random { Rng }
 import ../coloring { Coloring, Editor, File, Identifier, Language, StringForm, non_ascii }
-import ./corners { Trial, accented_trial, corner_examples, crowded_trial, surrogate_trial }
+import ./corners { Trial, accented_trial, crowded_trial, surrogate_trial }
+import ./examples { all_examples, escaping, shell, shell_with_lengths, shell_with_variables }
 import ./samples {
-  escape_examples, escaping, escaping_language, escaping_text, examples, large_language,
-  marked_language, quoting_language, sample_language, sample_text, shell, shell_with_lengths,
-  shell_with_variables, symbol_languages, with_marks, with_names,
+  escaping_language, escaping_text, large_language, marked_language, quoting_language,
+  sample_language, sample_text, symbol_languages, with_marks, with_names,
 }
 
 // Each character has the editor's name for its style, which is empty for plain text.
@@ -69,7 +69,7 @@ pub fn compare(editor: Editor, cases_file: Path, command: exec.Command) -> u8 {
 
 pub fn compare_long_escapes(editor: Editor, cases_file: Path, command: exec.Command) -> u8 {
   var rng = random.new(0)
-  var cases = escape_examples.map(example => case(editor, example.language, [example.text]))
+  var cases = List<Case>()
 
   // These nearly reach the last column that Vim colors.
   name = `"\N{` + "A".repeat(2900)
@@ -85,7 +85,7 @@ pub fn compare_long_escapes(editor: Editor, cases_file: Path, command: exec.Comm
 
 pub fn compare_corners(editor: Editor, cases_file: Path, command: exec.Command) -> u8 {
   var rng = random.new(0)
-  var cases = corner_examples.map(example => case(editor, example.language, [example.text]))
+  var cases = all_examples.map(example => case(editor, example.language, [example.text]))
   for _ in 0..60 {
     for trial in [accented_trial(edit rng), surrogate_trial(edit rng)] {
       cases.push(case(editor, trial.language, trial.texts))
@@ -100,7 +100,7 @@ pub fn compare_corners(editor: Editor, cases_file: Path, command: exec.Command) 
 
 pub fn compare_names(editor: Editor, cases_file: Path, command: exec.Command) -> u8 {
   var rng = random.new(0)
-  var cases = examples.map(example => case(editor, example.language, [example.text]))
+  var cases = List<Case>()
   for round in 0..400 {
     combines = round % 5 == 0
     plain = match round % 5 {

@@ -199,304 +199,6 @@ fn styled(edit rng: Rng, texts: [Text]) -> List<Styled> {
   texts.map(text => Styled { text, style: pick(edit rng, NameStyle.all) })
 }
 
-// The language of the examples of how names are colored.
-pub const script = Language {
-  name: "Sample",
-  keywords: ["def", "class", "let", "if"],
-  builtins: ["print", "type"],
-  operators: [".", "..", "@", "&", "and"],
-  punctuation: [",", ":", "::"],
-  line_comments: ["#"],
-  numbers: [NumberForm { point: :may_trail }],
-  strings: [
-    StringForm { open: `"`, close: `"`, embeds: [Pair { open: `${`, close: "}" }] },
-    StringForm { open: `r"`, close: `"`, escape: none },
-    StringForm { open: "'", close: "'" },
-  ],
-  marks: [
-    Styled { text: "@", style: :attribute },
-    Styled { text: ":", style: :constant },
-    Styled { text: "'", style: :variable },
-  ],
-  member_marks: ["."],
-  defining_keywords: [
-    Styled { text: "def", style: :function },
-    Styled { text: "class", style: :type_name },
-    Styled { text: "let", style: :variable },
-  ],
-  initials: [Styled { text: "A-Z", style: :type_name }],
-  call_characters: ['('],
-}
-
-// A word ends its embedded code.
-const template = Language {
-  ..script,
-  strings: [StringForm { ..script.strings[0], embeds: [Pair { open: "<%", close: "end" }] }]
-    + script.strings[1..],
-}
-
-// A text, and how it's colored. Each span that isn't plain is written as <style text>.
-pub data Example { language: Language, text: Text, shown: Text }
-
-pub const examples: List<Example> = [
-  Example {
-    language: script,
-    text: "@if :let a @ b a::if",
-    shown: "<attribute @if> <constant :let> a <operator @> b a<punctuation ::><keyword if>",
-  },
-  Example {
-    language: Language { ..script, keywords: script.keywords + ["@media"] },
-    text: "@media @medias",
-    shown: "<keyword @media> <attribute @medias>",
-  },
-  Example {
-    language: script,
-    text: `&'static x, 'a', 'ab', '\'' if`,
-    shown: "<operator &><variable 'static> x<punctuation ,> <string 'a'><punctuation ,> "
-      + `<string 'ab'><punctuation ,> <string '><escape \'><string '> <keyword if>`,
-  },
-  Example {
-    language: Language { ..script, identifier: Identifier { rest: "A-Za-z0-9_'" } },
-    text: "'a' 'b x' if",
-    shown: "<string 'a'> <variable 'b> x' <keyword if>",
-  },
-  Example { language: script, text: "'a b' if", shown: "<variable 'a> b<string ' if>" },
-  Example {
-    language: Language { ..script, ignores_case: true },
-    text: `IF Ab ab aB @Ab "Ab" # Ab`,
-    shown: `<keyword IF> <type_name Ab> ab aB <attribute @Ab> <string "Ab"> <comment # Ab>`,
-  },
-  Example {
-    language: script,
-    text: "Point(x) f(x) f (x) if(x) aB",
-    shown: "<type_name Point><punctuation (>x<punctuation )> "
-      + "<function f><punctuation (>x<punctuation )> f <punctuation (>x<punctuation )> "
-      + "<keyword if><punctuation (>x<punctuation )> aB",
-  },
-  Example {
-    language: script,
-    text: "x.type x.and x.print(y) x.Y print(y)",
-    shown: "x<operator .>type x<operator .>and "
-      + "x<operator .><function print><punctuation (>y<punctuation )> x<operator .><type_name Y> "
-      + "<builtin print><punctuation (>y<punctuation )>",
-  },
-  Example {
-    language: script,
-    text: "a..if 1.if x. if",
-    shown: "a<operator ..><keyword if> <number 1.><keyword if> x<operator .> <keyword if>",
-  },
-  Example {
-    language: Language { ..script, block_comments: [BlockComment { open: "(.", close: "." }] },
-    text: "(. .if",
-    shown: "<comment (. .><keyword if>",
-  },
-  Example { language: script, text: `x.r"\" if`, shown: `x<operator .><string r"\"> <keyword if>` },
-  Example {
-    language: Language { ..script, line_comments: ["#", "rem"] },
-    text: "x.rem if",
-    shown: "x<operator .><comment rem if>",
-  },
-  Example {
-    language: template,
-    text: `"<% x.end" if`,
-    shown: `<string "><embedding <%> x<operator .><embedding end><string "> <keyword if>`,
-  },
-  Example {
-    language: script,
-    text: `"${x.if(@a, Ab)} @a Ab f(" # def g`,
-    shown: `<string "><embedding ${>x<operator .><function if><punctuation (><attribute @a>`
-      + "<punctuation ,> <type_name Ab><punctuation )><embedding }>"
-      + `<string  @a Ab f("> <comment # def g>`,
-  },
-  Example {
-    language: script,
-    text: "def Go(x) class\tpoint let def g",
-    shown: "<keyword def> <function Go><punctuation (>x<punctuation )> "
-      + "<keyword class>\t<type_name point> <keyword let> <keyword def> <function g>",
-  },
-  Example {
-    language: script,
-    text: "define x let if x.def y",
-    shown: "define x <keyword let> <keyword if> x<operator .>def y",
-  },
-  Example { language: script, text: "def\ng def \ng", shown: "<keyword def>\ng <keyword def> \ng" },
-  Example {
-    language: Language { ..script, ignores_case: true },
-    text: "DEF a Ab ab",
-    shown: "<keyword DEF> <function a> <type_name Ab> ab",
-  },
-  Example {
-    language: script,
-    text: `def r"\" if`,
-    shown: `<keyword def> <string r"\"> <keyword if>`,
-  },
-  Example {
-    language: template,
-    text: `"<% def end(" if`,
-    shown: `<string "><embedding <%> <keyword def> <embedding end><string ("> <keyword if>`,
-  },
-  Example {
-    language: script,
-    text: `"${let a} let a" def @a def and def $ a`,
-    shown: `<string "><embedding ${><keyword let> <variable a><embedding }><string  let a"> `
-      + "<keyword def> <attribute @a> <keyword def> <operator and> <keyword def> $ a",
-  },
-]
-
-const hexadecimal = "0-9A-Fa-f"
-
-// The language of the examples of long escapes.
-pub const escaping = Language {
-  name: "Sample",
-  keywords: ["if"],
-  strings: [
-    StringForm {
-      open: `"`,
-      close: `"`,
-      embeds: [Pair { open: `${`, close: "}" }],
-      long_escapes: [
-        LongEscape { lead: "x", set: hexadecimal, most: 2 },
-        LongEscape { lead: "u", set: hexadecimal, most: 4 },
-        LongEscape { lead: `u{`, set: hexadecimal, most: 6, tail: "}" },
-        LongEscape { set: "0-7", most: 3 },
-        LongEscape { lead: `N{`, set: "A-Z ", most: none, tail: "}" },
-        LongEscape { lead: "c", set: "!-~", most: 1 },
-      ],
-    },
-    StringForm { open: "'", close: "'" },
-  ],
-}
-
-// The same, with other long escapes in its first string.
-pub fn with_escapes(long_escapes: [LongEscape]) -> Language {
-  Language {
-    ..escaping,
-    strings: [StringForm { ..escaping.strings[0], long_escapes }, escaping.strings[1]],
-  }
-}
-
-pub const escape_examples: List<Example> = [
-  Example {
-    language: escaping,
-    text: `"\x41B \x4g \u00e9f" if`,
-    shown: `<string "><escape \x41><string B ><escape \x4><string g ><escape \u00e9><string f"> `
-      + "<keyword if>",
-  },
-  Example {
-    language: escaping,
-    text: `"\1012 \08 \9"`,
-    shown: `<string "><escape \101><string 2 ><escape \0><string 8 ><escape \9><string ">`,
-  },
-  Example {
-    language: escaping,
-    text: `"\u{1F600}a \N{EM DASH}b"`,
-    shown: `<string "><escape \u{1F600}><string a ><escape \N{EM DASH}><string b">`,
-  },
-  Example {
-    language: escaping,
-    text: `"\N{EM` + "\nDASH} if",
-    shown: `<string "><escape \N><string {EM>` + "\nDASH<punctuation }> <keyword if>",
-  },
-  Example {
-    language: escaping,
-    text: `"\xg \u{} \u{1F600 \u{1234567}" if`,
-    shown: `<string "><escape \x><string g ><escape \u><string {} ><escape \u><string {1F600 >`
-      + `<escape \u><string {1234567}"> <keyword if>`,
-  },
-  Example {
-    language: escaping,
-    text: `"\cAb \c[ \c" if`,
-    shown: `<string "><escape \cA><string b ><escape \c[><string  ><escape \c><string "> `
-      + "<keyword if>",
-  },
-  Example {
-    language: escaping,
-    text: `"\\x41 ${"\x41"} \x4${if}"`,
-    shown: `<string "><escape \\><string x41 ><embedding ${><string "><escape \x41><string ">`
-      + `<embedding }><string  ><escape \x4><embedding ${><keyword if><embedding }><string ">`,
-  },
-  Example {
-    language: escaping,
-    text: `'\x41' \x41`,
-    shown: `<string '><escape \x><string 41'> \x41`,
-  },
-  Example { language: escaping, text: `"\X41"`, shown: `<string "><escape \X><string 41">` },
-  Example {
-    language: Language { ..escaping, ignores_case: true },
-    text: `"\X41"`,
-    shown: `<string "><escape \X41><string ">`,
-  },
-  Example {
-    language: escaping,
-    text: `"\c\" if \c\\" if`,
-    shown: `<string "><escape \c\"><string  if ><escape \c\\><string "> <keyword if>`,
-  },
-  Example {
-    language: escaping,
-    text: `"\c\a \c\\\" \c\${if}"`,
-    shown: `<string "><escape \c\><string a ><escape \c\\\"><string  ><escape \c\><embedding ${>`
-      + `<keyword if><embedding }><string ">`,
-  },
-  Example {
-    language: with_escapes([
-      LongEscape { lead: "Q", set: "!-~", most: 8 },
-      LongEscape { lead: `N{`, set: `a-z\`, most: 8, tail: "}" },
-    ]),
-    text: `"\Qa\bc \N{a\b\} \Qab\" \Qab\\" if`,
-    shown: `<string "><escape \Qa\bc><string  ><escape \N{a\b\}><string  ><escape \Qab\">`
-      + `<string  ><escape \Qab\\><string "> <keyword if>`,
-  },
-  Example {
-    language: with_escapes([
-      LongEscape { lead: "Q", set: "!-~", most: none, tail: "}" },
-      LongEscape { lead: "Q", set: "a-z]}", most: none, tail: "a}]" },
-      LongEscape { lead: "Q", set: "!-~", most: none, tail: ")" },
-    ]),
-    text: `"\Qa}b}c \Qa)aaaaaaaaa}]b \Qaaaaaaaaa}+)a}]b \Qaaaaaaaaa)}" if`,
-    shown: `<string "><escape \Qa}b}><string c ><escape \Qa)aaaaaaaaa}><string ]b >`
-      + `<escape \Qaaaaaaaaa}+)a}><string ]b ><escape \Qaaaaaaaaa)}><string "> <keyword if>`,
-  },
-]
-
-// Some of its tokens begin as the ends of its embedded code do.
-pub const shell = Language {
-  name: "Sample",
-  keywords: ["if"],
-  line_comments: ["#"],
-  brackets: [
-    Pair { open: "(", close: ")" },
-    Pair { open: `{`, close: "}" },
-    Pair { open: "((", close: "))" },
-  ],
-  strings: [
-    StringForm {
-      open: `"`,
-      close: `"`,
-      is_multiline: true,
-      embeds: [Pair { open: "$(", close: ")" }, Pair { open: `${`, close: "}" }],
-    },
-  ],
-}
-
-// Here "${#x}" is a length.
-pub const shell_with_lengths = Language {
-  ..shell,
-  strings: [
-    StringForm {
-      ..shell.strings[0],
-      embeds: [Pair { open: "$(", close: ")" }],
-      embeds_without_line_comments: [Pair { open: `${`, close: "}" }],
-    },
-  ],
-}
-
-// Its variable mark is also in its names, and begins its embedded code.
-pub const shell_with_variables = Language {
-  ..shell,
-  identifier: Identifier { first: "A-Za-z_$", rest: "A-Za-z0-9_$" },
-  strings: [StringForm { ..shell.strings[0], variable_marks: ["$"] }],
-}
-
 // Has as many words as a large standard library, and many are the start of another.
 pub fn large_language(edit rng: Rng) -> Language {
   words = List.filled_by(2000, _ => token(edit rng, "abcdef") + token(edit rng, "abcdef_1"))
