@@ -21,6 +21,8 @@ const hyphenated = Language {
   line_comments: ["#c"],
 }
 
+const phrased = Language { name: "Sample", keywords: ["order by", "by"] }
+
 const boundary_examples: List<Example> = [
   Example {
     language: negating,
@@ -58,5 +60,39 @@ const boundary_examples: List<Example> = [
     text: "%qa<@do @endif @end @endif% if",
     shown: "<string %qa><embedding <><punctuation @do> @endif <punctuation @end> <embedding @end>"
       + "<string if%> <keyword if>",
+  },
+
+  // A capital may begin a name here but not continue one, so `#I` and `!I` have no boundary.
+  Example {
+    language: Language {
+      name: "Sample",
+      identifier: Identifier { first: "A-Z", rest: "a-z" },
+      keywords: ["#I", "If"],
+      operators: ["!", "!I", "!It"],
+    },
+    text: "#Is !Is !It !Its If Ifs",
+    shown: "<keyword #I>s <operator !I>s <operator !It> <operator !I>ts <keyword If> Ifs",
+  },
+  Example {
+    language: Language {
+      name: "Sample",
+      keywords: ["if", "in"],
+      numbers: [NumberForm { suffixes: ["m"] }],
+    },
+    text: "1if 10min 10mind x1if",
+    shown: "<number 1><keyword if> <number 10m><keyword in> <number 10m>ind x1if",
+  },
+  Example { language: phrased, text: "order by", shown: "<keyword order by>" },
+  Example { language: phrased, text: "order  by", shown: "order  <keyword by>" },
+  Example { language: phrased, text: "order\tby", shown: "order\t<keyword by>" },
+  Example { language: phrased, text: "order bye", shown: "order bye" },
+  Example {
+    language: Language {
+      name: "Sample",
+      identifier: Identifier { first: "a-z{non_ascii}", rest: "a-z{non_ascii}" },
+      operators: ["!", "!é", "!→"],
+    },
+    text: "!é !éa !→a",
+    shown: "<operator !é> <operator !>éa <operator !→>a",
   },
 ]

@@ -41,11 +41,23 @@ pub const shell_with_variables = Language {
   strings: [StringForm { ..shell.strings[0], variable_marks: ["$"] }],
 }
 
+const braced = Language { name: "Sample", keywords: ["if"], strings: [embedding] }
+
 const embedded_code_examples: List<Example> = [
   // No language has a longer name, and Vim's groups all begin with it.
   Example {
-    language: Language { name: "A".repeat(100), keywords: ["if"], strings: [embedding] },
+    language: Language { ..braced, name: "A".repeat(100) },
     text: `if "a${if}"`,
     shown: `<keyword if> <string "a><embedding ${><keyword if><embedding }><string ">`,
+  },
+  Example {
+    language: braced,
+    text: `"${[}" if`,
+    shown: `<string "><embedding ${><punctuation [><embedding }><string "> <keyword if>`,
+  },
+  Example {
+    language: braced,
+    text: `"${{}" if`,
+    shown: `<string "><embedding ${><punctuation {}><string " if>`,
   },
 ]

@@ -169,4 +169,14 @@ const name_examples: List<Example> = [
     text: `=0 =12 ="a"`,
     shown: `<operator =>0 <operator =><number 12> <operator =><string "a">`,
   },
+  Example {
+    language: Language {
+      name: "Sample",
+      identifier: Identifier { first: "a-f", rest: "a-f" },
+      ignores_case: true,
+      call_characters: ['x'],
+    },
+    text: "abx abX aby",
+    shown: "<function ab>x <function ab>X aby",
+  },
 ]

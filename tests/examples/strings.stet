@@ -25,6 +25,20 @@ const careted = Language {
   ],
 }
 
+// A word closes its string.
+const heredoc = Language {
+  name: "Sample",
+  keywords: ["if"],
+  strings: [StringForm { open: "<<", close: "END", variable_marks: ["$"] }],
+}
+
+// Its listed escape begins with a letter.
+const lettered = Language {
+  name: "Sample",
+  keywords: ["if"],
+  strings: [StringForm { ..quoted, other_escapes: [`q"`], variable_marks: ["$"] }],
+}
+
 const string_examples: List<Example> = [
   Example {
     language: namespaced,
@@ -51,5 +65,21 @@ const string_examples: List<Example> = [
     language: careted,
     text: `"\^" if`,
     shown: `<string "><escape \^><string "> <keyword if>`,
+  },
+  Example { language: heredoc, text: "<<BACKEND if", shown: "<string <<BACKEND> <keyword if>" },
+  Example {
+    language: heredoc,
+    text: "<<$BACKEND if",
+    shown: "<string <<><embedding $BACKEND><string  if>",
+  },
+  Example {
+    language: lettered,
+    text: `"aq" b" if`,
+    shown: `<string "a><escape q"><string  b"> <keyword if>`,
+  },
+  Example {
+    language: lettered,
+    text: `"$aq" if`,
+    shown: `<string "><embedding $aq><string "> <keyword if>`,
   },
 ]
