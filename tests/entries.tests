@@ -5,10 +5,12 @@ import ../coloring { Coloring }
 import ../editors/editor { Editor }
 import ../editors/sheet { Section, Sheet }
 import ../language { Language }
-import ./corners { Trial, crowded_trial, surrogate_trial }
 import ./helpers { accepted_language, expect_scanned, styles }
 import ./plain_editor { PlainEditor, capable, sheet_for }
-import ./samples { odd_number, odd_number_form, sample_text, symbol_languages, without_recoloring }
+import ./samples {
+  Trial, crowded_trial, odd_number, odd_number_form, sample_text, surrogate_trial, symbol_languages,
+  without_recoloring,
+}
 import ./scanner { after, is_identifier, lexemes, scan }
 
 fn loaded(language: Language, editor: Editor) -> PlainEditor {

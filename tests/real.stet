@@ -5,11 +5,11 @@ import io
 import json
 import random { Rng }
 import ../coloring { Coloring, Editor, File, Identifier, Language, StringForm, non_ascii }
-import ./corners { Trial, accented_trial, crowded_trial, surrogate_trial }
 import ./examples { all_examples, escaping, shell, shell_with_lengths, shell_with_variables }
 import ./samples {
-  escaping_language, escaping_text, large_language, marked_language, quoting_language,
-  sample_language, sample_text, symbol_languages, with_marks, with_names,
+  Trial, accented_trial, crowded_trial, surrogate_trial, escaping_language, escaping_text,
+  large_language, marked_language, quoting_language, sample_language, sample_text, symbol_languages,
+  with_marks, with_names,
 }
 
 // Each character has the editor's name for its style, which is empty for plain text.

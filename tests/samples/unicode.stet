@@ -1,15 +1,34 @@
-// Descriptions and texts in which two features meet. Each has to be colored rightly by `preview`
-// and by the three editors.
+// Languages and texts with combining marks, or with sets that meet the surrogates.
 
-import random { Rng }
-import ../language {
-  BlockComment, Identifier, Language, LongEscape, NumberForm, Pair, Point, RunLimit, StringForm,
-  Styled, non_ascii,
+part of samples
+
+// Each of these combines with the character before it.
+const marks = "\u{301}\u{93e}\u{e49}\u{fe0f}"
+
+// Its tokens and names may have combining marks anywhere but at the start. It has no numbers, since
+// Vim can't be made to end one at a mark between two digits.
+pub fn marked_language(edit rng: Rng) -> Language {
+  plain = sample_language(edit rng)
+  Language {
+    ..plain,
+    identifier: Identifier { first: "a-zéक", rest: "a-z0-9éक{marks}" },
+    keywords: tokens(edit rng, "aeéक", 4).map(word => with_marks(edit rng, word)),
+    operators: tokens(edit rng, "+<➡", 4).map(operator => with_marks(edit rng, operator)),
+    numbers: [],
+    strings: plain.strings.map(form => StringForm {
+      ..form,
+      open: with_marks(edit rng, form.open),
+      close: with_marks(edit rng, form.close),
+    }),
+  }
 }
-import ./samples { pick, sample_language, sample_text, token, with_marks, with_names }
 
-// A made-up language, and texts to color in it.
-pub data Trial { language: Language, texts: List<Text> }
+// Puts combining marks after some of the characters.
+pub fn with_marks(edit rng: Rng, text: Str) -> Text {
+  text.char_list()
+    .map(c => "{c}" + if rng.chance(0.2) { token(edit rng, marks) } else { "" })
+    .join("")
+}
 
 // Its tokens of every kind end in words, and its texts have combining marks anywhere in them. Vim
 // reads a name on past a mark, so no token begins with a letter that's further on in another.
@@ -86,24 +105,4 @@ pub fn surrogate_trial(edit rng: Rng) -> Trial {
   chars = "<<.$\\\\' aé\u{d7ff}\u{d7ff}\u{e000}\u{e000}"
   texts = List.filled_by(10, _ => List.filled_by(6, _ => token(edit rng, chars)).join(""))
   Trial { language, texts }
-}
-
-// Many or all of its identifiers are also numbers or other tokens. It may contradict itself.
-pub fn crowded_trial(edit rng: Rng) -> Trial {
-  plain = sample_language(edit rng)
-  crowded = Language {
-    ..plain,
-    identifier: Identifier {
-      first: pick(edit rng, ["0-9", "1", "1", "1a"]),
-      rest: pick(edit rng, ["0-9", "0-9", "", "1e"]),
-    },
-    keywords: ["let"] + List.filled_by(rng.below(3), _ => token(edit rng, "1a")),
-    operators: plain.operators + ["="],
-    numbers: [NumberForm { point: pick(edit rng, Point.all) }] + plain.numbers,
-  }
-
-  var language = with_names(edit rng, crowded)
-  language.member_marks.push("=")
-  language.defining_keywords.push(Styled { text: "let", style: :variable })
-  Trial { language, texts: List.filled_by(10, _ => sample_text(edit rng, language)) }
 }
