@@ -1,6 +1,6 @@
 """Loads definition files into an editor's own engine, and compares its colors with those expected.
 
-Usage: engines.py ENGINE CASES. tests/real.stet writes the cases.
+Usage: engines.py JOBS. tests/real.stet writes the jobs, and each names its engine.
 
 An engine is a function of a file and some texts. It returns the style of each character of each.
 """
@@ -17,9 +17,12 @@ import tempfile
 import unicodedata
 
 
+class Missing(Exception):
+    """This machine doesn't have an engine."""
+
+
 def skip(reason):
-    print(reason)
-    sys.exit(77)
+    raise Missing(reason)
 
 
 def pygments(file, texts):
@@ -185,27 +188,39 @@ def visible(engine, text, styles):
     return [pair for pair in zip(text, styles, strict=True) if not is_hidden(pair[0])]
 
 
-def main(engine, cases_file):
-    color = {"pygments": pygments, "textmate": textmate, "vim": vim}[engine]
-    with open(cases_file, encoding="utf-8") as source:
-        cases = json.load(source)
-
+def compare(engine, color, jobs):
     count = 0
-    for case in cases:
-        texts = [sample["text"] for sample in case["samples"]]
-        for sample, styles in zip(case["samples"], color(case["file"], texts), strict=True):
+    for job in jobs:
+        texts = [sample["text"] for sample in job["samples"]]
+        for sample, styles in zip(job["samples"], color(job["file"], texts), strict=True):
             expected = visible(engine, sample["text"], sample["styles"])
             found = visible(engine, sample["text"], styles)
             if expected != found:
                 at = next(at for at in range(len(found)) if expected[at] != found[at])
-                print(case["file"]["text"])
+                print(job["file"]["text"])
                 print(repr(sample["text"]))
-                print(f"visible character {at} is {found[at]}, and should be {expected[at]}")
+                print(f"in {engine}, visible character {at} is {found[at]}, and should be {expected[at]}")
                 sys.exit(1)
             count += 1
 
     assert count > 0
-    print(f"{engine} agrees on {count} texts in {len(cases)} languages")
+    print(f"{engine} agrees on {count} texts in {len(jobs)} languages")
+
+
+def main(jobs_file):
+    with open(jobs_file, encoding="utf-8") as source:
+        jobs = json.load(source)
+
+    # An engine that's missing doesn't keep the others from being tried.
+    code = 0
+    for engine, color in {"pygments": pygments, "textmate": textmate, "vim": vim}.items():
+        try:
+            compare(engine, color, [job for job in jobs if job["engine"] == engine])
+        except Missing as reason:
+            print(reason)
+            code = 77
+
+    sys.exit(code)
 
 
 main(*sys.argv[1:])

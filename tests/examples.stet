@@ -1,7 +1,7 @@
 // Worked examples, filed by subject. Add a new one to the list in its subject's file.
 //
-// examples.tests runs each through `preview`, the scanner and the plain editor, and a script in
-// test/ runs each through the three real engines.
+// examples.tests runs each through `preview`, the scanner and the plain editor, and
+// test/examples.stet runs each through the three real engines.
 
 part examples/boundaries, examples/embedded_code, examples/long_escapes, examples/names
 part examples/strings, examples/unicode
