@@ -19,6 +19,9 @@ pub fn styles(coloring: Coloring, text: Str) -> List<Style> {
   coloring.preview(text).flat_map(span => List.filled(span.text.char_count(), span.style))
 }
 
+// A tab is in no token, so its style shows which state the text before it ended in.
+pub fn style_after(coloring: Coloring, text: Str) -> Style? { styles(coloring, "{text}\t").last() }
+
 // Writes each colored span as <style text>.
 pub fn shown(language: Language, text: Str) -> Text {
   spans = Coloring(language).preview(text)

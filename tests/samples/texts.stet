@@ -59,3 +59,9 @@ fn name(edit rng: Rng, language: Language) -> Text {
   words += language.strings.flat_map(form => embeds_of(form)).map(embed => embed.close)
   pick(edit rng, words + ["a", "e1", "Xa", token(edit rng, "aeX1é")])
 }
+
+// A few letters, digits or _, and no fewer than `least`.
+pub fn short_name(edit rng: Rng, least: Int) -> Text {
+  letters = "aeé1_".char_list()
+  List.filled_by(least + rng.below(3), _ => "{letters[rng.below(letters.size)]}").join("")
+}
