@@ -6,7 +6,8 @@ import ../language { LongEscape, Problem, StringForm }
 import ../rules/chars { CharSet, code_at, other_case }
 import ../rules/rule { Rule, Token }
 import ../rules/stretch { Stretch, any_matches, stretch_rules }
-import ./spelling { Spelling, label, line_breaks, parsed_chars, refuse_line_break }
+import ./char_sets { line_breaks, parsed_chars }
+import ./spelling { Spelling, label, refuse_line_break }
 
 // A long escape has the lowest rank. It shares that only with the escape of one character, which
 // looks the same.

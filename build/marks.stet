@@ -3,8 +3,8 @@
 import ../language { Language, Problem }
 import ../rules/chars { CharSet }
 import ../rules/rule { Rule, Token }
-import ./spelling { Spelling, label, style_of }
-import ./strings { all_embeds }
+import ./names { refuse_closing_role, refuse_two_styles, style_of }
+import ./spelling { Spelling, label }
 
 pub fn mark_rules(language: Language, spelling: Spelling) -> List<Rule> fails Problem {
   claim if succeeds {
@@ -12,7 +12,7 @@ pub fn mark_rules(language: Language, spelling: Spelling) -> List<Rule> fails Pr
   }
 
   marks = language.marks
-  spelling.refuse_two_styles("mark", marks)
+  refuse_two_styles("mark", marks, spelling)
   var rules = List<Rule>()
   for mark in marks {
     opening = spelling.pattern("mark", mark.text)
@@ -40,21 +40,4 @@ fn closing_characters(mark: Str, language: Language, spelling: Spelling) -> Char
   form = language.strings.first_where(form => spelling.key(form.open) == spelling.key(mark))
   first = form?.close.chars.first() else return CharSet.empty()
   spelling.in_its_cases(CharSet.only(first))
-}
-
-// Brackets and ends decide where embedded code ends, so they can have no second job.
-pub fn refuse_closing_role(role: Str, text: Str, language: Language, spelling: Spelling)
-    fails Problem {
-  key = spelling.key(text)
-  for pair in language.brackets {
-    if spelling.key(pair.open) == key or spelling.key(pair.close) == key {
-      fail :conflict(label(role, text), label("bracket", text))
-    }
-  }
-
-  for embed in language.strings.flat_map(form => all_embeds(form)) {
-    if spelling.key(embed.close) == key {
-      fail :conflict(label(role, text), label("end of embedded code", text))
-    }
-  }
 }

@@ -5,15 +5,13 @@ part proofs/spelling
 
 import json
 import unicode
-import ../language { Language, NameStyle, Problem, Styled, non_ascii }
+import ../language { Language, Problem }
 import ../rules/chars { CharSet, code_at, other_case }
 import ../rules/pattern { Pattern, Piece, literal, spans, spans_single_characters, spells }
 import ../rules/rule { Action, Announcement, Rank, Rule, Style, Token, has_exit }
 import ../rules/state { State }
 import ../rules/stretch { fits }
-
-pub const line_breaks = CharSet.of("\n\r")
-const beyond_ascii = CharSet.range('\u{80}', '\u{10ffff}')
+import ./char_sets { has_both_cases, identifier_chars }
 
 // What all of a language's tokens share.
 pub type Spelling {
@@ -22,10 +20,6 @@ pub type Spelling {
   pub readonly ignores_case: Bool,
 }
   claim if @ignores_case { has_both_cases(@word_first) and has_both_cases(@word_rest) }
-
-spec fn has_both_cases(chars: CharSet) -> Bool {
-  every code: Int { chars.has(other_case(code)) == chars.has(code) }
-}
 
 pub fn Spelling.new(language: Language) -> Spelling fails Problem {
   claim if succeeds { result.ignores_case == language.ignores_case }
@@ -40,28 +34,6 @@ pub fn Spelling.new(language: Language) -> Spelling fails Problem {
     word_rest: identifier_chars(language.identifier.rest, language.ignores_case),
     ignores_case: language.ignores_case,
   }
-}
-
-fn identifier_chars(ranges: Str, ignores_case: Bool) -> CharSet fails Problem {
-  claim if succeeds and ignores_case { has_both_cases(result) }
-
-  chars = listed_chars(ranges) else fail :bad_identifier(ranges)
-  if ignores_case { chars.in_both_cases() } else { chars }
-}
-
-// Returns none if a range runs backward, or a line break is among the characters.
-pub fn listed_chars(ranges: Str) -> CharSet? {
-  chars = try parsed_chars(ranges)
-  if chars.overlaps(line_breaks) { none } else { chars }
-}
-
-// Returns none if a range runs backward.
-pub fn parsed_chars(ranges: Str) -> CharSet? {
-  // Each side of non_ascii is read alone, or a hyphen before it would make a range.
-  var chars = CharSet.empty()
-  for side in ranges.split_text(non_ascii) { chars = chars.union(try CharSet.parse(side)) }
-
-  if ranges.contains(non_ascii) { chars.union(beyond_ascii) } else { chars }
 }
 
 pub fn Spelling.identifier(self) -> Pattern {
@@ -168,22 +140,6 @@ pub fn Spelling.key(self, text: Str) -> List<Char> {
   claim result == @key_of(text)
 
   text.char_list().map(c => if @ignores_case { c.lower_ascii() } else { c })
-}
-
-// A text that's listed twice is harmless, unless it would have two styles.
-pub fn Spelling.refuse_two_styles(self, role: Str, listed: [Styled]) fails Problem {
-  var styles = Map<List<Char>, NameStyle>()
-  for Styled { text, style } in listed {
-    if styles.get_or_insert(@key(text), style) != style { fail :two_styles(label(role, text)) }
-  }
-}
-
-pub table style_of(chosen: NameStyle) -> Style {
-  :function  => :function
-  :variable  => :variable
-  :attribute => :attribute
-  :type_name => :type_name
-  :constant  => :constant
 }
 
 pub spec fn Spelling.key_of(self, token: Str) -> [Char] {

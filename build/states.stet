@@ -4,6 +4,7 @@ part promises, proofs/states
 
 import ../language { BlockComment, Language, Pair, Problem, StringForm }
 import ../rules/grammar { Grammar }
+import ../rules/line_end { is_line_end, line_end }
 import ../rules/rule { Action, Rule, Style, Token }
 import ../rules/state { State }
 import ../rules/untangle { stands_in, untangle }
@@ -12,8 +13,8 @@ import ./marks { mark_rules }
 import ./numbers { number_rules }
 import ./spelling { Announcers, Fixed, Spelling, are_minor, ignores_others, reads_tokens }
 import ./strings {
-  escape_rules, fixed_texts, is_line_end, is_no_end, line_end, spares_marks, spares_marks_in,
-  takes_escapes, variable_rules,
+  escape_rules, fixed_texts, is_no_end, spares_marks, spares_marks_in, takes_escapes,
+  variable_rules,
 }
 import ./words { read_announcers, read_naming }
 

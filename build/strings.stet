@@ -12,21 +12,6 @@ pub fn all_embeds(form: StringForm) -> List<Pair> {
   form.embeds + form.embeds_without_line_comments
 }
 
-// Ends a line comment, or a string that wasn't closed.
-pub fn line_end() -> Rule {
-  claim is_line_end(result)
-
-  token = Token { label: "the end of a line", style: :plain, rank: :closer, action: :leave }
-  rule = Rule(token, [:one(CharSet.only('\n'))])
-  prove every text: [Char] {
-    every length in 0..=text.size {
-      rule.matches(text, length) == (length == 1 and text[0] == '\n')
-    }
-  }
-
-  rule
-}
-
 // An escape takes the character after its mark, so no other rule ever sees that character.
 pub fn escape_rules(form: StringForm, spelling: Spelling) -> List<Rule> fails Problem {
   claim if succeeds {

@@ -3,8 +3,9 @@
 import ../language { Language, Problem, Styled }
 import ../rules/chars { CharSet }
 import ../rules/naming { Initials, Naming }
-import ./marks { refuse_closing_role }
-import ./spelling { Announcers, Spelling, label, listed_chars, refuse_line_break, style_of }
+import ./char_sets { listed_chars }
+import ./names { refuse_closing_role, refuse_two_styles, style_of }
+import ./spelling { Announcers, Spelling, label, refuse_line_break }
 
 pub fn read_announcers(language: Language, spelling: Spelling) -> Announcers fails Problem {
   var announcers = Announcers()
@@ -16,7 +17,7 @@ pub fn read_announcers(language: Language, spelling: Spelling) -> Announcers fai
   }
 
   keywords = language.keywords + language.types + language.constants + language.builtins
-  spelling.refuse_two_styles("defining keyword", language.defining_keywords)
+  refuse_two_styles("defining keyword", language.defining_keywords, spelling)
   for Styled { text, style } in language.defining_keywords {
     key = key_among("defining keyword", text, "keywords", keywords, spelling)
     announcers[key] = :definition(style_of(style))

@@ -1,9 +1,9 @@
 // An editor can't recolor a word after it has read it, as `preview` does. So it's given more rules.
 // Each is a narrower copy of one of the grammar's own, and goes before that one.
 
-import ../build/strings { line_end }
 import ../rules/chars { CharSet }
 import ../rules/grammar { Grammar }
+import ../rules/line_end { line_end }
 import ../rules/naming { Naming, blanks }
 import ../rules/order { would_steal }
 import ../rules/pattern { Pattern, Piece }

@@ -88,11 +88,3 @@ proof fn variable_spares_marks(
     spans_joined(opening, identifier, text, 0, length)
   }
 }
-
-pub spec fn is_line_end(rule: Rule) -> Bool {
-  rule.leaves() and every text: [Char] {
-    every length in 0..=text.size {
-      rule.matches(text, length) == (length == 1 and text[0] == '\n')
-    }
-  }
-}
