@@ -1,5 +1,4 @@
-// Turns the pieces of text in a description into patterns and rules, and refuses those that can't
-// be.
+// Turns the pieces of text in a description into patterns, and refuses those that can't be.
 
 part proofs/spelling
 
@@ -48,6 +47,11 @@ pub fn Spelling.identifier(self) -> Pattern {
   }
 
   if @word_rest.is_empty() { [:one(@word_first)] } else { [:one(@word_first), :run(@word_rest)] }
+}
+
+pub fn Spelling.is_name(self, chars: [Char]) -> Bool {
+  [first, ..] = chars else return false
+  @word_first.has(Int(first)) and chars[1..].all(c => @word_rest.has(Int(c)))
 }
 
 pub spec fn Spelling.is_identifier(self, text: [Char], from: Int, to: Int) -> Bool {
@@ -108,12 +112,6 @@ pub fn Spelling.sets(self, text: Str) -> List<CharSet> {
 pub fn Spelling.first_of(self, text: Str) -> CharSet {
   @set_for(text.char_list().first() else return CharSet.empty())
 }
-
-// A token that's always spelled the same way. Its role is a word for messages, such as "keyword".
-pub data Fixed { role: Text, text: Text, style: Style, action: Action = :stay }
-
-// The tokens of code that say something about the next one, by their keys.
-pub type Announcers = Map<List<Char>, Announcement>
 
 pub fn label(role: Str, text: Str) -> Text { "the {role} {json.quote(text)}" }
 
@@ -194,122 +192,4 @@ pub spec fn Spelling.ignores(self, state: State, key: [Char]) -> Bool {
       length != key.size or token.is_minor()
     }
   }
-}
-
-// Makes the rules for tokens that appear among identifiers.
-pub fn Spelling.code_rules(self, tokens: [Fixed], announcers: Announcers) -> List<Rule>
-    fails Problem {
-  claim if succeeds and tokens.any(fixed => fixed.action is :leave) { has_exit(result) }
-  claim if succeeds { @are_rules_for(result, tokens, true) }
-  claim if succeeds {
-    every rule in result { @bounds_word(rule) }
-  }
-
-  kept = @distinct(tokens)
-  has_members = announcers.any((_, announcement) => announcement is :member)
-  var rules = List<Rule>()
-  for at, fixed in kept {
-    invariant rules.size == at and every i, rule in rules { @is_rule_for(rule, kept[i], true) }
-
-    boundary = if @ends_in_word(fixed) { @word_rest } else { CharSet.empty() }
-
-    // A rule with no boundary may be divided, and then no other rule has its text.
-    only_colors =
-      fixed.action is :stay and not boundary.is_empty() and @is_name(fixed.text.char_list())
-    token = Token {
-      ..fixed.token(),
-      only_colors,
-      may_be_member: has_members and @is_word(fixed),
-      announces: if fixed.action is :stay {
-        announcers.get(@key(fixed.text)) else :nothing
-      } else {
-        :nothing
-      },
-    }
-
-    rule = Rule(token, @pattern(fixed.role, fixed.text), boundary)
-    proof rule_is_for(self, rule, fixed, true)
-    proof word_is_bounded(self, rule, fixed.text)
-    rules.push(rule)
-  }
-
-  rules
-}
-
-// Makes the rules for tokens inside a string or a comment, where words mean nothing.
-pub fn Spelling.text_rules(self, tokens: [Fixed]) -> List<Rule> fails Problem {
-  claim if succeeds and tokens.any(fixed => fixed.action is :leave) { has_exit(result) }
-  claim if succeeds { @are_rules_for(result, tokens, false) }
-
-  kept = @distinct(tokens)
-  var rules = List<Rule>()
-  for at, fixed in kept {
-    invariant rules.size == at and every i, rule in rules { @is_rule_for(rule, kept[i], false) }
-
-    rule = Rule(fixed.token(), @pattern(fixed.role, fixed.text))
-    proof rule_is_for(self, rule, fixed, false)
-    rules.push(rule)
-  }
-
-  rules
-}
-
-fn Fixed.token(self) -> Token {
-  claim result.style == @style and result.action == @action and result.rank is :closer | :fixed
-
-  rank = if @action is :leave { Rank.closer } else { Rank.fixed }
-  Token { label: label(@role, @text), style: @style, rank, action: @action }
-}
-
-// A token that's listed twice is harmless, unless it would mean two things.
-fn Spelling.distinct(self, tokens: [Fixed]) -> List<Fixed> fails Problem {
-  claim succeeds == @agree(tokens)
-  claim if succeeds { @sum_up(result, tokens) }
-
-  var seen = Map<List<Char>, Fixed>()
-  for at, fixed in tokens {
-    invariant every key, kept in seen { key == @key_of(kept.text) and tokens.has(kept) }
-    invariant every done in tokens[..at] {
-      seen.get(@key_of(done.text)) is some(kept) and @is_same(kept, done)
-    }
-
-    first = seen.get_or_insert(@key(fixed.text), fixed)
-    if first.style != fixed.style or first.action != fixed.action {
-      fail :conflict(label(first.role, first.text), label(fixed.role, fixed.text))
-    }
-  }
-
-  seen.values()
-}
-
-// "#if" doesn't match in "#ifdef", nor "!is" in "!isEmpty", nor "is not" in "is nothing". But where
-// a hyphen may continue a name, the operator "-" still has to match in "-x".
-fn Spelling.ends_in_word(self, fixed: Fixed) -> Bool {
-  spec ending = fixed.text.chars.remaining().last()
-
-  claim if result { ending is some(c) and @is_word_char(Int(c)) }
-  claim if ending is some(c) and @needs_boundary(fixed.style, c) { result }
-
-  chars = fixed.text.char_list()
-  if chars.last() is some(last) and @word_rest.has(Int(last)) {
-    if fixed.style.is_keyword() { return true }
-    if fixed.style is :operator | :punctuation and is_wordlike(last) { return true }
-  }
-
-  last_word = if chars.find_last_where(c => c == ' ') is some(space) {
-    chars[space + 1..]
-  } else {
-    chars[..]
-  }
-
-  @is_name(last_word)
-}
-
-fn Spelling.is_word(self, fixed: Fixed) -> Bool {
-  (fixed.style.is_keyword() or fixed.style is :operator) and @is_name(fixed.text.char_list())
-}
-
-fn Spelling.is_name(self, chars: [Char]) -> Bool {
-  [first, ..] = chars else return false
-  @word_first.has(Int(first)) and chars[1..].all(c => @word_rest.has(Int(c)))
 }

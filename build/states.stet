@@ -8,15 +8,19 @@ import ../rules/line_end { is_line_end, line_end }
 import ../rules/rule { Action, Rule, Style, Token }
 import ../rules/state { State }
 import ../rules/untangle { stands_in, untangle }
+import ./fixed_tokens {
+  Fixed, are_minor, are_rules_for, bounds_word, code_rules, ignores_others, is_rule_for,
+  reads_tokens, text_rules,
+}
 import ./long_escapes { Content, are_long_escapes, long_escape_rules }
 import ./marks { mark_rules }
 import ./numbers { number_rules }
-import ./spelling { Announcers, Fixed, Spelling, are_minor, ignores_others, reads_tokens }
+import ./spelling { Spelling }
 import ./strings {
   escape_rules, fixed_texts, is_no_end, spares_marks, spares_marks_in, takes_escapes,
   variable_rules,
 }
-import ./words { read_announcers, read_naming }
+import ./words { Announcers, read_announcers, read_naming }
 
 // A kind of text that has a state of its own. The last two are code, and hold what ends them and
 // whether they have line comments.
@@ -128,7 +132,7 @@ fn Builder.code(edit self, name: Str, ends: [Fixed], has_line_comments: Bool) ->
   }
 
   tokens = @replacing(paired, ends)
-  rules = @spelling.code_rules(tokens, @announcers)
+  rules = code_rules(tokens, @announcers, @spelling)
   spec fixed_rules = rules
   state = State(name, :plain, rules + @shapes)
   proof reads_tokens(@spelling, state, fixed_rules, @shapes, tokens)
@@ -295,7 +299,7 @@ fn Builder.comment(edit self, name: Str, comment: BlockComment) -> State fails P
 
   var tokens: List<Fixed> = [closer("comment closer", :comment, comment.close)]
   if comment.nests { tokens.push(@comment_opener(comment)) }
-  rules = @spelling.text_rules(tokens)
+  rules = text_rules(tokens, @spelling)
   state = State(name, :comment, rules)
   proof reads_tokens(@spelling, state, rules, [], tokens)
   state
@@ -310,7 +314,7 @@ fn Builder.string(edit self, name: Str, form: StringForm) -> State fails Problem
   tokens += @embed_openers(form.embeds_without_line_comments, false)
   tokens.push(closer("string closer", :string, form.close))
   prove every fixed in tokens { fixed_texts(form).has(fixed.text) }
-  rules = @spelling.text_rules(tokens)
+  rules = text_rules(tokens, @spelling)
   var others = variable_rules(form, @spelling) + escape_rules(form, @spelling)
   if not form.is_multiline { others.push(line_end()) }
   long = long_escape_rules(form, @spelling, rules + others)

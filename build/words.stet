@@ -3,9 +3,13 @@
 import ../language { Language, Problem, Styled }
 import ../rules/chars { CharSet }
 import ../rules/naming { Initials, Naming }
+import ../rules/rule { Announcement }
 import ./char_sets { listed_chars }
 import ./names { refuse_closing_role, refuse_two_styles, style_of }
-import ./spelling { Announcers, Spelling, label, refuse_line_break }
+import ./spelling { Spelling, label, refuse_line_break }
+
+// The tokens of code that say something about the next one, by their keys.
+pub type Announcers = Map<List<Char>, Announcement>
 
 pub fn read_announcers(language: Language, spelling: Spelling) -> Announcers fails Problem {
   var announcers = Announcers()

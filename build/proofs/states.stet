@@ -148,7 +148,7 @@ proof fn ends_are_spared(
   tokens: [Fixed],
 ) {
   require state.scans(rules + shapes) and are_minor(shapes)
-  require plan.spelling.are_rules_for(rules, tokens, true)
+  require are_rules_for(rules, tokens, true, plan.spelling)
   require every fixed in tokens {
     plan.is_among(fixed.text, ends) or not plan.is_overlong(fixed.text, ends)
   }
@@ -172,13 +172,13 @@ proof fn no_comment_begins(
   tokens: [Fixed],
 ) {
   require state.scans(rules + shapes) and are_minor(shapes)
-  require plan.spelling.are_rules_for(rules, tokens, true) and plan.lists_no_line_comment(tokens)
+  require are_rules_for(rules, tokens, true, plan.spelling) and plan.lists_no_line_comment(tokens)
 
   claim plan.begins_no_line_comment(state)
 }
 
 proof fn words_are_whole(spelling: Spelling, state: State, rules: [Rule], shapes: [Rule]) {
-  require state.scans(rules + shapes) and every rule in rules { spelling.bounds_word(rule) }
+  require state.scans(rules + shapes) and every rule in rules { bounds_word(rule, spelling) }
   require are_minor(shapes) and spelling.has_identifiers(shapes)
 
   claim keeps_words_whole(state, spelling)
@@ -215,7 +215,7 @@ proof fn rules_make_string(
   spec close = spelling.key_of(form.close)
   spec all = rules + (others + long)
 
-  require state.scans(all) and spelling.are_rules_for(rules, tokens, false)
+  require state.scans(all) and are_rules_for(rules, tokens, false, spelling)
   require are_long_escapes(long, rules + others, form, spelling)
   require every fixed in tokens {
     fixed_texts(form).has(fixed.text) and (fixed.action is not :leave or fixed.text == form.close)
@@ -238,7 +238,7 @@ proof fn rules_make_string(
 
   prove every rule in rules {
     every fixed in tokens {
-      if spelling.is_rule_for(rule, fixed, false) {
+      if is_rule_for(rule, fixed, false, spelling) {
         spares_marks(rule, form, spelling) and every text: [Char] {
           every length in 0..=text.size {
             if rule.matches(text, length) and rule.leaves() { spelling.begins(text, close) }
