@@ -28,20 +28,12 @@ pub fn code_rules(tokens: [Fixed], announcers: Announcers, spelling: Spelling) -
     invariant rules.size == at
       and every i, rule in rules { is_rule_for(rule, kept[i], true, spelling) }
 
-    boundary = if ends_in_word(fixed, spelling) { spelling.word_rest } else { CharSet.empty() }
-
-    // A rule with no boundary may be divided, and then no other rule has its text.
-    only_colors =
-      fixed.action is :stay and not boundary.is_empty() and spelling.is_name(fixed.text.char_list())
+    boundary = if has_boundary(fixed, spelling) { spelling.word_rest } else { CharSet.empty() }
     token = Token {
       ..fixed.token(),
-      only_colors,
+      only_colors: may_be_skipped(fixed, boundary, spelling),
       may_be_member: has_members and is_word(fixed, spelling),
-      announces: if fixed.action is :stay {
-        announcers.get(spelling.key(fixed.text)) else :nothing
-      } else {
-        :nothing
-      },
+      announces: announcement_of(fixed, announcers, spelling),
     }
 
     rule = Rule(token, spelling.pattern(fixed.role, fixed.text), boundary)
@@ -51,6 +43,54 @@ pub fn code_rules(tokens: [Fixed], announcers: Announcers, spelling: Spelling) -
   }
 
   rules
+}
+
+// Whether the token is kept from matching just before a character that may continue an identifier.
+// Its last word can call for that, or its last character can.
+fn has_boundary(fixed: Fixed, spelling: Spelling) -> Bool {
+  spec ending = fixed.text.chars.remaining().last()
+
+  claim if result { ending is some(c) and spelling.is_word_char(Int(c)) }
+  claim if ending is some(c) and needs_boundary(fixed.style, c, spelling) { result }
+
+  chars = fixed.text.char_list()
+  last = chars.last() else return false
+  is_bounded_by_character(fixed.style, last, spelling) or is_bounded_by_word(chars, spelling)
+}
+
+// "#if" doesn't match in "#ifdef", nor "!is" in "!isEmpty". But where a hyphen may continue a name,
+// the operator "-" still has to match in "-x".
+fn is_bounded_by_character(style: Style, last: Char, spelling: Spelling) -> Bool {
+  if not spelling.word_rest.has(Int(last)) { return false }
+
+  style.is_keyword() or (style is :operator | :punctuation and is_wordlike(last))
+}
+
+// A token of any kind has a boundary if its last word is an identifier. So "is not" doesn't match
+// in "is nothing", nor the comment opener "REM" in "REMARK".
+fn is_bounded_by_word(chars: [Char], spelling: Spelling) -> Bool {
+  start = if chars.find_last_where(c => c == ' ') is some(space) { space + 1 } else { 0 }
+  spelling.is_name(chars[start..])
+}
+
+// Whether the rule for identifiers would take the same text without it. A rule with no boundary may
+// be divided, and then no other rule has its text.
+fn may_be_skipped(fixed: Fixed, boundary: CharSet, spelling: Spelling) -> Bool {
+  fixed.action is :stay and not boundary.is_empty() and spelling.is_name(fixed.text.char_list())
+}
+
+// A word is what a member mark can recolor: a keyword or an operator that's spelled as an
+// identifier.
+fn is_word(fixed: Fixed, spelling: Spelling) -> Bool {
+  (fixed.style.is_keyword() or fixed.style is :operator)
+    and spelling.is_name(fixed.text.char_list())
+}
+
+// A token that enters or leaves a state announces nothing, even if it's spelled as one that does.
+fn announcement_of(fixed: Fixed, announcers: Announcers, spelling: Spelling) -> Announcement {
+  if fixed.action is not :stay { return :nothing }
+
+  announcers.get(spelling.key(fixed.text)) else :nothing
 }
 
 // Makes the rules for tokens inside a string or a comment, where words mean nothing.
@@ -98,32 +138,4 @@ fn distinct(tokens: [Fixed], spelling: Spelling) -> List<Fixed> fails Problem {
   }
 
   seen.values()
-}
-
-// "#if" doesn't match in "#ifdef", nor "!is" in "!isEmpty", nor "is not" in "is nothing". But where
-// a hyphen may continue a name, the operator "-" still has to match in "-x".
-fn ends_in_word(fixed: Fixed, spelling: Spelling) -> Bool {
-  spec ending = fixed.text.chars.remaining().last()
-
-  claim if result { ending is some(c) and spelling.is_word_char(Int(c)) }
-  claim if ending is some(c) and needs_boundary(fixed.style, c, spelling) { result }
-
-  chars = fixed.text.char_list()
-  if chars.last() is some(last) and spelling.word_rest.has(Int(last)) {
-    if fixed.style.is_keyword() { return true }
-    if fixed.style is :operator | :punctuation and is_wordlike(last) { return true }
-  }
-
-  last_word = if chars.find_last_where(c => c == ' ') is some(space) {
-    chars[space + 1..]
-  } else {
-    chars[..]
-  }
-
-  spelling.is_name(last_word)
-}
-
-fn is_word(fixed: Fixed, spelling: Spelling) -> Bool {
-  (fixed.style.is_keyword() or fixed.style is :operator)
-    and spelling.is_name(fixed.text.char_list())
 }
