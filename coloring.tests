@@ -361,6 +361,15 @@ test "but not if the names only give way to marks and embedded code" {
   expect shown(language, "'$$a$<b>'") == "<string '$$a$><embedding <>b<embedding >><string '>"
 }
 
+test "a variable mark has to be a token, even where its string has no variables" {
+  language = Language { name: "L", identifier: Identifier { first: "$" } }
+  empty = StringForm { ..quoted, variable_marks: ["$", ""] }
+  expect Coloring(Language { ..language, strings: [empty] }) fails :empty(`the variable mark ""`)
+
+  broken = StringForm { ..quoted, variable_marks: ["$", "\n"] }
+  expect Coloring(Language { ..language, strings: [broken] }) fails :line_break(_)
+}
+
 test "a problem names the tokens at fault" {
   problem = Problem.conflict(`the keyword "if"`, `the type "if"`)
   expect "{problem}" == `the keyword "if" can't be told from the type "if"`

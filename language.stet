@@ -128,6 +128,10 @@ pub data StringForm {
   long_escapes: List<LongEscape> = [],
 }
 
+pub fn all_embeds(form: StringForm) -> List<Pair> {
+  form.embeds + form.embeds_without_line_comments
+}
+
 // The escape mark, the lead, a run of one or more characters of the set, and the tail, as in
 // \u{1F600}. The run never takes the first character of its string's closer, or of a listed escape
 // that has that character.

@@ -8,6 +8,7 @@ import ../rules/rule { Rule, Token }
 import ../rules/stretch { Stretch, any_matches, stretch_rules }
 import ./char_sets { line_breaks, parsed_chars }
 import ./spelling { Spelling, label, refuse_line_break }
+import ./stops { closer_start, may_escape_closer, run_stops }
 
 // A long escape has the lowest rank. It shares that only with the escape of one character, which
 // looks the same.
@@ -22,8 +23,8 @@ pub fn long_escape_rules(form: StringForm, spelling: Spelling, others: [Rule]) -
 
   mark = form.escape else fail :no_escape_mark(label("string opener", form.open))
   marks = spelling.set_for(mark)
-  closers = spelling.first_of(form.close)
-  stops = closers.union(escaped_closer_starts(form, spelling))
+  closers = closer_start(form, spelling)
+  stops = run_stops(form, spelling)
   var stretches = List<Stretch>()
   for at, escape in form.long_escapes {
     invariant take_tokens(stretches, form.long_escapes[..at], form, spelling)
@@ -45,31 +46,6 @@ pub fn long_escape_rules(form: StringForm, spelling: Spelling, others: [Rule]) -
   }
 
   stretch_rules(token, stretches, others)
-}
-
-// The first characters of the listed escapes that have the closer's first character.
-fn escaped_closer_starts(form: StringForm, spelling: Spelling) -> CharSet {
-  claim every text: [Char] {
-    every at: Int {
-      result.has(code_at(text, at)) == Content { text, form, spelling }.begins_escaped_closer(at)
-    }
-  }
-
-  var firsts = CharSet.empty()
-  closing = spelling.key(form.close).first() else return firsts
-  for done, listed in form.other_escapes {
-    invariant every text: [Char] {
-      every at: Int {
-        firsts.has(code_at(text, at)) == any earlier in form.other_escapes[..done] {
-          Content { text, form, spelling }.may_escape_closer(earlier, at)
-        }
-      }
-    }
-
-    if spelling.key(listed).has(closing) { firsts = firsts.union(spelling.first_of(listed)) }
-  }
-
-  firsts
 }
 
 // With no tail, a run could end between a mark and the quotation mark that it escapes, or the other
@@ -130,14 +106,7 @@ pub spec fn Content.begins_closer(self, at: Int) -> Bool {
 
 // Whether a listed escape that has the closer's first character begins with the one that's here.
 pub spec fn Content.begins_escaped_closer(self, at: Int) -> Bool {
-  any listed in @form.other_escapes { @may_escape_closer(listed, at) }
-}
-
-spec fn Content.may_escape_closer(self, listed: Str, at: Int) -> Bool {
-  listed.chars.remaining().first() is some(first)
-    and @spelling.has_at(@text, at, first)
-    and @spelling.key_of(@form.close).first() is some(closing)
-    and @spelling.key_of(listed).has(closing)
+  any listed in @form.other_escapes { may_escape_closer(listed, @text, at, @form, @spelling) }
 }
 
 // It begins with the mark, the lead, a run and the tail, which are this long in all.

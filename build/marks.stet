@@ -5,6 +5,7 @@ import ../rules/chars { CharSet }
 import ../rules/rule { Rule, Token }
 import ./names { refuse_closing_role, refuse_two_styles, style_of }
 import ./spelling { Spelling, label }
+import ./stops { marked_name_stops }
 
 pub fn mark_rules(language: Language, spelling: Spelling) -> List<Rule> fails Problem {
   claim if succeeds {
@@ -24,7 +25,7 @@ pub fn mark_rules(language: Language, spelling: Spelling) -> List<Rule> fails Pr
     }
 
     // The boundary keeps the rule from settling for the part of a name that's before a stop.
-    stops = closing_characters(mark.text, language, spelling)
+    stops = marked_name_stops(mark.text, language, spelling)
     boundary = if stops.is_empty() { CharSet.empty() } else { stops.union(spelling.word_rest) }
     names = spelling.without(stops)
     if not names.word_first.is_empty() {
@@ -33,11 +34,4 @@ pub fn mark_rules(language: Language, spelling: Spelling) -> List<Rule> fails Pr
   }
 
   rules
-}
-
-// The first character of the closer of the string that a mark opens, if it opens one.
-fn closing_characters(mark: Str, language: Language, spelling: Spelling) -> CharSet {
-  form = language.strings.first_where(form => spelling.key(form.open) == spelling.key(mark))
-  first = form?.close.chars.first() else return CharSet.empty()
-  spelling.in_its_cases(CharSet.only(first))
 }

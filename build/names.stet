@@ -1,9 +1,8 @@
 // What the ways to color names share: their styles, and the refusals that apply to several of them.
 
-import ../language { Language, NameStyle, Problem, Styled }
+import ../language { Language, NameStyle, Problem, Styled, all_embeds }
 import ../rules/rule { Style }
 import ./spelling { Spelling, label }
-import ./strings { all_embeds }
 
 pub table style_of(chosen: NameStyle) -> Style {
   :function  => :function

@@ -121,13 +121,20 @@ pub fn refuse_line_break(name: Str, text: Str) fails Problem {
   if text.char_list().any(c => c is '\n' | '\r') { fail :line_break(name) }
 }
 
+// No token is empty or has a line break.
+pub fn refuse_bad_text(role: Str, text: Str) fails Problem {
+  claim if succeeds { not text.is_empty() and not text.chars.remaining().has('\n') }
+
+  if text.is_empty() { fail :empty(label(role, text)) }
+  refuse_line_break(label(role, text), text)
+}
+
 pub fn Spelling.pattern(self, role: Str, text: Str) -> Pattern fails Problem {
   claim if succeeds {
     is_on_one_line(@key_of(text)) and @is_pattern_for(result, @key_of(text))
   }
 
-  if text.is_empty() { fail :empty(label(role, text)) }
-  refuse_line_break(label(role, text), text)
+  refuse_bad_text(role, text)
   pattern = literal(text, @ignores_case)
   proof literal_is_pattern(self, pattern, text)
   pattern

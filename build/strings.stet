@@ -2,15 +2,12 @@
 
 part proofs/strings
 
-import ../language { Pair, Problem, StringForm }
+import ../language { Problem, StringForm, all_embeds }
 import ../rules/chars { CharSet, code_at }
 import ../rules/pattern { Piece, spans, spans_joined, spans_last_piece }
 import ../rules/rule { Rule, Token }
-import ./spelling { Spelling, is_on_one_line, is_symbol, is_wordlike, label }
-
-pub fn all_embeds(form: StringForm) -> List<Pair> {
-  form.embeds + form.embeds_without_line_comments
-}
+import ./spelling { Spelling, is_on_one_line, is_symbol, label, refuse_bad_text }
+import ./stops { closer_and_escape_stops, variable_stops }
 
 // An escape takes the character after its mark, so no other rule ever sees that character.
 pub fn escape_rules(form: StringForm, spelling: Spelling) -> List<Rule> fails Problem {
@@ -50,35 +47,23 @@ pub fn escape_rules(form: StringForm, spelling: Spelling) -> List<Rule> fails Pr
   rules
 }
 
-// A variable's name stops at the string's closer, an escape, another variable or embedded code,
-// even if an identifier wouldn't.
+// A variable is a variable mark and then an identifier that has none of the string's stops.
 pub fn variable_rules(form: StringForm, spelling: Spelling) -> List<Rule> fails Problem {
   claim if succeeds {
     every rule in result { rule.token.is_minor() and spares_marks(rule, form, spelling) }
   }
 
-  var stops = CharSet.empty()
-  if not is_word(form.close) and form.close.chars.first() is some(first) {
-    stops = CharSet.only(first)
-  }
+  refuse_unusable_variable_marks(form, spelling)
 
-  if form.escape is some(mark) { stops = stops.union(CharSet.only(mark)) }
+  // Where every name begins with a stop, the string has no variables.
+  names = spelling.without(variable_stops(form, spelling))
+  if names.word_first.is_empty() { return [] }
 
-  has_no_names = spelling.without(stops).word_first.is_empty()
-  names = spelling.without(stops.union(starting_symbols(form)))
+  identifier = names.identifier()
   var rules = List<Rule>()
   for mark in form.variable_marks {
-    name = label("variable mark", mark)
-    if has_no_names {
-      fail Problem.empty("the set of names that may follow {name}")
-    }
-
-    token = Token { label: name, style: :embedding, rank: :specific }
+    token = Token { label: label("variable mark", mark), style: :embedding, rank: :specific }
     opening = spelling.pattern("variable mark", mark)
-
-    // Where every name begins with one of those symbols, the string has no variables.
-    if names.word_first.is_empty() { continue }
-    identifier = names.identifier()
     spec pieces = (opening, identifier)
     rule = Rule(token, opening + identifier)
     proof variable_spares_marks(rule, form, spelling, names, mark, pieces.0, pieces.1)
@@ -88,28 +73,16 @@ pub fn variable_rules(form: StringForm, spelling: Spelling) -> List<Rule> fails 
   rules
 }
 
-// The symbols that the string's variable marks, listed escapes and starts of embedded code begin
-// with.
-fn starting_symbols(form: StringForm) -> CharSet {
-  claim every listed in form.other_escapes {
-    if listed.chars.remaining().first() is some(c) and is_symbol(c) { result.has(Int(c)) }
+// A string can't have variable marks if every name would begin as its closer or its escape mark
+// does. Names that only give way to its other tokens are no reason to refuse it.
+fn refuse_unusable_variable_marks(form: StringForm, spelling: Spelling) fails Problem {
+  first = form.variable_marks.first() else return
+  if spelling.word_first.without(closer_and_escape_stops(form, spelling)).is_empty() {
+    fail :empty("the set of names that may follow {label("variable mark", first)}")
   }
 
-  var symbols = CharSet.empty()
-  for start in form.variable_marks
-      + form.other_escapes
-      + all_embeds(form).map(embed => embed.open) {
-    if start.chars.first() is some(first) and not is_wordlike(first) {
-      symbols = symbols.union(CharSet.only(first))
-    }
-  }
-
-  symbols
+  for variable_mark in form.variable_marks { refuse_bad_text("variable mark", variable_mark) }
 }
-
-// A name can only be made to stop at a closer's first character. With a closer such as END, that
-// would cut short every name that has an E.
-fn is_word(close: Str) -> Bool { close.char_list() is [first, _, ..] and is_wordlike(first) }
 
 // An escape mark, or a symbol that begins a listed escape, can be in the middle of a token only if
 // it's escaped itself, or the description put it there.
