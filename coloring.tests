@@ -313,7 +313,7 @@ test "its brackets have none either, but code in its strings follows its own des
       + `<embedding )><string "><embedding }><string "> <keyword if>`
 }
 
-test "without line comments, their marks are read as other tokens, and block comments stay" {
+test "without line comments, their openers are read as other tokens, and block comments stay" {
   form = StringForm { ..quoted, embeds_without_line_comments: [Pair { open: "<", close: ">" }] }
   expect shown(Language { ..commented, strings: [form] }, "'<-- REM --[[>]]>'")
     == "<string '><embedding <><operator --> REM <comment --[[>]]><embedding >><string '>"
@@ -356,7 +356,7 @@ test "a variable mark is refused if no name could follow it" {
   expect Coloring(language) fails :empty(_)
 }
 
-test "but not if the names only give way to marks and embedded code" {
+test "but not if the names only give way to variable marks and embedded code" {
   language = Language { ..with_embed("<", ">"), identifier: Identifier { first: "'$<" } }
   expect shown(language, "'$$a$<b>'") == "<string '$$a$><embedding <>b<embedding >><string '>"
 }
@@ -375,7 +375,7 @@ test "a problem names the tokens at fault" {
   expect "{problem}" == `the keyword "if" can't be told from the type "if"`
 }
 
-fn marking(texts: [Text]) -> Language {
+fn with_name_marks(texts: [Text]) -> Language {
   Language { ..script, marks: texts.map(text => Styled { text, style: :attribute }) }
 }
 
@@ -392,24 +392,24 @@ test "in a tie, a marked name loses to a number, and beats an identifier or a sh
 }
 
 test "a mark competes by length with a comment's opener and the end of embedded code" {
-  expect shown(marking(["#"]), "#if # if") == "<attribute #if> <comment # if>"
+  expect shown(with_name_marks(["#"]), "#if # if") == "<attribute #if> <comment # if>"
   expect shown(Language { ..with_embed("<", "end"), marks: script.marks }, "'<@end end'")
     == "<string '><embedding <><attribute @end> <embedding end><string '>"
 }
 
 test "a mark that can't be followed is refused" {
-  expect Coloring(marking([""])) fails :empty(`the mark ""`)
-  expect Coloring(marking(["@\n"])) fails :line_break(`the mark "@\n"`)
-  expect Coloring(marking(["("])) fails :conflict(`the mark "("`, `the bracket "("`)
-  expect Coloring(marking(["]"])) fails :conflict(`the mark "]"`, `the bracket "]"`)
-  expect Coloring(Language { ..marking(["}"]), brackets: [] }) fails :conflict(
+  expect Coloring(with_name_marks([""])) fails :empty(`the mark ""`)
+  expect Coloring(with_name_marks(["@\n"])) fails :line_break(`the mark "@\n"`)
+  expect Coloring(with_name_marks(["("])) fails :conflict(`the mark "("`, `the bracket "("`)
+  expect Coloring(with_name_marks(["]"])) fails :conflict(`the mark "]"`, `the bracket "]"`)
+  expect Coloring(Language { ..with_name_marks(["}"]), brackets: [] }) fails :conflict(
     `the mark "}"`,
     `the end of embedded code "}"`,
   )
 
-  expect Coloring(marking(["@", "@"])) succeeds
-  marks = script.marks + [Styled { text: "@", style: :function }]
-  expect Coloring(Language { ..script, marks }) fails :two_styles(`the mark "@"`)
+  expect Coloring(with_name_marks(["@", "@"])) succeeds
+  name_marks = script.marks + [Styled { text: "@", style: :function }]
+  expect Coloring(Language { ..script, marks: name_marks }) fails :two_styles(`the mark "@"`)
 }
 
 fn with_initials(text: Str, style: NameStyle) -> Language {

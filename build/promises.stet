@@ -209,32 +209,32 @@ spec fn keeps_escapes(state: State, form: StringForm, spelling: Spelling) -> Boo
   opaque
 
   every text: [Char] {
-    (if form.escape is some(mark)
+    (if form.escape is some(escape_mark)
         and text.size >= 2
-        and spelling.folded(text[0]) == spelling.folded(mark) {
+        and spelling.folded(text[0]) == spelling.folded(escape_mark) {
       state.token_at(text) is some((token, length)) and length >= 2 and token.action is not :leave
     })
       and if state.token_at(text) is some((_, length)) {
-        spares_marks_in(text, length, form, spelling)
+        spares_escapes_in(text, length, form, spelling)
           or is_safe_long_escape(Content { text, form, spelling }, length)
       }
   }
 }
 
-// A long escape may have marks in it. But unless its tail was described that way, it never ends
-// between a mark and the quotation mark, or the second mark, that this escapes.
+// A long escape may have escape marks in it. But unless its tail was described that way, it never
+// ends between one of them and the closer, or the second escape mark, that this escapes.
 spec fn is_safe_long_escape(content: Content, length: Int) -> Bool {
   any escape in content.form.long_escapes {
     content.has_long_escape(escape, length)
       and (not escape.tail.chars.remaining().is_empty()
         or not is_escaped(content, length)
-        or not (content.begins_closer(length) or content.has_mark(length)))
+        or not (content.begins_closer(length) or content.has_escape_mark(length)))
   }
 }
 
-// An odd number of marks come just before it.
+// An odd number of escape marks come just before it.
 spec fn is_escaped(content: Content, at: Int) -> Bool {
-  at > 0 and content.has_mark(at - 1) and not is_escaped(content, at - 1)
+  at > 0 and content.has_escape_mark(at - 1) and not is_escaped(content, at - 1)
 }
 
 // No shorter token goes before a long escape.

@@ -13,11 +13,11 @@ import ./fixed_tokens {
   reads_tokens, text_rules,
 }
 import ./long_escapes { Content, are_long_escapes, long_escape_rules }
-import ./marks { mark_rules }
+import ./marked_names { marked_name_rules }
 import ./numbers { number_rules }
 import ./spelling { Spelling }
 import ./strings {
-  escape_rules, fixed_texts, is_no_end, spares_marks, spares_marks_in, takes_escapes,
+  escape_rules, fixed_texts, is_no_end, spares_escapes, spares_escapes_in, takes_escapes,
   variable_rules,
 }
 import ./words { Announcers, read_announcers, read_naming }
@@ -152,7 +152,7 @@ fn numbers_and_names(language: Language, spelling: Spelling) -> List<Rule> fails
 
   var rules = List<Rule>()
   for form in language.numbers { rules += number_rules(form, spelling) }
-  rules += mark_rules(language, spelling)
+  rules += marked_name_rules(language, spelling)
   identifiers = Token { label: "identifiers", style: :plain, rank: :general }
   identifier = Rule(identifiers, spelling.identifier())
   rules.push(identifier)

@@ -9,10 +9,12 @@ import ../rules/rule { Rule, Token }
 import ./spelling { Spelling, is_on_one_line, is_symbol, label, refuse_bad_text }
 import ./stops { closer_and_escape_stops, variable_stops }
 
-// An escape takes the character after its mark, so no other rule ever sees that character.
+// An escape takes the character after the escape mark, so no other rule ever sees that character.
 pub fn escape_rules(form: StringForm, spelling: Spelling) -> List<Rule> fails Problem {
   claim if succeeds {
-    every rule in result { rule.token.is_minor() and spares_marks(rule, form, spelling) }
+    every rule in result {
+      rule.token.is_minor() and spares_escapes(rule, form, spelling)
+    }
   }
 
   claim if succeeds and form.escape is some(c) {
@@ -20,21 +22,21 @@ pub fn escape_rules(form: StringForm, spelling: Spelling) -> List<Rule> fails Pr
   }
 
   c = form.escape else return []
-  mark = "{c}"
-  opening = spelling.pattern("escape mark", mark)
+  escape_mark = "{c}"
+  opening = spelling.pattern("escape mark", escape_mark)
 
   // Such a closer could be read as an escape. A doubled quotation mark goes in other_escapes.
-  if spelling.key(form.close).starts_with(spelling.key(mark)) {
-    fail :conflict(label("escape mark", mark), label("string closer", form.close))
+  if spelling.key(form.close).starts_with(spelling.key(escape_mark)) {
+    fail :conflict(label("escape mark", escape_mark), label("string closer", form.close))
   }
 
   // An escape would always be longer, so such code could never begin.
-  if all_embeds(form).any(embed => spelling.key(embed.open) == spelling.key(mark)) {
-    fail :conflict(label("escape mark", mark), label("start of embedded code", mark))
+  if all_embeds(form).any(embed => spelling.key(embed.open) == spelling.key(escape_mark)) {
+    fail :conflict(label("escape mark", escape_mark), label("start of embedded code", escape_mark))
   }
 
   // An escaped line break has its own rule, since not every editor can go on to the next line.
-  escape = Token { label: label("escape mark", mark), style: :escape, rank: :general }
+  escape = Token { label: label("escape mark", escape_mark), style: :escape, rank: :general }
   line_break = Token { ..escape, label: "a line break after {escape.label}" }
   spec first = opening
   rules: List<Rule> = [
@@ -50,7 +52,9 @@ pub fn escape_rules(form: StringForm, spelling: Spelling) -> List<Rule> fails Pr
 // A variable is a variable mark and then an identifier that has none of the string's stops.
 pub fn variable_rules(form: StringForm, spelling: Spelling) -> List<Rule> fails Problem {
   claim if succeeds {
-    every rule in result { rule.token.is_minor() and spares_marks(rule, form, spelling) }
+    every rule in result {
+      rule.token.is_minor() and spares_escapes(rule, form, spelling)
+    }
   }
 
   refuse_unusable_variable_marks(form, spelling)
@@ -61,12 +65,17 @@ pub fn variable_rules(form: StringForm, spelling: Spelling) -> List<Rule> fails 
 
   identifier = names.identifier()
   var rules = List<Rule>()
-  for mark in form.variable_marks {
-    token = Token { label: label("variable mark", mark), style: :embedding, rank: :specific }
-    opening = spelling.pattern("variable mark", mark)
+  for variable_mark in form.variable_marks {
+    token = Token {
+      label: label("variable mark", variable_mark),
+      style: :embedding,
+      rank: :specific,
+    }
+
+    opening = spelling.pattern("variable mark", variable_mark)
     spec pieces = (opening, identifier)
     rule = Rule(token, opening + identifier)
-    proof variable_spares_marks(rule, form, spelling, names, mark, pieces.0, pieces.1)
+    proof variable_spares_escapes(rule, form, spelling, names, variable_mark, pieces.0, pieces.1)
     rules.push(rule)
   }
 
@@ -86,7 +95,7 @@ fn refuse_unusable_variable_marks(form: StringForm, spelling: Spelling) fails Pr
 
 // An escape mark, or a symbol that begins a listed escape, can be in the middle of a token only if
 // it's escaped itself, or the description put it there.
-pub spec fn spares_marks_in(
+pub spec fn spares_escapes_in(
   text: [Char],
   length: Int,
   form: StringForm,
@@ -94,7 +103,9 @@ pub spec fn spares_marks_in(
 ) -> Bool {
   every at in 1..min(length, text.size) {
     if may_escape(text[at], form, spelling) {
-      (at == 1 and form.escape is some(mark) and spelling.folded(text[0]) == spelling.folded(mark))
+      (at == 1
+          and form.escape is some(escape_mark)
+          and spelling.folded(text[0]) == spelling.folded(escape_mark))
         or any token in fixed_texts(form) {
           spelling.begins(text, spelling.key_of(token)) and at < spelling.key_of(token).size
         }
@@ -103,7 +114,7 @@ pub spec fn spares_marks_in(
 }
 
 spec fn may_escape(c: Char, form: StringForm, spelling: Spelling) -> Bool {
-  (form.escape is some(mark) and spelling.folded(c) == spelling.folded(mark))
+  (form.escape is some(escape_mark) and spelling.folded(c) == spelling.folded(escape_mark))
     or (is_symbol(c) and any listed in form.other_escapes { listed.chars.remaining().first() == c })
 }
 

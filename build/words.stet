@@ -14,10 +14,11 @@ pub type Announcers = Map<List<Char>, Announcement>
 pub fn read_announcers(language: Language, spelling: Spelling) -> Announcers fails Problem {
   var announcers = Announcers()
   symbols = language.operators + language.punctuation
-  for mark in language.member_marks {
-    refuse_closing_role("member mark", mark, language, spelling)
-    announcers[key_among("member mark", mark, "operators or punctuation", symbols, spelling)] =
-      :member
+  for member_mark in language.member_marks {
+    refuse_closing_role("member mark", member_mark, language, spelling)
+    announcers[
+      key_among("member mark", member_mark, "operators or punctuation", symbols, spelling)
+    ] = :member
   }
 
   keywords = language.keywords + language.types + language.constants + language.builtins

@@ -28,9 +28,9 @@ pub fn Style.is_keyword(self) -> Bool { self is :keyword | :type_name | :constan
 // `enter` holds the index of a state, and `leave` returns to the state that entered this one.
 pub type Action = stay | enter(Size) | leave
 
-// When two matches are equally long, the rank that's listed first wins. A name that has a mark
-// holds how many marks are longer than its own, since those go before it.
-pub type Rank = closer | fixed | specific | marked(Size) | general
+// When two matches are equally long, the rank that's listed first wins. A marked name holds how
+// many name marks are longer than its own, since those go before it.
+pub type Rank = closer | fixed | specific | marked_name(Size) | general
 
 // The lower place wins.
 pub fn Rank.place(self) -> Int {
@@ -38,7 +38,7 @@ pub fn Rank.place(self) -> Int {
     :closer => -3
     :fixed => -2
     :specific => -1
-    :marked(longer) => longer
+    :marked_name(longer) => longer
     :general => Int.max_value()
   }
 }
@@ -63,15 +63,15 @@ pub type Announcement = nothing | member | definition(Style)
 
 // It's no fixed text, such as a keyword or a closer, and loses a tie with one.
 pub spec fn Token.is_minor(self) -> Bool {
-  @rank is :specific | :marked(_) | :general
+  @rank is :specific | :marked_name(_) | :general
     and @action is :stay
     and not @is_keyword()
     and @style is not :operator | :punctuation
 }
 
-// A name that has a mark may look like a type or a constant, but isn't one of the keywords.
+// A marked name may look like a type or a constant, but isn't one of the keywords.
 pub spec fn Token.is_keyword(self) -> Bool {
-  @style is :keyword | :type_name | :constant | :builtin and @rank is not :marked(_)
+  @style is :keyword | :type_name | :constant | :builtin and @rank is not :marked_name(_)
 }
 
 pub fn Token.is_identifier(self) -> Bool { @rank is :general and @style is :plain }

@@ -59,7 +59,7 @@ test "a number gives way to an identifier only where that's longer" {
 }
 
 test "a name that has a boundary is cut into pieces, which keep it" {
-  token = Token { label: "name", style: :variable, rank: :marked(0) }
+  token = Token { label: "name", style: :variable, rank: :marked_name(0) }
   stop = CharSet.only('\'')
   rules = untangle([
     Rule(token, literal("'") + [:one(letters), :run(letters)], letters.union(stop)),

@@ -3,8 +3,8 @@
 import random
 import ../tests/real { Case, compare }
 import ../tests/samples {
-  Trial, crowded_trial, marked_language, quoting_language, sample_language, sample_text, with_marks,
-  with_names,
+  Trial, crowded_trial, combining_language, quoting_language, sample_language, sample_text,
+  with_combining_marks, with_names,
 }
 
 fn main() -> u8 {
@@ -12,14 +12,17 @@ fn main() -> u8 {
   for round in 0..400 {
     combines = round % 5 == 0
     plain = match round % 5 {
-      0 => marked_language(edit rng)
+      0 => combining_language(edit rng)
       1 => quoting_language(edit rng)
       else => sample_language(edit rng)
     }
 
     language = with_names(edit rng, plain)
     var texts = List.filled_by(25, _ => sample_text(edit rng, language))
-    if combines { texts = texts.map(text => with_marks(edit rng, text)) }
+    if combines {
+      texts = texts.map(text => with_combining_marks(edit rng, text))
+    }
+
     cases.push(Case(language, texts) catch :conflict(_, _) | :two_styles(_) { continue })
   }
 

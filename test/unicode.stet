@@ -4,7 +4,7 @@
 import random
 import ../tests/real { Case, compare }
 import ../tests/samples {
-  accented_trial, marked_language, sample_text, surrogate_trial, with_marks,
+  accented_trial, combining_language, sample_text, surrogate_trial, with_combining_marks,
 }
 
 fn main() -> u8 {
@@ -16,8 +16,8 @@ fn main() -> u8 {
   }
 
   for _ in 0..110 {
-    language = marked_language(edit rng)
-    texts = List.filled_by(25, _ => with_marks(edit rng, sample_text(edit rng, language)))
+    language = combining_language(edit rng)
+    texts = List.filled_by(25, _ => with_combining_marks(edit rng, sample_text(edit rng, language)))
     cases.push(Case(language, texts) catch :conflict(_, _) { continue })
   }
 

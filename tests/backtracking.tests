@@ -38,8 +38,8 @@ fn has(ranges: [(Int, Int)], c: Char) -> Bool {
 
 type Reader { rest: Str }
 
-fn Reader.skips(edit self, mark: Str) -> Bool {
-  @rest = @rest.strip_prefix(mark) else return false
+fn Reader.skips(edit self, prefix: Str) -> Bool {
+  @rest = @rest.strip_prefix(prefix) else return false
   true
 }
 

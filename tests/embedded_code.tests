@@ -105,8 +105,8 @@ test "code has a line comment, however deep in its brackets, just if it's said t
     has_line_comments = rng.chance(0.5)
     text += if has_line_comments { "'+" } else { "'-" }
     for _ in 0..4 {
-      for mark in ["#", "rem"] {
-        expect (style_after(coloring, text + mark) == :comment) == has_line_comments
+      for open in ["#", "rem"] {
+        expect (style_after(coloring, text + open) == :comment) == has_line_comments
       }
 
       text += "{brackets[rng.below(brackets.size)].open}\t"

@@ -47,14 +47,15 @@ test "without the entries that may be skipped, only whole identifiers change col
     for lexeme in lexemes(without_recoloring(language), text) {
       length = lexeme.text.char_count()
       is_name = lexeme.surrounding is :plain and is_identifier(language, lexeme.text)
-      is_marked = language.marks.any(mark => {
-        mark.style.name == colors[at] and after(language, lexeme.text, mark.text) is not none
+      has_name_mark = language.marks.any(name_mark => {
+        name_mark.style.name == colors[at]
+          and after(language, lexeme.text, name_mark.text) is not none
       })
 
       // An initial's rule may share an entry with one that can't be skipped.
       is_initial =
         not abilities.skips_entries and language.initials.any(set => set.style.name == colors[at])
-      style = if is_name and (is_marked or is_initial or colors[at] is "plain" | "number") {
+      style = if is_name and (has_name_mark or is_initial or colors[at] is "plain" | "number") {
         colors[at]
       } else {
         "{lexeme.style}"

@@ -114,20 +114,20 @@ test "a style for names is listed only if the language asks for it" {
   editor.styles.retain((style, _) => style != :attribute)
   expect Coloring(script).definition(editor).omissions == [:style(:attribute)]
 
-  marks = script.marks.filter(mark => mark.style != :attribute)
-  expect Coloring(Language { ..script, marks }).definition(editor).omissions == []
+  name_marks = script.marks.filter(name_mark => name_mark.style != :attribute)
+  expect Coloring(Language { ..script, marks: name_marks }).definition(editor).omissions == []
 }
 
 test "without lookahead, only a mark that opens a string is left out" {
   editor = without_lookahead()
-  marked = Language {
+  named = Language {
     name: "L",
     strings: script.strings[2..],
     marks: script.marks,
     initials: script.initials,
   }
 
-  expect Coloring(marked).definition(editor).omissions == [:lookahead(`a name after the mark "'"`)]
+  expect Coloring(named).definition(editor).omissions == [:lookahead(`a name after the mark "'"`)]
 }
 
 test "members, definitions and calls need lookahead, but no editor that spans lines" {

@@ -49,7 +49,7 @@ fn all_texts(chars: Str, most: Int) -> List<Text> {
 }
 
 // So an escaped quotation mark never ends it, and any other does.
-test "long escapes that don't spell out a mark or a closer never move the end of a string" {
+test "long escapes that don't spell out an escape mark or a closer never move a string's end" {
   form = StringForm { open: "<", close: "'" }
   escape = LongEscape {
     lead: each("", "c"),

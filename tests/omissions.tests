@@ -33,7 +33,7 @@ fn Warnings.is_label_of(self, label: Str, token: Str) -> Bool {
 fn Warnings.is_about_name(self, label: Str, lexeme: Lexeme) -> Bool {
   match lexeme.cause {
     :spelling | :initial => false
-    :mark(mark) => label.starts_with("a name after") and @is_label_of(label, mark)
+    :name_mark(name_mark) => label.starts_with("a name after") and @is_label_of(label, name_mark)
     :after(token) => label.starts_with("the color of a word after") and @is_label_of(label, token)
     :call => label == "the color of a name before a call character"
   }
@@ -45,8 +45,8 @@ fn Warnings.leaves_out(self, lexeme: Lexeme) -> Bool {
       or (not label.contains(" after the ") and @is_label_of(label, lexeme.text))
     :nesting(label) => lexeme.openers.size > 1 and @is_label_of(label, lexeme.text)
     :line_span(label) => label.starts_with("a line break after")
-      and lexeme.text.strip_suffix("\n") is some(mark)
-      and @is_label_of(label, mark)
+      and lexeme.text.strip_suffix("\n") is some(escape_mark)
+      and @is_label_of(label, escape_mark)
     :style(_) | :extensions => false
   })
 }

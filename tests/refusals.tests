@@ -43,9 +43,9 @@ fn is_contradictory(language: Language, form: StringForm) -> Bool {
     )
   if is_ambiguous(language, tokens) { return true }
 
-  mark = "{form.escape else return false}"
-  after(language, form.close, mark) is not none
-    or embeds_of(form).any(embed => same(language, embed.open, mark))
+  escape_mark = "{form.escape else return false}"
+  after(language, form.close, escape_mark) is not none
+    or embeds_of(form).any(embed => same(language, embed.open, escape_mark))
 }
 
 test "a description is refused just when it contradicts itself" (seed: u64) {
@@ -65,8 +65,8 @@ fn has_two_styles(language: Language, listed: [Styled]) -> Bool {
 fn contradicts_its_names(language: Language) -> Bool {
   taken = language.brackets.flat_map(pair => [pair.open, pair.close])
     + language.strings.flat_map(form => embeds_of(form)).map(embed => embed.close)
-  marks = language.marks.map(mark => mark.text) + language.member_marks
-  marks.any(mark => taken.any(text => same(language, mark, text)))
+  used = language.marks.map(name_mark => name_mark.text) + language.member_marks
+  used.any(one => taken.any(text => same(language, one, text)))
     or has_two_styles(language, language.marks)
     or has_two_styles(language, language.defining_keywords)
     or "Aaex0é$".chars.any(c => {

@@ -15,8 +15,8 @@ type Inside =
 
 type Effect = nothing | push(Inside) | pop
 
-// Why a token has its style. A text is the mark, or the token before it, that's responsible.
-pub type Cause = spelling | mark(Text) | after(Text) | initial | call
+// Why a token has its style. A text is the name mark, or the token before it, that's responsible.
+pub type Cause = spelling | name_mark(Text) | after(Text) | initial | call
 
 data Reading { style: Style, effect: Effect = :nothing, cause: Cause = :spelling }
 
@@ -71,10 +71,10 @@ fn recolored(language: Language, take tokens: List<Lexeme>) -> List<Lexeme> {
   for at in 0..tokens.size {
     next = tokens.get(at + 1)?.text.chars.first()
     if is_word(language, tokens[at])
-        and tokens.get(at - 1) is some(mark)
-        and mark.style is :operator | :punctuation
-        and is_among(language, mark.text, language.member_marks) {
-      tokens[at].cause = :after(mark.text)
+        and tokens.get(at - 1) is some(member_mark)
+        and member_mark.style is :operator | :punctuation
+        and is_among(language, member_mark.text, language.member_marks) {
+      tokens[at].cause = :after(member_mark.text)
     } else if not is_name(language, tokens[at]) {
       continue
     } else if definer(language, tokens[..at]) is some(keyword) {
@@ -119,7 +119,7 @@ fn is_name(language: Language, token: Lexeme) -> Bool {
 
 pub fn is_word(language: Language, token: Lexeme) -> Bool {
   token.style is :plain | :keyword | :type_name | :constant | :builtin | :operator
-    and token.cause is not :mark(_)
+    and token.cause is not :name_mark(_)
     and is_identifier(language, token.text)
 }
 
@@ -159,15 +159,15 @@ fn in_code(language: Language, inside: Inside, token: Str, next: Char?) -> Readi
     return Reading { style: :number }
   }
 
-  for mark in language.marks.sorted_by(mark => -mark.text.char_count()) {
-    name = after(language, token, mark.text) else continue
+  for name_mark in language.marks.sorted_by(name_mark => -name_mark.text.char_count()) {
+    name = after(language, token, name_mark.text) else continue
     is_cut = next is some(c) and is_listed(language, language.identifier.rest, c)
     is_quoted = language.strings.any(form => {
-      same(language, form.open, mark.text) and has_closer(language, form, name, next)
+      same(language, form.open, name_mark.text) and has_closer(language, form, name, next)
     })
 
     if is_identifier(language, name) and not is_cut and not is_quoted {
-      return Reading { style: as_style(mark.style), cause: :mark(mark.text) }
+      return Reading { style: as_style(name_mark.style), cause: :name_mark(name_mark.text) }
     }
   }
 
@@ -267,8 +267,8 @@ fn in_string(language: Language, form: StringForm, token: Str) -> Reading? {
     if not is_wordlike(initial) { stops.push("{initial}") }
   }
 
-  for mark in form.variable_marks {
-    name = after(language, token, mark) else continue
+  for variable_mark in form.variable_marks {
+    name = after(language, token, variable_mark) else continue
     if is_identifier(language, name) and not name.chars.any(c => is_among(language, "{c}", stops)) {
       return Reading { style: :embedding }
     }
@@ -279,25 +279,26 @@ fn in_string(language: Language, form: StringForm, token: Str) -> Reading? {
   if is_long or escaped.char_count() == 1 { Reading { style: :escape } } else { none }
 }
 
-// Whether it's what follows the escape mark in a long escape. NOTES.md says when one may end in a
-// mark, and what it then takes along.
+// Whether it's what follows the escape mark in a long escape. NOTES.md says when one may end in
+// another, and what it then takes along.
 fn is_long_escape(language: Language, form: StringForm, escape: LongEscape, text: Str) -> Bool {
   if escape.tail != "" { return has_its_parts(language, form, escape, text) }
 
   chars = text.char_list()
   last = chars.last() else return false
-  marks = marks_at_end(language, form, chars)
-  if marks <= 1 and has_its_parts(language, form, escape, text) { return true }
+  escape_marks = escape_marks_at_end(language, form, chars)
+  if escape_marks <= 1 and has_its_parts(language, form, escape, text) { return true }
 
   before = chars[..chars.size - 1]
-  (marks > 0 or begins_closer(language, form, last))
-    and marks_at_end(language, form, before) == 1
+  (escape_marks > 0 or begins_closer(language, form, last))
+    and escape_marks_at_end(language, form, before) == 1
     and has_its_parts(language, form, escape, joined(before))
 }
 
-// If they're all marks, the one that began the escape counts too.
-fn marks_at_end(language: Language, form: StringForm, chars: [Char]) -> Int {
-  other = chars.find_last_where(c => not is_mark(language, form, c)) else return chars.size + 1
+// If they're all escape marks, the one that began the escape counts too.
+fn escape_marks_at_end(language: Language, form: StringForm, chars: [Char]) -> Int {
+  other =
+    chars.find_last_where(c => not is_escape_mark(language, form, c)) else return chars.size + 1
   chars.size - 1 - other
 }
 
@@ -322,8 +323,8 @@ fn begins_closer(language: Language, form: StringForm, c: Char) -> Bool {
   after(language, form.close, "{c}") is not none
 }
 
-fn is_mark(language: Language, form: StringForm, c: Char) -> Bool {
-  form.escape is some(mark) and same(language, "{c}", "{mark}")
+fn is_escape_mark(language: Language, form: StringForm, c: Char) -> Bool {
+  form.escape is some(escape_mark) and same(language, "{c}", "{escape_mark}")
 }
 
 fn is_wordlike(c: Char) -> Bool { c is 'a'..='z' | 'A'..='Z' | 'é' | '0'..='9' | '_' }

@@ -13,8 +13,8 @@ test "a string is ended by its closer, but not by one that's escaped" (seed: u64
     expect style_after(coloring, form.open) == :string
     expect style_after(coloring, "{form.open}\t{form.close}") == :plain
 
-    mark = form.escape else continue
-    escaped = styles(coloring, "{form.open}\t{mark}{form.close}")[form.open.size + 2]
+    escape_mark = form.escape else continue
+    escaped = styles(coloring, "{form.open}\t{escape_mark}{form.close}")[form.open.size + 2]
     expect escaped is :escape | :embedding
   }
 }
@@ -34,7 +34,7 @@ test "a closer that begins like a word doesn't cut a name that it isn't in" (see
   expect coloring.preview("<$" + name)[1..] == [Span { text: "$" + name, style: :embedding }]
 }
 
-// Its names may have every character of its string's marks and starts of code.
+// Its names may have every character of its string's variable marks and starts of code.
 fn with_starts(starts: [Text]) -> Language {
   chars = "a-zé1_$@#«"
   Language {
@@ -52,7 +52,9 @@ fn with_starts(starts: [Text]) -> Language {
   }
 }
 
-test "a variable leaves alone a mark or a start of code that begins with a symbol" (seed: u64) {
+test "a name leaves alone a variable mark or a start of code that begins with a symbol" (
+  seed: u64,
+) {
   var rng = random.new(seed)
   symbols = "$@#«".char_list()
   starts = List.filled_by(3, _ => "{symbols[rng.below(symbols.size)]}" + short_name(edit rng, 0))
@@ -64,7 +66,7 @@ test "a variable leaves alone a mark or a start of code that begins with a symbo
   }
 }
 
-test "a mark or a start of code that begins like a word cuts no name" (seed: u64) {
+test "a variable mark or a start of code that begins like a word cuts no name" (seed: u64) {
   var rng = random.new(seed)
   coloring = Coloring(with_starts(List.filled_by(3, _ => short_name(edit rng, 1))))
   variable = "%" + short_name(edit rng, 1) + "$"

@@ -61,7 +61,7 @@ proof fn takes_long_escape(
   spec start = 1 + escape.lead.chars.remaining().size
 
   require whole.head.size == start + 1 and whole.head[start] == whole.run
-  require form.escape is some(mark) and spelling.is_set_for(whole.head[0], mark)
+  require form.escape is some(escape_mark) and spelling.is_set_for(whole.head[0], escape_mark)
   require spelling.are_sets_for(whole.head[1..start], escape.lead)
     and spelling.are_sets_for(whole.tail, escape.tail)
   require if escape.most is some(most) { whole.most == most - 1 } else { whole.most is none }
@@ -80,18 +80,20 @@ proof fn takes_long_escape(
 spec fn spare_escaped(
   stretches: [Stretch],
   whole: Stretch,
-  marks: CharSet,
+  escape_marks: CharSet,
   closers: CharSet,
 ) -> Bool {
   every text: [Char] {
     every length: Int {
       any_matches(stretches, text, length)
         == ((whole.matches(text, length)
-            and not (marks.has(code_at(text, length - 1)) and marks.has(code_at(text, length - 2))))
+            and not (escape_marks.has(code_at(text, length - 1))
+              and escape_marks.has(code_at(text, length - 2))))
           or (whole.matches(text, length - 1)
-            and marks.has(code_at(text, length - 2))
-            and not marks.has(code_at(text, length - 3))
-            and (marks.has(code_at(text, length - 1)) or closers.has(code_at(text, length - 1)))))
+            and escape_marks.has(code_at(text, length - 2))
+            and not escape_marks.has(code_at(text, length - 3))
+            and (escape_marks.has(code_at(text, length - 1))
+              or closers.has(code_at(text, length - 1)))))
     }
   }
 }
@@ -99,7 +101,7 @@ spec fn spare_escaped(
 proof fn takes_token(
   stretches: [Stretch],
   whole: Stretch,
-  marks: CharSet,
+  escape_marks: CharSet,
   closers: CharSet,
   escape: LongEscape,
   form: StringForm,
@@ -110,15 +112,15 @@ proof fn takes_token(
   require every text: [Char] {
     every at: Int {
       content = Content { text, form, spelling }
-      marks.has(code_at(text, at)) == content.has_mark(at)
+      escape_marks.has(code_at(text, at)) == content.has_escape_mark(at)
         and closers.has(code_at(text, at)) == content.begins_closer(at)
     }
   }
 
-  require (whole.tail.size == 0 and spare_escaped(stretches, whole, marks, closers))
+  require (whole.tail.size == 0 and spare_escaped(stretches, whole, escape_marks, closers))
     or (stretches == [whole]
       and (whole.tail.size > 0
-        or every code: Int { not (whole.run.has(code) and marks.has(code)) }))
+        or every code: Int { not (whole.run.has(code) and escape_marks.has(code)) }))
 
   claim take_tokens(stretches, [escape], form, spelling)
 }

@@ -223,13 +223,13 @@ proof fn rules_make_string(
 
   require any fixed in tokens { fixed.text == form.close }
   require every other in others {
-    (other.token.is_minor() and spares_marks(other, form, spelling))
+    (other.token.is_minor() and spares_escapes(other, form, spelling))
       or (is_line_end(other) and not form.is_multiline)
   }
 
   require form.is_multiline or any other in others { is_line_end(other) }
-  require if form.escape is some(mark) {
-    takes_escapes(others, mark, spelling) and is_no_end(mark, form, spelling)
+  require if form.escape is some(escape_mark) {
+    takes_escapes(others, escape_mark, spelling) and is_no_end(escape_mark, form, spelling)
   }
 
   claim keeps_escapes(state, form, spelling) and ends_only_at_closer(state, form, spelling)
@@ -239,7 +239,7 @@ proof fn rules_make_string(
   prove every rule in rules {
     every fixed in tokens {
       if is_rule_for(rule, fixed, false, spelling) {
-        spares_marks(rule, form, spelling) and every text: [Char] {
+        spares_escapes(rule, form, spelling) and every text: [Char] {
           every length in 0..=text.size {
             if rule.matches(text, length) and rule.leaves() { spelling.begins(text, close) }
           }
@@ -255,7 +255,7 @@ proof fn rules_make_string(
 
   prove every text: [Char] {
     if state.token_at(text) is some((_, length)) {
-      spares_marks_in(text, length, form, spelling)
+      spares_escapes_in(text, length, form, spelling)
         or is_safe_long_escape(Content { text, form, spelling }, length)
     }
   }

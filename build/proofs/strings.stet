@@ -2,66 +2,66 @@
 
 part of strings
 
-pub spec fn spares_marks(rule: Rule, form: StringForm, spelling: Spelling) -> Bool {
+pub spec fn spares_escapes(rule: Rule, form: StringForm, spelling: Spelling) -> Bool {
   every text: [Char] {
     every length in 0..=text.size {
       if rule.matches(text, length) {
-        text.first() != '\n' and spares_marks_in(text, length, form, spelling)
+        text.first() != '\n' and spares_escapes_in(text, length, form, spelling)
       }
     }
   }
 }
 
-pub spec fn takes_escapes(rules: [Rule], mark: Char, spelling: Spelling) -> Bool {
+pub spec fn takes_escapes(rules: [Rule], escape_mark: Char, spelling: Spelling) -> Bool {
   every text: [Char] {
-    if text.size >= 2 and spelling.folded(text[0]) == spelling.folded(mark) {
+    if text.size >= 2 and spelling.folded(text[0]) == spelling.folded(escape_mark) {
       any rule in rules { rule.matches(text, 2) }
     }
   }
 }
 
-// Nothing that ends the string begins with the mark.
-pub spec fn is_no_end(mark: Char, form: StringForm, spelling: Spelling) -> Bool {
-  mark != '\n' and spelling.key_of(form.close).first() != spelling.folded(mark)
+// Nothing that ends the string begins with the escape mark.
+pub spec fn is_no_end(escape_mark: Char, form: StringForm, spelling: Spelling) -> Bool {
+  escape_mark != '\n' and spelling.key_of(form.close).first() != spelling.folded(escape_mark)
 }
 
 proof fn escape_matches(
   spelling: Spelling,
   rule: Rule,
   opening: [Piece],
-  mark: Char,
+  escape_mark: Char,
   escaped: CharSet,
 ) {
-  require spelling.is_pattern_for(opening, [spelling.folded(mark)])
+  require spelling.is_pattern_for(opening, [spelling.folded(escape_mark)])
   require rule.pattern == opening + [Piece.one(escaped)] and rule.matcher.boundary.is_empty()
 
   claim every text: [Char] {
     every length in 0..=text.size {
       rule.matches(text, length)
         == (length == 2
-          and spelling.folded(text[0]) == spelling.folded(mark)
+          and spelling.folded(text[0]) == spelling.folded(escape_mark)
           and escaped.has(code_at(text, 1)))
     }
   } by {
     spans_last_piece(opening, Piece.one(escaped), text, length)
     prove if length == 2 {
-      spans(opening, text, 0, 1) == (spelling.folded(text[0]) == spelling.folded(mark))
+      spans(opening, text, 0, 1) == (spelling.folded(text[0]) == spelling.folded(escape_mark))
     }
   }
 }
 
-proof fn variable_spares_marks(
+proof fn variable_spares_escapes(
   rule: Rule,
   form: StringForm,
   spelling: Spelling,
   names: Spelling,
-  mark: Text,
+  variable_mark: Text,
   opening: [Piece],
   identifier: [Piece],
 ) {
-  require rule.pattern == opening + identifier and form.variable_marks.has(mark)
-  require spelling.is_pattern_for(opening, spelling.key_of(mark))
-    and is_on_one_line(spelling.key_of(mark))
+  require rule.pattern == opening + identifier and form.variable_marks.has(variable_mark)
+  require spelling.is_pattern_for(opening, spelling.key_of(variable_mark))
+    and is_on_one_line(spelling.key_of(variable_mark))
   require every text: [Char] {
     every from in 0..=text.size {
       every to in 0..=text.size {
@@ -74,10 +74,10 @@ proof fn variable_spares_marks(
     if may_escape(c, form, spelling) { not names.is_word_char(Int(c)) }
   }
 
-  claim spares_marks(rule, form, spelling)
+  claim spares_escapes(rule, form, spelling)
 
-  spec key = spelling.key_of(mark)
-  prove fixed_texts(form).has(mark)
+  spec key = spelling.key_of(variable_mark)
+  prove fixed_texts(form).has(variable_mark)
   prove every text: [Char] {
     every length in 0..=text.size {
       if rule.matches(text, length) {

@@ -2,7 +2,7 @@
 
 part of samples
 
-// Adds ways to color names. Its marks are often other tokens too, or begin as those do.
+// Adds ways to color names. Its name marks are often other tokens too, or begin as those do.
 pub fn with_names(edit rng: Rng, base: Language) -> Language {
   plain = with_odd_words(edit rng, base)
   var starts = plain.operators + plain.keywords + plain.line_comments
@@ -10,12 +10,12 @@ pub fn with_names(edit rng: Rng, base: Language) -> Language {
   starts += plain.strings.flat_map(form => [form.open, form.open])
   starts += starts.map(start => "{start.char_list()[0]}")
   starts += ["a", "$", "$$", "$a", token(edit rng, symbol_chars)]
-  marking = some_of(edit rng, starts, 3)
+  name_marks = some_of(edit rng, starts, 3)
   defining = some_of(edit rng, plain.keywords + plain.types + plain.constants + plain.builtins, 3)
   initials = some_of(edit rng, ["A-Z", "a", "e", "x-z", "0-9é", "$+-", non_ascii], 2)
   Language {
     ..plain,
-    marks: plain.marks + styled(edit rng, marking),
+    marks: plain.marks + styled(edit rng, name_marks),
     member_marks: some_of(edit rng, plain.operators + plain.punctuation, 3),
     defining_keywords: styled(edit rng, defining),
     initials: styled(edit rng, initials),
@@ -60,7 +60,7 @@ fn with_odd_words(edit rng: Rng, take language: Language) -> Language {
   language
 }
 
-// Its marks open strings, and are tangled with its names, its numbers and one another.
+// Its name marks open strings, and are tangled with its names, its numbers and one another.
 pub fn quoting_language(edit rng: Rng) -> Language {
   opens = List.filled_by(3, _ => token(edit rng, "'ae1"))
   Language {

@@ -14,16 +14,19 @@ pub fn sample_text(edit rng: Rng, language: Language) -> Text {
     pieces += ["{form.prefix}1{form.separators}"] + form.suffixes
   }
 
-  for mark in language.marks {
-    marked = mark.text + name(edit rng, language)
-    pieces += [mark.text, marked] + language.strings.map(form => marked + form.close)
+  for name_mark in language.marks {
+    marked_name = name_mark.text + name(edit rng, language)
+    pieces += [name_mark.text, marked_name] + language.strings.map(form => marked_name + form.close)
   }
 
   calls = language.call_characters.map(c => "{c}")
   for call in calls { pieces.push(name(edit rng, language) + call) }
   endings = calls + ["", " "]
-  for mark in language.member_marks {
-    pieces += List.filled_by(3, _ => mark + name(edit rng, language) + pick(edit rng, endings))
+  for member_mark in language.member_marks {
+    pieces += List.filled_by(
+      3,
+      _ => member_mark + name(edit rng, language) + pick(edit rng, endings),
+    )
   }
 
   for keyword in language.defining_keywords {
@@ -35,11 +38,13 @@ pub fn sample_text(edit rng: Rng, language: Language) -> Text {
     pieces += [form.open, form.open, form.close] + form.other_escapes + form.variable_marks
     for embed in embeds_of(form) {
       start = form.open + embed.open
-      pieces += [embed.open, start, embed.close] + language.line_comments.map(mark => start + mark)
+      pieces += [embed.open, start, embed.close] + language.line_comments.map(open => start + open)
       pieces += language.brackets.map(pair => start + pair.open + pair.close)
     }
 
-    if form.escape is some(mark) { pieces += ["{mark}", "{mark}{form.close}", "{mark}\n"] }
+    if form.escape is some(escape_mark) {
+      pieces += ["{escape_mark}", "{escape_mark}{form.close}", "{escape_mark}\n"]
+    }
   }
 
   List

@@ -3,35 +3,35 @@
 part of samples
 
 // Each of these combines with the character before it.
-const marks = "\u{301}\u{93e}\u{e49}\u{fe0f}"
+const combining_marks = "\u{301}\u{93e}\u{e49}\u{fe0f}"
 
 // Its tokens and names may have combining marks anywhere but at the start. It has no numbers, since
-// Vim can't be made to end one at a mark between two digits.
-pub fn marked_language(edit rng: Rng) -> Language {
+// Vim can't be made to end one at a combining mark between two digits.
+pub fn combining_language(edit rng: Rng) -> Language {
   plain = sample_language(edit rng)
   Language {
     ..plain,
-    identifier: Identifier { first: "a-zéक", rest: "a-z0-9éक{marks}" },
-    keywords: tokens(edit rng, "aeéक", 4).map(word => with_marks(edit rng, word)),
-    operators: tokens(edit rng, "+<➡", 4).map(operator => with_marks(edit rng, operator)),
+    identifier: Identifier { first: "a-zéक", rest: "a-z0-9éक{combining_marks}" },
+    keywords: tokens(edit rng, "aeéक", 4).map(word => with_combining_marks(edit rng, word)),
+    operators: tokens(edit rng, "+<➡", 4).map(operator => with_combining_marks(edit rng, operator)),
     numbers: [],
     strings: plain.strings.map(form => StringForm {
       ..form,
-      open: with_marks(edit rng, form.open),
-      close: with_marks(edit rng, form.close),
+      open: with_combining_marks(edit rng, form.open),
+      close: with_combining_marks(edit rng, form.close),
     }),
   }
 }
 
 // Puts combining marks after some of the characters.
-pub fn with_marks(edit rng: Rng, text: Str) -> Text {
+pub fn with_combining_marks(edit rng: Rng, text: Str) -> Text {
   text.char_list()
-    .map(c => "{c}" + if rng.chance(0.2) { token(edit rng, marks) } else { "" })
+    .map(c => "{c}" + if rng.chance(0.2) { token(edit rng, combining_marks) } else { "" })
     .join("")
 }
 
 // Its tokens of every kind end in words, and its texts have combining marks anywhere in them. Vim
-// reads a name on past a mark, so no token begins with a letter that's further on in another.
+// reads a name on past one, so no token begins with a letter that's further on in another.
 pub fn accented_trial(edit rng: Rng) -> Trial {
   words = "bcdfghjklm".chars.map(first => {
     ending = pick(edit rng, ["", token(edit rng, "aeo1"), token(edit rng, "aeo1"), "a\te", "o e"])
@@ -57,7 +57,7 @@ pub fn accented_trial(edit rng: Rng) -> Trial {
   texts = List.filled_by(10, _ => {
     pieces = List.filled_by(8, _ => {
       word = pick(edit rng, tokens) + pick(edit rng, ["", "", "", "a"])
-      with_marks(edit rng, if rng.chance(0.3) { word.upper_ascii() } else { word })
+      with_combining_marks(edit rng, if rng.chance(0.3) { word.upper_ascii() } else { word })
     })
 
     pieces.join(" ")
