@@ -6,7 +6,7 @@ import ../language { Problem }
 import ../rules/chars { CharSet, code_at }
 import ../rules/rule { Action, Announcement, Rank, Rule, Style, Token, has_exit }
 import ../rules/state { State }
-import ./spelling { Spelling, is_on_one_line, is_symbol, is_wordlike, label }
+import ./spelling { Spelling, is_on_one_line, is_symbol, is_letter_digit_or_underscore, label }
 import ./words { Announcers }
 
 // Its role is a word for messages, such as "keyword".
@@ -63,27 +63,29 @@ fn has_boundary(fixed: Fixed, spelling: Spelling) -> Bool {
 fn is_bounded_by_character(style: Style, last: Char, spelling: Spelling) -> Bool {
   if not spelling.word_rest.has(Int(last)) { return false }
 
-  style.is_keyword() or (style is :operator | :punctuation and is_wordlike(last))
+  style.is_keyword() or (style is :operator | :punctuation and is_letter_digit_or_underscore(last))
 }
 
 // A token of any kind has a boundary if its last word is an identifier. So "is not" doesn't match
 // in "is nothing", nor the comment opener "REM" in "REMARK".
 fn is_bounded_by_word(chars: [Char], spelling: Spelling) -> Bool {
   start = if chars.find_last_where(c => c == ' ') is some(space) { space + 1 } else { 0 }
-  spelling.is_name(chars[start..])
+  spelling.spells_identifier(chars[start..])
 }
 
 // Whether the rule for identifiers would take the same text without it. A rule with no boundary may
 // be divided, and then no other rule has its text.
 fn may_be_skipped(fixed: Fixed, boundary: CharSet, spelling: Spelling) -> Bool {
-  fixed.action is :stay and not boundary.is_empty() and spelling.is_name(fixed.text.char_list())
+  fixed.action is :stay
+    and not boundary.is_empty()
+    and spelling.spells_identifier(fixed.text.char_list())
 }
 
 // A word is what a member mark can recolor: a keyword or an operator that's spelled as an
 // identifier.
 fn is_word(fixed: Fixed, spelling: Spelling) -> Bool {
   (fixed.style.is_keyword() or fixed.style is :operator)
-    and spelling.is_name(fixed.text.char_list())
+    and spelling.spells_identifier(fixed.text.char_list())
 }
 
 // A token that enters or leaves a state announces nothing, even if it's spelled as one that does.

@@ -49,7 +49,7 @@ pub fn Spelling.identifier(self) -> Pattern {
   if @word_rest.is_empty() { [:one(@word_first)] } else { [:one(@word_first), :run(@word_rest)] }
 }
 
-pub fn Spelling.is_name(self, chars: [Char]) -> Bool {
+pub fn Spelling.spells_identifier(self, chars: [Char]) -> Bool {
   [first, ..] = chars else return false
   @word_first.has(Int(first)) and chars[1..].all(c => @word_rest.has(Int(c)))
 }
@@ -70,7 +70,7 @@ pub spec fn Spelling.cuts_name(self, text: [Char], length: Int) -> Bool {
   @is_mid_word(text, length) and text.get(length - 1) is some(last) and not is_symbol(last)
 }
 
-pub fn is_wordlike(c: Char) -> Bool {
+pub fn is_letter_digit_or_underscore(c: Char) -> Bool {
   claim result == not is_symbol(c)
 
   unicode.is_letter(c) or c.is_digit() or c == '_'

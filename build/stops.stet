@@ -2,14 +2,14 @@
 // kinds differ on purpose, and each one's function says why.
 //
 //   It stops at the first character of    A marked name   A variable         A long escape's run
-//   the closer                            yes             unless wordlike    yes
+//   the closer                            yes             unless a word      yes
 //   the escape mark                       no              yes                no
 //   a listed escape                       no              if it's a symbol   if it has the closer's
 //   a variable mark or a start of code    no              if it's a symbol   no
 
 import ../language { Language, StringForm, all_embeds }
 import ../rules/chars { CharSet, code_at }
-import ./spelling { Spelling, is_symbol, is_wordlike }
+import ./spelling { Spelling, is_symbol, is_letter_digit_or_underscore }
 
 // The first character of a string's closer, in both cases where case is ignored.
 pub fn closer_start(form: StringForm, spelling: Spelling) -> CharSet {
@@ -31,14 +31,14 @@ pub fn variable_stops(form: StringForm, spelling: Spelling) -> CharSet {
 
 // The stops that keep a variable from taking the string's closer or its escape mark.
 pub fn closer_and_escape_stops(form: StringForm, spelling: Spelling) -> CharSet {
-  closing = if has_wordlike_closer(form) { CharSet.empty() } else { closer_start(form, spelling) }
+  closing = if is_closed_by_word(form) { CharSet.empty() } else { closer_start(form, spelling) }
   closing.union(spelling.set_for(form.escape else return closing))
 }
 
 // A name can only be made to stop at a closer's first character. With a closer such as END, that
 // would cut short every name that has an E.
-fn has_wordlike_closer(form: StringForm) -> Bool {
-  form.close.char_list() is [first, _, ..] and is_wordlike(first)
+fn is_closed_by_word(form: StringForm) -> Bool {
+  form.close.char_list() is [first, _, ..] and is_letter_digit_or_underscore(first)
 }
 
 // The symbols that the string's variable marks, listed escapes and starts of embedded code begin
@@ -52,7 +52,7 @@ fn starting_symbols(form: StringForm) -> CharSet {
   for start in form.variable_marks
       + form.other_escapes
       + all_embeds(form).map(embed => embed.open) {
-    if start.chars.first() is some(first) and not is_wordlike(first) {
+    if start.chars.first() is some(first) and not is_letter_digit_or_underscore(first) {
       symbols = symbols.union(CharSet.only(first))
     }
   }

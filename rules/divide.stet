@@ -66,7 +66,7 @@ pub spec fn covers(parts: [Rule], rules: [Rule]) -> Bool {
 }
 
 pub spec fn is_wanted(rules: [Rule], text: [Char], length: Int) -> Bool {
-  any rule in rules { rule.is_divisible() and rule.matches(text, length) }
+  any rule in rules { rule.divides_with_others() and rule.matches(text, length) }
 }
 
 pub spec fn are_parts_of(parts: [Rule], rules: [Rule]) -> Bool {
@@ -89,7 +89,7 @@ pub spec fn is_part_of(token: Token, pattern: [Piece], rules: [Rule]) -> Bool {
 pub spec fn wins(token: Token, rules: [Rule], text: [Char], length: Int) -> Bool {
   (any rule in rules { rule.matches(text, length) and rule.token.is_like(token) })
     and every rule in rules {
-      if rule.is_divisible() and rule.matches(text, length) {
+      if rule.divides_with_others() and rule.matches(text, length) {
         token.rank.place() <= rule.token.rank.place()
       }
     }
@@ -258,7 +258,7 @@ fn winner(rules: [Rule], place: Place) -> Token? {
     has_no_winner(rules, place)
   }
 
-  candidates = accepting(rules, place).filter(index => rules[index].is_divisible())
+  candidates = accepting(rules, place).filter(index => rules[index].divides_with_others())
   rules[try candidates.min_by(index => rules[index].token.rank.place())].token
 }
 
@@ -266,7 +266,7 @@ fn winner(rules: [Rule], place: Place) -> Token? {
 fn is_cut(rules: [Rule], place: Place) -> Bool {
   proved require place.size == rules.size
 
-  accepting(rules, place).any(index => not rules[index].is_divisible())
+  accepting(rules, place).any(index => not rules[index].divides_with_others())
 }
 
 fn accepting(rules: [Rule], place: Place) -> List<Size> {

@@ -118,18 +118,23 @@ pub fn Rule.takes_line_break(self) -> Bool { @pattern.last() == :one(CharSet.onl
 
 pub fn has_exit(rules: [Rule]) -> Bool { rules.any(rule => rule.leaves()) }
 
-// Whether narrower rules may be put in its place.
-pub fn Rule.is_divisible(self) -> Bool { @token.may_be_divided() and @matcher.boundary.is_empty() }
-
-// A part may be joined with others of its style, so a token that matters to recoloring stays whole.
-pub fn Token.may_be_divided(self) -> Bool {
+// Whether it has no effect but its style: it changes no state, and doesn't matter to recoloring.
+// Only such a token's rule may be divided, since a part may be joined with others of its style.
+pub fn Token.is_inert(self) -> Bool {
   @action is :stay and not @may_be_member and @announces is :nothing
 }
 
-// Whether it matches names of any length, but only whole ones. Its boundary then has every
-// character that a name could go on with.
-pub fn Rule.is_bounded_name(self) -> Bool {
-  @token.may_be_divided()
+// Whether it may be divided together with other rules, so that one part stands for several of them.
+// Such a part has no boundary.
+pub fn Rule.divides_with_others(self) -> Bool { @token.is_inert() and @matcher.boundary.is_empty() }
+
+// Whether it has to be divided by itself, so that each part can keep its boundary. That's a marked
+// name, whose boundary has every character that the name could go on with. A fixed text that has a
+// boundary matches one length only, and needs no dividing.
+pub fn Rule.divides_alone(self) -> Bool {
+  @token.is_inert()
     and not @matcher.boundary.is_empty()
     and @pattern.any(piece => piece is not :one(_))
 }
+
+pub fn Rule.stays_whole(self) -> Bool { not (@divides_with_others() or @divides_alone()) }

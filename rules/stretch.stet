@@ -37,7 +37,7 @@ pub spec fn any_matches(stretches: [Stretch], text: [Char], length: Int) -> Bool
 // Each of the state's other rules has to match one length only, or else be a name: a head and a run
 // that win a tie with this token. What a name matches is left to it, so it's never the longer one.
 pub fn stretch_rules(token: Token, given: [Stretch], others: [Rule]) -> List<Rule> {
-  proved require token.may_be_divided()
+  proved require token.is_inert()
 
   claim every rule in result { rule.token == token }
   claim every text: [Char] {
@@ -192,7 +192,7 @@ type Endings = Map<Pattern, List<Sets>>
 // characters, and then an ending that's as wide as the widest tail. So the longest body has the
 // longest match, and the bodies can be divided, since they have no tails.
 fn aligned(token: Token, stretches: [Stretch], depth: Size, names: [Stretch]) -> List<Pattern> {
-  proved require token.may_be_divided() and are_names(names)
+  proved require token.is_inert() and are_names(names)
   proved require every stretch in stretches { stretch.most is none and stretch.head.size <= depth }
 
   claim stand_for(result, stretches, names)
@@ -232,7 +232,7 @@ fn Stretch.ending(self, width: Size) -> Sets { List.filled(width - @tail.size, @
 
 // Cuts a body into parts, so that each rival matches all of a part's texts or none of them.
 fn divided(token: Token, body: Stretch, rivals: [Rule]) -> List<Pattern> {
-  proved require token.may_be_divided() and body.most is none
+  proved require token.is_inert() and body.most is none
 
   claim stand_for(result, [body], [])
 

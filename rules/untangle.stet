@@ -6,10 +6,10 @@ import ./order { is_ordered, order }
 import ./pattern { spans }
 import ./rule { Rule, Token }
 
-// A rule that can't be divided has to match texts of one length only, or else be a bounded name.
+// A rule that stays whole has to match texts of one length only.
 pub fn untangle(given: [Rule]) -> List<Rule> {
   claim is_ordered(result)
-  claim every rule in given { is_replaceable(rule) or result.has(rule) }
+  claim every rule in given { not rule.stays_whole() or result.has(rule) }
   claim stands_in(result, given)
 
   // Each round compares every pair of rules, so it takes on all the cycles that it finds.
@@ -19,7 +19,7 @@ pub fn untangle(given: [Rule]) -> List<Rule> {
     spec divided = parts
     pieces = cut_names(tangled)
     spec named = pieces
-    rules = given.filter(rule => not (is_replaceable(rule) and tangled.has(rule))) + parts + pieces
+    rules = given.filter(rule => rule.stays_whole() or not tangled.has(rule)) + parts + pieces
     ordered = order(rules) catch cycles {
       members = cycles.members.map(index => rules[index])
       added = members.filter(rule => given.has(rule) and not tangled.has(rule))
@@ -33,8 +33,6 @@ pub fn untangle(given: [Rule]) -> List<Rule> {
   }
 }
 
-fn is_replaceable(rule: Rule) -> Bool { rule.is_divisible() or rule.is_bounded_name() }
-
 fn cut_names(tangled: [Rule]) -> List<Rule> {
   claim stand_for_names(result, tangled)
 
@@ -42,7 +40,7 @@ fn cut_names(tangled: [Rule]) -> List<Rule> {
   for at, rule in tangled {
     invariant stand_for_names(pieces, tangled[..at])
 
-    if rule.is_bounded_name() { pieces += cut(rule, tangled.filter(other => other != rule)) }
+    if rule.divides_alone() { pieces += cut(rule, tangled.filter(other => other != rule)) }
   }
 
   pieces
@@ -53,7 +51,7 @@ spec fn stand_for_names(pieces: [Rule], rules: [Rule]) -> Bool {
   every text: [Char] {
     every length in 0..=text.size {
       (every rule in rules {
-        if rule.is_bounded_name() and rule.matches(text, length) {
+        if rule.divides_alone() and rule.matches(text, length) {
           any piece in pieces { piece.token == rule.token and piece.matches(text, length) }
         }
       })
@@ -68,7 +66,7 @@ spec fn stand_for_names(pieces: [Rule], rules: [Rule]) -> Bool {
 
 // Cuts a name's rule wherever one of the others has a match. Each piece keeps the boundary.
 pub fn cut(name: Rule, others: [Rule]) -> List<Rule> {
-  proved require name.token.may_be_divided()
+  proved require name.token.is_inert()
 
   claim every piece in result {
     piece.token == name.token and piece.matcher.boundary == name.matcher.boundary
@@ -117,7 +115,7 @@ proof fn parts_stand_in(
 ) {
   require every rule in tangled { given.has(rule) }
   require every rule in given {
-    rules.has(rule) or (is_replaceable(rule) and tangled.has(rule))
+    rules.has(rule) or (not rule.stays_whole() and tangled.has(rule))
   }
 
   require every rule in rules { given.has(rule) or parts.has(rule) or pieces.has(rule) }

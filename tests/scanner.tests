@@ -75,7 +75,7 @@ fn recolored(language: Language, take tokens: List<Lexeme>) -> List<Lexeme> {
         and member_mark.style is :operator | :punctuation
         and is_among(language, member_mark.text, language.member_marks) {
       tokens[at].cause = :after(member_mark.text)
-    } else if not is_name(language, tokens[at]) {
+    } else if not is_read_as_identifier(language, tokens[at]) {
       continue
     } else if definer(language, tokens[..at]) is some(keyword) {
       tokens[at].style = as_style(keyword.style)
@@ -103,7 +103,9 @@ fn recolored(language: Language, take tokens: List<Lexeme>) -> List<Lexeme> {
 // The defining keyword that's the last of these tokens, but for stray spaces and tabs.
 fn definer(language: Language, before: [Lexeme]) -> Styled? {
   last = try before.last_where(token => {
-    not (token.text is " " | "\t" and token.style is :plain and not is_name(language, token))
+    not (token.text is " " | "\t"
+      and token.style is :plain
+      and not is_read_as_identifier(language, token))
   })
 
   is_keyword =
@@ -112,8 +114,7 @@ fn definer(language: Language, before: [Lexeme]) -> Styled? {
   language.defining_keywords.first_where(keyword => same(language, keyword.text, last.text))
 }
 
-// Whether it was read as an identifier.
-fn is_name(language: Language, token: Lexeme) -> Bool {
+fn is_read_as_identifier(language: Language, token: Lexeme) -> Bool {
   token.style is :plain and is_identifier(language, token.text)
 }
 
@@ -260,11 +261,11 @@ fn in_string(language: Language, form: StringForm, token: Str) -> Reading? {
 
   escape = form.escape.map(c => "{c}")
   first = form.close.char_list()[0]
-  is_word = form.close.char_count() > 1 and is_wordlike(first)
-  var stops: List<Text> = [if is_word { "" } else { "{first}" }, escape else ""]
+  is_closed_by_word = form.close.char_count() > 1 and is_letter_digit_or_underscore(first)
+  var stops: List<Text> = [if is_closed_by_word { "" } else { "{first}" }, escape else ""]
   for start in form.variable_marks + form.other_escapes + embeds_of(form).map(pair => pair.open) {
     initial = start.char_list()[0]
-    if not is_wordlike(initial) { stops.push("{initial}") }
+    if not is_letter_digit_or_underscore(initial) { stops.push("{initial}") }
   }
 
   for variable_mark in form.variable_marks {
@@ -327,7 +328,9 @@ fn is_escape_mark(language: Language, form: StringForm, c: Char) -> Bool {
   form.escape is some(escape_mark) and same(language, "{c}", "{escape_mark}")
 }
 
-fn is_wordlike(c: Char) -> Bool { c is 'a'..='z' | 'A'..='Z' | 'é' | '0'..='9' | '_' }
+fn is_letter_digit_or_underscore(c: Char) -> Bool {
+  c is 'a'..='z' | 'A'..='Z' | 'é' | '0'..='9' | '_'
+}
 
 fn is_number(language: Language, form: NumberForm, token: Str) -> Bool {
   endings = if form.needs_suffix { form.suffixes } else { form.suffixes + [""] }
@@ -374,7 +377,8 @@ fn ends_in_word(language: Language, token: Str, style: Style) -> Bool {
   word = after_space else whole
   last = token.chars.last() else return false
   is_keyword = style is :keyword | :type_name | :constant | :builtin
-  is_like_keyword = is_keyword or (style is :operator | :punctuation and is_wordlike(last))
+  is_like_keyword =
+    is_keyword or (style is :operator | :punctuation and is_letter_digit_or_underscore(last))
   is_identifier(language, word)
     or (is_like_keyword and is_listed(language, language.identifier.rest, last))
 }

@@ -251,10 +251,12 @@ proof fn exit_leads_on(rules: [Rule], path: Path, exit: Exit) {
 spec fn is_best(token: Token, rules: [Rule], place: [Int]) -> Bool {
   place.size == rules.size
     and (any index, rule in rules {
-      rule.is_divisible() and rule.matcher.accepts(place[index]) and rule.token.is_like(token)
+      rule.divides_with_others()
+        and rule.matcher.accepts(place[index])
+        and rule.token.is_like(token)
     })
     and every index, rule in rules {
-      if rule.is_divisible() and rule.matcher.accepts(place[index]) {
+      if rule.divides_with_others() and rule.matcher.accepts(place[index]) {
         token.rank.place() <= rule.token.rank.place()
       }
     }
@@ -262,7 +264,7 @@ spec fn is_best(token: Token, rules: [Rule], place: [Int]) -> Bool {
 
 spec fn has_no_winner(rules: [Rule], place: [Int]) -> Bool {
   place.size == rules.size and every index, rule in rules {
-    not (rule.is_divisible() and rule.matcher.accepts(place[index]))
+    not (rule.divides_with_others() and rule.matcher.accepts(place[index]))
   }
 }
 
