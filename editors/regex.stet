@@ -1,5 +1,7 @@
 // Writes patterns as an editor's regular expressions. What it writes is always printable ASCII.
 
+part combining_marks
+
 import ../language { Pair }
 import ../rules/chars { CharSet, code_limit }
 import ../rules/pattern { Pattern, Piece }
@@ -26,12 +28,15 @@ pub data Dialect {
   // Surrounds eight hexadecimal digits that name a character in a set.
   code_point: Pair = Pair { open: `\x{`, close: "}" },
 
-  // The same, outside a set. It's for an editor whose sets also take any combining marks that
-  // follow a character, so that a fixed text can't be spelled with them.
+  // Surrounds eight hexadecimal digits that name a character outside a set. Give it only if the
+  // editor's sets also take any combining marks that follow a character. Fixed texts are then
+  // spelled without sets, so a letter whose case is ignored becomes a group of A|a in place of
+  // [Aa].
   lone_code_point: Pair? = none,
 
-  // Surrounds the choices for the one ASCII character that has to come just before. Only such an
-  // editor needs it, and only for speed.
+  // Surrounds the choices for the one ASCII character that has to come just before. If it's given,
+  // a first letter whose case is ignored is spelled as a set, and then a look back at that letter.
+  // That only wins back the speed that `lone_code_point` costs. See combining_marks.stet.
   just_after: Pair? = none,
   line_break: Text = `\n`,
 }
@@ -50,27 +55,12 @@ internal fn Dialect.spell(
 }
 
 fn Dialect.bounded(self, patterns: [Pattern], boundary: CharSet) -> Text {
-  choices = patterns.map(pattern => @searchable(pattern)).join("|")
+  choices =
+    patterns.map(pattern => @with_quick_first_letter(pattern) else @sequence(pattern)).join("|")
   whole = if patterns.size == 1 { choices } else { around(@group, choices) }
   ending = if boundary.is_empty() { "" } else { @unless(@set(boundary)) }
   whole + ending
 }
-
-// An editor tries a token's first letter at every place, and a set does that in half the time. To
-// look back at the letter then rules out any combining mark that the set took along.
-fn Dialect.searchable(self, pattern: [Piece]) -> Text {
-  if @just_after is some(behind)
-      and pattern is [:one(first), :one(second), ..]
-      and capital(first) is some(c)
-      and is_ascii(second) {
-    letter = around(behind, "{c}|{c.lower_ascii()}")
-    return "[{@ranges(first)}]" + letter + @sequence(pattern[1..])
-  }
-
-  @sequence(pattern)
-}
-
-fn is_ascii(chars: CharSet) -> Bool { chars.ranges().all(range => range.last < 0x80) }
 
 // Matches no text, and only where the expression doesn't match.
 internal fn Dialect.unless(self, regex: Str) -> Text {
@@ -123,23 +113,8 @@ fn Dialect.set(self, chars: CharSet) -> Text {
     return if @specials.chars.has(c) { "\\{c}" } else { "{c}" }
   }
 
-  if @lone_code_point is some(lone) and @without_set(chars, lone) is some(regex) { return regex }
+  if @without_set(chars) is some(regex) { return regex }
   if chars.has(code_limit - 1) { "[^{@ranges(chars.complement())}]" } else { "[{@ranges(chars)}]" }
-}
-
-// Spells what a fixed text has at one place: a character, or a letter in both of its cases.
-fn Dialect.without_set(self, chars: CharSet, lone: Pair) -> Text? {
-  if chars.ranges() is [only] and only.first == only.last { return around(lone, only.first.hex(8)) }
-
-  c = try capital(chars)
-  around(@group, "{c}|{c.lower_ascii()}")
-}
-
-// Returns none unless the set is one letter in both of its cases.
-fn capital(chars: CharSet) -> Char? {
-  [first, _] = chars.ranges() else return none
-  c = try printable(first.first)
-  if chars == CharSet.only(c).in_both_cases() { c } else { none }
 }
 
 fn Dialect.ranges(self, chars: CharSet) -> Text {

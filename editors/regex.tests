@@ -71,7 +71,7 @@ test "where a set would take combining marks too, a fixed text is spelled withou
   expect dialect.spell([ascii], digits) == "(?:A|a)(?![0-9])~"
 }
 
-test "but for a first letter that the editor can look back at, where no mark may follow it" {
+test "but for a first letter that the editor can look back at, where no combining mark may follow" {
   dialect = Dialect {
     lone_code_point: Pair { open: "<", close: ">" },
     just_after: Pair { open: "(?<=", close: ")" },

@@ -15,7 +15,10 @@ pub fn editor() -> Editor {
       group: Pair { open: "%(", close: ")" },
       not_before: Pair { open: "%(", close: ")@!" },
       code_point: Pair { open: `\U`, close: "" },
+      // Vim's sets take combining marks too, so [Ee] would match an accented e. This has
+      // fixed texts spelled without sets, as combining_marks.stet explains.
       lone_code_point: Pair { open: "%U", close: "" },
+      // With no set for a keyword's first letter, Vim would draw twice as slowly.
       just_after: Pair { open: "%(", close: ")@1<=" },
       // A contained match that takes this makes its region go on to the next line.
       line_break: "$",
