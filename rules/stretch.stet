@@ -6,10 +6,10 @@
 part proofs/stretch
 
 import ./chars { CharSet, code_at }
+import ./divide { divide_alone }
 import ./order { may_both_match, would_steal }
 import ./pattern { Pattern, Piece, spans, spans_joined, spans_last_piece, spans_single_characters }
 import ./rule { Rule, Token }
-import ./untangle { cut }
 
 // A set for each character of a text.
 pub type Sets = List<CharSet>
@@ -236,7 +236,7 @@ fn divided(token: Token, body: Stretch, rivals: [Rule]) -> List<Pattern> {
 
   claim stand_for(result, [body], [])
 
-  cut(Rule(token, body.endless()), rivals).map(part => part.pattern)
+  divide_alone(Rule(token, body.endless()), rivals).map(part => part.pattern)
 }
 
 fn add_ending(edit endings_after: Endings, bodies: [Pattern], ending: Sets) {

@@ -1,7 +1,7 @@
 // Some rules can't be ordered as they stand. With "1e5" and "1.5", each of two number forms can
 // have the longer match. Such rules are replaced by narrower ones that can be.
 
-import ./divide { are_parts_of, covers, divide, wins }
+import ./divide { are_parts_of, covers, divide, divide_alone, lanes_for, wins }
 import ./order { is_ordered, order }
 import ./pattern { spans }
 import ./rule { Rule, Token }
@@ -15,9 +15,9 @@ pub fn untangle(given: [Rule]) -> List<Rule> {
   // Each round compares every pair of rules, so it takes on all the cycles that it finds.
   var tangled = List<Rule>()
   loop {
-    parts = divide(tangled)
+    parts = divide(lanes_for(tangled))
     spec divided = parts
-    pieces = cut_names(tangled)
+    pieces = divide_marked_names(tangled)
     spec named = pieces
     rules = given.filter(rule => rule.stays_whole() or not tangled.has(rule)) + parts + pieces
     ordered = order(rules) catch cycles {
@@ -33,20 +33,22 @@ pub fn untangle(given: [Rule]) -> List<Rule> {
   }
 }
 
-fn cut_names(tangled: [Rule]) -> List<Rule> {
+fn divide_marked_names(tangled: [Rule]) -> List<Rule> {
   claim stand_for_names(result, tangled)
 
   var pieces = List<Rule>()
   for at, rule in tangled {
     invariant stand_for_names(pieces, tangled[..at])
 
-    if rule.divides_alone() { pieces += cut(rule, tangled.filter(other => other != rule)) }
+    if rule.divides_alone() {
+      pieces += divide_alone(rule, tangled.filter(other => other != rule))
+    }
   }
 
   pieces
 }
 
-// The pieces match just what the bounded names among the rules do, and as the same tokens.
+// The pieces match just what the marked names among the rules do, and as the same tokens.
 spec fn stand_for_names(pieces: [Rule], rules: [Rule]) -> Bool {
   every text: [Char] {
     every length in 0..=text.size {
@@ -62,26 +64,6 @@ spec fn stand_for_names(pieces: [Rule], rules: [Rule]) -> Bool {
         }
     }
   }
-}
-
-// Cuts a name's rule wherever one of the others has a match. Each piece keeps the boundary.
-pub fn cut(name: Rule, others: [Rule]) -> List<Rule> {
-  proved require name.token.is_inert()
-
-  claim every piece in result {
-    piece.token == name.token and piece.matcher.boundary == name.matcher.boundary
-  }
-
-  claim every text: [Char] {
-    every length in 0..=text.size {
-      name.matches(text, length) == any piece in result { piece.matches(text, length) }
-    }
-  }
-
-  // A rule that leaves is never divided, and only marks where a part must end.
-  stops = others.map(other => Rule(Token { ..other.token, action: :leave }, other.pattern))
-  parts = divide([Rule(name.token, name.pattern)] + stops)
-  parts.map(part => Rule(name.token, part.pattern, name.matcher.boundary))
 }
 
 // No match is lost or ranked lower, and none is made up.
@@ -121,7 +103,7 @@ proof fn parts_stand_in(
   require every rule in rules { given.has(rule) or parts.has(rule) or pieces.has(rule) }
   require stand_for_names(pieces, tangled) and every piece in pieces { rules.has(piece) }
   require every part in parts { rules.has(part) }
-  require are_parts_of(parts, tangled) and covers(parts, tangled)
+  require are_parts_of(parts, lanes_for(tangled)) and covers(parts, lanes_for(tangled))
 
   claim stands_in(rules, given)
 
@@ -129,7 +111,7 @@ proof fn parts_stand_in(
     every length in 0..=text.size {
       every part in parts {
         part.matches(text, length) == spans(part.pattern, text, 0, length)
-          and if part.matches(text, length) { wins(part.token, tangled, text, length) }
+          and if part.matches(text, length) { wins(part.token, lanes_for(tangled), text, length) }
       }
     }
   }
