@@ -2,6 +2,28 @@
 //
 // Where a run may take its own tail, `untangle` would make a part for each way to read the run, and
 // with no limit it would never finish. So these rules are made in forms that can be ordered whole.
+//
+// For example, take the escape mark % and two long escapes whose set is ab and that have no limit.
+// One has the tail a, and the other has bb. A run takes at least one character, so the head of each
+// stretch is %[ab], and as patterns they're %[ab][ab]*a and %[ab][ab]*bb. Neither can go first,
+// since the first would take just %aa from %aabb, and the second just %abb from %abba.
+//
+// 1. `body_depth` picks a length beyond the fixed pieces of every rule that competes. It's 6 here,
+//    since the longer pattern has 5 pieces.
+// 2. `ending` pads each tail with its run's set until it's as wide as the widest. That gives [ab]a
+//    and bb.
+// 3. `body` drops the tail, and pads the head with the run's set to the depth. That gives
+//    %[ab]{5}[ab]* for both.
+// 4. `with_aligned_endings` joins each body with all the endings that may follow it, which gives
+//    %[ab]{5}[ab]*([ab]a|bb). An engine gives back as little of a run as it can, and the endings
+//    are equally wide, so its first match of that is the longest.
+// 5. That pattern takes 8 characters or more. Each shorter match gets a pattern for its one length,
+//    such as %[ab]a, %[ab]bb and %[ab][ab]a, and those can always be ordered.
+//
+// A string's variables compete too, and win a tie. Say that % is also a variable mark, and a name
+// has only the letter a. Then the body is divided by the variable %aa*, and the part that has only
+// that letter, %a{5}a*, loses the ending aa. It keeps ba and bb. Each short pattern leaves out the
+// variables too. tests/long_escapes.tests checks both examples.
 
 part proofs/stretch
 
@@ -34,8 +56,9 @@ pub spec fn any_matches(stretches: [Stretch], text: [Char], length: Int) -> Bool
   any stretch in stretches { stretch.matches(text, length) }
 }
 
-// Each of the state's other rules has to match one length only, or else be a name: a head and a run
-// that win a tie with this token. What a name matches is left to it, so it's never the longer one.
+// Each of the state's other rules has to match one length only, or else be one of the string's
+// variables: a head and a run that win a tie with this token. What a variable matches is left to
+// it, so it's never the longer one.
 pub fn stretch_rules(token: Token, given: [Stretch], others: [Rule]) -> List<Rule> {
   proved require token.is_inert()
 
@@ -52,13 +75,13 @@ pub fn stretch_rules(token: Token, given: [Stretch], others: [Rule]) -> List<Rul
 
   stretches = given.filter(stretch => is_possible(stretch.head) and is_possible(stretch.tail))
   all = others + rules_for(token, each_alone(stretches, []))
-  names = others.filter_map(as_name)
+  variables = others.filter_map(as_variable)
   tangled = stretches.filter(stretch => stretch.is_tangled(token, all))
   rest = stretches.filter(stretch => not tangled.has(stretch))
-  patterns = each_alone(rest, names)
-  more = aligned(token, tangled, reach(token, tangled, all), names)
-  proof stand_together(patterns, rest, more, tangled, given, names)
-  proof names_are_rules(names, others)
+  patterns = each_alone(rest, variables)
+  more = with_aligned_endings(token, tangled, body_depth(token, tangled, all), variables)
+  proof stand_together(patterns, rest, more, tangled, given, variables)
+  proof variables_are_rules(variables, others)
   rules_for(token, patterns + more)
 }
 
@@ -73,13 +96,14 @@ fn rules_for(token: Token, patterns: [Pattern]) -> List<Rule> {
   patterns.map(pattern => Rule(token, pattern))
 }
 
-fn as_name(rule: Rule) -> Stretch? {
-  claim if result is some(name) { are_names([name]) and is_rule_for(rule, name) }
+// Reads a rule as a stretch with no tail, if it's a variable's.
+fn as_variable(rule: Rule) -> Stretch? {
+  claim if result is some(variable) { are_variables([variable]) and is_rule_for(rule, variable) }
 
   :run(run) = try rule.pattern.last() else return none
   head = rule.pattern.filter_map(piece => if piece is :one(chars) { chars } else { none })
-  name = Stretch { head, run, most: none, tail: [] }
-  if name.endless() == rule.pattern and not rule.looks_ahead() { name } else { none }
+  variable = Stretch { head, run, most: none, tail: [] }
+  if variable.endless() == rule.pattern and not rule.looks_ahead() { variable } else { none }
 }
 
 // Rules that match one length can always be ordered, and one that steals from no other can go
@@ -93,15 +117,15 @@ fn Stretch.is_tangled(self, token: Token, all: [Rule]) -> Bool {
   all.any(other => would_steal(rule, other))
 }
 
-fn each_alone(stretches: [Stretch], names: [Stretch]) -> List<Pattern> {
-  proved require are_names(names)
+fn each_alone(stretches: [Stretch], variables: [Stretch]) -> List<Pattern> {
+  proved require are_variables(variables)
 
-  claim stand_for(result, stretches, names)
+  claim stand_for(result, stretches, variables)
 
   var patterns = List<Pattern>()
   for stretch in stretches {
     if stretch.most is some(most) {
-      patterns += stretch.by_length(most + 1, names)
+      patterns += stretch.by_length(most + 1, variables)
     } else {
       patterns.push(stretch.endless())
     }
@@ -122,18 +146,18 @@ fn Stretch.endless(self) -> Pattern {
 }
 
 // A pattern for each length of run that's under the limit.
-fn Stretch.by_length(self, limit: Size, names: [Stretch]) -> List<Pattern> {
-  proved require are_names(names) and not (@most is some(most) and limit > most + 1)
+fn Stretch.by_length(self, limit: Size, variables: [Stretch]) -> List<Pattern> {
+  proved require are_variables(variables) and not (@most is some(most) and limit > most + 1)
 
   spec around = @head.size + @tail.size
 
-  claim take_lengths(result, [self], names, 0, around + limit)
+  claim take_lengths(result, [self], variables, 0, around + limit)
 
   var patterns = List<Pattern>()
   for count in reverse 0..limit {
-    invariant take_lengths(patterns, [self], names, around + count, around + limit)
+    invariant take_lengths(patterns, [self], variables, around + count, around + limit)
 
-    choices = apart_from(names, @with_run_of(count))
+    choices = apart_from(variables, @with_run_of(count))
     if not choices.is_empty() { patterns.push(one_of(choices)) }
   }
 
@@ -149,26 +173,27 @@ fn Stretch.with_run_of(self, count: Size) -> Sets {
   @head + List.filled(count, @run) + @tail
 }
 
-// The ways to fit the sets without being a name.
-fn apart_from(names: [Stretch], sets: Sets) -> List<Sets> {
-  proved require are_names(names)
+// The ways to fit the sets without being a variable.
+fn apart_from(variables: [Stretch], sets: Sets) -> List<Sets> {
+  proved require are_variables(variables)
 
-  claim avoid(result, names, sets)
+  claim avoid(result, variables, sets)
 
   var choices: List<Sets> = [sets]
-  for at, name in names {
-    invariant avoid(choices, names[..at], sets)
+  for at, variable in variables {
+    invariant avoid(choices, variables[..at], sets)
 
-    if name.head.size <= sets.size {
-      choices = unlike(choices, name.with_run_of(sets.size - name.head.size))
+    if variable.head.size <= sets.size {
+      choices = unlike(choices, variable.with_run_of(sets.size - variable.head.size))
     }
   }
 
   choices
 }
 
-// A length that's beyond every head, and every rule that competes with these, but for its run.
-fn reach(token: Token, stretches: [Stretch], all: [Rule]) -> Size {
+// The least length of a body. It's beyond every head, and every rule that competes with these, but
+// for its run. So a rule of one length is shorter than any match that has a body.
+fn body_depth(token: Token, stretches: [Stretch], all: [Rule]) -> Size {
   proved require every stretch in stretches { stretch.most is none }
 
   claim every stretch in stretches { stretch.head.size <= result }
@@ -191,21 +216,26 @@ type Endings = Map<Pattern, List<Sets>>
 // Each short match gets a rule for its length. Any other is taken as a body of at least `depth`
 // characters, and then an ending that's as wide as the widest tail. So the longest body has the
 // longest match, and the bodies can be divided, since they have no tails.
-fn aligned(token: Token, stretches: [Stretch], depth: Size, names: [Stretch]) -> List<Pattern> {
-  proved require token.is_inert() and are_names(names)
+fn with_aligned_endings(
+  token: Token,
+  stretches: [Stretch],
+  depth: Size,
+  variables: [Stretch],
+) -> List<Pattern> {
+  proved require token.is_inert() and are_variables(variables)
   proved require every stretch in stretches { stretch.most is none and stretch.head.size <= depth }
 
-  claim stand_for(result, stretches, names)
+  claim stand_for(result, stretches, variables)
 
   width = stretches.map(stretch => stretch.tail.size).max() else return []
-  bodies = stretches.map(stretch => stretch.body(depth)) + names
+  bodies = stretches.map(stretch => stretch.body(depth)) + variables
   rivals = rules_for(token, bodies.map(body => body.endless()))
   var short = List<Pattern>(), endings_after = Endings()
   for at, stretch in stretches {
-    invariant take_lengths(short, stretches[..at], names, 0, depth + width)
+    invariant take_lengths(short, stretches[..at], variables, 0, depth + width)
     invariant take_from(endings_after, stretches[..at], depth, width)
 
-    short += stretch.by_length(depth - stretch.head.size + width - stretch.tail.size, names)
+    short += stretch.by_length(depth - stretch.head.size + width - stretch.tail.size, variables)
     body = stretch.body(depth)
     ending = stretch.ending(width)
     proof body_and_ending(stretch, body, ending)
@@ -213,24 +243,28 @@ fn aligned(token: Token, stretches: [Stretch], depth: Size, names: [Stretch]) ->
   }
 
   spec whole = endings_after
-  for name in names {
-    invariant lack_only_names(endings_after, whole, names, width)
+  for variable in variables {
+    invariant lack_only_variables(endings_after, whole, variables, width)
 
-    ending = name.ending(width)
-    proof name_goes_on(name, ending)
-    remove_ending(edit endings_after, divided(token, name, rivals), ending)
+    ending = variable.ending(width)
+    proof variable_goes_on(variable, ending)
+    remove_ending(edit endings_after, divided(token, variable, rivals), ending)
   }
 
   joined(endings_after, width) + short
 }
 
+// What comes before the ending, in a match that's long enough to have one.
 fn Stretch.body(self, depth: Size) -> Stretch {
   Stretch { ..self, head: @head + List.filled(depth - @head.size, @run), tail: [] }
 }
 
+// The last `width` characters of such a match, which are the end of its run and then its tail.
 fn Stretch.ending(self, width: Size) -> Sets { List.filled(width - @tail.size, @run) + @tail }
 
-// Cuts a body into parts, so that each rival matches all of a part's texts or none of them.
+// Cuts a body into parts, so that each rival matches all of a part's texts or none of them. The
+// rivals are all the bodies and the variables, so a part that two of them share is the same pattern
+// for both, and collects the endings of both.
 fn divided(token: Token, body: Stretch, rivals: [Rule]) -> List<Pattern> {
   proved require token.is_inert() and body.most is none
 

@@ -6,7 +6,7 @@ import ../coloring {
   Coloring, Dialect, Editor, Identifier, Language, LongEscape, RunLimit, StringForm,
 }
 import ./examples { escaping }
-import ./helpers { styles }
+import ./helpers { expect_scanned, styles }
 import ./plain_editor { PlainEditor, sheet_for, without_lookahead }
 import ./samples { escaping_language, escaping_text }
 import ./scanner { scan }
@@ -36,6 +36,29 @@ test "an editor that can't look ahead omits no long escape" {
   text = `"\x41B \u{1F600}a"`
   expect PlainEditor(without_lookahead(), sheet).color(text)
     == styles(Coloring(escaping), text).map(style => "{style}")
+}
+
+// The example at the top of rules/stretch.stet. Returns all of its expressions.
+fn worked_example(variable_marks: [Text]) -> Text {
+  long_escapes = ["a", "bb"].map(tail => LongEscape { set: "ab", most: none, tail })
+  language = Language {
+    name: "L",
+    identifier: Identifier { first: "a", rest: "a" },
+    strings: [StringForm { open: "<", close: ">", escape: '%', variable_marks, long_escapes }],
+  }
+
+  expect_scanned(language, all_texts("ab", 9).map(run => "<%{run}>"))
+  Coloring(language).definition(without_lookahead()).file.text
+}
+
+test "two runs that take each other's tails share a body, and its endings are equally wide" {
+  expressions = worked_example([])
+  expect expressions.contains("(?:%[ab][ab][ab][ab][ab]+(?:[ab]a|bb)|")
+  expect expressions.contains(each("|%[ab]a|", "|%[ab]bb|", "|%[ab][ab]a|"))
+}
+
+test "a body that's also a variable loses the ending that the variable has" {
+  expect worked_example(["%"]).contains("|%aaaaa+(?:ba|bb)|")
 }
 
 // Every text of these characters that's no longer than this.

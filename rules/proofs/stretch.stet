@@ -6,8 +6,8 @@ spec fn any_spans(patterns: [Pattern], text: [Char], length: Int) -> Bool {
   any pattern in patterns { spans(pattern, text, 0, length) }
 }
 
-spec fn are_names(names: [Stretch]) -> Bool {
-  every name in names { name.most is none and name.tail.size == 0 }
+spec fn are_variables(variables: [Stretch]) -> Bool {
+  every variable in variables { variable.most is none and variable.tail.size == 0 }
 }
 
 spec fn is_pattern_for(pattern: [Piece], stretch: Stretch) -> Bool {
@@ -18,24 +18,25 @@ spec fn is_pattern_for(pattern: [Piece], stretch: Stretch) -> Bool {
   }
 }
 
-// The patterns match what the stretches do, though they may leave out what a name matches.
-spec fn stand_for(patterns: [Pattern], stretches: [Stretch], names: [Stretch]) -> Bool {
+// The patterns match what the stretches do, though they may leave out what a variable matches.
+spec fn stand_for(patterns: [Pattern], stretches: [Stretch], variables: [Stretch]) -> Bool {
   every text: [Char] {
     every length in 0..=text.size {
       if any_spans(patterns, text, length) {
         any_matches(stretches, text, length)
       } else {
-        not any_matches(stretches, text, length) or any_matches(names, text, length)
+        not any_matches(stretches, text, length) or any_matches(variables, text, length)
       }
     }
   }
 }
 
-// The patterns have just the stretches' matches whose lengths are in the range, and are no names.
+// The patterns have just the stretches' matches whose lengths are in the range, and are no
+// variables.
 spec fn take_lengths(
   patterns: [Pattern],
   stretches: [Stretch],
-  names: [Stretch],
+  variables: [Stretch],
   least: Int,
   limit: Int,
 ) -> Bool {
@@ -44,7 +45,7 @@ spec fn take_lengths(
       any_spans(patterns, text, length)
         == (least <= length < limit
           and any_matches(stretches, text, length)
-          and not any_matches(names, text, length))
+          and not any_matches(variables, text, length))
     }
   }
 }
@@ -55,9 +56,9 @@ proof fn stand_together(
   more: [Pattern],
   others: [Stretch],
   given: [Stretch],
-  names: [Stretch],
+  variables: [Stretch],
 ) {
-  require stand_for(patterns, stretches, names) and stand_for(more, others, names)
+  require stand_for(patterns, stretches, variables) and stand_for(more, others, variables)
   require (every stretch in stretches { given.has(stretch) })
     and every other in others { given.has(other) }
   require every stretch in given {
@@ -67,21 +68,21 @@ proof fn stand_together(
       or never_fit(stretch.tail)
   }
 
-  claim stand_for(patterns + more, given, names)
+  claim stand_for(patterns + more, given, variables)
 }
 
-spec fn is_rule_for(rule: Rule, name: Stretch) -> Bool {
-  is_pattern_for(rule.pattern, name) and rule.matcher.boundary.is_empty()
+spec fn is_rule_for(rule: Rule, variable: Stretch) -> Bool {
+  is_pattern_for(rule.pattern, variable) and rule.matcher.boundary.is_empty()
 }
 
-proof fn names_are_rules(names: [Stretch], rules: [Rule]) {
-  require every name in names {
-    any rule in rules { is_rule_for(rule, name) }
+proof fn variables_are_rules(variables: [Stretch], rules: [Rule]) {
+  require every variable in variables {
+    any rule in rules { is_rule_for(rule, variable) }
   }
 
   claim every text: [Char] {
     every length in 0..=text.size {
-      if any_matches(names, text, length) {
+      if any_matches(variables, text, length) {
         any rule in rules { rule.matches(text, length) }
       }
     }
@@ -168,9 +169,10 @@ spec fn have_size(choices: [Sets], size: Int) -> Bool {
   every sets in choices { sets.size == size }
 }
 
-spec fn avoid(choices: [Sets], names: [Stretch], sets: [CharSet]) -> Bool {
+spec fn avoid(choices: [Sets], variables: [Stretch], sets: [CharSet]) -> Bool {
   have_size(choices, sets.size) and every text: [Char] {
-    fits_any(choices, text, 0) == (fits(sets, text, 0) and not any_matches(names, text, sets.size))
+    fits_any(choices, text, 0)
+      == (fits(sets, text, 0) and not any_matches(variables, text, sets.size))
   }
 }
 
@@ -263,13 +265,18 @@ spec fn lack_only(later: Endings, earlier: Endings, bodies: [Pattern], ending: [
   }
 }
 
-spec fn lack_only_names(later: Endings, earlier: Endings, names: [Stretch], width: Int) -> Bool {
+spec fn lack_only_variables(
+  later: Endings,
+  earlier: Endings,
+  variables: [Stretch],
+  width: Int,
+) -> Bool {
   have_width(later, width) and every text: [Char] {
     every middle in 0..=text.size {
       if meet_at(later, text, middle) {
         meet_at(earlier, text, middle)
       } else {
-        not meet_at(earlier, text, middle) or any_matches(names, text, middle + width)
+        not meet_at(earlier, text, middle) or any_matches(variables, text, middle + width)
       }
     }
   }
@@ -279,7 +286,7 @@ proof fn body_and_ending(stretch: Stretch, body: Stretch, ending: [CharSet]) {
   spec padding = ending.size - stretch.tail.size
 
   require stretch.most is none and stretch.head.size <= body.head.size and padding >= 0
-  require are_names([body]) and body.run == stretch.run
+  require are_variables([body]) and body.run == stretch.run
   require every at, chars in body.head { chars == (stretch.head.get(at) else stretch.run) }
   require every at, chars in ending { chars == (stretch.tail.get(at - padding) else stretch.run) }
 
@@ -291,13 +298,13 @@ proof fn body_and_ending(stretch: Stretch, body: Stretch, ending: [CharSet]) {
   }
 }
 
-proof fn name_goes_on(name: Stretch, ending: [CharSet]) {
-  require are_names([name]) and every chars in ending { chars == name.run }
+proof fn variable_goes_on(variable: Stretch, ending: [CharSet]) {
+  require are_variables([variable]) and every chars in ending { chars == variable.run }
 
   claim every text: [Char] {
     every middle: Int {
-      if name.matches(text, middle) and fits(ending, text, middle) {
-        name.matches(text, middle + ending.size)
+      if variable.matches(text, middle) and fits(ending, text, middle) {
+        variable.matches(text, middle + ending.size)
       }
     }
   }
