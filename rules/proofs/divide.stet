@@ -192,6 +192,7 @@ proof fn stays_in_run(lanes: [Lane], arrival: [Piece], staying: Exit, path: Path
         is_at(lanes, path.place, text, length)
       }
     } by {
+      // The arrival leads to the place, and the run never leaves it.
       stays_at(lanes, staying, text, middle, length)
     }
   }
